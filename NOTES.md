@@ -1,0 +1,15 @@
+# Notes
+
+## Open questions
+- **When is a group "wholly outside" a polygon?** Here, when its hull shares no point of the plane with the polygon. A small triangle can lie inside a hull and miss all of its points, and no hull can show that, so such a group is opened. For a half-plane the two readings agree.
+- **What does "balanced" count, when items share a point?** Here, distinct points. No line can part items at the same point, so they're combined once, as the index is built. Each still counts as an item in every answer.
+- **Is a corner between an open and a closed border inside?** Here, no: a point on any open border is left out.
+- **Is a triangle or a polygon with no area a region?** Here it's refused, since its borders lie on each other and may disagree about the same points.
+
+## Rules that must always hold
+1. A region's count and total are what a full scan of my items would give.
+2. A point on a border is counted if I asked for that border closed, and isn't if I asked for it open, however large the numbers are.
+3. The two sides of a line and the points on it account for every item once.
+4. A group that's wholly inside or wholly outside my region is never opened, and the work that's reported is the work that was done.
+5. Every group is divided by a line into balanced halves, so no layout of points turns a query into a full scan.
+6. A shape that isn't a convex polygon is refused, and never answered as if it were some other shape.
