@@ -3,13 +3,74 @@
 
 pub module
 
+import ./geometry/half_plane
 import ./geometry/line as lines
-
-pub type Offset = lines.Offset
-
-pub type Coefficient = lines.Coefficient
+import ./geometry/region as regions
+import ./tree/group { Group, LeafSize }
+import ./tree/search as searches { search }
+import ./tree/site { sites_of }
 
 pub type Point = lines.Point
 pub type Line = lines.Line
+pub type Coefficient = lines.Coefficient
+pub type Offset = lines.Offset
 pub type Side = lines.Side
 pub type SamePoint = lines.SamePoint
+pub type Border = half_plane.Border
+pub type Region = regions.Region
+pub type Item<T: Owned + Copy> = site.Item<T>
+pub type Work = searches.Work
+pub type Count = searches.Count
+
+// `total` is none if there are no items to combine.
+pub data Answer<T: Owned + Copy> { count: Int, total: T?, work: Work }
+
+const usual_leaf_size = 16
+
+// `root` is none if there are no items.
+pub type Index<T: Owned + Copy> { root: Group<T>?, combine: fn(take T, T) -> T }
+
+// Builds an index, which never changes afterward. `combine` is a named function whose result
+// doesn't depend on how values are ordered or grouped, such as a sum, a maximum or a union.
+pub fn Index.new(take items: List<Item<T>>, take combine: fn(take T, T) -> T) -> Index<T> {
+  Index.with_leaf_size(items, combine, usual_leaf_size)
+}
+
+fn Index.with_leaf_size(
+  take items: List<Item<T>>,
+  take combine: fn(take T, T) -> T,
+  leaf_size: LeafSize,
+) -> Index<T> {
+  sites = sites_of(items, combine)
+  if sites.is_empty() { return Index { root: none, combine } }
+  Index { root: Group.new(sites, leaf_size, combine), combine }
+}
+
+// The number of items.
+pub fn Index.size(self) -> Int {
+  if @root is some(root) { root.count } else { 0 }
+}
+
+// Counts the items in a region, without combining their values.
+pub fn Index.count(self, region: Region) -> Count {
+  var found = Count {}
+  if @root is some(root) {
+    search(root, region, edit found, _ => {})
+  }
+
+  found
+}
+
+// Counts the items in a region, and combines their values.
+pub fn Index.total(self, region: Region) -> Answer<T> {
+  var found = Count {}, total: T? = none
+  if @root is some(root) {
+    search(root, region, edit found, part => @add(edit total, part))
+  }
+
+  Answer { count: found.count, total, work: found.work }
+}
+
+fn Index.add(self, edit total: T?, part: T) {
+  total = if total.take() is some(so_far) { @combine(so_far, part) } else { part }
+}

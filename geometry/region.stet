@@ -1,0 +1,32 @@
+// The shapes that a query can ask about, and how they lie against a group's hull.
+
+import ./half_plane { Border, HalfPlane }
+import ./hull { Hull }
+import ./line { Line, Point }
+
+// The points that are in all of some half-planes.
+pub type Region { planes: List<HalfPlane> }
+
+// The points where a * x + b * y > c, or >= c if the border is closed.
+pub fn Region.above(line: Line, border: Border) -> Region {
+  Region { planes: [HalfPlane { line, border }] }
+}
+
+// The points where a * x + b * y < c, or <= c if the border is closed.
+pub fn Region.below(line: Line, border: Border) -> Region { Region.above(line.flipped(), border) }
+
+pub fn Region.has(self, point: Point) -> Bool { @planes.all(plane => plane.has(point)) }
+
+// `:crossed` holds a region with just the borders that cross the hull. Within the hull it's the
+// same as the original, so smaller groups needn't test the other borders again.
+pub type Placement = inside | outside | crossed(Region)
+
+pub fn placement(hull: Hull, region: Region) -> Placement {
+  var crossing = List<HalfPlane>()
+  for plane in region.planes {
+    if not plane.has(hull.highest(plane.line)) { return :outside }
+    if not plane.has(hull.lowest(plane.line)) { crossing.push(plane) }
+  }
+
+  if crossing.is_empty() { :inside } else { :crossed(Region { planes: crossing }) }
+}

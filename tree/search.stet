@@ -1,0 +1,45 @@
+// Walks the tree, opening only the groups that a border crosses.
+
+import ../geometry/region { Region, placement }
+import ./group { Group }
+
+// Each group that a query looks at is accepted whole, rejected whole or opened.
+pub data Work {
+  accepted_groups: Int = 0,
+  rejected_groups: Int = 0,
+  opened_groups: Int = 0,
+
+  // The distinct points that were tested one by one, in the smallest groups that were opened.
+  tested_points: Int = 0,
+}
+
+pub data Count { count: Int = 0, work: Work = Work {} }
+
+// Adds the group's items that are in the region to `found`, and passes their totals to `accept`.
+pub fn search<T: Owned + Copy>(group: Group<T>, region: Region, edit found: Count, accept: fn(T)) {
+  match placement(group.hull, region) {
+    :outside => found.work.rejected_groups += 1
+    :inside => {
+      found.work.accepted_groups += 1
+      found.count += group.count
+      accept(group.total)
+    }
+    :crossed(narrowed) => {
+      found.work.opened_groups += 1
+      match group.parts {
+        :halves(first, second) => {
+          search(first, narrowed, edit found, accept)
+          search(second, narrowed, edit found, accept)
+        }
+        :sites(sites) => {
+          found.work.tested_points += sites.size
+          for site in sites {
+            if not narrowed.has(site.point) { continue }
+            found.count += site.count
+            accept(site.total)
+          }
+        }
+      }
+    }
+  }
+}
