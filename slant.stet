@@ -9,6 +9,7 @@ import ./geometry/region as regions
 import ./tree/group { Group, LeafSize }
 import ./tree/search as searches { search }
 import ./tree/site { sites_of }
+import ./tree/split { BySide, share_out }
 
 pub type Point = lines.Point
 pub type Line = lines.Line
@@ -24,6 +25,11 @@ pub type Count = searches.Count
 
 // `total` is none if there are no items to combine.
 pub data Answer<T: Owned + Copy> { count: Int, total: T?, work: Work }
+
+// The items on one side of a line, or on the line itself.
+pub data Tally<T: Owned + Copy> { count: Int, total: T? }
+
+pub data Split<T: Owned + Copy> { below: Tally<T>, on: Tally<T>, above: Tally<T>, work: Work }
 
 const usual_leaf_size = 16
 
@@ -69,6 +75,23 @@ pub fn Index.total(self, region: Region) -> Answer<T> {
   }
 
   Answer { count: found.count, total, work: found.work }
+}
+
+// Counts and combines the items below a line, on it and above it. Every group that isn't opened
+// goes to one of the three, so none is rejected.
+pub fn Index.split(self, line: Line) -> Split<T> {
+  var counts = BySide<Int> { below: 0, on: 0, above: 0 }, work = Work {}
+  var totals = BySide<T?> { below: none, on: none, above: none }
+  if @root is some(root) {
+    share_out(root, line, edit counts, edit work, (side, part) => @add(edit totals.at(side), part))
+  }
+
+  Split {
+    below: Tally { count: counts.below, total: totals.below },
+    on: Tally { count: counts.on, total: totals.on },
+    above: Tally { count: counts.above, total: totals.above },
+    work,
+  }
 }
 
 fn Index.add(self, edit total: T?, part: T) {

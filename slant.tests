@@ -55,3 +55,24 @@ test "half-planes match a scan" (
   expect_matches_scan(points, Region.above(line, border), p => a * p.x + b * p.y > c - slack)
   expect_matches_scan(points, Region.below(line, border), p => a * p.x + b * p.y < c + slack)
 }
+
+test "the two sides of a line and the line itself have every item once" (
+  pairs: List<(Small, Small)>,
+  a: Small,
+  b: Small,
+  c: Small,
+) {
+  points = points_of(pairs)
+  for leaf_size in [1, 3, usual_leaf_size] {
+    Split { below, on, above, .. } = numbered(points, leaf_size).split(Line { a, b, c })
+    expect_scan(points, below.count, below.total, p => a * p.x + b * p.y < c)
+    expect_scan(points, on.count, on.total, p => a * p.x + b * p.y == c)
+    expect_scan(points, above.count, above.total, p => a * p.x + b * p.y > c)
+  }
+}
+
+test "a group that lies along the line is taken whole" {
+  row = numbered(List.filled_by(100, i => Point(3 * i, 2 * i)), usual_leaf_size)
+  sides = row.split(Line.through(Point(0, 0), Point(3, 2)))
+  expect sides.on.count == 100 and sides.work == Work { accepted_groups: 1 }
+}
