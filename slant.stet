@@ -5,6 +5,7 @@ pub module
 
 import ./geometry/half_plane
 import ./geometry/line as lines
+import ./geometry/outline
 import ./geometry/region as regions
 import ./tree/group { Group, LeafSize }
 import ./tree/search as searches { search }
@@ -19,6 +20,7 @@ pub type Side = lines.Side
 pub type SamePoint = lines.SamePoint
 pub type Border = half_plane.Border
 pub type Region = regions.Region
+pub type BadPolygon = outline.BadPolygon
 pub type Item<T: Owned + Copy> = site.Item<T>
 pub type Work = searches.Work
 pub type Count = searches.Count
