@@ -3,14 +3,18 @@
 import ./half_plane { Border, HalfPlane }
 import ./hull { Hull }
 import ./line { Line, Point, joining }
-import ./outline { BadPolygon, convex_sides }
+import ./outline { BadPolygon, after, convex_sides }
+import ./wedge { Wedge }
 
-// The points that are in all of some half-planes.
-pub type Region { planes: List<HalfPlane> }
+// The points that are inside all of some edges, which run counterclockwise.
+pub type Region { edges: List<Edge> }
+
+// A polygon's edge ends at a corner, and a lone half-plane's doesn't end.
+type Edge { plane: HalfPlane, end: Point? }
 
 // The points where a * x + b * y > c, or >= c if the border is closed.
 pub fn Region.above(line: Line, border: Border) -> Region {
-  Region { planes: [HalfPlane { line, border }] }
+  Region { edges: [Edge { plane: HalfPlane { line, border }, end: none }] }
 }
 
 // The points where a * x + b * y < c, or <= c if the border is closed.
@@ -29,10 +33,12 @@ pub fn Region.polygon(corners: [Point], border: Border) -> Region fails BadPolyg
 // The same, but each corner comes with the border that runs from it to the next. A corner is inside
 // only if both of its borders are closed.
 pub fn Region.polygon_with_borders(corners: [(Point, Border)]) -> Region fails BadPolygon {
-  sides = convex_sides(corners)
-  Region {
-    planes: sides.map(side => HalfPlane { line: joining(side.from, side.to), border: side.border }),
-  }
+  edges = convex_sides(corners).map(side => Edge {
+    plane: HalfPlane { line: joining(side.from, side.to), border: side.border },
+    end: side.to,
+  })
+
+  Region { edges }
 }
 
 // The smallest convex polygon around some points, such as those of a freehand lasso.
@@ -41,18 +47,35 @@ pub fn Region.hull_of(points: [Point], border: Border) -> Region fails BadPolygo
   Region.polygon(Hull.around(points).corners(), border)
 }
 
-pub fn Region.has(self, point: Point) -> Bool { @planes.all(plane => plane.has(point)) }
+pub fn Region.has(self, point: Point) -> Bool { @edges.all(edge => edge.plane.has(point)) }
 
 // `:crossed` holds a region with just the borders that cross the hull. Within the hull it's the
 // same as the original, so smaller groups needn't test the other borders again.
 pub type Placement = inside | outside | crossed(Region)
 
 pub fn placement(hull: Hull, region: Region) -> Placement {
-  var crossing = List<HalfPlane>()
-  for plane in region.planes {
+  var crossing = List<Edge>()
+  for edge in region.edges {
+    plane = edge.plane
     if not plane.has(hull.highest(plane.line)) { return :outside }
-    if not plane.has(hull.lowest(plane.line)) { crossing.push(plane) }
+    if not plane.has(hull.lowest(plane.line)) { crossing.push(edge) }
   }
 
-  if crossing.is_empty() { :inside } else { :crossed(Region { planes: crossing }) }
+  if crossing.is_empty() { return :inside }
+  if crossing.size > 1 and passes_a_corner(hull, crossing) { return :outside }
+  :crossed(Region { edges: crossing })
+}
+
+// If a hull misses a polygon, then it misses the whole wedge at one of its corners.
+fn passes_a_corner(hull: Hull, edges: [Edge]) -> Bool {
+  for i, edge in edges {
+    next = after(edges, i).plane
+    corner = edge.end else continue
+
+    // The two don't meet here if an edge between them was left out.
+    if next.line.side(corner) is not :on { continue }
+    if (Wedge { first: edge.plane, corner, second: next }).misses(hull) { return true }
+  }
+
+  false
 }

@@ -1,0 +1,147 @@
+// Compares searches with a model that uses none of the package's geometry. The model writes regions
+// and hulls as inequalities, and asks whether they have a solution in real numbers.
+
+import random
+
+import ../geometry/half_plane { Border }
+import ../geometry/hull { Hull }
+import ../geometry/line { Line, Point }
+import ./site { Item, Site, sites_of }
+import ./split { BySide, share_out }
+
+// a * x + b * y >= c, or > c if it's strict.
+data Bound { a: Int, b: Int, c: Int, is_strict: Bool = false }
+
+fn Bound.allows(self, point: Point) -> Bool { @a * point.x + @b * point.y >= @c + Int(@is_strict) }
+
+fn left_of(p: Point, q: Point) -> Bound {
+  Bound { a: p.y - q.y, b: q.x - p.x, c: q.x * p.y - p.x * q.y }
+}
+
+// One step of Fourier-Motzkin elimination, which removes x and puts y in its place.
+fn eliminated(bounds: [Bound]) -> List<Bound> {
+  var rest = bounds.filter(bound => bound.a == 0).map(bound => Bound { ..bound, a: bound.b, b: 0 })
+  for low in bounds {
+    for high in bounds {
+      if low.a <= 0 or high.a >= 0 { continue }
+      (a, c) = (high.b * low.a - low.b * high.a, high.c * low.a - low.c * high.a)
+      rest.push(Bound { a, b: 0, c, is_strict: low.is_strict or high.is_strict })
+    }
+  }
+
+  rest
+}
+
+fn has_solution(bounds: [Bound]) -> Bool {
+  eliminated(eliminated(bounds)).all(bound => bound.allows(Point(0, 0)))
+}
+
+// The bounds along the axes close off the ends of a hull that has no area.
+fn hull_bounds(points: [Point]) -> List<Bound> {
+  points.flat_map(p => {
+    beside = [(1, 0), (0, 1), (-1, 0), (0, -1)].map(((x, y)) => Point(p.x + x, p.y + y))
+    (beside + points).map(q => left_of(p, q)).filter(bound => points.all(r => bound.allows(r)))
+  })
+}
+
+fn sites_in(group: Group<Int>) -> List<Site<Int>> {
+  match group.parts {
+    :sites(sites) => sites
+    :halves(first, second) => sites_in(first) + sites_in(second)
+  }
+}
+
+type Verdict = accept | reject | open
+
+fn add_model_work(group: Group<Int>, edit work: Work, judge: fn([Point]) -> Verdict) {
+  points = sites_in(group).map(site => site.point)
+  match judge(points) {
+    :accept => work.accepted_groups += 1
+    :reject => work.rejected_groups += 1
+    :open => {
+      work.opened_groups += 1
+      match group.parts {
+        :sites(_) => work.tested_points += points.size
+        :halves(first, second) => {
+          add_model_work(first, edit work, judge)
+          add_model_work(second, edit work, judge)
+        }
+      }
+    }
+  }
+}
+
+fn expect_matches_model(group: Group<Int>, region: Region, bounds: [Bound]) {
+  var found = Count {}, total = 0, work = Work {}
+  search(group, region, edit found, part => total += part)
+  inside = sites_in(group).filter(site => bounds.all(bound => bound.allows(site.point)))
+  expect found.count == inside.sum(site => site.count) and total == inside.sum(site => site.total)
+
+  add_model_work(group, edit work, points => {
+    if points.all(point => bounds.all(bound => bound.allows(point))) { return :accept }
+    if has_solution(hull_bounds(points) + bounds) { :open } else { :reject }
+  })
+
+  expect found.work == work
+}
+
+fn expect_polygon_matches_model(group: Group<Int>, corners: [(Point, Border)]) {
+  bounds = List.filled_by(corners.size, i => {
+    side = left_of(corners[i].0, corners[(i + 1) % corners.size].0)
+    Bound { ..side, is_strict: corners[i].1 is :open }
+  })
+
+  expect_matches_model(group, Region.polygon_with_borders(corners), bounds)
+}
+
+fn group_of(points: [Point]) -> Group<Int> {
+  items = List.filled_by(points.size, i => Item { point: points[i], value: 1 << i })
+  Group.new(sites_of(items, (a, b) => a + b), 2, (a, b) => a + b)
+}
+
+fn random_points(edit rng: random.Rng, count: Size, reach: Int) -> List<Point> {
+  List.filled_by(count, _ => Point(rng.between(-reach, reach), rng.between(-reach, reach)))
+}
+
+test "a polygon opens just the groups that its border crosses" (seed: Int) {
+  var rng = random.new(seed)
+  for reach in [2, 4, 12] {
+    group = group_of(random_points(edit rng, 24, reach))
+    corners = Hull.around(random_points(edit rng, 3 + rng.below(8), 1 + rng.below(reach))).corners()
+    if corners.size < 3 { continue }
+    expect_polygon_matches_model(group, corners.map(corner => (corner, Border.all[rng.below(2)])))
+  }
+}
+
+test "every small hull beside a sharp or a blunt corner is opened just if it reaches in" {
+  around = List.filled_by(16, i => Point(i % 4 - 2, i / 4 - 2))
+  last = each(Point(6, 6), Point(-6, 3))
+  (leaving, arriving) = (each(Border.all), each(Border.all))
+  triangle = [(Point(0, 0), leaving), (Point(6, 0), Border.closed), (last, arriving)]
+  for i in 0..around.size {
+    for j in 0..i {
+      for k in 0..=j {
+        expect_polygon_matches_model(group_of([around[i], around[j], around[k]]), triangle)
+      }
+    }
+  }
+}
+
+test "a half-plane or a split opens just the groups that its line crosses" (seed: Int) {
+  var rng = random.new(seed)
+  group = group_of(random_points(edit rng, 24, 4))
+  (a, b, c) = (rng.between(-3, 3), rng.between(-3, 3), rng.between(-9, 9))
+  for border in Border.all {
+    bound = Bound { a, b, c, is_strict: border is :open }
+    expect_matches_model(group, Region.above(Line { a, b, c }, border), [bound])
+  }
+
+  var counts = BySide<Int> { below: 0, on: 0, above: 0 }, work = Work {}, model_work = Work {}
+  share_out(group, Line { a, b, c }, edit counts, edit work, (_, _) => {})
+  add_model_work(group, edit model_work, points => {
+    signs = points.map(point => (a * point.x + b * point.y - c).sign())
+    if signs.min() == signs.max() { :accept } else { :open }
+  })
+
+  expect work == model_work
+}
