@@ -33,7 +33,8 @@ pub data Tally<T: Owned + Copy> { count: Int, total: T? }
 
 pub data Split<T: Owned + Copy> { below: Tally<T>, on: Tally<T>, above: Tally<T>, work: Work }
 
-const usual_leaf_size = 16
+// Below about this size, testing a group's points is quicker than testing its halves' hulls.
+const usual_leaf_size = 64
 
 // `root` is none if there are no items.
 pub type Index<T: Owned + Copy> { root: Group<T>?, combine: fn(take T, T) -> T }

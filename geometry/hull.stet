@@ -33,6 +33,16 @@ pub fn Hull.highest(self, line: Line) -> Point {
 
 pub fn Hull.lowest(self, line: Line) -> Point { @highest(line.flipped()) }
 
+// Starts loading the corners, since a query spends much of its time waiting for memory.
+pub fn Hull.prefetch(self) {
+  @lower.prefetch(0)
+  @lower.prefetch(@lower.size / 2)
+  @lower.prefetch(@lower.size - 1)
+  @upper.prefetch(0)
+  @upper.prefetch(@upper.size / 2)
+  @upper.prefetch(@upper.size - 1)
+}
+
 // One half of Andrew's monotone chain algorithm.
 fn left_turning_chain(points: [Point]) -> List<Point> {
   var chain = List<Point>()

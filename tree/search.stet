@@ -28,6 +28,8 @@ pub fn search<T: Owned + Copy>(group: Group<T>, region: Region, edit found: Coun
       found.work.opened_groups += 1
       match group.parts {
         :halves(first, second) => {
+          first.hull.prefetch()
+          second.hull.prefetch()
           search(first, narrowed, edit found, accept)
           search(second, narrowed, edit found, accept)
         }

@@ -34,6 +34,8 @@ pub fn share_out<T: Owned + Copy>(
   work.opened_groups += 1
   match group.parts {
     :halves(first, second) => {
+      first.hull.prefetch()
+      second.hull.prefetch()
       share_out(first, line, edit counts, edit work, accept)
       share_out(second, line, edit counts, edit work, accept)
     }
