@@ -76,3 +76,72 @@ test "a group that lies along the line is taken whole" {
   sides = row.split(Line.through(Point(0, 0), Point(3, 2)))
   expect sides.on.count == 100 and sides.work == Work { accepted_groups: 1 }
 }
+
+// Stretches the small grid until it nearly fills Int's range, which moves no point across a border.
+fn stretched(point: Point) -> Point {
+  Point(point.x * (Int.max_value() / 5), point.y * (Int.max_value() / 5))
+}
+
+fn area(p: Point, q: Point, r: Point) -> Int {
+  (q.x - p.x) * (r.y - p.y) - (q.y - p.y) * (r.x - p.x)
+}
+
+test "triangles match a scan, with small or huge coordinates" (
+  pairs: List<(Small, Small)>,
+  corners: [(Small, Small); 3],
+  border: Border,
+) {
+  points = points_of(pairs)
+  [a, b, c] = points_of(corners) else panic("there are three corners")
+  winding = area(a, b, c).sign()
+  if winding == 0 {
+    expect Region.triangle(a, b, c, border) fails :no_area
+    return
+  }
+
+  inside = points.filter(p => [area(a, b, p), area(b, c, p), area(c, a, p)].all(size => {
+    winding * size >= Int(border is :open)
+  }))
+
+  expect_matches_scan(points, Region.triangle(a, b, c, border), p => inside.has(p))
+  huge = Region.triangle(stretched(a), stretched(b), stretched(c), border)
+  expect_matches_scan(points.map(stretched), huge, p => inside.map(stretched).has(p))
+}
+
+test "a polygon can reach the very ends of Int's range" {
+  (least, most) = (Int.min_value(), Int.max_value())
+  ends = [least, least + 1, 0, most - 1, most]
+  points = ends.flat_map(x => ends.map(y => Point(x, y)))
+  (a, b, c) = (Point(least, least), Point(most, least), Point(most, most))
+  expect_matches_scan(points, Region.triangle(a, b, c, :closed), p => p.y <= p.x)
+  expect_matches_scan(points, Region.triangle(a, b, c, :open), p => least < p.y < p.x < most)
+}
+
+// A line misses one quarter of each group, so those that it crosses at each depth are at most the
+// Fibonacci numbers 1, 2, 3, 5 and so on. Eleven of them add up to 375, out of 2,047 divided
+// groups.
+test "no layout makes a half-plane open most of the groups" {
+  layout = each(0..5)
+  points = List.filled_by(2048, i => match layout {
+    // A zigzag, where cuts along the axes would open them all.
+    0 => Point(100 * i, 100 * i + i % 2)
+    1 => Point(100 * i, 100 * i + i * i % 7)
+    2 => Point(i, i * i)
+    3 => Point(i % 32, i / 32)
+    else => if i % 2 == 0 { Point(i, i) } else { Point(i, 2048 - i) }
+  })
+
+  index = Index<Int>.with_leaf_size(points.map(point => Item { point, value: 1 }), add, 1)
+  for i in 0..100 {
+    line = Line.through(points[i], points[2047 - 8 * i])
+    for border in Border.all {
+      expect index.count(Region.above(line, border)).work.opened_groups <= 375
+    }
+  }
+}
+
+test "many items at one point are taken at once" {
+  index = Index<Int>.new(List.filled(1000, Item { point: Point(7, 7), value: 2 }), add)
+  answer = index.total(Region.above(Line { a: 1, b: -1, c: 0 }, :closed))
+  expect answer == Answer { count: 1000, total: 2000, work: Work { accepted_groups: 1 } }
+}
