@@ -1,23 +1,31 @@
 // The convex hull of some points, which finds the highest of them over any line in logarithmic
 // time.
 
-import ./line { Line, Point, rises, turn }
+import ./chain { is_convex, left_turning_chain, peak, reaches }
+import ./line { Line, Point }
 
 // Both chains run counterclockwise and only turn left. `lower` goes from the least point to the
 // greatest, and `upper` comes back.
 pub type Hull { lower: List<Point>, upper: List<Point> } where lower.size > 0 and upper.size > 0
+  claim is_convex(@lower, :lower) and is_convex(@upper, :upper)
 
 pub fn Hull.around(take points: List<Point>) -> Hull {
   require points.size > 0
 
+  claim every point in old points { result.covers(point) }
+
   points.sort()
   points.dedup()
-  lower = left_turning_chain(points)
+  lower = left_turning_chain(points, :lower)
   points.reverse()
-  Hull { lower, upper: left_turning_chain(points) }
+  Hull { lower, upper: left_turning_chain(points, :upper) }
 }
 
 pub fn Hull.merged_with(self, other: Hull) -> Hull {
+  claim every point: Point {
+    if @covers(point) or other.covers(point) { result.covers(point) }
+  }
+
   Hull.around(@lower + @upper + other.lower + other.upper)
 }
 
@@ -28,10 +36,20 @@ pub fn Hull.corners(self) -> List<Point> {
 
 // Returns a corner that's as far above the line as any point in the hull.
 pub fn Hull.highest(self, line: Line) -> Point {
+  claim every point: Point {
+    if @covers(point) { line.height(point) <= line.height(result) }
+  }
+
   peak(if line.b > 0 { @upper[..] } else { @lower[..] }, line)
 }
 
-pub fn Hull.lowest(self, line: Line) -> Point { @highest(line.flipped()) }
+pub fn Hull.lowest(self, line: Line) -> Point {
+  claim every point: Point {
+    if @covers(point) { line.height(point) >= line.height(result) }
+  }
+
+  @highest(line.flipped())
+}
 
 // Starts loading the corners, since a query spends much of its time waiting for memory.
 pub fn Hull.prefetch(self) {
@@ -43,30 +61,9 @@ pub fn Hull.prefetch(self) {
   @upper.prefetch(@upper.size - 1)
 }
 
-// One half of Andrew's monotone chain algorithm.
-fn left_turning_chain(points: [Point]) -> List<Point> {
-  var chain = List<Point>()
-  for point in points {
-    while chain.size >= 2
-        and turn(chain[chain.size - 2], chain[chain.size - 1], point) is not :above {
-      _ = chain.pop()
-    }
-
-    chain.push(point)
+// Whether the point is in the hull, which means that it's higher than all the corners over no line.
+pub spec fn Hull.covers(self, point: Point) -> Bool {
+  every line: Line {
+    reaches(if line.b > 0 { @upper } else { @lower }, line, point)
   }
-
-  chain
-}
-
-// The chain that faces the line's upper side rises to a peak, and never rises after that.
-fn peak(chain: [Point], line: Line) -> Point {
-  require chain.size > 0
-
-  var low = 0, high = chain.size - 1
-  while low < high {
-    middle = (low + high) / 2
-    if rises(line, chain[middle], chain[middle + 1]) { low = middle + 1 } else { high = middle }
-  }
-
-  chain[low]
 }
