@@ -83,6 +83,13 @@ pub fn turn(from: Point, to: Point, point: Point) -> Side {
   sign_of_products(a, i128(point.x) - from.x, b, i128(point.y) - from.y)
 }
 
+// Whether `second`'s direction is a left turn from `first`'s.
+pub fn turns_left(first: Line, second: Line) -> Bool {
+  claim result == (first.a * second.b > first.b * second.a)
+
+  sign_of_products(first.a, second.b, -first.b, second.a) is :above
+}
+
 // Compares a * x + b * y with zero, though it may take 130 bits.
 fn sign_of_products(a: Coefficient, x: Coefficient, b: Coefficient, y: Coefficient) -> Side {
   claim result == side_at(a * x + b * y)

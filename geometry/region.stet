@@ -14,11 +14,23 @@ type Edge { plane: HalfPlane, end: Point? }
 
 // The points where a * x + b * y > c, or >= c if the border is closed.
 pub fn Region.above(line: Line, border: Border) -> Region {
+  claim every point: Point {
+    result.has(point)
+      == if border is :closed { line.height(point) >= 0 } else { line.height(point) > 0 }
+  }
+
   Region { edges: [Edge { plane: HalfPlane { line, border }, end: none }] }
 }
 
 // The points where a * x + b * y < c, or <= c if the border is closed.
-pub fn Region.below(line: Line, border: Border) -> Region { Region.above(line.flipped(), border) }
+pub fn Region.below(line: Line, border: Border) -> Region {
+  claim every point: Point {
+    result.has(point)
+      == if border is :closed { line.height(point) <= 0 } else { line.height(point) < 0 }
+  }
+
+  Region.above(line.flipped(), border)
+}
 
 pub fn Region.triangle(a: Point, b: Point, c: Point, border: Border) -> Region fails BadPolygon {
   Region.polygon([a, b, c], border)
@@ -47,15 +59,33 @@ pub fn Region.hull_of(points: [Point], border: Border) -> Region fails BadPolygo
   Region.polygon(Hull.around(points).corners(), border)
 }
 
-pub fn Region.has(self, point: Point) -> Bool { @edges.all(edge => edge.plane.has(point)) }
+pub fn Region.has(self, point: Point) -> Bool { is_inside(point, @edges) }
+
+fn is_inside(point: Point, edges: [Edge]) -> Bool { edges.all(edge => edge.plane.has(point)) }
 
 // `:crossed` holds a region with just the borders that cross the hull. Within the hull it's the
 // same as the original, so smaller groups needn't test the other borders again.
 pub type Placement = inside | outside | crossed(Region)
 
 pub fn placement(hull: Hull, region: Region) -> Placement {
+  claim every point: Point {
+    if hull.covers(point) {
+      region.has(point) == match result {
+        :inside => true
+        :outside => false
+        :crossed(narrowed) => narrowed.has(point)
+      }
+    }
+  }
+
   var crossing = List<Edge>()
-  for edge in region.edges {
+  for at, edge in region.edges {
+    invariant every point: Point {
+      if hull.covers(point) {
+        is_inside(point, crossing) == is_inside(point, region.edges[..at])
+      }
+    }
+
     plane = edge.plane
     if not plane.has(hull.highest(plane.line)) { return :outside }
     if not plane.has(hull.lowest(plane.line)) { crossing.push(edge) }
@@ -68,6 +98,10 @@ pub fn placement(hull: Hull, region: Region) -> Placement {
 
 // If a hull misses a polygon, then it misses the whole wedge at one of its corners.
 fn passes_a_corner(hull: Hull, edges: [Edge]) -> Bool {
+  claim if result {
+    every point: Point { not (hull.covers(point) and is_inside(point, edges)) }
+  }
+
   for i, edge in edges {
     next = after(edges, i).plane
     corner = edge.end else continue
