@@ -7,7 +7,7 @@ import ./geometry/half_plane
 import ./geometry/line as lines
 import ./geometry/outline
 import ./geometry/region as regions
-import ./tree/group { Group, LeafSize }
+import ./tree/group { Group, LeafSize, points_in }
 import ./tree/search as searches { search }
 import ./tree/site { sites_of }
 import ./tree/split { BySide, share_out }
@@ -36,12 +36,16 @@ pub data Split<T: Owned + Copy> { below: Tally<T>, on: Tally<T>, above: Tally<T>
 // Below about this size, testing a group's points is quicker than testing its halves' hulls.
 const usual_leaf_size = 64
 
-// `root` is none if there are no items.
-pub type Index<T: Owned + Copy> { root: Group<T>?, combine: fn(take T, T) -> T }
+pub type Index<T: Owned + Copy> {
+  root: Group<T>?,  // This is none if there are no items.
+  combine: fn(take T, T) -> T,
+}
 
 // Builds an index, which never changes afterward. `combine` is a named function whose result
 // doesn't depend on how values are ordered or grouped, such as a sum, a maximum or a union.
 pub fn Index.new(take items: List<Item<T>>, take combine: fn(take T, T) -> T) -> Index<T> {
+  claim is_permutation(result.points(), (old items).map(item => item.point))
+
   Index.with_leaf_size(items, combine, usual_leaf_size)
 }
 
@@ -50,6 +54,8 @@ fn Index.with_leaf_size(
   take combine: fn(take T, T) -> T,
   leaf_size: LeafSize,
 ) -> Index<T> {
+  claim is_permutation(result.points(), (old items).map(item => item.point))
+
   sites = sites_of(items, combine)
   if sites.is_empty() { return Index { root: none, combine } }
   Index { root: Group.new(sites, leaf_size, combine), combine }
@@ -57,11 +63,15 @@ fn Index.with_leaf_size(
 
 // The number of items.
 pub fn Index.size(self) -> Int {
+  claim result == @points().size
+
   if @root is some(root) { root.count } else { 0 }
 }
 
 // Counts the items in a region, without combining their values.
 pub fn Index.count(self, region: Region) -> Count {
+  claim result.count == @points().count(point => region.has(point))
+
   var found = Count {}
   if @root is some(root) {
     search(root, region, edit found, _ => {})
@@ -72,6 +82,8 @@ pub fn Index.count(self, region: Region) -> Count {
 
 // Counts the items in a region, and combines their values.
 pub fn Index.total(self, region: Region) -> Answer<T> {
+  claim result.count == @points().count(point => region.has(point))
+
   var found = Count {}, total: T? = none
   if @root is some(root) {
     search(root, region, edit found, part => @add(edit total, part))
@@ -99,4 +111,9 @@ pub fn Index.split(self, line: Line) -> Split<T> {
 
 fn Index.add(self, edit total: T?, part: T) {
   total = if total.take() is some(so_far) { @combine(so_far, part) } else { part }
+}
+
+// The point of each item, in no particular order. Only claims can use this.
+pub spec fn Index.points(self) -> [Point] {
+  if @root is some(root) { points_in(root.parts) } else { [] }
 }

@@ -3,9 +3,8 @@
 // it, so the two halves' hulls never touch.
 
 import random
-import sorted
 
-import ./line { Line, Point, Side, joining, turn }
+import ./line { Point, Side, joining, turn }
 
 // A guided search nearly always ends within this many rounds.
 const usual_guided_rounds = 8
@@ -14,7 +13,9 @@ const usual_guided_rounds = 8
 pub fn halve<T: Owned>(edit items: [T], point_of: fn(T) -> Point) {
   require items.size > 0
 
-  sorted.select_nth(edit items, items.size / 2, (p, q) => point_of(p) < point_of(q))
+  claim is_permutation(items, old items)
+
+  select(edit items, items.size / 2, point_of, (p, q) => p < q)
 }
 
 // Halves two sets with the same line, which is known as a ham sandwich cut. Their hulls mustn't
@@ -32,10 +33,14 @@ pub fn halve_both<T: Owned>(
 ) {
   require first.size > 0, second.size > 0
 
+  claim is_permutation(first, old first) and is_permutation(second, old second)
+
   middle = first.size / 2
   var low = 0, high = first.size, round = 0, rng = random.new(first.size)
   var anchor = point_of(second[second.size / 2])
   loop {
+    invariant is_permutation(first, old first) and is_permutation(second, old second)
+
     pivot = if round < guided_rounds {
       select_around(anchor, :below, edit first[low..high], middle - low, point_of)
     } else {
@@ -44,8 +49,10 @@ pub fn halve_both<T: Owned>(
 
     anchor = select_around(pivot, :above, edit second, second.size / 2, point_of)
     cut = joining(pivot, anchor)
-    on_start = low + move_to_front(edit first[low..high], cut, :below, point_of)
-    on_end = on_start + move_to_front(edit first[on_start..high], cut, :on, point_of)
+    on_start =
+      low + move_to_front(edit first[low..high], item => cut.side(point_of(item)) is :below)
+    on_end =
+      on_start + move_to_front(edit first[on_start..high], item => cut.side(point_of(item)) is :on)
     if middle < on_start {
       high = on_start
     } else if middle >= on_end {
@@ -68,27 +75,64 @@ fn select_around<T: Owned>(
   n: Int,
   point_of: fn(T) -> Point,
 ) -> Point {
-  sorted.select_nth(edit items, n, (p, q) => {
-    side = turn(center, point_of(p), point_of(q))
-    if side is :on { point_of(p) < point_of(q) } else { side == toward }
+  claim is_permutation(items, old items)
+
+  select(edit items, n, point_of, (p, q) => {
+    side = turn(center, p, q)
+    if side is :on { p < q } else { side == toward }
   })
 
   point_of(items[n])
 }
 
-// Moves the items on one side of a line to the front, and returns how many there are.
-fn move_to_front<T: Owned>(
+// A quickselect, which sorts what's left once that's short or its pivots have been unlucky. The
+// library's select_nth would do, but its claim to keep every item isn't proved for records.
+fn select<T: Owned>(
   edit items: [T],
-  line: Line,
-  side: Side,
+  n: Int,
   point_of: fn(T) -> Point,
-) -> Int {
+  before: fn(Point, Point) -> Bool,
+) {
+  claim is_permutation(items, old items)
+
+  var low = 0, high = items.size, budget = 16 * items.size, rng = random.new(items.size)
+  while high - low > 4 and budget > 0 {
+    invariant is_permutation(items, old items)
+
+    budget -= high - low
+    pivot = guess_nth(items[low..high], n - low, point_of, before, edit rng)
+    cut = low + move_to_front(edit items[low..high], item => before(point_of(item), pivot))
+    if n < cut { high = cut } else { low = cut }
+  }
+
+  items[low..high].sort_with((p, q) => before(point_of(p), point_of(q)))
+}
+
+// A pivot of about the right rank saves passes, which pays for a sample if the list is long.
+fn guess_nth<T: Owned>(
+  items: [T],
+  n: Int,
+  point_of: fn(T) -> Point,
+  before: fn(Point, Point) -> Bool,
+  edit rng: random.Rng,
+) -> Point {
+  if items.size < 64 { return point_of(items[rng.below(items.size)]) }
+
+  var sample = List.filled_by(items.size.isqrt() / 2, _ => point_of(items[rng.below(items.size)]))
+  sample.sort_with(before)
+  sample[n * sample.size / items.size]
+}
+
+// Moves the items that pass a test to the front, and returns how many there are.
+fn move_to_front<T: Owned>(edit items: [T], passes: fn(T) -> Bool) -> Int {
+  claim is_permutation(items, old items)
+
   var count = 0
   for at in 0..items.size {
-    if line.side(point_of(items[at])) == side {
-      items.swap(count, at)
-      count += 1
-    }
+    // Swapping every item avoids a branch that can't be predicted.
+    has_passed = passes(items[at])
+    items.swap(count, at)
+    count += Int(has_passed)
   }
 
   count

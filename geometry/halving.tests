@@ -1,3 +1,5 @@
+import ./line { Line }
+
 type Small = Int where -4 <= it <= 4
 
 // Whether no point of the first half is above the line, none of the second is below it, and those

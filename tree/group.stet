@@ -6,7 +6,8 @@
 
 import ../geometry/halving { halve, halve_both }
 import ../geometry/hull { Hull }
-import ./site { Site }
+import ../geometry/line { Point }
+import ./site { Site, item_points, order_is_ignored }
 
 // The most sites that a group holds without being divided.
 pub type LeafSize = Size where it >= 1
@@ -17,6 +18,8 @@ pub type Group<T: Owned + Copy> {
   pub readonly total: T,
   pub readonly parts: Parts<T>,
 }
+  claim @count == points_in(@parts).size
+  claim every point in points_in(@parts) { @hull.covers(point) }
 
 pub type Parts<T: Owned + Copy> = sites(List<Site<T>>) | halves(Group<T>, Group<T>)
 
@@ -28,8 +31,12 @@ pub fn Group.new(
 ) -> Group<T> {
   require sites.size > 0
 
+  claim is_permutation(points_in(result.parts), item_points(old sites))
+
   halve(edit sites, site => site.point)
-  divide(edit sites, leaf_size, combine)
+  root = divide(edit sites, leaf_size, combine)
+  proof order_is_ignored(sites, old sites)
+  root
 }
 
 // If the sites are too many for a leaf, a line must already part their first half from the rest.
@@ -40,6 +47,9 @@ fn divide<T: Owned + Copy>(
 ) -> Group<T> {
   require sites.size > 0
 
+  claim is_permutation(sites, old sites)
+  claim points_in(result.parts) == item_points(sites)
+
   if sites.size <= leaf_size { return leaf(sites, combine) }
 
   middle = sites.size / 2
@@ -47,13 +57,22 @@ fn divide<T: Owned + Copy>(
     halve_both(edit sites[..middle], edit sites[middle..], site => site.point)
   }
 
+  prove is_permutation(sites[..middle], (old sites)[..middle])
+  prove is_permutation(sites[middle..], (old sites)[middle..])
   first = divide(edit sites[..middle], leaf_size, combine)
+  prove is_permutation(sites[..middle], (old sites)[..middle])
+  prove is_permutation(sites[middle..], (old sites)[middle..])
   second = divide(edit sites[middle..], leaf_size, combine)
+  prove points_in(first.parts) == item_points(sites[..middle])
+  prove points_in(second.parts) == item_points(sites[middle..])
+  proof halves_rejoin(sites, old sites, middle)
   join(first, second, combine)
 }
 
 fn leaf<T: Owned + Copy>(sites: [Site<T>], combine: fn(take T, T) -> T) -> Group<T> {
   require sites.size > 0
+
+  claim points_in(result.parts) == item_points(sites)
 
   var total = sites[0].total
   for site in sites[1..] { total = combine(total, site.total) }
@@ -71,10 +90,30 @@ fn join<T: Owned + Copy>(
   take second: Group<T>,
   combine: fn(take T, T) -> T,
 ) -> Group<T> {
+  claim points_in(result.parts) == points_in(old first.parts) + points_in(old second.parts)
+
   Group {
     hull: first.hull.merged_with(second.hull),
     count: first.count + second.count,
     total: combine(first.total, second.total),
     parts: :halves(first, second),
   }
+}
+
+// The point of each item in a group.
+pub spec fn points_in<T: Owned + Copy>(parts: Parts<T>) -> [Point] {
+  match parts {
+    :sites(sites) => item_points(sites)
+    :halves(first, second) => points_in(first.parts) + points_in(second.parts)
+  }
+}
+
+proof fn halves_rejoin<T: Owned + Copy>(a: [Site<T>], b: [Site<T>], middle: Int) {
+  require 0 <= middle <= a.size, a.size == b.size
+  require is_permutation(a[..middle], b[..middle]), is_permutation(a[middle..], b[middle..])
+
+  claim is_permutation(a, b)
+  claim item_points(a) == item_points(a[..middle]) + item_points(a[middle..])
+
+  prove identical(a, a[..middle] + a[middle..]) and identical(b, b[..middle] + b[middle..])
 }

@@ -1,7 +1,8 @@
 // Walks the tree, opening only the groups that a border crosses.
 
 import ../geometry/region { Region, placement }
-import ./group { Group }
+import ./group { Group, points_in }
+import ./site { Site, item_points }
 
 // Each group that a query looks at is accepted whole, rejected whole or opened.
 pub data Work {
@@ -17,6 +18,8 @@ pub data Count { count: Int = 0, work: Work = Work {} }
 
 // Adds the group's items that are in the region to `found`, and passes their totals to `accept`.
 pub fn search<T: Owned + Copy>(group: Group<T>, region: Region, edit found: Count, accept: fn(T)) {
+  claim found.count == old found.count + points_in(group.parts).count(point => region.has(point))
+
   match placement(group.hull, region) {
     :outside => found.work.rejected_groups += 1
     :inside => {
@@ -33,15 +36,22 @@ pub fn search<T: Owned + Copy>(group: Group<T>, region: Region, edit found: Coun
           search(first, narrowed, edit found, accept)
           search(second, narrowed, edit found, accept)
         }
-        :sites(sites) => {
-          found.work.tested_points += sites.size
-          for site in sites {
-            if not narrowed.has(site.point) { continue }
-            found.count += site.count
-            accept(site.total)
-          }
-        }
+        :sites(sites) => scan(sites, narrowed, edit found, accept)
       }
     }
+  }
+}
+
+fn scan<T: Owned + Copy>(sites: [Site<T>], region: Region, edit found: Count, accept: fn(T)) {
+  claim found.count == old found.count + item_points(sites).count(point => region.has(point))
+
+  found.work.tested_points += sites.size
+  for at, site in sites {
+    invariant found.count
+      == old found.count + item_points(sites[..at]).count(point => region.has(point))
+
+    if not region.has(site.point) { continue }
+    found.count += site.count
+    accept(site.total)
   }
 }

@@ -5,15 +5,19 @@ import ../geometry/line { Point }
 pub data Item<T: Owned + Copy> { point: Point, value: T }
 
 // All the items at one point.
-pub data Site<T: Owned + Copy> { point: Point, count: Int, total: T }
+pub data Site<T: Owned + Copy> { point: Point, count: Int, total: T } where count > 0
 
 pub fn sites_of<T: Owned + Copy>(
   take items: List<Item<T>>,
   combine: fn(take T, T) -> T,
 ) -> List<Site<T>> {
+  claim is_permutation(item_points(result), (old items).map(item => item.point))
+
   items.sort_by(item => item.point)
   var sites = List<Site<T>>()
-  for item in items {
+  for at, item in items {
+    invariant item_points(sites) == items[..at].map(each => each.point)
+
     if sites.last()?.point == item.point and sites.pop() is some(site) {
       total = combine(site.total, item.value)
       sites.push(Site { point: item.point, count: site.count + 1, total })
@@ -23,4 +27,34 @@ pub fn sites_of<T: Owned + Copy>(
   }
 
   sites
+}
+
+// The sites' points, each repeated once for every item that's there.
+pub spec fn item_points<T: Owned + Copy>(sites: [Site<T>]) -> [Point] {
+  sites.flat_map(site => copies(site.point, site.count))
+}
+
+pub spec fn copies(point: Point, count: Int) -> [Point] {
+  claim result.size == max(count, 0)
+  claim every each in result { each == point }
+
+  if count <= 0 { [] } else { copies(point, count - 1) + [point] }
+}
+
+pub proof fn order_is_ignored<T: Owned + Copy>(a: [Site<T>], b: [Site<T>]) {
+  require is_permutation(a, b)
+
+  claim is_permutation(item_points(a), item_points(b))
+
+  prove every point: Point {
+    item_points(a).count_of(point) == item_points(b).count_of(point)
+  } by {
+    copies_add_up(a, point)
+    copies_add_up(b, point)
+  }
+}
+
+proof fn copies_add_up<T: Owned + Copy>(sites: [Site<T>], point: Point) {
+  claim item_points(sites).count_of(point)
+    == sites.sum(site => copies(site.point, site.count).count_of(point))
 }
