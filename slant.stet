@@ -95,6 +95,10 @@ pub fn Index.total(self, region: Region) -> Answer<T> {
 // Counts and combines the items below a line, on it and above it. Every group that isn't opened
 // goes to one of the three, so none is rejected.
 pub fn Index.split(self, line: Line) -> Split<T> {
+  claim result.below.count == @points().count(point => line.height(point) < 0)
+  claim result.on.count == @points().count(point => line.height(point) == 0)
+  claim result.above.count == @points().count(point => line.height(point) > 0)
+
   var counts = BySide<Int> { below: 0, on: 0, above: 0 }, work = Work {}
   var totals = BySide<T?> { below: none, on: none, above: none }
   if @root is some(root) {

@@ -1,8 +1,9 @@
 // Shares out a tree's items among the two sides of a line and the line itself, in one walk.
 
-import ../geometry/line { Line, Side }
-import ./group { Group }
+import ../geometry/line { Line, Point, Side }
+import ./group { Group, points_in }
 import ./search { Work }
+import ./site { Site, item_points }
 
 // A value for each side of a line.
 pub data BySide<V: Owned> { below: V, on: V, above: V }
@@ -23,6 +24,8 @@ pub fn share_out<T: Owned + Copy>(
   edit work: Work,
   accept: fn(Side, T),
 ) {
+  claim has_gained(counts, old counts, points_in(group.parts), line)
+
   lowest_side = line.side(group.hull.lowest(line))
   if line.side(group.hull.highest(line)) == lowest_side {
     work.accepted_groups += 1
@@ -39,13 +42,31 @@ pub fn share_out<T: Owned + Copy>(
       share_out(first, line, edit counts, edit work, accept)
       share_out(second, line, edit counts, edit work, accept)
     }
-    :sites(sites) => {
-      work.tested_points += sites.size
-      for site in sites {
-        side = line.side(site.point)
-        counts.at(side) += site.count
-        accept(side, site.total)
-      }
-    }
+    :sites(sites) => share_out_sites(sites, line, edit counts, edit work, accept)
   }
+}
+
+fn share_out_sites<T: Owned + Copy>(
+  sites: [Site<T>],
+  line: Line,
+  edit counts: BySide<Int>,
+  edit work: Work,
+  accept: fn(Side, T),
+) {
+  claim has_gained(counts, old counts, item_points(sites), line)
+
+  work.tested_points += sites.size
+  for at, site in sites {
+    invariant has_gained(counts, old counts, item_points(sites[..at]), line)
+
+    side = line.side(site.point)
+    counts.at(side) += site.count
+    accept(side, site.total)
+  }
+}
+
+spec fn has_gained(after: BySide<Int>, before: BySide<Int>, points: [Point], line: Line) -> Bool {
+  after.below == before.below + points.count(point => line.height(point) < 0)
+    and after.on == before.on + points.count(point => line.height(point) == 0)
+    and after.above == before.above + points.count(point => line.height(point) > 0)
 }
