@@ -13,3 +13,9 @@
 4. A group that's wholly inside or wholly outside my region is never opened, and the work that's reported is the work that was done.
 5. Every group is divided by a line into balanced halves, so no layout of points turns a query into a full scan.
 6. A shape that isn't a convex polygon is refused, and never answered as if it were some other shape.
+
+## Other rules
+- A line whose a and b are both 0 is allowed. Every point is then on the same side of it, by how 0 compares with c.
+- If a polygon's corner is repeated in a row, the border of its last copy is the one that counts.
+- A group of at most 64 distinct points isn't divided, and opening it tests them all.
+- A line's `a` and `b` may be as large as the difference of two Ints, and `c` may be any i128 but the least.
