@@ -72,6 +72,7 @@ Both halves of a group are halved by one shared line, so a half-plane opens O(n^
 - `count` and `total` count exactly the items, of those you gave, for which `region.has` is true.
 - A half-plane has just the points that its inequality allows, open or closed, in exact arithmetic.
 - `split` counts exactly the items below, on and above its line, and the three counts add up to all of them.
+- A query's `work` never shows a group as opened if its items are all inside the region, or all outside a half-plane. Nor does a split's, if they're all below, all on or all above its line.
 
 The proofs cover calls that return, and are checked for Int values and the demo's record.
 
@@ -79,6 +80,6 @@ The proofs cover calls that return, and are checked for Int values and the demo'
 
 - A total combines the value of each counted item once.
 - A polygon's region is the shape that its corners and borders describe, and bad polygons are refused.
-- A group whose hull is wholly inside or outside is never opened, and `work` is exact. Both are compared with an independent model.
+- A group whose hull is wholly outside a polygon is never opened, and `work` is exactly the work done. Both are compared with an independent model.
 - Groups are balanced and parted by lines, and hostile layouts keep to the bound above.
 - Calls end, and don't panic. Overflows and indexes that aren't proved safe are checked at run time.

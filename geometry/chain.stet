@@ -12,6 +12,7 @@ pub fn left_turning_chain(points: [Point], half: Half) -> List<Point> {
   }
 
   claim is_convex(result, half)
+  claim every corner in result { points.has(corner) }
   claim every line: Line {
     if facing(line) == half { reaches_all(result, line, points) }
   }
@@ -19,6 +20,7 @@ pub fn left_turning_chain(points: [Point], half: Half) -> List<Point> {
   var chain = List<Point>()
   for at, point in points {
     invariant is_convex(chain, half)
+    invariant every corner in chain { points.has(corner) }
     invariant every corner in chain {
       every i in at..points.size { precedes(corner, points[i], half) }
     }
@@ -39,7 +41,7 @@ fn extend(edit chain: List<Point>, point: Point, half: Half) {
   proved require every corner in chain { precedes(corner, point, half) }
 
   claim is_convex(chain, half)
-  claim every corner in chain { corner == point or precedes(corner, point, half) }
+  claim every corner in chain { corner == point or (old chain).has(corner) }
   claim every line: Line {
     if facing(line) == half {
       reaches_all(chain, line, old chain) and reaches(chain, line, point)
@@ -70,6 +72,7 @@ pub fn peak(chain: [Point], line: Line) -> Point {
   require chain.size > 0
   proved require is_convex(chain, facing(line))
 
+  claim chain.has(result)
   claim every corner in chain { line.height(corner) <= line.height(result) }
 
   var low = 0, high = chain.size - 1

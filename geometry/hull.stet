@@ -13,6 +13,9 @@ pub fn Hull.around(take points: List<Point>) -> Hull {
   require points.size > 0
 
   claim every point in old points { result.covers(point) }
+  claim every point: Point {
+    if result.has_corner(point) { (old points).has(point) }
+  }
 
   points.sort()
   points.dedup()
@@ -26,6 +29,10 @@ pub fn Hull.merged_with(self, other: Hull) -> Hull {
     if @covers(point) or other.covers(point) { result.covers(point) }
   }
 
+  claim every point: Point {
+    if result.has_corner(point) { @has_corner(point) or other.has_corner(point) }
+  }
+
   Hull.around(@lower + @upper + other.lower + other.upper)
 }
 
@@ -36,6 +43,7 @@ pub fn Hull.corners(self) -> List<Point> {
 
 // Returns a corner that's as far above the line as any point in the hull.
 pub fn Hull.highest(self, line: Line) -> Point {
+  claim @has_corner(result)
   claim every point: Point {
     if @covers(point) { line.height(point) <= line.height(result) }
   }
@@ -44,6 +52,7 @@ pub fn Hull.highest(self, line: Line) -> Point {
 }
 
 pub fn Hull.lowest(self, line: Line) -> Point {
+  claim @has_corner(result)
   claim every point: Point {
     if @covers(point) { line.height(point) >= line.height(result) }
   }
@@ -67,3 +76,5 @@ pub spec fn Hull.covers(self, point: Point) -> Bool {
     reaches(if line.b > 0 { @upper } else { @lower }, line, point)
   }
 }
+
+pub spec fn Hull.has_corner(self, point: Point) -> Bool { @lower.has(point) or @upper.has(point) }

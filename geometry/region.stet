@@ -14,6 +14,7 @@ type Edge { plane: HalfPlane, end: Point? }
 
 // The points where a * x + b * y > c, or >= c if the border is closed.
 pub fn Region.above(line: Line, border: Border) -> Region {
+  claim result.is_half_plane()
   claim every point: Point {
     result.has(point)
       == if border is :closed { line.height(point) >= 0 } else { line.height(point) > 0 }
@@ -24,6 +25,7 @@ pub fn Region.above(line: Line, border: Border) -> Region {
 
 // The points where a * x + b * y < c, or <= c if the border is closed.
 pub fn Region.below(line: Line, border: Border) -> Region {
+  claim result.is_half_plane()
   claim every point: Point {
     result.has(point)
       == if border is :closed { line.height(point) <= 0 } else { line.height(point) < 0 }
@@ -61,6 +63,8 @@ pub fn Region.hull_of(points: [Point], border: Border) -> Region fails BadPolygo
 
 pub fn Region.has(self, point: Point) -> Bool { is_inside(point, @edges) }
 
+pub spec fn Region.is_half_plane(self) -> Bool { @edges.size == 1 }
+
 fn is_inside(point: Point, edges: [Edge]) -> Bool { edges.all(edge => edge.plane.has(point)) }
 
 // `:crossed` holds a region with just the borders that cross the hull. Within the hull it's the
@@ -78,12 +82,29 @@ pub fn placement(hull: Hull, region: Region) -> Placement {
     }
   }
 
+  claim if result is :crossed(_) {
+    any point: Point { hull.has_corner(point) and not region.has(point) }
+  }
+
+  claim if result is :crossed(narrowed) and region.is_half_plane() {
+    narrowed.is_half_plane() and any point: Point { hull.has_corner(point) and region.has(point) }
+  }
+
   var crossing = List<Edge>()
   for at, edge in region.edges {
     invariant every point: Point {
       if hull.covers(point) {
         is_inside(point, crossing) == is_inside(point, region.edges[..at])
       }
+    }
+
+    invariant crossing.size <= at
+    invariant if crossing.size > 0 {
+      any point: Point { hull.has_corner(point) and not region.has(point) }
+    }
+
+    invariant if at > 0 and region.is_half_plane() {
+      any point: Point { hull.has_corner(point) and region.has(point) }
     }
 
     plane = edge.plane

@@ -7,7 +7,7 @@
 import ../geometry/halving { halve, halve_both }
 import ../geometry/hull { Hull }
 import ../geometry/line { Point }
-import ./site { Site, item_points, order_is_ignored }
+import ./site { Site, has_same_points, item_points, order_is_ignored }
 
 // The most sites that a group holds without being divided.
 pub type LeafSize = Size where it >= 1
@@ -20,6 +20,9 @@ pub type Group<T: Owned + Copy> {
 }
   claim @count == points_in(@parts).size
   claim every point in points_in(@parts) { @hull.covers(point) }
+  claim every point: Point {
+    if @hull.has_corner(point) { points_in(@parts).has(point) }
+  }
 
 pub type Parts<T: Owned + Copy> = sites(List<Site<T>>) | halves(Group<T>, Group<T>)
 
@@ -39,6 +42,7 @@ pub fn Group.new(
   root
 }
 
+// allow(may-not-terminate): Each call gets half of its caller's sites, of which there are at least 2.
 // If the sites are too many for a leaf, a line must already part their first half from the rest.
 fn divide<T: Owned + Copy>(
   edit sites: [Site<T>],
@@ -74,6 +78,7 @@ fn leaf<T: Owned + Copy>(sites: [Site<T>], combine: fn(take T, T) -> T) -> Group
 
   claim points_in(result.parts) == item_points(sites)
 
+  proof has_same_points(sites)
   var total = sites[0].total
   for site in sites[1..] { total = combine(total, site.total) }
 

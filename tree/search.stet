@@ -20,6 +20,12 @@ pub data Count { count: Int = 0, work: Work = Work {} }
 pub fn search<T: Owned + Copy>(group: Group<T>, region: Region, edit found: Count, accept: fn(T)) {
   claim found.count == old found.count + points_in(group.parts).count(point => region.has(point))
 
+  // A group whose items are all inside isn't opened, nor is one whose items all miss a half-plane.
+  claim if found.work.opened_groups != old found.work.opened_groups {
+    points_in(group.parts).any(point => not region.has(point))
+      and (not region.is_half_plane() or points_in(group.parts).any(point => region.has(point)))
+  }
+
   match placement(group.hull, region) {
     :outside => found.work.rejected_groups += 1
     :inside => {

@@ -58,3 +58,18 @@ proof fn copies_add_up<T: Owned + Copy>(sites: [Site<T>], point: Point) {
   claim item_points(sites).count_of(point)
     == sites.sum(site => copies(site.point, site.count).count_of(point))
 }
+
+pub proof fn has_same_points<T: Owned + Copy>(sites: [Site<T>]) {
+  claim every point: Point {
+    item_points(sites).has(point) == sites.map(site => site.point).has(point)
+  }
+
+  if sites.last() is some(last) {
+    has_same_points(sites[..sites.size - 1])
+    prove item_points(sites)
+      == item_points(sites[..sites.size - 1]) + copies(last.point, last.count)
+    prove sites.map(site => site.point)
+      == sites[..sites.size - 1].map(site => site.point) + [last.point]
+    prove copies(last.point, last.count)[0] == last.point
+  }
+}

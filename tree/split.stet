@@ -26,6 +26,13 @@ pub fn share_out<T: Owned + Copy>(
 ) {
   claim has_gained(counts, old counts, points_in(group.parts), line)
 
+  // A group isn't opened if its items are all below the line, all on it or all above it.
+  claim if work.opened_groups != old work.opened_groups {
+    any p in points_in(group.parts) {
+      any q in points_in(group.parts) { line.side(p) != line.side(q) }
+    }
+  }
+
   lowest_side = line.side(group.hull.lowest(line))
   if line.side(group.hull.highest(line)) == lowest_side {
     work.accepted_groups += 1
