@@ -19,8 +19,6 @@ pub fn left_turning_chain(points: [Point], half: Half) -> List<Point> {
 
   var chain = List<Point>()
   for at, point in points {
-    invariant is_convex(chain, half)
-    invariant every corner in chain { points.has(corner) }
     invariant every corner in chain {
       every i in at..points.size { precedes(corner, points[i], half) }
     }
@@ -50,7 +48,7 @@ fn extend(edit chain: List<Point>, point: Point, half: Half) {
 
   var kept = chain.size
   while kept >= 2 and turn(chain[kept - 2], chain[kept - 1], point) is not :above {
-    invariant 0 <= kept <= chain.size and (kept > 0 or chain.size == 0)
+    // No corner that's dropped is higher than both ends of the edge that replaces it.
     invariant every line: Line {
       every i in kept..chain.size {
         if facing(line) == half {
@@ -77,7 +75,6 @@ pub fn peak(chain: [Point], line: Line) -> Point {
 
   var low = 0, high = chain.size - 1
   while low < high {
-    invariant 0 <= low <= high < chain.size
     invariant every i in 0..low { line.height(chain[i]) <= line.height(chain[low]) }
     invariant every i in high..chain.size { line.height(chain[i]) <= line.height(chain[high]) }
 

@@ -98,13 +98,8 @@ pub fn placement(hull: Hull, region: Region) -> Placement {
       }
     }
 
-    invariant crossing.size <= at
     invariant if crossing.size > 0 {
       any point: Point { hull.has_corner(point) and not region.has(point) }
-    }
-
-    invariant if at > 0 and region.is_half_plane() {
-      any point: Point { hull.has_corner(point) and region.has(point) }
     }
 
     plane = edge.plane

@@ -64,12 +64,9 @@ fn divide<T: Owned + Copy>(
   prove is_permutation(sites[..middle], (old sites)[..middle])
   prove is_permutation(sites[middle..], (old sites)[middle..])
   first = divide(edit sites[..middle], leaf_size, combine)
-  prove is_permutation(sites[..middle], (old sites)[..middle])
-  prove is_permutation(sites[middle..], (old sites)[middle..])
   second = divide(edit sites[middle..], leaf_size, combine)
   prove points_in(first.parts) == item_points(sites[..middle])
   prove points_in(second.parts) == item_points(sites[middle..])
-  proof halves_rejoin(sites, old sites, middle)
   join(first, second, combine)
 }
 
@@ -111,14 +108,4 @@ pub spec fn points_in<T: Owned + Copy>(parts: Parts<T>) -> [Point] {
     :sites(sites) => item_points(sites)
     :halves(first, second) => points_in(first.parts) + points_in(second.parts)
   }
-}
-
-proof fn halves_rejoin<T: Owned + Copy>(a: [Site<T>], b: [Site<T>], middle: Int) {
-  require 0 <= middle <= a.size, a.size == b.size
-  require is_permutation(a[..middle], b[..middle]), is_permutation(a[middle..], b[middle..])
-
-  claim is_permutation(a, b)
-  claim item_points(a) == item_points(a[..middle]) + item_points(a[middle..])
-
-  prove identical(a, a[..middle] + a[middle..]) and identical(b, b[..middle] + b[middle..])
 }

@@ -46,6 +46,7 @@ pub proof fn order_is_ignored<T: Owned + Copy>(a: [Site<T>], b: [Site<T>]) {
 
   claim is_permutation(item_points(a), item_points(b))
 
+  // How often a point appears is a sum over the sites, which their order can't change.
   prove every point: Point {
     item_points(a).count_of(point) == item_points(b).count_of(point)
   } by {
@@ -64,12 +65,5 @@ pub proof fn has_same_points<T: Owned + Copy>(sites: [Site<T>]) {
     item_points(sites).has(point) == sites.map(site => site.point).has(point)
   }
 
-  if sites.last() is some(last) {
-    has_same_points(sites[..sites.size - 1])
-    prove item_points(sites)
-      == item_points(sites[..sites.size - 1]) + copies(last.point, last.count)
-    prove sites.map(site => site.point)
-      == sites[..sites.size - 1].map(site => site.point) + [last.point]
-    prove copies(last.point, last.count)[0] == last.point
-  }
+  if sites.last() is some(last) { has_same_points(sites[..sites.size - 1]) }
 }
