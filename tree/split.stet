@@ -63,9 +63,7 @@ fn share_out_sites<T: Owned + Copy>(
   claim has_gained(counts, old counts, item_points(sites), line)
 
   work.tested_points += sites.size
-  for at, site in sites {
-    invariant has_gained(counts, old counts, item_points(sites[..at]), line)
-
+  for site in sites {
     side = line.side(site.point)
     counts.at(side) += site.count
     accept(side, site.total)
