@@ -11,7 +11,7 @@
 2. A point on a border is counted if I asked for that border closed, and isn't if I asked for it open, however large the numbers are.
 3. The two sides of a line and the points on it account for every item once.
 4. A group that's wholly inside or wholly outside my region is never opened, and the work that's reported is the work that was done.
-5. Every group is divided by a line into balanced halves, so no layout of points turns a query into a full scan.
+5. Every group is divided by a line into balanced halves, so no layout of points makes one straight border cross most of a large index's groups.
 6. A shape that isn't a convex polygon is refused, and never answered as if it were some other shape.
 
 ## Other rules

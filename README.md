@@ -67,6 +67,8 @@ Both halves of a group are halved by one shared line, so a half-plane opens O(n^
 | Triangle | 0.35 ms | 8 ms |
 | Lasso of about ten corners | 0.65 ms | 21 ms |
 
+Ten million points take 7 s to build, and 1 to 3 ms a query. Memory is usually linear, but grows as n log n if most points lie on one convex curve, since each is then a corner of every hull that it's in. The benchmark includes that layout, and peaks at 0.4 GB for a million points and 5.5 GB for ten million.
+
 ## What's proved
 
 - `count` and `total` count exactly the items, of those you gave, for which `region.has` is true.
