@@ -63,7 +63,9 @@ fn share_out_sites<T: Owned + Copy>(
   claim has_gained(counts, old counts, item_points(sites), line)
 
   work.tested_points += sites.size
-  for site in sites {
+  for at, site in sites {
+    invariant has_gained(counts, old counts, item_points(sites[..at]), line)
+
     side = line.side(site.point)
     counts.at(side) += site.count
     accept(side, site.total)
