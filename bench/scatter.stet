@@ -1,0 +1,148 @@
+// Indexes a scatter plot of overlapping, slanted clusters, and asks it a mix of queries. It prints
+// checksums of the answers and of the work, so that two builds can be compared, and logs the times.
+// Its argument is the number of points, which is two million if it's left out.
+
+import math { tau }
+import random
+
+import slant { Border, Index, Item, Line, Point, Region, Work }
+
+table Shape  | queries: Int {
+  half_plane | 8000
+  split      | 2000
+  triangle   | 4000
+  polygon    | 4000
+  lasso      | 2000
+}
+
+// An ellipse, whose long axis is turned by `tilt` radians.
+data Oval { x: F64, y: F64, length: F64, width: F64, tilt: F64 }
+
+const clusters = [
+  Oval { x: 350e3, y: 400e3, length: 90e3, width: 30e3, tilt: 0.6 },
+  Oval { x: 520e3, y: 480e3, length: 110e3, width: 25e3, tilt: -0.4 },
+  Oval { x: 600e3, y: 620e3, length: 80e3, width: 40e3, tilt: 1.1 },
+  Oval { x: 430e3, y: 600e3, length: 70e3, width: 15e3, tilt: 2.3 },
+  Oval { x: 650e3, y: 380e3, length: 75e3, width: 35e3, tilt: 0.2 },
+  Oval { x: 480e3, y: 330e3, length: 60e3, width: 20e3, tilt: 1.8 },
+]
+
+fn add(a: Int, b: Int) -> Int { a + b }
+
+fn Oval.at(self, along: F64, across: F64) -> Point {
+  (u, v) = (along * @length, across * @width)
+  (cos, sin) = (@tilt.cos(), @tilt.sin())
+  Point((@x + u * cos - v * sin).to_int_clamped(), (@y + u * sin + v * cos).to_int_clamped())
+}
+
+fn cluster_point(edit rng: random.Rng) -> Point {
+  (along, across) = rng.normal32_pair()
+  clusters[rng.below(clusters.size)].at(F64(along), F64(across))
+}
+
+// One item in a hundred shares the point of an earlier one.
+fn scatter(size: Size, edit rng: random.Rng) -> List<Item<Int>> {
+  var items = List<Item<Int>>()
+  items.reserve_exact(size)
+  for i in 0..size {
+    point = if i % 100 == 99 { items[rng.below(i)].point } else { cluster_point(edit rng) }
+    items.push(Item { point, value: 1 + rng.below(10_000) })
+  }
+
+  items
+}
+
+// Goes once around an oval in the clusters. The radius drifts by up to `wobble` at each step.
+fn outline(size: Size, wobble: F64, edit rng: random.Rng) -> List<Point> {
+  center = cluster_point(edit rng)
+  length = 30e3 + 150e3 * rng.float()
+  width = length * (0.7 + 0.3 * rng.float())
+  oval = Oval { x: F64(center.x), y: F64(center.y), length, width, tilt: tau * rng.float() }
+  var radius = 1.0
+  List.filled_by(size, i => {
+    angle = tau * (F64(i) + 0.8 * rng.float()) / F64(size)
+    radius += wobble * (2.0 * rng.float() - 1.0) + 0.1 * (1.0 - radius)
+    oval.at(radius * angle.cos(), radius * angle.sin())
+  })
+}
+
+fn points_for(shape: Shape, edit rng: random.Rng) -> List<Point> {
+  match shape {
+    :half_plane | :split => List.filled_by(2, _ => cluster_point(edit rng))
+    :triangle => List.filled_by(3, _ => cluster_point(edit rng))
+    :polygon => outline(rng.between(4, 12), 0.0, edit rng)
+    :lasso => outline(rng.between(50, 500), 0.01, edit rng)
+  }
+}
+
+data Checksums { answers: u64 = 0, work: u64 = 0, opened: Int = 0, tested: Int = 0 }
+
+fn mixed(hash: u64, number: Int) -> u64 { hash *% 1_000_003 +% u64.wrap(number) }
+
+fn Checksums.add_answer(edit self, count: Int, total: Int?) {
+  @answers = mixed(mixed(@answers, count), total else -1)
+}
+
+fn Checksums.add_work(edit self, work: Work) {
+  @work = mixed(mixed(@work, work.accepted_groups), work.rejected_groups)
+  @opened += work.opened_groups
+  @tested += work.tested_points
+}
+
+fn ask(index: Index<Int>, shape: Shape, points: [Point], number: Int, edit sums: Checksums) {
+  border: Border = if number / 2 % 2 == 0 { :open } else { :closed }
+  region = match shape {
+    :half_plane => Region.above(Line.through(points[0], points[1]), border)
+    :triangle => Region.triangle(points[0], points[1], points[2], border)
+    :polygon => Region.polygon(points, border)
+    :lasso => Region.hull_of(points, border)
+    :split => {
+      sides = index.split(Line.through(points[0], points[1]))
+      for side in [sides.below, sides.on, sides.above] { sums.add_answer(side.count, side.total) }
+      sums.add_work(sides.work)
+      return
+    }
+  }
+
+  if number % 2 == 0 {
+    found = index.count(region)
+    sums.add_answer(found.count, none)
+    sums.add_work(found.work)
+  } else {
+    found = index.total(region)
+    sums.add_answer(found.count, found.total)
+    sums.add_work(found.work)
+  }
+}
+
+fn main() -> u8 {
+  size = match Env.args() {
+    [] => 2_000_000
+    [arg] if arg.to_int() is some(n) and n >= 0 => n
+    else => {
+      Log.line("usage: scatter [POINTS]")
+      return 2
+    }
+  }
+
+  var rng = random.new(1)
+  items = scatter(size, edit rng)
+  start = Clock.monotonic()
+  index = Index<Int>.new(items, add)
+  var whole = Clock.monotonic() - start
+  Log.line("build: {whole}")
+
+  for shape in Shape.all {
+    inputs = List.filled_by(shape.queries, _ => points_for(shape, edit rng))
+    var sums = Checksums {}
+    began = Clock.monotonic()
+    for number, points in inputs { ask(index, shape, points, number, edit sums) }
+    spent = Clock.monotonic() - began
+    whole += spent
+    Log.line("{shape.name}: {spent}, or {spent / shape.queries} each")
+    Console.print("{shape.name}: {sums}")
+  }
+
+  Log.line("in all: {whole}")
+  0
+}
