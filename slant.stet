@@ -7,10 +7,12 @@ import ./geometry/half_plane
 import ./geometry/line as lines
 import ./geometry/outline
 import ./geometry/region as regions
-import ./tree/group { Group, LeafSize, points_in }
-import ./tree/search as searches { search }
+import ./tree/layout { Layout, LeafSize }
+import ./tree/order { put_in_order }
 import ./tree/site { sites_of }
-import ./tree/split { BySide, share_out }
+import ./tree/totals { Totals }
+import ./tree/tree { Tree }
+import ./tree/walk as walks { Query, walk }
 
 pub type Point = lines.Point
 pub type Line = lines.Line
@@ -22,8 +24,9 @@ pub type Border = half_plane.Border
 pub type Region = regions.Region
 pub type BadPolygon = outline.BadPolygon
 pub type Item<T: Owned + Copy> = site.Item<T>
-pub type Work = searches.Work
-pub type Count = searches.Count
+pub type Work = walks.Work
+
+pub data Count { count: Int = 0, work: Work = Work {} }
 
 // `total` is none if there are no items to combine.
 pub data Answer<T: Owned + Copy> { count: Int, total: T?, work: Work }
@@ -37,14 +40,15 @@ pub data Split<T: Owned + Copy> { below: Tally<T>, on: Tally<T>, above: Tally<T>
 const usual_leaf_size = 64
 
 pub type Index<T: Owned + Copy> {
-  root: Group<T>?,  // This is none if there are no items.
-  combine: fn(take T, T) -> T,
+  groups: Groups<T>?,  // This is none if there are no items.
 }
+
+type Groups<T: Owned + Copy> { tree: Tree, totals: Totals<T> }
 
 // Builds an index, which never changes afterward. `combine` is a named function whose result
 // doesn't depend on how values are ordered or grouped, such as a sum, a maximum or a union.
 pub fn Index.new(take items: List<Item<T>>, take combine: fn(take T, T) -> T) -> Index<T> {
-  claim is_permutation(result.points(), (old items).map(item => item.point))
+  tested claim is_permutation(result.points(), (old items).map(item => item.point))
 
   Index.with_leaf_size(items, combine, usual_leaf_size)
 }
@@ -54,70 +58,55 @@ fn Index.with_leaf_size(
   take combine: fn(take T, T) -> T,
   leaf_size: LeafSize,
 ) -> Index<T> {
-  claim is_permutation(result.points(), (old items).map(item => item.point))
+  tested claim is_permutation(result.points(), (old items).map(item => item.point))
 
-  sites = sites_of(items, combine)
-  if sites.is_empty() { return Index { root: none, combine } }
-  Index { root: Group.new(sites, leaf_size, combine), combine }
+  var sites = sites_of(items, combine)
+  most_at_a_site = sites.max_by(site => site.count)?.count else return Index { groups: none }
+  put_in_order(edit sites, leaf_size)
+  layout = Layout.new(sites.size, leaf_size)
+  tree = Tree.new(layout, most_at_a_site, at => (sites[at].point, sites[at].count))
+  Index { groups: Groups { tree, totals: Totals.new(layout, combine, at => sites[at].total) } }
 }
 
 // The number of items.
 pub fn Index.size(self) -> Int {
-  claim result == @points().size
-
-  if @root is some(root) { root.count } else { 0 }
+  if @groups is some(groups) { groups.tree.item_count() } else { 0 }
 }
 
 // Counts the items in a region, without combining their values.
 pub fn Index.count(self, region: Region) -> Count {
-  claim result.count == @points().count(point => region.has(point))
-
-  var found = Count {}
-  if @root is some(root) {
-    search(root, region, edit found, _ => {})
-  }
-
-  found
+  groups = @groups else return Count {}
+  query = Query.new(region, false)
+  found = walk(groups.tree, query)
+  Count { count: found.above_count, work: found.work(query) }
 }
 
 // Counts the items in a region, and combines their values.
 pub fn Index.total(self, region: Region) -> Answer<T> {
-  claim result.count == @points().count(point => region.has(point))
-
-  var found = Count {}, total: T? = none
-  if @root is some(root) {
-    search(root, region, edit found, part => @add(edit total, part))
-  }
-
-  Answer { count: found.count, total, work: found.work }
+  groups = @groups else return Answer { count: 0, total: none, work: Work {} }
+  query = Query.new(region, false)
+  found = walk(groups.tree, query)
+  Answer { count: found.above_count, total: groups.totals.of(found.above), work: found.work(query) }
 }
 
 // Counts and combines the items below a line, on it and above it. Every group that isn't opened
 // goes to one of the three, so none is rejected.
 pub fn Index.split(self, line: Line) -> Split<T> {
-  claim result.below.count == @points().count(point => line.height(point) < 0)
-  claim result.on.count == @points().count(point => line.height(point) == 0)
-  claim result.above.count == @points().count(point => line.height(point) > 0)
-
-  var counts = BySide<Int> { below: 0, on: 0, above: 0 }, work = Work {}
-  var totals = BySide<T?> { below: none, on: none, above: none }
-  if @root is some(root) {
-    share_out(root, line, edit counts, edit work, (side, part) => @add(edit totals.at(side), part))
-  }
-
+  nothing = Tally<T> { count: 0, total: none }
+  groups = @groups else return Split { below: nothing, on: nothing, above: nothing, work: Work {} }
+  region = Region.above(line, :open)
+  query = Query.new(region, true)
+  found = walk(groups.tree, query)
+  below_count = @size() - found.on_count - found.above_count
   Split {
-    below: Tally { count: counts.below, total: totals.below },
-    on: Tally { count: counts.on, total: totals.on },
-    above: Tally { count: counts.above, total: totals.above },
-    work,
+    below: Tally { count: below_count, total: groups.totals.of(found.below) },
+    on: Tally { count: found.on_count, total: groups.totals.of(found.on) },
+    above: Tally { count: found.above_count, total: groups.totals.of(found.above) },
+    work: found.work(query),
   }
-}
-
-fn Index.add(self, edit total: T?, part: T) {
-  total = if total.take() is some(so_far) { @combine(so_far, part) } else { part }
 }
 
 // The point of each item, in no particular order. Only claims can use this.
 pub spec fn Index.points(self) -> [Point] {
-  if @root is some(root) { points_in(root.parts) } else { [] }
+  if @groups is some(groups) { groups.tree.points() } else { [] }
 }

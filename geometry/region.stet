@@ -10,7 +10,7 @@ import ./wedge { Wedge }
 pub type Region { edges: List<Edge> }
 
 // A polygon's edge ends at a corner, and a lone half-plane's doesn't end.
-type Edge { plane: HalfPlane, end: Point? }
+pub data Edge { plane: HalfPlane, end: Point? }
 
 // The points where a * x + b * y > c, or >= c if the border is closed.
 pub fn Region.above(line: Line, border: Border) -> Region {
@@ -64,6 +64,14 @@ pub fn Region.hull_of(points: [Point], border: Border) -> Region fails BadPolygo
 pub fn Region.has(self, point: Point) -> Bool { is_inside(point, @edges) }
 
 pub spec fn Region.is_half_plane(self) -> Bool { @edges.size == 1 }
+
+// These two aren't methods, since the package's callers would see those.
+pub fn edges_of(region: Region) -> [Edge] { region.edges }
+
+// Keeps the edges at some positions, which are in rising order.
+pub fn with_only(region: Region, positions: [Int]) -> Region {
+  Region { edges: positions.map(at => region.edges[at]) }
+}
 
 fn is_inside(point: Point, edges: [Edge]) -> Bool { edges.all(edge => edge.plane.has(point)) }
 

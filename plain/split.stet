@@ -2,8 +2,8 @@
 
 import ../geometry/line { Line, Point, Side }
 import ./group { Group, points_in }
-import ./search { Work }
-import ./site { Site, item_points }
+import ../tree/walk { Work }
+import ../tree/site { Site, item_points }
 
 // A value for each side of a line.
 pub data BySide<V: Owned> { below: V, on: V, above: V }

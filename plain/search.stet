@@ -1,18 +1,9 @@
 // Walks the tree, opening only the groups that a border crosses.
 
 import ../geometry/region { Region, placement }
+import ../tree/walk { Work }
 import ./group { Group, points_in }
-import ./site { Site, item_points }
-
-// Each group that a query looks at is accepted whole, rejected whole or opened.
-pub data Work {
-  accepted_groups: Int = 0,
-  rejected_groups: Int = 0,
-  opened_groups: Int = 0,
-
-  // The distinct points that were tested one by one, in the smallest groups that were opened.
-  tested_points: Int = 0,
-}
+import ../tree/site { Site, item_points }
 
 pub data Count { count: Int = 0, work: Work = Work {} }
 

@@ -1,12 +1,16 @@
-// Compares searches with a model that uses none of the package's geometry. The model writes regions
-// and hulls as inequalities, and asks whether they have a solution in real numbers.
+// Compares the plain search and the fast walk with a model that uses none of the package's
+// geometry. The model writes regions and hulls as inequalities, and asks whether they have a
+// solution in real numbers.
 
 import random
 
 import ../geometry/half_plane { Border }
 import ../geometry/hull { Hull }
 import ../geometry/line { Line, Point }
-import ./site { Item, Site, sites_of }
+import ../tree/layout { Layout }
+import ../tree/site { Item, Site, sites_of }
+import ../tree/tree { Tree }
+import ../tree/walk { Query, walk }
 import ./split { BySide, share_out }
 
 // a * x + b * y >= c, or > c if it's strict.
@@ -71,6 +75,16 @@ fn add_model_work(group: Group<Int>, edit work: Work, judge: fn([Point]) -> Verd
   }
 }
 
+// What the fast walk finds in a tree of the same groups.
+fn walked(group: Group<Int>, region: Region, is_split: Bool) -> Count {
+  sites = sites_in(group)
+  most = sites.map(site => site.count).max() else 1
+  tree = Tree.new(Layout.new(sites.size, 2), most, at => (sites[at].point, sites[at].count))
+  query = Query.new(region, is_split)
+  found = walk(tree, query)
+  Count { count: found.above_count, work: found.work(query) }
+}
+
 fn expect_matches_model(group: Group<Int>, region: Region, bounds: [Bound]) {
   var found = Count {}, total = 0, work = Work {}
   search(group, region, edit found, part => total += part)
@@ -83,6 +97,7 @@ fn expect_matches_model(group: Group<Int>, region: Region, bounds: [Bound]) {
   })
 
   expect found.work == work
+  expect walked(group, region, false) == found
 }
 
 fn expect_polygon_matches_model(group: Group<Int>, corners: [(Point, Border)]) {
@@ -144,4 +159,6 @@ test "a half-plane or a split opens just the groups that its line crosses" (seed
   })
 
   expect work == model_work
+  expect walked(group, Region.above(Line { a, b, c }, :open), true)
+    == Count { count: counts.above, work }
 }

@@ -1,4 +1,5 @@
-// A tree of groups, each with its hull and its total.
+// A tree of groups, each with its hull and its total. This folder is the plain version of tree/,
+// which only the tests use: the two must give the same answers, and report the same work.
 //
 // A group's two halves are themselves halved by one shared line. Any other line then misses at
 // least one of the four quarters, so it crosses O(n^0.695) groups however the points lie. This is
@@ -7,7 +8,7 @@
 import ../geometry/halving { halve, halve_both }
 import ../geometry/hull { Hull }
 import ../geometry/line { Point }
-import ./site { Site, has_same_points, item_points, order_is_ignored }
+import ../tree/site { Site, has_same_points, item_points, order_is_ignored }
 
 // The most sites that a group holds without being divided.
 pub type LeafSize = Size where it >= 1
