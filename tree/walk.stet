@@ -20,10 +20,20 @@ pub data Work {
 }
 
 // A region's inside counts as `:above`, and its outside as `:below`. Only a split has an `:on`.
-pub type Query { region: read Region, is_split: Bool, lines: List<FloatLine> }
+pub type Query {
+  region: read Region,
+  is_split: Bool,
+  lines: List<FloatLine>,
+
+  // A polygon's edge i runs from corner i to corner i + 1, so the first is repeated at the end.
+  corners: List<(F64, F64)>,
+}
 
 pub fn Query.new(region: Region, is_split: Bool) -> Query {
-  Query { region, is_split, lines: edges_of(region).map(edge => FloatLine.of(edge.plane.line)) }
+  edges = edges_of(region)
+  var corners = edges.filter_map(edge => edge.end.map(end => (F64(end.x), F64(end.y))))
+  if corners.last() is some(last) { corners.insert(0, last) }
+  Query { region, is_split, lines: edges.map(edge => FloatLine.of(edge.plane.line)), corners }
 }
 
 fn Query.side(self, edge: Int, point: Point) -> Side {
@@ -161,28 +171,47 @@ inline fn Walk.open_visits(edit self, tree: Tree, query: Query, visits: [Visit])
 // Settles a group or queues it, given the edges that may cross it.
 inline fn Walk.judge(edit self, tree: Tree, query: Query, group: Int, edges: [Int]) {
   fork = tree.forks[group / 2]
+  sketch = fork.sketches[group % 2]
   start = @edges.size
-  var is_crossed = false
+  var is_outside = false, is_sure = true, near = start
+  @edges.grow_by(edges.size, 0)
   for edge in edges {
-    sides = fork.sketches[group % 2].sides(fork.frame.ruler(query.lines[edge]))
-    if sides.is_below() {
-      @edges.truncate(start)
-      return @settle(tree, group, :below)
-    }
-
-    if not sides.is_above() {
-      @edges.push(edge)
-      is_crossed = sides.is_crossed()
-    }
+    sides = sketch.sides(fork.frame.ruler(query.lines[edge]))
+    @edges[near] = edge
+    near += Int(not sides.is_above())
+    is_outside |= sides.is_below()
+    is_sure &= sides.is_above() | sides.is_crossed()
   }
 
-  if @edges.size == start {
-    @settle(tree, group, :above)
-  } else if @edges.size == start + 1 and is_crossed {
-    @queue(group, start)
-  } else {
-    @judge_exactly(tree, query, group, start)
+  if is_outside | (near == start) {
+    @edges.truncate(start)
+    return @settle(tree, group, if is_outside { :below } else { :above })
   }
+
+  @edges.truncate(near)
+  if not is_sure { return @judge_exactly(tree, query, group, start) }
+  if near == start + 1 { return @queue(group, start) }
+
+  // Several lines cross the hull, but their edges may end before they reach it. If the polygon
+  // meets the hull at all, such an edge makes no difference inside it.
+  var kept = start, is_met = false
+  for at in start..near {
+    edge = @edges[at]
+    (from, to) = (query.corners[edge], query.corners[edge + 1])
+    first = sketch.beyond(fork.frame, from.0, from.1)
+    second = sketch.beyond(fork.frame, to.0, to.1)
+    @edges[kept] = edge
+    kept += Int(first.surely & second.surely == 0)
+    is_met |= first.maybe & second.maybe == 0
+  }
+
+  @edges.truncate(kept)
+  if is_met { return @queue(group, start) }
+  if kept == start { return @settle(tree, group, :below) }
+
+  @edges.truncate(start)
+  @edges.extend(edges)
+  @judge_exactly(tree, query, group, start)
 }
 
 // The edges that may cross the group are those from `start` on.
