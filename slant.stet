@@ -12,7 +12,8 @@ import ./tree/order { put_in_order }
 import ./tree/site { sites_of }
 import ./tree/totals { Totals }
 import ./tree/tree { Tree }
-import ./tree/walk as walks { Query, walk }
+import ./tree/query { Query }
+import ./tree/walk as walks { walk }
 
 pub type Point = lines.Point
 pub type Line = lines.Line
@@ -70,7 +71,7 @@ fn Index.with_leaf_size(
 
 // The number of items.
 pub fn Index.size(self) -> Int {
-  if @groups is some(groups) { groups.tree.item_count() } else { 0 }
+  if @groups is some(groups) { groups.tree.count_of(1) } else { 0 }
 }
 
 // Counts the items in a region, without combining their values.
@@ -78,7 +79,7 @@ pub fn Index.count(self, region: Region) -> Count {
   groups = @groups else return Count {}
   query = Query.new(region, false)
   found = walk(groups.tree, query)
-  Count { count: found.above_count, work: found.work(query) }
+  Count { count: found.above_count, work: found.work() }
 }
 
 // Counts the items in a region, and combines their values.
@@ -86,7 +87,7 @@ pub fn Index.total(self, region: Region) -> Answer<T> {
   groups = @groups else return Answer { count: 0, total: none, work: Work {} }
   query = Query.new(region, false)
   found = walk(groups.tree, query)
-  Answer { count: found.above_count, total: groups.totals.of(found.above), work: found.work(query) }
+  Answer { count: found.above_count, total: groups.totals.of(found.above), work: found.work() }
 }
 
 // Counts and combines the items below a line, on it and above it. Every group that isn't opened
@@ -102,7 +103,7 @@ pub fn Index.split(self, line: Line) -> Split<T> {
     below: Tally { count: below_count, total: groups.totals.of(found.below) },
     on: Tally { count: found.on_count, total: groups.totals.of(found.on) },
     above: Tally { count: found.above_count, total: groups.totals.of(found.above) },
-    work: found.work(query),
+    work: found.work(),
   }
 }
 

@@ -13,7 +13,7 @@ pub type Cell = u32
 const cell_bits = 16
 
 // This is several times what a few operations on F32s can lose, as a share of their operands.
-pub const float_error: F32 = 1.0 / 1_048_576.0
+const float_error: F32 = 1.0 / 1_048_576.0
 
 // The same, for F64s.
 const double_error = 1.0 / 281_474_976_710_656.0
@@ -34,9 +34,6 @@ fn Axis.spanning(low: Int, high: Int) -> Axis {
 fn Axis.shift(self) -> Int { Int(@step.bits() >> 23) - 127 }
 
 fn Axis.cell_of(self, value: Int) -> u16 { u16(u64(i128(value) - @origin) >> @shift()) }
-
-// Where any value falls, in cells. The error is within the slack, plus `float_error` of the result.
-pub fn Axis.position(self, value: F64) -> F32 { F32(value - F64(@origin)) / @step }
 
 pub type Frame { pub readonly x: Axis, pub readonly y: Axis }
 
@@ -98,4 +95,19 @@ pub inline fn Frame.ruler(self, line: FloatLine) -> Ruler {
 
 pub inline fn Ruler.height(self, cell: Cell) -> F32 {
   @per_column.mul_add(F32(column(cell)), @per_row.mul_add(F32(row(cell)), @base))
+}
+
+// A segment's ends, in cells. They may be far outside the frame, so they have their own slack.
+pub data Segment { from_x: F32, from_y: F32, to_x: F32, to_y: F32, x_slack: F32, y_slack: F32 }
+
+pub inline fn Frame.segment(self, from: (F64, F64), to: (F64, F64)) -> Segment {
+  (from_x, to_x, x_slack) = @x.place(from.0, to.0)
+  (from_y, to_y, y_slack) = @y.place(from.1, to.1)
+  Segment { from_x, from_y, to_x, to_y, x_slack, y_slack }
+}
+
+inline fn Axis.place(self, from: F64, to: F64) -> (F32, F32, F32) {
+  scale = 1.0 / @step
+  (start, end) = (scale * F32(from - F64(@origin)), scale * F32(to - F64(@origin)))
+  (start, end, float_error.mul_add(start.abs() + end.abs(), @slack))
 }

@@ -3,7 +3,7 @@
 
 import masks { bitmask_x16 }
 
-import ./frame { Cell, Frame, Ruler, cell_at, column, float_error, row }
+import ./frame { Cell, Frame, Ruler, Segment, cell_at, column, row }
 import ./hull { Hull }
 import ./line { Point }
 
@@ -83,29 +83,41 @@ pub inline fn Sides.is_above(self) -> Bool { @above == 0xffff }
 pub inline fn Sides.is_below(self) -> Bool { @below == 0xffff }
 pub inline fn Sides.is_crossed(self) -> Bool { (@above != 0) & (@below != 0) }
 
-// A bit for each of a sketch's edges that a point is surely beyond, and for each that it may be.
-//
-// If a segment's line crosses a hull, the segment misses it just if both ends are beyond one edge.
-pub data Beyond { surely: u16, maybe: u16 }
+// A sketch's edges. A point is `dx * y - dy * x - offset` deep inside one, in cells times the
+// edge's length. The edges that only fill a sketch have no length, so nothing is beyond them.
+pub type Edges { dx: [F32; corner_count], dy: [F32; corner_count], offset: [F32; corner_count] }
 
-// The edges that only fill a sketch have no length, so no point is beyond them.
-pub inline fn Sketch.beyond(self, frame: Frame, point_x: F64, point_y: F64) -> Beyond {
-  (x, y) = (frame.x.position(point_x), frame.y.position(point_y))
-  x_slack = float_error.mul_add(x.abs(), frame.x.slack)
-  y_slack = float_error.mul_add(y.abs(), frame.y.slack)
+pub inline fn Sketch.edges(self) -> Edges {
   var next = [Cell(0); corner_count]
   for k in 0..corner_count { next[k] = @corners[(k + 1) % corner_count] }
 
-  var depths = [F32(0); corner_count], margins = [F32(0); corner_count]
+  var dx = [F32(0); corner_count], dy = [F32(0); corner_count], offset = [F32(0); corner_count]
   for k in 0..corner_count {
-    (from_x, from_y) = (F32(column(@corners[k])), F32(row(@corners[k])))
-    (dx, dy) = (F32(column(next[k])) - from_x, F32(row(next[k])) - from_y)
-    depths[k] = dx * (y - from_y) - dy * (x - from_x)
-    margins[k] = dx.abs() * y_slack + dy.abs() * x_slack
+    (x, y) = (F32(column(@corners[k])), F32(row(@corners[k])))
+    dx[k] = F32(column(next[k])) - x
+    dy[k] = F32(row(next[k])) - y
+    offset[k] = dx[k] * y - dy[k] * x
   }
 
-  Beyond {
-    surely: bitmask_x16(k => depths[k] < -margins[k]),
-    maybe: bitmask_x16(k => depths[k] < margins[k]),
+  Edges { dx, dy, offset }
+}
+
+// If neither holds, it's too close to call.
+pub data Reach { is_missed: Bool, is_met: Bool }
+
+// Whether a segment reaches the true hull, given that its line crosses it. It misses just if both
+// of its ends are beyond one edge.
+pub inline fn Edges.reach(self, segment: Segment) -> Reach {
+  var depths = [F32(0); corner_count], margins = [F32(0); corner_count]
+  for k in 0..corner_count {
+    from = @dx[k].mul_add(segment.from_y, -@dy[k].mul_add(segment.from_x, @offset[k]))
+    to = @dx[k].mul_add(segment.to_y, -@dy[k].mul_add(segment.to_x, @offset[k]))
+    depths[k] = if from > to { from } else { to }
+    margins[k] = @dx[k].abs().mul_add(segment.y_slack, @dy[k].abs() * segment.x_slack)
+  }
+
+  Reach {
+    is_missed: bitmask_x16(k => depths[k] < -margins[k]) != 0,
+    is_met: bitmask_x16(k => depths[k] < margins[k]) == 0,
   }
 }

@@ -10,7 +10,8 @@ import ../geometry/line { Line, Point }
 import ../tree/layout { Layout }
 import ../tree/site { Item, Site, sites_of }
 import ../tree/tree { Tree }
-import ../tree/walk { Query, walk }
+import ../tree/query { Query }
+import ../tree/walk { walk }
 import ./split { BySide, share_out }
 
 // a * x + b * y >= c, or > c if it's strict.
@@ -82,7 +83,7 @@ fn walked(group: Group<Int>, region: Region, is_split: Bool) -> Count {
   tree = Tree.new(Layout.new(sites.size, 2), most, at => (sites[at].point, sites[at].count))
   query = Query.new(region, is_split)
   found = walk(tree, query)
-  Count { count: found.above_count, work: found.work(query) }
+  Count { count: found.above_count, work: found.work() }
 }
 
 fn expect_matches_model(group: Group<Int>, region: Region, bounds: [Bound]) {

@@ -41,9 +41,6 @@ pub fn Fork.new(hulls: [Hull; 2], counts: [Int; 2], points: [Point], first_size:
   }
 }
 
-// Whether the first half is empty, so that the second is the whole group.
-pub inline fn Fork.is_undivided(self) -> Bool { @counts[0] == 0 }
-
 // Passes a half's exact hull to `use`.
 pub fn Fork.with_hull<R: Owned>(self, half: Int, use: fn(Hull) -> R) -> R {
   if @exact is some(exact) { return use(exact.hulls[half]) }

@@ -117,7 +117,8 @@ fn pair_of_leaves(
   branch
 }
 
-pub fn Tree.item_count(self) -> Int { @forks[0].counts[1] }
+// The number of items in a group.
+pub inline fn Tree.count_of(self, group: Int) -> Int { @forks[group >> 1].counts[group & 1] }
 
 // A group's position among the leaves. If the root is a leaf, it's the second of its pair.
 pub inline fn Tree.leaf_of(self, group: Int) -> Int { group & (@leaves.size - 1) }
@@ -129,9 +130,14 @@ pub inline fn Tree.count_at(self, leaf: Int, sites: u64) -> Int {
   count
 }
 
-pub inline fn Tree.prefetch_leaf(self, leaf: Int) {
-  @leaves.prefetch(leaf)
-  @extras.prefetch(leaf * @digits)
+// Starts loading what a query will read to open a group.
+pub inline fn Tree.prefetch(self, group: Int) {
+  if group < @forks.size {
+    @forks.prefetch(group)
+  } else {
+    @leaves.prefetch(@leaf_of(group))
+    @extras.prefetch(@leaf_of(group) * @digits)
+  }
 }
 
 // The exact point of a site in a group that's a leaf.

@@ -1,12 +1,10 @@
 // Walks the tree a level at a time, opening only the groups that a border crosses. A whole level is
 // known before it's read, so its loads overlap, and its loop needs almost no branches.
 
-import masks { clear_first_set_bit, first_set_bit }
+import masks { bitmask_x64, clear_first_set_bit, first_set_bit }
 
-import ../geometry/frame { FloatLine }
-import ../geometry/hull { Hull }
-import ../geometry/line { Line, Point, Side }
-import ../geometry/region { Region, edges_of, placement, with_only }
+import ../geometry/line { Side }
+import ./query { Query }
 import ./tree { Tree }
 
 // Each group that a query looks at is accepted whole, rejected whole or opened.
@@ -19,43 +17,6 @@ pub data Work {
   tested_points: Int = 0,
 }
 
-// A region's inside counts as `:above`, and its outside as `:below`. Only a split has an `:on`.
-pub type Query {
-  region: read Region,
-  is_split: Bool,
-  lines: List<FloatLine>,
-
-  // A polygon's edge i runs from corner i to corner i + 1, so the first is repeated at the end.
-  corners: List<(F64, F64)>,
-}
-
-pub fn Query.new(region: Region, is_split: Bool) -> Query {
-  edges = edges_of(region)
-  var corners = edges.filter_map(edge => edge.end.map(end => (F64(end.x), F64(end.y))))
-  if corners.last() is some(last) { corners.insert(0, last) }
-  Query { region, is_split, lines: edges.map(edge => FloatLine.of(edge.plane.line)), corners }
-}
-
-fn Query.side(self, edge: Int, point: Point) -> Side {
-  plane = edges_of(@region)[edge].plane
-  if @is_split { plane.line.side(point) } else if plane.has(point) { :above } else { :below }
-}
-
-// The side that a whole hull is on, or none if it's crossed. It's inside all edges but these.
-fn Query.place(self, hull: Hull, edges: [Int]) -> Side? {
-  if edges is [edge] {
-    line = edges_of(@region)[edge].plane.line
-    side = @side(edge, hull.lowest(line))
-    return if @side(edge, hull.highest(line)) == side { side } else { none }
-  }
-
-  match placement(hull, with_only(@region, edges)) {
-    :inside => :above
-    :outside => :below
-    :crossed(_) => none
-  }
-}
-
 // A bit for each of some sites in a leaf.
 pub data Share { leaf: Int, sites: u64 }
 
@@ -65,205 +26,226 @@ pub data Catch { groups: List<Int> = [], shares: List<Share> = [] }
 // A group that one edge crosses, which is the usual case.
 data Visit { group: Int, edge: Int }
 
-// A group that several edges may cross. They're at `start..end` in the walk's `edges`.
+// A group that several edges may cross. They're at `start..end` in its level's `edges`.
 data Tangle { group: Int, start: Int, end: Int }
 
-pub type Walk {
-  // The groups to open next.
-  visits: List<Visit> = [],
-  tangles: List<Tangle> = [],
-  edges: List<Int> = [],
+// The groups to open at one depth.
+data Level { visits: List<Visit> = [], tangles: List<Tangle> = [], edges: List<Int> = [] }
 
+fn Level.clear(edit self) {
+  @visits.clear()
+  @tangles.clear()
+  @edges.clear()
+}
+
+pub type Walk {
+  // Only a split fills `below` and `on`.
   pub readonly below: Catch = Catch {},
   pub readonly on: Catch = Catch {},
   pub readonly above: Catch = Catch {},
   pub readonly on_count: Int = 0,
   pub readonly above_count: Int = 0,
+  rejected_groups: Int = 0,
   opened_groups: Int = 0,
   tested_points: Int = 0,
 }
 
-pub fn walk(tree: Tree, query: Query) -> Walk {
-  var state = Walk {}
-  state.start(tree, query)
-  for _ in 0..tree.depth { state.descend(tree, query) }
-  state.scan(tree, query)
+pub simd fn walk(tree: Tree, query: Query) -> Walk {
+  var state = Walk {}, level = Level {}, next = Level {}
+  state.start(tree, query, edit level)
+  for _ in 0..tree.depth {
+    next.clear()
+    state.opened_groups += level.visits.size + level.tangles.size
+    if not level.tangles.is_empty() { state.open_tangles(tree, query, level, edit next) }
+    state.open_visits(tree, query, level.visits, edit next)
+    swap(edit level, edit next)
+  }
+
+  state.scan(tree, query, level)
+  for group in state.above.groups { state.above_count += tree.count_of(group) }
+  for group in state.on.groups { state.on_count += tree.count_of(group) }
   state
 }
 
-pub fn Walk.work(self, query: Query) -> Work {
-  rejected_groups = if query.is_split { 0 } else { @below.groups.size }
+pub fn Walk.work(self) -> Work {
   Work {
-    accepted_groups: @below.groups.size + @on.groups.size + @above.groups.size - rejected_groups,
-    rejected_groups,
+    accepted_groups: @below.groups.size + @on.groups.size + @above.groups.size,
+    rejected_groups: @rejected_groups,
     opened_groups: @opened_groups,
     tested_points: @tested_points,
   }
 }
 
-simd fn Walk.start(edit self, tree: Tree, query: Query) {
-  @judge(tree, query, 1, List.filled_by(query.lines.size, edge => edge))
-}
-
-// Opens each waiting group, and judges its halves.
-simd fn Walk.descend(edit self, tree: Tree, query: Query) {
-  (visits, tangles, edges) = (@visits.take(), @tangles.take(), @edges.take())
-  for visit in visits { tree.forks.prefetch(visit.group) }
-  for tangle in tangles { tree.forks.prefetch(tangle.group) }
-  @open_visits(tree, query, visits)
-  for tangle in tangles {
-    crossing = edges[tangle.start..tangle.end]
-    if tree.forks[tangle.group].is_undivided() {
-      @edges.extend(crossing)
-      @queue(2 * tangle.group + 1, @edges.size - crossing.size)
-      continue
+// Judges the root.
+simd fn Walk.start(edit self, tree: Tree, query: Query, edit next: Level) {
+  if query.lines is [line] {
+    sides = tree.forks[0].sketches[1].sides(tree.forks[0].frame.ruler(line))
+    if sides.is_crossed() {
+      next.visits.push(Visit { group: 1, edge: 0 })
+    } else if sides.is_above() or sides.is_below() {
+      @settle(query, 1, if sides.is_above() { :above } else { :below })
+    } else {
+      @judge_exactly(tree, query, 1, [0], edit next)
     }
-
-    @opened_groups += 1
-    for half in 0..2 { @judge(tree, query, 2 * tangle.group + half, crossing) }
+  } else {
+    edges = List.filled_by(query.lines.size, edge => edge)
+    above_root = Level { tangles: [Tangle { group: 0, start: 0, end: edges.size }], edges }
+    @open_tangles(tree, query, above_root, edit next)
   }
 }
 
-// Each half is written to all three lists, and only the one where it belongs grows.
-inline fn Walk.open_visits(edit self, tree: Tree, query: Query, visits: [Visit]) {
-  var crossed = 0, above = @above.groups.size, below = @below.groups.size
-  var count = 0, opened = 0, unsure = List<Visit>()
-  @visits.grow_by(2 * visits.size, Visit { group: 0, edge: 0 })
-  @above.groups.grow_by(2 * visits.size, 0)
-  @below.groups.grow_by(2 * visits.size, 0)
-  for visit in visits {
-    fork = tree.forks[visit.group]
-    if fork.is_undivided() {
-      @visits[crossed] = Visit { ..visit, group: 2 * visit.group + 1 }
-      crossed += 1
-      continue
-    }
-
-    opened += 1
-    ruler = fork.frame.ruler(query.lines[visit.edge])
-    for half in 0..2 {
-      group = 2 * visit.group + half
-      sides = fork.sketches[half].sides(ruler)
-      @visits[crossed] = Visit { ..visit, group }
-      @above.groups[above] = group
-      @below.groups[below] = group
-      crossed += Int(sides.is_crossed())
-      above += Int(sides.is_above())
-      below += Int(sides.is_below())
-      count += Int(sides.is_above()) * fork.counts[half]
-      if not (sides.is_crossed() | sides.is_above() | sides.is_below()) {
-        unsure.push(Visit { ..visit, group })
+// Opens 32 groups at a time, so that each verdict on their halves is a mask.
+simd fn Walk.open_visits(edit self, tree: Tree, query: Query, visits: [Visit], edit next: Level) {
+  var above = [u16(0); 64], below = [u16(0); 64]
+  for start in 0..visits.size by 32 {
+    batch = visits[start..min(start + 32, visits.size)]
+    for i, visit in batch {
+      fork = tree.forks[visit.group]
+      ruler = fork.frame.ruler(query.lines[visit.edge])
+      for half in 0..2 {
+        sides = fork.sketches[half].sides(ruler)
+        (above[2 * i + half], below[2 * i + half]) = (u16(sides.above), u16(sides.below))
       }
     }
-  }
 
-  @visits.truncate(crossed)
-  @above.groups.truncate(above)
-  @below.groups.truncate(below)
-  @above_count += count
-  @opened_groups += opened
-  for visit in unsure {
-    @edges.push(visit.edge)
-    @judge_exactly(tree, query, visit.group, @edges.size - 1)
+    halves = u64.max_value() >> (64 - 2 * batch.size)
+    is_above = halves & bitmask_x64(k => above[k] == 0xffff)
+    is_below = halves & bitmask_x64(k => below[k] == 0xffff)
+    is_crossed = halves & bitmask_x64(k => min(above[k], below[k]) != 0)
+    add_halves(edit next.visits, batch, is_crossed, visit => {
+      tree.prefetch(visit.group)
+      visit
+    })
+
+    add_halves(edit @above.groups, batch, is_above, visit => visit.group)
+    if query.is_split {
+      add_halves(edit @below.groups, batch, is_below, visit => visit.group)
+    } else {
+      @rejected_groups += is_below.count_ones()
+    }
+
+    var unsure = halves & ~(is_above | is_below | is_crossed)
+    while unsure != 0 {
+      visit = half_of(batch, first_set_bit(unsure))
+      @judge_exactly(tree, query, visit.group, [visit.edge], edit next)
+      unsure = clear_first_set_bit(unsure)
+    }
+  }
+}
+
+inline fn half_of(batch: [Visit], bit: Int) -> Visit {
+  visit = batch[bit >> 1]
+  Visit { ..visit, group: 2 * visit.group + (bit & 1) }
+}
+
+inline fn add_halves<T: Owned>(
+  edit list: List<T>,
+  batch: [Visit],
+  halves: u64,
+  entry: fn(Visit) -> T,
+) {
+  var rest = halves
+  for _ in 0..halves.count_ones() {
+    list.push(entry(half_of(batch, first_set_bit(rest))))
+    rest = clear_first_set_bit(rest)
+  }
+}
+
+// An edge whose line crosses a hull may end before it gets there. If the polygon meets the hull at
+// all, such an edge makes no difference inside it. If no edge reaches the hull, it's wholly on one
+// side of the border.
+simd fn Walk.open_tangles(edit self, tree: Tree, query: Query, level: Level, edit next: Level) {
+  var used = 0
+  next.edges.grow_by(2 * level.tangles.sum(tangle => tangle.end - tangle.start), 0)
+  for tangle in level.tangles {
+    fork = tree.forks[tangle.group]
+    edges = level.edges[tangle.start..tangle.end]
+    outlines = [fork.sketches[0].edges(), fork.sketches[1].edges()]
+    starts = [used, used + edges.size]
+    var ends = copy starts, is_met = [false; 2], outside = [u64(0); 2]
+    for edge in edges {
+      ruler = fork.frame.ruler(query.lines[edge])
+      segment = fork.frame.segment(query.corners[edge], query.corners[edge + 1])
+      for half in 0..2 {
+        sides = fork.sketches[half].sides(ruler)
+        reach = outlines[half].reach(segment)
+        is_missed = sides.is_above() | sides.is_below() | (sides.is_crossed() & reach.is_missed)
+        next.edges[ends[half]] = edge
+        ends[half] += Int(not is_missed)
+        is_met[half] |= sides.is_crossed() & reach.is_met
+        outside[half] |= sides.below
+      }
+    }
+
+    used += 2 * edges.size
+    for half in 0..2 {
+      group = 2 * tangle.group + half
+      if group == 0 { continue }
+      if is_met[half] {
+        tree.prefetch(group)
+        if ends[half] == starts[half] + 1 {
+          next.visits.push(Visit { group, edge: next.edges[starts[half]] })
+        } else {
+          next.tangles.push(Tangle { group, start: starts[half], end: ends[half] })
+        }
+      } else if ends[half] > starts[half] {
+        @judge_exactly(tree, query, group, edges, edit next)
+      } else if outside[half] == 0 {
+        @above.groups.push(group)
+      } else {
+        @rejected_groups += 1
+      }
+    }
   }
 }
 
 // Settles a group or queues it, given the edges that may cross it.
-inline fn Walk.judge(edit self, tree: Tree, query: Query, group: Int, edges: [Int]) {
-  fork = tree.forks[group / 2]
-  sketch = fork.sketches[group % 2]
-  start = @edges.size
-  var is_outside = false, is_sure = true, near = start
-  @edges.grow_by(edges.size, 0)
-  for edge in edges {
-    sides = sketch.sides(fork.frame.ruler(query.lines[edge]))
-    @edges[near] = edge
-    near += Int(not sides.is_above())
-    is_outside |= sides.is_below()
-    is_sure &= sides.is_above() | sides.is_crossed()
-  }
-
-  if is_outside | (near == start) {
-    @edges.truncate(start)
-    return @settle(tree, group, if is_outside { :below } else { :above })
-  }
-
-  @edges.truncate(near)
-  if not is_sure { return @judge_exactly(tree, query, group, start) }
-  if near == start + 1 { return @queue(group, start) }
-
-  // Several lines cross the hull, but their edges may end before they reach it. If the polygon
-  // meets the hull at all, such an edge makes no difference inside it.
-  var kept = start, is_met = false
-  for at in start..near {
-    edge = @edges[at]
-    (from, to) = (query.corners[edge], query.corners[edge + 1])
-    first = sketch.beyond(fork.frame, from.0, from.1)
-    second = sketch.beyond(fork.frame, to.0, to.1)
-    @edges[kept] = edge
-    kept += Int(first.surely & second.surely == 0)
-    is_met |= first.maybe & second.maybe == 0
-  }
-
-  @edges.truncate(kept)
-  if is_met { return @queue(group, start) }
-  if kept == start { return @settle(tree, group, :below) }
-
-  @edges.truncate(start)
-  @edges.extend(edges)
-  @judge_exactly(tree, query, group, start)
-}
-
-// The edges that may cross the group are those from `start` on.
-fn Walk.judge_exactly(edit self, tree: Tree, query: Query, group: Int, start: Int) {
-  found = tree.forks[group / 2].with_hull(group % 2, hull => query.place(hull, @edges[start..]))
-  side = found else return @queue(group, start)
-  @edges.truncate(start)
-  @settle(tree, group, side)
-}
-
-inline fn Walk.queue(edit self, group: Int, start: Int) {
-  if @edges.size == start + 1 and @edges.pop() is some(edge) {
-    @visits.push(Visit { group, edge })
+fn Walk.judge_exactly(
+  edit self,
+  tree: Tree,
+  query: Query,
+  group: Int,
+  edges: [Int],
+  edit next: Level,
+) {
+  if tree.forks[group / 2].with_hull(group % 2, hull => query.place(hull, edges)) is some(side) {
+    @settle(query, group, side)
+  } else if edges is [edge] {
+    next.visits.push(Visit { group, edge })
   } else {
-    @tangles.push(Tangle { group, start, end: @edges.size })
+    next.tangles.push(Tangle { group, start: next.edges.size, end: next.edges.size + edges.size })
+    next.edges.extend(edges)
   }
 }
 
-inline fn Walk.settle(edit self, tree: Tree, group: Int, side: Side) {
-  count = tree.forks[group / 2].counts[group % 2]
+fn Walk.settle(edit self, query: Query, group: Int, side: Side) {
   match side {
-    :below => @below.groups.push(group)
-    :on => {
-      @on.groups.push(group)
-      @on_count += count
-    }
-    :above => {
-      @above.groups.push(group)
-      @above_count += count
-    }
+    :below => if query.is_split { @below.groups.push(group) } else { @rejected_groups += 1 }
+    :on => @on.groups.push(group)
+    :above => @above.groups.push(group)
   }
 }
 
-// Tests the points of the waiting groups, which are all leaves.
-simd fn Walk.scan(edit self, tree: Tree, query: Query) {
-  (visits, tangles, edges) = (@visits.take(), @tangles.take(), @edges.take())
-  for tangle in tangles { tree.prefetch_leaf(tree.leaf_of(tangle.group)) }
-  for visit in visits.first_items(8) { tree.prefetch_leaf(tree.leaf_of(visit.group)) }
-  @above.shares.reserve(visits.size + tangles.size)
-  for tangle in tangles {
-    @scan_leaf(tree, query, tangle.group, edges[tangle.start..tangle.end])
+// Tests the points of the last level's groups, which are all leaves.
+simd fn Walk.scan(edit self, tree: Tree, query: Query, level: Level) {
+  @above.shares.reserve(level.visits.size + level.tangles.size)
+  for tangle in level.tangles {
+    @scan_leaf(tree, query, tangle.group, level.edges[tangle.start..tangle.end])
   }
 
-  for i, visit in visits {
-    if visits.get(i + 8) is some(later) { tree.prefetch_leaf(tree.leaf_of(later.group)) }
-    @scan_leaf(tree, query, visit.group, [visit.edge])
-  }
+  for visit in level.visits { @scan_leaf(tree, query, visit.group, [visit.edge]) }
 }
 
 inline fn Walk.scan_leaf(edit self, tree: Tree, query: Query, group: Int, edges: [Int]) {
   fork = tree.forks[group / 2]
   (leaf, size) = (tree.leaf_of(group), fork.sizes[group % 2])
+
+  // The other half is a leaf that came a level early, and it's already been counted as opened.
+  if size == 0 {
+    @opened_groups -= 1
+    return
+  }
+
   all = u64.max_value() >> (64 - size)
   var above = all, below = u64(0), on = u64(0)
   for edge in edges {
