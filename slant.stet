@@ -13,7 +13,7 @@ import ./tree/site { sites_of }
 import ./tree/totals { Totals }
 import ./tree/tree { Tree }
 import ./tree/query { Query }
-import ./tree/walk as walks { walk }
+import ./tree/walk as walks { sum_of_work, walk }
 
 pub type Point = lines.Point
 pub type Line = lines.Line
@@ -76,35 +76,54 @@ pub fn Index.size(self) -> Int {
 
 // Counts the items in a region, without combining their values.
 pub fn Index.count(self, region: Region) -> Count {
-  groups = @groups else return Count {}
-  query = Query.new(region, false)
-  found = walk(groups.tree, query)
-  Count { count: found.above_count, work: found.work() }
+  found = @search(Query.new(region, false), false)
+  Count { count: found.above.count, work: found.work }
 }
 
 // Counts the items in a region, and combines their values.
 pub fn Index.total(self, region: Region) -> Answer<T> {
-  groups = @groups else return Answer { count: 0, total: none, work: Work {} }
-  query = Query.new(region, false)
-  found = walk(groups.tree, query)
-  Answer { count: found.above_count, total: groups.totals.of(found.above), work: found.work() }
+  Split { above, work, .. } = take @search(Query.new(region, false), true)
+  Answer { count: above.count, total: above.total, work }
 }
 
 // Counts and combines the items below a line, on it and above it. Every group that isn't opened
 // goes to one of the three, so none is rejected.
 pub fn Index.split(self, line: Line) -> Split<T> {
-  nothing = Tally<T> { count: 0, total: none }
-  groups = @groups else return Split { below: nothing, on: nothing, above: nothing, work: Work {} }
   region = Region.above(line, :open)
-  query = Query.new(region, true)
-  found = walk(groups.tree, query)
-  below_count = @size() - found.on_count - found.above_count
-  Split {
-    below: Tally { count: below_count, total: groups.totals.of(found.below) },
-    on: Tally { count: found.on_count, total: groups.totals.of(found.on) },
-    above: Tally { count: found.above_count, total: groups.totals.of(found.above) },
+  var sides = @search(Query.new(region, true), true)
+  sides.below.count = @size() - sides.on.count - sides.above.count
+  sides
+}
+
+// A region's items are found as `above`. Those below are never counted.
+fn Index.search(self, query: Query, wants_totals: Bool) -> Split<T> {
+  nothing = Tally<T> { count: 0, total: none }
+  var whole = Split { below: nothing, on: nothing, above: nothing, work: Work {} }
+  groups = @groups else return whole
+  totals = groups.totals
+  parts = walk(groups.tree, query, found => Split<T> {
+    below: Tally { count: 0, total: totals.of(found.below) },
+    on: Tally { count: found.on_count, total: totals.of(found.on) },
+    above: Tally {
+      count: found.above_count,
+      total: if wants_totals { totals.of(found.above) } else { none },
+    },
     work: found.work(),
+  })
+
+  for part in parts {
+    add_tally(edit whole.below, part.below, totals)
+    add_tally(edit whole.on, part.on, totals)
+    add_tally(edit whole.above, part.above, totals)
+    whole.work = sum_of_work(whole.work, part.work)
   }
+
+  whole
+}
+
+fn add_tally<T: Owned + Copy>(edit whole: Tally<T>, part: Tally<T>, totals: Totals<T>) {
+  whole.count += part.count
+  if part.total is some(total) { totals.add(edit whole.total, total) }
 }
 
 // The point of each item, in no particular order. Only claims can use this.

@@ -1,3 +1,8 @@
+import random
+
+import ./plain/group { Group }
+import ./plain/search as plain { search }
+
 // On a small grid, generated points often repeat, line up or lie on a border.
 type Small = Int where -5 <= it <= 5
 
@@ -144,4 +149,30 @@ test "many items at one point are taken at once" {
   index = Index<Int>.new(List.filled(1000, Item { point: Point(7, 7), value: 2 }), add)
   answer = index.total(Region.above(Line { a: 1, b: -1, c: 0 }, :closed))
   expect answer == Answer { count: 1000, total: 2000, work: Work { accepted_groups: 1 } }
+}
+
+test "a walk that's long enough to be shared among cores loses and repeats nothing" {
+  var rng = random.new(1)
+  points = List.filled_by(5000, _ => Point(rng.below(200), rng.below(200)))
+  index = numbered(points, 1)
+  group = Group.new(sites_of(points.map(point => Item { point, value: 1 }), add), 1, add)
+  line = Line.through(Point(0, 20), Point(200, 170))
+  for region in [Region.above(line, :closed), Region.hull_of(points[..30], :open)] {
+    answer = index.total(region)
+    expect_scan(points, answer.count, answer.total, point => region.has(point))
+    expect walk(
+      index.groups?.tree else panic("it has items"),
+      Query.new(region, false),
+      _ => 0,
+    ).size > 1
+
+    var found = plain.Count {}
+    search(group, region, edit found, _ => {})
+    expect answer.work == found.work
+  }
+
+  Split { below, on, above, .. } = index.split(line)
+  expect_scan(points, below.count, below.total, point => line.side(point) is :below)
+  expect_scan(points, on.count, on.total, point => line.side(point) is :on)
+  expect_scan(points, above.count, above.total, point => line.side(point) is :above)
 }

@@ -82,8 +82,11 @@ fn walked(group: Group<Int>, region: Region, is_split: Bool) -> Count {
   most = sites.map(site => site.count).max() else 1
   tree = Tree.new(Layout.new(sites.size, 2), most, at => (sites[at].point, sites[at].count))
   query = Query.new(region, is_split)
-  found = walk(tree, query)
-  Count { count: found.above_count, work: found.work() }
+  [found] = walk(tree, query, part => Count { count: part.above_count, work: part.work() }) else {
+    panic("a small walk has one part")
+  }
+
+  found
 }
 
 fn expect_matches_model(group: Group<Int>, region: Region, bounds: [Bound]) {

@@ -4,7 +4,7 @@
 // `forks[g]` describes. `forks[0]` has the root as its second half. All leaves are at one depth, so
 // a group that's small enough a level early is passed down whole, as its own second half.
 
-import masks { bitmask_x64 }
+import masks { bitmask_x16 }
 
 import ../geometry/frame { Cell, Ruler }
 import ../geometry/hull { Hull }
@@ -17,12 +17,15 @@ import ./layout { Layout, most_leaf_size }
 pub type Leaf { cells: [Cell; most_leaf_size] }
 
 pub inline fn Leaf.sides(self, ruler: Ruler) -> Sides {
-  var heights = [F32(0); most_leaf_size]
-  for k in 0..most_leaf_size { heights[k] = ruler.height(@cells[k]) }
-  Sides {
-    above: bitmask_x64(k => heights[k] > ruler.margin),
-    below: bitmask_x64(k => heights[k] < -ruler.margin),
+  var sides = Sides { above: 0, below: 0 }
+  for row in 0..4 {
+    var heights = [F32(0); 16]
+    for k in 0..16 { heights[k] = ruler.height(@cells[16 * row + k]) }
+    sides.above |= u64(bitmask_x16(k => heights[k] > ruler.margin)) << (16 * row)
+    sides.below |= u64(bitmask_x16(k => heights[k] < -ruler.margin)) << (16 * row)
   }
+
+  sides
 }
 
 pub type Tree {

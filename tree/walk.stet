@@ -2,6 +2,7 @@
 // known before it's read, so its loads overlap, and its loop needs almost no branches.
 
 import masks { bitmask_x64, clear_first_set_bit, first_set_bit }
+import parallel
 
 import ../geometry/line { Side }
 import ./query { Query }
@@ -15,6 +16,15 @@ pub data Work {
 
   // The distinct points that were tested one by one, in the smallest groups that were opened.
   tested_points: Int = 0,
+}
+
+pub fn sum_of_work(a: Work, b: Work) -> Work {
+  Work {
+    accepted_groups: a.accepted_groups + b.accepted_groups,
+    rejected_groups: a.rejected_groups + b.rejected_groups,
+    opened_groups: a.opened_groups + b.opened_groups,
+    tested_points: a.tested_points + b.tested_points,
+  }
 }
 
 // A bit for each of some sites in a leaf.
@@ -31,6 +41,22 @@ data Tangle { group: Int, start: Int, end: Int }
 
 // The groups to open at one depth.
 data Level { visits: List<Visit> = [], tangles: List<Tangle> = [], edges: List<Int> = [] }
+
+fn Level.size(self) -> Int { @visits.size + @tangles.size }
+
+// Deals the groups out in turn, since neighbors tend to cost the same.
+fn Level.part(self, number: Int) -> Level {
+  var part = Level { edges: @edges }
+  for at in number..@size() by part_count {
+    if at < @tangles.size {
+      part.tangles.push(@tangles[at])
+    } else {
+      part.visits.push(@visits[at - @tangles.size])
+    }
+  }
+
+  part
+}
 
 fn Level.clear(edit self) {
   @visits.clear()
@@ -50,21 +76,57 @@ pub type Walk {
   tested_points: Int = 0,
 }
 
-pub simd fn walk(tree: Tree, query: Query) -> Walk {
-  var state = Walk {}, level = Level {}, next = Level {}
-  state.start(tree, query, edit level)
-  for _ in 0..tree.depth {
-    next.clear()
-    state.opened_groups += level.visits.size + level.tangles.size
-    if not level.tangles.is_empty() { state.open_tangles(tree, query, level, edit next) }
-    state.open_visits(tree, query, level.visits, edit next)
-    swap(edit level, edit next)
+// A long walk is shared among this many parts, which may run at the same time. It's fixed, so that
+// values are combined in the same order on every machine.
+const part_count = 4
+
+// Sharing starts at the first level with this many groups, if enough levels are left to repay it.
+const least_shared_groups = 12
+const least_shared_levels = 6
+
+// Returns a summary of each part of the walk.
+pub fn walk<R: Owned>(tree: Tree, query: Query, summarize: pure fn(Walk) -> R) -> List<R> {
+  var top = Walk {}, level = Level {}
+  top.start(tree, query, edit level)
+  var left = tree.depth
+  var spare = Level {}
+  while left >= least_shared_levels and 0 < level.size() < least_shared_groups {
+    top.descend(tree, query, edit level, edit spare)
+    left -= 1
   }
 
-  state.scan(tree, query, level)
-  for group in state.above.groups { state.above_count += tree.count_of(group) }
-  for group in state.on.groups { state.on_count += tree.count_of(group) }
-  state
+  if left < least_shared_levels or level.size() == 0 {
+    top.finish(tree, query, level, left)
+    return [summarize(top)]
+  }
+
+  parallel.filled_by(part_count, number => {
+    var part = if number == 0 { copy top } else { Walk {} }
+    part.finish(tree, query, level.part(number), left)
+    summarize(part)
+  })
+}
+
+inline fn Walk.descend(edit self, tree: Tree, query: Query, edit level: Level, edit spare: Level) {
+  spare.clear()
+  @opened_groups += level.size()
+  if not level.tangles.is_empty() { @open_tangles(tree, query, level, edit spare) }
+  @open_visits(tree, query, level.visits, edit spare)
+  swap(edit level, edit spare)
+}
+
+fn Walk.finish(edit self, tree: Tree, query: Query, take first: Level, levels_left: Int) {
+  var level = first, spare = Level {}
+  if level.size() > 0 {
+    level.visits.reserve(128)
+    spare.visits.reserve(128)
+    @above.groups.reserve(128)
+    for _ in 0..levels_left { @descend(tree, query, edit level, edit spare) }
+    @scan(tree, query, level)
+  }
+
+  for group in @above.groups { @above_count += tree.count_of(group) }
+  for group in @on.groups { @on_count += tree.count_of(group) }
 }
 
 pub fn Walk.work(self) -> Work {
