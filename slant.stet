@@ -9,7 +9,7 @@ import ./geometry/outline
 import ./geometry/region as regions
 import ./tree/layout { Layout, LeafSize }
 import ./tree/order { put_in_order }
-import ./tree/site { sites_of }
+import ./tree/sites { Id, find_sites }
 import ./tree/totals { Totals }
 import ./tree/tree { Tree }
 import ./tree/query { Query }
@@ -24,7 +24,7 @@ pub type SamePoint = lines.SamePoint
 pub type Border = half_plane.Border
 pub type Region = regions.Region
 pub type BadPolygon = outline.BadPolygon
-pub type Item<T: Owned + Copy> = site.Item<T>
+pub type Item<T: Owned + Copy> = sites.Item<T>
 pub type Work = walks.Work
 
 pub data Count { count: Int = 0, work: Work = Work {} }
@@ -48,25 +48,44 @@ type Groups<T: Owned + Copy> { tree: Tree, totals: Totals<T> }
 
 // Builds an index, which never changes afterward. `combine` is a named function whose result
 // doesn't depend on how values are ordered or grouped, such as a sum, a maximum or a union.
-pub fn Index.new(take items: List<Item<T>>, take combine: fn(take T, T) -> T) -> Index<T> {
-  tested claim is_permutation(result.points(), (old items).map(item => item.point))
+pub fn Index.new(items: [Item<T>], take combine: fn(take T, T) -> T) -> Index<T> {
+  tested claim is_permutation(result.points(), items.map(item => item.point))
 
   Index.with_leaf_size(items, combine, usual_leaf_size)
 }
 
 fn Index.with_leaf_size(
-  take items: List<Item<T>>,
+  items: [Item<T>],
   take combine: fn(take T, T) -> T,
   leaf_size: LeafSize,
 ) -> Index<T> {
-  tested claim is_permutation(result.points(), (old items).map(item => item.point))
+  tested claim is_permutation(result.points(), items.map(item => item.point))
 
-  var sites = sites_of(items, combine)
-  most_at_a_site = sites.max_by(site => site.count)?.count else return Index { groups: none }
-  put_in_order(edit sites, leaf_size)
-  layout = Layout.new(sites.size, leaf_size)
-  tree = Tree.new(layout, most_at_a_site, at => (sites[at].point, sites[at].count))
-  Index { groups: Groups { tree, totals: Totals.new(layout, combine, at => sites[at].total) } }
+  if items.is_empty() { return Index { groups: none } }
+
+  // There are at most half as many shared sites as items, so a u32 can number them all.
+  if items.size <= 1 << 31 {
+    return Index { groups: group<T, u32>(items, combine, leaf_size) }
+  }
+
+  Index { groups: group<T, Int>(items, combine, leaf_size) }
+}
+
+fn group<T: Owned + Copy, I: Id>(
+  items: [Item<T>],
+  take combine: fn(take T, T) -> T,
+  leaf_size: LeafSize,
+) -> Groups<T> {
+  (found, unordered) = find_sites<T, I>(items, combine)
+  var ids = unordered
+  put_in_order(edit ids, leaf_size, id => found.point(id.number()))
+  layout = Layout.new(ids.size, leaf_size)
+  tree = Tree.new(
+    layout,
+    found.largest_count(),
+    at => (found.point(ids[at].number()), found.count(ids[at].number())),
+  )
+  Groups { tree, totals: Totals.new(layout, combine, at => found.total(ids[at].number())) }
 }
 
 // The number of items.

@@ -1,6 +1,7 @@
 import random
 
 import ./plain/group { Group }
+import ./plain/site { sites_of }
 import ./plain/search as plain { search }
 
 // On a small grid, generated points often repeat, line up or lie on a border.

@@ -8,7 +8,8 @@
 import ../geometry/halving { halve, halve_both }
 import ../geometry/hull { Hull }
 import ../geometry/line { Point }
-import ../tree/site { Site, has_same_points, item_points, order_is_ignored }
+import ../tree/sites { Site }
+import ./site { has_same_points, item_points, order_is_ignored }
 
 // The most sites that a group holds without being divided.
 pub type LeafSize = Size where it >= 1

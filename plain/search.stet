@@ -3,7 +3,8 @@
 import ../geometry/region { Region, placement }
 import ../tree/walk { Work }
 import ./group { Group, points_in }
-import ../tree/site { Site, item_points }
+import ../tree/sites { Site }
+import ./site { item_points }
 
 pub data Count { count: Int = 0, work: Work = Work {} }
 

@@ -8,7 +8,8 @@ import ../geometry/half_plane { Border }
 import ../geometry/hull { Hull }
 import ../geometry/line { Line, Point }
 import ../tree/layout { Layout }
-import ../tree/site { Item, Site, sites_of }
+import ../tree/sites { Item, Site }
+import ./site { sites_of }
 import ../tree/tree { Tree }
 import ../tree/query { Query }
 import ../tree/walk { walk }

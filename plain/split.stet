@@ -3,7 +3,8 @@
 import ../geometry/line { Line, Point, Side }
 import ./group { Group, points_in }
 import ../tree/walk { Work }
-import ../tree/site { Site, item_points }
+import ../tree/sites { Site }
+import ./site { item_points }
 
 // A value for each side of a line.
 pub data BySide<V: Owned> { below: V, on: V, above: V }

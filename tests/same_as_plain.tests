@@ -8,7 +8,7 @@ import ../plain/group { Group }
 import ../plain/search { Count, search }
 import ../plain/split { BySide, share_out }
 import ../slant { Border, Index, Item, Line, Point, Region, Work }
-import ../tree/site { sites_of }
+import ../plain/site { sites_of }
 
 type Layout =
   | clusters

@@ -1,11 +1,7 @@
 // Combines the items that share a point, since no line can part them.
 
 import ../geometry/line { Point }
-
-pub data Item<T: Owned + Copy> { point: Point, value: T }
-
-// All the items at one point.
-pub data Site<T: Owned + Copy> { point: Point, count: Int, total: T } where count > 0
+import ../tree/sites { Item, Site }
 
 pub fn sites_of<T: Owned + Copy>(
   take items: List<Item<T>>,
