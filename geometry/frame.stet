@@ -5,6 +5,7 @@
 // estimate beyond the margin has the true height's sign. One within it decides nothing, and the
 // caller has to use exact arithmetic.
 
+import ./corners { bounds_of }
 import ./line { Line, Point }
 
 // A column in the low 16 bits, and a row in the high 16.
@@ -40,12 +41,7 @@ pub type Frame { pub readonly x: Axis, pub readonly y: Axis }
 pub fn Frame.around(points: [Point]) -> Frame {
   require points.size > 0
 
-  var low = points[0], high = points[0]
-  for point in points {
-    low = Point(min(low.x, point.x), min(low.y, point.y))
-    high = Point(max(high.x, point.x), max(high.y, point.y))
-  }
-
+  (low, high) = bounds_of(points)
   Frame { x: Axis.spanning(low.x, high.x), y: Axis.spanning(low.y, high.y) }
 }
 

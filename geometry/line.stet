@@ -79,8 +79,17 @@ pub fn rises(line: Line, from: Point, to: Point) -> Bool {
 pub fn turn(from: Point, to: Point, point: Point) -> Side {
   claim result == side_at(cross(from, to, point))
 
+  if is_modest(from) and is_modest(to) and is_modest(point) {
+    return compare((to.x - from.x) * (point.y - from.y), (to.y - from.y) * (point.x - from.x))
+  }
+
   (a, b) = (i128(from.y) - to.y, i128(to.x) - from.x)
   sign_of_products(a, i128(point.x) - from.x, b, i128(point.y) - from.y)
+}
+
+// The product of two differences of such coordinates fits in an Int.
+fn is_modest(point: Point) -> Bool {
+  -(1 << 30) <= point.x <= 1 << 30 and -(1 << 30) <= point.y <= 1 << 30
 }
 
 // Whether `second`'s direction is a left turn from `first`'s.

@@ -1,5 +1,6 @@
 // The shapes that a query can ask about, and how they lie against a group's hull.
 
+import ./corners { corners_of }
 import ./half_plane { Border, HalfPlane }
 import ./hull { Hull }
 import ./line { Line, Point, joining }
@@ -58,7 +59,14 @@ pub fn Region.polygon_with_borders(corners: [(Point, Border)]) -> Region fails B
 // The smallest convex polygon around some points, such as those of a freehand lasso.
 pub fn Region.hull_of(points: [Point], border: Border) -> Region fails BadPolygon {
   if points.is_empty() { fail :no_area }
-  Region.polygon(Hull.around(points).corners(), border)
+  corners = corners_of(points)
+  if corners.size < 3 { fail :no_area }
+  edges = List.filled_by(corners.size, i => Edge {
+    plane: HalfPlane { line: joining(corners[i], after(corners, i)), border },
+    end: after(corners, i),
+  })
+
+  Region { edges }
 }
 
 pub fn Region.has(self, point: Point) -> Bool { is_inside(point, @edges) }

@@ -3,8 +3,8 @@
 
 import masks { bitmask_x16 }
 
+import ./corners { corners_of }
 import ./frame { Cell, Frame, Ruler, Segment, cell_at, column, row }
-import ./hull { Hull }
 import ./line { Point }
 
 const corner_count = 16
@@ -20,7 +20,7 @@ pub fn Sketch.of(hull_corners: [Point], frame: Frame) -> (Sketch, F32) {
   })
 
   // Rounding can leave dents.
-  if not frame.is_exact() { outline = Hull.around(outline).corners() }
+  if not frame.is_exact() { outline = corners_of(outline) }
   error = if outline.size > corner_count { simplify(edit outline) } else { 0.0 }
   var corners = [cell_at(u16(outline[0].x), u16(outline[0].y)); corner_count]
   for i, corner in outline { corners[i] = cell_at(u16(corner.x), u16(corner.y)) }

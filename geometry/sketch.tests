@@ -2,6 +2,7 @@ import math { tau }
 import random
 
 import ./frame { FloatLine }
+import ./hull { Hull }
 import ./line { Line, joining }
 
 // Points on an ellipse, so that most of them are corners.

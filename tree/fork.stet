@@ -17,19 +17,23 @@ pub type Fork {
 // There are points only if the halves are leaves, and the frame isn't exact.
 type Exact { hulls: [Hull; 2], points: List<Point> }
 
-// If the halves are leaves, `points` has their sites, of which `first_size` are the first's.
-pub fn Fork.new(hulls: [Hull; 2], counts: [Int; 2], points: [Point], first_size: Int) -> Fork {
-  (first_corners, second_corners) = (hulls[0].corners(), hulls[1].corners())
+// Takes each half's corners. If the halves are leaves, `points` has their sites, of which
+// `first_size` are the first's.
+pub fn Fork.new(
+  first_corners: [Point],
+  second_corners: [Point],
+  counts: [Int; 2],
+  points: [Point],
+  first_size: Int,
+) -> Fork {
   frame = Frame.around(first_corners + second_corners)
   (first, first_error) = Sketch.of(first_corners, frame)
   (second, second_error) = Sketch.of(second_corners, frame)
   error = max(first_error, second_error)
-  exact: Box<Exact>? = if not frame.is_exact() {
-    Box.of(Exact { hulls, points })
-  } else if error > 0.0 {
-    Box.of(Exact { hulls, points: [] })
-  } else {
-    none
+  var exact: Box<Exact>? = none
+  if error > 0.0 or not frame.is_exact() {
+    hulls = [Hull.around(first_corners), Hull.around(second_corners)]
+    exact = Box.of(Exact { hulls, points: if frame.is_exact() { [] } else { points } })
   }
 
   Fork {

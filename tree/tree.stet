@@ -6,8 +6,8 @@
 
 import masks { bitmask_x16 }
 
+import ../geometry/corners { corners_of }
 import ../geometry/frame { Cell, Ruler }
-import ../geometry/hull { Hull }
 import ../geometry/line { Point }
 import ../geometry/sketch { Sides }
 import ./fork { Fork }
@@ -72,22 +72,26 @@ pub fn Tree.new(layout: Layout, most_at_a_site: Int, site_at: fn(Int) -> (Point,
 }
 
 // A group whose fork is made, and whose parent's isn't yet.
-type Branch { fork: Fork, hull: Hull }
+type Branch { fork: Fork, corners: List<Point> }
 
 fn Branch.new(
-  hulls: [Hull; 2],
+  first: [Point],
+  second: [Point],
   counts: [Int; 2],
   points: [Point] = [],
   first_size: Int = 0,
 ) -> Branch {
-  Branch { fork: Fork.new(hulls, counts, points, first_size), hull: hulls[0].merged_with(hulls[1]) }
+  Branch {
+    fork: Fork.new(first, second, counts, points, first_size),
+    corners: corners_of(first + second),
+  }
 }
 
 // The root has no sibling.
 fn joined(halves: [Branch]) -> Branch {
   (first, second) = (halves[0], halves[halves.size - 1])
   first_count = if halves.size == 2 { first.fork.counts.sum() } else { 0 }
-  Branch.new([first.hull, second.hull], [first_count, second.fork.counts.sum()])
+  Branch.new(first.corners, second.corners, [first_count, second.fork.counts.sum()])
 }
 
 fn pair_of_leaves(
@@ -112,9 +116,9 @@ fn pair_of_leaves(
   }
 
   middle = bounds[1] - bounds[0]
-  second = Hull.around(points[middle..])
-  first = if middle > 0 { Hull.around(points[..middle]) } else { second }
-  branch = Branch.new([first, second], counts, points, middle)
+  second = corners_of(points[middle..])
+  first = if middle > 0 { corners_of(points[..middle]) } else { second }
+  branch = Branch.new(first, second, counts, points, middle)
   for site, point in points[..middle] { leaves[0].cells[site] = branch.fork.frame.cell_of(point) }
   for site, point in points[middle..] { leaves[1].cells[site] = branch.fork.frame.cell_of(point) }
   branch
