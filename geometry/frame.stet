@@ -38,6 +38,11 @@ fn Axis.cell_of(self, value: Int) -> u16 { u16(u64(i128(value) - @origin) >> @sh
 
 pub type Frame { pub readonly x: Axis, pub readonly y: Axis }
 
+pub fn Frame.blank() -> Frame {
+  axis = Axis { origin: 0, step: 0.0, slack: 0.0 }
+  Frame { x: axis, y: axis }
+}
+
 pub fn Frame.around(points: [Point]) -> Frame {
   require points.size > 0
 

@@ -12,6 +12,8 @@ const corner_count = 16
 // The corners run counterclockwise, and the first is repeated to fill what's left.
 pub type Sketch { corners: [Cell; corner_count] }
 
+pub fn Sketch.blank() -> Sketch { Sketch { corners: [0; corner_count] } }
+
 // Also returns how many cells the frame has to be loosened by, for the corners that were left out.
 pub fn Sketch.of(hull_corners: [Point], frame: Frame) -> (Sketch, F32) {
   var outline = hull_corners.map(corner => {

@@ -2,51 +2,41 @@
 // that a count never loads them.
 
 import masks { clear_first_set_bit, first_set_bit }
+import parallel
 
 import ./layout { Layout }
 import ./walk { Catch }
 
-pub type Totals<T: Owned + Copy> {
-  combine: fn(take T, T) -> T,
-  groups: List<T>,
-
-  // Each leaf has `stride` places, and those past its size mean nothing.
-  stride: Size,
-  sites: List<T>,
-}
+pub type Totals<T: Owned + Copy> { combine: fn(take T, T) -> T, groups: List<T>, sites: List<T> }
 
 // `value_at` gives each site's total, in the layout's order.
 pub fn Totals.new(
   layout: Layout,
   take combine: fn(take T, T) -> T,
-  value_at: fn(Int) -> T,
+  value_at: pure fn(Int) -> T,
 ) -> Totals<T> {
-  (bounds, first_leaf, leaf_count) = (layout.bounds[..], 1 << layout.depth, 2 * layout.pair_count())
-  var stride = 0
-  for leaf in 0..leaf_count { stride = max(stride, bounds[leaf + 1] - bounds[leaf]) }
+  sites = parallel.filled_by(layout.site_count(), value_at)
 
-  var sites = List.filled(leaf_count * stride, value_at(0))
-  var groups = List.filled(2 * first_leaf, value_at(0))
-  for leaf in 0..leaf_count {
-    edit values = sites.chunk(leaf, stride)[..bounds[leaf + 1] - bounds[leaf]]
-    for site, edit value in values { value = value_at(bounds[leaf] + site) }
-    if values.is_empty() { continue }
-    var total = values[0]
-    for value in values[1..] { total = combine(total, value) }
-    groups[first_leaf | leaf] = total
-  }
+  // A group that has no sites, or isn't a leaf, gets any value for now.
+  first_leaf = 1 << layout.depth
+  var groups = parallel.filled_by(2 * first_leaf, group => {
+    values = if group < first_leaf { [] } else { layout.leaf(group % layout.leaf_count(), sites) }
+    if values.is_empty() { sites[0] } else { fold(values, combine) }
+  })
 
   for group in reverse 1..first_leaf {
-    leaf = 2 * group - first_leaf
-    is_undivided = leaf >= 0 and bounds[leaf] == bounds[leaf + 1]
-    groups[group] = if is_undivided {
-      groups[2 * group + 1]
-    } else {
-      combine(groups[2 * group], groups[2 * group + 1])
-    }
+    has_empty_half =
+      2 * group >= first_leaf and layout.leaf(2 * group - first_leaf, sites).is_empty()
+    groups[group] = fold(groups[2 * group + Int(has_empty_half)..2 * group + 2], combine)
   }
 
-  Totals { combine, groups, stride, sites }
+  Totals { combine, groups, sites }
+}
+
+fn fold<T: Owned + Copy>(values: [T], combine: fn(take T, T) -> T) -> T {
+  var total = values[0]
+  for value in values[1..] { total = combine(total, value) }
+  total
 }
 
 // Combines all that a walk found on one side.
@@ -56,11 +46,11 @@ pub fn Totals.of(self, found: Catch) -> T? {
   for group in found.groups { @add(edit total, @groups[group]) }
   for i, share in found.shares {
     if found.shares.get(i + 4) is some(later) {
-      for site in 0..@stride by 8 { @sites.prefetch(later.leaf * @stride + site) }
+      for site in 0..64 by 8 { @sites.prefetch(later.start + site) }
     }
 
     if share.sites == 0 { continue }
-    values = @sites.chunk(share.leaf, @stride)
+    values = @sites[share.start..]
     var sum = values[first_set_bit(share.sites)], rest = clear_first_set_bit(share.sites)
     while rest != 0 {
       sum = @combine(sum, values[first_set_bit(rest)])

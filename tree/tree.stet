@@ -5,12 +5,14 @@
 // a group that's small enough a level early is passed down whole, as its own second half.
 
 import masks { bitmask_x16 }
+import parallel
 
 import ../geometry/corners { corners_of }
 import ../geometry/frame { Cell, Ruler }
+import ../geometry/hull { Hull }
 import ../geometry/line { Point }
 import ../geometry/sketch { Sides }
-import ./fork { Fork }
+import ./fork { Exact, Fork, Span }
 import ./layout { Layout, most_leaf_size }
 
 // A leaf's cells, in its fork's frame. Those past its size mean nothing.
@@ -33,6 +35,9 @@ pub type Tree {
   pub readonly forks: List<Fork>,
   pub readonly leaves: List<Leaf>,
 
+  // There's one for each fork, and most are none.
+  exact: List<Box<Exact>?>,
+
   // Each leaf has `digits` masks. The dth has binary digit d of the number of items at each site
   // beyond its first.
   digits: Size,
@@ -40,88 +45,88 @@ pub type Tree {
 }
 
 // `site_at` gives the point and the number of items of each site, in the layout's order.
-pub fn Tree.new(layout: Layout, most_at_a_site: Int, site_at: fn(Int) -> (Point, Int)) -> Tree {
-  digits = u64(most_at_a_site - 1).bit_width()
-  pairs = layout.pair_count()
+pub fn Tree.new(
+  layout: Layout,
+  most_at_a_site: Int,
+  site_at: pure fn(Int) -> (Point, Int),
+) -> Tree {
+  (pairs, digits) = (layout.pair_count(), u64(most_at_a_site - 1).bit_width())
+  var forks = List.filled(1 << layout.depth, Fork.blank())
+  var exact = List<Box<Exact>?>.filled(forks.size, none)
   var leaves = List.filled(2 * pairs, Leaf { cells: [0; most_leaf_size] })
   var extras = List.filled(2 * pairs * digits, u64(0))
-  var level = List<Branch>()
-  for pair in 0..pairs {
-    level.push(
-      pair_of_leaves(
-        layout.pair(pair),
-        edit leaves.chunk(pair, 2),
-        edit extras.chunk(pair, 2 * digits),
-        site_at,
-      )
-    )
+
+  // These are the corners of each group in the level that was made last.
+  var outlines = List.filled(pairs, List<Point>())
+  edit last_forks = forks[forks.size - pairs..]
+  edit last_exact = exact[exact.size - pairs..]
+  parallel.each_index(pairs, pair => {
+    edit fork = last_forks[pair]
+    points = gather(layout.pair(pair), edit fork, edit extras.chunk(pair, 2 * digits), site_at)
+    (first, second) = (points[..fork.sites.sizes[0]], points[fork.sites.sizes[0]..])
+    second_corners = corners_of(second)
+    first_corners = if first.is_empty() { second_corners } else { corners_of(first) }
+    last_exact[pair] = fork.set_hulls(first_corners, second_corners, points)
+    outlines[pair] = corners_of(first_corners + second_corners)
+    edit both = leaves.chunk(pair, 2)
+    for site, point in first { both[0].cells[site] = fork.frame.cell_of(point) }
+    for site, point in second { both[1].cells[site] = fork.frame.cell_of(point) }
+  })
+
+  for depth in reverse 0..layout.depth {
+    (start, end) = ((1 << depth) / 2, 1 << depth)
+    outlines = join(forks[end..2 * end], outlines, edit forks[start..end], edit exact[start..end])
   }
 
-  // Each level's forks are added last to first, so the list is reversed at the end.
-  var forks = List<Fork>()
-  forks.reserve_exact(1 << layout.depth)
-  while forks.size + level.size < 1 << layout.depth {
-    parents = List.filled_by(level.size.ceil_div(2), i => joined(level.chunk_up_to(i, 2)))
-    while level.pop() is some(branch) { forks.push(branch.fork) }
-    level = parents
-  }
-
-  for branch in take level { forks.push(branch.fork) }
-  forks.reverse()
-  Tree { depth: layout.depth, forks, leaves, digits, extras }
+  Tree { depth: layout.depth, forks, leaves, exact, digits, extras }
 }
 
-// A group whose fork is made, and whose parent's isn't yet.
-type Branch { fork: Fork, corners: List<Point> }
-
-fn Branch.new(
-  first: [Point],
-  second: [Point],
-  counts: [Int; 2],
-  points: [Point] = [],
-  first_size: Int = 0,
-) -> Branch {
-  Branch {
-    fork: Fork.new(first, second, counts, points, first_size),
-    corners: corners_of(first + second),
-  }
-}
-
-// The root has no sibling.
-fn joined(halves: [Branch]) -> Branch {
-  (first, second) = (halves[0], halves[halves.size - 1])
-  first_count = if halves.size == 2 { first.fork.counts.sum() } else { 0 }
-  Branch.new(first.corners, second.corners, [first_count, second.fork.counts.sum()])
-}
-
-fn pair_of_leaves(
+// Counts the items in a pair of leaves, and returns their points.
+fn gather(
   bounds: [Int; 3],
-  edit leaves: [Leaf],
+  edit fork: Fork,
   edit extras: [u64],
   site_at: fn(Int) -> (Point, Int),
-) -> Branch {
+) -> List<Point> {
   digits = extras.size / 2
-  var points = List<Point>(), counts = [0, 0]
-  points.reserve_exact(bounds[2] - bounds[0])
-  for half in 0..2 {
-    for site in 0..bounds[half + 1] - bounds[half] {
-      (point, count) = site_at(bounds[half] + site)
-      points.push(point)
-      counts[half] += count
-      if count == 1 { continue }
+  sizes = [u8(bounds[1] - bounds[0]), u8(bounds[2] - bounds[1])]
+  fork.sites = Span { start: bounds[0], sizes }
+  fork.counts = [sizes[0], sizes[1]]
+  List.filled_by(bounds[2] - bounds[0], at => {
+    (point, count) = site_at(bounds[0] + at)
+    if count > 1 {
+      (half, site) = if at < sizes[0] { (0, at) } else { (1, at - sizes[0]) }
+      fork.counts[half] += count - 1
       for digit in 0..digits {
-        extras[half * digits + digit] |= (u64(count - 1) >> digit & 1) << site
+        extras[half * digits + digit] |= ((u64(count - 1) >> digit) & 1) << site
       }
     }
-  }
 
-  middle = bounds[1] - bounds[0]
-  second = corners_of(points[middle..])
-  first = if middle > 0 { corners_of(points[..middle]) } else { second }
-  branch = Branch.new(first, second, counts, points, middle)
-  for site, point in points[..middle] { leaves[0].cells[site] = branch.fork.frame.cell_of(point) }
-  for site, point in points[middle..] { leaves[1].cells[site] = branch.fork.frame.cell_of(point) }
-  branch
+    point
+  })
+}
+
+// Fills in a level's forks from those below it, and returns their groups' corners. The root has no
+// sibling, so it's both halves of its fork, and the first has no items.
+fn join(
+  below: [Fork],
+  outlines: [List<Point>],
+  edit forks: [Fork],
+  edit exact: [Box<Exact>?],
+) -> List<List<Point>> {
+  var joined = List.filled(forks.size, List<Point>())
+  parallel.each_index(forks.size, at => {
+    (first, second) = (2 * at, min(2 * at + 1, below.size - 1))
+    edit fork = forks[at]
+    fork.counts = [
+      if first < second { below[first].counts.sum() } else { 0 },
+      below[second].counts.sum(),
+    ]
+    exact[at] = fork.set_hulls(outlines[first], outlines[second], [])
+    joined[at] = corners_of(outlines[first] + outlines[second])
+  })
+
+  joined
 }
 
 // The number of items in a group.
@@ -147,15 +152,28 @@ pub inline fn Tree.prefetch(self, group: Int) {
   }
 }
 
+// Passes a group's exact hull to `use`.
+pub fn Tree.with_hull<R: Owned>(self, group: Int, use: fn(Hull) -> R) -> R {
+  if @exact[group / 2] is some(exact) { return use(exact.hulls[group % 2]) }
+  fork = @forks[group / 2]
+  use(Hull.around(fork.sketches[group % 2].points(fork.frame)))
+}
+
 // The exact point of a site in a group that's a leaf.
 pub fn Tree.point(self, group: Int, site: Int) -> Point {
-  @forks[group / 2].point(group % 2, site, @leaves[@leaf_of(group)].cells[site])
+  fork = @forks[group / 2]
+  if fork.frame.is_exact() {
+    return fork.frame.point_at(@leaves[@leaf_of(group)].cells[site])
+  }
+
+  exact = @exact[group / 2] else panic("a coarse frame's points are kept")
+  exact.points[group % 2 * fork.sites.sizes[0] + site]
 }
 
 // The point of each item.
 pub spec fn Tree.points(self) -> [Point] {
   range_list(@forks.size, 2 * @forks.size).flat_map(group => {
-    range_list(0, @forks[group / 2].sizes[group % 2]).flat_map(site => {
+    range_list(0, @forks[group / 2].sites.sizes[group % 2]).flat_map(site => {
       List.filled(@count_at(@leaf_of(group), u64(1) << site), @point(group, site))
     })
   })

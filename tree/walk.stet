@@ -27,8 +27,8 @@ pub fn sum_of_work(a: Work, b: Work) -> Work {
   }
 }
 
-// A bit for each of some sites in a leaf.
-pub data Share { leaf: Int, sites: u64 }
+// A bit for each of some sites, counting from the one at `start`.
+pub data Share { start: Int, sites: u64 }
 
 // What a walk found on one side: whole groups, and shares of the leaves that it opened.
 pub data Catch { groups: List<Int> = [], shares: List<Share> = [] }
@@ -270,7 +270,7 @@ fn Walk.judge_exactly(
   edges: [Int],
   edit next: Level,
 ) {
-  if tree.forks[group / 2].with_hull(group % 2, hull => query.place(hull, edges)) is some(side) {
+  if tree.with_hull(group, hull => query.place(hull, edges)) is some(side) {
     @settle(query, group, side)
   } else if edges is [edge] {
     next.visits.push(Visit { group, edge })
@@ -300,7 +300,8 @@ simd fn Walk.scan(edit self, tree: Tree, query: Query, level: Level) {
 
 inline fn Walk.scan_leaf(edit self, tree: Tree, query: Query, group: Int, edges: [Int]) {
   fork = tree.forks[group / 2]
-  (leaf, size) = (tree.leaf_of(group), fork.sizes[group % 2])
+  (leaf, size) = (tree.leaf_of(group), fork.sites.sizes[group % 2])
+  start = fork.sites.start_of(group % 2)
 
   // The other half is a leaf that came a level early, and it's already been counted as opened.
   if size == 0 {
@@ -319,17 +320,17 @@ inline fn Walk.scan_leaf(edit self, tree: Tree, query: Query, group: Int, edges:
   if (above | below) != all {
     (above, on) = sort_out(tree, query, group, edges, above, all & ~(above | below))
     if on != 0 {
-      @on.shares.push(Share { leaf, sites: on })
+      @on.shares.push(Share { start, sites: on })
       @on_count += tree.count_at(leaf, on)
     }
   }
 
   @opened_groups += 1
   @tested_points += size
-  @above.shares.push(Share { leaf, sites: above })
+  @above.shares.push(Share { start, sites: above })
   @above_count += tree.count_at(leaf, above)
   if query.is_split {
-    @below.shares.push(Share { leaf, sites: all & ~(above | on) })
+    @below.shares.push(Share { start, sites: all & ~(above | on) })
   }
 }
 
