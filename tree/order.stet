@@ -10,12 +10,13 @@
 
 import masks { clear_first_set_bit }
 import parallel
+import sorted/numbers { sort_u32s }
 
 import ../geometry/cloud { Cloud, Marks, block_size, each_near, offset_from }
 import ../geometry/guess { Guess }
 import ../geometry/halving { halve, halve_both }
 import ../geometry/line { Line, Point, joining }
-import ./layout { LeafSize }
+import ./layout { LeafSize, most_leaf_size }
 
 // Less work than this isn't worth sharing among cores.
 const least_shared = 1 << 14
@@ -91,14 +92,46 @@ fn divide<I: Plain>(
   point_of: pure fn(I) -> Point,
 ) {
   middle = ids.size / 2
-  if ids.size - middle <= leaf_size { return }
-  if middle < block_size or not cut_quickly(edit xs, edit ys, edit ids, point_of) {
+  if ids.size <= leaf_size { return line_up(xs, ys, edit ids) }
+  if ids.size - middle > leaf_size
+      and (middle < block_size or not cut_quickly(edit xs, edit ys, edit ids, point_of)) {
     cut_exactly(edit xs, edit ys, edit ids, point_of)
   }
 
   each_half(edit xs, edit ys, edit ids, (_, edit half_xs, edit half_ys, edit half_ids) => {
     divide(edit half_xs, edit half_ys, edit half_ids, leaf_size, point_of)
   })
+}
+
+// Roughly sorts a leaf along its longer axis, so that its rows are of neighbors. Only speed depends
+// on that.
+fn line_up<I: Plain>(xs: [F32], ys: [F32], edit ids: [I]) {
+  var keys = [u32(0); most_leaf_size]
+  edit order = keys[..ids.size]
+  sort_along(xs, ys, edit order)
+  before = ids.list()
+  for at, key in order { ids[at] = before[key % most_leaf_size] }
+}
+
+// Each key ends up with a position in its low bits.
+simd fn sort_along(xs: [F32], ys: [F32], edit keys: [u32]) {
+  require xs.size == keys.size, ys.size == keys.size
+
+  along = if extent(xs) >= extent(ys) { xs } else { ys }
+  for at, edit key in keys {
+    key = along[at].ordered_bits().round_down(most_leaf_size) | u32(at)
+  }
+
+  sort_u32s(edit keys)
+}
+
+inline fn extent(values: [F32]) -> F32 {
+  var low = u32.max_value(), high = u32(0)
+  for value in values {
+    (low, high) = (min(low, value.ordered_bits()), max(high, value.ordered_bits()))
+  }
+
+  F32.from_ordered_bits(high) - F32.from_ordered_bits(low)
 }
 
 // Calls `job` with 0 and the first half, and with 1 and the second, on two cores if they're large.

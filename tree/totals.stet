@@ -1,13 +1,23 @@
 // The values of a tree's sites and the totals of its groups. They're kept apart from the tree, so
 // that a count never loads them.
 
-import masks { clear_first_set_bit, first_set_bit }
+import arrays
 import parallel
 
-import ./layout { Layout }
-import ./walk { Catch }
+import ./layout { Layout, most_leaf_size }
+import ./walk { Catch, Share }
 
-pub type Totals<T: Owned + Copy> { combine: fn(take T, T) -> T, groups: List<T>, sites: List<T> }
+// A leaf's sites are in rows of neighbors, and a border misses most rows. So each has a total,
+// which saves loading and combining its values.
+const row_size = 8
+const rows_per_leaf = most_leaf_size / row_size
+
+pub type Totals<T: Owned + Copy> {
+  combine: fn(take T, T) -> T,
+  groups: List<T>,
+  rows: List<T>,
+  sites: List<T>,
+}
 
 // `value_at` gives each site's total, in the layout's order.
 pub fn Totals.new(
@@ -17,11 +27,19 @@ pub fn Totals.new(
 ) -> Totals<T> {
   sites = parallel.filled_by(layout.site_count(), value_at)
 
-  // A group that has no sites, or isn't a leaf, gets any value for now.
+  // A row or a group that has no sites gets any value, as does a group above the leaves for now.
+  rows = parallel.filled_by(layout.leaf_count() * rows_per_leaf, row => {
+    own = layout.leaf(row / rows_per_leaf, sites)
+    values = own[min(row % rows_per_leaf * row_size, own.size)..].first_items(row_size)
+    if values.is_empty() { sites[0] } else { fold(values, combine) }
+  })
+
   first_leaf = 1 << layout.depth
   var groups = parallel.filled_by(2 * first_leaf, group => {
-    values = if group < first_leaf { [] } else { layout.leaf(group % layout.leaf_count(), sites) }
-    if values.is_empty() { sites[0] } else { fold(values, combine) }
+    leaf = group % layout.leaf_count()
+    row_count = layout.leaf(leaf, sites).size.ceil_div(row_size)
+    if group < first_leaf or row_count == 0 { return sites[0] }
+    fold(rows.chunk(leaf, rows_per_leaf)[..row_count], combine)
   })
 
   for group in reverse 1..first_leaf {
@@ -30,7 +48,7 @@ pub fn Totals.new(
     groups[group] = fold(groups[2 * group + Int(has_empty_half)..2 * group + 2], combine)
   }
 
-  Totals { combine, groups, sites }
+  Totals { combine, groups, rows, sites }
 }
 
 fn fold<T: Owned + Copy>(values: [T], combine: fn(take T, T) -> T) -> T {
@@ -39,28 +57,84 @@ fn fold<T: Owned + Copy>(values: [T], combine: fn(take T, T) -> T) -> T {
   total
 }
 
-// Combines all that a walk found on one side.
-pub fn Totals.of(self, found: Catch) -> T? {
-  for group in found.groups { @groups.prefetch(group) }
+// Shares are taken this many at a time, while the next batch is loaded.
+const batch_size = 16
+
+// Combines all that a walk found on one side. Looping over a mask's bits would end in a missed
+// branch for each leaf, so a batch's positions are listed first.
+pub simd fn Totals.of(self, found: Catch) -> T? {
   var total: T? = none
-  for group in found.groups { @add(edit total, @groups[group]) }
-  for i, share in found.shares {
-    if found.shares.get(i + 4) is some(later) {
-      for site in 0..64 by 8 { @sites.prefetch(later.start + site) }
+  for group in found.groups { @groups.prefetch(group) }
+  for share in found.shares.first_items(batch_size) { @prefetch(share) }
+  @add_each(edit total, @groups, found.groups)
+  if found.shares.is_empty() { return total }
+
+  var rows = [0; batch_size * rows_per_leaf], sites = [0; batch_size * most_leaf_size]
+  for start in 0..found.shares.size by batch_size {
+    var row_count = 0, site_count = 0
+    for at in start..min(start + batch_size, found.shares.size) {
+      if found.shares.get(at + batch_size) is some(later) { @prefetch(later) }
+      share = found.shares[at]
+      (whole, loose) = by_row(share)
+      list_bits(whole, share.leaf * rows_per_leaf, edit rows, edit row_count)
+      for row in 0..rows_per_leaf {
+        list_bits(
+          u8.wrap(loose >> (row * row_size)),
+          share.start + row * row_size,
+          edit sites,
+          edit site_count,
+        )
+      }
     }
 
-    if share.sites == 0 { continue }
-    values = @sites[share.start..]
-    var sum = values[first_set_bit(share.sites)], rest = clear_first_set_bit(share.sites)
-    while rest != 0 {
-      sum = @combine(sum, values[first_set_bit(rest)])
-      rest = clear_first_set_bit(rest)
-    }
-
-    @add(edit total, sum)
+    @add_each(edit total, @rows, rows[..row_count])
+    @add_each(edit total, @sites, sites[..site_count])
   }
 
   total
+}
+
+// Returns a bit for each row that a share has whole, and for each of its sites in the other rows.
+inline fn by_row(share: Share) -> (u8, u64) {
+  whole = nonzero_bytes(share.sites) & ~nonzero_bytes(share.others)
+  (u8((whole *% 0x0102_0408_1020_4080) >> 56), share.sites & ~(whole * 0xff))
+}
+
+// Returns 1 in each byte that isn't 0.
+inline fn nonzero_bytes(bits: u64) -> u64 {
+  lows: u64 = 0x7f7f_7f7f_7f7f_7f7f
+  ((((bits & lows) + lows) | bits) & ~lows) >> 7
+}
+
+// The loose sites are mostly in a few rows in a row, so this loads from the first toward the last.
+inline fn Totals.prefetch(self, share: Share) {
+  @rows.prefetch(share.leaf * rows_per_leaf)
+  loose = by_row(share).1
+  last = max(loose.bit_width() - 1, 0)
+  for row in 0..6 {
+    @sites.prefetch(share.start + min(loose.trailing_zeros() + row * row_size, last))
+  }
+}
+
+// For each byte, the positions of its set bits, followed by zeros.
+const set_bits = arrays.filled_by<256, [u8; 8]>(byte => {
+  set = List.filled_by(8, bit => u8(bit)).filter(bit => (byte >> bit) & 1 == 1)
+  arrays.filled_by<8, u8>(k => if k < set.size { set[k] } else { 0 })
+})
+
+// Adds `base` plus the position of each set bit to a list of `count`. It writes 8 whatever they
+// are.
+inline fn list_bits(bits: u8, base: Int, edit list: [Int], edit count: Int) {
+  edit free = list[count..count + 8]
+  for k in 0..8 { free[k] = base + set_bits[bits][k] }
+  count += bits.count_ones()
+}
+
+inline fn Totals.add_each(self, edit total: T?, values: [T], positions: [Int]) {
+  if positions.is_empty() { return }
+  var sum = values[positions[0]]
+  for at in positions[1..] { sum = @combine(sum, values[at]) }
+  @add(edit total, sum)
 }
 
 pub fn Totals.add(self, edit total: T?, part: T) {

@@ -1,6 +1,7 @@
 // Walks the tree a level at a time, opening only the groups that a border crosses. A whole level is
 // known before it's read, so its loads overlap, and its loop needs almost no branches.
 
+import hint
 import masks { bitmask_x64, clear_first_set_bit, first_set_bit }
 import parallel
 
@@ -27,8 +28,9 @@ pub fn sum_of_work(a: Work, b: Work) -> Work {
   }
 }
 
-// A bit for each of some sites, counting from the one at `start`.
-pub data Share { start: Int, sites: u64 }
+// A bit for each of a leaf's sites that's on one side, and for each of its other sites. Its first
+// site is at `start` in the order of them all.
+pub data Share { leaf: Size, start: Size, sites: u64, others: u64 }
 
 // What a walk found on one side: whole groups, and shares of the leaves that it opened.
 pub data Catch { groups: List<Int> = [], shares: List<Share> = [] }
@@ -270,6 +272,7 @@ fn Walk.judge_exactly(
   edges: [Int],
   edit next: Level,
 ) {
+  hint.no_inline()
   if tree.with_hull(group, hull => query.place(hull, edges)) is some(side) {
     @settle(query, group, side)
   } else if edges is [edge] {
@@ -295,7 +298,10 @@ simd fn Walk.scan(edit self, tree: Tree, query: Query, level: Level) {
     @scan_leaf(tree, query, tangle.group, level.edges[tangle.start..tangle.end])
   }
 
-  for visit in level.visits { @scan_leaf(tree, query, visit.group, [visit.edge]) }
+  for at, visit in level.visits {
+    if level.visits.get(at + 16) is some(later) { tree.prefetch(later.group) }
+    @scan_leaf(tree, query, visit.group, [visit.edge])
+  }
 }
 
 inline fn Walk.scan_leaf(edit self, tree: Tree, query: Query, group: Int, edges: [Int]) {
@@ -320,17 +326,17 @@ inline fn Walk.scan_leaf(edit self, tree: Tree, query: Query, group: Int, edges:
   if (above | below) != all {
     (above, on) = sort_out(tree, query, group, edges, above, all & ~(above | below))
     if on != 0 {
-      @on.shares.push(Share { start, sites: on })
+      @on.shares.push(Share { leaf, start, sites: on, others: all & ~on })
       @on_count += tree.count_at(leaf, on)
     }
   }
 
   @opened_groups += 1
   @tested_points += size
-  @above.shares.push(Share { start, sites: above })
+  @above.shares.push(Share { leaf, start, sites: above, others: all & ~above })
   @above_count += tree.count_at(leaf, above)
   if query.is_split {
-    @below.shares.push(Share { start, sites: all & ~(above | on) })
+    @below.shares.push(Share { leaf, start, sites: all & ~(above | on), others: above | on })
   }
 }
 
@@ -343,6 +349,7 @@ fn sort_out(
   surely_above: u64,
   unsure: u64,
 ) -> (u64, u64) {
+  hint.no_inline()
   var above = surely_above, on = u64(0), rest = unsure
   while rest != 0 {
     site = first_set_bit(rest)
