@@ -9,7 +9,8 @@ import ../geometry/sketch { Sketch }
 pub data Fork { frame: Frame, counts: [Int; 2], sites: Span, sketches: [Sketch; 2] }
 
 // Where a pair of leaves starts in the order of all the sites, and how many each has.
-pub data Span { start: Int = 0, sizes: [u8; 2] = [0; 2] }
+// It fills the rest of the fork's first cache line, so that each sketch has one to itself.
+pub data Span { start: Size = 0, sizes: [u32; 2] = [0; 2] }
 
 pub inline fn Span.start_of(self, half: Int) -> Int { @start + half * @sizes[0] }
 

@@ -5,7 +5,8 @@ import arrays
 import parallel
 
 import ./layout { Layout, most_leaf_size }
-import ./walk { Catch, Share }
+import ./tree { Share }
+import ./walk { Catch }
 
 // A leaf's sites are in rows of neighbors, and a border misses most rows. So each has a total,
 // which saves loading and combining its values.

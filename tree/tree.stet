@@ -30,6 +30,8 @@ pub inline fn Leaf.sides(self, ruler: Ruler) -> Sides {
   sides
 }
 
+type Digits = Int where 0 <= it < 64
+
 pub type Tree {
   pub readonly depth: Size,
   pub readonly forks: List<Fork>,
@@ -40,7 +42,7 @@ pub type Tree {
 
   // Each leaf has `digits` masks. The dth has binary digit d of the number of items at each site
   // beyond its first.
-  digits: Size,
+  digits: Digits,
   extras: List<u64>,
 }
 
@@ -89,7 +91,7 @@ fn gather(
   site_at: fn(Int) -> (Point, Int),
 ) -> List<Point> {
   digits = extras.size / 2
-  sizes = [u8(bounds[1] - bounds[0]), u8(bounds[2] - bounds[1])]
+  sizes = [u32(bounds[1] - bounds[0]), u32(bounds[2] - bounds[1])]
   fork.sites = Span { start: bounds[0], sizes }
   fork.counts = [sizes[0], sizes[1]]
   List.filled_by(bounds[2] - bounds[0], at => {
@@ -135,26 +137,35 @@ pub inline fn Tree.count_of(self, group: Int) -> Int { @forks[group >> 1].counts
 // A group's position among the leaves. If the root is a leaf, it's the second of its pair.
 pub inline fn Tree.leaf_of(self, group: Int) -> Int { group & (@leaves.size - 1) }
 
-// The number of items at some of a leaf's sites.
-pub inline fn Tree.count_at(self, leaf: Int, sites: u64) -> Int {
-  var count = sites.count_ones()
-  for digit, mask in @extras.chunk(leaf, @digits) { count += (sites & mask).count_ones() << digit }
+// A bit for each of a leaf's sites that's on one side, and for each of its other sites. Its first
+// site is at `start` in the order of them all.
+pub data Share { leaf: Size, start: Size, sites: u64, others: u64 }
+
+// The number of items in some shares.
+pub simd fn Tree.count_in(self, shares: [Share]) -> Int {
+  var count = shares.sum(share => share.sites.count_ones())
+  for digit in 0..@digits {
+    count += shares.sum(share => (share.sites & @extras[share.leaf * @digits + digit]).count_ones())
+      << digit
+  }
+
   count
 }
 
 // Starts loading what a query will read to open a group.
 pub inline fn Tree.prefetch(self, group: Int) {
-  if group < @forks.size {
-    @forks.prefetch(group)
-  } else {
-    @leaves.prefetch(@leaf_of(group))
-    @extras.prefetch(@leaf_of(group) * @digits)
-  }
+  if group < @forks.size { @forks.prefetch(group) } else { @leaves.prefetch(@leaf_of(group)) }
 }
+
+pub inline fn Tree.prefetch_counts(self, leaf: Size) { @extras.prefetch(leaf * @digits) }
 
 // Passes a group's exact hull to `use`.
 pub fn Tree.with_hull<R: Owned>(self, group: Int, use: fn(Hull) -> R) -> R {
-  if @exact[group / 2] is some(exact) { return use(exact.hulls[group % 2]) }
+  if @exact[group / 2] is some(exact) {
+    exact.hulls[group % 2].prefetch()
+    return use(exact.hulls[group % 2])
+  }
+
   fork = @forks[group / 2]
   use(Hull.around(fork.sketches[group % 2].points(fork.frame)))
 }
@@ -174,7 +185,8 @@ pub fn Tree.point(self, group: Int, site: Int) -> Point {
 pub spec fn Tree.points(self) -> [Point] {
   range_list(@forks.size, 2 * @forks.size).flat_map(group => {
     range_list(0, @forks[group / 2].sites.sizes[group % 2]).flat_map(site => {
-      List.filled(@count_at(@leaf_of(group), u64(1) << site), @point(group, site))
+      alone = Share { leaf: @leaf_of(group), start: 0, sites: u64(1) << site, others: 0 }
+      List.filled(@count_in([alone]), @point(group, site))
     })
   })
 }

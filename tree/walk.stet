@@ -6,8 +6,9 @@ import masks { bitmask_x64, clear_first_set_bit, first_set_bit }
 import parallel
 
 import ../geometry/line { Side }
+import ../geometry/sketch { Reach, Sides }
 import ./query { Query }
-import ./tree { Tree }
+import ./tree { Share, Tree }
 
 // Each group that a query looks at is accepted whole, rejected whole or opened.
 pub data Work {
@@ -28,18 +29,18 @@ pub fn sum_of_work(a: Work, b: Work) -> Work {
   }
 }
 
-// A bit for each of a leaf's sites that's on one side, and for each of its other sites. Its first
-// site is at `start` in the order of them all.
-pub data Share { leaf: Size, start: Size, sites: u64, others: u64 }
-
 // What a walk found on one side: whole groups, and shares of the leaves that it opened.
 pub data Catch { groups: List<Int> = [], shares: List<Share> = [] }
 
+fn Catch.count(self, tree: Tree) -> Int {
+  @groups.sum(group => tree.count_of(group)) + tree.count_in(@shares)
+}
+
 // A group that one edge crosses, which is the usual case.
-data Visit { group: Int, edge: Int }
+data Visit { group: Size, edge: Size }
 
 // A group that several edges may cross. They're at `start..end` in its level's `edges`.
-data Tangle { group: Int, start: Int, end: Int }
+data Tangle { group: Size, start: Size, end: Size }
 
 // The groups to open at one depth.
 data Level { visits: List<Visit> = [], tangles: List<Tangle> = [], edges: List<Int> = [] }
@@ -127,8 +128,7 @@ fn Walk.finish(edit self, tree: Tree, query: Query, take first: Level, levels_le
     @scan(tree, query, level)
   }
 
-  for group in @above.groups { @above_count += tree.count_of(group) }
-  for group in @on.groups { @on_count += tree.count_of(group) }
+  (@on_count, @above_count) = (@on.count(tree), @above.count(tree))
 }
 
 pub fn Walk.work(self) -> Work {
@@ -176,14 +176,14 @@ simd fn Walk.open_visits(edit self, tree: Tree, query: Query, visits: [Visit], e
     is_above = halves & bitmask_x64(k => above[k] == 0xffff)
     is_below = halves & bitmask_x64(k => below[k] == 0xffff)
     is_crossed = halves & bitmask_x64(k => min(above[k], below[k]) != 0)
-    add_halves(edit next.visits, batch, is_crossed, visit => {
+    add_halves(edit next.visits, batch, is_crossed, Visit { group: 0, edge: 0 }, visit => {
       tree.prefetch(visit.group)
       visit
     })
 
-    add_halves(edit @above.groups, batch, is_above, visit => visit.group)
+    add_halves(edit @above.groups, batch, is_above, 0, visit => visit.group)
     if query.is_split {
-      add_halves(edit @below.groups, batch, is_below, visit => visit.group)
+      add_halves(edit @below.groups, batch, is_below, 0, visit => visit.group)
     } else {
       @rejected_groups += is_below.count_ones()
     }
@@ -202,15 +202,18 @@ inline fn half_of(batch: [Visit], bit: Int) -> Visit {
   Visit { ..visit, group: 2 * visit.group + (bit & 1) }
 }
 
-inline fn add_halves<T: Owned>(
+inline fn add_halves<T: Plain>(
   edit list: List<T>,
   batch: [Visit],
   halves: u64,
+  blank: T,
   entry: fn(Visit) -> T,
 ) {
   var rest = halves
-  for _ in 0..halves.count_ones() {
-    list.push(entry(half_of(batch, first_set_bit(rest))))
+  start = list.size
+  list.grow_by(halves.count_ones(), blank)
+  for edit each in list[start..] {
+    each = entry(half_of(batch, first_set_bit(rest)))
     rest = clear_first_set_bit(rest)
   }
 }
@@ -224,42 +227,60 @@ simd fn Walk.open_tangles(edit self, tree: Tree, query: Query, level: Level, edi
   for tangle in level.tangles {
     fork = tree.forks[tangle.group]
     edges = level.edges[tangle.start..tangle.end]
-    outlines = [fork.sketches[0].edges(), fork.sketches[1].edges()]
-    starts = [used, used + edges.size]
-    var ends = copy starts, is_met = [false; 2], outside = [u64(0); 2]
+    (first_edges, second_edges) = (fork.sketches[0].edges(), fork.sketches[1].edges())
+    var first = Evidence { start: used, end: used }
+    var second = Evidence { start: used + edges.size, end: used + edges.size }
     for edge in edges {
       ruler = fork.frame.ruler(query.lines[edge])
       segment = fork.frame.segment(query.corners[edge], query.corners[edge + 1])
-      for half in 0..2 {
-        sides = fork.sketches[half].sides(ruler)
-        reach = outlines[half].reach(segment)
-        is_missed = sides.is_above() | sides.is_below() | (sides.is_crossed() & reach.is_missed)
-        next.edges[ends[half]] = edge
-        ends[half] += Int(not is_missed)
-        is_met[half] |= sides.is_crossed() & reach.is_met
-        outside[half] |= sides.below
-      }
+      next.edges[first.end] = edge
+      first.add(fork.sketches[0].sides(ruler), first_edges.reach(segment))
+      next.edges[second.end] = edge
+      second.add(fork.sketches[1].sides(ruler), second_edges.reach(segment))
     }
 
     used += 2 * edges.size
-    for half in 0..2 {
-      group = 2 * tangle.group + half
-      if group == 0 { continue }
-      if is_met[half] {
-        tree.prefetch(group)
-        if ends[half] == starts[half] + 1 {
-          next.visits.push(Visit { group, edge: next.edges[starts[half]] })
-        } else {
-          next.tangles.push(Tangle { group, start: starts[half], end: ends[half] })
-        }
-      } else if ends[half] > starts[half] {
-        @judge_exactly(tree, query, group, edges, edit next)
-      } else if outside[half] == 0 {
-        @above.groups.push(group)
-      } else {
-        @rejected_groups += 1
-      }
+    if tangle.group > 0 {
+      @judge(tree, query, 2 * tangle.group, first, edges, edit next)
     }
+
+    @judge(tree, query, 2 * tangle.group + 1, second, edges, edit next)
+  }
+}
+
+// What some edges have shown about a hull. Those that may reach it are at `start..end` in the next
+// level's `edges`.
+data Evidence { start: Size, end: Size, is_met: Bool = false, corners_outside: u64 = 0 }
+
+inline fn Evidence.add(edit self, sides: Sides, reach: Reach) {
+  is_missed = sides.is_above() | sides.is_below() | (sides.is_crossed() & reach.is_missed)
+  @end += Int(not is_missed)
+  @is_met |= sides.is_crossed() & reach.is_met
+  @corners_outside |= sides.below
+}
+
+inline fn Walk.judge(
+  edit self,
+  tree: Tree,
+  query: Query,
+  group: Size,
+  found: Evidence,
+  edges: [Int],
+  edit next: Level,
+) {
+  if found.is_met {
+    tree.prefetch(group)
+    if found.end == found.start + 1 {
+      next.visits.push(Visit { group, edge: next.edges[found.start] })
+    } else {
+      next.tangles.push(Tangle { group, start: found.start, end: found.end })
+    }
+  } else if found.end > found.start {
+    @judge_exactly(tree, query, group, edges, edit next)
+  } else if found.corners_outside == 0 {
+    @above.groups.push(group)
+  } else {
+    @rejected_groups += 1
   }
 }
 
@@ -293,6 +314,7 @@ fn Walk.settle(edit self, query: Query, group: Int, side: Side) {
 
 // Tests the points of the last level's groups, which are all leaves.
 simd fn Walk.scan(edit self, tree: Tree, query: Query, level: Level) {
+  @opened_groups += level.size()
   @above.shares.reserve(level.visits.size + level.tangles.size)
   for tangle in level.tangles {
     @scan_leaf(tree, query, tangle.group, level.edges[tangle.start..tangle.end])
@@ -305,13 +327,13 @@ simd fn Walk.scan(edit self, tree: Tree, query: Query, level: Level) {
 }
 
 inline fn Walk.scan_leaf(edit self, tree: Tree, query: Query, group: Int, edges: [Int]) {
-  fork = tree.forks[group / 2]
-  (leaf, size) = (tree.leaf_of(group), fork.sites.sizes[group % 2])
-  start = fork.sites.start_of(group % 2)
+  fork = tree.forks[group >> 1]
+  (leaf, size) = (tree.leaf_of(group), fork.sites.sizes[group & 1])
+  start = fork.sites.start_of(group & 1)
 
   // The other half is a leaf that came a level early, and it's already been counted as opened.
   if size == 0 {
-    @opened_groups -= 1
+    @opened_groups -= 2
     return
   }
 
@@ -327,14 +349,12 @@ inline fn Walk.scan_leaf(edit self, tree: Tree, query: Query, group: Int, edges:
     (above, on) = sort_out(tree, query, group, edges, above, all & ~(above | below))
     if on != 0 {
       @on.shares.push(Share { leaf, start, sites: on, others: all & ~on })
-      @on_count += tree.count_at(leaf, on)
     }
   }
 
-  @opened_groups += 1
   @tested_points += size
   @above.shares.push(Share { leaf, start, sites: above, others: all & ~above })
-  @above_count += tree.count_at(leaf, above)
+  tree.prefetch_counts(leaf)
   if query.is_split {
     @below.shares.push(Share { leaf, start, sites: all & ~(above | on), others: above | on })
   }
