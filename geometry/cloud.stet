@@ -8,6 +8,9 @@ import ./line { Line, Point }
 // Each pass over a cloud takes this many points at a time, and gives a bit for each.
 pub const block_size = 64
 
+// A pass over a large cloud is shared among cores, in parts of this many blocks.
+pub const blocks_per_share = 1024
+
 pub data Cloud { xs: [F32], ys: [F32] } where xs.size == ys.size and xs.size >= block_size
 
 // The result never falls as `value` rises.
@@ -42,7 +45,14 @@ pub inline fn Cloud.mark(self, block: Int, test: fn([F32], [F32]) -> (u16, u16))
 
 // Marks the points that are surely below a line, and those that are too near it to tell. The line
 // passes through the true point that `x` and `y` stand for.
-pub simd fn Cloud.sides(self, line: Line, x: F32, y: F32, edit marks: [Marks]) {
+pub fn Cloud.sides(self, line: Line, x: F32, y: F32, edit marks: [Marks]) {
+  marks.parallel_chunks(
+    blocks_per_share,
+    (first, edit share) => @sides_from(first, line, x, y, edit share),
+  )
+}
+
+simd fn Cloud.sides_from(self, first: Int, line: Line, x: F32, y: F32, edit marks: [Marks]) {
   // The scale keeps the products in range. An estimate has at most seven roundings.
   (scale, error) = (1.0 / 4_294_967_296.0, F32(1.0 / 2_097_152.0))
   (a, b) = (F32(scale * F64(line.a)), F32(scale * F64(line.b)))
@@ -50,7 +60,7 @@ pub simd fn Cloud.sides(self, line: Line, x: F32, y: F32, edit marks: [Marks]) {
   (x_error, y_error) = (error * a.abs(), error * b.abs())
   least_margin = x_error * x.abs() + y_error * y.abs()
   for block, edit each in marks {
-    each = @mark(block, (xs, ys) => {
+    each = @mark(first + block, (xs, ys) => {
       var heights = [F32(0); 16], margins = [F32(0); 16]
       for k in 0..16 {
         heights[k] = a.mul_add(xs[k], b.mul_add(ys[k], c))

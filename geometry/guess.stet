@@ -6,8 +6,9 @@
 // small and have the middle point, the rest is worked out on just their points.
 
 import masks { bitmask_x16 }
+import parallel
 
-import ./cloud { Cloud, Marks, each_near }
+import ./cloud { Cloud, Marks, blocks_per_share, each_near }
 
 const most_in_band = 32
 const wanted_in_band = 21.0
@@ -113,13 +114,47 @@ pub fn Guess.improve(
 // band's at `rank`, if the line were right.
 data Survey { size: Int, rank: Int, along: F64 }
 
-simd fn survey(cloud: Cloud, heading: Heading, reach: F64, edit marks: [Marks]) -> Survey {
+fn survey(cloud: Cloud, heading: Heading, reach: F64, edit marks: [Marks]) -> Survey {
+  if marks.size <= blocks_per_share {
+    return Survey.of([tally(cloud, 0, heading, reach, edit marks)], cloud)
+  }
+
+  bounds = List.filled_by(
+    marks.size.ceil_div(blocks_per_share) + 1,
+    part => min(part * blocks_per_share, marks.size),
+  )
+  tallies = parallel.map_parts(
+    edit marks,
+    bounds,
+    (part, edit share) => tally(cloud, bounds[part], heading, reach, edit share),
+  )
+  Survey.of(tallies, cloud)
+}
+
+// `lengths` adds up how far along the line `seen` points of the band are. A few are seen twice.
+data Tally { below: Int, size: Int, seen: Int, lengths: F64 }
+
+inline fn Survey.of(tallies: [Tally], cloud: Cloud) -> Survey {
+  Survey {
+    size: tallies.sum(each => each.size),
+    rank: cloud.xs.size / 2 - tallies.sum(each => each.below),
+    along: tallies.sum(each => each.lengths) / F64(max(tallies.sum(each => each.seen), 1)),
+  }
+}
+
+simd fn tally(
+  cloud: Cloud,
+  first: Int,
+  heading: Heading,
+  reach: F64,
+  edit marks: [Marks],
+) -> Tally {
   (dx, dy, limit) = (F32(heading.dx), F32(heading.dy), F32(reach))
   height = F32(F64(dy) * heading.origin.x - F64(dx) * heading.origin.y)
   length = F32(-F64(dx) * heading.origin.x - F64(dy) * heading.origin.y)
   var below = 0, size = 0, seen = 0, lengths = [F32(0); 16]
   for block, edit each in marks {
-    each = cloud.mark(block, (xs, ys) => {
+    each = cloud.mark(first + block, (xs, ys) => {
       var heights = [F32(0); 16]
       for k in 0..16 {
         heights[k] = dx.mul_add(ys[k], (-dy).mul_add(xs[k], height))
@@ -136,7 +171,7 @@ simd fn survey(cloud: Cloud, heading: Heading, reach: F64, edit marks: [Marks]) 
     size += each.near.count_ones()
   }
 
-  Survey { size, rank: cloud.xs.size / 2 - below, along: sum_of(lengths) / F64(max(seen, 1)) }
+  Tally { below, size, seen, lengths: sum_of(lengths) }
 }
 
 fn Survey.is_close(self) -> Bool { @size <= most_in_band and 1 <= @rank < @size - 1 }

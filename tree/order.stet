@@ -10,6 +10,7 @@
 
 import masks { clear_first_set_bit }
 import parallel
+import sorted { select_nth }
 import sorted/numbers { sort_u32s }
 
 import ../geometry/cloud { Cloud, Marks, block_size, each_near, offset_from }
@@ -66,19 +67,24 @@ fn halve_by_column<I: Plain>(
   swap_to_front(marks, edit xs, edit ys, edit ids)
 }
 
-// Bisects the floats' range, since counting is so much quicker than moving.
+// A sample says roughly where the median is, so only the values near there need to be ordered.
 fn median(xs: [F32]) -> F32 {
-  var low = Int((-F32.max_value()).ordered_bits()), high = Int(F32.max_value().ordered_bits())
-  chunks = xs.chunks(4 * least_shared).list()
-  while low < high {
-    middle = (low + high + 1) / 2
-    limit = F32.from_ordered_bits(u32(middle))
-    below = parallel.map(chunks, chunk => count_below(chunk, limit)).sum()
-    if below <= xs.size / 2 { low = middle } else { high = middle - 1 }
-  }
-
-  F32.from_ordered_bits(u32(low))
+  size = min(xs.size / 16, 4096)
+  sample = List.filled_by(size, i => xs[i * (xs.size / size)].ordered_bits()).sorted()
+  doubt = min(2 * size.isqrt(), size / 2 - 1)
+  (low, high) = (
+    F32.from_ordered_bits(sample[size / 2 - doubt]),
+    F32.from_ordered_bits(sample[size / 2 + doubt]),
+  )
+  chunks = xs.chunks(least_shared).list()
+  var near = parallel.map(chunks, chunk => between(chunk, low, high)).flatten()
+  var rank = xs.size / 2 - parallel.map(chunks, chunk => count_below(chunk, low)).sum()
+  if not (0 <= rank < near.size) { (near, rank) = (xs.list(), xs.size / 2) }
+  select_nth(edit near, rank, (a, b) => a < b)
+  near[rank]
 }
+
+fn between(xs: [F32], low: F32, high: F32) -> List<F32> { xs.filter(x => (low <= x) & (x <= high)) }
 
 simd fn count_below(xs: [F32], limit: F32) -> Int { xs.count(x => x < limit) }
 
@@ -243,6 +249,27 @@ fn swap_to_front<I: Plain>(marks: [Marks], edit xs: [F32], edit ys: [F32], edit 
   require xs.size == ids.size, ys.size == ids.size
 
   middle = ids.size / 2
+  if ids.size < 32 * least_shared {
+    each_swap(marks, middle, (i, j) => {
+      xs.swap(i, j)
+      ys.swap(i, j)
+      ids.swap(i, j)
+    })
+
+    return
+  }
+
+  // There are too few groups this large to keep the cores busy, so each list gets its own.
+  _ = parallel.both_complete(
+    () => each_swap(marks, middle, (i, j) => ids.swap(i, j)),
+    () => parallel.both_complete(
+      () => each_swap(marks, middle, (i, j) => xs.swap(i, j)),
+      () => each_swap(marks, middle, (i, j) => ys.swap(i, j)),
+    ),
+  )
+}
+
+inline fn each_swap(marks: [Marks], middle: Int, swap_sites: fn(Int, Int)) {
   var front = 0, strays = ~marks[0].below
   for back in middle / block_size..marks.size {
     var wanted = marks[back].below & (u64.max_value() <<% max(middle - back * block_size, 0))
@@ -253,13 +280,10 @@ fn swap_to_front<I: Plain>(marks: [Marks], edit xs: [F32], edit ys: [F32], edit 
       }
 
       for _ in 0..min(strays.count_ones(), wanted.count_ones()) {
-        (i, j) = (
+        swap_sites(
           front * block_size + strays.trailing_zeros(),
           back * block_size + wanted.trailing_zeros(),
         )
-        xs.swap(i, j)
-        ys.swap(i, j)
-        ids.swap(i, j)
         (strays, wanted) = (clear_first_set_bit(strays), clear_first_set_bit(wanted))
       }
     }
