@@ -36,6 +36,7 @@ pub fn corners_of(points: [Point]) -> List<Point> {
 
   ring[end] = greatest
   ring.remove_range(end + 1, start + 1)
+  for _ in 0..3 { drop_dents(edit ring) }
   var size = 2
   for at in 2..ring.size {
     key = ring[at]
@@ -50,6 +51,21 @@ pub fn corners_of(points: [Point]) -> List<Point> {
   }
 
   ring[..size - 1].map(key => Point(low.x + x_of(key), low.y + y_of(key)))
+}
+
+// Drops each point where the ring turns right. That's about half of the points that aren't corners,
+// and takes no branch that's hard to predict.
+fn drop_dents(edit ring: List<u64>) {
+  var size = 1, before = ring[0], here = ring[1]
+  for at in 2..ring.size {
+    next = ring[at]
+    ring[size] = here
+    size += Int(cross(before, here, next) >= 0)
+    (before, here) = (here, next)
+  }
+
+  ring[size] = here
+  ring.truncate(size + 1)
 }
 
 fn plain_corners_of(points: [Point]) -> List<Point> {

@@ -60,6 +60,11 @@ pub fn Hull.lowest(self, line: Line) -> Point {
   @highest(line.flipped())
 }
 
+pub fn Hull.shrink_to_fit(edit self) {
+  @lower.shrink_to_fit()
+  @upper.shrink_to_fit()
+}
+
 // Starts loading the corners, since a query spends much of its time waiting for memory.
 pub fn Hull.prefetch(self) {
   @lower.prefetch(0)

@@ -65,7 +65,8 @@ fn gap_between(outline: [Point], start: Int, end: Int) -> Gap {
 
 // The hull's own corners, if the frame is exact and none was left out.
 pub fn Sketch.points(self, frame: Frame) -> List<Point> {
-  @corners.map(cell => frame.point_at(cell))
+  size = 1 + @corners.count(cell => cell != @corners[0])
+  @corners[..size].map(cell => frame.point_at(cell))
 }
 
 // A bit for each point that's surely above a line, and for each that's surely below it.

@@ -1,6 +1,7 @@
 // The two halves of a group, in three cache lines. A query that opens a group always tests both
 // halves, so they share a frame.
 
+import ../geometry/corners { corners_of }
 import ../geometry/frame { Frame }
 import ../geometry/hull { Hull }
 import ../geometry/line { Point }
@@ -32,6 +33,18 @@ pub fn Fork.set_hulls(edit self, first: [Point], second: [Point], points: [Point
   (@frame, @sketches) = (frame.loosened(error), [first_sketch, second_sketch])
   if error == 0.0 and frame.is_exact() { return none }
 
-  hulls = [Hull.around(first), Hull.around(second)]
+  var hulls = [Hull.around(first), Hull.around(second)]
+  for edit hull in hulls { hull.shrink_to_fit() }
   Box.of(Exact { hulls, points: if frame.is_exact() { [] } else { points } })
+}
+
+// The corners of the whole group, given what `set_hulls` returned.
+pub fn Fork.corners(self, exact: Box<Exact>?) -> List<Point> {
+  corners_of(
+    if exact is some(kept) {
+      kept.hulls[0].corners() + kept.hulls[1].corners()
+    } else {
+      @sketches[0].points(@frame) + @sketches[1].points(@frame)
+    }
+  )
 }

@@ -57,9 +57,6 @@ pub fn Tree.new(
   var exact = List<Box<Exact>?>.filled(forks.size, none)
   var leaves = List.filled(2 * pairs, Leaf { cells: [0; most_leaf_size] })
   var extras = List.filled(2 * pairs * digits, u64(0))
-
-  // These are the corners of each group in the level that was made last.
-  var outlines = List.filled(pairs, List<Point>())
   edit last_forks = forks[forks.size - pairs..]
   edit last_exact = exact[exact.size - pairs..]
   parallel.each_index(pairs, pair => {
@@ -69,7 +66,6 @@ pub fn Tree.new(
     second_corners = corners_of(second)
     first_corners = if first.is_empty() { second_corners } else { corners_of(first) }
     last_exact[pair] = fork.set_hulls(first_corners, second_corners, points)
-    outlines[pair] = corners_of(first_corners + second_corners)
     edit both = leaves.chunk(pair, 2)
     for site, point in first { both[0].cells[site] = fork.frame.cell_of(point) }
     for site, point in second { both[1].cells[site] = fork.frame.cell_of(point) }
@@ -77,7 +73,7 @@ pub fn Tree.new(
 
   for depth in reverse 0..layout.depth {
     (start, end) = ((1 << depth) / 2, 1 << depth)
-    outlines = join(forks[end..2 * end], outlines, edit forks[start..end], edit exact[start..end])
+    join(forks[end..2 * end], exact[end..2 * end], edit forks[start..end], edit exact[start..end])
   }
 
   Tree { depth: layout.depth, forks, leaves, exact, digits, extras }
@@ -108,15 +104,9 @@ fn gather(
   })
 }
 
-// Fills in a level's forks from those below it, and returns their groups' corners. The root has no
-// sibling, so it's both halves of its fork, and the first has no items.
-fn join(
-  below: [Fork],
-  outlines: [List<Point>],
-  edit forks: [Fork],
-  edit exact: [Box<Exact>?],
-) -> List<List<Point>> {
-  var joined = List.filled(forks.size, List<Point>())
+// Fills in a level's forks from those below it. The root has no sibling, so it's both halves of its
+// fork, and the first has no items.
+fn join(below: [Fork], exact_below: [Box<Exact>?], edit forks: [Fork], edit exact: [Box<Exact>?]) {
   parallel.each_index(forks.size, at => {
     (first, second) = (2 * at, min(2 * at + 1, below.size - 1))
     edit fork = forks[at]
@@ -124,11 +114,9 @@ fn join(
       if first < second { below[first].counts.sum() } else { 0 },
       below[second].counts.sum(),
     ]
-    exact[at] = fork.set_hulls(outlines[first], outlines[second], [])
-    joined[at] = corners_of(outlines[first] + outlines[second])
+    first_corners = below[first].corners(exact_below[first])
+    exact[at] = fork.set_hulls(first_corners, below[second].corners(exact_below[second]), [])
   })
-
-  joined
 }
 
 // The number of items in a group.

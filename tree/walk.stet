@@ -176,14 +176,14 @@ simd fn Walk.open_visits(edit self, tree: Tree, query: Query, visits: [Visit], e
     is_above = halves & bitmask_x64(k => above[k] == 0xffff)
     is_below = halves & bitmask_x64(k => below[k] == 0xffff)
     is_crossed = halves & bitmask_x64(k => min(above[k], below[k]) != 0)
-    add_halves(edit next.visits, batch, is_crossed, Visit { group: 0, edge: 0 }, visit => {
+    add_halves(edit next.visits, batch, is_crossed, visit => {
       tree.prefetch(visit.group)
       visit
     })
 
-    add_halves(edit @above.groups, batch, is_above, 0, visit => visit.group)
+    add_halves(edit @above.groups, batch, is_above, visit => visit.group)
     if query.is_split {
-      add_halves(edit @below.groups, batch, is_below, 0, visit => visit.group)
+      add_halves(edit @below.groups, batch, is_below, visit => visit.group)
     } else {
       @rejected_groups += is_below.count_ones()
     }
@@ -202,18 +202,15 @@ inline fn half_of(batch: [Visit], bit: Int) -> Visit {
   Visit { ..visit, group: 2 * visit.group + (bit & 1) }
 }
 
-inline fn add_halves<T: Plain>(
+inline fn add_halves<T: Owned>(
   edit list: List<T>,
   batch: [Visit],
   halves: u64,
-  blank: T,
   entry: fn(Visit) -> T,
 ) {
   var rest = halves
-  start = list.size
-  list.grow_by(halves.count_ones(), blank)
-  for edit each in list[start..] {
-    each = entry(half_of(batch, first_set_bit(rest)))
+  for _ in 0..halves.count_ones() {
+    list.push(entry(half_of(batch, first_set_bit(rest))))
     rest = clear_first_set_bit(rest)
   }
 }
