@@ -3,13 +3,15 @@
 
 pub module
 
+import parallel
+
 import ./geometry/half_plane
 import ./geometry/line as lines
 import ./geometry/outline
 import ./geometry/region as regions
 import ./tree/layout { Layout, LeafSize }
 import ./tree/order { put_in_order }
-import ./tree/sites { Id, Sites, find_sites }
+import ./tree/sites { Id, find_sites }
 import ./tree/totals { Totals }
 import ./tree/tree { Tree }
 import ./tree/query { Query }
@@ -80,18 +82,9 @@ fn group<T: Owned + Copy, I: Id>(
   var ids = unordered
   put_in_order(edit ids, leaf_size, id => found.point(id.number()))
   layout = Layout.new(ids.size, leaf_size)
-  tree = Tree.new(layout, found.largest_count(), at => {
-    number = number_at(found, ids, at)
-    (found.point(number), found.count(number))
-  })
-
-  Groups { tree, totals: Totals.new(layout, combine, at => found.total(number_at(found, ids, at))) }
-}
-
-// The sites are read in order, from all over the items, so this starts loading a later one.
-inline fn number_at<T: Owned + Copy, I: Id>(found: Sites<T>, ids: [I], at: Int) -> Int {
-  if ids.get(at + 64) is some(later) { found.prefetch(later.number()) }
-  ids[at].number()
+  values = parallel.filled_by(ids.size, at => found.total(found.number_at(ids, at)))
+  tree = Tree.new(layout, found, ids)
+  Groups { tree, totals: Totals.new(layout, combine, values) }
 }
 
 // The number of items.

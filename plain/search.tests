@@ -8,7 +8,7 @@ import ../geometry/half_plane { Border }
 import ../geometry/hull { Hull }
 import ../geometry/line { Line, Point }
 import ../tree/layout { Layout }
-import ../tree/sites { Item, Site }
+import ../tree/sites { Item, Site, find_sites }
 import ./site { sites_of }
 import ../tree/tree { Tree }
 import ../tree/query { Query }
@@ -80,8 +80,11 @@ fn add_model_work(group: Group<Int>, edit work: Work, judge: fn([Point]) -> Verd
 // What the fast walk finds in a tree of the same groups.
 fn walked(group: Group<Int>, region: Region, is_split: Bool) -> Count {
   sites = sites_in(group)
-  most = sites.map(site => site.count).max() else 1
-  tree = Tree.new(Layout.new(sites.size, 2), most, at => (sites[at].point, sites[at].count))
+  items = sites.flat_map(site => List.filled(site.count, Item { point: site.point, value: 0 }))
+  (found_sites, ids) = find_sites<Int, Int>(items, (a, _) => a)
+  in_order =
+    ids.sorted_by(id => sites.find_where(site => site.point == found_sites.point(id)) else 0)
+  tree = Tree.new(Layout.new(sites.size, 2), found_sites, in_order)
   query = Query.new(region, is_split)
   [found] = walk(tree, query, part => Count { count: part.above_count, work: part.work() }) else {
     panic("a small walk has one part")

@@ -35,8 +35,6 @@ pub fn Layout.pair(self, number: Int) -> [Int; 3] {
 
 pub fn Layout.leaf_count(self) -> Size { @bounds.size - 1 }
 
-pub fn Layout.site_count(self) -> Size { @bounds[@bounds.size - 1] }
-
 // A leaf's part of a list that has something for each site.
 pub fn Layout.leaf<T: Owned>(self, number: Int, sites: [T]) -> [T] {
   sites[@bounds[number]..@bounds[number + 1]]

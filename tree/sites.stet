@@ -42,7 +42,12 @@ pub inline fn Sites.total(self, number: Int) -> T {
   if number < @items.size { @items[number].value } else { @shared[number - @items.size].total }
 }
 
-pub inline fn Sites.prefetch(self, number: Int) { @items.prefetch(number) }
+// For reading the ids in order. Their items are all over the list, so this starts loading a later
+// one.
+pub inline fn Sites.number_at<T: Owned + Copy, I: Id>(self, ids: [I], at: Int) -> Int {
+  if ids.get(at + 64) is some(later) { @items.prefetch(later.number()) }
+  ids[at].number()
+}
 
 pub fn Sites.largest_count(self) -> Int { @shared.max_by(site => site.count)?.count else 1 }
 

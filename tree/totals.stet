@@ -5,8 +5,7 @@ import arrays
 import parallel
 
 import ./layout { Layout, most_leaf_size }
-import ./tree { Share }
-import ./walk { Catch }
+import ./walk { Catch, Share }
 
 // A leaf's sites are in rows of neighbors, and a border misses most rows. So each has a total,
 // which saves loading and combining its values.
@@ -20,14 +19,12 @@ pub type Totals<T: Owned + Copy> {
   sites: List<T>,
 }
 
-// `value_at` gives each site's total, in the layout's order.
+// `sites` has each site's total, in the layout's order.
 pub fn Totals.new(
   layout: Layout,
   take combine: fn(take T, T) -> T,
-  value_at: pure fn(Int) -> T,
+  take sites: List<T>,
 ) -> Totals<T> {
-  sites = parallel.filled_by(layout.site_count(), value_at)
-
   // A row or a group that has no sites gets any value, as does a group above the leaves for now.
   rows = parallel.filled_by(layout.leaf_count() * rows_per_leaf, row => {
     own = layout.leaf(row / rows_per_leaf, sites)

@@ -14,6 +14,7 @@ import ../geometry/line { Point }
 import ../geometry/sketch { Sides }
 import ./fork { Exact, Fork, Span }
 import ./layout { Layout, most_leaf_size }
+import ./sites { Id, Sites }
 
 // A leaf's cells, in its fork's frame. Those past its size mean nothing.
 pub type Leaf { cells: [Cell; most_leaf_size] }
@@ -46,13 +47,13 @@ pub type Tree {
   extras: List<u64>,
 }
 
-// `site_at` gives the point and the number of items of each site, in the layout's order.
-pub fn Tree.new(
+// `ids` has the sites in the layout's order.
+pub fn Tree.new<T: Owned + Copy, I: Id>(
   layout: Layout,
-  most_at_a_site: Int,
-  site_at: pure fn(Int) -> (Point, Int),
+  sites: Sites<T>,
+  take ids: List<I>,
 ) -> Tree {
-  (pairs, digits) = (layout.pair_count(), u64(most_at_a_site - 1).bit_width())
+  (pairs, digits) = (layout.pair_count(), u64(sites.largest_count() - 1).bit_width())
   var forks = List.filled(1 << layout.depth, Fork.blank())
   var exact = List<Box<Exact>?>.filled(forks.size, none)
   var leaves = List.filled(2 * pairs, Leaf { cells: [0; most_leaf_size] })
@@ -61,7 +62,11 @@ pub fn Tree.new(
   edit last_exact = exact[exact.size - pairs..]
   parallel.each_index(pairs, pair => {
     edit fork = last_forks[pair]
-    points = gather(layout.pair(pair), edit fork, edit extras.chunk(pair, 2 * digits), site_at)
+    points = gather(layout.pair(pair), edit fork, edit extras.chunk(pair, 2 * digits), at => {
+      number = sites.number_at(ids, at)
+      (sites.point(number), sites.count(number))
+    })
+
     (first, second) = (points[..fork.sites.sizes[0]], points[fork.sites.sizes[0]..])
     second_corners = corners_of(second)
     first_corners = if first.is_empty() { second_corners } else { corners_of(first) }
@@ -71,6 +76,9 @@ pub fn Tree.new(
     for site, point in second { both[1].cells[site] = fork.frame.cell_of(point) }
   })
 
+  // Giving the ids' memory back now lowers the peak.
+  ids.clear()
+  ids.shrink_to_fit()
   for depth in reverse 0..layout.depth {
     (start, end) = ((1 << depth) / 2, 1 << depth)
     join(forks[end..2 * end], exact[end..2 * end], edit forks[start..end], edit exact[start..end])
@@ -125,16 +133,19 @@ pub inline fn Tree.count_of(self, group: Int) -> Int { @forks[group >> 1].counts
 // A group's position among the leaves. If the root is a leaf, it's the second of its pair.
 pub inline fn Tree.leaf_of(self, group: Int) -> Int { group & (@leaves.size - 1) }
 
-// A bit for each of a leaf's sites that's on one side, and for each of its other sites. Its first
-// site is at `start` in the order of them all.
-pub data Share { leaf: Size, start: Size, sites: u64, others: u64 }
+// The number of items at some sites of a group that's a leaf.
+pub inline fn Tree.count_at(self, group: Size, sites: u64) -> Int {
+  if @digits == 0 { return sites.count_ones() }
 
-// The number of items in some shares.
-pub simd fn Tree.count_in(self, shares: [Share]) -> Int {
-  var count = shares.sum(share => share.sites.count_ones())
-  for digit in 0..@digits {
-    count += shares.sum(share => (share.sites & @extras[share.leaf * @digits + digit]).count_ones())
-      << digit
+  // Few sites have over two items, so the first digit usually accounts for all of a leaf's.
+  (fork, start) = (@forks[group >> 1], @leaf_of(group) * @digits)
+  var count = sites.count_ones() + (sites & @extras[start]).count_ones()
+  if fork.sites.sizes[group & 1] + @extras[start].count_ones() == fork.counts[group & 1] {
+    return count
+  }
+
+  for digit in 1..@digits {
+    count += (sites & @extras[start + digit]).count_ones() << digit
   }
 
   count
@@ -142,10 +153,13 @@ pub simd fn Tree.count_in(self, shares: [Share]) -> Int {
 
 // Starts loading what a query will read to open a group.
 pub inline fn Tree.prefetch(self, group: Int) {
-  if group < @forks.size { @forks.prefetch(group) } else { @leaves.prefetch(@leaf_of(group)) }
+  if group < @forks.size {
+    @forks.prefetch(group)
+  } else {
+    @leaves.prefetch(@leaf_of(group))
+    @extras.prefetch(@leaf_of(group) * @digits)
+  }
 }
-
-pub inline fn Tree.prefetch_counts(self, leaf: Size) { @extras.prefetch(leaf * @digits) }
 
 // Passes a group's exact hull to `use`.
 pub fn Tree.with_hull<R: Owned>(self, group: Int, use: fn(Hull) -> R) -> R {
@@ -173,8 +187,7 @@ pub fn Tree.point(self, group: Int, site: Int) -> Point {
 pub spec fn Tree.points(self) -> [Point] {
   range_list(@forks.size, 2 * @forks.size).flat_map(group => {
     range_list(0, @forks[group / 2].sites.sizes[group % 2]).flat_map(site => {
-      alone = Share { leaf: @leaf_of(group), start: 0, sites: u64(1) << site, others: 0 }
-      List.filled(@count_in([alone]), @point(group, site))
+      List.filled(@count_at(group, u64(1) << site), @point(group, site))
     })
   })
 }

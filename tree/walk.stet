@@ -8,7 +8,7 @@ import parallel
 import ../geometry/line { Side }
 import ../geometry/sketch { Reach, Sides }
 import ./query { Query }
-import ./tree { Share, Tree }
+import ./tree { Tree }
 
 // Each group that a query looks at is accepted whole, rejected whole or opened.
 pub data Work {
@@ -29,12 +29,12 @@ pub fn sum_of_work(a: Work, b: Work) -> Work {
   }
 }
 
+// A bit for each of a leaf's sites that's on one side, and for each of its other sites. Its first
+// site is at `start` in the order of them all.
+pub data Share { leaf: Size, start: Size, sites: u64, others: u64 }
+
 // What a walk found on one side: whole groups, and shares of the leaves that it opened.
 pub data Catch { groups: List<Int> = [], shares: List<Share> = [] }
-
-fn Catch.count(self, tree: Tree) -> Int {
-  @groups.sum(group => tree.count_of(group)) + tree.count_in(@shares)
-}
 
 // A group that one edge crosses, which is the usual case.
 data Visit { group: Size, edge: Size }
@@ -128,7 +128,8 @@ fn Walk.finish(edit self, tree: Tree, query: Query, take first: Level, levels_le
     @scan(tree, query, level)
   }
 
-  (@on_count, @above_count) = (@on.count(tree), @above.count(tree))
+  @on_count += @on.groups.sum(group => tree.count_of(group))
+  @above_count += @above.groups.sum(group => tree.count_of(group))
 }
 
 pub fn Walk.work(self) -> Work {
@@ -346,12 +347,13 @@ inline fn Walk.scan_leaf(edit self, tree: Tree, query: Query, group: Int, edges:
     (above, on) = sort_out(tree, query, group, edges, above, all & ~(above | below))
     if on != 0 {
       @on.shares.push(Share { leaf, start, sites: on, others: all & ~on })
+      @on_count += tree.count_at(group, on)
     }
   }
 
   @tested_points += size
   @above.shares.push(Share { leaf, start, sites: above, others: all & ~above })
-  tree.prefetch_counts(leaf)
+  @above_count += tree.count_at(group, above)
   if query.is_split {
     @below.shares.push(Share { leaf, start, sites: all & ~(above | on), others: above | on })
   }
