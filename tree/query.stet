@@ -28,17 +28,29 @@ pub fn Query.side(self, edge: Int, point: Point) -> Side {
   if @is_split { plane.line.side(point) } else if plane.has(point) { :above } else { :below }
 }
 
-// The side that a whole hull is on, or none if it's crossed. It's inside all edges but these.
-pub fn Query.place(self, hull: Hull, edges: [Int]) -> Side? {
+// A hull is on one side, or else some edges cross it.
+pub type Verdict = whole(Side) | crossed(List<Int>)
+
+// Judges a hull that's inside all edges but these.
+pub fn Query.judge(self, hull: Hull, edges: [Int]) -> Verdict {
+  all = edges_of(@region)
   if edges is [edge] {
-    line = edges_of(@region)[edge].plane.line
+    line = all[edge].plane.line
     side = @side(edge, hull.lowest(line))
-    return if @side(edge, hull.highest(line)) == side { side } else { none }
+    return if @side(edge, hull.highest(line)) == side { :whole(side) } else { :crossed([edge]) }
   }
 
   match placement(hull, with_only(@region, edges)) {
-    :inside => :above
-    :outside => :below
-    :crossed(_) => none
+    :inside => :whole(:above)
+    :outside => :whole(:below)
+    :crossed(narrowed) => {
+      // Its edges are some of those that it was given, in the same order.
+      var crossing = List<Int>()
+      for edge in edges {
+        if edges_of(narrowed).get(crossing.size)?.end == all[edge].end { crossing.push(edge) }
+      }
+
+      :crossed(crossing)
+    }
   }
 }

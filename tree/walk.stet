@@ -292,13 +292,18 @@ fn Walk.judge_exactly(
   edit next: Level,
 ) {
   hint.no_inline()
-  if tree.with_hull(group, hull => query.place(hull, edges)) is some(side) {
-    @settle(query, group, side)
-  } else if edges is [edge] {
-    next.visits.push(Visit { group, edge })
-  } else {
-    next.tangles.push(Tangle { group, start: next.edges.size, end: next.edges.size + edges.size })
-    next.edges.extend(edges)
+  match tree.with_hull(group, hull => query.judge(hull, edges)) {
+    :whole(side) => @settle(query, group, side)
+    :crossed([edge]) => next.visits.push(Visit { group, edge })
+    :crossed(crossing) => {
+      next.tangles.push(Tangle {
+        group,
+        start: next.edges.size,
+        end: next.edges.size + crossing.size,
+      })
+
+      next.edges.extend(crossing)
+    }
   }
 }
 
