@@ -161,13 +161,20 @@ pub inline fn Tree.prefetch(self, group: Int) {
   }
 }
 
+pub fn Tree.prefetch_hull(self, group: Int) {
+  if @exact[group / 2] is some(exact) { exact.hulls[group % 2].prefetch() }
+}
+
+pub fn Tree.prefetch_points(self, group: Int) {
+  if @forks[group / 2].frame.is_exact() { return }
+  exact = @exact[group / 2] else return
+  first = group % 2 * @forks[group / 2].sites.sizes[0]
+  for site in 0..most_leaf_size by 4 { exact.points.prefetch(first + site) }
+}
+
 // Passes a group's exact hull to `use`.
 pub fn Tree.with_hull<R: Owned>(self, group: Int, use: fn(Hull) -> R) -> R {
-  if @exact[group / 2] is some(exact) {
-    exact.hulls[group % 2].prefetch()
-    return use(exact.hulls[group % 2])
-  }
-
+  if @exact[group / 2] is some(exact) { return use(exact.hulls[group % 2]) }
   fork = @forks[group / 2]
   use(Hull.around(fork.sketches[group % 2].points(fork.frame)))
 }

@@ -189,12 +189,26 @@ simd fn Walk.open_visits(edit self, tree: Tree, query: Query, visits: [Visit], e
       @rejected_groups += is_below.count_ones()
     }
 
-    var unsure = halves & ~(is_above | is_below | is_crossed)
-    while unsure != 0 {
-      visit = half_of(batch, first_set_bit(unsure))
-      @judge_exactly(tree, query, visit.group, [visit.edge], edit next)
-      unsure = clear_first_set_bit(unsure)
-    }
+    unsure = halves & ~(is_above | is_below | is_crossed)
+    if unsure != 0 { @judge_unsure(tree, query, batch, unsure, edit next) }
+  }
+}
+
+// Most halves are unsure if the points lie in a thin, slanted sliver, so their loads overlap too.
+fn Walk.judge_unsure(
+  edit self,
+  tree: Tree,
+  query: Query,
+  batch: [Visit],
+  unsure: u64,
+  edit next: Level,
+) {
+  hint.no_inline()
+  var halves = List<Visit>()
+  add_halves(edit halves, batch, unsure, visit => visit)
+  for half in halves { tree.prefetch_hull(half.group) }
+  for half in halves {
+    @judge_exactly(tree, query, half.group, [half.edge], edit next)
   }
 }
 
@@ -292,6 +306,7 @@ fn Walk.judge_exactly(
   edit next: Level,
 ) {
   hint.no_inline()
+  tree.prefetch_hull(group)
   match tree.with_hull(group, hull => query.judge(hull, edges)) {
     :whole(side) => @settle(query, group, side)
     :crossed([edge]) => next.visits.push(Visit { group, edge })
@@ -374,6 +389,7 @@ fn sort_out(
   unsure: u64,
 ) -> (u64, u64) {
   hint.no_inline()
+  tree.prefetch_points(group)
   var above = surely_above, on = u64(0), rest = unsure
   while rest != 0 {
     site = first_set_bit(rest)
