@@ -83,7 +83,7 @@ fn group<T: Owned + Copy, I: Id>(
   put_in_order(edit ids, leaf_size, id => found.point(id.number()))
   layout = Layout.new(ids.size, leaf_size)
   values = parallel.filled_by(ids.size, at => found.total(found.number_at(ids, at)))
-  tree = Tree.new(layout, found, ids)
+  tree = Tree.new(layout, found, edit ids)
   Groups { tree, totals: Totals.new(layout, combine, values) }
 }
 

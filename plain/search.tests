@@ -82,9 +82,9 @@ fn walked(group: Group<Int>, region: Region, is_split: Bool) -> Count {
   sites = sites_in(group)
   items = sites.flat_map(site => List.filled(site.count, Item { point: site.point, value: 0 }))
   (found_sites, ids) = find_sites<Int, Int>(items, (a, _) => a)
-  in_order =
+  var in_order =
     ids.sorted_by(id => sites.find_where(site => site.point == found_sites.point(id)) else 0)
-  tree = Tree.new(Layout.new(sites.size, 2), found_sites, in_order)
+  tree = Tree.new(Layout.new(sites.size, 2), found_sites, edit in_order)
   query = Query.new(region, is_split)
   [found] = walk(tree, query, part => Count { count: part.above_count, work: part.work() }) else {
     panic("a small walk has one part")

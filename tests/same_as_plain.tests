@@ -90,6 +90,18 @@ test "answers and work match the plain version's, however the points lie" (seed:
   for layout in Layout.all { expect_same(layout, rng.between(100, 1500), edit rng) }
 }
 
+test "a polygon's corners may be far outside the points, at any scale" (seed: Int) {
+  var rng = random.new(seed)
+  items = List.filled_by(400, i => Item { point: random_point(:tight, edit rng), value: i })
+  (index, plain) = (Index<Int>.new(items, add), Group.new(sites_of(items, add), 64, add))
+  for bits in [8, 20, 32, 48, 61] {
+    near = items[rng.below(items.size)].point
+    far = List.filled_by(2, _ => Point(rng.between(-(1 << bits), 1 << bits), rng.below(1 << bits)))
+    region = Region.triangle(near, far[0], far[1], Border.all[rng.below(2)]) catch _ { continue }
+    expect_same_region(index, plain, region)
+  }
+}
+
 test "answers and work match at sizes where some leaves come a level early" {
   var rng = random.new(1)
   expect_same(:clusters, each(1, 64, 65, 128, 129, 257, 515), edit rng)

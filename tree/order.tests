@@ -40,6 +40,11 @@ test "the leaves are the same when the work is shared among cores" {
   expect_same_leaves(scattered(2 * least_shared + 99, 1_000_000, 1_000_000, edit rng))
 }
 
+test "the median is found when the sample misleads" {
+  xs = List.filled_by(1600, i => F32(if i % 16 == 0 { i } else { 2000 + i }))
+  expect median(xs) == xs.sorted()[800]
+}
+
 test "an ordinary group is cut without the exact algorithm" {
   var rng = random.new(each(0..10))
   var points = scattered(2000, 1_000_000, 1_000_000, edit rng)

@@ -47,11 +47,11 @@ pub type Tree {
   extras: List<u64>,
 }
 
-// `ids` has the sites in the layout's order.
+// `ids` has the sites in the layout's order. It's emptied once the leaves are made.
 pub fn Tree.new<T: Owned + Copy, I: Id>(
   layout: Layout,
   sites: Sites<T>,
-  take ids: List<I>,
+  edit ids: List<I>,
 ) -> Tree {
   (pairs, digits) = (layout.pair_count(), u64(sites.largest_count() - 1).bit_width())
   var forks = List.filled(1 << layout.depth, Fork.blank())
@@ -69,14 +69,14 @@ pub fn Tree.new<T: Owned + Copy, I: Id>(
 
     (first, second) = (points[..fork.sites.sizes[0]], points[fork.sites.sizes[0]..])
     second_corners = corners_of(second)
-    first_corners = if first.is_empty() { second_corners } else { corners_of(first) }
+    first_corners = corners_of(if first.is_empty() { second } else { first })
     last_exact[pair] = fork.set_hulls(first_corners, second_corners, points)
     edit both = leaves.chunk(pair, 2)
     for site, point in first { both[0].cells[site] = fork.frame.cell_of(point) }
     for site, point in second { both[1].cells[site] = fork.frame.cell_of(point) }
   })
 
-  // Giving the ids' memory back now lowers the peak.
+  // Shrinking gives the memory back at once, where dropping the list may not, so the peak is lower.
   ids.clear()
   ids.shrink_to_fit()
   for depth in reverse 0..layout.depth {
