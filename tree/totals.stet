@@ -1,7 +1,6 @@
 // The values of a tree's sites and the totals of its groups. They're kept apart from the tree, so
 // that a count never loads them.
 
-import arrays
 import parallel
 
 import ./layout { Layout, most_leaf_size }
@@ -115,10 +114,17 @@ inline fn Totals.prefetch(self, share: Share) {
 }
 
 // For each byte, the positions of its set bits, followed by zeros.
-const set_bits = arrays.filled_by<256, [u8; 8]>(byte => {
-  set = List.filled_by(8, bit => u8(bit)).filter(bit => (byte >> bit) & 1 == 1)
-  arrays.filled_by<8, u8>(k => if k < set.size { set[k] } else { 0 })
-})
+const set_bits: [[u8; 8]; 256] = table_of_set_bits()
+
+fn table_of_set_bits() -> [[u8; 8]; 256] {
+  var positions = [[u8(0); 8]; 256]
+  for byte in 0..256 {
+    set = List.filled_by(8, bit => u8(bit)).filter(bit => (byte >> bit) & 1 == 1)
+    positions[byte][..set.size].copy_from(set)
+  }
+
+  positions
+}
 
 // Adds `base` plus the position of each set bit to a list of `count`. It writes 8 whatever they
 // are.

@@ -1,7 +1,6 @@
 // Walks the tree a level at a time, opening only the groups that a border crosses. A whole level is
 // known before it's read, so its loads overlap, and its loop needs almost no branches.
 
-import hint
 import masks { bitmask_x64, clear_first_set_bit, first_set_bit }
 import parallel
 
@@ -203,7 +202,6 @@ fn Walk.judge_unsure(
   unsure: u64,
   edit next: Level,
 ) {
-  hint.no_inline()
   var halves = List<Visit>()
   add_halves(edit halves, batch, unsure, visit => visit)
   for half in halves { tree.prefetch_hull(half.group) }
@@ -305,7 +303,6 @@ fn Walk.judge_exactly(
   edges: [Int],
   edit next: Level,
 ) {
-  hint.no_inline()
   tree.prefetch_hull(group)
   match tree.with_hull(group, hull => query.judge(hull, edges)) {
     :whole(side) => @settle(query, group, side)
@@ -388,7 +385,6 @@ fn sort_out(
   surely_above: u64,
   unsure: u64,
 ) -> (u64, u64) {
-  hint.no_inline()
   tree.prefetch_points(group)
   var above = surely_above, on = u64(0), rest = unsure
   while rest != 0 {
