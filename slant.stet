@@ -11,10 +11,10 @@ import ./geometry/outline
 import ./geometry/region as regions
 import ./tree/layout { Layout, LeafSize }
 import ./tree/order { put_in_order }
+import ./tree/query { Query }
 import ./tree/sites { Id, find_sites }
 import ./tree/totals { Totals }
 import ./tree/tree { Tree }
-import ./tree/query { Query }
 import ./tree/walk as walks { sum_of_work, walk }
 
 pub type Point = lines.Point

@@ -1,4 +1,5 @@
 import random
+import sim
 
 import ./plain/group { Group }
 import ./plain/site { sites_of }
@@ -176,4 +177,15 @@ test "a walk that's long enough to be shared among cores loses and repeats nothi
   expect_scan(points, below.count, below.total, point => line.side(point) is :below)
   expect_scan(points, on.count, on.total, point => line.side(point) is :on)
   expect_scan(points, above.count, above.total, point => line.side(point) is :above)
+}
+
+test "one large value isn't copied once for every group" {
+  var items = List.filled_by(4000, i => Item<List<Int>> { point: Point(i, 0), value: [i] })
+  items[0].value = List.filled(100_000, 0)
+  allocated = sim.bytes_allocated(() => {
+    expect Index<List<Int>>.with_leaf_size(items, joined, 4).size() == items.size
+  })
+
+  // It's in the totals of only the 11 groups above it, out of 2,047.
+  expect allocated < 200 * 800_000
 }

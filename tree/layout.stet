@@ -39,3 +39,9 @@ pub fn Layout.leaf_count(self) -> Size { @bounds.size - 1 }
 pub fn Layout.leaf<T: Owned>(self, number: Int, sites: [T]) -> [T] {
   sites[@bounds[number]..@bounds[number + 1]]
 }
+
+pub fn Layout.largest_leaf(self) -> Size {
+  var largest = 0
+  for leaf in 0..@leaf_count() { largest = max(largest, @bounds[leaf + 1] - @bounds[leaf]) }
+  largest
+}

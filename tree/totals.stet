@@ -9,11 +9,12 @@ import ./walk { Catch, Share }
 // A leaf's sites are in rows of neighbors, and a border misses most rows. So each has a total,
 // which saves loading and combining its values.
 const row_size = 8
-const rows_per_leaf = most_leaf_size / row_size
+const most_rows = most_leaf_size / row_size
 
 pub type Totals<T: Owned + Copy> {
   combine: fn(take T, T) -> T,
   groups: List<T>,
+  stride: Size,  // Each leaf has this many rows.
   rows: List<T>,
   sites: List<T>,
 }
@@ -24,19 +25,22 @@ pub fn Totals.new(
   take combine: fn(take T, T) -> T,
   take sites: List<T>,
 ) -> Totals<T> {
-  // A row or a group that has no sites gets any value, as does a group above the leaves for now.
-  rows = parallel.filled_by(layout.leaf_count() * rows_per_leaf, row => {
-    own = layout.leaf(row / rows_per_leaf, sites)
-    values = own[min(row % rows_per_leaf * row_size, own.size)..].first_items(row_size)
-    if values.is_empty() { sites[0] } else { fold(values, combine) }
+  // A row or a group that has no sites gets a filler, as does a group above the leaves for now.
+  // It's from a leaf of its own, since one value may be too large to copy for all of them.
+  stride = layout.largest_leaf().ceil_div(row_size)
+  rows = parallel.filled_by(layout.leaf_count() * stride, row => {
+    (leaf, start) = (row / stride, row % stride * row_size)
+    own = layout.leaf(leaf, sites)
+    if start >= own.size { return sites[layout.bounds[leaf]] }
+    fold(own[start..].first_items(row_size), combine)
   })
 
   first_leaf = 1 << layout.depth
   var groups = parallel.filled_by(2 * first_leaf, group => {
     leaf = group % layout.leaf_count()
     row_count = layout.leaf(leaf, sites).size.ceil_div(row_size)
-    if group < first_leaf or row_count == 0 { return sites[0] }
-    fold(rows.chunk(leaf, rows_per_leaf)[..row_count], combine)
+    if group < first_leaf or row_count == 0 { return sites[layout.bounds[leaf]] }
+    fold(rows.chunk(leaf, stride)[..row_count], combine)
   })
 
   for group in reverse 1..first_leaf {
@@ -45,7 +49,7 @@ pub fn Totals.new(
     groups[group] = fold(groups[2 * group + Int(has_empty_half)..2 * group + 2], combine)
   }
 
-  Totals { combine, groups, rows, sites }
+  Totals { combine, groups, stride, rows, sites }
 }
 
 fn fold<T: Owned + Copy>(values: [T], combine: fn(take T, T) -> T) -> T {
@@ -66,15 +70,15 @@ pub simd fn Totals.of(self, found: Catch) -> T? {
   @add_each(edit total, @groups, found.groups)
   if found.shares.is_empty() { return total }
 
-  var rows = [0; batch_size * rows_per_leaf], sites = [0; batch_size * most_leaf_size]
+  var rows = [0; batch_size * most_rows], sites = [0; batch_size * most_leaf_size]
   for start in 0..found.shares.size by batch_size {
     var row_count = 0, site_count = 0
     for at in start..min(start + batch_size, found.shares.size) {
       if found.shares.get(at + batch_size) is some(later) { @prefetch(later) }
       share = found.shares[at]
       (whole, loose) = by_row(share)
-      list_bits(whole, share.leaf * rows_per_leaf, edit rows, edit row_count)
-      for row in 0..rows_per_leaf {
+      list_bits(whole, share.leaf * @stride, edit rows, edit row_count)
+      for row in 0..most_rows {
         list_bits(
           u8.wrap(loose >> (row * row_size)),
           share.start + row * row_size,
@@ -105,7 +109,7 @@ inline fn nonzero_bytes(bits: u64) -> u64 {
 
 // The loose sites are mostly in a few rows in a row, so this loads from the first toward the last.
 inline fn Totals.prefetch(self, share: Share) {
-  @rows.prefetch(share.leaf * rows_per_leaf)
+  @rows.prefetch(share.leaf * @stride)
   loose = by_row(share).1
   last = max(loose.bit_width() - 1, 0)
   for row in 0..6 {

@@ -346,7 +346,8 @@ inline fn Walk.scan_leaf(edit self, tree: Tree, query: Query, group: Int, edges:
   (leaf, size) = (tree.leaf_of(group), fork.sites.sizes[group & 1])
   start = fork.sites.start_of(group & 1)
 
-  // The other half is a leaf that came a level early, and it's already been counted as opened.
+  // The parent is a leaf that came a level early. It's already counted as opened, so neither this
+  // empty half nor its other, which is the parent again, counts too.
   if size == 0 {
     @opened_groups -= 2
     return
