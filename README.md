@@ -2,7 +2,7 @@
 
 A frozen index that counts or combines the points inside slanted half-planes, triangles and convex polygons. It's for lasso selections and what-if thresholds on scatter plots.
 
-The points are divided by lines into balanced groups, each stored with its convex hull and its total. A query accepts or rejects whole groups, and opens only those that its border crosses. Coordinates may be any Int, and nothing is rounded.
+The points are divided by lines into balanced groups, each stored with its convex hull and its total. A query accepts or rejects whole groups, and opens only those that its border crosses. Coordinates may be any Int, and every answer is exact.
 
 ## Using it
 
@@ -36,7 +36,7 @@ Values may be of any type that can be copied. They're combined by a named functi
 
 | Call | What it returns |
 |-|-|
-| `Index.new(items, combine)` | An index, which never changes. Items may share a point |
+| `Index.new(items, combine)` | An index, which never changes. Items may share a point, and are only read |
 | `index.total(region)` | `count`, `total` and `work`. The total is none if the count is 0 |
 | `index.count(region)` | `count` and `work`, without combining any values |
 | `index.split(line)` | A count and a total for each of `below`, `on` and `above`, and `work` |
@@ -59,29 +59,46 @@ A border is `:closed`, which includes the points on it, or `:open`.
 
 ## Speed
 
-Both halves of a group are halved by one shared line, so a half-plane opens O(n^0.695) groups however the points lie, and usually about √n. bench/main.stet times six layouts. With a million points spread over a square, on one core, building takes 0.65 s, and then:
+Both halves of a group are halved by one shared line, so a half-plane opens O(n^0.695) groups however the points lie, and usually about √n. Hulls and points are stored as 16-bit cells, and tested sixteen at a time in floats. Exact arithmetic decides whatever is too close to call.
 
-| Region | A query | A full scan |
+Building uses every core. A long query uses up to four, which takes more CPU in all, and about halves its time on a million points or more. Set `STET_CORES=1` to prevent that. Answers and work are the same either way.
+
+bench/scatter.stet indexes two million points in slanted clusters, and asks 20,000 queries, each with a new region. These are typical times on a shared machine, where they vary by up to half:
+
+| | Four cores | One core |
 |-|-|-|
-| Half-plane | 0.23 ms | 6 ms |
-| Triangle | 0.35 ms | 8 ms |
-| Lasso of about ten corners | 0.65 ms | 21 ms |
+| Building | 55 ms | 160 ms |
+| Half-plane | 9 µs | 17 µs |
+| Split | 13 µs | 28 µs |
+| Triangle, or polygon of 4 to 12 corners | 12 µs | 23 µs |
+| Hull of a lasso of 50 to 500 points | 23 µs | 37 µs |
+| All of it | 0.3 s | 0.6 s |
 
-Ten million points take 7 s to build, and 1 to 3 ms a query. Memory is usually linear, but grows as n log n if most points lie on one convex curve, since each is then a corner of every hull that it's in. The benchmark includes that layout, and peaks at 0.4 GB for a million points and 5.5 GB for ten million.
+It peaks at 90 MB, of which 46 MB is its own list of items. The index takes about 20 bytes a point with Int values. That's 16 more, plus exact hulls, where neighboring points are so far apart that 128 of them span over 65,535 units.
+
+bench/main.stet times six layouts against a full scan, which takes 5 ms or more for a million points. Ten million spread over a square take 0.4 s to build, and 20 to 50 µs a query. Two layouts gain much less:
+
+- In a long, thin, slanted sliver, floats decide little, and a query takes 5 to 10 times as long.
+- If most points lie on one convex curve, each is a corner of every hull that it's in. Building then takes about ten times as long, and memory grows as n log n, to 0.4 GB for a million points and 4.5 GB for ten million.
 
 ## What's proved
 
-- `count` and `total` count exactly the items, of those you gave, for which `region.has` is true.
-- A half-plane has just the points that its inequality allows, open or closed, in exact arithmetic.
-- `split` counts exactly the items below, on and above its line, and the three counts add up to all of them.
-- A query's `work` never shows a group as opened if its items are all inside the region, or all outside a half-plane. Nor does a split's, if they're all below, all on or all above its line.
+The index's own counts aren't proved. These parts are:
 
-The proofs cover calls that return, and are checked for Int values and the demo's record.
+- A half-plane has just the points that its inequality allows, open or closed, in exact arithmetic.
+- `Line.through` gives the line through its two points, and `line.side` is exact.
+- The exact test of a hull against a region, which takes over when floats can't decide, accepts or rejects the hull only if it would every point in it. Giving it the right hull and borders is only tested.
+- plain/ is a simple version of the index, which only the tests use. Its tree has every item once, and its search and split count exactly. It never opens a group whose items are all inside a region, all outside a half-plane, or all below, on or above a split's line.
+
+The proofs cover calls that return, and are checked for Int values.
 
 ## What's only tested
 
+- `count` and `total` count exactly the items for which `region.has` is true, and `split` counts each item once, on its own side. proved.stet states these as tested claims, so your own proofs can't assume them.
 - A total combines the value of each counted item once.
+- Answers and `work` are the plain version's, on nine kinds of layout and on all of bench/scatter.stet.
+- An estimate in floats is right whenever it's beyond its margin.
 - A polygon's region is the shape that its corners and borders describe, and bad polygons are refused.
-- A group whose hull is wholly outside a polygon is never opened, and `work` is exactly the work done. Both are compared with an independent model.
+- A group whose hull is wholly inside or outside a region is never opened, and `work` is exactly the work done. Both are compared with an independent model.
 - Groups are balanced and parted by lines, and hostile layouts keep to the bound above.
 - Calls end, and don't panic. Overflows and indexes that aren't proved safe are checked at run time.
