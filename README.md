@@ -61,7 +61,7 @@ A border is `:closed`, which includes the points on it, or `:open`.
 
 Both halves of a group are halved by one shared line, so a half-plane opens O(n^0.695) groups however the points lie, and usually about √n. Hulls and points are stored as 16-bit cells, and tested sixteen at a time in floats. Exact arithmetic decides whatever is too close to call.
 
-Building uses every core. A long query uses up to four, which takes more CPU in all, and about halves its time on a million points or more. Set `STET_CORES=1` to prevent that. Answers and work are the same either way.
+Building uses every core. On more than 262,144 distinct points, a long query uses up to four. That takes more CPU in all, and about halves its time on two million. Set `STET_CORES=1` to prevent that. Answers and work are the same either way.
 
 bench/scatter.stet indexes two million points in slanted clusters, and asks 20,000 queries, each with a new region. These are typical times on a shared machine, where they vary by up to half:
 

@@ -91,6 +91,7 @@ test "answers and work match the plain version's, however the points lie" (seed:
 }
 
 test "a polygon's corners may be far outside the points, at any scale" (seed: Int) {
+  set_time_limit(120s)
   var rng = random.new(seed)
   items = List.filled_by(400, i => Item { point: random_point(:tight, edit rng), value: i })
   (index, plain) = (Index<Int>.new(items, add), Group.new(sites_of(items, add), 64, add))

@@ -82,7 +82,9 @@ pub type Walk {
 // values are combined in the same order on every machine.
 const part_count = 4
 
-// Sharing starts at the first level with this many groups, if enough levels are left to repay it.
+// A shallower tree fits in one core's cache, and gains nothing. In others, sharing starts at the
+// first level with enough groups, if enough levels are left to repay it.
+const least_shared_depth = 13
 const least_shared_groups = 12
 const least_shared_levels = 6
 
@@ -97,7 +99,7 @@ pub fn walk<R: Owned>(tree: Tree, query: Query, summarize: pure fn(Walk) -> R) -
     left -= 1
   }
 
-  if left < least_shared_levels or level.size() == 0 {
+  if tree.depth < least_shared_depth or left < least_shared_levels or level.size() == 0 {
     top.finish(tree, query, level, left)
     return [summarize(top)]
   }
