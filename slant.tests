@@ -189,3 +189,29 @@ test "one large value isn't copied once for every group" {
   // It's in the totals of only the 11 groups above it, out of 2,047.
   expect allocated < 200 * 800_000
 }
+
+// Each sliver runs nearly along a row of points, and so along an edge of many groups' hulls.
+test "thin polygons with far corners match a scan, over points at mixed scales" (seed: Int) {
+  set_time_limit(120s)
+  var rng = random.new(seed)
+  points = List.filled_by(300, _ => {
+    scale = 1 << (4 * rng.below(3))
+    Point(scale * rng.between(-6, 6), scale * rng.between(-6, 6))
+  })
+
+  index = numbered(points, 2)
+  for _ in 0..40 {
+    (near, toward) = (points[rng.below(points.size)], points[rng.below(points.size)])
+    steps = rng.between(1 << 20, 1 << rng.between(21, 50))
+    [a, b, c] = [0, steps, rng.between(-1, 1) * steps].map(
+      step => Point(
+        near.x + step * (toward.x - near.x) + rng.between(-9, 9),
+        near.y + step * (toward.y - near.y) + rng.between(-9, 9),
+      )
+    ) else panic("there are three corners")
+
+    region = Region.triangle(a, b, c, Border.all[rng.below(2)]) catch _ { continue }
+    answer = index.total(region)
+    expect_scan(points, answer.count, answer.total, point => region.has(point))
+  }
+}

@@ -49,3 +49,38 @@ test "a sketch is never wrong about a line, however many corners it left out" (s
     }
   }
 }
+
+// The segment's line has to cross the hull.
+fn meets(corners: [Point], from: Point, to: Point) -> Bool {
+  List
+    .filled_by(corners.size, i => joining(corners[i], corners[(i + 1) % corners.size]))
+    .all(edge => edge.side(from) is not :below or edge.side(to) is not :below)
+}
+
+// Far ends lose the most to rounding. That matters if they're nearly in line with a hull's edge.
+test "a sketch is never wrong about a segment, however far away it ends" (seed: Int) {
+  var rng = random.new(seed)
+  for (size, width, height) in [(2, 9.0, 9.0), (3, 2e3, 2e3), (9, 1e6, 30.0), (40, 2e4, 2e4)] {
+    shift = rng.between(-1, 1) << rng.below(60)
+    points = ring(size, width, height, edit rng).map(point => Point(point.x + shift, point.y))
+    (sketch, frame) = sketched(points)
+    corners = Hull.around(points).corners()
+    for i, corner in corners {
+      next = corners[(i + 1) % corners.size]
+      inside = Point(corner.x + (points[0].x - corner.x) / 2, (corner.y + points[0].y) / 2)
+      [from, to] = [rng.below(40), rng.below(40)].map(bits => {
+        steps = rng.between(-(1 << bits), 1 << bits)
+        Point(
+          inside.x + steps * (next.x - corner.x) + rng.between(-9, 9),
+          inside.y + steps * (next.y - corner.y) + rng.between(-9, 9),
+        )
+      }) else panic("a segment has two ends")
+
+      if not sketch.sides(frame.ruler(FloatLine.of(joining(from, to)))).is_crossed() { continue }
+      segment = frame.segment((F64(from.x), F64(from.y)), (F64(to.x), F64(to.y)))
+      reach = sketch.edges().reach(segment)
+      if reach.is_met { expect meets(corners, from, to) }
+      if reach.is_missed { expect not meets(corners, from, to) }
+    }
+  }
+}
