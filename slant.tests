@@ -4,6 +4,8 @@ import sim
 import ./plain/group { Group }
 import ./plain/site { sites_of }
 import ./plain/search as plain { search }
+import ./tests/big_model { Bound, hull_meets, hull_sides, left_of }
+import ./tests/layouts { Plot, random_point }
 
 // On a small grid, generated points often repeat, line up or lie on a border.
 type Small = Int where -5 <= it <= 5
@@ -214,4 +216,87 @@ test "thin polygons with far corners match a scan, over points at mixed scales" 
     answer = index.total(region)
     expect_scan(points, answer.count, answer.total, point => region.has(point))
   }
+}
+
+// The points of the index's own groups. A group that isn't divided has no halves.
+data Nest { points: List<Point>, halves: List<Nest> }
+
+fn nest_of(tree: Tree, group: Int) -> Nest {
+  if group >= tree.forks.size {
+    size = tree.forks[group / 2].sites.sizes[group % 2]
+    return Nest { points: List.filled_by(size, site => tree.point(group, site)), halves: [] }
+  }
+
+  (first, second) = (nest_of(tree, 2 * group), nest_of(tree, 2 * group + 1))
+  if first.points.is_empty() { return second }
+  Nest { points: first.points + second.points, halves: [first, second] }
+}
+
+type Verdict = accept | reject | open
+
+fn model_work(nest: Nest, judge: fn([Point]) -> Verdict) -> Work {
+  match judge(nest.points) {
+    :accept => Work { accepted_groups: 1 }
+    :reject => Work { rejected_groups: 1 }
+    :open => if nest.halves is [first, second] {
+      both = sum_of_work(model_work(first, judge), model_work(second, judge))
+      Work { ..both, opened_groups: both.opened_groups + 1 }
+    } else {
+      Work { opened_groups: 1, tested_points: nest.points.size }
+    }
+  }
+}
+
+fn expect_region_matches_model(index: Index<Int>, nest: Nest, region: Region, bounds: [Bound]) {
+  inside = Set.of(nest.points.filter(point => bounds.all(bound => bound.allows(point))))
+  work = model_work(nest, points => {
+    if points.all(point => inside.has(point)) { return :accept }
+    if points.any(point => inside.has(point)) or hull_meets(points, bounds) {
+      :open
+    } else {
+      :reject
+    }
+  })
+
+  expect index.count(region) == Count { count: inside.size, work }
+}
+
+// Borders go through the data's own points, so that some are always too close to call.
+fn expect_matches_model(layout: Plot, size: Size, leaf_size: LeafSize, edit rng: random.Rng) {
+  points = Set.of(List.filled_by(size, _ => random_point(layout, edit rng))).keys()
+  index = Index<Int>.with_leaf_size(points.map(point => Item { point, value: 1 }), add, leaf_size)
+  nest = nest_of(index.groups?.tree else panic("it has items"), 1)
+  expect nest.points.sorted() == points.sorted()
+
+  [p, q] = rng.sample(points, 2) else panic("two were drawn")
+  (line, border) = (Line.through(p, q), Border.all[rng.below(2)])
+  expect_region_matches_model(index, nest, Region.above(line, border), [left_of(p, q, border)])
+  bound = left_of(p, q)
+  expect index.split(line).work == model_work(nest, group => {
+    sign = bound.sign_at(group[0])
+    if group.all(point => bound.sign_at(point) == sign) { :accept } else { :open }
+  })
+
+  // The last polygon has a corner that's far from the points.
+  far = Point(Int.wrap(rng.next()) >> rng.below(32), Int.wrap(rng.next()) >> rng.below(32))
+  for lasso in [rng.sample(points, 3), rng.sample(points, 12), [p, q, far].list()] {
+    sides = hull_sides(lasso).map(((from, to)) => (from, to, Border.all[rng.below(2)]))
+    if sides.size < 3 { continue }
+    region = Region.polygon_with_borders(sides.map(side => (side.0, side.2)))
+    bounds = sides.map(side => left_of(side.0, side.1, side.2))
+    expect_region_matches_model(index, nest, region, bounds)
+  }
+}
+
+test "just the groups that a border crosses are opened, in any layout" (seed: Int) {
+  set_time_limit(120s)
+  var rng = random.new(seed)
+  layout = Plot.all[rng.below(Plot.all.size)]
+  expect_matches_model(layout, rng.between(50, 300), rng.between(1, 20), edit rng)
+}
+
+test "just the groups that a border crosses are opened, among thousands of points" {
+  set_time_limit(120s)
+  var rng = random.new(1)
+  expect_matches_model(each(Plot.all), 4500, each(1, usual_leaf_size), edit rng)
 }

@@ -1,7 +1,6 @@
 // Compares the index with the plain version, on layouts that are large enough for its fast paths.
 // Both build the same groups, so even the work has to match.
 
-import math { tau }
 import random
 
 import ../plain/group { Group }
@@ -9,42 +8,9 @@ import ../plain/search { Count, search }
 import ../plain/split { BySide, share_out }
 import ../slant { Border, Index, Item, Line, Point, Region, Work }
 import ../plain/site { sites_of }
-
-type Layout =
-  | clusters
-  | tight
-  | grid
-  | ring
-  | parabola
-  | sliver
-  | timestamps
-  | far_apart
-  | full_range
+import ./layouts { Plot, random_point }
 
 fn add(a: Int, b: Int) -> Int { a + b }
-
-fn bell(spread: F64, edit rng: random.Rng) -> Int { (rng.normal() * spread).to_int_clamped() }
-
-fn random_point(layout: Layout, edit rng: random.Rng) -> Point {
-  x = rng.below(1_000_000_000)
-  match layout {
-    :clusters => {
-      along = bell(1e5, edit rng)
-      Point(500_000 + along, 200_000 * (x % 3) + along * (x % 3 - 1) + bell(2e4, edit rng))
-    }
-    :tight => Point(bell(300.0, edit rng), bell(8.0, edit rng))
-    :grid => Point(x % 40, rng.below(40))
-    :ring => {
-      angle = tau * rng.float()
-      Point((3e4 * angle.cos()).to_int_clamped(), (3e4 * angle.sin()).to_int_clamped())
-    }
-    :parabola => Point(x, x * x)
-    :sliver => Point(x, x + rng.below(100))
-    :timestamps => Point(1_800_000_000_000_000_000 + x, rng.below(100))
-    :far_apart => Point(((x % 2) << 60) + rng.below(5000), rng.below(5000))
-    :full_range => Point(Int.wrap(rng.next()), Int.wrap(rng.next()))
-  }
-}
 
 fn expect_same_region(index: Index<Int>, plain: Group<Int>, region: Region) {
   var found = Count {}, total = 0
@@ -66,7 +32,7 @@ fn expect_same_split(index: Index<Int>, plain: Group<Int>, line: Line) {
 }
 
 // Borders go through the data's own points, so that some are always too close to call.
-fn expect_same(layout: Layout, size: Size, edit rng: random.Rng) {
+fn expect_same(layout: Plot, size: Size, edit rng: random.Rng) {
   var items =
     List.filled_by(size, i => Item { point: random_point(layout, edit rng), value: i + 1 })
   items.append(rng.sample(items, size / 50))
@@ -87,7 +53,7 @@ fn expect_same(layout: Layout, size: Size, edit rng: random.Rng) {
 test "answers and work match the plain version's, however the points lie" (seed: Int) {
   set_time_limit(120s)
   var rng = random.new(seed)
-  for layout in Layout.all { expect_same(layout, rng.between(100, 1500), edit rng) }
+  for layout in Plot.all { expect_same(layout, rng.between(100, 1500), edit rng) }
 }
 
 test "a polygon's corners may be far outside the points, at any scale" (seed: Int) {
