@@ -42,6 +42,9 @@ pub data Split<T: Owned + Copy> { below: Tally<T>, on: Tally<T>, above: Tally<T>
 // Below about this size, testing a group's points is quicker than testing its halves' hulls.
 const usual_leaf_size = 64
 
+// There are at most half as many shared sites as items, so a u32 can number them all up to here.
+const most_narrow_items = 1 << 31
+
 pub type Index<T: Owned + Copy> {
   groups: Groups<T>?,  // This is none if there are no items.
 }
@@ -60,13 +63,12 @@ fn Index.with_leaf_size(
   items: [Item<T>],
   take combine: fn(take T, T) -> T,
   leaf_size: LeafSize,
+  narrow_limit: Size = most_narrow_items,
 ) -> Index<T> {
   tested claim is_permutation(result.points(), items.map(item => item.point))
 
   if items.is_empty() { return Index { groups: none } }
-
-  // There are at most half as many shared sites as items, so a u32 can number them all.
-  if items.size <= 1 << 31 {
+  if items.size <= narrow_limit {
     return Index { groups: group<T, u32>(items, combine, leaf_size) }
   }
 

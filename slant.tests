@@ -14,9 +14,13 @@ fn add(a: Int, b: Int) -> Int { a + b }
 fn joined(take a: List<Int>, b: List<Int>) -> List<Int> { a + b }
 
 // Each value is a list of its item's position, so a total shows which items it took and how often.
-fn numbered(points: [Point], leaf_size: LeafSize) -> Index<List<Int>> {
+fn numbered(
+  points: [Point],
+  leaf_size: LeafSize,
+  narrow_limit: Size = most_narrow_items,
+) -> Index<List<Int>> {
   items = List.filled_by(points.size, i => Item<List<Int>> { point: points[i], value: [i] })
-  Index.with_leaf_size(items, joined, leaf_size)
+  Index.with_leaf_size(items, joined, leaf_size, narrow_limit)
 }
 
 fn points_of(pairs: [(Small, Small)]) -> List<Point> { pairs.map(((x, y)) => Point(x, y)) }
@@ -179,6 +183,22 @@ test "a walk that's long enough to be shared among cores loses and repeats nothi
   expect_scan(points, below.count, below.total, point => line.side(point) is :below)
   expect_scan(points, on.count, on.total, point => line.side(point) is :on)
   expect_scan(points, above.count, above.total, point => line.side(point) is :above)
+}
+
+test "sites that are numbered by Ints, as over 2^31 items are, give the same answers" {
+  var rng = random.new(1)
+  plot = each(Plot.all)
+  var points = List.filled_by(each(1, 5, 700), _ => random_point(plot, edit rng))
+  points.append(rng.sample(points, points.size / 5))
+  (wide, narrow) = (numbered(points, usual_leaf_size, 0), numbered(points, usual_leaf_size))
+  lasso = List.filled_by(20, _ => random_point(plot, edit rng))
+  region = Region.hull_of(lasso, :closed)
+  answer = wide.total(region)
+  expect_scan(points, answer.count, answer.total, point => region.has(point))
+  expect answer == narrow.total(region) and wide.size() == points.size
+
+  line = Line.through(points[0], lasso[0])
+  expect wide.split(line) == narrow.split(line)
 }
 
 test "one large value isn't copied once for every group" {
