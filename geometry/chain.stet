@@ -1,30 +1,31 @@
 // The lower or the upper boundary of a convex hull, as a list of corners.
 
-import ./line { Line, Point, cross, rises, turn }
+import ./line { Line, Point, Slope, cross, rises, turn }
 
 // A lower chain runs from the least point to the greatest, and an upper one comes back.
 pub type Half = lower | upper
 
 // One half of Andrew's monotone chain algorithm.
 pub fn left_turning_chain(points: [Point], half: Half) -> List<Point> {
-  proved require every j in 0..points.size {
-    every i in 0..j { precedes(points[i], points[j], half) }
-  }
+  proved require is_in_order(points, half)
 
   claim is_convex(result, half)
   claim every corner in result { points.has(corner) }
-  claim every line: Line {
-    if facing(line) == half { reaches_all(result, line, points) }
+  claim has_same_ends(result, points)
+  claim every slope: Slope {
+    if facing(slope) == half { reaches_all(result, slope, points) }
   }
 
   var chain = List<Point>()
+  chain.reserve(min(points.size, 16))
   for at, point in points {
+    invariant has_same_ends(chain, points[..at])
     invariant every corner in chain {
       every i in at..points.size { precedes(corner, points[i], half) }
     }
 
-    invariant every line: Line {
-      if facing(line) == half { reaches_all(chain, line, points[..at]) }
+    invariant every slope: Slope {
+      if facing(slope) == half { reaches_all(chain, slope, points[..at]) }
     }
 
     extend(edit chain, point, half)
@@ -39,20 +40,21 @@ fn extend(edit chain: List<Point>, point: Point, half: Half) {
   proved require every corner in chain { precedes(corner, point, half) }
 
   claim is_convex(chain, half)
+  claim has_same_ends(chain, old chain + [point])
   claim every corner in chain { corner == point or (old chain).has(corner) }
-  claim every line: Line {
-    if facing(line) == half {
-      reaches_all(chain, line, old chain) and reaches(chain, line, point)
+  claim every slope: Slope {
+    if facing(slope) == half {
+      reaches_all(chain, slope, old chain) and reaches(chain, slope, point)
     }
   }
 
   var kept = chain.size
   while kept >= 2 and turn(chain[kept - 2], chain[kept - 1], point) is not :above {
     // No corner that's dropped is higher than both ends of the edge that replaces it.
-    invariant every line: Line {
+    invariant every slope: Slope {
       every i in kept..chain.size {
-        if facing(line) == half {
-          line.height(chain[i]) <= max(line.height(chain[kept - 1]), line.height(point))
+        if facing(slope) == half {
+          slope.height(chain[i]) <= max(slope.height(chain[kept - 1]), slope.height(point))
         }
       }
     }
@@ -68,7 +70,7 @@ fn extend(edit chain: List<Point>, point: Point, half: Half) {
 // The chain that faces the line's upper side rises to a peak, and never rises after that.
 pub fn peak(chain: [Point], line: Line) -> Point {
   require chain.size > 0
-  proved require is_convex(chain, facing(line))
+  proved require is_convex(chain, facing(line.slope()))
 
   claim chain.has(result)
   claim every corner in chain { line.height(corner) <= line.height(result) }
@@ -80,10 +82,10 @@ pub fn peak(chain: [Point], line: Line) -> Point {
 
     middle = (low + high) / 2
     if rises(line, chain[middle], chain[middle + 1]) {
-      proof rose_before(chain, line, middle)
+      proof rose_before(chain, line.slope(), middle)
       low = middle + 1
     } else {
-      proof falls_after(chain, line, middle)
+      proof falls_after(chain, line.slope(), middle)
       high = middle
     }
   }
@@ -91,9 +93,9 @@ pub fn peak(chain: [Point], line: Line) -> Point {
   chain[low]
 }
 
-// The half of a hull that has its highest corner over this line.
-pub spec fn facing(line: Line) -> Half {
-  if line.b > 0 { :upper } else { :lower }
+// The half of a hull that has its highest corner over this slope.
+pub spec fn facing(slope: Slope) -> Half {
+  if slope.b > 0 { :upper } else { :lower }
 }
 
 pub spec fn precedes(p: Point, q: Point, half: Half) -> Bool {
@@ -105,61 +107,86 @@ pub spec fn is_convex(chain: [Point], half: Half) -> Bool {
     and every i in 2..chain.size { cross(chain[i - 2], chain[i - 1], chain[i]) > 0 }
 }
 
-// Whether some corner is at least as high over the line as the point is.
-pub spec fn reaches(chain: [Point], line: Line, point: Point) -> Bool {
-  any corner in chain { line.height(point) <= line.height(corner) }
+pub spec fn has_same_ends(chain: [Point], points: [Point]) -> Bool {
+  if points.size == 0 { return chain.size == 0 }
+  chain.size > 0 and chain[0] == points[0] and chain[chain.size - 1] == points[points.size - 1]
 }
 
-pub spec fn reaches_all(chain: [Point], line: Line, points: [Point]) -> Bool {
-  every point in points { reaches(chain, line, point) }
+pub spec fn is_in_order(points: [Point], half: Half) -> Bool {
+  every j in 0..points.size {
+    every i in 0..j { precedes(points[i], points[j], half) }
+  }
+}
+
+// Whether some corner is at least as high over the slope as the point is.
+pub spec fn reaches(chain: [Point], slope: Slope, point: Point) -> Bool {
+  any corner in chain { slope.height(point) <= slope.height(corner) }
+}
+
+pub spec fn reaches_all(chain: [Point], slope: Slope, points: [Point]) -> Bool {
+  every point in points { reaches(chain, slope, point) }
 }
 
 // Relates the heights that two steps gain to the turn between them.
-proof fn gains_follow_turn(p: Point, q: Point, r: Point, line: Line) {
-  require precedes(p, q, facing(line)), precedes(q, r, facing(line))
+proof fn gains_follow_turn(p: Point, q: Point, r: Point, slope: Slope) {
+  require precedes(p, q, facing(slope)), precedes(q, r, facing(slope))
 
-  claim if cross(p, q, r) <= 0 { line.height(q) <= max(line.height(p), line.height(r)) }
-  claim if cross(p, q, r) > 0 and line.height(q) <= line.height(p) {
-    line.height(r) <= line.height(q)
+  claim if cross(p, q, r) <= 0 { slope.height(q) <= max(slope.height(p), slope.height(r)) }
+  claim if cross(p, q, r) > 0 and slope.height(q) <= slope.height(p) {
+    slope.height(r) <= slope.height(q)
   }
 
-  prove (q.x - p.x) * (line.height(r) - line.height(q))
-      - (r.x - q.x) * (line.height(q) - line.height(p))
-    == line.b * cross(p, q, r)
+  prove (q.x - p.x) * (slope.height(r) - slope.height(q))
+      - (r.x - q.x) * (slope.height(q) - slope.height(p))
+    == slope.b * cross(p, q, r)
 }
 
-proof fn dent_is_never_highest(p: Point, q: Point, r: Point, half: Half) {
+pub proof fn dent_is_never_highest(p: Point, q: Point, r: Point, half: Half) {
   require precedes(p, q, half), precedes(q, r, half), cross(p, q, r) <= 0
 
-  claim every line: Line {
-    if facing(line) == half { line.height(q) <= max(line.height(p), line.height(r)) }
+  claim every slope: Slope {
+    if facing(slope) == half { slope.height(q) <= max(slope.height(p), slope.height(r)) }
   } by {
-    gains_follow_turn(p, q, r, line)
+    gains_follow_turn(p, q, r, slope)
   }
 }
 
-proof fn rose_before(chain: [Point], line: Line, at: Int) {
-  require 0 <= at < chain.size - 1, is_convex(chain, facing(line))
-  require line.height(chain[at + 1]) > line.height(chain[at])
+pub proof fn dent_keeps_rising(p: Point, q: Point, r: Point, half: Half) {
+  require precedes(p, q, half), precedes(q, r, half), cross(p, q, r) <= 0
 
-  claim every i in 0..=at { line.height(chain[i]) <= line.height(chain[at + 1]) }
+  claim every slope: Slope {
+    if facing(slope) == half and slope.height(p) < slope.height(q) {
+      slope.height(q) < slope.height(r)
+    }
+  } by {
+    prove (q.x - p.x) * (slope.height(r) - slope.height(q))
+        - (r.x - q.x) * (slope.height(q) - slope.height(p))
+      == slope.b * cross(p, q, r)
+  }
+}
+
+proof fn rose_before(chain: [Point], slope: Slope, at: Int) {
+  require 0 <= at < chain.size - 1, is_convex(chain, facing(slope))
+  require slope.height(chain[at + 1]) > slope.height(chain[at])
+
+  claim every i in 0..=at { slope.height(chain[i]) <= slope.height(chain[at + 1]) }
   decreases at
 
   if at > 0 {
-    gains_follow_turn(chain[at - 1], chain[at], chain[at + 1], line)
-    rose_before(chain, line, at - 1)
+    gains_follow_turn(chain[at - 1], chain[at], chain[at + 1], slope)
+    rose_before(chain, slope, at - 1)
   }
 }
 
-proof fn falls_after(chain: [Point], line: Line, at: Int) {
-  require 0 <= at < chain.size - 1, is_convex(chain, facing(line))
-  require line.height(chain[at + 1]) <= line.height(chain[at])
+proof fn falls_after(chain: [Point], slope: Slope, at: Int) {
+  require 0 <= at < chain.size - 1, is_convex(chain, facing(slope))
+  require slope.height(chain[at + 1]) <= slope.height(chain[at])
 
-  claim every i in at..chain.size { line.height(chain[i]) <= line.height(chain[at]) }
+  claim every i in at..chain.size { slope.height(chain[i]) <= slope.height(chain[at]) }
   decreases chain.size - at
 
   if at + 2 < chain.size {
-    gains_follow_turn(chain[at], chain[at + 1], chain[at + 2], line)
-    falls_after(chain, line, at + 1)
+    gains_follow_turn(chain[at], chain[at + 1], chain[at + 2], slope)
+    falls_after(chain, slope, at + 1)
   }
 }

@@ -1,27 +1,49 @@
 // The convex hull of some points, which finds the highest of them over any line in logarithmic
 // time.
 
-import ./chain { is_convex, left_turning_chain, peak, reaches }
-import ./line { Line, Point }
+import ./chain { is_convex, is_in_order, left_turning_chain, peak, reaches }
+import ./line { Line, Point, Slope }
 
 // Both chains run counterclockwise and only turn left. `lower` goes from the least point to the
 // greatest, and `upper` comes back.
 pub type Hull { lower: List<Point>, upper: List<Point> } where lower.size > 0 and upper.size > 0
   claim is_convex(@lower, :lower) and is_convex(@upper, :upper)
+  claim @lower[0] == @upper[@upper.size - 1] and @upper[0] == @lower[@lower.size - 1]
 
 pub fn Hull.around(take points: List<Point>) -> Hull {
   require points.size > 0
 
-  claim every point in old points { result.covers(point) }
-  claim every point: Point {
-    if result.has_corner(point) { (old points).has(point) }
-  }
+  claim result.is_around(old points)
 
   points.sort()
   points.dedup()
+  spec forward = points
+  prove every point: Point { forward.has(point) == (old points).has(point) }
   lower = left_turning_chain(points, :lower)
   points.reverse()
+  prove every point: Point { points.has(point) == forward.has(point) }
   Hull { lower, upper: left_turning_chain(points, :upper) }
+}
+
+// Takes the points that may be in each chain.
+pub fn Hull.between(lower: [Point], upper: [Point]) -> Hull {
+  proved require is_in_order(lower, :lower) and is_in_order(upper, :upper)
+  proved require lower.size > 0 and upper.size > 0
+  proved require lower[0] == upper[upper.size - 1] and upper[0] == lower[lower.size - 1]
+
+  claim every point: Point {
+    if (every slope: Slope {
+      reaches(if slope.b > 0 { upper } else { lower }, slope, point)
+    }) {
+      result.covers(point)
+    }
+  }
+
+  claim every point: Point {
+    if result.has_corner(point) { lower.has(point) or upper.has(point) }
+  }
+
+  Hull { lower: left_turning_chain(lower, :lower), upper: left_turning_chain(upper, :upper) }
 }
 
 pub fn Hull.merged_with(self, other: Hull) -> Hull {
@@ -38,6 +60,9 @@ pub fn Hull.merged_with(self, other: Hull) -> Hull {
 
 // Returns each corner once, counterclockwise.
 pub fn Hull.corners(self) -> List<Point> {
+  claim result.size > 0
+  claim every point: Point { result.has(point) == @has_corner(point) }
+
   if @upper.size > 2 { @lower + @upper[1..@upper.size - 1] } else { @lower }
 }
 
@@ -77,9 +102,16 @@ pub fn Hull.prefetch(self) {
 
 // Whether the point is in the hull, which means that it's higher than all the corners over no line.
 pub spec fn Hull.covers(self, point: Point) -> Bool {
-  every line: Line {
-    reaches(if line.b > 0 { @upper } else { @lower }, line, point)
+  every slope: Slope {
+    reaches(if slope.b > 0 { @upper } else { @lower }, slope, point)
   }
 }
 
 pub spec fn Hull.has_corner(self, point: Point) -> Bool { @lower.has(point) or @upper.has(point) }
+
+// Whether it's the hull of just these points.
+pub spec fn Hull.is_around(self, points: [Point]) -> Bool {
+  (every point in points { @covers(point) }) and every point: Point {
+    if @has_corner(point) { points.has(point) }
+  }
+}

@@ -139,6 +139,12 @@ fn compare(value: i128, limit: i128) -> Side {
 
 pub spec fn Line.height(self, point: Point) -> Int { @a * point.x + @b * point.y - @c }
 
+// Heights that are only compared with each other need no c, and may be as steep as they like.
+pub spec data Slope { a: Int, b: Int }
+
+pub spec fn Slope.height(self, point: Point) -> Int { @a * point.x + @b * point.y }
+pub spec fn Line.slope(self) -> Slope { Slope { a: @a, b: @b } }
+
 // Twice the area of a triangle, which is negative if its corners run clockwise.
 pub spec fn cross(p: Point, q: Point, r: Point) -> Int {
   (q.x - p.x) * (r.y - p.y) - (q.y - p.y) * (r.x - p.x)
