@@ -17,8 +17,6 @@ import ./tree/totals { Totals }
 import ./tree/tree { Tree }
 import ./tree/walk as walks { sum_of_work, walk }
 
-pub type Slope = lines.Slope
-
 pub type Point = lines.Point
 pub type Line = lines.Line
 pub type Coefficient = lines.Coefficient

@@ -1,6 +1,6 @@
 // The lower or the upper boundary of a convex hull, as a list of corners.
 
-import ./line { Line, Point, Slope, cross, rises, turn }
+import ./line { Line, Point, Slope, cross, rises, slope_of, turn }
 
 // A lower chain runs from the least point to the greatest, and an upper one comes back.
 pub type Half = lower | upper
@@ -70,7 +70,7 @@ fn extend(edit chain: List<Point>, point: Point, half: Half) {
 // The chain that faces the line's upper side rises to a peak, and never rises after that.
 pub fn peak(chain: [Point], line: Line) -> Point {
   require chain.size > 0
-  proved require is_convex(chain, facing(line.slope()))
+  proved require is_convex(chain, facing(slope_of(line)))
 
   claim chain.has(result)
   claim every corner in chain { line.height(corner) <= line.height(result) }
@@ -82,10 +82,10 @@ pub fn peak(chain: [Point], line: Line) -> Point {
 
     middle = (low + high) / 2
     if rises(line, chain[middle], chain[middle + 1]) {
-      proof rose_before(chain, line.slope(), middle)
+      proof rose_before(chain, slope_of(line), middle)
       low = middle + 1
     } else {
-      proof falls_after(chain, line.slope(), middle)
+      proof falls_after(chain, slope_of(line), middle)
       high = middle
     }
   }

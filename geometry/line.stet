@@ -143,7 +143,7 @@ pub spec fn Line.height(self, point: Point) -> Int { @a * point.x + @b * point.y
 pub spec data Slope { a: Int, b: Int }
 
 pub spec fn Slope.height(self, point: Point) -> Int { @a * point.x + @b * point.y }
-pub spec fn Line.slope(self) -> Slope { Slope { a: @a, b: @b } }
+pub spec fn slope_of(line: Line) -> Slope { Slope { a: line.a, b: line.b } }
 
 // Twice the area of a triangle, which is negative if its corners run clockwise.
 pub spec fn cross(p: Point, q: Point, r: Point) -> Int {

@@ -1,10 +1,12 @@
 // The shapes that a query can ask about, and how they lie against a group's hull.
 
-import ./corners { corners_of }
+import ./corners { corners_of, spans }
 import ./half_plane { Border, HalfPlane }
 import ./hull { Hull }
 import ./line { Line, Point, joining }
-import ./outline { BadPolygon, after, convex_sides }
+import ./outline {
+  BadPolygon, Segment, after, backward, convex_sides, is_convex_polygon, is_left_of, sides_between,
+}
 import ./wedge { Wedge }
 
 // The points that are inside all of some edges, which run counterclockwise.
@@ -36,42 +38,70 @@ pub fn Region.below(line: Line, border: Border) -> Region {
 }
 
 pub fn Region.triangle(a: Point, b: Point, c: Point, border: Border) -> Region fails BadPolygon {
+  claim if succeeds { result.is_polygon([(a, border), (b, border), (c, border)]) }
+
   Region.polygon([a, b, c], border)
 }
 
 // A convex polygon, whose corners may run either way around. A corner may be repeated in a row, or
 // lie partway along a side.
 pub fn Region.polygon(corners: [Point], border: Border) -> Region fails BadPolygon {
+  claim if succeeds { result.is_polygon(corners.map(corner => (corner, border))) }
+
   Region.polygon_with_borders(corners.map(corner => (corner, border)))
 }
 
 // The same, but each corner comes with the border that runs from it to the next. A corner is inside
 // only if both of its borders are closed.
 pub fn Region.polygon_with_borders(corners: [(Point, Border)]) -> Region fails BadPolygon {
-  edges = convex_sides(corners).map(side => Edge {
+  claim if succeeds { result.is_polygon(corners) }
+
+  Region.left_of(convex_sides(corners))
+}
+
+fn Region.left_of(sides: [Segment]) -> Region {
+  require sides.size > 0
+
+  claim every point: Point { result.has(point) == is_left_of(sides, point) }
+
+  edges = sides.map(side => Edge {
     plane: HalfPlane { line: joining(side.from, side.to), border: side.border },
     end: side.to,
   })
+
+  prove every point: Point {
+    every i in 0..sides.size { edges[i].plane.has(point) == sides[i].allows(point) }
+  }
 
   Region { edges }
 }
 
 // The smallest convex polygon around some points, such as those of a freehand lasso.
 pub fn Region.hull_of(points: [Point], border: Border) -> Region fails BadPolygon {
-  if points.is_empty() { fail :no_area }
-  corners = corners_of(points)
-  if corners.size < 3 { fail :no_area }
-  edges = List.filled_by(corners.size, i => Edge {
-    plane: HalfPlane { line: joining(corners[i], after(corners, i)), border },
-    end: after(corners, i),
-  })
+  claim if succeeds {
+    spec corners = corners_of(points)
+    spans(corners, points) and result.is_polygon(corners.map(corner => (corner, border)))
+  }
 
-  Region { edges }
+  if points.is_empty() { fail :no_area }
+  Region.polygon(corners_of(points), border)
 }
 
 pub fn Region.has(self, point: Point) -> Bool { is_inside(point, @edges) }
 
 pub spec fn Region.is_half_plane(self) -> Bool { @edges.size == 1 }
+
+// Whether the corners go around a convex polygon, one way or the other, and the region is the
+// points on the inner side of each of its borders.
+pub spec fn Region.is_polygon(self, corners: [(Point, Border)]) -> Bool {
+  opaque
+
+  @is_within(sides_between(corners)) or @is_within(backward(sides_between(corners)))
+}
+
+spec fn Region.is_within(self, sides: [Segment]) -> Bool {
+  is_convex_polygon(sides) and every point: Point { @has(point) == is_left_of(sides, point) }
+}
 
 // These two aren't methods, since the package's callers would see those.
 pub fn edges_of(region: Region) -> [Edge] { region.edges }
