@@ -60,12 +60,17 @@ fn straight_sides(segments: [Segment]) -> List<Segment> fails BadPolygon {
     invariant every side in sides { segments.has(side) }
     invariant every k in 0..i { sides.has(segments[k]) or goes_on(segments, k) }
     invariant if i > corner { sides.has(segments[corner]) }
+    invariant every k in 1..sides.size { turns_into(sides[k - 1], sides[k]) }
+    invariant if sides.size > 0 { turns_into(sides[sides.size - 1], at(segments, i)) }
+    invariant is_in_line(segments[0], if sides.size > 0 { sides[0] } else { at(segments, i) })
 
     if turns[i] is :above {
       sides.push(segment)
     } else if segment.border != after(segments, i).border {
       fail :mixed_border(segment.to)
     }
+
+    proof one_step(segments, i)
   }
 
   proof one_lap_is_convex(segments)
@@ -162,6 +167,14 @@ pub spec fn is_convex_polygon(sides: [Segment]) -> Bool {
 pub spec fn is_outline(kept: [Segment], sides: [Segment]) -> Bool {
   is_convex_polygon(sides)
     and kept.size > 0
+    and (every i in 0..kept.size {
+      turns_into(kept[i], kept[if i + 1 < kept.size { i + 1 } else { 0 }])
+    })
     and (every side in kept { sides.has(side) })
     and every point: Point { is_left_of(kept, point) == is_left_of(sides, point) }
+}
+
+// Whether a segment ends on another's line, and turns left there.
+pub spec fn turns_into(first: Segment, second: Segment) -> Bool {
+  cross(second.from, second.to, first.to) == 0 and cross(second.from, second.to, first.from) > 0
 }

@@ -1,16 +1,16 @@
-// The shapes that a query can ask about, and how they lie against a group's hull.
+// The shapes that a query can ask about.
 
 import ./corners { corners_of, spans }
 import ./half_plane { Border, HalfPlane }
-import ./hull { Hull }
-import ./line { Line, Point, joining }
+import ./line { Line, Point, cross, joining }
 import ./outline {
-  BadPolygon, Segment, after, backward, convex_sides, is_convex_polygon, is_left_of, sides_between,
+  BadPolygon, Segment, backward, convex_sides, is_convex_polygon, is_left_of, sides_between,
+  turns_into,
 }
-import ./wedge { Wedge }
 
 // The points that are inside all of some edges, which run counterclockwise.
 pub type Region { edges: List<Edge> }
+  claim @edges.size == 1 or is_convex_ring(@edges)
 
 // A polygon's edge ends at a corner, and a lone half-plane's doesn't end.
 pub data Edge { plane: HalfPlane, end: Point? }
@@ -60,7 +60,11 @@ pub fn Region.polygon_with_borders(corners: [(Point, Border)]) -> Region fails B
 }
 
 fn Region.left_of(sides: [Segment]) -> Region {
-  require sides.size > 0
+  proved require sides.size > 0
+  proved require every i in 0..sides.size { turns_into(sides[i], sides[next_in(sides.size, i)]) }
+  proved require every side in sides {
+    every other in sides { cross(side.from, side.to, other.to) >= 0 }
+  }
 
   claim every point: Point { result.has(point) == is_left_of(sides, point) }
 
@@ -71,6 +75,10 @@ fn Region.left_of(sides: [Segment]) -> Region {
 
   prove every point: Point {
     every i in 0..sides.size { edges[i].plane.has(point) == sides[i].allows(point) }
+  }
+
+  prove every i in 0..sides.size { meet(edges[i], edges[next_in(sides.size, i)]) } by {
+    sides_meet(sides[i], sides[next_in(sides.size, i)], edges[i], edges[next_in(sides.size, i)])
   }
 
   Region { edges }
@@ -87,7 +95,7 @@ pub fn Region.hull_of(points: [Point], border: Border) -> Region fails BadPolygo
   Region.polygon(corners_of(points), border)
 }
 
-pub fn Region.has(self, point: Point) -> Bool { is_inside(point, @edges) }
+pub fn Region.has(self, point: Point) -> Bool { @edges.all(edge => edge.plane.has(point)) }
 
 pub spec fn Region.is_half_plane(self) -> Bool { @edges.size == 1 }
 
@@ -103,75 +111,40 @@ spec fn Region.is_within(self, sides: [Segment]) -> Bool {
   is_convex_polygon(sides) and every point: Point { @has(point) == is_left_of(sides, point) }
 }
 
-// These two aren't methods, since the package's callers would see those.
+// The rest aren't methods, since the package's callers would see those.
 pub fn edges_of(region: Region) -> [Edge] { region.edges }
 
-// Keeps the edges at some positions, which are in rising order.
-pub fn with_only(region: Region, positions: [Int]) -> Region {
-  Region { edges: positions.map(at => region.edges[at]) }
-}
-
-fn is_inside(point: Point, edges: [Edge]) -> Bool { edges.all(edge => edge.plane.has(point)) }
-
-// `:crossed` holds a region with just the borders that cross the hull. Within the hull it's the
-// same as the original, so smaller groups needn't test the other borders again.
-pub type Placement = inside | outside | crossed(Region)
-
-pub fn placement(hull: Hull, region: Region) -> Placement {
-  claim every point: Point {
-    if hull.covers(point) {
-      region.has(point) == match result {
-        :inside => true
-        :outside => false
-        :crossed(narrowed) => narrowed.has(point)
+// Whether each edge turns left into the next, and no corner is beyond any of them.
+pub spec fn is_convex_ring(edges: [Edge]) -> Bool {
+  edges.size > 0
+    and (every i in 0..edges.size { meet(edges[i], edges[next_in(edges.size, i)]) })
+    and every edge in edges {
+      every other in edges {
+        other.end is some(corner) and edge.plane.line.height(corner) >= 0
       }
     }
-  }
-
-  claim if result is :crossed(_) {
-    any point: Point { hull.has_corner(point) and not region.has(point) }
-  }
-
-  claim if result is :crossed(narrowed) and region.is_half_plane() {
-    narrowed.is_half_plane() and any point: Point { hull.has_corner(point) and region.has(point) }
-  }
-
-  var crossing = List<Edge>()
-  for at, edge in region.edges {
-    invariant every point: Point {
-      if hull.covers(point) {
-        is_inside(point, crossing) == is_inside(point, region.edges[..at])
-      }
-    }
-
-    invariant if crossing.size > 0 {
-      any point: Point { hull.has_corner(point) and not region.has(point) }
-    }
-
-    plane = edge.plane
-    if not plane.has(hull.highest(plane.line)) { return :outside }
-    if not plane.has(hull.lowest(plane.line)) { crossing.push(edge) }
-  }
-
-  if crossing.is_empty() { return :inside }
-  if crossing.size > 1 and passes_a_corner(hull, crossing) { return :outside }
-  :crossed(Region { edges: crossing })
 }
 
-// If a hull misses a polygon, then it misses the whole wedge at one of its corners.
-fn passes_a_corner(hull: Hull, edges: [Edge]) -> Bool {
-  claim if result {
-    every point: Point { not (hull.covers(point) and is_inside(point, edges)) }
-  }
+pub spec fn meet(first: Edge, second: Edge) -> Bool {
+  (f, g) = (first.plane.line, second.plane.line)
+  first.end is some(corner)
+    and f.height(corner) == 0
+    and g.height(corner) == 0
+    and f.a * g.b > f.b * g.a
+}
 
-  for i, edge in edges {
-    next = after(edges, i).plane
-    corner = edge.end else continue
+pub spec fn next_in(size: Int, i: Int) -> Int {
+  if i + 1 < size { i + 1 } else { 0 }
+}
 
-    // The two don't meet here if an edge between them was left out.
-    if next.line.side(corner) is not :on { continue }
-    if (Wedge { first: edge.plane, corner, second: next }).misses(hull) { return true }
-  }
+proof fn sides_meet(first: Segment, second: Segment, one: Edge, other: Edge) {
+  require turns_into(first, second), one.end == first.to
+  require one.plane.line == joining(first.from, first.to),
+    other.plane.line == joining(second.from, second.to)
 
-  false
+  claim meet(one, other)
+
+  (f, g) = (one.plane.line, other.plane.line)
+  prove f.a == first.from.y - first.to.y and f.b == first.to.x - first.from.x
+  prove f.a * g.b - f.b * g.a == g.height(first.from) - g.height(first.to)
 }

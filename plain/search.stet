@@ -1,10 +1,12 @@
 // Walks the tree, opening only the groups that a border crosses.
 
-import ../geometry/region { Region, placement }
+import ../geometry/placement { all_allow, placement }
+import ../geometry/region { Region, edges_of }
 import ../tree/walk { Work }
 import ./group { Group, points_in }
 import ../tree/sites { Site }
 import ./site { item_points }
+import ../geometry/line { Point }
 
 pub data Count { count: Int = 0, work: Work = Work {} }
 
@@ -18,23 +20,28 @@ pub fn search<T: Owned + Copy>(group: Group<T>, region: Region, edit found: Coun
       and (not region.is_half_plane() or points_in(group.parts).any(point => region.has(point)))
   }
 
-  match placement(group.hull, region) {
+  edges = List.filled_by(edges_of(region).size, edge => edge)
+  prove every point: Point { all_allow(region, edges, point) == region.has(point) } by {
+    prove every edge in 0..edges.size { edges[edge] == edge }
+  }
+
+  match placement(group.hull, region, edges) {
     :outside => found.work.rejected_groups += 1
     :inside => {
       found.work.accepted_groups += 1
       found.count += group.count
       accept(group.total)
     }
-    :crossed(narrowed) => {
+    :crossed(_) => {
       found.work.opened_groups += 1
       match group.parts {
         :halves(first, second) => {
           first.hull.prefetch()
           second.hull.prefetch()
-          search(first, narrowed, edit found, accept)
-          search(second, narrowed, edit found, accept)
+          search(first, region, edit found, accept)
+          search(second, region, edit found, accept)
         }
-        :sites(sites) => scan(sites, narrowed, edit found, accept)
+        :sites(sites) => scan(sites, region, edit found, accept)
       }
     }
   }

@@ -4,7 +4,8 @@
 import ../geometry/frame { FloatLine }
 import ../geometry/hull { Hull }
 import ../geometry/line { Point, Side }
-import ../geometry/region { Region, edges_of, placement, with_only }
+import ../geometry/placement { placement }
+import ../geometry/region { Region, edges_of }
 
 // A region's inside counts as `:above`, and its outside as `:below`. Only a split has an `:on`.
 pub type Query {
@@ -40,17 +41,9 @@ pub fn Query.judge(self, hull: Hull, edges: [Int]) -> Verdict {
     return if @side(edge, hull.highest(line)) == side { :whole(side) } else { :crossed([edge]) }
   }
 
-  match placement(hull, with_only(@region, edges)) {
+  match placement(hull, @region, edges) {
     :inside => :whole(:above)
     :outside => :whole(:below)
-    :crossed(narrowed) => {
-      // Its edges are some of those that it was given, in the same order.
-      var crossing = List<Int>()
-      for edge in edges {
-        if edges_of(narrowed).get(crossing.size)?.end == all[edge].end { crossing.push(edge) }
-      }
-
-      :crossed(crossing)
-    }
+    :crossed(crossing) => :crossed(crossing)
   }
 }

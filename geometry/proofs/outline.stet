@@ -222,6 +222,27 @@ proof fn one_line(first: Segment, second: Segment, point: Point) {
   same_direction(px, py, qx, qy, x, y)
 }
 
+spec fn is_in_line(first: Segment, second: Segment) -> Bool {
+  every point: Point {
+    side_at(height(first, point)) == side_at(height(second, point))
+  }
+}
+
+proof fn one_step(ring: [Segment], i: Int) {
+  require is_ring(ring), 0 <= i < ring.size
+
+  claim if bend(ring, i) > 0 { turns_into(ring[i], at(ring, i + 1)) }
+  claim every point: Point {
+    if goes_on(ring, i) {
+      side_at(height(ring[i], point)) == side_at(height(at(ring, i + 1), point))
+    }
+  } by {
+    if goes_on(ring, i) { one_line(ring[i], at(ring, i + 1), point) }
+  }
+
+  prove ring[i].to == at(ring, i + 1).from
+}
+
 proof fn same_direction(px: Int, py: Int, qx: Int, qy: Int, x: Int, y: Int) {
   require px != 0 or py != 0, qx != 0 or qy != 0, px * qy == py * qx
   require (px > 0 or (px == 0 and py > 0)) == (qx > 0 or (qx == 0 and qy > 0))
