@@ -1,17 +1,11 @@
-// A grid of up to 65,536 by 65,536 cells that's laid over some points, so that each takes four
-// bytes and a vector instruction can test sixteen of them.
+// A grid in floats, which estimates the heights of its cells over a line.
 //
-// Heights over a line are estimated in floats, with a margin that covers every rounding. An
-// estimate beyond the margin has the true height's sign. One within it decides nothing, and the
-// caller has to use exact arithmetic.
+// Each estimate has a margin that covers every rounding. One beyond the margin has the true
+// height's sign. One within it decides nothing, and the caller has to use exact arithmetic.
+// margins.stet says that precisely.
 
-import ./corners { bounds_of }
+import ./grid { Cell, Grid, column, row, shift_for }
 import ./line { Line, Point }
-
-// A column in the low 16 bits, and a row in the high 16.
-pub type Cell = u32
-
-const cell_bits = 16
 
 // This is several times what a few operations on F32s can lose, as a share of their operands.
 const float_error: F32 = 1.0 / 1_048_576.0
@@ -19,22 +13,22 @@ const float_error: F32 = 1.0 / 1_048_576.0
 // The same, for F64s.
 const double_error = 1.0 / 281_474_976_710_656.0
 
-// Cells are `step` units wide, which is a power of two. `slack` is how many cells a stored position
-// may be from the true one, including what an estimate's own rounding amounts to.
-pub type Axis { origin: Int, step: F32, pub readonly slack: F32 }
+// Cells are `step` units wide. `slack` is how many cells a stored position may be from the true
+// one, including what an estimate's own rounding amounts to.
+pub type Axis { pub readonly origin: Int, step: F32, slack: F32 }
 
-fn Axis.spanning(low: Int, high: Int) -> Axis {
-  span = u64(i128(high) - low)
-  shift = max(span.bit_width() - cell_bits, 0)
-  step = F32(1 << shift)
-  rounding = float_error * F32((span >> shift) + 1) + F32(double_error * F64(low).abs()) / step
-  Axis { origin: low, step, slack: rounding + F32(Int(shift > 0)) }
+fn Axis.new(low: Int, high: Int, blur: u16) -> Axis {
+  require low <= high
+
+  claim result.origin == low and (result.step == 1.0) == (shift_for(low, high) == 0)
+
+  shift = shift_for(low, high)
+  (step, cells) = (F32(1 << shift), F32((u64(i128(high) - low) >> shift) + 1))
+  prove (step == 1.0) == (shift == 0) by { cases shift }
+  stray = F32(Int(blur) + Int(shift > 0))
+  rounding = float_error * (cells + stray) + F32(double_error * F64(low).abs()) / step
+  Axis { origin: low, step, slack: rounding + stray }
 }
-
-// The step's logarithm, which is its float's exponent.
-fn Axis.shift(self) -> Int { Int(@step.bits() >> 23) - 127 }
-
-fn Axis.cell_of(self, value: Int) -> u16 { u16(u64(i128(value) - @origin) >> @shift()) }
 
 pub type Frame { pub readonly x: Axis, pub readonly y: Axis }
 
@@ -43,34 +37,28 @@ pub fn Frame.blank() -> Frame {
   Frame { x: axis, y: axis }
 }
 
-pub fn Frame.around(points: [Point]) -> Frame {
-  require points.size > 0
+// It allows for positions that are up to `blur` cells from the true ones.
+pub fn Frame.new(grid: Grid, blur: u16) -> Frame {
+  claim result.is_exact() == grid.is_exact()
+  claim result.x.origin == grid.low.x and result.y.origin == grid.low.y
 
-  (low, high) = bounds_of(points)
-  Frame { x: Axis.spanning(low.x, high.x), y: Axis.spanning(low.y, high.y) }
+  Frame { x: Axis.new(grid.low.x, grid.high.x, blur), y: Axis.new(grid.low.y, grid.high.y, blur) }
 }
 
-// Whether each cell is one point, so that `point_at` undoes `cell_of`.
+// Whether each cell is one point.
 pub fn Frame.is_exact(self) -> Bool { @x.step == 1.0 and @y.step == 1.0 }
-
-pub fn Frame.cell_of(self, point: Point) -> Cell {
-  cell_at(@x.cell_of(point.x), @y.cell_of(point.y))
-}
 
 pub fn Frame.point_at(self, cell: Cell) -> Point {
   require @is_exact()
 
+  claim @is_at(cell, result)
+
   Point(@x.origin + column(cell), @y.origin + row(cell))
 }
 
-// Allows for positions that are up to this many cells further from the true ones.
-pub fn Frame.loosened(self, cells: F32) -> Frame {
-  Frame { x: Axis { ..@x, slack: @x.slack + cells }, y: Axis { ..@y, slack: @y.slack + cells } }
+pub spec fn Frame.is_at(self, cell: Cell, point: Point) -> Bool {
+  point.x == @x.origin + column(cell) and point.y == @y.origin + row(cell)
 }
-
-pub fn cell_at(x: u16, y: u16) -> Cell { u32(x) | (u32(y) << cell_bits) }
-pub inline fn column(cell: Cell) -> i32 { i32(cell & 0xffff) }
-pub inline fn row(cell: Cell) -> i32 { i32(cell >> cell_bits) }
 
 // A line's coefficients, scaled down so that no height in any frame overflows an F32.
 pub type FloatLine { a: F64, b: F64, c: F64, short_a: F32, short_b: F32 }
@@ -96,6 +84,18 @@ pub inline fn Frame.ruler(self, line: FloatLine) -> Ruler {
 
 pub inline fn Ruler.height(self, cell: Cell) -> F32 {
   @per_column.mul_add(F32(column(cell)), @per_row.mul_add(F32(row(cell)), @base))
+}
+
+pub spec fn Ruler.says_above(self, cell: Cell) -> Bool {
+  opaque
+
+  @height(cell) > @margin
+}
+
+pub spec fn Ruler.says_below(self, cell: Cell) -> Bool {
+  opaque
+
+  @height(cell) < -@margin
 }
 
 // A segment's ends, in cells. They may be far outside the frame, so they have their own slack.

@@ -1,34 +1,35 @@
 import random
 
+import ./grid { cell_at }
 import ./line { Side, joining }
 
-fn estimate(frame: Frame, line: Line, point: Point) -> Side? {
-  ruler = frame.ruler(FloatLine.of(line))
-  height = ruler.height(frame.cell_of(point))
+fn estimate(grid: Grid, line: Line, point: Point) -> Side? {
+  ruler = Frame.new(grid, 0).ruler(FloatLine.of(line))
+  height = ruler.height(cell_at(grid.place(point)))
   if height > ruler.margin { :above } else if height < -ruler.margin { :below } else { none }
 }
 
 fn expect_never_wrong(points: [Point], line: Line) {
-  frame = Frame.around(points)
+  grid = Grid.around(points)
   for point in points {
-    if estimate(frame, line, point) is some(side) { expect side == line.side(point) }
+    if estimate(grid, line, point) is some(side) { expect side == line.side(point) }
   }
 }
 
 test "a frame of up to 65,536 units keeps its points exactly" {
   corner = each(Int.min_value(), -7, Int.max_value() - 65_536)
   points = [Point(corner, corner + 65_535), Point(corner + 65_535, corner)]
-  frame = Frame.around(points)
-  expect points.all(point => frame.point_at(frame.cell_of(point)) == point)
-  expect not Frame.around([Point(0, corner), Point(0, corner + 65_536)]).is_exact()
+  grid = Grid.around(points)
+  expect points.all(point => Frame.new(grid, 0).point_at(cell_at(grid.place(point))) == point)
+  expect not Grid.around([Point(0, corner), Point(0, corner + 65_536)]).is_exact()
 }
 
 test "a point that's one unit from a line is told apart from it" {
-  frame = Frame.around([Point(900_000, 900_000), Point(905_000, 905_000)])
+  grid = Grid.around([Point(900_000, 900_000), Point(905_000, 905_000)])
   line = joining(Point(0, 0), Point(1_000_000, 1_000_000))
-  expect estimate(frame, line, Point(902_000, 902_001)) == :above
-  expect estimate(frame, line, Point(902_000, 902_000)) is none
-  expect estimate(frame, line, Point(902_000, 901_999)) == :below
+  expect estimate(grid, line, Point(902_000, 902_001)) == :above
+  expect estimate(grid, line, Point(902_000, 902_000)) is none
+  expect estimate(grid, line, Point(902_000, 901_999)) == :below
 }
 
 test "an estimate is never on the wrong side" (first: Point, rest: List<Point>, line: Line) {

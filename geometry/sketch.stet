@@ -1,51 +1,114 @@
 // A hull in one cache line: a convex polygon of up to 16 cells, which is within its frame's slack
 // of the true hull. Most small hulls fit exactly.
 
+part proofs/sketch
+
 import masks { bitmask_x16 }
 
-import ./corners { corners_of }
-import ./frame { Cell, Frame, Ruler, Segment, cell_at, column, row }
-import ./line { Point }
+import ./corners { corners_of, spans }
+import ./frame { Frame, Ruler, Segment }
+import ./grid { Cell, Grid, cell_at, column, position_of, row }
+import ./line { Line, Point, Slope }
+import ./outline { after }
 
 const corner_count = 16
 
+// A distance is measured to the nearest of this many points along a chord.
+const chord_parts = 1 << 20
+
 // The corners run counterclockwise, and the first is repeated to fill what's left.
-pub type Sketch { corners: [Cell; corner_count] }
+pub type Sketch { pub readonly corners: [Cell; corner_count] }
 
 pub fn Sketch.blank() -> Sketch { Sketch { corners: [0; corner_count] } }
 
-// Also returns how many cells the frame has to be loosened by, for the corners that were left out.
-pub fn Sketch.of(hull_corners: [Point], frame: Frame) -> (Sketch, F32) {
-  var outline = hull_corners.map(corner => {
-    cell = frame.cell_of(corner)
-    Point(column(cell), row(cell))
-  })
+// Also returns its blur, which is how many cells the corners that were left out may be from it.
+pub fn Sketch.of(hull_corners: [Point], grid: Grid) -> (Sketch, u16) {
+  require hull_corners.size > 0
+
+  claim result.0.is_near(hull_corners, grid, result.1)
+
+  var outline = hull_corners.map(corner => grid.place(corner))
+  spec positions = outline
 
   // Rounding can leave dents.
-  if not frame.is_exact() { outline = corners_of(outline) }
-  error = if outline.size > corner_count { simplify(edit outline) } else { 0.0 }
-  var corners = [cell_at(u16(outline[0].x), u16(outline[0].y)); corner_count]
-  for i, corner in outline { corners[i] = cell_at(u16(corner.x), u16(corner.y)) }
-  (Sketch { corners }, F32(error))
+  if not grid.is_exact() { outline = corners_of(outline) }
+  prove spans(outline, positions)
+  spec convex = outline
+  blur = if outline.size > corner_count { simplify(edit outline) } else { 0 }
+  prove is_within(outline, convex, blur)
+  sketch = Sketch.with_corners(outline)
+  proof near_after_all(sketch, outline, convex, positions, hull_corners, grid, blur)
+  (sketch, blur)
 }
 
-// The corners that lie between two that are kept, and the one that's furthest from their chord.
-data Gap { start: Int, end: Int, furthest: Int, distance: F64 }
+fn Sketch.with_corners(outline: [Point]) -> Sketch {
+  require 0 < outline.size <= corner_count
+
+  claim every k in 0..corner_count {
+    position_of(result.corners[k]) == outline[if k < outline.size { k } else { 0 }]
+  }
+
+  var corners = [cell_at(outline[0]); corner_count]
+  for i, corner in outline { corners[i] = cell_at(corner) }
+  Sketch { corners }
+}
 
 // Keeps the corners that matter most, and returns how far the others are from what's kept.
-fn simplify(edit outline: List<Point>) -> F64 {
-  var gaps = [gap_between(outline, 0, outline.size)].list()
-  loop {
-    at = gaps.find_max_by(gap => gap.distance) else panic("there's always a gap")
-    widest = gaps[at]
-    if gaps.size == corner_count {
-      outline = gaps.map(gap => outline[gap.start])
-      return widest.distance
+fn simplify(edit outline: List<Point>) -> u16 {
+  claim 0 < outline.size <= corner_count and is_within(outline, old outline, result)
+
+  starts = most_telling(outline)
+  kept = starts.map(at => outline[at])
+  var blur = u16(0), side = 0
+  for at, corner in outline {
+    invariant every slope: Slope {
+      every i in 0..at {
+        any each in kept {
+          slope.height(outline[i]) <= slope.height(each) + stretch(slope, blur)
+        }
+      }
     }
 
+    if starts.get(side + 1) == at { side += 1 }
+    blur = max(blur, distance(corner, kept[side], after(kept, side)))
+    proof stretch_grows(blur)
+  }
+
+  outline = kept
+  blur
+}
+
+// The most that a position is from some point of a chord, along either axis.
+fn distance(position: Point, from: Point, to: Point) -> u16 {
+  claim every slope: Slope {
+    slope.height(position) <= max(slope.height(from), slope.height(to)) + stretch(slope, result)
+  }
+
+  (dx, dy, x, y) = (to.x - from.x, to.y - from.y, position.x - from.x, position.y - from.y)
+  along = ((x * dx + y * dy) * chord_parts / max(dx * dx + dy * dy, 1)).clamp(0, chord_parts)
+  (x_off, y_off) = (x * chord_parts - along * dx, y * chord_parts - along * dy)
+  cells = u16(max(x_off.abs(), y_off.abs()).ceil_div(chord_parts))
+  proof near_a_chord(position, from, to, along, x_off, y_off, cells)
+  cells
+}
+
+// The corners that lie between two that are kept, and the one that's furthest from their chord,
+// with the square of its distance.
+data Gap { start: Int, end: Int, furthest: Int, square: F64 }
+
+// Chooses which corners to keep. Only speed depends on how well it does.
+fn most_telling(outline: [Point]) -> List<Int> {
+  claim result.size == corner_count
+
+  var gaps = [gap_between(outline, 0, outline.size)].list()
+  while gaps.size < corner_count {
+    at = gaps.find_max_by(gap => gap.square) else panic("there's always a gap")
+    widest = gaps[at]
     gaps[at] = gap_between(outline, widest.start, widest.furthest)
     gaps.insert(at + 1, gap_between(outline, widest.furthest, widest.end))
   }
+
+  gaps.map(gap => gap.start)
 }
 
 fn gap_between(outline: [Point], start: Int, end: Int) -> Gap {
@@ -60,24 +123,47 @@ fn gap_between(outline: [Point], start: Int, end: Int) -> Gap {
     if square > most { (furthest, most) = (at, square) }
   }
 
-  Gap { start, end, furthest, distance: most.sqrt() }
+  Gap { start, end, furthest, square: most }
 }
 
 // The hull's own corners, if the frame is exact and none was left out.
 pub fn Sketch.points(self, frame: Frame) -> List<Point> {
-  size = 1 + @corners.count(cell => cell != @corners[0])
-  @corners[..size].map(cell => frame.point_at(cell))
+  claim result.size > 0 and @lists(frame, result)
+
+  var size = corner_count
+  while size > 1 and @corners[size - 1] == @corners[0] {
+    invariant 1 <= size <= corner_count
+      and every k in size..corner_count { @corners[k] == @corners[0] }
+
+    size -= 1
+  }
+
+  points = @corners[..size].map(cell => frame.point_at(cell))
+  prove every k in 0..corner_count {
+    frame.is_at(@corners[k], points[if k < size { k } else { 0 }])
+  }
+
+  points
 }
 
 // A bit for each point that's surely above a line, and for each that's surely below it.
 pub data Sides { above: u64, below: u64 }
 
 pub inline fn Sketch.sides(self, ruler: Ruler) -> Sides {
+  claim result.are_of(@corners, ruler)
+
   var heights = [F32(0); corner_count]
   for k in 0..corner_count { heights[k] = ruler.height(@corners[k]) }
   Sides {
     above: bitmask_x16(k => heights[k] > ruler.margin),
     below: bitmask_x16(k => heights[k] < -ruler.margin),
+  }
+}
+
+pub spec fn Sides.are_of(self, cells: [Cell], ruler: Ruler) -> Bool {
+  every k in 0..64 {
+    has_bit(@above, k) == (k < cells.size and ruler.says_above(cells[k]))
+      and has_bit(@below, k) == (k < cells.size and ruler.says_below(cells[k]))
   }
 }
 
@@ -123,4 +209,38 @@ pub inline fn Edges.reach(self, segment: Segment) -> Reach {
     is_missed: bitmask_x16(k => depths[k] < -margins[k]) != 0,
     is_met: bitmask_x16(k => depths[k] < margins[k]) == 0,
   }
+}
+
+// Whether each corner is the cell of one of the points, and no point's cell is more than `blur`
+// cells beyond the sketch.
+pub spec fn Sketch.is_near(self, points: [Point], grid: Grid, blur: Int) -> Bool {
+  opaque
+
+  (every cell in @corners {
+    any point in points { grid.is_at(position_of(cell), point) }
+  })
+    and every point in points {
+      any position: Point { grid.is_at(position, point) and @reaches(position, blur) }
+    }
+}
+
+pub spec fn Sketch.reaches(self, position: Point, blur: Int) -> Bool {
+  every slope: Slope {
+    any cell in @corners {
+      slope.height(position) <= slope.height(position_of(cell)) + stretch(slope, blur)
+    }
+  }
+}
+
+// The most height that a step of `blur` cells along each axis can gain.
+pub spec fn stretch(slope: Slope, blur: Int) -> Int { (slope.a.abs() + slope.b.abs()) * blur }
+
+// Whether these are the points at its corners.
+pub spec fn Sketch.lists(self, frame: Frame, points: [Point]) -> Bool {
+  (every cell in @corners {
+    any point in points { frame.is_at(cell, point) }
+  })
+    and every point in points {
+      any cell in @corners { frame.is_at(cell, point) }
+    }
 }

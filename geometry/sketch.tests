@@ -3,7 +3,7 @@ import random
 
 import ./frame { FloatLine }
 import ./hull { Hull }
-import ./line { Line, joining }
+import ./line { joining }
 
 // Points on an ellipse, so that most of them are corners.
 fn ring(size: Size, width: F64, height: F64, edit rng: random.Rng) -> List<Point> {
@@ -15,20 +15,20 @@ fn ring(size: Size, width: F64, height: F64, edit rng: random.Rng) -> List<Point
 }
 
 fn sketched(points: [Point]) -> (Sketch, Frame) {
-  frame = Frame.around(points)
-  (sketch, error) = Sketch.of(Hull.around(points).corners(), frame)
-  (sketch, frame.loosened(error))
+  grid = Grid.around(points)
+  (sketch, blur) = Sketch.of(Hull.around(points).corners(), grid)
+  (sketch, Frame.new(grid, blur))
 }
 
 test "a small hull is kept exactly" {
   points = List.filled_by(16, i => Point(i - 1000, i * i))
   (sketch, frame) = sketched(points)
-  expect sketch.points(frame) == points and frame == Frame.around(points)
+  expect sketch.points(frame) == points and frame == Frame.new(Grid.around(points), 0)
 }
 
 test "a large hull loses little" {
-  (_, frame) = sketched(List.filled_by(200, i => Point(200 * i, i * i)))
-  expect 1.0 < frame.x.slack < 100.0
+  corners = List.filled_by(200, i => Point(200 * i, i * i))
+  expect 1 <= Sketch.of(corners, Grid.around(corners)).1 < 100
 }
 
 test "a sketch is never wrong about a line, however many corners it left out" (seed: Int) {

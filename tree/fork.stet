@@ -3,6 +3,7 @@
 
 import ../geometry/corners { corners_of }
 import ../geometry/frame { Frame }
+import ../geometry/grid { Grid }
 import ../geometry/hull { Hull }
 import ../geometry/line { Point }
 import ../geometry/sketch { Sketch }
@@ -25,17 +26,22 @@ pub fn Fork.blank() -> Fork {
 
 // Takes each half's corners, and the points of both if they're leaves. Returns what's lost, if
 // anything is.
-pub fn Fork.set_hulls(edit self, first: [Point], second: [Point], points: [Point]) -> Box<Exact>? {
-  frame = Frame.around(first + second)
-  (first_sketch, first_error) = Sketch.of(first, frame)
-  (second_sketch, second_error) = Sketch.of(second, frame)
-  error = max(first_error, second_error)
-  (@frame, @sketches) = (frame.loosened(error), [first_sketch, second_sketch])
-  if error == 0.0 and frame.is_exact() { return none }
+pub fn Fork.set_hulls(
+  edit self,
+  grid: Grid,
+  first: [Point],
+  second: [Point],
+  points: [Point],
+) -> Box<Exact>? {
+  (first_sketch, first_blur) = Sketch.of(first, grid)
+  (second_sketch, second_blur) = Sketch.of(second, grid)
+  blur = max(first_blur, second_blur)
+  (@frame, @sketches) = (Frame.new(grid, blur), [first_sketch, second_sketch])
+  if blur == 0 and grid.is_exact() { return none }
 
   var hulls = [Hull.around(first), Hull.around(second)]
   for edit hull in hulls { hull.shrink_to_fit() }
-  Box.of(Exact { hulls, points: if frame.is_exact() { [] } else { points } })
+  Box.of(Exact { hulls, points: if grid.is_exact() { [] } else { points } })
 }
 
 // The corners of the whole group, given what `set_hulls` returned.

@@ -8,7 +8,8 @@ import masks { bitmask_x16 }
 import parallel
 
 import ../geometry/corners { corners_of }
-import ../geometry/frame { Cell, Ruler }
+import ../geometry/frame { Ruler }
+import ../geometry/grid { Cell, Grid, cell_at }
 import ../geometry/hull { Hull }
 import ../geometry/line { Point }
 import ../geometry/sketch { Sides }
@@ -70,10 +71,11 @@ pub fn Tree.new<T: Owned + Copy, I: Id>(
     (first, second) = (points[..fork.sites.sizes[0]], points[fork.sites.sizes[0]..])
     second_corners = corners_of(second)
     first_corners = corners_of(if first.is_empty() { second } else { first })
-    last_exact[pair] = fork.set_hulls(first_corners, second_corners, points)
+    grid = Grid.around(first_corners + second_corners)
+    last_exact[pair] = fork.set_hulls(grid, first_corners, second_corners, points)
     edit both = leaves.chunk(pair, 2)
-    for site, point in first { both[0].cells[site] = fork.frame.cell_of(point) }
-    for site, point in second { both[1].cells[site] = fork.frame.cell_of(point) }
+    for site, point in first { both[0].cells[site] = cell_at(grid.place(point)) }
+    for site, point in second { both[1].cells[site] = cell_at(grid.place(point)) }
   })
 
   // Shrinking gives the memory back at once, where dropping the list may not, so the peak is lower.
@@ -123,7 +125,9 @@ fn join(below: [Fork], exact_below: [Box<Exact>?], edit forks: [Fork], edit exac
       below[second].counts.sum(),
     ]
     first_corners = below[first].corners(exact_below[first])
-    exact[at] = fork.set_hulls(first_corners, below[second].corners(exact_below[second]), [])
+    second_corners = below[second].corners(exact_below[second])
+    grid = Grid.around(first_corners + second_corners)
+    exact[at] = fork.set_hulls(grid, first_corners, second_corners, [])
   })
 }
 
