@@ -205,3 +205,13 @@ pub proof fn corners_span(hull: Hull, corners: [Point], points: [Point]) {
 
   claim spans(corners, points)
 }
+
+pub proof fn spans_in_turn(corners: [Point], middle: [Point], points: [Point]) {
+  require spans(corners, middle), spans(middle, points)
+
+  claim spans(corners, points)
+
+  unfold spans(corners, middle)
+  unfold spans(middle, points)
+  unfold spans(corners, points)
+}

@@ -86,6 +86,8 @@ pub fn Hull.lowest(self, line: Line) -> Point {
 }
 
 pub fn Hull.shrink_to_fit(edit self) {
+  claim self == old self
+
   @lower.shrink_to_fit()
   @upper.shrink_to_fit()
 }

@@ -57,6 +57,14 @@ fn meets(corners: [Point], from: Point, to: Point) -> Bool {
     .all(edge => edge.side(from) is not :below or edge.side(to) is not :below)
 }
 
+fn expect_right_reach(sketch: Sketch, frame: Frame, corners: [Point], from: Point, to: Point) {
+  if not sketch.sides(frame.ruler(FloatLine.of(joining(from, to)))).is_crossed() { return }
+  segment = frame.segment((F64(from.x), F64(from.y)), (F64(to.x), F64(to.y)))
+  reach = sketch.edges().reach(segment)
+  if reach.is_met { expect meets(corners, from, to) }
+  if reach.is_missed { expect not meets(corners, from, to) }
+}
+
 // Far ends lose the most to rounding. That matters if they're nearly in line with a hull's edge.
 test "a sketch is never wrong about a segment, however far away it ends" (seed: Int) {
   var rng = random.new(seed)
@@ -76,11 +84,32 @@ test "a sketch is never wrong about a segment, however far away it ends" (seed: 
         )
       }) else panic("a segment has two ends")
 
-      if not sketch.sides(frame.ruler(FloatLine.of(joining(from, to)))).is_crossed() { continue }
-      segment = frame.segment((F64(from.x), F64(from.y)), (F64(to.x), F64(to.y)))
-      reach = sketch.edges().reach(segment)
-      if reach.is_met { expect meets(corners, from, to) }
-      if reach.is_missed { expect not meets(corners, from, to) }
+      expect_right_reach(sketch, frame, corners, from, to)
+    }
+  }
+}
+
+// A sketch shares its frame with another, which may make its cells coarser and its blur larger.
+test "a sketch is never wrong about a segment that ends near it, in any frame" (seed: Int) {
+  var rng = random.new(seed)
+  for (width, height) in [(3.0, 3.0), (40.0, 2.0), (300.0, 300.0), (1e5, 1e5), (1e17, 1e12)] {
+    points = ring(rng.between(2, 1 << rng.between(1, 6)), width, height, edit rng)
+    corners = corners_of(points)
+    grid =
+      Grid.around(points + [Point(rng.below(1 << rng.below(24)), -rng.below(1 << rng.below(24)))])
+    (sketch, blur) = Sketch.of(corners, grid)
+    frame = Frame.new(grid, blur + u16(rng.below(4) / 3))
+    for _ in 0..40 {
+      [from, to] = [0, 1].map(_ => {
+        (corner, stray) =
+          (corners[rng.below(corners.size)], (2.0 * width).to_int_clamped() >> rng.below(12))
+        Point(
+          corner.x + rng.between(-stray, stray),
+          corner.y + (rng.between(-stray, stray) >> rng.below(8)),
+        )
+      }) else panic("a segment has two ends")
+
+      expect_right_reach(sketch, frame, corners, from, to)
     }
   }
 }
