@@ -152,8 +152,16 @@ pub data Sides { above: u64, below: u64 }
 pub inline fn Sketch.sides(self, ruler: Ruler) -> Sides {
   claim result.are_of(@corners, ruler)
 
-  var heights = [F32(0); corner_count]
-  for k in 0..corner_count { heights[k] = ruler.height(@corners[k]) }
+  row_sides(@corners, ruler)
+}
+
+pub inline fn row_sides(cells: [Cell], ruler: Ruler) -> Sides {
+  require cells.size == 16
+
+  claim result.are_of(cells, ruler)
+
+  var heights = [F32(0); 16]
+  for k in 0..16 { heights[k] = ruler.height(cells[k]) }
   Sides {
     above: bitmask_x16(k => heights[k] > ruler.margin),
     below: bitmask_x16(k => heights[k] < -ruler.margin),

@@ -31,10 +31,14 @@ Int is Id {
 pub type Sites<T: Owned + Copy> { items: [Item<T>], shared: List<Site<T>> }
 
 pub inline fn Sites.point(self, number: Int) -> Point {
+  claim result == @point_of(number)
+
   if number < @items.size { @items[number].point } else { @shared[number - @items.size].point }
 }
 
 pub inline fn Sites.count(self, number: Int) -> Int {
+  claim result == @count_of(number)
+
   if number < @items.size { 1 } else { @shared[number - @items.size].count }
 }
 
@@ -49,7 +53,27 @@ pub inline fn Sites.number_at<T: Owned + Copy, I: Id>(self, ids: [I], at: Int) -
   ids[at].number()
 }
 
-pub fn Sites.largest_count(self) -> Int { @shared.max_by(site => site.count)?.count else 1 }
+pub fn Sites.largest_count(self) -> Int {
+  claim result >= 1 and every number: Int { @count_of(number) <= result }
+
+  @shared.max_by(site => site.count)?.count else 1
+}
+
+pub spec fn Sites.size(self) -> Int { @items.size + @shared.size }
+
+pub spec fn Sites.point_of(self, number: Int) -> Point {
+  @items.get(number)?.point else @shared.get(number - @items.size)?.point else Point(0, 0)
+}
+
+pub spec fn Sites.count_of(self, number: Int) -> Int {
+  claim result >= 1
+
+  @shared.get(number - @items.size)?.count else 1
+}
+
+pub spec fn Sites.has_all<T: Owned + Copy, I: Id>(self, ids: [I]) -> Bool {
+  every id in ids { 0 <= id.number() < @size() }
+}
 
 // Returns the sites, and the number of each.
 pub fn find_sites<T: Owned + Copy, I: Id>(

@@ -4,29 +4,37 @@
 // `forks[g]` describes. `forks[0]` has the root as its second half. All leaves are at one depth, so
 // a group that's small enough a level early is passed down whole, as its own second half.
 
-import masks { bitmask_x16 }
+part proofs/tree
+
 import parallel
 
-import ../geometry/corners { corners_of }
+import ../geometry/corners { spans }
 import ../geometry/frame { Ruler }
-import ../geometry/grid { Cell, Grid, cell_at }
+import ../geometry/grid { Cell, Grid, cell_at, position_of }
 import ../geometry/hull { Hull }
 import ../geometry/line { Point }
-import ../geometry/sketch { Sides }
-import ./fork { Exact, Fork, Span }
-import ./layout { Layout, most_leaf_size }
+import ../geometry/sketch { Sides, row_sides }
+import ./extras { are_extras, count_items, record_counts, sum_at }
+import ./fork { Exact, Fork, Span, is_exact_sketch, is_hull_of, outline_follows_hull, stands_for }
+import ./layout { Layout, halves_part_group, most_leaf_size }
+import ./plan { Plan, halves_make_whole }
 import ./sites { Id, Sites }
 
 // A leaf's cells, in its fork's frame. Those past its size mean nothing.
-pub type Leaf { cells: [Cell; most_leaf_size] }
+pub type Leaf { pub readonly cells: [Cell; most_leaf_size] }
 
 pub inline fn Leaf.sides(self, ruler: Ruler) -> Sides {
+  claim result.are_of(@cells, ruler)
+
   var sides = Sides { above: 0, below: 0 }
   for row in 0..4 {
-    var heights = [F32(0); 16]
-    for k in 0..16 { heights[k] = ruler.height(@cells[16 * row + k]) }
-    sides.above |= u64(bitmask_x16(k => heights[k] > ruler.margin)) << (16 * row)
-    sides.below |= u64(bitmask_x16(k => heights[k] < -ruler.margin)) << (16 * row)
+    invariant sides.are_of(@cells[..16 * row], ruler)
+
+    more = row_sides(@cells[16 * row..16 * row + 16], ruler)
+    proof add_row(sides.above, more.above, row)
+    proof add_row(sides.below, more.below, row)
+    sides.above |= more.above <<% (16 * row)
+    sides.below |= more.below <<% (16 * row)
   }
 
   sides
@@ -36,17 +44,30 @@ type Digits = Int where 0 <= it < 64
 
 pub type Tree {
   pub readonly depth: Size,
+  pub readonly first_leaf: Size,
   pub readonly forks: List<Fork>,
   pub readonly leaves: List<Leaf>,
 
   // There's one for each fork, and most are none.
   exact: List<Box<Exact>?>,
 
-  // Each leaf has `digits` masks. The dth has binary digit d of the number of items at each site
-  // beyond its first.
+  // Each leaf has `digits` masks, which extras.stet describes.
   digits: Digits,
   extras: List<u64>,
+  pub readonly plan: ProofOnly<Plan>,
 }
+  claim @depth == @plan.layout.depth and @first_leaf == @plan.layout.first_leaf()
+  claim @forks.size == 1 << @depth and @exact.size == @forks.size
+  claim @first_leaf + @leaves.size == 2 * @forks.size and @extras.size == @leaves.size * @digits
+  claim are_forks(@plan, @forks, @exact, 0)
+  claim are_leaves(
+    @plan,
+    @forks[@first_leaf / 2..],
+    @exact[@first_leaf / 2..],
+    @leaves,
+    @extras,
+    @digits,
+  )
 
 // `ids` has the sites in the layout's order. It's emptied once the leaves are made.
 pub fn Tree.new<T: Owned + Copy, I: Id>(
@@ -54,105 +75,335 @@ pub fn Tree.new<T: Owned + Copy, I: Id>(
   sites: Sites<T>,
   edit ids: List<I>,
 ) -> Tree {
-  (pairs, digits) = (layout.pair_count(), u64(sites.largest_count() - 1).bit_width())
+  require ids.size == layout.site_count
+  proved require sites.has_all(ids)
+
+  claim is_plan(result.plan, layout, sites, old ids)
+
+  spec plan = Plan {
+    layout,
+    points: ids.map(id => sites.point_of(id.number())),
+    counts: ids.map(id => sites.count_of(id.number())),
+  }
+
+  (first_leaf, digits) = (layout.first_leaf(), digits_for(sites.largest_count()))
   var forks = List.filled(1 << layout.depth, Fork.blank())
   var exact = List<Box<Exact>?>.filled(forks.size, none)
-  var leaves = List.filled(2 * pairs, Leaf { cells: [0; most_leaf_size] })
-  var extras = List.filled(2 * pairs * digits, u64(0))
-  edit last_forks = forks[forks.size - pairs..]
-  edit last_exact = exact[exact.size - pairs..]
-  parallel.each_index(pairs, pair => {
-    edit fork = last_forks[pair]
-    points = gather(layout.pair(pair), edit fork, edit extras.chunk(pair, 2 * digits), at => {
-      number = sites.number_at(ids, at)
-      (sites.point(number), sites.count(number))
-    })
-
-    (first, second) = (points[..fork.sites.sizes[0]], points[fork.sites.sizes[0]..])
-    second_corners = corners_of(second)
-    first_corners = corners_of(if first.is_empty() { second } else { first })
-    grid = Grid.around(first_corners + second_corners)
-    last_exact[pair] = fork.set_hulls(grid, first_corners, second_corners, points)
-    edit both = leaves.chunk(pair, 2)
-    for site, point in first { both[0].cells[site] = cell_at(grid.place(point)) }
-    for site, point in second { both[1].cells[site] = cell_at(grid.place(point)) }
-  })
+  var leaves = List.filled(layout.leaf_count(), Leaf { cells: [0; most_leaf_size] })
+  var extras = List.filled(leaves.size * digits, u64(0))
+  fill_leaves(
+    layout,
+    sites,
+    ids,
+    digits,
+    edit forks[first_leaf / 2..],
+    edit exact[first_leaf / 2..],
+    edit leaves,
+    edit extras,
+    proof_only(plan),
+  )
 
   // Shrinking gives the memory back at once, where dropping the list may not, so the peak is lower.
   ids.clear()
   ids.shrink_to_fit()
-  for depth in reverse 0..layout.depth {
-    (start, end) = ((1 << depth) / 2, 1 << depth)
-    join(forks[end..2 * end], exact[end..2 * end], edit forks[start..end], edit exact[start..end])
+  fill_upper_forks(first_leaf / 2, edit forks, edit exact, proof_only(plan))
+  Tree {
+    depth: layout.depth,
+    first_leaf,
+    forks,
+    leaves,
+    exact,
+    digits,
+    extras,
+    plan: proof_only(plan),
   }
-
-  Tree { depth: layout.depth, forks, leaves, exact, digits, extras }
 }
 
-// Counts the items in a pair of leaves, and returns their points.
-fn gather(
-  bounds: [Int; 3],
-  edit fork: Fork,
+fn digits_for(largest_count: Int) -> Digits {
+  require largest_count > 0
+
+  claim largest_count <= 1 << result
+
+  u64(largest_count - 1).bit_width()
+}
+
+// Fills in the leaves, and the last level of forks, which has one for each pair of them.
+fn fill_leaves<T: Owned + Copy, I: Id>(
+  layout: Layout,
+  sites: Sites<T>,
+  ids: [I],
+  digits: Digits,
+  edit forks: [Fork],
+  edit exact: [Box<Exact>?],
+  edit leaves: [Leaf],
   edit extras: [u64],
-  site_at: fn(Int) -> (Point, Int),
-) -> List<Point> {
-  digits = extras.size / 2
-  sizes = [u32(bounds[1] - bounds[0]), u32(bounds[2] - bounds[1])]
-  fork.sites = Span { start: bounds[0], sizes }
-  fork.counts = [sizes[0], sizes[1]]
-  List.filled_by(bounds[2] - bounds[0], at => {
-    (point, count) = site_at(bounds[0] + at)
-    if count > 1 {
-      (half, site) = if at < sizes[0] { (0, at) } else { (1, at - sizes[0]) }
-      fork.counts[half] += count - 1
-      for digit in 0..digits {
-        extras[half * digits + digit] |= ((u64(count - 1) >> digit) & 1) << site
-      }
+  plan: ProofOnly<Plan>,
+) {
+  require leaves.size == layout.leaf_count(),
+    leaves.size == 2 * forks.size,
+    exact.size == forks.size
+  proved require extras.size == leaves.size * digits
+  proved require is_plan(plan, layout, sites, ids)
+    and every count in plan.counts { 1 <= count <= 1 << digits }
+
+  claim are_forks(plan, forks, exact, layout.first_leaf() / 2)
+  claim are_leaves(plan, forks, exact, leaves, extras, digits)
+
+  parallel.each_index(forks.size, pair => {
+    invariant every done in 0..pair {
+      is_fork(plan, layout.first_leaf() / 2 + done, forks[done], exact[done])
+        and is_pair(
+          plan,
+          done,
+          forks[done],
+          exact[done],
+          leaves[2 * done],
+          leaves[2 * done + 1],
+          extras[done * (2 * digits)..done * (2 * digits) + 2 * digits],
+        )
     }
 
-    point
+    exact[pair] = fill_pair(
+      layout,
+      pair,
+      sites,
+      ids,
+      edit forks[pair],
+      edit leaves.chunk(pair, 2),
+      edit extras.chunk(pair, 2 * digits),
+      plan,
+    )
+  })
+
+  proof unfold are_leaves(plan, forks, exact, leaves, extras, digits)
+}
+
+fn fill_pair<T: Owned + Copy, I: Id>(
+  layout: Layout,
+  pair: Int,
+  sites: Sites<T>,
+  ids: [I],
+  edit fork: Fork,
+  edit leaves: [Leaf],
+  edit extras: [u64],
+  plan: ProofOnly<Plan>,
+) -> Box<Exact>? {
+  require 0 <= pair < layout.pair_count(), leaves.size == 2, extras.size % 2 == 0, extras.size < 128
+  proved require is_plan(plan, layout, sites, ids)
+    and every count in plan.counts { 1 <= count <= 1 << (extras.size / 2) }
+
+  claim is_fork(plan, layout.first_leaf() / 2 + pair, fork, result)
+  claim is_pair(plan, pair, fork, result, leaves[0], leaves[1], extras)
+
+  spec group = layout.first_leaf() + 2 * pair
+  [start, middle, end] = layout.pair(pair)
+  proof pair_bounds(plan, pair)
+  points = List.filled_by(end - start, at => sites.point(sites.number_at(ids, start + at)))
+  prove points == plan.points[start..end]
+  (first, second, digits) = (points[..middle - start], points[middle - start..], extras.size / 2)
+  prove first == plan.points_in(group) and second == plan.points_in(group + 1)
+  fork.sites = Span { start, sizes: [u32(first.size), u32(second.size)] }
+  fork.counts = [
+    count_sites(
+      sites,
+      ids[start..middle],
+      edit extras[..digits],
+      proof_only(plan.counts_in(group)),
+    ),
+    count_sites(
+      sites,
+      ids[middle..end],
+      edit extras[digits..],
+      proof_only(plan.counts_in(group + 1)),
+    ),
+  ]
+
+  (grid, exact) = fork.set_hulls(if first.is_empty() { second } else { first }, second, points)
+  leaves[0].fill(grid, first)
+  leaves[1].fill(grid, second)
+  proof {
+    unfold is_fork(plan, group / 2, fork, exact)
+    unfold is_pair(plan, pair, fork, exact, leaves[0], leaves[1], extras)
+    prove is_leaf(plan, group, fork, exact, leaves[0], extras[..digits])
+    prove is_leaf(plan, group + 1, fork, exact, leaves[1], extras[digits..])
+  }
+
+  exact
+}
+
+fn count_sites<T: Owned + Copy, I: Id>(
+  sites: Sites<T>,
+  ids: [I],
+  edit extras: [u64],
+  counts: ProofOnly<List<Int>>,
+) -> Int {
+  require ids.size <= most_leaf_size, extras.size < 64
+  proved require sites.has_all(ids) and counts.size == ids.size
+  proved require every i in 0..ids.size {
+    counts[i] == sites.count_of(ids[i].number()) and counts[i] <= 1 << extras.size
+  }
+
+  claim result == counts.sum() and are_extras(extras, counts)
+
+  record_counts(edit extras, ids.size, counts, site => sites.count(ids[site].number()))
+}
+
+fn Leaf.fill(edit self, grid: Grid, points: [Point]) {
+  require points.size <= most_leaf_size
+  proved require every point in points { grid.has(point) }
+
+  claim every site in 0..points.size { grid.is_at(position_of(@cells[site]), points[site]) }
+
+  for site, point in points { @cells[site] = cell_at(grid.place(point)) }
+}
+
+// Fills in the forks before `end`, a level at a time.
+fn fill_upper_forks(
+  first_filled: Size,
+  edit forks: [Fork],
+  edit exact: [Box<Exact>?],
+  plan: ProofOnly<Plan>,
+) {
+  require first_filled == forks.size / 2, exact.size == forks.size
+  proved require forks.size == 1 << plan.layout.depth
+  proved require are_forks(plan, forks[first_filled..], exact[first_filled..], first_filled)
+
+  claim are_forks(plan, forks, exact, 0)
+  claim identical(forks[first_filled..], (old forks)[first_filled..])
+  claim identical(exact[first_filled..], (old exact)[first_filled..])
+
+  var end = first_filled
+  while end > 0 {
+    invariant 0 <= end <= first_filled
+    invariant every number in end..forks.size {
+      is_fork(plan, number, forks[number], exact[number])
+    }
+
+    invariant every number in first_filled..forks.size {
+      identical(forks[number], (old forks)[number])
+        and identical(exact[number], (old exact)[number])
+    }
+
+    start = end - max(end / 2, 1)
+    join(forks[end..], exact[end..], edit forks[start..end], edit exact[start..end], start, plan)
+    end = start
+  }
+}
+
+// Fills in the forks from number `start` on, from those that follow them.
+fn join(
+  below: [Fork],
+  exact_below: [Box<Exact>?],
+  edit forks: [Fork],
+  edit exact: [Box<Exact>?],
+  start: Size,
+  plan: ProofOnly<Plan>,
+) {
+  require exact.size == forks.size, exact_below.size == below.size, forks.size <= max(start, 1)
+  require start + forks.size <= below.size
+  proved require start + forks.size + below.size == 1 << plan.layout.depth
+  proved require are_forks(plan, below, exact_below, start + forks.size)
+
+  claim are_forks(plan, forks, exact, start)
+
+  end = start + forks.size
+  parallel.each_index(forks.size, at => {
+    invariant every done in 0..at { is_fork(plan, start + done, forks[done], exact[done]) }
+
+    // The root has no sibling, so it's both halves of its fork.
+    second = 2 * (start + at) + 1 - end
+    first = max(second - 1, 0)
+    exact[at] = join_pair(
+      edit forks[at],
+      start + at,
+      below[first],
+      exact_below[first],
+      below[second],
+      exact_below[second],
+      plan,
+    )
   })
 }
 
-// Fills in a level's forks from those below it. The root has no sibling, so it's both halves of its
-// fork, and the first has no items.
-fn join(below: [Fork], exact_below: [Box<Exact>?], edit forks: [Fork], edit exact: [Box<Exact>?]) {
-  parallel.each_index(forks.size, at => {
-    (first, second) = (2 * at, min(2 * at + 1, below.size - 1))
-    edit fork = forks[at]
-    fork.counts = [
-      if first < second { below[first].counts.sum() } else { 0 },
-      below[second].counts.sum(),
-    ]
-    first_corners = below[first].corners(exact_below[first])
-    second_corners = below[second].corners(exact_below[second])
-    grid = Grid.around(first_corners + second_corners)
-    exact[at] = fork.set_hulls(grid, first_corners, second_corners, [])
-  })
+fn join_pair(
+  edit fork: Fork,
+  number: Int,
+  first: Fork,
+  first_exact: Box<Exact>?,
+  second: Fork,
+  second_exact: Box<Exact>?,
+  plan: ProofOnly<Plan>,
+) -> Box<Exact>? {
+  proved require number >= 0 and 2 * number + 1 < 1 << plan.layout.depth
+  proved require is_fork(plan, max(2 * number, 1), first, first_exact)
+    and is_fork(plan, 2 * number + 1, second, second_exact)
+
+  claim is_fork(plan, number, fork, result)
+
+  spec (left, right) = (max(2 * number, 1), 2 * number + 1)
+  (first_count, first_corners) = whole_of(first, first_exact, proof_only(left), plan)
+  (second_count, second_corners) = whole_of(second, second_exact, proof_only(right), plan)
+  fork.counts = [if number > 0 { first_count } else { 0 }, second_count]
+  (_, exact) = fork.set_hulls(first_corners, second_corners, [])
+  proof {
+    unfold plan.around(2 * number)
+    outline_follows_hull(fork, exact, 0, first_corners, plan.around(2 * number))
+    outline_follows_hull(fork, exact, 1, second_corners, plan.around(right))
+    unfold is_fork(plan, number, fork, exact)
+  }
+
+  exact
+}
+
+// The number of items in both halves, and the corners of both.
+fn whole_of(
+  fork: Fork,
+  exact: Box<Exact>?,
+  group: ProofOnly<Int>,
+  plan: ProofOnly<Plan>,
+) -> (Int, List<Point>) {
+  proved require 1 <= group < 1 << plan.layout.depth and is_fork(plan, group, fork, exact)
+
+  claim result.0 == plan.counts_in(group).sum()
+  claim result.1.size > 0 and spans(result.1, plan.around(group))
+
+  proof unfold is_fork(plan, group, fork, exact)
+  proof halves_make_whole(plan, group)
+  first = fork.corners(exact, 0, proof_only(plan.around(2 * group)))
+  second = fork.corners(exact, 1, proof_only(plan.around(2 * group + 1)))
+  proof both_span(
+    first,
+    plan.around(2 * group),
+    second,
+    plan.around(2 * group + 1),
+    plan.around(group),
+  )
+  (fork.counts[0] + fork.counts[1], first + second)
 }
 
 // The number of items in a group.
-pub inline fn Tree.count_of(self, group: Int) -> Int { @forks[group >> 1].counts[group & 1] }
+pub inline fn Tree.count_of(self, group: Int) -> Int {
+  proved require @has_group(group)
 
-// A group's position among the leaves. If the root is a leaf, it's the second of its pair.
-pub inline fn Tree.leaf_of(self, group: Int) -> Int { group & (@leaves.size - 1) }
+  claim result == @plan.counts_in(group).sum()
 
-// The number of items at some sites of a group that's a leaf.
-pub inline fn Tree.count_at(self, group: Size, sites: u64) -> Int {
-  if @digits == 0 { return sites.count_ones() }
+  proof group_is_described(self, group)
+  @forks[group >> 1].counts[group & 1]
+}
 
-  // Few sites have over two items, so the first digit usually accounts for all of a leaf's.
-  (fork, start) = (@forks[group >> 1], @leaf_of(group) * @digits)
-  var count = sites.count_ones() + (sites & @extras[start]).count_ones()
-  if fork.sites.sizes[group & 1] + @extras[start].count_ones() == fork.counts[group & 1] {
-    return count
-  }
+// The number of items at some sites of a leaf.
+pub inline fn Tree.count_at(self, leaf: Size, sites: u64) -> Int {
+  spec counts = @plan.counts_in(@first_leaf + leaf)
+  proved require leaf < @leaves.size and every k in counts.size..64 { not has_bit(sites, k) }
 
-  for digit in 1..@digits {
-    count += (sites & @extras[start + digit]).count_ones() << digit
-  }
+  claim result == sum_at(sites, counts)
 
-  count
+  group = @first_leaf + leaf
+  proof leaf_is_described(self, group)
+  proof group_is_described(self, group)
+  fork = @forks[group >> 1]
+  spare = fork.counts[group & 1] - fork.sites.sizes[group & 1]
+  count_items(@extras.chunk(leaf, @digits), sites, spare, proof_only(counts))
 }
 
 // Starts loading what a query will read to open a group.
@@ -160,45 +411,97 @@ pub inline fn Tree.prefetch(self, group: Int) {
   if group < @forks.size {
     @forks.prefetch(group)
   } else {
-    @leaves.prefetch(@leaf_of(group))
-    @extras.prefetch(@leaf_of(group) * @digits)
+    @leaves.prefetch(group -% @first_leaf)
+    @extras.prefetch((group -% @first_leaf) *% @digits)
   }
 }
 
 pub fn Tree.prefetch_hull(self, group: Int) {
+  proved require @has_group(group)
+
   if @exact[group / 2] is some(exact) { exact.hulls[group % 2].prefetch() }
 }
 
 pub fn Tree.prefetch_points(self, group: Int) {
+  proved require @has_group(group)
+
   if @forks[group / 2].frame.is_exact() { return }
   exact = @exact[group / 2] else return
   first = group % 2 * @forks[group / 2].sites.sizes[0]
   for site in 0..most_leaf_size by 4 { exact.points.prefetch(first + site) }
 }
 
-// Passes a group's exact hull to `use`.
-pub fn Tree.with_hull<R: Owned>(self, group: Int, use: fn(Hull) -> R) -> R {
-  if @exact[group / 2] is some(exact) { return use(exact.hulls[group % 2]) }
-  fork = @forks[group / 2]
-  use(Hull.around(fork.sketches[group % 2].points(fork.frame)))
+// A group's exact hull, if its sketch lost something.
+pub fn Tree.kept_hull(self, group: Int) -> read Hull? {
+  proved require @has_group(group)
+
+  claim if result is some(hull) {
+    hull.is_around(@plan.around(group))
+  } else {
+    @is_sketched_exactly(group)
+  }
+
+  proof group_is_described(self, group)
+  exact = try @exact[group / 2]
+  proof unfold is_hull_of(exact.hulls[group % 2], @plan.around(group))
+  exact.hulls[group % 2]
+}
+
+// A group's exact hull, if its sketch lost nothing.
+pub fn Tree.sketched_hull(self, group: Int) -> Hull {
+  proved require @has_group(group) and @is_sketched_exactly(group)
+
+  claim result.is_around(@plan.around(group))
+
+  proof group_is_described(self, group)
+  corners = @forks[group / 2].corners(none, group % 2, proof_only(@plan.around(group)))
+  proof unfold spans(corners, @plan.around(group))
+  Hull.around(corners)
 }
 
 // The exact point of a site in a group that's a leaf.
 pub fn Tree.point(self, group: Int, site: Int) -> Point {
+  proved require @has_leaf(group) and 0 <= site < @plan.layout.size(group)
+
+  claim result == @plan.points_in(group)[site]
+
+  proof leaf_is_described(self, group)
   fork = @forks[group / 2]
   if fork.frame.is_exact() {
-    return fork.frame.point_at(@leaves[@leaf_of(group)].cells[site])
+    return fork.frame.point_at(@leaves[group - @first_leaf].cells[site])
   }
 
-  exact = @exact[group / 2] else panic("a coarse frame's points are kept")
+  exact = @exact[group / 2] else never
   exact.points[group % 2 * fork.sites.sizes[0] + site]
+}
+
+pub spec fn Tree.has_group(self, group: Int) -> Bool { 0 <= group < 2 * @forks.size }
+pub spec fn Tree.has_leaf(self, group: Int) -> Bool { @first_leaf <= group < 2 * @forks.size }
+
+pub spec fn Tree.is_sketched_exactly(self, group: Int) -> Bool {
+  @exact.get(group / 2) is some(none)
+}
+
+pub spec fn is_plan<T: Owned + Copy, I: Id>(
+  plan: Plan,
+  layout: Layout,
+  sites: Sites<T>,
+  ids: [I],
+) -> Bool {
+  plan.layout == layout
+    and ids.size == layout.site_count
+    and sites.has_all(ids)
+    and every i in 0..ids.size {
+      plan.points[i] == sites.point_of(ids[i].number())
+        and plan.counts[i] == sites.count_of(ids[i].number())
+    }
 }
 
 // The point of each item.
 pub spec fn Tree.points(self) -> [Point] {
-  range_list(@forks.size, 2 * @forks.size).flat_map(group => {
+  range_list(@first_leaf, 2 * @forks.size).flat_map(group => {
     range_list(0, @forks[group / 2].sites.sizes[group % 2]).flat_map(site => {
-      List.filled(@count_at(group, u64(1) << site), @point(group, site))
+      List.filled(@count_at(group - @first_leaf, u64(1) << site), @point(group, site))
     })
   })
 }

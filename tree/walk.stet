@@ -306,7 +306,13 @@ fn Walk.judge_exactly(
   edit next: Level,
 ) {
   tree.prefetch_hull(group)
-  match tree.with_hull(group, hull => query.judge(hull, edges)) {
+  verdict = if tree.kept_hull(group) is some(hull) {
+    query.judge(hull, edges)
+  } else {
+    query.judge(tree.sketched_hull(group), edges)
+  }
+
+  match verdict {
     :whole(side) => @settle(query, group, side)
     :crossed([edge]) => next.visits.push(Visit { group, edge })
     :crossed(crossing) => {
@@ -345,7 +351,7 @@ simd fn Walk.scan(edit self, tree: Tree, query: Query, level: Level) {
 
 inline fn Walk.scan_leaf(edit self, tree: Tree, query: Query, group: Int, edges: [Int]) {
   fork = tree.forks[group >> 1]
-  (leaf, size) = (tree.leaf_of(group), fork.sites.sizes[group & 1])
+  (leaf, size) = (group - tree.first_leaf, fork.sites.sizes[group & 1])
   start = fork.sites.start_of(group & 1)
 
   // The parent is a leaf that came a level early. It's already counted as opened, so neither this
@@ -367,13 +373,13 @@ inline fn Walk.scan_leaf(edit self, tree: Tree, query: Query, group: Int, edges:
     (above, on) = sort_out(tree, query, group, edges, above, all & ~(above | below))
     if on != 0 {
       @on.shares.push(Share { leaf, start, sites: on, others: all & ~on })
-      @on_count += tree.count_at(group, on)
+      @on_count += tree.count_at(leaf, on)
     }
   }
 
   @tested_points += size
   @above.shares.push(Share { leaf, start, sites: above, others: all & ~above })
-  @above_count += tree.count_at(group, above)
+  @above_count += tree.count_at(leaf, above)
   if query.is_split {
     @below.shares.push(Share { leaf, start, sites: all & ~(above | on), others: above | on })
   }
