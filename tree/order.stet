@@ -26,6 +26,8 @@ const least_shared = 1 << 14
 const most_rounds = 24
 
 pub fn put_in_order<I: Plain>(edit ids: [I], leaf_size: LeafSize, point_of: pure fn(I) -> Point) {
+  claim is_permutation(ids, old ids)
+
   if ids.size <= leaf_size { return }
   var xs = List.filled(ids.size, F32(0)), ys = List.filled(ids.size, F32(0))
   measure(ids, edit xs, edit ys, point_of)
@@ -54,6 +56,8 @@ fn halve_by_column<I: Plain>(
   edit ids: [I],
   point_of: pure fn(I) -> Point,
 ) {
+  claim is_permutation(ids, old ids)
+
   if ids.size < block_size {
     halve(edit ids, point_of)
     return
@@ -97,6 +101,8 @@ fn divide<I: Plain>(
   leaf_size: LeafSize,
   point_of: pure fn(I) -> Point,
 ) {
+  claim is_permutation(ids, old ids)
+
   middle = ids.size / 2
   if ids.size <= leaf_size { return line_up(xs, ys, edit ids) }
   if ids.size - middle > leaf_size
@@ -112,23 +118,54 @@ fn divide<I: Plain>(
 // Roughly sorts a leaf along its longer axis, so that its rows are of neighbors. Only speed depends
 // on that.
 fn line_up<I: Plain>(xs: [F32], ys: [F32], edit ids: [I]) {
+  claim is_permutation(ids, old ids)
+
   var keys = [u32(0); most_leaf_size]
   edit order = keys[..ids.size]
   sort_along(xs, ys, edit order)
   before = ids.list()
   for at, key in order { ids[at] = before[key % most_leaf_size] }
+  proof same_items_reordered(before, order.map(key => Int(key % most_leaf_size)), ids)
 }
 
 // Each key ends up with a position in its low bits.
 simd fn sort_along(xs: [F32], ys: [F32], edit keys: [u32]) {
-  require xs.size == keys.size, ys.size == keys.size
+  require xs.size == keys.size, ys.size == keys.size, keys.size <= most_leaf_size
+
+  claim is_permutation(keys.map(key => Int(key % most_leaf_size)), range_list(0, keys.size))
 
   along = if extent(xs) >= extent(ys) { xs } else { ys }
   for at, edit key in keys {
     key = along[at].ordered_bits().round_down(most_leaf_size) | u32(at)
   }
 
+  spec unsorted = keys
+  prove unsorted.map(key => Int(key % most_leaf_size)) == range_list(0, keys.size)
   sort_u32s(edit keys)
+  proof permutation_map(keys, unsorted, key => Int(key % most_leaf_size))
+}
+
+proof fn halves_are_reordered<I: Exact>(after: [I], before: [I], middle: Int) {
+  require 0 <= middle <= before.size, after.size == before.size
+  require is_permutation(after[..middle], before[..middle]),
+    is_permutation(after[middle..], before[middle..])
+
+  claim is_permutation(after, before)
+}
+
+proof fn same_items_reordered<I: Exact>(before: [I], order: [Int], after: [I]) {
+  require is_permutation(order, range_list(0, before.size)), after.size == order.size
+  require every at in 0..after.size {
+    before.get(order[at]) is some(item) and identical(after[at], item)
+  }
+
+  claim is_permutation(after, before)
+
+  if before.size > 0 {
+    permutation_map(order, range_list(0, before.size), at => before.get(at) else before[0])
+    prove identical(order.map(at => before.get(at) else before[0]), after)
+    prove identical(range_list(0, before.size).map(at => before.get(at) else before[0]), before)
+  }
 }
 
 inline fn extent(values: [F32]) -> F32 {
@@ -147,23 +184,32 @@ inline fn each_half<I: Plain>(
   edit ids: [I],
   job: pure fn(Int, edit [F32], edit [F32], edit [I]),
 ) {
+  claim is_permutation(ids, old ids)
+
   middle = ids.size / 2
   if middle < least_shared {
     job(0, edit xs[..middle], edit ys[..middle], edit ids[..middle])
     job(1, edit xs[middle..], edit ys[middle..], edit ids[middle..])
-    return
+  } else {
+    ids.edit_split(middle, (edit first_ids, edit second_ids) => {
+      spec (first_before, second_before) = (first_ids, second_ids)
+      xs.edit_split(middle, (edit first_xs, edit second_xs) => {
+        ys.edit_split(middle, (edit first_ys, edit second_ys) => {
+          _ = parallel.both_complete(
+            () => job(0, edit first_xs, edit first_ys, edit first_ids),
+            () => job(1, edit second_xs, edit second_ys, edit second_ids),
+          )
+        })
+      })
+
+      prove is_permutation(first_ids, first_before) and is_permutation(second_ids, second_before)
+      prove first_ids.size == middle and second_ids.size == second_before.size
+    })
   }
 
-  xs.edit_split(middle, (edit first_xs, edit second_xs) => {
-    ys.edit_split(middle, (edit first_ys, edit second_ys) => {
-      ids.edit_split(middle, (edit first_ids, edit second_ids) => {
-        _ = parallel.both_complete(
-          () => job(0, edit first_xs, edit first_ys, edit first_ids),
-          () => job(1, edit second_xs, edit second_ys, edit second_ids),
-        )
-      })
-    })
-  })
+  prove is_permutation(ids[..middle], (old ids)[..middle])
+  prove is_permutation(ids[middle..], (old ids)[middle..])
+  proof halves_are_reordered(ids, old ids, middle)
 }
 
 // The floats may have been too coarse, so each half is measured again from a center of its own.
@@ -173,13 +219,20 @@ fn cut_exactly<I: Plain>(
   edit ids: [I],
   point_of: pure fn(I) -> Point,
 ) {
+  claim is_permutation(ids, old ids)
+
   middle = ids.size / 2
   var places = ids.map(id => (point_of(id), id))
+  spec unordered = places
   halve_both(edit places[..middle], edit places[middle..], place => place.0)
+  prove is_permutation(places, unordered)
   for at, (point, id) in places {
     center = places[if at < middle { middle / 2 } else { (middle + ids.size) / 2 }].0
     (xs[at], ys[at], ids[at]) = (offset_from(center.x, point.x), offset_from(center.y, point.y), id)
   }
+
+  prove ids == places.map(place => place.1) and old ids == unordered.map(place => place.1)
+  proof permutation_map(places, unordered, place => place.1)
 }
 
 // Halves both halves with one line. If no guess is right, it returns false and changes nothing.
@@ -189,6 +242,8 @@ fn cut_quickly<I: Plain>(
   edit ids: [I],
   point_of: pure fn(I) -> Point,
 ) -> Bool {
+  claim is_permutation(ids, old ids)
+
   middle = ids.size / 2
   first = Cloud { xs: xs[..middle], ys: ys[..middle] }
   second = Cloud { xs: xs[middle..], ys: ys[middle..] }
@@ -248,9 +303,13 @@ fn mark_below(edit marks: [Marks], at: Int) {
 fn swap_to_front<I: Plain>(marks: [Marks], edit xs: [F32], edit ys: [F32], edit ids: [I]) {
   require xs.size == ids.size, ys.size == ids.size
 
+  claim is_permutation(ids, old ids)
+
   middle = ids.size / 2
   if ids.size < 32 * least_shared {
     each_swap(marks, middle, (i, j) => {
+      invariant is_permutation(ids, old ids)
+
       xs.swap(i, j)
       ys.swap(i, j)
       ids.swap(i, j)

@@ -4,6 +4,7 @@
 import parallel
 
 import ../geometry/line { Point }
+import ./measure { Load, Measure, is_same_load }
 
 pub data Item<T: Owned + Copy> { point: Point, value: T }
 
@@ -13,6 +14,8 @@ pub data Site<T: Owned + Copy> { point: Point, count: Int, total: T } where coun
 // A site's number. A u32 halves the memory that they take, and an Int serves any number of items.
 pub trait Id: Plain {
   from_number(number: Int) -> Self
+    claim result.number() == number
+
   number(self) -> Int
 }
 
@@ -43,6 +46,10 @@ pub inline fn Sites.count(self, number: Int) -> Int {
 }
 
 pub inline fn Sites.total(self, number: Int) -> T {
+  claim every measure: Measure<T> {
+    measure.of(@count_of(number), result) == @load_of(number, measure).amount
+  }
+
   if number < @items.size { @items[number].value } else { @shared[number - @items.size].total }
 }
 
@@ -71,6 +78,35 @@ pub spec fn Sites.count_of(self, number: Int) -> Int {
   @shared.get(number - @items.size)?.count else 1
 }
 
+pub spec fn Sites.load_of(self, number: Int, measure: Measure<T>) -> Load {
+  claim result.point == @point_of(number)
+
+  if @items.get(number) is some(item) { return load_of_item(item, measure) }
+  site = @shared.get(number - @items.size) else return Load { point: Point(0, 0), amount: 0 }
+  load_of_site(site, measure)
+}
+
+pub spec fn load_of_item<T: Owned + Copy>(item: Item<T>, measure: Measure<T>) -> Load {
+  Load { point: item.point, amount: measure.of(1, item.value) }
+}
+
+spec fn load_of_site<T: Owned + Copy>(site: Site<T>, measure: Measure<T>) -> Load {
+  Load { point: site.point, amount: measure.of(site.count, site.total) }
+}
+
+// Whether, at each point, the sites with these numbers amount to what the items do.
+pub spec fn Sites.stand_for<T: Owned + Copy, I: Id>(
+  self,
+  ids: [I],
+  items: [Item<T>],
+  measure: Measure<T>,
+) -> Bool {
+  every point: Point {
+    ids.sum(id => @load_of(id.number(), measure).at(point))
+      == items.sum(item => load_of_item(item, measure).at(point))
+  }
+}
+
 pub spec fn Sites.has_all<T: Owned + Copy, I: Id>(self, ids: [I]) -> Bool {
   every id in ids { 0 <= id.number() < @size() }
 }
@@ -80,27 +116,104 @@ pub fn find_sites<T: Owned + Copy, I: Id>(
   items: [Item<T>],
   combine: pure fn(take T, T) -> T,
 ) -> (Sites<T>, List<I>) {
-  var shared = List<Site<T>>(), spare = List<Int>()
+  claim result.0.has_all(result.1)
+  claim every measure: Measure<T> {
+    not measure.suits(combine) or result.0.stand_for(result.1, items, measure)
+  }
+
   buckets = sort_into_buckets(items)
   found =
     parallel.filled_by(buckets.count, bucket => merge(items, buckets.suspects(bucket), combine))
-  var ids = parallel.filled_by(items.size, at => I.from_number(at))
+  var all = Merged<T> {}
   for merged in take found {
-    for i, at in merged.firsts { ids[at] = I.from_number(items.size + shared.size + i) }
-    spare.extend(merged.others)
-    shared.append(take merged.sites)
+    invariant all.is_right(items, combine)
+
+    all.positions.extend(merged.positions)
+    all.sites.append(take merged.sites)
   }
 
-  spare.sort()
-  for at in reverse spare { ids.swap_remove(at) }
-  (Sites { items, shared }, ids)
+  Merged { sites: shared, positions } = take all
+  sites = Sites { items, shared }
+  ids = numbers_without<T, I>(sites, positions)
+  (sites, ids)
 }
 
-// The position of each shared site's first item, and of all its others.
-data Merged<T: Owned + Copy> {
-  sites: List<Site<T>> = [],
-  firsts: List<Int> = [],
-  others: List<Int> = [],
+// The number of each item and each shared site, but for the items at some positions.
+fn numbers_without<T: Owned + Copy, I: Id>(sites: Sites<T>, take positions: List<Int>) -> List<I> {
+  proved require every at in positions { 0 <= at < sites.items.size }
+
+  claim sites.has_all(result)
+  claim every measure: Measure<T> {
+    every point: Point {
+      result.sum(id => sites.load_of(id.number(), measure).at(point))
+          + amount_at(sites.items, old positions, measure, point)
+        == sites.items.sum(item => load_of_item(item, measure).at(point))
+          + sites.shared.sum(site => load_of_site(site, measure).at(point))
+    }
+  }
+
+  var ids = parallel.filled_by(sites.items.size + sites.shared.size, at => I.from_number(at))
+  spec all = ids
+  proof all_numbers(sites, all)
+  positions.sort()
+  for i, at in reverse positions {
+    invariant sites.has_all(ids)
+    invariant every measure: Measure<T> {
+      every point: Point {
+        ids.sum(id => sites.load_of(id.number(), measure).at(point))
+            + amount_at(sites.items, positions[i..], measure, point)
+          == all.sum(id => sites.load_of(id.number(), measure).at(point))
+      }
+    }
+
+    if ids.swap_remove(at).number() != at { panic("an item is in only one shared site") }
+  }
+
+  ids
+}
+
+proof fn all_numbers<T: Owned + Copy, I: Id>(sites: Sites<T>, ids: [I]) {
+  require ids.size == sites.size(), every at in 0..ids.size { ids[at].number() == at }
+
+  claim every measure: Measure<T> {
+    every point: Point {
+      ids.sum(id => sites.load_of(id.number(), measure).at(point))
+        == sites.items.sum(item => load_of_item(item, measure).at(point))
+          + sites.shared.sum(site => load_of_site(site, measure).at(point))
+    }
+  } by {
+    prove ids.map(id => sites.load_of(id.number(), measure))
+      == sites.items.map(item => load_of_item(item, measure))
+        + sites.shared.map(site => load_of_site(site, measure))
+    prove ids.sum(id => sites.load_of(id.number(), measure).at(point))
+      == ids.map(id => sites.load_of(id.number(), measure)).sum(load => load.at(point))
+  }
+}
+
+// Some shared sites, and the positions of all their items.
+data Merged<T: Owned + Copy> { sites: List<Site<T>> = [], positions: List<Int> = [] }
+
+spec fn Merged.is_right(self, items: [Item<T>], combine: fn(take T, T) -> T) -> Bool {
+  (every at in @positions { 0 <= at < items.size }) and every measure: Measure<T> {
+    every point: Point {
+      not measure.suits(combine)
+        or @sites.sum(site => load_of_site(site, measure).at(point))
+          == amount_at(items, @positions, measure, point)
+    }
+  }
+}
+
+spec fn amount_at<T: Owned + Copy>(
+  items: [Item<T>],
+  positions: [Int],
+  measure: Measure<T>,
+  point: Point,
+) -> Int {
+  positions.sum(at => if items.get(at) is some(item) {
+    load_of_item(item, measure).at(point)
+  } else {
+    0
+  })
 }
 
 fn merge<T: Owned + Copy>(
@@ -108,22 +221,47 @@ fn merge<T: Owned + Copy>(
   suspects: [Int],
   combine: fn(take T, T) -> T,
 ) -> Merged<T> {
+  claim result.is_right(items, combine)
+
   var merged = Merged<T> {}
   places = suspects.map(at => (items[at].point, at)).sorted()
+  prove every place in places { items.get(place.1)?.point == place.0 }
   for run in places.chunks_by(place => place.0) {
-    if run.size == 1 { continue }
-    (point, first) = run[0]
-    var total = items[first].value
-    for (_, at) in run[1..] {
-      total = combine(total, items[at].value)
-      merged.others.push(at)
-    }
+    invariant merged.is_right(items, combine)
 
-    merged.sites.push(Site { point, count: run.size, total })
-    merged.firsts.push(first)
+    if run.size > 1 { merged.add(items, run, combine) }
   }
 
   merged
+}
+
+// Adds a site for the items at one point, each of which comes with its position.
+fn Merged.add(edit self, items: [Item<T>], run: [(Point, Int)], combine: fn(take T, T) -> T) {
+  require run.size > 0
+  proved require @is_right(items, combine)
+  proved require every place in run { items.get(place.1)?.point == run[0].0 }
+
+  claim @is_right(items, combine)
+
+  (point, first) = run[0]
+  var total = items[first].value
+  @positions.push(first)
+  for i in 1..run.size {
+    invariant every at in @positions { 0 <= at < items.size }
+    invariant every measure: Measure<T> {
+      every other: Point {
+        not measure.suits(combine)
+          or amount_at(items, @positions, measure, other)
+            == amount_at(items, old @positions, measure, other)
+              + if other == point { measure.of(i, total) } else { 0 }
+      }
+    }
+
+    total = combine(total, items[run[i].1].value)
+    @positions.push(run[i].1)
+  }
+
+  @sites.push(Site { point, count: run.size, total })
 }
 
 // Items are hashed in chunks, and each chunk is sorted into buckets, so that one core can then
