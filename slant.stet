@@ -15,7 +15,7 @@ import ./tree/query { Query }
 import ./tree/sites { Id, find_sites }
 import ./tree/totals { Totals }
 import ./tree/tree { Tree }
-import ./tree/walk as walks { sum_of_work, walk }
+import ./tree/walk as walks { Walk, part_count, sum_of_work }
 
 pub type Point = lines.Point
 pub type Line = lines.Line
@@ -120,15 +120,11 @@ fn Index.search(self, query: Query, wants_totals: Bool) -> Split<T> {
   nothing = Tally<T> { count: 0, total: none }
   var whole = Split { below: nothing, on: nothing, above: nothing, work: Work {} }
   groups = @groups else return whole
-  totals = groups.totals
-  parts = walk(groups.tree, query, found => Split<T> {
-    below: Tally { count: 0, total: totals.of(found.below) },
-    on: Tally { count: found.on_count, total: totals.of(found.on) },
-    above: Tally {
-      count: found.above_count,
-      total: if wants_totals { totals.of(found.above) } else { none },
-    },
-    work: found.work(),
+  (tree, totals) = (groups.tree, groups.totals)
+  walk = Walk.new(tree, query)
+  if not walk.is_worth_sharing(tree) { return groups.finish(walk, query, wants_totals) }
+  parts = parallel.filled_by(part_count, number => {
+    groups.finish(walk.part(number, tree, query), query, wants_totals)
   })
 
   for part in parts {
@@ -139,6 +135,19 @@ fn Index.search(self, query: Query, wants_totals: Bool) -> Split<T> {
   }
 
   whole
+}
+
+fn Groups.finish(self, take walk: Walk, query: Query, wants_totals: Bool) -> Split<T> {
+  walk.finish(@tree, query)
+  Split {
+    below: Tally { count: 0, total: @totals.of(walk.below) },
+    on: Tally { count: walk.on.count(@tree), total: @totals.of(walk.on) },
+    above: Tally {
+      count: walk.above.count(@tree),
+      total: if wants_totals { @totals.of(walk.above) } else { none },
+    },
+    work: walk.work(),
+  }
 }
 
 fn add_tally<T: Owned + Copy>(edit whole: Tally<T>, part: Tally<T>, totals: Totals<T>) {

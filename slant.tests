@@ -168,11 +168,8 @@ test "a walk that's long enough to be shared among cores loses and repeats nothi
   for region in [Region.above(line, :closed), Region.hull_of(points[..30], :open)] {
     answer = index.total(region)
     expect_scan(points, answer.count, answer.total, point => region.has(point))
-    expect walk(
-      index.groups?.tree else panic("it has items"),
-      Query.new(region, false),
-      _ => 0,
-    ).size > 1
+    tree = index.groups?.tree else panic("it has items")
+    expect Walk.new(tree, Query.new(region, false)).is_worth_sharing(tree)
 
     var found = plain.Count {}
     search(group, region, edit found, _ => {})

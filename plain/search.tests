@@ -12,7 +12,7 @@ import ../tree/sites { Item, Site, find_sites }
 import ./site { sites_of }
 import ../tree/tree { Tree }
 import ../tree/query { Query }
-import ../tree/walk { walk }
+import ../tree/walk { Walk }
 import ./split { BySide, share_out }
 
 // a * x + b * y >= c, or > c if it's strict.
@@ -86,11 +86,9 @@ fn walked(group: Group<Int>, region: Region, is_split: Bool) -> Count {
     ids.sorted_by(id => sites.find_where(site => site.point == found_sites.point(id)) else 0)
   tree = Tree.new(Layout.new(sites.size, 2), found_sites, edit in_order)
   query = Query.new(region, is_split)
-  [found] = walk(tree, query, part => Count { count: part.above_count, work: part.work() }) else {
-    panic("a small walk has one part")
-  }
-
-  found
+  var walk = Walk.new(tree, query)
+  walk.finish(tree, query)
+  Count { count: walk.above.count(tree), work: walk.work() }
 }
 
 fn expect_matches_model(group: Group<Int>, region: Region, bounds: [Bound]) {

@@ -3,28 +3,54 @@
 
 import ../geometry/frame { FloatLine }
 import ../geometry/hull { Hull }
-import ../geometry/line { Point, Side }
-import ../geometry/placement { placement }
+import ../geometry/line { Point, Side, side_at }
+import ../geometry/narrowing {
+  corner_of, drop_outer_edges, has_means_all_allow, is_narrowed, line_of,
+}
+import ../geometry/placement { all_allow, allows, are_edges, placement }
 import ../geometry/region { Region, edges_of }
 
 // A region's inside counts as `:above`, and its outside as `:below`. Only a split has an `:on`.
 pub type Query {
-  region: read Region,
+  pub readonly region: read Region,
   pub readonly is_split: Bool,
   pub readonly lines: List<FloatLine>,
 
   // A polygon's edge i runs from corner i to corner i + 1, so the first is repeated at the end.
   pub readonly corners: List<(F64, F64)>,
 }
+  claim @lines.size == edges_of(@region).size and @lines.size > 0
+  claim @lines.size == 1 or (not @is_split and @corners.size == @lines.size + 1)
+  claim are_floats_of(@lines, @corners, @region)
 
 pub fn Query.new(region: Region, is_split: Bool) -> Query {
+  proved require not is_split or region.is_half_plane()
+
+  claim identical(result.region, region) and result.is_split == is_split
+
   edges = edges_of(region)
-  var corners = edges.filter_map(edge => edge.end.map(end => (F64(end.x), F64(end.y))))
-  if corners.last() is some(last) { corners.insert(0, last) }
-  Query { region, is_split, lines: edges.map(edge => FloatLine.of(edge.plane.line)), corners }
+  lines = edges.map(edge => FloatLine.of(edge.plane.line))
+  corners = List.filled_by(if edges.size > 1 { edges.size + 1 } else { 0 }, number => {
+    corner = edges[if number > 0 { number - 1 } else { edges.size - 1 }].end else never
+    (F64(corner.x), F64(corner.y))
+  })
+
+  proof unfold are_floats_of(lines, corners, region)
+  Query { region, is_split, lines, corners }
 }
 
 pub fn Query.side(self, edge: Int, point: Point) -> Side {
+  proved require 0 <= edge < @lines.size
+
+  claim result
+    == if @is_split {
+      @side_of(point)
+    } else if allows(@region, edge, point) {
+      :above
+    } else {
+      :below
+    }
+
   plane = edges_of(@region)[edge].plane
   if @is_split { plane.line.side(point) } else if plane.has(point) { :above } else { :below }
 }
@@ -32,18 +58,92 @@ pub fn Query.side(self, edge: Int, point: Point) -> Side {
 // A hull is on one side, or else some edges cross it.
 pub type Verdict = whole(Side) | crossed(List<Int>)
 
-// Judges a hull that's inside all edges but these.
-pub fn Query.judge(self, hull: Hull, edges: [Int]) -> Verdict {
-  all = edges_of(@region)
+// Judges the hull of some points, which is inside all edges but these.
+pub fn Query.judge(self, hull: Hull, edges: [Int], points: ProofOnly<List<Point>>) -> Verdict {
+  proved require @has_edges(edges) and hull.is_around(points)
+
+  claim if result is :crossed(kept) { @has_edges(kept) }
+  claim if is_narrowed(@region, edges, points) {
+    match result {
+      :whole(side) => @puts_all(points, side)
+      :crossed(kept) => is_narrowed(@region, kept, points) and @cuts(points)
+    }
+  }
+
+  proof edges_decide(self, edges, points)
   if edges is [edge] {
-    line = all[edge].plane.line
-    side = @side(edge, hull.lowest(line))
-    return if @side(edge, hull.highest(line)) == side { :whole(side) } else { :crossed([edge]) }
+    prove edges == [edge] and every point: Point {
+      all_allow(@region, edges, point) == allows(@region, edge, point)
+    }
+
+    line = edges_of(@region)[edge].plane.line
+    (lowest, highest) = (hull.lowest(line), hull.highest(line))
+    prove points.has(lowest) and points.has(highest)
+    prove every point in points {
+      line.height(lowest) <= line.height(point) <= line.height(highest)
+    }
+
+    side = @side(edge, lowest)
+    return if @side(edge, highest) == side { :whole(side) } else { :crossed([edge]) }
   }
 
   match placement(hull, @region, edges) {
     :inside => :whole(:above)
     :outside => :whole(:below)
-    :crossed(crossing) => :crossed(crossing)
+    :crossed(kept) => {
+      proof if is_narrowed(@region, edges, points) {
+        drop_outer_edges(@region, edges, kept, points)
+      }
+
+      :crossed(kept)
+    }
   }
+}
+
+// The side that a point belongs to.
+pub spec fn Query.side_of(self, point: Point) -> Side {
+  if @is_split { return side_at(line_of(@region, 0).height(point)) }
+  if @region.has(point) { :above } else { :below }
+}
+
+pub spec fn Query.puts_all(self, points: [Point], side: Side) -> Bool {
+  every point in points { @side_of(point) == side }
+}
+
+// Whether a group of these points may be opened. A line has to part them, and a polygon has to
+// leave one out.
+pub spec fn Query.cuts(self, points: [Point]) -> Bool {
+  if @lines.size > 1 {
+    return any point in points { @side_of(point) is :below }
+  }
+
+  any point in points {
+    any other in points { @side_of(point) != @side_of(other) }
+  }
+}
+
+pub spec fn Query.has_edges(self, edges: [Int]) -> Bool {
+  0 < edges.size <= @lines.size and are_edges(@region, edges)
+}
+
+pub spec fn are_floats_of(lines: [FloatLine], corners: [(F64, F64)], region: Region) -> Bool {
+  opaque
+
+  (every edge in 0..lines.size { identical(lines[edge], FloatLine.of(line_of(region, edge))) })
+    and every number in 0..corners.size {
+      identical(
+        corners[number],
+        (F64(corner_of(region, number).x), F64(corner_of(region, number).y)),
+      )
+    }
+}
+
+pub proof fn edges_decide(query: Query, edges: [Int], points: [Point]) {
+  claim if is_narrowed(query.region, edges, points) and not query.is_split {
+    every point in points {
+      query.side_of(point) == if all_allow(query.region, edges, point) { :above } else { :below }
+    }
+  }
+
+  unfold is_narrowed(query.region, edges, points)
 }

@@ -3,8 +3,8 @@
 
 import parallel
 
+import ./catch { Catch, Share }
 import ./layout { Layout, most_leaf_size }
-import ./walk { Catch, Share }
 
 // A leaf's sites are in rows of neighbors, and a border misses most rows. So each has a total,
 // which saves loading and combining its values.

@@ -40,7 +40,7 @@ pub inline fn Leaf.sides(self, ruler: Ruler) -> Sides {
   sides
 }
 
-type Digits = Int where 0 <= it < 64
+pub type Digits = Int where 0 <= it < 64
 
 pub type Tree {
   pub readonly depth: Size,
@@ -49,11 +49,11 @@ pub type Tree {
   pub readonly leaves: List<Leaf>,
 
   // There's one for each fork, and most are none.
-  exact: List<Box<Exact>?>,
+  pub readonly exact: List<Box<Exact>?>,
 
   // Each leaf has `digits` masks, which extras.stet describes.
-  digits: Digits,
-  extras: List<u64>,
+  pub readonly digits: Digits,
+  pub readonly extras: List<u64>,
   pub readonly plan: ProofOnly<Plan>,
 }
   claim @depth == @plan.layout.depth and @first_leaf == @plan.layout.first_leaf()

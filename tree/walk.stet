@@ -1,13 +1,27 @@
 // Walks the tree a level at a time, opening only the groups that a border crosses. A whole level is
 // known before it's read, so its loads overlap, and its loop needs almost no branches.
+//
+// Every step keeps the same sum: what the walk has found on one side, plus what's on that side in
+// the groups that it has yet to open. proofs/walk.stet calls that its mass.
 
-import masks { bitmask_x64, clear_first_set_bit, first_set_bit }
-import parallel
+part proofs/walk
+
+import masks { clear_first_set_bit, first_set_bit }
 
 import ../geometry/line { Side }
-import ../geometry/sketch { Reach, Sides }
-import ./query { Query }
-import ./tree { Tree }
+import ../geometry/margins { margins_hold }
+import ../geometry/narrowing { all_edges_are_narrowed, is_narrowed }
+import ./catch { Catch, Share, group_weight, is_share, share_weight, weights_in }
+import ./extras { sum_at }
+import ./judging {
+  Evidence, Verdicts, Visit, evidence_judges, half_of, half_sides, halves_are_due, is_crossed,
+  is_due, is_sorted_out, is_whole, judge_halves, judge_sites, low_bits, one_edge_judges,
+  verdict_is_whole, weigh_halves,
+}
+import ./layout { Layout, halves_part_group }
+import ./plan { Plan }
+import ./query { Query, edges_decide }
+import ./tree { Tree, leaf_is_described }
 
 // Each group that a query looks at is accepted whole, rejected whole or opened.
 pub data Work {
@@ -28,59 +42,33 @@ pub fn sum_of_work(a: Work, b: Work) -> Work {
   }
 }
 
-// A bit for each of a leaf's sites that's on one side, and for each of its other sites. Its first
-// site is at `start` in the order of them all.
-pub data Share { leaf: Size, start: Size, sites: u64, others: u64 }
-
-// What a walk found on one side: whole groups, and shares of the leaves that it opened.
-pub data Catch { groups: List<Int> = [], shares: List<Share> = [] }
-
-// A group that one edge crosses, which is the usual case.
-data Visit { group: Size, edge: Size }
-
 // A group that several edges may cross. They're at `start..end` in its level's `edges`.
 data Tangle { group: Size, start: Size, end: Size }
 
 // The groups to open at one depth.
-data Level { visits: List<Visit> = [], tangles: List<Tangle> = [], edges: List<Int> = [] }
+data Level {
+  depth: Size = 0,
+  visits: List<Visit> = [],
+  tangles: List<Tangle> = [],
+  edges: List<Int> = [],
+}
 
 fn Level.size(self) -> Int { @visits.size + @tangles.size }
-
-// Deals the groups out in turn, since neighbors tend to cost the same.
-fn Level.part(self, number: Int) -> Level {
-  var part = Level { edges: @edges }
-  for at in number..@size() by part_count {
-    if at < @tangles.size {
-      part.tangles.push(@tangles[at])
-    } else {
-      part.visits.push(@visits[at - @tangles.size])
-    }
-  }
-
-  part
-}
-
-fn Level.clear(edit self) {
-  @visits.clear()
-  @tangles.clear()
-  @edges.clear()
-}
 
 pub type Walk {
   // Only a split fills `below` and `on`.
   pub readonly below: Catch = Catch {},
   pub readonly on: Catch = Catch {},
   pub readonly above: Catch = Catch {},
-  pub readonly on_count: Int = 0,
-  pub readonly above_count: Int = 0,
+  pub readonly opened_groups: Int = 0,
   rejected_groups: Int = 0,
-  opened_groups: Int = 0,
   tested_points: Int = 0,
+  next: Level = Level {},
 }
 
 // A long walk is shared among this many parts, which may run at the same time. It's fixed, so that
 // values are combined in the same order on every machine.
-const part_count = 4
+pub const part_count = 4
 
 // A shallower tree fits in one core's cache, and gains nothing. In others, sharing starts at the
 // first level with enough groups, if enough levels are left to repay it.
@@ -88,49 +76,116 @@ const least_shared_depth = 13
 const least_shared_groups = 12
 const least_shared_levels = 6
 
-// Returns a summary of each part of the walk.
-pub fn walk<R: Owned>(tree: Tree, query: Query, summarize: pure fn(Walk) -> R) -> List<R> {
-  var top = Walk {}, level = Level {}
-  top.start(tree, query, edit level)
-  var left = tree.depth
+// Walks down to where it may be worth sharing.
+pub fn Walk.new(tree: Tree, query: Query) -> Walk {
+  claim result.is_sound(tree, query)
+  claim every scale: Scale {
+    if scale.applies(tree.plan, query) {
+      result.mass(tree.plan, query, scale) == gain(tree.plan, query, scale, 1)
+    }
+  }
+
+  claim not margins_hold() or query.cuts(tree.plan.points) or result.is_idle()
+
+  var walk = Walk {}, spare = Level {}
+  walk.start(tree, query)
+  while tree.depth - walk.next.depth >= least_shared_levels
+      and 0 < walk.next.size() < least_shared_groups {
+    invariant walk.is_sound(tree, query)
+    invariant every scale: Scale {
+      if scale.applies(tree.plan, query) {
+        walk.mass(tree.plan, query, scale) == gain(tree.plan, query, scale, 1)
+      }
+    }
+
+    invariant not margins_hold() or query.cuts(tree.plan.points) or walk.is_idle()
+
+    walk.descend(tree, query, edit spare)
+  }
+
+  walk
+}
+
+pub fn Walk.is_worth_sharing(self, tree: Tree) -> Bool {
+  claim not (result and @is_idle())
+
+  tree.depth >= least_shared_depth
+    and tree.depth - @next.depth >= least_shared_levels
+    and @next.size() > 0
+}
+
+// Deals the groups out in turn, since neighbors tend to cost the same. The first part has what's
+// been found so far.
+pub fn Walk.part(self, number: Int, tree: Tree, query: Query) -> Walk {
+  require 0 <= number < part_count
+  proved require @is_sound(tree, query)
+
+  claim result.is_sound(tree, query)
+  claim every scale: Scale {
+    result.mass(tree.plan, query, scale) == @part_mass(number, tree.plan, query, scale)
+  }
+
+  next = Level {
+    depth: @next.depth,
+    visits: deal(@next.visits, part_count - 1 - number),
+    tangles: deal(@next.tangles, number),
+    edges: @next.edges,
+  }
+
+  part = if number == 0 { Walk { ..self, next } } else { Walk { next } }
+  proof part_is_sound(self, part, number, tree, query)
+  part
+}
+
+fn deal<T: Plain>(groups: [T], number: Int) -> List<T> {
+  claim identical(result, dealt(groups, number))
+
+  var hand = List<T>()
+  for at, group in groups {
+    invariant identical(hand, dealt(groups[..at], number))
+
+    if at % part_count == number { hand.push(group) }
+  }
+
+  hand
+}
+
+pub fn Walk.finish(edit self, tree: Tree, query: Query) {
+  proved require @is_sound(tree, query)
+
+  claim @has_found(tree)
+  claim every scale: Scale {
+    if scale.applies(tree.plan, query) {
+      @weight(tree.plan, scale) == (old self).mass(tree.plan, query, scale)
+    }
+  }
+
+  claim not (old self).is_idle() or @opened_groups == 0
+
+  if @next.size() == 0 {
+    proof nothing_is_left(self, tree, query)
+    return
+  }
+
   var spare = Level {}
-  while left >= least_shared_levels and 0 < level.size() < least_shared_groups {
-    top.descend(tree, query, edit level, edit spare)
-    left -= 1
+  spare.visits.reserve(128)
+  @reserve()
+  while @next.depth < tree.depth {
+    invariant @is_sound(tree, query) and @has_gained(old self, tree.plan, query, [])
+
+    @descend(tree, query, edit spare)
   }
 
-  if tree.depth < least_shared_depth or left < least_shared_levels or level.size() == 0 {
-    top.finish(tree, query, level, left)
-    return [summarize(top)]
-  }
-
-  parallel.filled_by(part_count, number => {
-    var part = if number == 0 { copy top } else { Walk {} }
-    part.finish(tree, query, level.part(number), left)
-    summarize(part)
-  })
+  @take_level(edit spare, @next.depth, tree, query)
+  @scan(tree, query, spare)
+  proof nothing_is_left(self, tree, query)
 }
 
-inline fn Walk.descend(edit self, tree: Tree, query: Query, edit level: Level, edit spare: Level) {
-  spare.clear()
-  @opened_groups += level.size()
-  if not level.tangles.is_empty() { @open_tangles(tree, query, level, edit spare) }
-  @open_visits(tree, query, level.visits, edit spare)
-  swap(edit level, edit spare)
-}
+fn Walk.reserve(edit self) {
+  claim self == old self
 
-fn Walk.finish(edit self, tree: Tree, query: Query, take first: Level, levels_left: Int) {
-  var level = first, spare = Level {}
-  if level.size() > 0 {
-    level.visits.reserve(128)
-    spare.visits.reserve(128)
-    @above.groups.reserve(128)
-    for _ in 0..levels_left { @descend(tree, query, edit level, edit spare) }
-    @scan(tree, query, level)
-  }
-
-  @on_count += @on.groups.sum(group => tree.count_of(group))
-  @above_count += @above.groups.sum(group => tree.count_of(group))
+  @next.visits.reserve(128)
+  @above.groups.reserve(128)
 }
 
 pub fn Walk.work(self) -> Work {
@@ -143,191 +198,409 @@ pub fn Walk.work(self) -> Work {
 }
 
 // Judges the root.
-simd fn Walk.start(edit self, tree: Tree, query: Query, edit next: Level) {
-  if query.lines is [line] {
-    sides = tree.forks[0].sketches[1].sides(tree.forks[0].frame.ruler(line))
+simd fn Walk.start(edit self, tree: Tree, query: Query) {
+  proved require self == Walk {}
+
+  claim @is_sound(tree, query) and @has_gained(old self, tree.plan, query, [1])
+  claim every scale: Scale { (old self).mass(tree.plan, query, scale) == 0 }
+  claim not margins_hold() or query.cuts(tree.plan.points) or @is_idle()
+
+  edges = List.filled_by(query.lines.size, edge => edge)
+  proof new_walk_is_sound(self, tree, query, edges)
+  if edges.size == 1 {
+    sides = half_sides(tree, query, 0, 1, 0)
+    prove edges == [0]
+    proof one_edge_judges(tree.plan, query, Visit { group: 1, edge: 0 }, sides)
     if sides.is_crossed() {
-      next.visits.push(Visit { group: 1, edge: 0 })
+      @queue(tree, query, 1, edges)
     } else if sides.is_above() or sides.is_below() {
-      @settle(query, 1, if sides.is_above() { :above } else { :below })
+      @settle(tree, query, 1, if sides.is_above() { :above } else { :below })
     } else {
-      @judge_exactly(tree, query, 1, [0], edit next)
+      @judge_exactly(tree, query, 1, edges)
     }
   } else {
-    edges = List.filled_by(query.lines.size, edge => edge)
-    above_root = Level { tangles: [Tangle { group: 0, start: 0, end: edges.size }], edges }
-    @open_tangles(tree, query, above_root, edit next)
+    var unused = List.filled(edges.size, 0), kept = List.filled(edges.size, 0)
+    (_, found) = weigh_halves(tree, query, 0, edges, edit unused, edit kept)
+    @judge(tree, query, 1, edges, found, kept)
   }
+
+  proof only_a_cut_root_waits(self, tree, query)
+}
+
+// Opens the groups that are waiting. `level` is scratch space.
+inline fn Walk.descend(edit self, tree: Tree, query: Query, edit level: Level) {
+  proved require @is_sound(tree, query) and @next.depth < tree.depth
+
+  claim @is_sound(tree, query) and @has_gained(old self, tree.plan, query, [])
+  claim @next.depth == old @next.depth + 1
+
+  @opened_groups += @next.size()
+  @take_level(edit level, @next.depth + 1, tree, query)
+  if not level.tangles.is_empty() { @open_tangles(tree, query, level) }
+  @open_visits(tree, query, level.visits)
+}
+
+// Moves the groups that are waiting to `level`, and starts an empty one at `depth`.
+inline fn Walk.take_level(edit self, edit level: Level, depth: Size, tree: Tree, query: Query) {
+  proved require @is_sound(tree, query) and depth <= tree.depth
+
+  claim level == old @next and level.is_sound(tree, query)
+  claim @is_sound(tree, query) and @next.depth == depth and @next.size() == 0
+  claim every scale: Scale {
+    @mass(tree.plan, query, scale) + level.mass(tree.plan, query, scale)
+      == (old self).mass(tree.plan, query, scale)
+  }
+
+  swap(edit level, edit @next)
+  @next.depth = depth
+  @next.visits.clear()
+  @next.tangles.clear()
+  @next.edges.clear()
 }
 
 // Opens 32 groups at a time, so that each verdict on their halves is a mask.
-simd fn Walk.open_visits(edit self, tree: Tree, query: Query, visits: [Visit], edit next: Level) {
-  var above = [u16(0); 64], below = [u16(0); 64]
-  for start in 0..visits.size by 32 {
-    batch = visits[start..min(start + 32, visits.size)]
-    for i, visit in batch {
-      fork = tree.forks[visit.group]
-      ruler = fork.frame.ruler(query.lines[visit.edge])
-      for half in 0..2 {
-        sides = fork.sketches[half].sides(ruler)
-        (above[2 * i + half], below[2 * i + half]) = (u16(sides.above), u16(sides.below))
+simd fn Walk.open_visits(edit self, tree: Tree, query: Query, visits: [Visit]) {
+  // A group is opened only if the query cuts it.
+  proved require are_crossed(visits, @next.depth - 1, tree, query)
+  proved require @is_sound(tree, query)
+
+  claim @is_sound(tree, query) and @next.depth == old @next.depth
+  claim every scale: Scale {
+    if scale.applies(tree.plan, query) {
+      @mass(tree.plan, query, scale)
+        == (old self).mass(tree.plan, query, scale) + gains(visits, tree.plan, query, scale)
+    }
+  }
+
+  var start = 0
+  while start < visits.size {
+    invariant 0 <= start <= visits.size
+      and @is_sound(tree, query)
+      and @next.depth == old @next.depth
+    invariant every scale: Scale {
+      if scale.applies(tree.plan, query) {
+        @mass(tree.plan, query, scale)
+          == (old self).mass(tree.plan, query, scale)
+            + gains(visits[..start], tree.plan, query, scale)
       }
     }
 
-    halves = u64.max_value() >> (64 - 2 * batch.size)
-    is_above = halves & bitmask_x64(k => above[k] == 0xffff)
-    is_below = halves & bitmask_x64(k => below[k] == 0xffff)
-    is_crossed = halves & bitmask_x64(k => min(above[k], below[k]) != 0)
-    add_halves(edit next.visits, batch, is_crossed, visit => {
-      tree.prefetch(visit.group)
-      visit
-    })
-
-    add_halves(edit @above.groups, batch, is_above, visit => visit.group)
-    if query.is_split {
-      add_halves(edit @below.groups, batch, is_below, visit => visit.group)
-    } else {
-      @rejected_groups += is_below.count_ones()
-    }
-
-    unsure = halves & ~(is_above | is_below | is_crossed)
-    if unsure != 0 { @judge_unsure(tree, query, batch, unsure, edit next) }
+    end = min(start + 32, visits.size)
+    @open_batch(tree, query, visits[start..end])
+    prove visits[..end] == visits[..start] + visits[start..end]
+    start = end
   }
 }
 
-// Most halves are unsure if the points lie in a thin, slanted sliver, so their loads overlap too.
-fn Walk.judge_unsure(
+inline fn Walk.open_batch(edit self, tree: Tree, query: Query, batch: [Visit]) {
+  require 0 < batch.size <= 32
+  proved require @is_sound(tree, query) and are_crossed(batch, @next.depth - 1, tree, query)
+
+  claim @is_sound(tree, query) and @next.depth == old @next.depth
+  claim every scale: Scale {
+    if scale.applies(tree.plan, query) {
+      @mass(tree.plan, query, scale)
+        == (old self).mass(tree.plan, query, scale) + gains(batch, tree.plan, query, scale)
+    }
+  }
+
+  proof levels_nest(@next.depth, tree.depth)
+  found = judge_halves(tree, query, batch)
+  proof verdicts_share_out(batch, found, @next.depth, tree, query)
+  @queue_halves(tree, query, batch, found.crossed)
+  @settle_halves(tree, query, batch, found.above, :above)
+  @settle_halves(tree, query, batch, found.below, :below)
+  if found.unsure != 0 {
+    @judge_unsure(tree, query, batch, found.unsure)
+  } else {
+    proof none_are_picked(halves_of(batch), 0, 0, 2 * batch.size)
+  }
+}
+
+inline fn Walk.queue_halves(edit self, tree: Tree, query: Query, batch: [Visit], halves: u64) {
+  spec chosen = picked(halves_of(batch), halves)
+  proved require @is_sound(tree, query)
+    and are_halves(batch, halves)
+    and are_crossed(chosen, @next.depth, tree, query)
+
+  claim @is_sound(tree, query) and @next.depth == old @next.depth
+  claim every scale: Scale {
+    @mass(tree.plan, query, scale)
+      == (old self).mass(tree.plan, query, scale) + gains(chosen, tree.plan, query, scale)
+  }
+
+  add_visits(edit @next.visits, tree, batch, halves)
+}
+
+inline fn Walk.settle_halves(
   edit self,
   tree: Tree,
   query: Query,
   batch: [Visit],
-  unsure: u64,
-  edit next: Level,
-) {
-  var halves = List<Visit>()
-  add_halves(edit halves, batch, unsure, visit => visit)
-  for half in halves { tree.prefetch_hull(half.group) }
-  for half in halves {
-    @judge_exactly(tree, query, half.group, [half.edge], edit next)
-  }
-}
-
-inline fn half_of(batch: [Visit], bit: Int) -> Visit {
-  visit = batch[bit >> 1]
-  Visit { ..visit, group: 2 * visit.group + (bit & 1) }
-}
-
-inline fn add_halves<T: Owned>(
-  edit list: List<T>,
-  batch: [Visit],
   halves: u64,
-  entry: fn(Visit) -> T,
+  side: Side,
 ) {
+  spec chosen = picked(halves_of(batch), halves)
+  proved require @is_sound(tree, query) and are_halves(batch, halves)
+  proved require every half in chosen {
+    is_at(half.group, @next.depth) and is_whole(tree.plan, query, half.group, side)
+  }
+
+  claim @is_sound(tree, query) and @next.depth == old @next.depth
+  claim every scale: Scale {
+    if scale.applies(tree.plan, query) {
+      @mass(tree.plan, query, scale)
+        == (old self).mass(tree.plan, query, scale) + gains(chosen, tree.plan, query, scale)
+    }
+  }
+
+  proof levels_nest(@next.depth, tree.depth)
+  proof whole_groups_gain(chosen, tree.plan, query, side)
+  match side {
+    :below if not query.is_split => @rejected_groups += halves.count_ones()
+    :below => add_groups(edit @below.groups, batch, halves)
+    :on => add_groups(edit @on.groups, batch, halves)
+    :above => add_groups(edit @above.groups, batch, halves)
+  }
+}
+
+// Most halves are unsure if the points lie in a thin, slanted sliver, so their loads overlap too.
+fn Walk.judge_unsure(edit self, tree: Tree, query: Query, batch: [Visit], unsure: u64) {
+  spec chosen = picked(halves_of(batch), unsure)
+  proved require @is_sound(tree, query) and are_halves(batch, unsure)
+  proved require every half in chosen {
+    is_at(half.group, @next.depth)
+      and half.edge < query.lines.size
+      and is_due(tree.plan, query, half.group, [half.edge])
+  }
+
+  claim @is_sound(tree, query) and @next.depth == old @next.depth
+  claim every scale: Scale {
+    if scale.applies(tree.plan, query) {
+      @mass(tree.plan, query, scale)
+        == (old self).mass(tree.plan, query, scale) + gains(chosen, tree.plan, query, scale)
+    }
+  }
+
+  proof levels_nest(@next.depth, tree.depth)
+  var halves = List<Visit>()
+  add_visits(edit halves, tree, batch, unsure)
+  for half in halves { tree.prefetch_hull(half.group) }
+  for at, half in halves {
+    invariant @is_sound(tree, query) and @next.depth == old @next.depth
+    invariant every scale: Scale {
+      if scale.applies(tree.plan, query) {
+        @mass(tree.plan, query, scale)
+          == (old self).mass(tree.plan, query, scale) + gains(halves[..at], tree.plan, query, scale)
+      }
+    }
+
+    @judge_exactly(tree, query, half.group, [half.edge])
+  }
+}
+
+// Adds the halves that a mask has bits for, and starts loading them.
+inline fn add_visits(edit visits: List<Visit>, tree: Tree, batch: [Visit], halves: u64) {
+  proved require are_halves(batch, halves)
+
+  claim visits == old visits + picked(halves_of(batch), halves)
+
   var rest = halves
-  for _ in 0..halves.count_ones() {
-    list.push(entry(half_of(batch, first_set_bit(rest))))
+  spec var done = 0
+  while rest != 0 {
+    invariant 0 <= done <= 2 * batch.size
+      and visits == old visits + picked(halves_of(batch)[..done], halves)
+    invariant every k in 0..64 { has_bit(rest, k) == (k >= done and has_bit(halves, k)) }
+
+    bit = first_set_bit(rest)
+    proof next_is_picked(halves_of(batch), halves, done, bit)
+    half = half_of(batch, bit)
+    tree.prefetch(half.group)
+    visits.push(half)
     rest = clear_first_set_bit(rest)
+    spec done = bit + 1
   }
+
+  proof none_are_picked(halves_of(batch), halves, done, 2 * batch.size)
 }
 
-// An edge whose line crosses a hull may end before it gets there. If the polygon meets the hull at
-// all, such an edge makes no difference inside it. If no edge reaches the hull, it's wholly on one
-// side of the border.
-simd fn Walk.open_tangles(edit self, tree: Tree, query: Query, level: Level, edit next: Level) {
-  var used = 0
-  next.edges.grow_by(2 * level.tangles.sum(tangle => tangle.end - tangle.start), 0)
-  for tangle in level.tangles {
-    fork = tree.forks[tangle.group]
+inline fn add_groups(edit groups: List<Int>, batch: [Visit], halves: u64) {
+  proved require are_halves(batch, halves)
+
+  claim groups == old groups + groups_of(picked(halves_of(batch), halves))
+
+  var rest = halves
+  spec var done = 0
+  while rest != 0 {
+    invariant 0 <= done <= 2 * batch.size
+      and groups == old groups + groups_of(picked(halves_of(batch)[..done], halves))
+    invariant every k in 0..64 { has_bit(rest, k) == (k >= done and has_bit(halves, k)) }
+
+    bit = first_set_bit(rest)
+    proof next_is_picked(halves_of(batch), halves, done, bit)
+    groups.push(half_of(batch, bit).group)
+    rest = clear_first_set_bit(rest)
+    spec done = bit + 1
+  }
+
+  proof none_are_picked(halves_of(batch), halves, done, 2 * batch.size)
+}
+
+// Each half keeps only the edges that may reach it. geometry/narrowing.stet says why that's enough.
+simd fn Walk.open_tangles(edit self, tree: Tree, query: Query, level: Level) {
+  // A group is opened only if the query cuts it.
+  proved require level.is_sound(tree, query)
+  proved require @is_sound(tree, query) and @next.depth == level.depth + 1
+
+  claim @is_sound(tree, query) and @next.depth == old @next.depth
+  claim every scale: Scale {
+    if scale.applies(tree.plan, query) {
+      @mass(tree.plan, query, scale)
+        == (old self).mass(tree.plan, query, scale)
+          + tangle_gains(level.tangles, tree.plan, query, scale)
+    }
+  }
+
+  var kept = List.filled(2 * query.lines.size, 0)
+  for at, tangle in level.tangles {
+    invariant @is_sound(tree, query)
+      and @next.depth == old @next.depth
+      and kept.size == 2 * query.lines.size
+    invariant every scale: Scale {
+      if scale.applies(tree.plan, query) {
+        @mass(tree.plan, query, scale)
+          == (old self).mass(tree.plan, query, scale)
+            + tangle_gains(level.tangles[..at], tree.plan, query, scale)
+      }
+    }
+
     edges = level.edges[tangle.start..tangle.end]
-    (first_edges, second_edges) = (fork.sketches[0].edges(), fork.sketches[1].edges())
-    var first = Evidence { start: used, end: used }
-    var second = Evidence { start: used + edges.size, end: used + edges.size }
-    for edge in edges {
-      ruler = fork.frame.ruler(query.lines[edge])
-      segment = fork.frame.segment(query.corners[edge], query.corners[edge + 1])
-      next.edges[first.end] = edge
-      first.add(fork.sketches[0].sides(ruler), first_edges.reach(segment))
-      next.edges[second.end] = edge
-      second.add(fork.sketches[1].sides(ruler), second_edges.reach(segment))
-    }
-
-    used += 2 * edges.size
-    if tangle.group > 0 {
-      @judge(tree, query, 2 * tangle.group, first, edges, edit next)
-    }
-
-    @judge(tree, query, 2 * tangle.group + 1, second, edges, edit next)
+    @open_tangle(tree, query, tangle.group, edges, edit kept[..edges.size], edit kept[edges.size..])
   }
 }
 
-// What some edges have shown about a hull. Those that may reach it are at `start..end` in the next
-// level's `edges`.
-data Evidence { start: Size, end: Size, is_met: Bool = false, corners_outside: u64 = 0 }
+inline fn Walk.open_tangle(
+  edit self,
+  tree: Tree,
+  query: Query,
+  group: Int,
+  edges: [Int],
+  edit first_kept: [Int],
+  edit second_kept: [Int],
+) {
+  proved require is_waiting(group, edges, @next.depth - 1, tree, query) and edges.size > 1
+  proved require @is_sound(tree, query)
+    and first_kept.size >= edges.size
+    and second_kept.size >= edges.size
 
-inline fn Evidence.add(edit self, sides: Sides, reach: Reach) {
-  is_missed = sides.is_above() | sides.is_below() | (sides.is_crossed() & reach.is_missed)
-  @end += Int(not is_missed)
-  @is_met |= sides.is_crossed() & reach.is_met
-  @corners_outside |= sides.below
+  claim @is_sound(tree, query) and @next.depth == old @next.depth
+  claim @has_gained(old self, tree.plan, query, [group])
+
+  proof levels_nest(@next.depth, tree.depth)
+  proof halves_are_due(tree.plan, query, group, edges)
+  proof halves_gain(tree.plan, query, group)
+  (first, second) = weigh_halves(tree, query, group, edges, edit first_kept, edit second_kept)
+  @judge(tree, query, 2 * group, edges, first, first_kept)
+  @judge(tree, query, 2 * group + 1, edges, second, second_kept)
 }
 
 inline fn Walk.judge(
   edit self,
   tree: Tree,
   query: Query,
-  group: Size,
-  found: Evidence,
+  group: Int,
   edges: [Int],
-  edit next: Level,
+  found: Evidence,
+  kept: [Int],
 ) {
-  if found.is_met {
-    tree.prefetch(group)
-    if found.end == found.start + 1 {
-      next.visits.push(Visit { group, edge: next.edges[found.start] })
-    } else {
-      next.tangles.push(Tangle { group, start: found.start, end: found.end })
-    }
-  } else if found.end > found.start {
-    @judge_exactly(tree, query, group, edges, edit next)
-  } else if found.corners_outside == 0 {
-    @above.groups.push(group)
+  proved require @is_sound(tree, query) and is_at(group, @next.depth) and query.lines.size > 1
+  proved require query.has_edges(edges) and is_due(tree.plan, query, group, edges)
+  proved require found.is_about(tree.plan.around(group), query, edges, kept)
+
+  claim @is_sound(tree, query)
+    and @next.depth == old @next.depth
+    and @opened_groups == old @opened_groups
+  claim @has_gained(old self, tree.plan, query, [group])
+
+  proof evidence_judges(tree.plan, query, group, edges, found, kept)
+  if found.kept == 0 {
+    @settle(tree, query, group, if found.corners_outside == 0 { :above } else { :below })
+  } else if found.is_met {
+    @queue(tree, query, group, kept[..found.kept])
   } else {
-    @rejected_groups += 1
+    @judge_exactly(tree, query, group, edges)
   }
 }
 
 // Settles a group or queues it, given the edges that may cross it.
-fn Walk.judge_exactly(
-  edit self,
-  tree: Tree,
-  query: Query,
-  group: Int,
-  edges: [Int],
-  edit next: Level,
-) {
+fn Walk.judge_exactly(edit self, tree: Tree, query: Query, group: Int, edges: [Int]) {
+  proved require @is_sound(tree, query) and is_at(group, @next.depth)
+  proved require query.has_edges(edges) and is_due(tree.plan, query, group, edges)
+
+  claim @is_sound(tree, query)
+    and @next.depth == old @next.depth
+    and @opened_groups == old @opened_groups
+  claim @has_gained(old self, tree.plan, query, [group])
+
+  proof levels_nest(@next.depth, tree.depth)
   tree.prefetch_hull(group)
   verdict = if tree.kept_hull(group) is some(hull) {
-    query.judge(hull, edges)
+    query.judge(hull, edges, proof_only(tree.plan.around(group)))
   } else {
-    query.judge(tree.sketched_hull(group), edges)
+    query.judge(tree.sketched_hull(group), edges, proof_only(tree.plan.around(group)))
   }
 
+  proof unfold is_due(tree.plan, query, group, edges)
   match verdict {
-    :whole(side) => @settle(query, group, side)
-    :crossed([edge]) => next.visits.push(Visit { group, edge })
-    :crossed(crossing) => {
-      next.tangles.push(Tangle {
-        group,
-        start: next.edges.size,
-        end: next.edges.size + crossing.size,
-      })
-
-      next.edges.extend(crossing)
+    :whole(side) => {
+      proof verdict_is_whole(tree.plan, query, group, edges, side)
+      @settle(tree, query, group, side)
+    }
+    :crossed(kept) => {
+      proof unfold is_crossed(tree.plan, query, group, kept)
+      @queue(tree, query, group, kept)
     }
   }
 }
 
-fn Walk.settle(edit self, query: Query, group: Int, side: Side) {
+inline fn Walk.queue(edit self, tree: Tree, query: Query, group: Int, edges: [Int]) {
+  proved require @is_sound(tree, query) and is_waiting(group, edges, @next.depth, tree, query)
+
+  claim @is_sound(tree, query)
+    and @next.depth == old @next.depth
+    and @opened_groups == old @opened_groups
+  claim @has_gained(old self, tree.plan, query, [group])
+
+  proof levels_nest(@next.depth, tree.depth)
+  tree.prefetch(group)
+  if edges is [edge] {
+    prove edges == [edge]
+    @next.visits.push(Visit { group, edge })
+    return
+  }
+
+  start = @next.edges.size
+  @next.edges.extend(edges)
+  prove @next.edges[start..start + edges.size] == edges
+  prove every tangle in @next.tangles {
+    @next.edges[tangle.start..tangle.end] == (old @next.edges)[tangle.start..tangle.end]
+  }
+
+  @next.tangles.push(Tangle { group, start, end: start + edges.size })
+}
+
+inline fn Walk.settle(edit self, tree: Tree, query: Query, group: Int, side: Side) {
+  proved require @is_sound(tree, query)
+    and is_at(group, @next.depth)
+    and is_whole(tree.plan, query, group, side)
+
+  claim @is_sound(tree, query)
+    and @next.depth == old @next.depth
+    and @opened_groups == old @opened_groups
+  claim @has_gained(old self, tree.plan, query, [group])
+
+  proof levels_nest(@next.depth, tree.depth)
+  proof whole_group_gains(tree.plan, query, group, side)
   match side {
     :below => if query.is_split { @below.groups.push(group) } else { @rejected_groups += 1 }
     :on => @on.groups.push(group)
@@ -337,76 +610,102 @@ fn Walk.settle(edit self, query: Query, group: Int, side: Side) {
 
 // Tests the points of the last level's groups, which are all leaves.
 simd fn Walk.scan(edit self, tree: Tree, query: Query, level: Level) {
-  @opened_groups += level.size()
-  @above.shares.reserve(level.visits.size + level.tangles.size)
-  for tangle in level.tangles {
+  proved require @is_sound(tree, query)
+    and level.is_sound(tree, query)
+    and level.depth == tree.depth
+
+  claim @is_sound(tree, query) and @next == old @next
+  claim every scale: Scale {
+    if scale.applies(tree.plan, query) {
+      @mass(tree.plan, query, scale)
+        == (old self).mass(tree.plan, query, scale) + level.mass(tree.plan, query, scale)
+    }
+  }
+
+  @above.shares.reserve(level.size())
+  for at, tangle in level.tangles {
+    invariant @is_sound(tree, query) and @next == old @next
+    invariant every scale: Scale {
+      if scale.applies(tree.plan, query) {
+        @mass(tree.plan, query, scale)
+          == (old self).mass(tree.plan, query, scale)
+            + tangle_gains(level.tangles[..at], tree.plan, query, scale)
+      }
+    }
+
     @scan_leaf(tree, query, tangle.group, level.edges[tangle.start..tangle.end])
   }
 
+  spec before = self
   for at, visit in level.visits {
+    invariant @is_sound(tree, query) and @next == old @next
+    invariant every scale: Scale {
+      if scale.applies(tree.plan, query) {
+        @mass(tree.plan, query, scale)
+          == before.mass(tree.plan, query, scale)
+            + gains(level.visits[..at], tree.plan, query, scale)
+      }
+    }
+
     if level.visits.get(at + 16) is some(later) { tree.prefetch(later.group) }
     @scan_leaf(tree, query, visit.group, [visit.edge])
   }
 }
 
 inline fn Walk.scan_leaf(edit self, tree: Tree, query: Query, group: Int, edges: [Int]) {
-  fork = tree.forks[group >> 1]
-  (leaf, size) = (group - tree.first_leaf, fork.sites.sizes[group & 1])
-  start = fork.sites.start_of(group & 1)
+  // A leaf is opened only if the query cuts it.
+  proved require is_waiting(group, edges, tree.depth, tree, query)
+  proved require @is_sound(tree, query)
 
-  // The parent is a leaf that came a level early. It's already counted as opened, so neither this
-  // empty half nor its other, which is the parent again, counts too.
+  claim @is_sound(tree, query)
+    and @next == old @next
+    and @has_gained(old self, tree.plan, query, [group])
+
+  proof leaf_is_described(tree, group)
+  span = tree.forks[group >> 1].sites
+  (leaf, start, size) = (group - tree.first_leaf, span.start_of(group & 1), span.sizes[group & 1])
   if size == 0 {
-    @opened_groups -= 2
+    proof empty_group_gains(tree.plan, query, group)
     return
   }
 
-  all = u64.max_value() >> (64 - size)
-  var above = all, below = u64(0), on = u64(0)
-  for edge in edges {
-    sides = tree.leaves[leaf].sides(fork.frame.ruler(query.lines[edge]))
-    above &= sides.above
-    below |= sides.below & all
-  }
-
-  if (above | below) != all {
-    (above, on) = sort_out(tree, query, group, edges, above, all & ~(above | below))
-    if on != 0 {
-      @on.shares.push(Share { leaf, start, sites: on, others: all & ~on })
-      @on_count += tree.count_at(leaf, on)
-    }
-  }
-
+  // If the first half is empty, this is a leaf that came a level early, and has been counted.
+  @opened_groups += Int(span.sizes[0] > 0 or group == 1)
   @tested_points += size
-  @above.shares.push(Share { leaf, start, sites: above, others: all & ~above })
-  @above_count += tree.count_at(leaf, above)
-  if query.is_split {
-    @below.shares.push(Share { leaf, start, sites: all & ~(above | on), others: above | on })
-  }
+  all = low_bits(size)
+  (above, on) = judge_sites(tree, query, group, edges, all)
+  above_share = Share { leaf, start, sites: above, others: all & ~above }
+  on_share = Share { leaf, start, sites: on, others: all & ~on }
+  below_share = Share { leaf, start, sites: all & ~(above | on), others: above | on }
+  proof shares_gain(tree.plan, query, group, edges, all, [below_share, on_share, above_share])
+  @add_shares(tree, query, below_share, on_share, above_share)
 }
 
-// Tests the sites that were too close to call, and returns all that are above and that are on.
-fn sort_out(
+inline fn Walk.add_shares(
+  edit self,
   tree: Tree,
   query: Query,
-  group: Int,
-  edges: [Int],
-  surely_above: u64,
-  unsure: u64,
-) -> (u64, u64) {
-  tree.prefetch_points(group)
-  var above = surely_above, on = u64(0), rest = unsure
-  while rest != 0 {
-    site = first_set_bit(rest)
-    point = tree.point(group, site)
-    if edges.all(edge => query.side(edge, point) is :above) {
-      above |= u64(1) << site
-    } else if query.is_split and query.side(0, point) is :on {
-      on |= u64(1) << site
-    }
+  below: Share,
+  on: Share,
+  above: Share,
+) {
+  spec layout = tree.plan.layout
+  proved require @is_sound(tree, query)
+    and is_share(below, layout)
+    and is_share(on, layout)
+    and is_share(above, layout)
 
-    rest = clear_first_set_bit(rest)
+  claim @is_sound(tree, query) and @next == old @next
+  claim every scale: Scale {
+    if scale.applies(tree.plan, query) {
+      @mass(tree.plan, query, scale)
+        == (old self).mass(tree.plan, query, scale)
+          + share_weight(layout, scale.weights, for_side(scale.side, below, on, above))
+    }
   }
 
-  (above, on)
+  @above.shares.push(above)
+  proof if on.sites == 0 { empty_share_weighs_nothing(layout, on) }
+  if on.sites != 0 { @on.shares.push(on) }
+  if query.is_split { @below.shares.push(below) }
 }

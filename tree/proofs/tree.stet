@@ -124,7 +124,7 @@ proof fn both_span(
   unfold spans(first + second, all)
 }
 
-proof fn group_is_described(tree: Tree, group: Int) {
+pub proof fn group_is_described(tree: Tree, group: Int) {
   require tree.has_group(group)
 
   spec fork = tree.forks[group / 2]
@@ -134,7 +134,7 @@ proof fn group_is_described(tree: Tree, group: Int) {
   unfold is_fork(tree.plan, group / 2, fork, tree.exact[group / 2])
 }
 
-proof fn leaf_is_described(tree: Tree, group: Int) {
+pub proof fn leaf_is_described(tree: Tree, group: Int) {
   require tree.has_leaf(group)
 
   spec (leaf, digits) = (group - tree.first_leaf, tree.digits)
