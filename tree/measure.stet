@@ -73,3 +73,8 @@ proof fn take_out(loads: [Load], point: Point, has: fn(Point) -> Bool) {
 
   if loads.size > 0 { take_out(loads[..loads.size - 1], point, has) }
 }
+
+// No total weighs nothing.
+pub spec fn weigh<T: Owned + Copy>(total: T?, weight: fn(T) -> Int) -> Int {
+  if total is some(value) { weight(value) } else { 0 }
+}

@@ -1,23 +1,36 @@
 // The values of a tree's sites and the totals of its groups. They're kept apart from the tree, so
 // that a count never loads them.
 
+part proofs/totals
+
 import parallel
 
-import ./catch { Catch, Share }
-import ./layout { Layout, most_leaf_size }
+import ./bit_lists { list_byte, list_word, positions_of }
+import ./catch { Catch, Share, group_weight, is_share, share_weight }
+import ./extras { sum_at }
+import ./layout { Layout, halves_part_group, most_leaf_size }
+import ./measure { adds_up, weigh }
 
 // A leaf's sites are in rows of neighbors, and a border misses most rows. So each has a total,
 // which saves loading and combining its values.
 const row_size = 8
 const most_rows = most_leaf_size / row_size
 
+type Stride = Int where 1 <= it <= most_rows
+
 pub type Totals<T: Owned + Copy> {
-  combine: fn(take T, T) -> T,
+  pub readonly combine: fn(take T, T) -> T,
   groups: List<T>,
-  stride: Size,  // Each leaf has this many rows.
+  stride: Stride,  // Each leaf has this many rows.
   rows: List<T>,
-  sites: List<T>,
+  pub readonly sites: List<T>,
+  pub readonly layout: ProofOnly<Layout>,
 }
+  claim @sites.size == @layout.site_count and @groups.size == 2 << @layout.depth
+  claim are_rows(@rows, @stride, @layout, @sites, @combine)
+  claim every group in 1..@groups.size {
+    is_group_total(@groups[group], group, @layout, @sites, @combine)
+  }
 
 // `sites` has each site's total, in the layout's order.
 pub fn Totals.new(
@@ -25,80 +38,270 @@ pub fn Totals.new(
   take combine: fn(take T, T) -> T,
   take sites: List<T>,
 ) -> Totals<T> {
+  require sites.size == layout.site_count
+
+  claim identical(result.combine, old combine)
+    and identical(result.sites, old sites)
+    and result.layout == layout
+
   // A row or a group that has no sites gets a filler, as does a group above the leaves for now.
   // It's from a leaf of its own, since one value may be too large to copy for all of them.
-  stride = layout.largest_leaf().ceil_div(row_size)
+  stride = max(layout.largest_leaf().ceil_div(row_size), 1)
   rows = parallel.filled_by(layout.leaf_count() * stride, row => {
-    (leaf, start) = (row / stride, row % stride * row_size)
-    own = layout.leaf(leaf, sites)
-    if start >= own.size { return sites[layout.bounds[leaf]] }
-    fold(own[start..].first_items(row_size), combine)
+    row_total(layout, sites, row / stride, row % stride, combine)
   })
 
-  first_leaf = 1 << layout.depth
-  var groups = parallel.filled_by(2 * first_leaf, group => {
-    leaf = group % layout.leaf_count()
-    row_count = layout.leaf(leaf, sites).size.ceil_div(row_size)
-    if group < first_leaf or row_count == 0 { return sites[layout.bounds[leaf]] }
-    fold(rows.chunk(leaf, stride)[..row_count], combine)
-  })
-
-  for group in reverse 1..first_leaf {
-    has_empty_half =
-      2 * group >= first_leaf and layout.leaf(2 * group - first_leaf, sites).is_empty()
-    groups[group] = fold(groups[2 * group + Int(has_empty_half)..2 * group + 2], combine)
+  prove every leaf in 0..layout.leaf_count() {
+    every row in 0..stride {
+      is_row_total(rows[leaf * stride + row], leaf, row, layout, sites, combine)
+    }
+  } by {
+    row_is_found(layout.leaf_count(), stride, leaf, row)
   }
 
-  Totals { combine, groups, stride, rows, sites }
+  proof unfold are_rows(rows, stride, layout, sites, combine)
+  first_leaf = layout.first_leaf()
+  var groups = parallel.filled_by(2 << layout.depth, group => {
+    if group < first_leaf { return filler(layout, sites, group) }
+    leaf_total(layout, sites, rows, stride, group - first_leaf, combine)
+  })
+
+  for group in reverse 1..1 << layout.depth {
+    invariant groups.size == 2 << layout.depth
+    invariant every done in group..groups.size {
+      is_group_total(groups[done], done, layout, sites, combine)
+    }
+
+    groups[group] =
+      halves_total(layout, sites, group, groups[2 * group], groups[2 * group + 1], combine)
+  }
+
+  Totals { combine, groups, stride, rows, sites, layout: proof_only(layout) }
 }
 
-fn fold<T: Owned + Copy>(values: [T], combine: fn(take T, T) -> T) -> T {
-  var total = values[0]
-  for value in values[1..] { total = combine(total, value) }
+inline fn filler<T: Owned + Copy>(layout: Layout, sites: [T], leaf: Int) -> T {
+  proved require 0 <= leaf < layout.leaf_count() and sites.size == layout.site_count
+
+  proof leaf_starts_at_a_site(layout, leaf)
+  sites[layout.bounds[leaf]]
+}
+
+inline fn row_total<T: Owned + Copy>(
+  layout: Layout,
+  sites: [T],
+  leaf: Int,
+  row: Int,
+  combine: fn(take T, T) -> T,
+) -> T {
+  proved require 0 <= leaf < layout.leaf_count()
+    and 0 <= row < most_rows
+    and sites.size == layout.site_count
+
+  claim is_row_total(result, leaf, row, layout, sites, combine)
+
+  (start, end) = (layout.bounds[leaf] + row * row_size, layout.bounds[leaf + 1])
+  if start >= end { return filler(layout, sites, leaf) }
+  fold(sites, start, min(start + row_size, end), combine)
+}
+
+inline fn leaf_total<T: Owned + Copy>(
+  layout: Layout,
+  sites: [T],
+  rows: [T],
+  stride: Stride,
+  leaf: Int,
+  combine: fn(take T, T) -> T,
+) -> T {
+  proved require 0 <= leaf < layout.leaf_count() and sites.size == layout.site_count
+  proved require are_rows(rows, stride, layout, sites, combine)
+
+  claim is_group_total(result, layout.first_leaf() + leaf, layout, sites, combine)
+
+  (start, end) = (layout.bounds[leaf], layout.bounds[leaf + 1])
+  if start == end { return filler(layout, sites, leaf) }
+  proof leaf_has_rows(rows, stride, layout, sites, combine, leaf)
+  var total = rows[leaf * stride]
+  for row in 1..(end - start).ceil_div(row_size) {
+    invariant is_total(total, sites, start, min(start + row * row_size, end), combine)
+
+    spec before = total
+    total = combine(total, rows[leaf * stride + row])
+    proof totals_join(
+      before,
+      rows[leaf * stride + row],
+      total,
+      sites,
+      start,
+      start + row * row_size,
+      min(start + row * row_size + row_size, end),
+      combine,
+    )
+  }
+
+  total
+}
+
+inline fn halves_total<T: Owned + Copy>(
+  layout: Layout,
+  sites: [T],
+  group: Int,
+  first: T,
+  second: T,
+  combine: fn(take T, T) -> T,
+) -> T {
+  proved require 1 <= group < 1 << layout.depth and sites.size == layout.site_count
+  proved require is_group_total(first, 2 * group, layout, sites, combine)
+    and is_group_total(second, 2 * group + 1, layout, sites, combine)
+
+  claim is_group_total(result, group, layout, sites, combine)
+
+  proof halves_part_group(layout, group)
+  leaf = 2 * group - layout.first_leaf()
+  if leaf >= 0 and layout.bounds[leaf] == layout.bounds[leaf + 1] { return second }
+  prove layout.size(2 * group) > 0
+  total = combine(first, second)
+  proof totals_join(
+    first,
+    second,
+    total,
+    sites,
+    layout.start(group),
+    layout.end(2 * group),
+    layout.end(group),
+    combine,
+  )
+  total
+}
+
+inline fn fold<T: Owned + Copy>(
+  values: [T],
+  start: Int,
+  end: Int,
+  combine: fn(take T, T) -> T,
+) -> T {
+  require 0 <= start < end <= values.size
+
+  claim is_total(result, values, start, end, combine)
+
+  var total = values[start]
+  proof one_is_its_total(values, start, combine)
+  for at in start + 1..end {
+    invariant is_total(total, values, start, at, combine)
+
+    spec before = total
+    total = combine(total, values[at])
+    proof one_is_its_total(values, at, combine)
+    proof totals_join(before, values[at], total, values, start, at, at + 1, combine)
+  }
+
   total
 }
 
 // Shares are taken this many at a time, while the next batch is loaded.
 const batch_size = 16
 
-// Combines all that a walk found on one side. Looping over a mask's bits would end in a missed
-// branch for each leaf, so a batch's positions are listed first.
+// Combines all that a walk found on one side.
 pub simd fn Totals.of(self, found: Catch) -> T? {
+  proved require found.fits(@layout)
+
+  claim every weight: fn(T) -> Int {
+    if adds_up(weight, @combine) and found.has_no_empty_group(@layout) {
+      weigh(result, weight) == found.weight(@layout, @sites.map(weight))
+    }
+  }
+
   var total: T? = none
   for group in found.groups { @groups.prefetch(group) }
   for share in found.shares.first_items(batch_size) { @prefetch(share) }
   @add_each(edit total, @groups, found.groups)
-  if found.shares.is_empty() { return total }
+  proof groups_weigh(self, found.groups)
+  if not found.shares.is_empty() { @add_shares(edit total, found.shares) }
+  total
+}
 
-  var rows = [0; batch_size * most_rows], sites = [0; batch_size * most_leaf_size]
-  for start in 0..found.shares.size by batch_size {
-    var row_count = 0, site_count = 0
-    for at in start..min(start + batch_size, found.shares.size) {
-      if found.shares.get(at + batch_size) is some(later) { @prefetch(later) }
-      share = found.shares[at]
-      (whole, loose) = by_row(share)
-      list_bits(whole, share.leaf * @stride, edit rows, edit row_count)
-      for row in 0..most_rows {
-        list_bits(
-          u8.wrap(loose >> (row * row_size)),
-          share.start + row * row_size,
-          edit sites,
-          edit site_count,
-        )
+// Looping over a mask's bits would end in a missed branch for each leaf, so a batch's positions are
+// listed first.
+inline fn Totals.add_shares(self, edit total: T?, shares: [Share]) {
+  proved require every share in shares { is_share(share, @layout) }
+
+  claim every weight: fn(T) -> Int {
+    if adds_up(weight, @combine) {
+      weigh(total, weight) == weigh(old total, weight) + @weight_of(shares, weight)
+    }
+  }
+
+  var rows = [0; batch_size * most_rows], sites = [0; batch_size * most_leaf_size], start = 0
+  while start < shares.size {
+    invariant 0 <= start <= shares.size
+    invariant every weight: fn(T) -> Int {
+      if adds_up(weight, @combine) {
+        weigh(total, weight) == weigh(old total, weight) + @weight_of(shares[..start], weight)
       }
     }
 
+    end = min(start + batch_size, shares.size)
+    (row_count, site_count) = @list(shares[start..end], shares[end..], edit rows, edit sites)
     @add_each(edit total, @rows, rows[..row_count])
     @add_each(edit total, @sites, sites[..site_count])
+    prove shares[..end] == shares[..start] + shares[start..end]
+    start = end
+  }
+}
+
+// Lists the rows that some shares have whole, and their other sites. Returns how many of each.
+inline fn Totals.list(
+  self,
+  batch: [Share],
+  later: [Share],
+  edit rows: [Int],
+  edit sites: [Int],
+) -> (Int, Int) {
+  proved require batch.size * most_rows <= rows.size and batch.size * most_leaf_size <= sites.size
+  proved require every share in batch { is_share(share, @layout) }
+
+  claim 0 <= result.0 <= rows.size and 0 <= result.1 <= sites.size
+  claim @is_listed(batch, rows[..result.0], sites[..result.1])
+
+  var row_count = 0, site_count = 0
+  for at, share in batch {
+    invariant 0 <= row_count <= at * most_rows and 0 <= site_count <= at * most_leaf_size
+    invariant @is_listed(batch[..at], rows[..row_count], sites[..site_count])
+
+    if later.get(at) is some(next) { @prefetch(next) }
+    (whole, loose) = by_row(share)
+    proof share_is_listed(
+      self,
+      batch[..at],
+      share,
+      whole,
+      loose,
+      rows[..row_count],
+      sites[..site_count],
+    )
+    list_byte(whole, share.leaf * @stride, edit rows, edit row_count)
+    list_word(loose, share.start, edit sites, edit site_count)
+    prove batch[..at + 1] == batch[..at] + [share]
   }
 
-  total
+  (row_count, site_count)
 }
 
 // Returns a bit for each row that a share has whole, and for each of its sites in the other rows.
 inline fn by_row(share: Share) -> (u8, u64) {
+  claim is_by_row(share, result.0, result.1)
+
   whole = nonzero_bytes(share.sites) & ~nonzero_bytes(share.others)
-  (u8((whole *% 0x0102_0408_1020_4080) >> 56), share.sites & ~(whole * 0xff))
+  (rows, loose) = (u8((whole *% 0x0102_0408_1020_4080) >> 56), share.sites & ~(whole *% 0xff))
+  prove every row in 0..8 {
+    has_bit(rows, row) == (byte_of(share.sites, row) != 0 and byte_of(share.others, row) == 0)
+  } by bits
+
+  prove every k in 0..64 {
+    has_bit(loose, k) == (has_bit(share.sites, k) and not has_bit(rows, k / 8))
+  } by bits
+
+  proof unfold is_by_row(share, rows, loose)
+  (rows, loose)
 }
 
 // Returns 1 in each byte that isn't 0.
@@ -117,34 +320,36 @@ inline fn Totals.prefetch(self, share: Share) {
   }
 }
 
-// For each byte, the positions of its set bits, followed by zeros.
-const set_bits: [[u8; 8]; 256] = table_of_set_bits()
+inline fn Totals.add_each(self, edit total: T?, values: [T], positions: [Int]) {
+  proved require are_within(positions, values.size)
 
-fn table_of_set_bits() -> [[u8; 8]; 256] {
-  var positions = [[u8(0); 8]; 256]
-  for byte in 0..256 {
-    set = List.filled_by(8, bit => u8(bit)).filter(bit => (byte >> bit) & 1 == 1)
-    positions[byte][..set.size].copy_from(set)
+  claim every weight: fn(T) -> Int {
+    if adds_up(weight, @combine) {
+      weigh(total, weight) == weigh(old total, weight) + listed_sum(positions, values.map(weight))
+    }
   }
 
-  positions
-}
-
-// Adds `base` plus the position of each set bit to a list of `count`. It writes 8 whatever they
-// are.
-inline fn list_bits(bits: u8, base: Int, edit list: [Int], edit count: Int) {
-  edit free = list[count..count + 8]
-  for k in 0..8 { free[k] = base + set_bits[bits][k] }
-  count += bits.count_ones()
-}
-
-inline fn Totals.add_each(self, edit total: T?, values: [T], positions: [Int]) {
   if positions.is_empty() { return }
   var sum = values[positions[0]]
-  for at in positions[1..] { sum = @combine(sum, values[at]) }
+  for at in 1..positions.size {
+    invariant every weight: fn(T) -> Int {
+      if adds_up(weight, @combine) {
+        weight(sum) == listed_sum(positions[..at], values.map(weight))
+      }
+    }
+
+    sum = @combine(sum, values[positions[at]])
+  }
+
   @add(edit total, sum)
 }
 
 pub fn Totals.add(self, edit total: T?, part: T) {
+  claim every weight: fn(T) -> Int {
+    if adds_up(weight, @combine) {
+      weigh(total, weight) == weigh(old total, weight) + weight(part)
+    }
+  }
+
   total = if total.take() is some(so_far) { @combine(so_far, part) } else { part }
 }

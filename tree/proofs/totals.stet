@@ -1,0 +1,405 @@
+// Why a total takes each of its sites' values once.
+
+part of totals
+
+// Whether a value weighs as much as a range of others, by any weight that combining adds up.
+spec fn is_total<T: Owned + Copy>(
+  total: T,
+  values: [T],
+  start: Int,
+  end: Int,
+  combine: fn(take T, T) -> T,
+) -> Bool {
+  opaque
+
+  0 <= start <= end <= values.size and every weight: fn(T) -> Int {
+    if adds_up(weight, combine) { weight(total) == values.map(weight)[start..end].sum() }
+  }
+}
+
+spec fn is_group_total<T: Owned + Copy>(
+  total: T,
+  group: Int,
+  layout: Layout,
+  sites: [T],
+  combine: fn(take T, T) -> T,
+) -> Bool {
+  layout.size(group) == 0 or is_total(total, sites, layout.start(group), layout.end(group), combine)
+}
+
+spec fn is_row_total<T: Owned + Copy>(
+  total: T,
+  leaf: Int,
+  row: Int,
+  layout: Layout,
+  sites: [T],
+  combine: fn(take T, T) -> T,
+) -> Bool {
+  group = layout.first_leaf() + leaf
+  (start, end) = (layout.start(group) + row * row_size, layout.end(group))
+  start >= end or is_total(total, sites, start, min(start + row_size, end), combine)
+}
+
+spec fn are_rows<T: Owned + Copy>(
+  rows: [T],
+  stride: Stride,
+  layout: Layout,
+  sites: [T],
+  combine: fn(take T, T) -> T,
+) -> Bool {
+  opaque
+
+  rows.size == layout.leaf_count() * stride and every leaf in 0..layout.leaf_count() {
+    layout.size(layout.first_leaf() + leaf) <= stride * row_size and every row in 0..stride {
+      rows.get(leaf * stride + row) is some(total)
+        and is_row_total(total, leaf, row, layout, sites, combine)
+    }
+  }
+}
+
+proof fn row_is_found(leaves: Int, stride: Stride, leaf: Int, row: Int) {
+  require 0 <= leaf < leaves, 0 <= row < stride
+
+  spec at = leaf * stride + row
+  claim 0 <= at < leaves * stride and at / stride == leaf and at % stride == row by { cases stride }
+}
+
+proof fn leaf_starts_at_a_site(layout: Layout, leaf: Int) {
+  require 0 <= leaf < layout.leaf_count()
+
+  claim 0 <= layout.bounds[leaf] < layout.site_count
+
+  prove layout.leaf_count() % 2 == 0
+
+  second = leaf - leaf % 2 + 1
+  prove layout.bounds[leaf]
+    <= layout.bounds[second]
+    < layout.bounds[second + 1]
+    <= layout.site_count
+}
+
+proof fn leaf_has_rows<T: Owned + Copy>(
+  rows: [T],
+  stride: Stride,
+  layout: Layout,
+  sites: [T],
+  combine: fn(take T, T) -> T,
+  leaf: Int,
+) {
+  require are_rows(rows, stride, layout, sites, combine), 0 <= leaf < layout.leaf_count()
+
+  claim 0 <= leaf * stride
+    and leaf * stride + stride <= rows.size
+    and layout.size(layout.first_leaf() + leaf) <= stride * row_size
+  claim every row in 0..stride {
+    is_row_total(rows[leaf * stride + row], leaf, row, layout, sites, combine)
+  }
+
+  row_is_found(layout.leaf_count(), stride, leaf, stride - 1)
+  unfold are_rows(rows, stride, layout, sites, combine)
+}
+
+proof fn one_is_its_total<T: Owned + Copy>(values: [T], at: Int, combine: fn(take T, T) -> T) {
+  require 0 <= at < values.size
+
+  claim is_total(values[at], values, at, at + 1, combine)
+
+  unfold is_total(values[at], values, at, at + 1, combine)
+}
+
+proof fn totals_join<T: Owned + Copy>(
+  first: T,
+  second: T,
+  both: T,
+  values: [T],
+  start: Int,
+  middle: Int,
+  end: Int,
+  combine: fn(take T, T) -> T,
+) {
+  require is_total(first, values, start, middle, combine),
+    is_total(second, values, middle, end, combine)
+  require every weight: fn(T) -> Int {
+    if adds_up(weight, combine) { weight(both) == weight(first) + weight(second) }
+  }
+
+  claim is_total(both, values, start, end, combine)
+
+  unfold is_total(first, values, start, middle, combine)
+  unfold is_total(second, values, middle, end, combine)
+  unfold is_total(both, values, start, end, combine)
+}
+
+spec fn are_within(positions: [Int], size: Int) -> Bool {
+  every at in positions { 0 <= at < size }
+}
+
+spec fn listed_sum(positions: [Int], weights: [Int]) -> Int {
+  positions.sum(at => weights.get(at) else 0)
+}
+
+spec fn Totals.weight_of(self, shares: [Share], weight: fn(T) -> Int) -> Int {
+  shares.sum(share => share_weight(@layout, @sites.map(weight), share))
+}
+
+spec fn Totals.is_listed(self, shares: [Share], rows: [Int], sites: [Int]) -> Bool {
+  are_within(rows, @rows.size) and are_within(sites, @sites.size) and every weight: fn(T) -> Int {
+    if adds_up(weight, @combine) {
+      listed_sum(rows, @rows.map(weight)) + listed_sum(sites, @sites.map(weight))
+        == @weight_of(shares, weight)
+    }
+  }
+}
+
+proof fn groups_weigh<T: Owned + Copy>(totals: Totals<T>, groups: [Int]) {
+  spec layout = totals.layout
+
+  require every group in groups { 1 <= group < totals.groups.size }
+
+  claim every weight: fn(T) -> Int {
+    if adds_up(weight, totals.combine) and every group in groups { layout.size(group) > 0 } {
+      listed_sum(groups, totals.groups.map(weight))
+        == groups.sum(group => group_weight(layout, totals.sites.map(weight), group))
+    }
+  } by {
+    if adds_up(weight, totals.combine) {
+      prove every group in groups {
+        layout.size(group) == 0
+          or weight(totals.groups[group]) == group_weight(layout, totals.sites.map(weight), group)
+      } by {
+        unfold is_total(
+          totals.groups[group],
+          totals.sites,
+          layout.start(group),
+          layout.end(group),
+          totals.combine,
+        )
+        unfold group_weight(layout, totals.sites.map(weight), group)
+      }
+    }
+  }
+}
+
+spec fn byte_of(mask: u64, row: Int) -> u64 {
+  require 0 <= row < 8
+
+  (mask >> (8 * row)) & 0xff
+}
+
+spec fn is_by_row(share: Share, whole: u8, loose: u64) -> Bool {
+  opaque
+
+  (every row in 0..8 {
+    has_bit(whole, row) == (byte_of(share.sites, row) != 0 and byte_of(share.others, row) == 0)
+  })
+    and every k in 0..64 {
+      has_bit(loose, k) == (has_bit(share.sites, k) and not has_bit(whole, k / 8))
+    }
+}
+
+proof fn byte_has_bits(mask: u64, row: Int) {
+  require 0 <= row < 8
+
+  claim (byte_of(mask, row) == 0) == every k in 0..8 { not has_bit(mask, 8 * row + k) } by {
+    cases row
+  }
+}
+
+// Whether a share of a leaf with `size` sites is some whole rows, and some loose sites in the
+// others.
+spec fn is_cut_by_row(sites: u64, whole: u8, loose: u64, size: Int) -> Bool {
+  (every row in 0..8 { not has_bit(whole, row) or 8 * row < size }) and every k in 0..64 {
+    (k < size or not has_bit(sites, k))
+      and if has_bit(whole, k / 8) {
+        has_bit(sites, k) == (k < size) and not has_bit(loose, k)
+      } else {
+        has_bit(loose, k) == has_bit(sites, k)
+      }
+  }
+}
+
+proof fn share_is_cut_by_row(share: Share, whole: u8, loose: u64, layout: Layout) {
+  require is_share(share, layout), is_by_row(share, whole, loose)
+
+  spec size = layout.size(layout.first_leaf() + share.leaf)
+  claim is_cut_by_row(share.sites, whole, loose, size)
+
+  unfold is_share(share, layout)
+  unfold is_by_row(share, whole, loose)
+  prove every row in 0..8 { not has_bit(whole, row) or 8 * row < size } by {
+    byte_has_bits(share.sites, row)
+  }
+
+  prove every k in 0..64 { not has_bit(whole, k / 8) or not has_bit(share.others, k) } by {
+    byte_has_bits(share.others, k / 8)
+    prove k == 8 * (k / 8) + k % 8
+  }
+}
+
+spec fn marked_sum(mask: u64, base: Int, end: Int, weights: [Int]) -> Int {
+  listed_sum(positions_of(mask, base, end), weights)
+}
+
+proof fn marked_range(mask: u64, other: u64, base: Int, from: Int, to: Int, weights: [Int]) {
+  require 0 <= base, 0 <= from <= to
+
+  spec added = marked_sum(mask, base, to, weights) - marked_sum(mask, base, from, weights)
+  claim if (every k in from..to { not has_bit(mask, k) }) { added == 0 }
+  claim if base + to <= weights.size and (every k in from..to { has_bit(mask, k) }) {
+    added == weights[base + from..base + to].sum()
+  }
+
+  claim if (every k in from..to { has_bit(mask, k) == has_bit(other, k) }) {
+    added == marked_sum(other, base, to, weights) - marked_sum(other, base, from, weights)
+  }
+
+  decreases to
+
+  if from < to { marked_range(mask, other, base, from, to - 1, weights) }
+}
+
+proof fn marked_is_sum_at(mask: u64, base: Int, size: Int, weights: [Int]) {
+  require 0 <= base, 0 <= size, base + size <= weights.size
+
+  claim marked_sum(mask, base, size, weights) == sum_at(mask, weights[base..base + size])
+  decreases size
+
+  if size > 0 {
+    marked_is_sum_at(mask, base, size - 1, weights)
+    prove weights[base..base + size][..size - 1] == weights[base..base + size - 1]
+  }
+}
+
+proof fn rows_add_up(
+  sites: u64,
+  whole: u8,
+  loose: u64,
+  first_row: Int,
+  row_weights: [Int],
+  start: Int,
+  size: Int,
+  weights: [Int],
+  rows: Int,
+) {
+  require 0 <= rows <= 8,
+    0 <= start,
+    0 <= size <= 64,
+    start + size <= weights.size,
+    is_cut_by_row(sites, whole, loose, size)
+  require every row in 0..8 {
+    8 * row >= size
+      or row_weights.get(first_row + row)
+        == weights[start + 8 * row..start + min(8 * row + 8, size)].sum()
+  }
+
+  claim marked_sum(whole, first_row, rows, row_weights)
+      + marked_sum(loose, start, 8 * rows, weights)
+    == marked_sum(sites, start, 8 * rows, weights)
+  decreases rows
+
+  if rows > 0 {
+    (row, from, to) = (rows - 1, 8 * rows - 8, 8 * rows)
+    rows_add_up(sites, whole, loose, first_row, row_weights, start, size, weights, row)
+    prove every k in from..to { k / 8 == row }
+    marked_range(loose, sites, start, from, to, weights)
+    if has_bit(whole, row) {
+      marked_range(sites, sites, start, from, min(to, size), weights)
+      marked_range(sites, sites, start, min(to, size), to, weights)
+    }
+  }
+}
+
+proof fn share_weighs<T: Owned + Copy>(
+  totals: Totals<T>,
+  share: Share,
+  whole: u8,
+  loose: u64,
+  weight: fn(T) -> Int,
+) {
+  spec layout = totals.layout
+
+  require is_share(share, layout), is_by_row(share, whole, loose), adds_up(weight, totals.combine)
+
+  spec first_row = share.leaf * totals.stride
+  spec weights = totals.sites.map(weight)
+  claim marked_sum(whole, first_row, 8, totals.rows.map(weight))
+      + marked_sum(loose, share.start, 64, weights)
+    == share_weight(layout, weights, share)
+
+  (start, size) = (share.start, layout.size(layout.first_leaf() + share.leaf))
+  share_is_cut_by_row(share, whole, loose, layout)
+  unfold is_share(share, layout)
+  leaf_has_rows(totals.rows, totals.stride, layout, totals.sites, totals.combine, share.leaf)
+  prove every row in 0..8 {
+    8 * row >= size
+      or totals.rows.map(weight).get(first_row + row)
+        == weights[start + 8 * row..start + min(8 * row + 8, size)].sum()
+  } by {
+    if 8 * row < size {
+      prove is_row_total(
+        totals.rows[first_row + row],
+        share.leaf,
+        row,
+        layout,
+        totals.sites,
+        totals.combine,
+      )
+      unfold is_total(
+        totals.rows[first_row + row],
+        totals.sites,
+        start + 8 * row,
+        min(start + 8 * row + 8, start + size),
+        totals.combine,
+      )
+    }
+  }
+
+  rows_add_up(
+    share.sites,
+    whole,
+    loose,
+    first_row,
+    totals.rows.map(weight),
+    start,
+    size,
+    weights,
+    8,
+  )
+  marked_range(share.sites, share.sites, start, size, 64, weights)
+  marked_is_sum_at(share.sites, start, size, weights)
+  unfold share_weight(layout, weights, share)
+}
+
+proof fn share_is_listed<T: Owned + Copy>(
+  totals: Totals<T>,
+  before: [Share],
+  share: Share,
+  whole: u8,
+  loose: u64,
+  rows: [Int],
+  sites: [Int],
+) {
+  require is_share(share, totals.layout),
+    is_by_row(share, whole, loose),
+    totals.is_listed(before, rows, sites)
+
+  spec more_rows = positions_of(whole, share.leaf * totals.stride, 8)
+  spec more_sites = positions_of(loose, share.start, 64)
+  claim share.start <= 1 << 48 and share.leaf * totals.stride <= 1 << 56
+  claim totals.is_listed(before + [share], rows + more_rows, sites + more_sites)
+
+  prove every weight: fn(T) -> Int {
+    if adds_up(weight, totals.combine) {
+      listed_sum(more_rows, totals.rows.map(weight))
+          + listed_sum(more_sites, totals.sites.map(weight))
+        == share_weight(totals.layout, totals.sites.map(weight), share)
+    }
+  } by {
+    if adds_up(weight, totals.combine) { share_weighs(totals, share, whole, loose, weight) }
+  }
+
+  share_is_cut_by_row(share, whole, loose, totals.layout)
+  unfold is_share(share, totals.layout)
+  leaf_has_rows(totals.rows, totals.stride, totals.layout, totals.sites, totals.combine, share.leaf)
+  prove are_within(more_rows, totals.rows.size) and are_within(more_sites, totals.sites.size)
+}
