@@ -1,41 +1,123 @@
 // The rules that span building an index and querying it, stated in plain arithmetic on the caller's
-// own items. This file is only here for its claims, and users can't import it.
+// own items. This file is only here for its proofs, and users can't import it. It uses nothing that
+// a caller's own proofs couldn't.
 
-import ./slant { Border, Index, Item, Line, Point, Region, Split }
+import ./slant { Border, Index, Item, Line, Recipe, Region, Split, margins_hold }
 
-fn larger(a: Int, b: Int) -> Int { max(a, b) }
+fn add(a: Int, b: Int) -> Int { a + b }
 
 pub fn size_of(items: [Item<Int>]) -> Int {
-  tested claim result == items.size
+  claim result == items.size
 
-  Index<Int>.new(items, larger).size()
+  Index<Int>.new(items, add).size()
 }
 
-// Returns the region, and how many items `count` and `total` find in it.
-pub fn count_in(items: [Item<Int>], lasso: [Point], border: Border) -> (Region, Int, Int) {
-  tested claim if succeeds {
-    result.1 == items.count(item => result.0.has(item.point)) and result.2 == result.1
+// Returns how many items `count` and `total` find.
+pub fn count_in(items: [Item<Int>], region: Region) -> (Int, Int) {
+  claim if margins_hold() {
+    result.0 == items.count(item => region.has(item.point)) and result.1 == result.0
   }
 
-  (index, region) = (Index<Int>.new(items, larger), Region.hull_of(lasso, border))
-  (region, index.count(region).count, index.total(region).count)
+  index = Index<Int>.new(items, add)
+  (index.count(region).count, index.total(region).count)
 }
 
 pub fn count_above(items: [Item<Int>], line: Line, border: Border) -> Int {
-  tested claim result == match border {
-    :open => items.count(item => line.a * item.point.x + line.b * item.point.y > line.c)
-    :closed => items.count(item => line.a * item.point.x + line.b * item.point.y >= line.c)
+  claim if margins_hold() {
+    result == match border {
+      :open => items.count(item => line.a * item.point.x + line.b * item.point.y > line.c)
+      :closed => items.count(item => line.a * item.point.x + line.b * item.point.y >= line.c)
+    }
   }
 
-  Index<Int>.new(items, larger).total(Region.above(line, border)).count
+  region = Region.above(line, border)
+  prove every item in items {
+    region.has(item.point)
+      == (line.a * item.point.x + line.b * item.point.y >= line.c + Int(border is :open))
+  }
+
+  count_in(items, region).1
+}
+
+pub fn sum_in(items: [Item<Int>], region: Region) -> Int {
+  claim if margins_hold() {
+    result == items.sum(item => if region.has(item.point) { item.value } else { 0 })
+  }
+
+  index = Index<Int>.new(items, add)
+  total = index.total(region).total
+  proof if margins_hold() {
+    total_is_sum(index, total, items.filter(item => region.has(item.point)))
+  }
+
+  total else 0
 }
 
 pub fn split_by(items: [Item<Int>], line: Line) -> Split<Int> {
   // No item is lost, and none is counted twice.
-  tested claim result.below.count + result.on.count + result.above.count == items.size
-  tested claim result.below.count == items.count(item => line.height(item.point) < 0)
-  tested claim result.on.count == items.count(item => line.height(item.point) == 0)
-  tested claim result.above.count == items.count(item => line.height(item.point) > 0)
+  claim result.below.count + result.on.count + result.above.count == items.size
+  claim if margins_hold() {
+    result.below.count == items.count(item => line.height(item.point) < 0)
+      and result.on.count == items.count(item => line.height(item.point) == 0)
+      and result.above.count == items.count(item => line.height(item.point) > 0)
+  }
 
-  Index<Int>.new(items, larger).split(line)
+  // Nor is any value.
+  claim if margins_hold() {
+    (result.below.total else 0) + (result.on.total else 0) + (result.above.total else 0)
+      == items.sum(item => item.value)
+  }
+
+  index = Index<Int>.new(items, add)
+  sides = index.split(line)
+  proof if margins_hold() {
+    total_is_sum(index, sides.below.total, items.filter(item => line.height(item.point) < 0))
+    total_is_sum(index, sides.on.total, items.filter(item => line.height(item.point) == 0))
+    total_is_sum(index, sides.above.total, items.filter(item => line.height(item.point) > 0))
+    sides_share_values(items, line)
+  }
+
+  sides
+}
+
+fn adder() -> fn(take Int, Int) -> Int { add }
+
+proof fn total_is_sum(index: Index<Int>, total: Int?, items: [Item<Int>]) {
+  require if index.function() is some(kept) { identical(kept, adder()) } else { true }
+  require index.is_total_of(total, items)
+
+  claim (total else 0) == items.sum(item => item.value)
+
+  values = items.map(item => item.value)
+  prove every recipe: Recipe<Int> {
+    if index.follows(recipe) and is_permutation(recipe.values(), values) {
+      recipe.outcome() == values.sum()
+    }
+  } by {
+    if index.follows(recipe) {
+      prove every step in recipe.steps() { step.2 == step.0 + step.1 }
+      adding_sums(recipe)
+    }
+  }
+}
+
+// However values are grouped, adding them gives their sum.
+proof fn adding_sums(recipe: Recipe<Int>) {
+  require every step in recipe.steps() { step.2 == step.0 + step.1 }
+
+  claim recipe.outcome() == recipe.values().sum()
+
+  if recipe is :both(first, second, _) {
+    adding_sums(first)
+    adding_sums(second)
+  }
+}
+
+proof fn sides_share_values(items: [Item<Int>], line: Line) {
+  claim items.sum(item => item.value)
+    == items.filter(item => line.height(item.point) < 0).sum(item => item.value)
+      + items.filter(item => line.height(item.point) == 0).sum(item => item.value)
+      + items.filter(item => line.height(item.point) > 0).sum(item => item.value)
+
+  if items.size > 0 { sides_share_values(items[..items.size - 1], line) }
 }

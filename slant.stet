@@ -3,19 +3,24 @@
 
 pub module
 
+part proofs/slant
+
 import parallel
 
 import ./geometry/half_plane
 import ./geometry/line as lines
+import ./geometry/margins
 import ./geometry/outline
 import ./geometry/region as regions
 import ./tree/layout { Layout, LeafSize }
+import ./tree/measure { Load, Measure, is_same_load, same_load_anywhere }
 import ./tree/order { put_in_order }
 import ./tree/query { Query }
-import ./tree/sites { Id, find_sites }
+import ./tree/sites { Id, Sites, find_sites, load_of_item }
+import ./tree/sum as sums { Combiner, Sum, times_in, times_in_each }
 import ./tree/totals { Totals }
-import ./tree/tree { Tree }
-import ./tree/walk as walks { Walk, part_count, sum_of_work }
+import ./tree/tree { Tree, is_plan }
+import ./tree/walk as walks { Scale, Walk, gain, part_count, parts_make_whole, sum_of_work, wanted }
 
 pub type Point = lines.Point
 pub type Line = lines.Line
@@ -28,6 +33,7 @@ pub type Region = regions.Region
 pub type BadPolygon = outline.BadPolygon
 pub type Item<T: Owned + Copy> = sites.Item<T>
 pub type Work = walks.Work
+pub type Recipe<T: Owned + Copy> = sums.Recipe<T>
 
 pub data Count { count: Int = 0, work: Work = Work {} }
 
@@ -47,14 +53,19 @@ const most_narrow_items = 1 << 31
 
 pub type Index<T: Owned + Copy> {
   groups: Groups<T>?,  // This is none if there are no items.
+  given: ProofOnly<List<Item<T>>>,
 }
+  claim if @groups is some(groups) { groups.stand_for(@given) } else { @given.size == 0 }
 
 type Groups<T: Owned + Copy> { tree: Tree, totals: Totals<T> }
+  claim @totals.layout == @tree.plan.layout
 
 // Builds an index, which never changes afterward. `combine` is a named function whose result
 // doesn't depend on how values are ordered or grouped, such as a sum, a maximum or a union.
 pub fn Index.new(items: [Item<T>], take combine: fn(take T, T) -> T) -> Index<T> {
-  tested claim is_permutation(result.points(), items.map(item => item.point))
+  claim identical(result.items(), items)
+  claim is_permutation(result.points(), items.map(item => item.point))
+  claim if result.function() is some(kept) { identical(kept, old combine) }
 
   Index.with_leaf_size(items, combine, usual_leaf_size)
 }
@@ -65,79 +76,231 @@ fn Index.with_leaf_size(
   leaf_size: LeafSize,
   narrow_limit: Size = most_narrow_items,
 ) -> Index<T> {
-  tested claim is_permutation(result.points(), items.map(item => item.point))
+  claim identical(result.items(), items)
+  claim if result.function() is some(kept) { identical(kept, old combine) }
 
-  if items.is_empty() { return Index { groups: none } }
-  if items.size <= narrow_limit {
-    return Index { groups: group<T, u32>(items, combine, leaf_size) }
+  if items.is_empty() { return Index { groups: none, given: proof_only(items) } }
+  combiner = Combiner { combine }
+  groups = if items.size <= narrow_limit {
+    group<T, u32>(items, combiner, leaf_size)
+  } else {
+    group<T, Int>(items, combiner, leaf_size)
   }
 
-  Index { groups: group<T, Int>(items, combine, leaf_size) }
+  Index { groups, given: proof_only(items) }
 }
 
 fn group<T: Owned + Copy, I: Id>(
   items: [Item<T>],
-  take combine: fn(take T, T) -> T,
+  combiner: Combiner<T>,
   leaf_size: LeafSize,
 ) -> Groups<T> {
-  (found, unordered) = find_sites<T, I>(items, combine)
+  claim result.stand_for(items) and identical(result.totals.combiner, combiner)
+
+  (found, unordered) = find_sites<T, I>(items, combiner)
   var ids = unordered
+  spec before = ids
   put_in_order(edit ids, leaf_size, id => found.point(id.number()))
+  spec ordered = ids
+  prove found.has_all(ordered)
   layout = Layout.new(ids.size, leaf_size)
   values = parallel.filled_by(ids.size, at => found.total(found.number_at(ids, at)))
+  prove are_totals_of(values, found, ordered) and combiner.made_all(values)
   tree = Tree.new(layout, found, edit ids)
-  Groups { tree, totals: Totals.new(layout, combine, values) }
+  groups = Groups { tree, totals: Totals.new(layout, combiner, values) }
+  proof sites_stand_for_items(groups, found, before, ordered, items)
+  groups
 }
 
 // The number of items.
 pub fn Index.size(self) -> Int {
-  if @groups is some(groups) { groups.tree.count_of(1) } else { 0 }
+  claim result == @points().size
+
+  groups = @groups else return 0
+  proof root_has_all(groups, @given)
+  groups.tree.count_of(1)
 }
 
 // Counts the items in a region, without combining their values.
 pub fn Index.count(self, region: Region) -> Count {
+  claim if margins_hold() { result.count == @points().count(point => region.has(point)) }
+  claim if margins_hold() and result.work.opened_groups != 0 { @is_cut_by(region) }
+
   found = @search(Query.new(region, false), false)
   Count { count: found.above.count, work: found.work }
 }
 
 // Counts the items in a region, and combines their values.
 pub fn Index.total(self, region: Region) -> Answer<T> {
-  Split { above, work, .. } = take @search(Query.new(region, false), true)
+  claim if margins_hold() { result.count == @points().count(point => region.has(point)) }
+  claim if margins_hold() and result.work.opened_groups != 0 { @is_cut_by(region) }
+  claim if margins_hold() {
+    @is_total_of(result.total, @items().filter(item => region.has(item.point)))
+  }
+
+  query = Query.new(region, false)
+  proof filter_same(
+    @items(),
+    item => query.side_of(item.point) == :above,
+    item => region.has(item.point),
+  )
+  Split { above, work, .. } = take @search(query, true)
   Answer { count: above.count, total: above.total, work }
 }
 
 // Counts and combines the items below a line, on it and above it. Every group that isn't opened
 // goes to one of the three, so none is rejected.
 pub fn Index.split(self, line: Line) -> Split<T> {
+  claim result.below.count + result.on.count + result.above.count == @points().size
+  claim if margins_hold() {
+    result.below.count == @points().count(point => line.height(point) < 0)
+      and result.on.count == @points().count(point => line.height(point) == 0)
+      and result.above.count == @points().count(point => line.height(point) > 0)
+  }
+
+  claim if margins_hold() and result.work.opened_groups != 0 {
+    any p in @points() {
+      any q in @points() { line.side(p) != line.side(q) }
+    }
+  }
+
+  claim if margins_hold() {
+    @is_total_of(result.below.total, @items().filter(item => line.height(item.point) < 0))
+      and @is_total_of(result.on.total, @items().filter(item => line.height(item.point) == 0))
+      and @is_total_of(result.above.total, @items().filter(item => line.height(item.point) > 0))
+  }
+
   region = Region.above(line, :open)
-  var sides = @search(Query.new(region, true), true)
+  query = Query.new(region, true)
+  prove every point: Point { query.side_of(point) == lines.side_at(line.height(point)) }
+  proof {
+    filter_same(
+      @items(),
+      item => query.side_of(item.point) == :below,
+      item => line.height(item.point) < 0,
+    )
+    filter_same(
+      @items(),
+      item => query.side_of(item.point) == :on,
+      item => line.height(item.point) == 0,
+    )
+    filter_same(
+      @items(),
+      item => query.side_of(item.point) == :above,
+      item => line.height(item.point) > 0,
+    )
+  }
+
+  var sides = @search(query, true)
+  proof sides_have_all(@points(), line)
   sides.below.count = @size() - sides.on.count - sides.above.count
   sides
 }
 
 // A region's items are found as `above`. Those below are never counted.
 fn Index.search(self, query: Query, wants_totals: Bool) -> Split<T> {
-  nothing = Tally<T> { count: 0, total: none }
-  var whole = Split { below: nothing, on: nothing, above: nothing, work: Work {} }
-  groups = @groups else return whole
-  (tree, totals) = (groups.tree, groups.totals)
-  walk = Walk.new(tree, query)
-  if not walk.is_worth_sharing(tree) { return groups.finish(walk, query, wants_totals) }
-  parts = parallel.filled_by(part_count, number => {
-    groups.finish(walk.part(number, tree, query), query, wants_totals)
-  })
-
-  for part in parts {
-    add_tally(edit whole.below, part.below, totals)
-    add_tally(edit whole.on, part.on, totals)
-    add_tally(edit whole.above, part.above, totals)
-    whole.work = sum_of_work(whole.work, part.work)
+  claim if margins_hold() {
+    result.on.count == @points().count(point => query.side_of(point) is :on)
+      and result.above.count == @points().count(point => query.side_of(point) is :above)
+      and (result.work.opened_groups == 0 or query.cuts(@points()))
   }
 
+  claim every side: Side {
+    if margins_hold() and wants_totals and (query.is_split or side is :above) {
+      @is_total_of(result.at(side).total, items_on(@items(), query, side))
+    }
+  }
+
+  groups = @groups else return no_sides()
+  proof scans_agree(groups, @given, query)
+  proof sites_are_items(groups, @given)
+  found = groups.search(query, wants_totals)
+  proof if margins_hold() and wants_totals {
+    sum_is_total(self, groups, found.above.total, query, :above)
+    if query.is_split {
+      sum_is_total(self, groups, found.below.total, query, :below)
+      sum_is_total(self, groups, found.on.total, query, :on)
+    }
+  }
+
+  Split { below, on, above, work } = take found
+  Split { below: bare(below), on: bare(on), above: bare(above), work }
+}
+
+fn bare<T: Owned + Copy>(take tally: Tally<Sum<T>>) -> Tally<T> {
+  claim result.count == (old tally).count and identical(result.total, value_of((old tally).total))
+
+  Tally {
+    count: tally.count,
+    total: if take tally.total is some(sum) { sum.into_value() } else { none },
+  }
+}
+
+fn Groups.search(self, query: Query, wants_totals: Bool) -> Split<Sum<T>> {
+  claim @made(result)
+  claim every side: Side {
+    every measure: Measure<T> {
+      if @reports(query, wants_totals, side, measure) {
+        amount_of(result, side, measure) == gain(@tree.plan, query, @scale(side, measure), 1)
+      }
+    }
+  }
+
+  claim not margins_hold() or result.work.opened_groups == 0 or query.cuts(@tree.plan.points)
+
+  walk = Walk.new(@tree, query)
+  if not walk.is_worth_sharing(@tree) { return @finish(walk, query, wants_totals) }
+  parts = parallel.filled_by(part_count, number => @finish_part(walk, number, query, wants_totals))
+  proof parts_make_whole(walk, @tree.plan, query)
+  prove @is_part(parts[0], walk, 0, query, wants_totals)
+    and @is_part(parts[1], walk, 1, query, wants_totals)
+  prove @is_part(parts[2], walk, 2, query, wants_totals)
+    and @is_part(parts[3], walk, 3, query, wants_totals)
+  var whole = no_sides<Sum<T>>()
+  for at, part in parts {
+    invariant @made(whole)
+    invariant every side: Side {
+      every measure: Measure<T> {
+        amount_of(whole, side, measure) == parts[..at].sum(each => amount_of(each, side, measure))
+      }
+    }
+
+    @add(edit whole, part)
+  }
+
+  prove identical(parts, [parts[0], parts[1], parts[2], parts[3]])
   whole
 }
 
-fn Groups.finish(self, take walk: Walk, query: Query, wants_totals: Bool) -> Split<T> {
+fn Groups.finish_part(
+  self,
+  walk: Walk,
+  number: Int,
+  query: Query,
+  wants_totals: Bool,
+) -> Split<Sum<T>> {
+  require 0 <= number < part_count
+  proved require walk.is_sound(@tree, query)
+
+  claim @is_part(result, walk, number, query, wants_totals)
+
+  @finish(walk.part(number, @tree, query), query, wants_totals)
+}
+
+fn Groups.finish(self, take walk: Walk, query: Query, wants_totals: Bool) -> Split<Sum<T>> {
+  proved require walk.is_sound(@tree, query)
+
+  claim @made(result)
+  claim not (old walk).is_idle() or result.work.opened_groups == 0
+  claim every side: Side {
+    every measure: Measure<T> {
+      if @reports(query, wants_totals, side, measure) {
+        amount_of(result, side, measure)
+          == (old walk).mass(@tree.plan, query, @scale(side, measure))
+      }
+    }
+  }
+
   walk.finish(@tree, query)
   Split {
     below: Tally { count: 0, total: @totals.of(walk.below) },
@@ -150,12 +313,63 @@ fn Groups.finish(self, take walk: Walk, query: Query, wants_totals: Bool) -> Spl
   }
 }
 
-fn add_tally<T: Owned + Copy>(edit whole: Tally<T>, part: Tally<T>, totals: Totals<T>) {
+fn no_sides<T: Owned + Copy>() -> Split<T> {
+  nothing = Tally<T> { count: 0, total: none }
+  Split { below: nothing, on: nothing, above: nothing, work: Work {} }
+}
+
+fn Groups.add(self, edit whole: Split<Sum<T>>, part: Split<Sum<T>>) {
+  claim if @made(old whole) and @made(part) { @made(whole) }
+  claim every side: Side {
+    every measure: Measure<T> {
+      amount_of(whole, side, measure)
+        == amount_of((old whole), side, measure) + amount_of(part, side, measure)
+    }
+  }
+
+  add_tally(edit whole.below, part.below, @totals)
+  add_tally(edit whole.on, part.on, @totals)
+  add_tally(edit whole.above, part.above, @totals)
+  whole.work = sum_of_work(whole.work, part.work)
+}
+
+fn add_tally<T: Owned + Copy>(edit whole: Tally<Sum<T>>, part: Tally<Sum<T>>, totals: Totals<T>) {
   whole.count += part.count
   if part.total is some(total) { totals.add(edit whole.total, total) }
 }
 
-// The point of each item, in no particular order. Only claims can use this.
-pub spec fn Index.points(self) -> [Point] {
-  if @groups is some(groups) { groups.tree.points() } else { [] }
+// Only claims can use the rest.
+
+// The one thing that the claims about answers assume: an estimate in floats is right when it's
+// beyond its margin. That's tested, and geometry/margins.stet spells it out.
+pub spec fn margins_hold() -> Bool { margins.margins_hold() }
+
+// The items that the index was built from.
+pub spec fn Index.items(self) -> [Item<T>] { @given }
+
+pub spec fn Index.points(self) -> [Point] { @items().map(item => item.point) }
+
+// The function that it combines values with. An empty index keeps none.
+pub spec fn Index.function(self) -> (fn(take T, T) -> T)? { @groups?.totals.combiner.combine }
+
+// Whether its function gives what each of a recipe's steps says.
+pub spec fn Index.follows(self, recipe: Recipe<T>) -> Bool {
+  @groups is some(groups) and groups.totals.combiner.follows(recipe)
+}
+
+// Whether a total is what combining some items' values gives, each once, in some order and
+// grouping.
+pub spec fn Index.is_total_of(self, total: T?, items: [Item<T>]) -> Bool {
+  if total is none { return items.size == 0 }
+  any recipe: Recipe<T> {
+    is_permutation(recipe.values(), items.map(item => item.value))
+      and @follows(recipe)
+      and identical(some(recipe.outcome()), total)
+  }
+}
+
+// Whether a region leaves out some item and, if it's a half-plane, has another.
+pub spec fn Index.is_cut_by(self, region: Region) -> Bool {
+  @points().any(point => not region.has(point))
+    and (not region.is_half_plane() or @points().any(point => region.has(point)))
 }

@@ -10,6 +10,7 @@ import ../geometry/line { Line, Point }
 import ../tree/layout { Layout }
 import ../tree/sites { Item, Site, find_sites }
 import ./site { sites_of }
+import ../tree/sum { Combiner }
 import ../tree/tree { Tree }
 import ../tree/query { Query }
 import ../tree/walk { Walk }
@@ -77,11 +78,13 @@ fn add_model_work(group: Group<Int>, edit work: Work, judge: fn([Point]) -> Verd
   }
 }
 
+fn add(a: Int, b: Int) -> Int { a + b }
+
 // What the fast walk finds in a tree of the same groups.
 fn walked(group: Group<Int>, region: Region, is_split: Bool) -> Count {
   sites = sites_in(group)
   items = sites.flat_map(site => List.filled(site.count, Item { point: site.point, value: 0 }))
-  (found_sites, ids) = find_sites<Int, Int>(items, (a, _) => a)
+  (found_sites, ids) = find_sites<Int, Int>(items, Combiner { combine: add })
   var in_order =
     ids.sorted_by(id => sites.find_where(site => site.point == found_sites.point(id)) else 0)
   tree = Tree.new(Layout.new(sites.size, 2), found_sites, edit in_order)

@@ -7,14 +7,17 @@ pub const most_leaf_size = 64
 // The most sites that a group holds without being divided.
 pub type LeafSize = Size where 1 <= it <= most_leaf_size
 
+// A list has room for 2^48 sites.
+pub type Depth = Size where it <= 48
+
 // `bounds` has where each leaf starts, and then where the last one ends.
 pub type Layout {
   pub readonly site_count: Size,
   leaf_size: LeafSize,
-  pub readonly depth: Size,
+  pub readonly depth: Depth,
   pub readonly bounds: List<Int>,
 }
-  claim @depth <= 48 and @site_count > 0 and @bounds.size == max(1 << @depth, 2) + 1
+  claim @site_count > 0 and @bounds.size == max(1 << @depth, 2) + 1
   claim every group in 1..1 << @depth { @start(group) < @end(group) }
   claim every leaf in 0..@bounds.size - 1 {
     spec group = @first_leaf() + leaf

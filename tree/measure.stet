@@ -1,32 +1,17 @@
 // Counts and totals, as sums of numbers. Only claims use these.
 
 import ../geometry/line { Point }
+import ./sum { Sum }
 
-// An item amounts to 1, or else to the weight of its value.
-pub spec type Measure<T: Owned + Copy> = count | weight(fn(T) -> Int)
+// Items are measured by how many they are, or by how many have one value.
+pub spec type Measure<T: Owned + Copy> = count | times(T)
 
-pub spec fn Measure.of(self, count: Int, total: T) -> Int {
-  match self {
-    :count => count
-    :weight(weight) => weight(total)
-  }
+pub spec fn Measure.of(self, count: Int, total: Sum<T>) -> Int {
+  if self is :times(value) { total.times(value) } else { count }
 }
 
-pub spec fn Measure.suits(self, combine: fn(take T, T) -> T) -> Bool {
-  match self {
-    :count => true
-    :weight(weight) => adds_up(weight, combine)
-  }
-}
-
-// Whether combining two values adds their weights. If values are summed, a value's weight can be
-// itself. If they're lists that are joined, it can be how often the list has some member.
-pub spec fn adds_up<T: Owned + Copy>(weight: fn(T) -> Int, combine: fn(take T, T) -> T) -> Bool {
-  every a: T {
-    every b: T {
-      if combine(a, b) returns both { weight(both) == weight(a) + weight(b) }
-    }
-  }
+pub spec fn Measure.of_one(self, value: T) -> Int {
+  if self is :times(wanted) { Int(identical(wanted, value)) } else { 1 }
 }
 
 // An amount at a point.
@@ -72,9 +57,4 @@ proof fn take_out(loads: [Load], point: Point, has: fn(Point) -> Bool) {
       + if has(point) { loads.sum(load => load.at(point)) } else { 0 }
 
   if loads.size > 0 { take_out(loads[..loads.size - 1], point, has) }
-}
-
-// No total weighs nothing.
-pub spec fn weigh<T: Owned + Copy>(total: T?, weight: fn(T) -> Int) -> Int {
-  if total is some(value) { weight(value) } else { 0 }
 }

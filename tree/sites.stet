@@ -4,7 +4,8 @@
 import parallel
 
 import ../geometry/line { Point }
-import ./measure { Load, Measure, is_same_load }
+import ./measure { Load, Measure }
+import ./sum { Combiner, Sum }
 
 pub data Item<T: Owned + Copy> { point: Point, value: T }
 
@@ -31,7 +32,7 @@ Int is Id {
 
 // An item that's alone at its point is a site by itself, with its position as its number. The
 // shared sites are numbered after all the items.
-pub type Sites<T: Owned + Copy> { items: [Item<T>], shared: List<Site<T>> }
+pub type Sites<T: Owned + Copy> { items: [Item<T>], shared: List<Site<Sum<T>>> }
 
 pub inline fn Sites.point(self, number: Int) -> Point {
   claim result == @point_of(number)
@@ -45,12 +46,17 @@ pub inline fn Sites.count(self, number: Int) -> Int {
   if number < @items.size { 1 } else { @shared[number - @items.size].count }
 }
 
-pub inline fn Sites.total(self, number: Int) -> T {
+pub inline fn Sites.total(self, number: Int) -> Sum<T> {
+  claim every combiner: Combiner<T> { not @are_made_by(combiner) or combiner.made(result) }
   claim every measure: Measure<T> {
     measure.of(@count_of(number), result) == @load_of(number, measure).amount
   }
 
-  if number < @items.size { @items[number].value } else { @shared[number - @items.size].total }
+  if number < @items.size {
+    Sum.new(@items[number].value)
+  } else {
+    @shared[number - @items.size].total
+  }
 }
 
 // For reading the ids in order. Their items are all over the list, so this starts loading a later
@@ -87,10 +93,10 @@ pub spec fn Sites.load_of(self, number: Int, measure: Measure<T>) -> Load {
 }
 
 pub spec fn load_of_item<T: Owned + Copy>(item: Item<T>, measure: Measure<T>) -> Load {
-  Load { point: item.point, amount: measure.of(1, item.value) }
+  Load { point: item.point, amount: measure.of_one(item.value) }
 }
 
-spec fn load_of_site<T: Owned + Copy>(site: Site<T>, measure: Measure<T>) -> Load {
+spec fn load_of_site<T: Owned + Copy>(site: Site<Sum<T>>, measure: Measure<T>) -> Load {
   Load { point: site.point, amount: measure.of(site.count, site.total) }
 }
 
@@ -107,6 +113,10 @@ pub spec fn Sites.stand_for<T: Owned + Copy, I: Id>(
   }
 }
 
+pub spec fn Sites.are_made_by(self, combiner: Combiner<T>) -> Bool {
+  every site in @shared { combiner.made(site.total) }
+}
+
 pub spec fn Sites.has_all<T: Owned + Copy, I: Id>(self, ids: [I]) -> Bool {
   every id in ids { 0 <= id.number() < @size() }
 }
@@ -114,19 +124,17 @@ pub spec fn Sites.has_all<T: Owned + Copy, I: Id>(self, ids: [I]) -> Bool {
 // Returns the sites, and the number of each.
 pub fn find_sites<T: Owned + Copy, I: Id>(
   items: [Item<T>],
-  combine: pure fn(take T, T) -> T,
+  combiner: Combiner<T>,
 ) -> (Sites<T>, List<I>) {
-  claim result.0.has_all(result.1)
-  claim every measure: Measure<T> {
-    not measure.suits(combine) or result.0.stand_for(result.1, items, measure)
-  }
+  claim result.0.has_all(result.1) and result.0.are_made_by(combiner)
+  claim every measure: Measure<T> { result.0.stand_for(result.1, items, measure) }
 
   buckets = sort_into_buckets(items)
   found =
-    parallel.filled_by(buckets.count, bucket => merge(items, buckets.suspects(bucket), combine))
+    parallel.filled_by(buckets.count, bucket => merge(items, buckets.suspects(bucket), combiner))
   var all = Merged<T> {}
   for merged in take found {
-    invariant all.is_right(items, combine)
+    invariant all.is_right(items, combiner)
 
     all.positions.extend(merged.positions)
     all.sites.append(take merged.sites)
@@ -191,16 +199,17 @@ proof fn all_numbers<T: Owned + Copy, I: Id>(sites: Sites<T>, ids: [I]) {
 }
 
 // Some shared sites, and the positions of all their items.
-data Merged<T: Owned + Copy> { sites: List<Site<T>> = [], positions: List<Int> = [] }
+data Merged<T: Owned + Copy> { sites: List<Site<Sum<T>>> = [], positions: List<Int> = [] }
 
-spec fn Merged.is_right(self, items: [Item<T>], combine: fn(take T, T) -> T) -> Bool {
-  (every at in @positions { 0 <= at < items.size }) and every measure: Measure<T> {
-    every point: Point {
-      not measure.suits(combine)
-        or @sites.sum(site => load_of_site(site, measure).at(point))
+spec fn Merged.is_right(self, items: [Item<T>], combiner: Combiner<T>) -> Bool {
+  (every site in @sites { combiner.made(site.total) })
+    and (every at in @positions { 0 <= at < items.size })
+    and every measure: Measure<T> {
+      every point: Point {
+        @sites.sum(site => load_of_site(site, measure).at(point))
           == amount_at(items, @positions, measure, point)
+      }
     }
-  }
 }
 
 spec fn amount_at<T: Owned + Copy>(
@@ -216,48 +225,43 @@ spec fn amount_at<T: Owned + Copy>(
   })
 }
 
-fn merge<T: Owned + Copy>(
-  items: [Item<T>],
-  suspects: [Int],
-  combine: fn(take T, T) -> T,
-) -> Merged<T> {
-  claim result.is_right(items, combine)
+fn merge<T: Owned + Copy>(items: [Item<T>], suspects: [Int], combiner: Combiner<T>) -> Merged<T> {
+  claim result.is_right(items, combiner)
 
   var merged = Merged<T> {}
   places = suspects.map(at => (items[at].point, at)).sorted()
   prove every place in places { items.get(place.1)?.point == place.0 }
   for run in places.chunks_by(place => place.0) {
-    invariant merged.is_right(items, combine)
+    invariant merged.is_right(items, combiner)
 
-    if run.size > 1 { merged.add(items, run, combine) }
+    if run.size > 1 { merged.add(items, run, combiner) }
   }
 
   merged
 }
 
 // Adds a site for the items at one point, each of which comes with its position.
-fn Merged.add(edit self, items: [Item<T>], run: [(Point, Int)], combine: fn(take T, T) -> T) {
+fn Merged.add(edit self, items: [Item<T>], run: [(Point, Int)], combiner: Combiner<T>) {
   require run.size > 0
-  proved require @is_right(items, combine)
+  proved require @is_right(items, combiner)
   proved require every place in run { items.get(place.1)?.point == run[0].0 }
 
-  claim @is_right(items, combine)
+  claim @is_right(items, combiner)
 
   (point, first) = run[0]
-  var total = items[first].value
+  var total = Sum.new(items[first].value)
   @positions.push(first)
   for i in 1..run.size {
-    invariant every at in @positions { 0 <= at < items.size }
+    invariant combiner.made(total) and every at in @positions { 0 <= at < items.size }
     invariant every measure: Measure<T> {
       every other: Point {
-        not measure.suits(combine)
-          or amount_at(items, @positions, measure, other)
-            == amount_at(items, old @positions, measure, other)
-              + if other == point { measure.of(i, total) } else { 0 }
+        amount_at(items, @positions, measure, other)
+          == amount_at(items, old @positions, measure, other)
+            + if other == point { measure.of(i, total) } else { 0 }
       }
     }
 
-    total = combine(total, items[run[i].1].value)
+    total = combiner.join(total, Sum.new(items[run[i].1].value))
     @positions.push(run[i].1)
   }
 

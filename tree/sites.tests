@@ -6,10 +6,12 @@ fn add(a: Int, b: Int) -> Int { a + b }
 
 fn expect_same_as_plain<I: Id>(points: [Point]) {
   items = List.filled_by(points.size, i => Item { point: points[i], value: i })
-  (sites, ids) = find_sites<Int, I>(items, add)
-  found = ids
-    .map(id => id.number())
-    .map(at => Site { point: sites.point(at), count: sites.count(at), total: sites.total(at) })
+  (sites, ids) = find_sites<Int, I>(items, Combiner { combine: add })
+  found = ids.map(id => id.number()).map(at => Site {
+    point: sites.point(at),
+    count: sites.count(at),
+    total: sites.total(at).value,
+  })
 
   expect found.sorted_by(site => site.point) == sites_of(items, add)
   expect sites.largest_count() == found.map(site => site.count).max()

@@ -9,7 +9,7 @@ import ./bit_lists { list_byte, list_word, positions_of }
 import ./catch { Catch, Share, group_weight, is_share, share_weight }
 import ./extras { sum_at }
 import ./layout { Layout, halves_part_group, most_leaf_size }
-import ./measure { adds_up, weigh }
+import ./sum { Combiner, Sum, times_in, times_in_each }
 
 // A leaf's sites are in rows of neighbors, and a border misses most rows. So each has a total,
 // which saves loading and combining its values.
@@ -19,28 +19,28 @@ const most_rows = most_leaf_size / row_size
 type Stride = Int where 1 <= it <= most_rows
 
 pub type Totals<T: Owned + Copy> {
-  pub readonly combine: fn(take T, T) -> T,
-  groups: List<T>,
+  pub readonly combiner: Combiner<T>,
+  groups: List<Sum<T>>,
   stride: Stride,  // Each leaf has this many rows.
-  rows: List<T>,
-  pub readonly sites: List<T>,
+  rows: List<Sum<T>>,
+  pub readonly sites: List<Sum<T>>,
   pub readonly layout: ProofOnly<Layout>,
 }
   claim @sites.size == @layout.site_count and @groups.size == 2 << @layout.depth
-  claim are_rows(@rows, @stride, @layout, @sites, @combine)
-  claim every group in 1..@groups.size {
-    is_group_total(@groups[group], group, @layout, @sites, @combine)
-  }
+  claim @combiner.made_all(@sites) and @combiner.made_all(@rows) and @combiner.made_all(@groups)
+  claim are_rows(@rows, @stride, @layout, @sites)
+  claim every group in 1..@groups.size { is_group_total(@groups[group], group, @layout, @sites) }
 
 // `sites` has each site's total, in the layout's order.
 pub fn Totals.new(
   layout: Layout,
-  take combine: fn(take T, T) -> T,
-  take sites: List<T>,
+  take combiner: Combiner<T>,
+  take sites: List<Sum<T>>,
 ) -> Totals<T> {
   require sites.size == layout.site_count
+  proved require combiner.made_all(sites)
 
-  claim identical(result.combine, old combine)
+  claim identical(result.combiner, old combiner)
     and identical(result.sites, old sites)
     and result.layout == layout
 
@@ -48,84 +48,102 @@ pub fn Totals.new(
   // It's from a leaf of its own, since one value may be too large to copy for all of them.
   stride = max(layout.largest_leaf().ceil_div(row_size), 1)
   rows = parallel.filled_by(layout.leaf_count() * stride, row => {
-    row_total(layout, sites, row / stride, row % stride, combine)
+    row_total(layout, sites, row / stride, row % stride, combiner)
   })
 
   prove every leaf in 0..layout.leaf_count() {
     every row in 0..stride {
-      is_row_total(rows[leaf * stride + row], leaf, row, layout, sites, combine)
+      is_row_total(rows[leaf * stride + row], leaf, row, layout, sites)
     }
   } by {
     row_is_found(layout.leaf_count(), stride, leaf, row)
   }
 
-  proof unfold are_rows(rows, stride, layout, sites, combine)
-  first_leaf = layout.first_leaf()
-  var groups = parallel.filled_by(2 << layout.depth, group => {
-    if group < first_leaf { return filler(layout, sites, group) }
-    leaf_total(layout, sites, rows, stride, group - first_leaf, combine)
-  })
+  proof unfold are_rows(rows, stride, layout, sites)
+  var groups = parallel.filled_by(
+    2 << layout.depth,
+    group => first_total(layout, sites, rows, stride, group, combiner),
+  )
 
   for group in reverse 1..1 << layout.depth {
-    invariant groups.size == 2 << layout.depth
-    invariant every done in group..groups.size {
-      is_group_total(groups[done], done, layout, sites, combine)
-    }
+    invariant groups.size == 2 << layout.depth and combiner.made_all(groups)
+    invariant every done in group..groups.size { is_group_total(groups[done], done, layout, sites) }
 
     groups[group] =
-      halves_total(layout, sites, group, groups[2 * group], groups[2 * group + 1], combine)
+      halves_total(layout, sites, group, groups[2 * group], groups[2 * group + 1], combiner)
   }
 
-  Totals { combine, groups, stride, rows, sites, layout: proof_only(layout) }
+  Totals { combiner, groups, stride, rows, sites, layout: proof_only(layout) }
 }
 
-inline fn filler<T: Owned + Copy>(layout: Layout, sites: [T], leaf: Int) -> T {
+fn first_total<T: Owned + Copy>(
+  layout: Layout,
+  sites: [Sum<T>],
+  rows: [Sum<T>],
+  stride: Stride,
+  group: Int,
+  combiner: Combiner<T>,
+) -> Sum<T> {
+  proved require 0 <= group < 2 << layout.depth and sites.size == layout.site_count
+  proved require are_rows(rows, stride, layout, sites)
+
+  claim group < layout.first_leaf() or is_group_total(result, group, layout, sites)
+  claim if combiner.made_all(sites) and combiner.made_all(rows) { combiner.made(result) }
+
+  if group < layout.first_leaf() { return filler(layout, sites, group) }
+  leaf_total(layout, sites, rows, stride, group - layout.first_leaf(), combiner)
+}
+
+inline fn filler<T: Owned + Copy>(layout: Layout, sites: [Sum<T>], leaf: Int) -> Sum<T> {
   proved require 0 <= leaf < layout.leaf_count() and sites.size == layout.site_count
 
   proof leaf_starts_at_a_site(layout, leaf)
   sites[layout.bounds[leaf]]
 }
 
-inline fn row_total<T: Owned + Copy>(
+fn row_total<T: Owned + Copy>(
   layout: Layout,
-  sites: [T],
+  sites: [Sum<T>],
   leaf: Int,
   row: Int,
-  combine: fn(take T, T) -> T,
-) -> T {
+  combiner: Combiner<T>,
+) -> Sum<T> {
   proved require 0 <= leaf < layout.leaf_count()
     and 0 <= row < most_rows
     and sites.size == layout.site_count
 
-  claim is_row_total(result, leaf, row, layout, sites, combine)
+  claim is_row_total(result, leaf, row, layout, sites)
+  claim if combiner.made_all(sites) { combiner.made(result) }
 
   (start, end) = (layout.bounds[leaf] + row * row_size, layout.bounds[leaf + 1])
   if start >= end { return filler(layout, sites, leaf) }
-  fold(sites, start, min(start + row_size, end), combine)
+  fold(sites, start, min(start + row_size, end), combiner)
 }
 
 inline fn leaf_total<T: Owned + Copy>(
   layout: Layout,
-  sites: [T],
-  rows: [T],
+  sites: [Sum<T>],
+  rows: [Sum<T>],
   stride: Stride,
   leaf: Int,
-  combine: fn(take T, T) -> T,
-) -> T {
+  combiner: Combiner<T>,
+) -> Sum<T> {
   proved require 0 <= leaf < layout.leaf_count() and sites.size == layout.site_count
-  proved require are_rows(rows, stride, layout, sites, combine)
+  proved require are_rows(rows, stride, layout, sites)
 
-  claim is_group_total(result, layout.first_leaf() + leaf, layout, sites, combine)
+  claim is_group_total(result, layout.first_leaf() + leaf, layout, sites)
+  claim if combiner.made_all(sites) and combiner.made_all(rows) { combiner.made(result) }
 
   (start, end) = (layout.bounds[leaf], layout.bounds[leaf + 1])
   if start == end { return filler(layout, sites, leaf) }
-  proof leaf_has_rows(rows, stride, layout, sites, combine, leaf)
+  proof leaf_has_rows(rows, stride, layout, sites, leaf)
   var total = rows[leaf * stride]
   for row in 1..(end - start).ceil_div(row_size) {
-    invariant is_total(total, sites, start, min(start + row * row_size, end), combine)
+    invariant is_total(total, sites, start, min(start + row * row_size, end))
+    invariant if combiner.made_all(rows) { combiner.made(total) }
 
     spec before = total
-    total = combine(total, rows[leaf * stride + row])
+    total = combiner.join(total, rows[leaf * stride + row])
     proof totals_join(
       before,
       rows[leaf * stride + row],
@@ -134,7 +152,6 @@ inline fn leaf_total<T: Owned + Copy>(
       start,
       start + row * row_size,
       min(start + row * row_size + row_size, end),
-      combine,
     )
   }
 
@@ -143,23 +160,24 @@ inline fn leaf_total<T: Owned + Copy>(
 
 inline fn halves_total<T: Owned + Copy>(
   layout: Layout,
-  sites: [T],
+  sites: [Sum<T>],
   group: Int,
-  first: T,
-  second: T,
-  combine: fn(take T, T) -> T,
-) -> T {
+  first: Sum<T>,
+  second: Sum<T>,
+  combiner: Combiner<T>,
+) -> Sum<T> {
   proved require 1 <= group < 1 << layout.depth and sites.size == layout.site_count
-  proved require is_group_total(first, 2 * group, layout, sites, combine)
-    and is_group_total(second, 2 * group + 1, layout, sites, combine)
+  proved require is_group_total(first, 2 * group, layout, sites)
+    and is_group_total(second, 2 * group + 1, layout, sites)
 
-  claim is_group_total(result, group, layout, sites, combine)
+  claim is_group_total(result, group, layout, sites)
+  claim if combiner.made(first) and combiner.made(second) { combiner.made(result) }
 
   proof halves_part_group(layout, group)
   leaf = 2 * group - layout.first_leaf()
   if leaf >= 0 and layout.bounds[leaf] == layout.bounds[leaf + 1] { return second }
   prove layout.size(2 * group) > 0
-  total = combine(first, second)
+  total = combiner.join(first, second)
   proof totals_join(
     first,
     second,
@@ -168,30 +186,31 @@ inline fn halves_total<T: Owned + Copy>(
     layout.start(group),
     layout.end(2 * group),
     layout.end(group),
-    combine,
   )
   total
 }
 
 inline fn fold<T: Owned + Copy>(
-  values: [T],
+  values: [Sum<T>],
   start: Int,
   end: Int,
-  combine: fn(take T, T) -> T,
-) -> T {
+  combiner: Combiner<T>,
+) -> Sum<T> {
   require 0 <= start < end <= values.size
 
-  claim is_total(result, values, start, end, combine)
+  claim is_total(result, values, start, end)
+  claim if combiner.made_all(values) { combiner.made(result) }
 
   var total = values[start]
-  proof one_is_its_total(values, start, combine)
+  proof one_is_its_total(values, start)
   for at in start + 1..end {
-    invariant is_total(total, values, start, at, combine)
+    invariant is_total(total, values, start, at)
+    invariant if combiner.made_all(values) { combiner.made(total) }
 
     spec before = total
-    total = combine(total, values[at])
-    proof one_is_its_total(values, at, combine)
-    proof totals_join(before, values[at], total, values, start, at, at + 1, combine)
+    total = combiner.join(total, values[at])
+    proof one_is_its_total(values, at)
+    proof totals_join(before, values[at], total, values, start, at, at + 1)
   }
 
   total
@@ -201,16 +220,17 @@ inline fn fold<T: Owned + Copy>(
 const batch_size = 16
 
 // Combines all that a walk found on one side.
-pub simd fn Totals.of(self, found: Catch) -> T? {
+pub simd fn Totals.of(self, found: Catch) -> Sum<T>? {
   proved require found.fits(@layout)
 
-  claim every weight: fn(T) -> Int {
-    if adds_up(weight, @combine) and found.has_no_empty_group(@layout) {
-      weigh(result, weight) == found.weight(@layout, @sites.map(weight))
+  claim @combiner.made_any(result)
+  claim every value: T {
+    if found.has_no_empty_group(@layout) {
+      times_in(result, value) == found.weight(@layout, times_in_each(@sites, value))
     }
   }
 
-  var total: T? = none
+  var total: Sum<T>? = none
   for group in found.groups { @groups.prefetch(group) }
   for share in found.shares.first_items(batch_size) { @prefetch(share) }
   @add_each(edit total, @groups, found.groups)
@@ -221,22 +241,20 @@ pub simd fn Totals.of(self, found: Catch) -> T? {
 
 // Looping over a mask's bits would end in a missed branch for each leaf, so a batch's positions are
 // listed first.
-inline fn Totals.add_shares(self, edit total: T?, shares: [Share]) {
+inline fn Totals.add_shares(self, edit total: Sum<T>?, shares: [Share]) {
   proved require every share in shares { is_share(share, @layout) }
 
-  claim every weight: fn(T) -> Int {
-    if adds_up(weight, @combine) {
-      weigh(total, weight) == weigh(old total, weight) + @weight_of(shares, weight)
-    }
+  claim if @combiner.made_any(old total) { @combiner.made_any(total) }
+  claim every value: T {
+    times_in(total, value) == times_in(old total, value) + @weight_of(shares, value)
   }
 
   var rows = [0; batch_size * most_rows], sites = [0; batch_size * most_leaf_size], start = 0
   while start < shares.size {
     invariant 0 <= start <= shares.size
-    invariant every weight: fn(T) -> Int {
-      if adds_up(weight, @combine) {
-        weigh(total, weight) == weigh(old total, weight) + @weight_of(shares[..start], weight)
-      }
+    invariant if @combiner.made_any(old total) { @combiner.made_any(total) }
+    invariant every value: T {
+      times_in(total, value) == times_in(old total, value) + @weight_of(shares[..start], value)
     }
 
     end = min(start + batch_size, shares.size)
@@ -320,36 +338,34 @@ inline fn Totals.prefetch(self, share: Share) {
   }
 }
 
-inline fn Totals.add_each(self, edit total: T?, values: [T], positions: [Int]) {
-  proved require are_within(positions, values.size)
+inline fn Totals.add_each(self, edit total: Sum<T>?, values: [Sum<T>], positions: [Int]) {
+  proved require are_within(positions, values.size) and @combiner.made_all(values)
 
-  claim every weight: fn(T) -> Int {
-    if adds_up(weight, @combine) {
-      weigh(total, weight) == weigh(old total, weight) + listed_sum(positions, values.map(weight))
-    }
+  claim if @combiner.made_any(old total) { @combiner.made_any(total) }
+  claim every value: T {
+    times_in(total, value)
+      == times_in(old total, value) + listed_sum(positions, times_in_each(values, value))
   }
 
   if positions.is_empty() { return }
   var sum = values[positions[0]]
   for at in 1..positions.size {
-    invariant every weight: fn(T) -> Int {
-      if adds_up(weight, @combine) {
-        weight(sum) == listed_sum(positions[..at], values.map(weight))
-      }
+    invariant @combiner.made(sum)
+    invariant every value: T {
+      sum.times(value) == listed_sum(positions[..at], times_in_each(values, value))
     }
 
-    sum = @combine(sum, values[positions[at]])
+    sum = @combiner.join(sum, values[positions[at]])
   }
 
   @add(edit total, sum)
 }
 
-pub fn Totals.add(self, edit total: T?, part: T) {
-  claim every weight: fn(T) -> Int {
-    if adds_up(weight, @combine) {
-      weigh(total, weight) == weigh(old total, weight) + weight(part)
-    }
+pub fn Totals.add(self, edit total: Sum<T>?, part: Sum<T>) {
+  claim if @combiner.made_any(old total) and @combiner.made(part) { @combiner.made_any(total) }
+  claim every value: T {
+    times_in(total, value) == times_in(old total, value) + part.times(value)
   }
 
-  total = if total.take() is some(so_far) { @combine(so_far, part) } else { part }
+  total = if total.take() is some(so_far) { @combiner.join(so_far, part) } else { part }
 }

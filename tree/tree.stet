@@ -496,12 +496,3 @@ pub spec fn is_plan<T: Owned + Copy, I: Id>(
         and plan.counts[i] == sites.count_of(ids[i].number())
     }
 }
-
-// The point of each item.
-pub spec fn Tree.points(self) -> [Point] {
-  range_list(@first_leaf, 2 * @forks.size).flat_map(group => {
-    range_list(0, @forks[group / 2].sites.sizes[group % 2]).flat_map(site => {
-      List.filled(@count_at(group - @first_leaf, u64(1) << site), @point(group, site))
-    })
-  })
-}

@@ -2,57 +2,47 @@
 
 part of totals
 
-// Whether a value weighs as much as a range of others, by any weight that combining adds up.
-spec fn is_total<T: Owned + Copy>(
-  total: T,
-  values: [T],
-  start: Int,
-  end: Int,
-  combine: fn(take T, T) -> T,
-) -> Bool {
+// Whether each value went into a sum as often as into a range of others.
+spec fn is_total<T: Owned + Copy>(total: Sum<T>, values: [Sum<T>], start: Int, end: Int) -> Bool {
   opaque
 
-  0 <= start <= end <= values.size and every weight: fn(T) -> Int {
-    if adds_up(weight, combine) { weight(total) == values.map(weight)[start..end].sum() }
+  0 <= start <= end <= values.size and every value: T {
+    total.times(value) == times_in_each(values, value)[start..end].sum()
   }
 }
 
 spec fn is_group_total<T: Owned + Copy>(
-  total: T,
+  total: Sum<T>,
   group: Int,
   layout: Layout,
-  sites: [T],
-  combine: fn(take T, T) -> T,
+  sites: [Sum<T>],
 ) -> Bool {
-  layout.size(group) == 0 or is_total(total, sites, layout.start(group), layout.end(group), combine)
+  layout.size(group) == 0 or is_total(total, sites, layout.start(group), layout.end(group))
 }
 
 spec fn is_row_total<T: Owned + Copy>(
-  total: T,
+  total: Sum<T>,
   leaf: Int,
   row: Int,
   layout: Layout,
-  sites: [T],
-  combine: fn(take T, T) -> T,
+  sites: [Sum<T>],
 ) -> Bool {
   group = layout.first_leaf() + leaf
   (start, end) = (layout.start(group) + row * row_size, layout.end(group))
-  start >= end or is_total(total, sites, start, min(start + row_size, end), combine)
+  start >= end or is_total(total, sites, start, min(start + row_size, end))
 }
 
 spec fn are_rows<T: Owned + Copy>(
-  rows: [T],
+  rows: [Sum<T>],
   stride: Stride,
   layout: Layout,
-  sites: [T],
-  combine: fn(take T, T) -> T,
+  sites: [Sum<T>],
 ) -> Bool {
   opaque
 
   rows.size == layout.leaf_count() * stride and every leaf in 0..layout.leaf_count() {
     layout.size(layout.first_leaf() + leaf) <= stride * row_size and every row in 0..stride {
-      rows.get(leaf * stride + row) is some(total)
-        and is_row_total(total, leaf, row, layout, sites, combine)
+      rows.get(leaf * stride + row) is some(total) and is_row_total(total, leaf, row, layout, sites)
     }
   }
 }
@@ -79,55 +69,52 @@ proof fn leaf_starts_at_a_site(layout: Layout, leaf: Int) {
 }
 
 proof fn leaf_has_rows<T: Owned + Copy>(
-  rows: [T],
+  rows: [Sum<T>],
   stride: Stride,
   layout: Layout,
-  sites: [T],
-  combine: fn(take T, T) -> T,
+  sites: [Sum<T>],
   leaf: Int,
 ) {
-  require are_rows(rows, stride, layout, sites, combine), 0 <= leaf < layout.leaf_count()
+  require are_rows(rows, stride, layout, sites), 0 <= leaf < layout.leaf_count()
 
   claim 0 <= leaf * stride
     and leaf * stride + stride <= rows.size
     and layout.size(layout.first_leaf() + leaf) <= stride * row_size
   claim every row in 0..stride {
-    is_row_total(rows[leaf * stride + row], leaf, row, layout, sites, combine)
+    is_row_total(rows[leaf * stride + row], leaf, row, layout, sites)
   }
 
   row_is_found(layout.leaf_count(), stride, leaf, stride - 1)
-  unfold are_rows(rows, stride, layout, sites, combine)
+  unfold are_rows(rows, stride, layout, sites)
 }
 
-proof fn one_is_its_total<T: Owned + Copy>(values: [T], at: Int, combine: fn(take T, T) -> T) {
+proof fn one_is_its_total<T: Owned + Copy>(values: [Sum<T>], at: Int) {
   require 0 <= at < values.size
 
-  claim is_total(values[at], values, at, at + 1, combine)
+  claim is_total(values[at], values, at, at + 1)
 
-  unfold is_total(values[at], values, at, at + 1, combine)
+  unfold is_total(values[at], values, at, at + 1)
 }
 
 proof fn totals_join<T: Owned + Copy>(
-  first: T,
-  second: T,
-  both: T,
-  values: [T],
+  first: Sum<T>,
+  second: Sum<T>,
+  both: Sum<T>,
+  values: [Sum<T>],
   start: Int,
   middle: Int,
   end: Int,
-  combine: fn(take T, T) -> T,
 ) {
-  require is_total(first, values, start, middle, combine),
-    is_total(second, values, middle, end, combine)
-  require every weight: fn(T) -> Int {
-    if adds_up(weight, combine) { weight(both) == weight(first) + weight(second) }
+  require is_total(first, values, start, middle), is_total(second, values, middle, end)
+  require every value: T {
+    both.times(value) == first.times(value) + second.times(value)
   }
 
-  claim is_total(both, values, start, end, combine)
+  claim is_total(both, values, start, end)
 
-  unfold is_total(first, values, start, middle, combine)
-  unfold is_total(second, values, middle, end, combine)
-  unfold is_total(both, values, start, end, combine)
+  unfold is_total(first, values, start, middle)
+  unfold is_total(second, values, middle, end)
+  unfold is_total(both, values, start, end)
 }
 
 spec fn are_within(positions: [Int], size: Int) -> Bool {
@@ -138,16 +125,14 @@ spec fn listed_sum(positions: [Int], weights: [Int]) -> Int {
   positions.sum(at => weights.get(at) else 0)
 }
 
-spec fn Totals.weight_of(self, shares: [Share], weight: fn(T) -> Int) -> Int {
-  shares.sum(share => share_weight(@layout, @sites.map(weight), share))
+spec fn Totals.weight_of(self, shares: [Share], value: T) -> Int {
+  shares.sum(share => share_weight(@layout, times_in_each(@sites, value), share))
 }
 
 spec fn Totals.is_listed(self, shares: [Share], rows: [Int], sites: [Int]) -> Bool {
-  are_within(rows, @rows.size) and are_within(sites, @sites.size) and every weight: fn(T) -> Int {
-    if adds_up(weight, @combine) {
-      listed_sum(rows, @rows.map(weight)) + listed_sum(sites, @sites.map(weight))
-        == @weight_of(shares, weight)
-    }
+  are_within(rows, @rows.size) and are_within(sites, @sites.size) and every value: T {
+    listed_sum(rows, times_in_each(@rows, value)) + listed_sum(sites, times_in_each(@sites, value))
+      == @weight_of(shares, value)
   }
 }
 
@@ -156,26 +141,19 @@ proof fn groups_weigh<T: Owned + Copy>(totals: Totals<T>, groups: [Int]) {
 
   require every group in groups { 1 <= group < totals.groups.size }
 
-  claim every weight: fn(T) -> Int {
-    if adds_up(weight, totals.combine) and every group in groups { layout.size(group) > 0 } {
-      listed_sum(groups, totals.groups.map(weight))
-        == groups.sum(group => group_weight(layout, totals.sites.map(weight), group))
+  claim every value: T {
+    if every group in groups { layout.size(group) > 0 } {
+      listed_sum(groups, times_in_each(totals.groups, value))
+        == groups.sum(group => group_weight(layout, times_in_each(totals.sites, value), group))
     }
   } by {
-    if adds_up(weight, totals.combine) {
-      prove every group in groups {
-        layout.size(group) == 0
-          or weight(totals.groups[group]) == group_weight(layout, totals.sites.map(weight), group)
-      } by {
-        unfold is_total(
-          totals.groups[group],
-          totals.sites,
-          layout.start(group),
-          layout.end(group),
-          totals.combine,
-        )
-        unfold group_weight(layout, totals.sites.map(weight), group)
-      }
+    prove every group in groups {
+      layout.size(group) == 0
+        or totals.groups[group].times(value)
+          == group_weight(layout, times_in_each(totals.sites, value), group)
+    } by {
+      unfold is_total(totals.groups[group], totals.sites, layout.start(group), layout.end(group))
+      unfold group_weight(layout, times_in_each(totals.sites, value), group)
     }
   }
 }
@@ -314,42 +292,34 @@ proof fn share_weighs<T: Owned + Copy>(
   share: Share,
   whole: u8,
   loose: u64,
-  weight: fn(T) -> Int,
+  value: T,
 ) {
   spec layout = totals.layout
 
-  require is_share(share, layout), is_by_row(share, whole, loose), adds_up(weight, totals.combine)
+  require is_share(share, layout), is_by_row(share, whole, loose)
 
   spec first_row = share.leaf * totals.stride
-  spec weights = totals.sites.map(weight)
-  claim marked_sum(whole, first_row, 8, totals.rows.map(weight))
+  spec weights = times_in_each(totals.sites, value)
+  claim marked_sum(whole, first_row, 8, times_in_each(totals.rows, value))
       + marked_sum(loose, share.start, 64, weights)
     == share_weight(layout, weights, share)
 
   (start, size) = (share.start, layout.size(layout.first_leaf() + share.leaf))
   share_is_cut_by_row(share, whole, loose, layout)
   unfold is_share(share, layout)
-  leaf_has_rows(totals.rows, totals.stride, layout, totals.sites, totals.combine, share.leaf)
+  leaf_has_rows(totals.rows, totals.stride, layout, totals.sites, share.leaf)
   prove every row in 0..8 {
     8 * row >= size
-      or totals.rows.map(weight).get(first_row + row)
+      or times_in_each(totals.rows, value).get(first_row + row)
         == weights[start + 8 * row..start + min(8 * row + 8, size)].sum()
   } by {
     if 8 * row < size {
-      prove is_row_total(
-        totals.rows[first_row + row],
-        share.leaf,
-        row,
-        layout,
-        totals.sites,
-        totals.combine,
-      )
+      prove is_row_total(totals.rows[first_row + row], share.leaf, row, layout, totals.sites)
       unfold is_total(
         totals.rows[first_row + row],
         totals.sites,
         start + 8 * row,
         min(start + 8 * row + 8, start + size),
-        totals.combine,
       )
     }
   }
@@ -359,7 +329,7 @@ proof fn share_weighs<T: Owned + Copy>(
     whole,
     loose,
     first_row,
-    totals.rows.map(weight),
+    times_in_each(totals.rows, value),
     start,
     size,
     weights,
@@ -388,18 +358,16 @@ proof fn share_is_listed<T: Owned + Copy>(
   claim share.start <= 1 << 48 and share.leaf * totals.stride <= 1 << 56
   claim totals.is_listed(before + [share], rows + more_rows, sites + more_sites)
 
-  prove every weight: fn(T) -> Int {
-    if adds_up(weight, totals.combine) {
-      listed_sum(more_rows, totals.rows.map(weight))
-          + listed_sum(more_sites, totals.sites.map(weight))
-        == share_weight(totals.layout, totals.sites.map(weight), share)
-    }
+  prove every value: T {
+    listed_sum(more_rows, times_in_each(totals.rows, value))
+        + listed_sum(more_sites, times_in_each(totals.sites, value))
+      == share_weight(totals.layout, times_in_each(totals.sites, value), share)
   } by {
-    if adds_up(weight, totals.combine) { share_weighs(totals, share, whole, loose, weight) }
+    share_weighs(totals, share, whole, loose, value)
   }
 
   share_is_cut_by_row(share, whole, loose, totals.layout)
   unfold is_share(share, totals.layout)
-  leaf_has_rows(totals.rows, totals.stride, totals.layout, totals.sites, totals.combine, share.leaf)
+  leaf_has_rows(totals.rows, totals.stride, totals.layout, totals.sites, share.leaf)
   prove are_within(more_rows, totals.rows.size) and are_within(more_sites, totals.sites.size)
 }

@@ -1,0 +1,253 @@
+// Why what a walk finds among the sites is what a scan would find among the items.
+
+part of slant
+
+spec fn Split.at(self, side: Side) -> Tally<T> {
+  match side {
+    :below => @below
+    :on => @on
+    :above => @above
+  }
+}
+
+spec fn amount_of<T: Owned + Copy>(found: Split<Sum<T>>, side: Side, measure: Measure<T>) -> Int {
+  if measure is :times(value) {
+    times_in(found.at(side).total, value)
+  } else {
+    found.at(side).count
+  }
+}
+
+spec fn value_of<T: Owned + Copy>(total: Sum<T>?) -> T? { total?.value }
+
+spec fn items_on<T: Owned + Copy>(items: [Item<T>], query: Query, side: Side) -> [Item<T>] {
+  items.filter(item => query.side_of(item.point) == side)
+}
+
+spec fn Groups.made(self, found: Split<Sum<T>>) -> Bool {
+  combiner = @totals.combiner
+  combiner.made_any(found.below.total)
+    and combiner.made_any(found.on.total)
+    and combiner.made_any(found.above.total)
+}
+
+// What each site amounts to.
+spec fn Groups.amounts(self, measure: Measure<T>) -> [Int] {
+  match measure {
+    :count => @tree.plan.counts
+    :times(value) => times_in_each(@totals.sites, value)
+  }
+}
+
+spec fn Groups.scale(self, side: Side, measure: Measure<T>) -> Scale {
+  Scale { side, weights: @amounts(measure) }
+}
+
+spec fn Groups.loads(self, measure: Measure<T>) -> [Load] {
+  range_list(0, @tree.plan.points.size)
+    .map(site => Load { point: @tree.plan.points[site], amount: @amounts(measure)[site] })
+}
+
+spec fn Groups.stand_for(self, items: [Item<T>]) -> Bool {
+  opaque
+
+  (every count in @tree.plan.counts { count >= 1 }) and every measure: Measure<T> {
+    is_same_load(@loads(measure), items.map(item => load_of_item(item, measure)))
+  }
+}
+
+// Whether a search says what one side amounts to.
+spec fn Groups.reports(
+  self,
+  query: Query,
+  wants_totals: Bool,
+  side: Side,
+  measure: Measure<T>,
+) -> Bool {
+  margins_hold()
+    and if measure is :count {
+      side is not :below
+    } else {
+      wants_totals and (query.is_split or side is :above)
+    }
+}
+
+spec fn Groups.is_part(
+  self,
+  part: Split<Sum<T>>,
+  walk: Walk,
+  number: Int,
+  query: Query,
+  wants_totals: Bool,
+) -> Bool {
+  @made(part) and every side: Side {
+    every measure: Measure<T> {
+      if @reports(query, wants_totals, side, measure) {
+        amount_of(part, side, measure)
+          == walk.part_mass(number, @tree.plan, query, @scale(side, measure))
+      }
+    }
+  }
+}
+
+spec fn are_totals_of<T: Owned + Copy, I: Id>(values: [Sum<T>], found: Sites<T>, ids: [I]) -> Bool {
+  values.size == ids.size and every at in 0..ids.size {
+    every measure: Measure<T> {
+      measure.of(found.count_of(ids[at].number()), values[at])
+        == found.load_of(ids[at].number(), measure).amount
+    }
+  }
+}
+
+proof fn sites_stand_for_items<T: Owned + Copy, I: Id>(
+  groups: Groups<T>,
+  found: Sites<T>,
+  before: [I],
+  ids: [I],
+  items: [Item<T>],
+) {
+  require is_permutation(ids, before),
+    is_plan(groups.tree.plan, groups.tree.plan.layout, found, ids)
+  require are_totals_of(groups.totals.sites, found, ids)
+  require every measure: Measure<T> { found.stand_for(before, items, measure) }
+
+  claim groups.stand_for(items)
+
+  prove every measure: Measure<T> {
+    is_same_load(groups.loads(measure), items.map(item => load_of_item(item, measure)))
+  } by {
+    prove groups.loads(measure) == ids.map(id => found.load_of(id.number(), measure))
+    prove every point: Point {
+      groups.loads(measure).sum(load => load.at(point))
+        == before.sum(id => found.load_of(id.number(), measure).at(point))
+    } by {
+      permutation_sum(ids, before, id => found.load_of(id.number(), measure).at(point))
+    }
+  }
+
+  unfold groups.stand_for(items)
+}
+
+proof fn root_has_all<T: Owned + Copy>(groups: Groups<T>, items: [Item<T>]) {
+  require groups.stand_for(items)
+
+  claim groups.tree.plan.counts_in(1).sum() == items.size
+
+  measure = Measure<T>.count
+  unfold groups.stand_for(items)
+  same_load_anywhere(
+    groups.loads(measure),
+    items.map(item => load_of_item(item, measure)),
+    _ => true,
+  )
+  prove groups.loads(measure).map(load => load.amount) == groups.tree.plan.counts_in(1)
+}
+
+proof fn sites_are_items<T: Owned + Copy>(groups: Groups<T>, items: [Item<T>]) {
+  require groups.stand_for(items)
+
+  spec points = groups.tree.plan.points
+  claim every site in 0..points.size { items.map(item => item.point).has(points[site]) } by {
+    (loads, point) = (groups.loads(Measure<T>.count), points[site])
+    unfold groups.stand_for(items)
+    prove every load in loads { load.at(point) >= 0 }
+    prove loads[site].at(point) > 0
+    prove loads.sum(load => load.at(point)) > 0
+    prove items.map(item => load_of_item(item, Measure<T>.count)).sum(load => load.at(point)) > 0
+  }
+}
+
+proof fn scan_agrees<T: Owned + Copy>(
+  groups: Groups<T>,
+  items: [Item<T>],
+  query: Query,
+  side: Side,
+  measure: Measure<T>,
+) {
+  require groups.stand_for(items)
+
+  spec scale = groups.scale(side, measure)
+  claim gain(groups.tree.plan, query, scale, 1)
+    == items.sum(item => if query.side_of(item.point) == side {
+      measure.of_one(item.value)
+    } else {
+      0
+    })
+
+  loads = groups.loads(measure)
+  unfold groups.stand_for(items)
+  unfold gain(groups.tree.plan, query, scale, 1)
+  same_load_anywhere(
+    loads,
+    items.map(item => load_of_item(item, measure)),
+    point => query.side_of(point) == side,
+  )
+  prove wanted(groups.tree.plan, query, scale)
+    == loads.map(load => if query.side_of(load.point) == side { load.amount } else { 0 })
+}
+
+proof fn scans_agree<T: Owned + Copy>(groups: Groups<T>, items: [Item<T>], query: Query) {
+  require groups.stand_for(items)
+
+  claim every side: Side {
+    gain(groups.tree.plan, query, groups.scale(side, :count), 1)
+      == items.map(item => item.point).count(point => query.side_of(point) == side)
+  } by {
+    scan_agrees(groups, items, query, side, :count)
+  }
+}
+
+proof fn sum_is_total<T: Owned + Copy>(
+  index: Index<T>,
+  groups: Groups<T>,
+  total: Sum<T>?,
+  query: Query,
+  side: Side,
+) {
+  require identical(index.groups, some(groups)), groups.totals.combiner.made_any(total)
+  require every value: T {
+    times_in(total, value) == gain(groups.tree.plan, query, groups.scale(side, :times(value)), 1)
+  }
+
+  spec chosen = items_on(index.given, query, side)
+  claim index.is_total_of(value_of(total), chosen)
+
+  values = chosen.map(item => item.value)
+  prove every value: T { times_in(total, value) == values.count_of(value) } by {
+    scan_agrees(groups, index.given, query, side, :times(value))
+    values_are_counted(index.given, query, side, value)
+  }
+
+  if total is some(sum) {
+    prove every value: T {
+      sum.recipe.values().count_of(value) == values.count_of(value)
+    } by {
+      unfold sum.times(value)
+    }
+
+    prove is_permutation(sum.recipe.values(), values)
+    unfold groups.totals.combiner.made(sum)
+  } else {
+    prove values.size == 0 or values.count_of(values[0]) > 0
+  }
+}
+
+proof fn values_are_counted<T: Owned + Copy>(items: [Item<T>], query: Query, side: Side, value: T) {
+  claim items_on(items, query, side).map(item => item.value).count_of(value)
+    == items.sum(item => if query.side_of(item.point) == side {
+      Measure<T>.times(value).of_one(item.value)
+    } else {
+      0
+    })
+
+  if items.size > 0 {
+    values_are_counted(items[..items.size - 1], query, side, value)
+  }
+}
+
+proof fn sides_have_all(points: [Point], line: Line) {
+  claim points.size
+    == points.count(point => line.height(point) < 0)
+      + points.count(point => line.height(point) == 0)
+      + points.count(point => line.height(point) > 0)
+}
