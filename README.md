@@ -83,22 +83,41 @@ bench/main.stet times six layouts against a full scan, which takes 5 ms or more 
 
 ## What's proved
 
-The index's own counts aren't proved. These parts are:
+These are proved of the index that you call, for any items, region and line. Most are claims on the public calls, so your own proofs can use them. proved.stet shows how.
 
-- A half-plane has just the points that its inequality allows, open or closed, in exact arithmetic.
-- `Line.through` gives the line through its two points, and `line.side` is exact.
-- The exact test of a hull against a region, which takes over when floats can't decide, accepts or rejects the hull only if it would every point in it. Giving it the right hull and borders is only tested.
-- plain/ is a simple version of the index, which only the tests use. Its tree has every item once, and its search and split count exactly. It never opens a group whose items are all inside a region, all outside a half-plane, or all below, on or above a split's line.
+**With no assumption:**
+
+- The index keeps every item, and `size` is their number.
+- A half-plane has just the points that its inequality allows, open or closed. `Line.through` gives the line through its two points, and `line.side` is exact.
+- If a triangle or a polygon is accepted, its corners go around a convex shape with some area. Its region is then the points on the inner side of each border, and those on a border only if that's closed.
+- The corners of `hull_of` are among your points, and no point is beyond them in any direction.
+
+**If the float margins hold:**
+
+- `count` and `total` count exactly the items for which `region.has` is true.
+- `split` counts each item once, on its own side.
+- A total is what your function gives for the values of just the counted items, each once, in some order and grouping. It's none only if there are none. That the order doesn't matter is up to your function. For adding Ints, the total is proved to be their sum.
+- A group is never opened if its items are all inside a region, all outside a half-plane, or all below, on or above a split's line.
+
+**The float margins are the step that isn't proved,** since the prover can't follow the roundings. Claims name it `margins_hold()`, and geometry/margins.stet spells out its two parts:
+
+1. If floats put a cell above or below a line by more than their margin, every point that the cell stands for is on that side.
+2. If floats say that a polygon's edge surely meets or surely misses a hull that its line crosses, it does. This takes in the geometry of that one test, as well as its rounding.
 
 The proofs cover calls that return, and are checked for Int values.
 
+## What's checked at run time
+
+- Every build checks that no item went into two sites, as it combines those that share a point, and panics if one did. The proofs above rely on that check.
+- Overflows and indexes that aren't proved safe panic if they fail.
+
 ## What's only tested
 
-- `count` and `total` count exactly the items for which `region.has` is true, and `split` counts each item once, on its own side. proved.stet states these as tested claims, so your own proofs can't assume them.
-- A total combines the value of each counted item once.
-- Answers and `work` are the plain version's, on nine kinds of layout and on all of bench/scatter.stet.
-- An estimate in floats is right whenever it's beyond its margin.
-- A polygon's region is the shape that its corners and borders describe, and bad polygons are refused.
-- A group whose hull is wholly inside or outside a region is never opened, and `work` is exactly the work done. Both are compared with an independent model.
-- Groups are balanced and parted by lines, and hostile layouts keep to the bound above.
-- Calls end, and don't panic. Overflows and indexes that aren't proved safe are checked at run time.
+- The float margins. The first is tested at the very edge of the margin, and the second on segments whose ends are near or very far away. Whole queries are compared with a scan too, at every scale.
+- A convex polygon is accepted, and one that's refused gets the right reason.
+- A group whose hull is wholly outside a polygon is never opened, and `work` is exactly the work done. Both are compared with an independent model in big integers, on nine kinds of layout with thousands of points.
+- Items that share a point always end up in one site.
+- Groups are balanced and parted by lines, and hostile layouts keep to the bound above. Counts and totals don't depend on that.
+- Answers and `work` are those of plain/, a simple version of the index, on all of bench/scatter.stet.
+- The code for over 2^31 items runs only on small inputs, with that limit lowered. It's proved like the rest.
+- Calls end, and don't panic.
