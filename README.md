@@ -91,6 +91,7 @@ These are proved of the index that you call, for any items, region and line. Mos
 - A half-plane has just the points that its inequality allows, open or closed. `Line.through` gives the line through its two points, and `line.side` is exact.
 - If a triangle or a polygon is accepted, its corners go around a convex shape with some area. Its region is then the points on the inner side of each border, and those on a border only if that's closed.
 - The corners of `hull_of` are among your points, and no point is beyond them in any direction.
+- No index is out of range and no arithmetic overflows in this library's own code, apart from the checks listed below. slant.stet says `must only panic explicitly`, so `stet prove` fails if a change adds one that isn't proved.
 
 **If the float margins hold:**
 
@@ -108,8 +109,13 @@ The proofs cover calls that return, and are checked for Int values.
 
 ## What's checked at run time
 
-- Every build checks that no item went into two sites, as it combines those that share a point, and panics if one did. The proofs above rely on that check.
-- Overflows and indexes that aren't proved safe panic if they fail.
+Each of these panics if it fails. No input is known to make one fail, but that isn't proved.
+
+- Building and queries check that counts fit in an Int, which would take 2^63 items to break. A query has no other check.
+- Building checks that no item went into two sites, as it combines those that share a point. The proofs of counts and totals rely on that.
+- Building also checks its own bookkeeping as it hashes and halves the points: that the numbers and marks it stored are in range, that it marked half of a group, and that a u32 can number the sites. `stet check` lists these.
+
+Your own function may panic too, as adding does if a total overflows. The standard library's code isn't covered, nor is running out of memory or stack.
 
 ## What's only tested
 
@@ -120,4 +126,4 @@ The proofs cover calls that return, and are checked for Int values.
 - Groups are balanced and parted by lines, and hostile layouts keep to the bound above. Counts and totals don't depend on that.
 - Answers and `work` are those of plain/, a simple version of the index, on all of bench/scatter.stet.
 - The code for over 2^31 items runs only on small inputs, with that limit lowered. It's proved like the rest.
-- Calls end, and don't panic.
+- Calls end, and pass the checks above.

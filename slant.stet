@@ -3,6 +3,8 @@
 
 pub module
 
+must only panic explicitly
+
 part proofs/slant
 
 import parallel
@@ -12,6 +14,7 @@ import ./geometry/line as lines
 import ./geometry/margins
 import ./geometry/outline
 import ./geometry/region as regions
+import ./tree/counts { add_counts, subtract_counts }
 import ./tree/layout { Layout, LeafSize }
 import ./tree/measure { Load, Measure, is_same_load, same_load_anywhere }
 import ./tree/order { put_in_order }
@@ -95,6 +98,8 @@ fn group<T: Owned + Copy, I: Id>(
   combiner: Combiner<T>,
   leaf_size: LeafSize,
 ) -> Groups<T> {
+  require items.size > 0
+
   claim result.stand_for(items) and identical(result.totals.combiner, combiner)
 
   (found, unordered) = find_sites<T, I>(items, combiner)
@@ -193,7 +198,7 @@ pub fn Index.split(self, line: Line) -> Split<T> {
 
   var sides = @search(query, true)
   proof sides_have_all(@points(), line)
-  sides.below.count = @size() - sides.on.count - sides.above.count
+  sides.below.count = subtract_counts(@size(), add_counts(sides.on.count, sides.above.count))
   sides
 }
 
@@ -334,7 +339,7 @@ fn Groups.add(self, edit whole: Split<Sum<T>>, part: Split<Sum<T>>) {
 }
 
 fn add_tally<T: Owned + Copy>(edit whole: Tally<Sum<T>>, part: Tally<Sum<T>>, totals: Totals<T>) {
-  whole.count += part.count
+  whole.count = add_counts(whole.count, part.count)
   if part.total is some(total) { totals.add(edit whole.total, total) }
 }
 

@@ -30,6 +30,8 @@ pub data Marks { below: u64, near: u64 }
 // Tests a block's points, a row of sixteen at a time. A last block that's short is read as the last
 // 64 points, so `test` may see some twice.
 pub inline fn Cloud.mark(self, block: Int, test: fn([F32], [F32]) -> (u16, u16)) -> Marks {
+  require 0 <= block < @block_count()
+
   start = min(block * block_size, @xs.size - block_size)
   (xs, ys) = (@xs[start..start + block_size], @ys[start..start + block_size])
   var below = u64(0), near = u64(0)
@@ -46,6 +48,8 @@ pub inline fn Cloud.mark(self, block: Int, test: fn([F32], [F32]) -> (u16, u16))
 // Marks the points that are surely below a line, and those that are too near it to tell. The line
 // passes through the true point that `x` and `y` stand for.
 pub fn Cloud.sides(self, line: Line, x: F32, y: F32, edit marks: [Marks]) {
+  require marks.size == @block_count()
+
   marks.parallel_chunks(
     blocks_per_share,
     (first, edit share) => @sides_from(first, line, x, y, edit share),
@@ -53,6 +57,8 @@ pub fn Cloud.sides(self, line: Line, x: F32, y: F32, edit marks: [Marks]) {
 }
 
 simd fn Cloud.sides_from(self, first: Int, line: Line, x: F32, y: F32, edit marks: [Marks]) {
+  require 0 <= first and first + marks.size <= @block_count()
+
   // The scale keeps the products in range. An estimate has at most seven roundings.
   (scale, error) = (1.0 / 4_294_967_296.0, F32(1.0 / 2_097_152.0))
   (a, b) = (F32(scale * F64(line.a)), F32(scale * F64(line.b)))
@@ -74,18 +80,22 @@ simd fn Cloud.sides_from(self, first: Int, line: Line, x: F32, y: F32, edit mark
 
 // Marks the points whose x is less than `limit`, and those whose x equals it.
 pub simd fn Cloud.sides_of_column(self, limit: F32, edit marks: [Marks]) {
+  require marks.size == @block_count()
+
   for block, edit each in marks {
     each =
       @mark(block, (xs, _) => (bitmask_x16(k => xs[k] < limit), bitmask_x16(k => xs[k] == limit)))
   }
 }
 
-// Calls `visit` with the position of each point that's marked as near.
-pub inline fn each_near(marks: [Marks], visit: fn(Int)) {
+// Calls `visit` with the position of each of `size` points that's marked as near.
+pub inline fn each_near(marks: [Marks], size: Size, visit: fn(Int)) {
   for block, each in marks {
     var rest = each.near
     while rest != 0 {
-      visit(block * block_size + rest.trailing_zeros())
+      at = block * block_size + rest.trailing_zeros()
+      if at >= size { panic("only a cloud's own points are marked") }
+      visit(at)
       rest &= rest - 1
     }
   }

@@ -41,6 +41,7 @@ fn quick_hull(points: [Point]) -> Hull {
 
   var distinct = in_order(points, low)
   spec forward = distinct
+  prove every point in distinct { low.x <= point.x <= high.x and low.y <= point.y <= high.y }
   lower = candidates(distinct, :lower)
   distinct.reverse()
   upper = candidates(distinct, :upper)
@@ -82,7 +83,7 @@ inline fn y_of(key: u64) -> Int { Int(key % (1 << 32)) }
 // Leaves out most of the points that aren't in one half of the hull, without a branch that's hard
 // to predict. Only those to the right of the line from the first to the last can be.
 fn candidates(points: [Point], half: Half) -> List<Point> {
-  proved require points.size > 0 and is_in_order(points, half)
+  proved require points.size > 0 and is_in_order(points, half) and are_close(points)
 
   claim is_thinned(result, points, half)
 
@@ -124,7 +125,7 @@ fn candidates(points: [Point], half: Half) -> List<Point> {
 
 // Drops each point where a chain doesn't turn left. That's about half of those that aren't corners.
 fn drop_dents(edit chain: List<Point>, half: Half) {
-  proved require chain.size >= 2 and is_in_order(chain, half)
+  proved require chain.size >= 2 and is_in_order(chain, half) and are_close(chain)
 
   claim chain.size >= 2 and is_thinned(chain, old chain, half)
 
@@ -161,6 +162,8 @@ fn drop_dents(edit chain: List<Point>, half: Half) {
 }
 
 inline fn area(p: Point, q: Point, r: Point) -> Int {
+  proved require is_close(p, q) and is_close(p, r)
+
   (q.x - p.x) * (r.y - p.y) - (q.y - p.y) * (r.x - p.x)
 }
 
@@ -187,6 +190,16 @@ pub spec fn spans(corners: [Point], points: [Point]) -> Bool {
 
   (every corner in corners { points.has(corner) })
     and every slope: Slope { reaches_all(corners, slope, points) }
+}
+
+spec fn is_close(p: Point, q: Point) -> Bool {
+  -widest_span <= q.x - p.x <= widest_span and -widest_span <= q.y - p.y <= widest_span
+}
+
+spec fn are_close(points: [Point]) -> Bool {
+  every p in points {
+    every q in points { is_close(p, q) }
+  }
 }
 
 // Whether some of the points are kept, in order, and have the same half of a hull.

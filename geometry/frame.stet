@@ -49,7 +49,7 @@ pub fn Frame.new(grid: Grid, blur: u16) -> Frame {
 pub fn Frame.is_exact(self) -> Bool { @x.step == 1.0 and @y.step == 1.0 }
 
 pub fn Frame.point_at(self, cell: Cell) -> Point {
-  require @is_exact()
+  proved require @is_exact() and any point: Point { @is_at(cell, point) }
 
   claim @is_at(cell, result)
 

@@ -14,10 +14,14 @@ pub inline fn row(cell: Cell) -> i32 { i32(cell >> cell_bits) }
 
 // A position is a column and a row, as a Point.
 pub inline fn cell_at(position: Point) -> Cell {
+  proved require is_position(position)
+
   claim position_of(result) == position
 
   u32(u16(position.x)) | (u32(u16(position.y)) << cell_bits)
 }
+
+pub spec fn is_position(point: Point) -> Bool { 0 <= point.x < 65_536 and 0 <= point.y < 65_536 }
 
 pub spec fn position_of(cell: Cell) -> Point { Point(column(cell), row(cell)) }
 
@@ -48,6 +52,8 @@ pub fn Grid.is_exact(self) -> Bool {
 }
 
 pub inline fn Grid.place(self, point: Point) -> Point {
+  proved require @has(point)
+
   claim @is_at(result, point)
 
   Point(place_on_axis(@low.x, @high.x, point.x), place_on_axis(@low.y, @high.y, point.y))

@@ -94,6 +94,10 @@ pub fn Guess.improve(
   edit first_marks: [Marks],
   edit second_marks: [Marks],
 ) -> (Int, Int)? {
+  require first_marks.size == first.block_count() and second_marks.size == second.block_count()
+
+  claim if result is some((p, q)) { 0 <= p < first.xs.size and 0 <= q < second.xs.size }
+
   heading = Heading.between(@aims[0].anchor, @aims[1].anchor)
   one = survey(first, heading, @aims[0].reach, edit first_marks)
   other = survey(second, heading, @aims[1].reach, edit second_marks)
@@ -115,6 +119,8 @@ pub fn Guess.improve(
 data Survey { size: Int, rank: Int, along: F64 }
 
 fn survey(cloud: Cloud, heading: Heading, reach: F64, edit marks: [Marks]) -> Survey {
+  require marks.size == cloud.block_count()
+
   if marks.size <= blocks_per_share {
     return Survey.of([tally(cloud, 0, heading, reach, edit marks)], cloud)
   }
@@ -135,11 +141,12 @@ fn survey(cloud: Cloud, heading: Heading, reach: F64, edit marks: [Marks]) -> Su
 data Tally { below: Int, size: Int, seen: Int, lengths: F64 }
 
 inline fn Survey.of(tallies: [Tally], cloud: Cloud) -> Survey {
-  Survey {
-    size: tallies.sum(each => each.size),
-    rank: cloud.xs.size / 2 - tallies.sum(each => each.below),
-    along: tallies.sum(each => each.lengths) / F64(max(tallies.sum(each => each.seen), 1)),
+  var size = 0, rank = cloud.xs.size / 2, seen = 0
+  for each in tallies {
+    (size, rank, seen) = (size +% each.size, rank -% each.below, seen +% each.seen)
   }
+
+  Survey { size, rank, along: tallies.sum(each => each.lengths) / F64(max(seen, 1)) }
 }
 
 simd fn tally(
@@ -149,6 +156,8 @@ simd fn tally(
   reach: F64,
   edit marks: [Marks],
 ) -> Tally {
+  require 0 <= first and first + marks.size <= cloud.block_count()
+
   (dx, dy, limit) = (F32(heading.dx), F32(heading.dy), F32(reach))
   height = F32(F64(dy) * heading.origin.x - F64(dx) * heading.origin.y)
   length = F32(-F64(dx) * heading.origin.x - F64(dy) * heading.origin.y)
@@ -174,7 +183,7 @@ simd fn tally(
   Tally { below, size, seen, lengths: sum_of(lengths) }
 }
 
-fn Survey.is_close(self) -> Bool { @size <= most_in_band and 1 <= @rank < @size - 1 }
+fn Survey.is_close(self) -> Bool { 0 < @size <= most_in_band and 1 <= @rank < @size - 1 }
 
 fn Survey.next_aim(self, heading: Heading, last: Aim) -> Aim {
   if @size < 4 { return Aim { ..last, reach: 4.0 * last.reach } }
@@ -200,8 +209,10 @@ fn Survey.next_aim(self, heading: Heading, last: Aim) -> Aim {
   }
 }
 
+type BandSize = Size where it <= most_in_band
+
 data Band {
-  size: Int = 0,
+  size: BandSize = 0,
   rank: Int,
   positions: [Int; most_in_band] = [0; most_in_band],
   xs: [F64; most_in_band] = [0.0; most_in_band],
@@ -209,8 +220,13 @@ data Band {
 }
 
 inline fn Band.new(cloud: Cloud, marks: [Marks], rank: Int) -> Band {
+  claim every at in result.positions { 0 <= at < cloud.xs.size }
+
   var band = Band { rank }
-  each_near(marks, at => {
+  each_near(marks, cloud.xs.size, at => {
+    invariant every position in band.positions { 0 <= position < cloud.xs.size }
+
+    if band.size == most_in_band { panic("a band has as many points as were counted") }
     band.positions[band.size] = at
     (band.xs[band.size], band.ys[band.size]) = (F64(cloud.xs[at]), F64(cloud.ys[at]))
     band.size += 1
@@ -221,6 +237,8 @@ inline fn Band.new(cloud: Cloud, marks: [Marks], rank: Int) -> Band {
 
 // Takes the middle point of each band as seen from the other's, until that stops changing.
 simd fn cut_bands(first: Band, second: Band, start: Spot) -> (Int, Int) {
+  claim first.positions.has(result.0) and second.positions.has(result.1)
+
   var p = first.middle_from(start.x, start.y, -1.0), q = 0
   for _ in 0..6 {
     q = second.middle_from(first.xs[p], first.ys[p], 1.0)

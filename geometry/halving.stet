@@ -39,6 +39,7 @@ pub fn halve_both<T: Owned>(
   var low = 0, high = first.size, round = 0, rng = random.new(first.size)
   var anchor = point_of(second[second.size / 2])
   loop {
+    invariant 0 <= low <= middle < high <= first.size
     invariant is_permutation(first, old first) and is_permutation(second, old second)
 
     pivot = if round < guided_rounds {
@@ -75,6 +76,8 @@ fn select_around<T: Owned>(
   n: Int,
   point_of: fn(T) -> Point,
 ) -> Point {
+  require 0 <= n < items.size
+
   claim is_permutation(items, old items)
 
   select(edit items, n, point_of, (p, q) => {
@@ -93,10 +96,13 @@ fn select<T: Owned>(
   point_of: fn(T) -> Point,
   before: fn(Point, Point) -> Bool,
 ) {
+  require 0 <= n < items.size
+
   claim is_permutation(items, old items)
 
   var low = 0, high = items.size, budget = 16 * items.size, rng = random.new(items.size)
   while high - low > 4 and budget > 0 {
+    invariant 0 <= low <= n < high <= items.size
     invariant is_permutation(items, old items)
 
     budget -= high - low
@@ -116,15 +122,18 @@ fn guess_nth<T: Owned>(
   before: fn(Point, Point) -> Bool,
   edit rng: random.Rng,
 ) -> Point {
+  require 0 <= n < items.size
+
   if items.size < 64 { return point_of(items[rng.below(items.size)]) }
 
   var sample = List.filled_by(items.size.isqrt() / 2, _ => point_of(items[rng.below(items.size)]))
   sample.sort_with(before)
-  sample[n * sample.size / items.size]
+  sample[min(n / (items.size / sample.size + 1), sample.size - 1)]
 }
 
 // Moves the items that pass a test to the front, and returns how many there are.
 fn move_to_front<T: Owned>(edit items: [T], passes: fn(T) -> Bool) -> Int {
+  claim 0 <= result <= items.size
   claim is_permutation(items, old items)
 
   var count = 0

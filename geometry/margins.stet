@@ -45,6 +45,7 @@ pub spec fn reaches_are_right() -> Bool {
         if points.size > 0
             and corners_of(points) returns corners
             and corners.size > 0
+            and (every corner in corners { grid.has(corner) })
             and Sketch.of(corners, grid) returns (sketch, least_blur)
             and blur >= least_blur {
           tells_reach(sketch, Frame.new(grid, blur), points)

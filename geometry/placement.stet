@@ -11,7 +11,7 @@ pub type Placement = inside | outside | crossed(List<Int>)
 
 // Judges a hull by some of a region's edges.
 pub fn placement(hull: Hull, region: Region, edges: [Int]) -> Placement {
-  require edges.all(edge => 0 <= edge < edges_of(region).size)
+  proved require edges.all(edge => 0 <= edge < edges_of(region).size)
 
   claim every point: Point {
     if hull.covers(point) {

@@ -7,7 +7,7 @@ import masks { bitmask_x16 }
 
 import ./corners { corners_of, spans }
 import ./frame { Frame, Ruler, Segment }
-import ./grid { Cell, Grid, cell_at, column, position_of, row }
+import ./grid { Cell, Grid, cell_at, column, is_position, position_of, row }
 import ./line { Line, Point, Slope }
 import ./outline { after }
 
@@ -24,6 +24,7 @@ pub fn Sketch.blank() -> Sketch { Sketch { corners: [0; corner_count] } }
 // Also returns its blur, which is how many cells the corners that were left out may be from it.
 pub fn Sketch.of(hull_corners: [Point], grid: Grid) -> (Sketch, u16) {
   require hull_corners.size > 0
+  proved require every corner in hull_corners { grid.has(corner) }
 
   claim result.0.is_near(hull_corners, grid, result.1)
 
@@ -34,6 +35,7 @@ pub fn Sketch.of(hull_corners: [Point], grid: Grid) -> (Sketch, u16) {
   if not grid.is_exact() { outline = corners_of(outline) }
   prove spans(outline, positions)
   spec convex = outline
+  prove are_positions(convex) by { unfold spans(outline, positions) }
   blur = if outline.size > corner_count { simplify(edit outline) } else { 0 }
   prove is_within(outline, convex, blur)
   sketch = Sketch.with_corners(outline)
@@ -43,6 +45,7 @@ pub fn Sketch.of(hull_corners: [Point], grid: Grid) -> (Sketch, u16) {
 
 fn Sketch.with_corners(outline: [Point]) -> Sketch {
   require 0 < outline.size <= corner_count
+  proved require are_positions(outline)
 
   claim every k in 0..corner_count {
     position_of(result.corners[k]) == outline[if k < outline.size { k } else { 0 }]
@@ -55,6 +58,8 @@ fn Sketch.with_corners(outline: [Point]) -> Sketch {
 
 // Keeps the corners that matter most, and returns how far the others are from what's kept.
 fn simplify(edit outline: List<Point>) -> u16 {
+  proved require outline.size > 0 and are_positions(outline)
+
   claim 0 < outline.size <= corner_count and is_within(outline, old outline, result)
 
   starts = most_telling(outline)
@@ -80,6 +85,8 @@ fn simplify(edit outline: List<Point>) -> u16 {
 
 // The most that a position is from some point of a chord, along either axis.
 fn distance(position: Point, from: Point, to: Point) -> u16 {
+  proved require is_position(position) and is_position(from) and is_position(to)
+
   claim every slope: Slope {
     slope.height(position) <= max(slope.height(from), slope.height(to)) + stretch(slope, result)
   }
@@ -87,6 +94,8 @@ fn distance(position: Point, from: Point, to: Point) -> u16 {
   (dx, dy, x, y) = (to.x - from.x, to.y - from.y, position.x - from.x, position.y - from.y)
   along = ((x * dx + y * dy) * chord_parts / max(dx * dx + dy * dy, 1)).clamp(0, chord_parts)
   (x_off, y_off) = (x * chord_parts - along * dx, y * chord_parts - along * dy)
+  proof offset_is_small(x, dx, along, position.x, from.x)
+  proof offset_is_small(y, dy, along, position.y, from.y)
   cells = u16(max(x_off.abs(), y_off.abs()).ceil_div(chord_parts))
   proof near_a_chord(position, from, to, along, x_off, y_off, cells)
   cells
@@ -98,10 +107,14 @@ data Gap { start: Int, end: Int, furthest: Int, square: F64 }
 
 // Chooses which corners to keep. Only speed depends on how well it does.
 fn most_telling(outline: [Point]) -> List<Int> {
-  claim result.size == corner_count
+  proved require outline.size > 0 and are_positions(outline)
+
+  claim result.size == corner_count and every at in result { 0 <= at < outline.size }
 
   var gaps = [gap_between(outline, 0, outline.size)].list()
   while gaps.size < corner_count {
+    invariant 0 < gaps.size <= corner_count and every gap in gaps { gap.is_in(outline) }
+
     at = gaps.find_max_by(gap => gap.square) else panic("there's always a gap")
     widest = gaps[at]
     gaps[at] = gap_between(outline, widest.start, widest.furthest)
@@ -112,11 +125,17 @@ fn most_telling(outline: [Point]) -> List<Int> {
 }
 
 fn gap_between(outline: [Point], start: Int, end: Int) -> Gap {
+  proved require 0 <= start < outline.size and 0 <= end <= outline.size and are_positions(outline)
+
+  claim result.is_in(outline)
+
   (from, to) = (outline[start], outline[if end < outline.size { end } else { 0 }])
   (dx, dy) = (F64(to.x - from.x), F64(to.y - from.y))
   scale = 1.0 / max(dx * dx + dy * dy, 1.0)
   var furthest = start, most = 0.0
   for at in start + 1..end {
+    invariant 0 <= furthest < outline.size
+
     (x, y) = (F64(outline[at].x - from.x), F64(outline[at].y - from.y))
     along = ((x * dx + y * dy) * scale).clamp(0.0, 1.0)
     square = (x - along * dx) * (x - along * dx) + (y - along * dy) * (y - along * dy)
@@ -128,6 +147,10 @@ fn gap_between(outline: [Point], start: Int, end: Int) -> Gap {
 
 // The hull's own corners, if the frame is exact and none was left out.
 pub fn Sketch.points(self, frame: Frame) -> List<Point> {
+  proved require frame.is_exact() and every cell in @corners {
+    any point: Point { frame.is_at(cell, point) }
+  }
+
   claim result.size > 0 and @lists(frame, result)
 
   var size = corner_count

@@ -1,5 +1,6 @@
 // What a walk found on one side: whole groups, and shares of the leaves that it opened.
 
+import ./counts { add_counts }
 import ./extras { sum_at }
 import ./layout { Layout }
 import ./tree { Tree }
@@ -23,7 +24,7 @@ pub simd fn Catch.count(self, tree: Tree) -> Int {
     invariant count == @groups[..at].sum(each => group_weight(layout, counts, each))
 
     proof unfold group_weight(layout, counts, group)
-    count += tree.count_of(group)
+    count = add_counts(count, tree.count_of(group))
   }
 
   spec in_groups = count
@@ -32,7 +33,7 @@ pub simd fn Catch.count(self, tree: Tree) -> Int {
 
     proof unfold share_weight(layout, counts, share)
     proof unfold is_share(share, layout)
-    count += tree.count_at(share.leaf, share.sites)
+    count = add_counts(count, tree.count_at(share.leaf, share.sites))
   }
 
   count

@@ -1,6 +1,8 @@
 // How many items a leaf's sites have beyond their first. Mask d has binary digit d of each of those
 // numbers, so the items at any of the sites can be counted in a few steps.
 
+import ./counts { add_counts }
+
 // Records the counts of a leaf's sites, and returns their sum.
 pub inline fn record_counts(
   edit extras: [u64],
@@ -27,7 +29,7 @@ pub inline fn record_counts(
     }
 
     prove has_digits(extras, counts[..site] + [count])
-    sum += count
+    sum = add_counts(sum, count)
   }
 
   proof unfold are_extras(extras, counts)
@@ -78,10 +80,10 @@ pub inline fn count_items(
     invariant extra == sum_at(sites, high_digits(counts, digit))
 
     proof next_digit(sites, extras[digit], digit, counts)
-    extra = 2 * extra + (sites & extras[digit]).count_ones()
+    extra = add_counts(add_counts(extra, extra), (sites & extras[digit]).count_ones())
   }
 
-  sites.count_ones() + extra
+  add_counts(sites.count_ones(), extra)
 }
 
 // The sum of the values that a mask has bits for.

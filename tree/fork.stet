@@ -22,7 +22,11 @@ pub data Fork { frame: Frame, counts: [Int; 2], sites: Span, sketches: [Sketch; 
 // It fills the rest of the fork's first cache line, so that each sketch has one to itself.
 pub data Span { start: Size = 0, sizes: [u32; 2] = [0; 2] }
 
-pub inline fn Span.start_of(self, half: Int) -> Int { @start + half * @sizes[0] }
+pub inline fn Span.start_of(self, half: Int) -> Int {
+  require 0 <= half < 2
+
+  @start + half * @sizes[0]
+}
 
 // What a fork's cells lose. There are points only for leaves whose frame isn't exact.
 pub data Exact { hulls: [Hull; 2], points: List<Point> }

@@ -87,15 +87,27 @@ pub fn Layout.first_leaf(self) -> Int {
 
 pub fn Layout.pair_count(self) -> Size { @bounds.size / 2 }
 
-// Where a pair of leaves starts, is divided and ends.
-pub fn Layout.pair(self, number: Int) -> [Int; 3] {
-  [@bounds[2 * number], @bounds[2 * number + 1], @bounds[2 * number + 2]]
+// Where a pair of leaves starts, is divided and ends. Generic code can't use a type's claims to
+// prove its guards, so each `never` shows it what this returns.
+pub fn Layout.pair(self, number: Int) -> (Int, Int, Int) {
+  proved require 0 <= number < @pair_count()
+
+  claim result == (@bounds[2 * number], @bounds[2 * number + 1], @bounds[2 * number + 2])
+  claim 0 <= result.0 <= result.1 < result.2 <= @site_count
+  claim result.1 - result.0 <= most_leaf_size and result.2 - result.1 <= most_leaf_size
+
+  (start, middle, end) = (@bounds[2 * number], @bounds[2 * number + 1], @bounds[2 * number + 2])
+  if not (0 <= start <= middle < end <= @site_count) { never }
+  if middle - start > most_leaf_size or end - middle > most_leaf_size { never }
+  (start, middle, end)
 }
 
 pub fn Layout.leaf_count(self) -> Size { @bounds.size - 1 }
 
 // A leaf's part of a list that has something for each site.
 pub fn Layout.leaf<T: Owned>(self, number: Int, sites: [T]) -> [T] {
+  proved require 0 <= number < @leaf_count() and sites.size == @site_count
+
   sites[@bounds[number]..@bounds[number + 1]]
 }
 

@@ -17,6 +17,7 @@ import ../geometry/cloud { Cloud, Marks, block_size, each_near, offset_from }
 import ../geometry/guess { Guess }
 import ../geometry/halving { halve, halve_both }
 import ../geometry/line { Line, Point, joining }
+import ./counts { subtract_counts }
 import ./layout { LeafSize, most_leaf_size }
 
 // Less work than this isn't worth sharing among cores.
@@ -37,6 +38,8 @@ pub fn put_in_order<I: Plain>(edit ids: [I], leaf_size: LeafSize, point_of: pure
 
 // Floats are most precise near 0, so they're measured from a typical point.
 fn measure<I: Plain>(ids: [I], edit xs: [F32], edit ys: [F32], point_of: pure fn(I) -> Point) {
+  require ids.size > 0, xs.size == ids.size, ys.size == ids.size
+
   sample = List.filled_by(9, i => point_of(ids[i * ids.size / 9]))
   center = Point(sample.map(point => point.x).sorted()[4], sample.map(point => point.y).sorted()[4])
   parallel.each_index(ids.size.ceil_div(least_shared), chunk => {
@@ -56,6 +59,8 @@ fn halve_by_column<I: Plain>(
   edit ids: [I],
   point_of: pure fn(I) -> Point,
 ) {
+  require ids.size > 0, xs.size == ids.size, ys.size == ids.size
+
   claim is_permutation(ids, old ids)
 
   if ids.size < block_size {
@@ -66,13 +71,15 @@ fn halve_by_column<I: Plain>(
   var marks = List.filled(ids.size.ceil_div(block_size), Marks { below: 0, near: 0 })
   (Cloud { xs, ys }).sides_of_column(median(xs), edit marks)
   var ties = List<(Point, Int)>()
-  each_near(marks, at => ties.push((point_of(ids[at]), at)))
+  each_near(marks, ids.size, at => ties.push((point_of(ids[at]), at)))
   if not fill_front(edit marks, ids.size / 2, edit ties) { panic("the median has half below it") }
   swap_to_front(marks, edit xs, edit ys, edit ids)
 }
 
 // A sample says roughly where the median is, so only the values near there need to be ordered.
 fn median(xs: [F32]) -> F32 {
+  require xs.size >= block_size
+
   size = min(xs.size / 16, 4096)
   sample = List.filled_by(size, i => xs[i * (xs.size / size)].ordered_bits()).sorted()
   doubt = min(2 * size.isqrt(), size / 2 - 1)
@@ -82,7 +89,11 @@ fn median(xs: [F32]) -> F32 {
   )
   chunks = xs.chunks(least_shared).list()
   var near = parallel.map(chunks, chunk => between(chunk, low, high)).flatten()
-  var rank = xs.size / 2 - parallel.map(chunks, chunk => count_below(chunk, low)).sum()
+  var rank = xs.size / 2
+  for count in parallel.map(chunks, chunk => count_below(chunk, low)) {
+    rank = subtract_counts(rank, count)
+  }
+
   if not (0 <= rank < near.size) { (near, rank) = (xs.list(), xs.size / 2) }
   select_nth(edit near, rank, (a, b) => a < b)
   near[rank]
@@ -101,6 +112,8 @@ fn divide<I: Plain>(
   leaf_size: LeafSize,
   point_of: pure fn(I) -> Point,
 ) {
+  require xs.size == ids.size, ys.size == ids.size
+
   claim is_permutation(ids, old ids)
 
   middle = ids.size / 2
@@ -118,13 +131,18 @@ fn divide<I: Plain>(
 // Roughly sorts a leaf along its longer axis, so that its rows are of neighbors. Only speed depends
 // on that.
 fn line_up<I: Plain>(xs: [F32], ys: [F32], edit ids: [I]) {
+  require xs.size == ids.size, ys.size == ids.size, ids.size <= most_leaf_size
+
   claim is_permutation(ids, old ids)
 
   var keys = [u32(0); most_leaf_size]
   edit order = keys[..ids.size]
   sort_along(xs, ys, edit order)
   before = ids.list()
-  for at, key in order { ids[at] = before[key % most_leaf_size] }
+  for at, key in order {
+    ids[at] = before.get(key % most_leaf_size) else panic("a key has a position")
+  }
+
   proof same_items_reordered(before, order.map(key => Int(key % most_leaf_size)), ids)
 }
 
@@ -184,6 +202,8 @@ inline fn each_half<I: Plain>(
   edit ids: [I],
   job: pure fn(Int, edit [F32], edit [F32], edit [I]),
 ) {
+  require xs.size == ids.size, ys.size == ids.size
+
   claim is_permutation(ids, old ids)
 
   middle = ids.size / 2
@@ -219,6 +239,8 @@ fn cut_exactly<I: Plain>(
   edit ids: [I],
   point_of: pure fn(I) -> Point,
 ) {
+  require ids.size >= 2, xs.size == ids.size, ys.size == ids.size
+
   claim is_permutation(ids, old ids)
 
   middle = ids.size / 2
@@ -242,6 +264,8 @@ fn cut_quickly<I: Plain>(
   edit ids: [I],
   point_of: pure fn(I) -> Point,
 ) -> Bool {
+  require ids.size >= 2 * block_size, xs.size == ids.size, ys.size == ids.size
+
   claim is_permutation(ids, old ids)
 
   middle = ids.size / 2
@@ -251,6 +275,8 @@ fn cut_quickly<I: Plain>(
   var second_marks = List.filled(second.block_count(), Marks { below: 0, near: 0 })
   var guess = Guess.new(first, second), is_found = false
   for _ in 0..most_rounds {
+    invariant first_marks.size == first.block_count() and second_marks.size == second.block_count()
+
     (p, q) = guess.improve(first, second, edit first_marks, edit second_marks) else continue
     cut = joining(point_of(ids[p]), point_of(ids[middle + q]))
     first.sides(cut, first.xs[p], first.ys[p], edit first_marks)
@@ -272,7 +298,7 @@ fn cut_quickly<I: Plain>(
 // Whether the middle site is on the cut. If so, just the front half ends up marked as below.
 fn is_halved<I: Plain>(cut: Line, ids: [I], edit marks: [Marks], point_of: fn(I) -> Point) -> Bool {
   var ties = List<(Point, Int)>(), below = List<Int>()
-  each_near(marks, at => {
+  each_near(marks, ids.size, at => {
     point = point_of(ids[at])
     match cut.side(point) {
       :below => below.push(at)
@@ -287,7 +313,8 @@ fn is_halved<I: Plain>(cut: Line, ids: [I], edit marks: [Marks], point_of: fn(I)
 
 // Marks the least of the tied points until `wanted` are below, if that leaves at least one.
 fn fill_front(edit marks: [Marks], wanted: Int, edit ties: [(Point, Int)]) -> Bool {
-  missing = wanted - marks.sum(each => each.below.count_ones())
+  var missing = wanted
+  for each in marks { missing = subtract_counts(missing, each.below.count_ones()) }
   if not (0 <= missing < ties.size) { return false }
   if missing > 0 { ties.sort() }
   for (_, at) in ties[..missing] { mark_below(edit marks, at) }
@@ -295,6 +322,7 @@ fn fill_front(edit marks: [Marks], wanted: Int, edit ties: [(Point, Int)]) -> Bo
 }
 
 fn mark_below(edit marks: [Marks], at: Int) {
+  if not (0 <= at < marks.size * block_size) { panic("each site has a mark") }
   marks[at / block_size].below |= u64(1) << (at % block_size)
 }
 
@@ -305,9 +333,9 @@ fn swap_to_front<I: Plain>(marks: [Marks], edit xs: [F32], edit ys: [F32], edit 
 
   claim is_permutation(ids, old ids)
 
-  middle = ids.size / 2
-  if ids.size < 32 * least_shared {
-    each_swap(marks, middle, (i, j) => {
+  size = ids.size
+  if size < 32 * least_shared {
+    each_swap(marks, size, (i, j) => {
       invariant is_permutation(ids, old ids)
 
       xs.swap(i, j)
@@ -320,29 +348,30 @@ fn swap_to_front<I: Plain>(marks: [Marks], edit xs: [F32], edit ys: [F32], edit 
 
   // There are too few groups this large to keep the cores busy, so each list gets its own.
   _ = parallel.both_complete(
-    () => each_swap(marks, middle, (i, j) => ids.swap(i, j)),
+    () => each_swap(marks, size, (i, j) => ids.swap(i, j)),
     () => parallel.both_complete(
-      () => each_swap(marks, middle, (i, j) => xs.swap(i, j)),
-      () => each_swap(marks, middle, (i, j) => ys.swap(i, j)),
+      () => each_swap(marks, size, (i, j) => xs.swap(i, j)),
+      () => each_swap(marks, size, (i, j) => ys.swap(i, j)),
     ),
   )
 }
 
-inline fn each_swap(marks: [Marks], middle: Int, swap_sites: fn(Int, Int)) {
-  var front = 0, strays = ~marks[0].below
+inline fn each_swap(marks: [Marks], size: Size, swap_sites: fn(Int, Int)) {
+  middle = size / 2
+  var front = -1, strays = u64(0)
   for back in middle / block_size..marks.size {
     var wanted = marks[back].below & (u64.max_value() <<% max(middle - back * block_size, 0))
     while wanted != 0 {
       while strays == 0 {
         front += 1
-        strays = ~marks[front].below
+        strays = ~(marks.get(front) else panic("half of the sites are marked")).below
       }
 
       for _ in 0..min(strays.count_ones(), wanted.count_ones()) {
-        swap_sites(
-          front * block_size + strays.trailing_zeros(),
-          back * block_size + wanted.trailing_zeros(),
-        )
+        i = front * block_size + strays.trailing_zeros()
+        j = back * block_size + wanted.trailing_zeros()
+        if not (0 <= i < size and j < size) { panic("half of the sites are marked") }
+        swap_sites(i, j)
         (strays, wanted) = (clear_first_set_bit(strays), clear_first_set_bit(wanted))
       }
     }

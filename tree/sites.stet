@@ -4,6 +4,7 @@
 import parallel
 
 import ../geometry/line { Point }
+import ./counts { add_counts }
 import ./measure { Load, Measure }
 import ./sum { Combiner, Sum }
 
@@ -21,7 +22,11 @@ pub trait Id: Plain {
 }
 
 u32 is Id {
-  fn from_number(number: Int) -> u32 { u32(number) }
+  fn from_number(number: Int) -> u32 {
+    if not (0 <= number < 1 << 32) { panic("a u32 numbers the sites of up to 2^31 items") }
+    u32(number)
+  }
+
   fn number(self) -> Int { self }
 }
 
@@ -37,13 +42,13 @@ pub type Sites<T: Owned + Copy> { items: [Item<T>], shared: List<Site<Sum<T>>> }
 pub inline fn Sites.point(self, number: Int) -> Point {
   claim result == @point_of(number)
 
-  if number < @items.size { @items[number].point } else { @shared[number - @items.size].point }
+  if 0 <= number < @items.size { @items[number].point } else { @shared_site(number).point }
 }
 
 pub inline fn Sites.count(self, number: Int) -> Int {
   claim result == @count_of(number)
 
-  if number < @items.size { 1 } else { @shared[number - @items.size].count }
+  if 0 <= number < @items.size { 1 } else { @shared_site(number).count }
 }
 
 pub inline fn Sites.total(self, number: Int) -> Sum<T> {
@@ -52,16 +57,19 @@ pub inline fn Sites.total(self, number: Int) -> Sum<T> {
     measure.of(@count_of(number), result) == @load_of(number, measure).amount
   }
 
-  if number < @items.size {
-    Sum.new(@items[number].value)
-  } else {
-    @shared[number - @items.size].total
-  }
+  if 0 <= number < @items.size { Sum.new(@items[number].value) } else { @shared_site(number).total }
+}
+
+inline fn Sites.shared_site(self, number: Int) -> read Site<Sum<T>> {
+  if not (@items.size <= number < @items.size + @shared.size) { panic("an id is a site's number") }
+  @shared[number - @items.size]
 }
 
 // For reading the ids in order. Their items are all over the list, so this starts loading a later
 // one.
 pub inline fn Sites.number_at<T: Owned + Copy, I: Id>(self, ids: [I], at: Int) -> Int {
+  require 0 <= at < ids.size
+
   if ids.get(at + 64) is some(later) { @items.prefetch(later.number()) }
   ids[at].number()
 }
@@ -126,7 +134,9 @@ pub fn find_sites<T: Owned + Copy, I: Id>(
   items: [Item<T>],
   combiner: Combiner<T>,
 ) -> (Sites<T>, List<I>) {
-  claim result.0.has_all(result.1) and result.0.are_made_by(combiner)
+  require items.size > 0
+
+  claim result.1.size > 0 and result.0.has_all(result.1) and result.0.are_made_by(combiner)
   claim every measure: Measure<T> { result.0.stand_for(result.1, items, measure) }
 
   buckets = sort_into_buckets(items)
@@ -143,6 +153,7 @@ pub fn find_sites<T: Owned + Copy, I: Id>(
   Merged { sites: shared, positions } = take all
   sites = Sites { items, shared }
   ids = numbers_without<T, I>(sites, positions)
+  proof some_site_is_left(sites, ids, items)
   (sites, ids)
 }
 
@@ -174,10 +185,22 @@ fn numbers_without<T: Owned + Copy, I: Id>(sites: Sites<T>, take positions: List
       }
     }
 
-    if ids.swap_remove(at).number() != at { panic("an item is in only one shared site") }
+    if not (0 <= at < ids.size) or ids.swap_remove(at).number() != at {
+      panic("an item is in only one shared site")
+    }
   }
 
   ids
+}
+
+proof fn some_site_is_left<T: Owned + Copy, I: Id>(sites: Sites<T>, ids: [I], items: [Item<T>]) {
+  require items.size > 0, sites.stand_for(ids, items, :count)
+
+  claim ids.size > 0
+
+  point = items[0].point
+  prove items[1..].sum(item => load_of_item(item, :count).at(point)) >= 0
+  prove items.sum(item => load_of_item(item, :count).at(point)) > 0
 }
 
 proof fn all_numbers<T: Owned + Copy, I: Id>(sites: Sites<T>, ids: [I]) {
@@ -229,7 +252,8 @@ fn merge<T: Owned + Copy>(items: [Item<T>], suspects: [Int], combiner: Combiner<
   claim result.is_right(items, combiner)
 
   var merged = Merged<T> {}
-  places = suspects.map(at => (items[at].point, at)).sorted()
+  places =
+    suspects.map(at => (items.get(at)?.point else panic("a mark is of an item"), at)).sorted()
   prove every place in places { items.get(place.1)?.point == place.0 }
   for run in places.chunks_by(place => place.0) {
     invariant merged.is_right(items, combiner)
@@ -276,8 +300,13 @@ const most_buckets = 256
 // `offset` is an item's position in its chunk.
 data Mark { hash: u32, offset: u32 }
 
-// `starts` has where each bucket starts in each chunk's marks.
-type Buckets { count: Size, marks: List<Mark>, starts: List<List<Int>> }
+// Where each bucket starts in a chunk's marks, and then where the last one ends.
+type Starts = [Int; most_buckets + 1]
+
+type BucketCount = Size where 1 <= it <= most_buckets
+
+type Buckets { count: BucketCount, marks: List<Mark>, starts: List<Starts> }
+  claim @starts.size == @marks.size.ceil_div(chunk_size)
 
 fn hash_of(point: Point) -> u64 {
   mixed = (u64.wrap(point.x) *% 0x9e37_79b9_7f4a_7c15).rotate_left(32) +% u64.wrap(point.y)
@@ -285,10 +314,12 @@ fn hash_of(point: Point) -> u64 {
 }
 
 fn sort_into_buckets<T: Owned + Copy>(items: [Item<T>]) -> Buckets {
+  require items.size > 0
+
   chunk_count = items.size.ceil_div(chunk_size)
   count = min(1 << u64(chunk_count - 1).bit_width(), most_buckets)
   var marks = List.filled(items.size, Mark { hash: 0, offset: 0 })
-  var starts = List.filled(chunk_count, List<Int>())
+  var starts = List.filled(chunk_count, [0; most_buckets + 1])
   parallel.each_index(chunk_count, chunk => {
     starts[chunk] =
       mark(items.chunk_up_to(chunk, chunk_size), count, edit marks.chunk_up_to(chunk, chunk_size))
@@ -297,15 +328,25 @@ fn sort_into_buckets<T: Owned + Copy>(items: [Item<T>]) -> Buckets {
   Buckets { count, marks, starts }
 }
 
-fn mark<T: Owned + Copy>(items: [Item<T>], bucket_count: Int, edit marks: [Mark]) -> List<Int> {
-  var starts = List.filled(bucket_count + 1, 0)
+fn mark<T: Owned + Copy>(
+  items: [Item<T>],
+  bucket_count: BucketCount,
+  edit marks: [Mark],
+) -> Starts {
+  require items.size <= chunk_size
+
+  var starts = [0; most_buckets + 1]
   last = u64(bucket_count - 1)
   for item in items { starts[Int(hash_of(item.point) & last)] += 1 }
-  for bucket in 0..bucket_count { starts[bucket + 1] += starts[bucket] }
+  for bucket in 0..bucket_count {
+    starts[bucket + 1] = add_counts(starts[bucket + 1], starts[bucket])
+  }
+
   for offset, item in items {
     hash = hash_of(item.point)
     edit start = starts[Int(hash & last)]
     start -= 1
+    if not (0 <= start < marks.size) { panic("a bucket's marks are in its chunk") }
     marks[start] = Mark { hash: u32(hash >> 32), offset: u32(offset) }
   }
 
@@ -315,7 +356,15 @@ fn mark<T: Owned + Copy>(items: [Item<T>], bucket_count: Int, edit marks: [Mark]
 // The positions of a bucket's items whose hashes pick the same bit of a filter as another's. That
 // includes all that share a point. Hostile points can only add to the ones that are then sorted.
 fn Buckets.suspects(self, bucket: Int) -> List<Int> {
-  size = @starts.sum(starts => starts[bucket + 1] - starts[bucket])
+  proved require 0 <= bucket < @count
+
+  var size = 0
+  for chunk in 0..@starts.size {
+    invariant 0 <= size <= chunk * chunk_size
+
+    size += @marks_of(chunk, bucket).size
+  }
+
   var filter = List.filled(1 << u64(size).bit_width(), u64(0)), repeated = List<u32>()
   last = filter.size - 1
   for chunk in 0..@starts.size {
@@ -342,7 +391,14 @@ fn Buckets.suspects(self, bucket: Int) -> List<Int> {
 }
 
 fn Buckets.marks_of(self, chunk: Int, bucket: Int) -> [Mark] {
-  @marks[chunk * chunk_size..][@starts[chunk][bucket]..@starts[chunk][bucket + 1]]
+  proved require 0 <= chunk < @starts.size and 0 <= bucket < @count
+
+  claim result.size <= chunk_size
+
+  marks = @marks.chunk_up_to(chunk, chunk_size)
+  (start, end) = (@starts[chunk][bucket], @starts[chunk][bucket + 1])
+  if not (0 <= start <= end <= marks.size) { panic("a bucket's marks are in its chunk") }
+  marks[start..end]
 }
 
 inline fn bit_of(hash: u32) -> u64 { u64(1) << Int(hash & 63) }

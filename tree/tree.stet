@@ -14,6 +14,7 @@ import ../geometry/grid { Cell, Grid, cell_at, position_of }
 import ../geometry/hull { Hull }
 import ../geometry/line { Point }
 import ../geometry/sketch { Sides, row_sides }
+import ./counts { add_counts }
 import ./extras { are_extras, count_items, record_counts, sum_at }
 import ./fork { Exact, Fork, Span, is_exact_sketch, is_hull_of, outline_follows_hull, stands_for }
 import ./layout { Layout, halves_part_group, most_leaf_size }
@@ -89,7 +90,7 @@ pub fn Tree.new<T: Owned + Copy, I: Id>(
   (first_leaf, digits) = (layout.first_leaf(), digits_for(sites.largest_count()))
   var forks = List.filled(1 << layout.depth, Fork.blank())
   var exact = List<Box<Exact>?>.filled(forks.size, none)
-  var leaves = List.filled(layout.leaf_count(), Leaf { cells: [0; most_leaf_size] })
+  var leaves = List.filled(2 * (forks.size - first_leaf / 2), Leaf { cells: [0; most_leaf_size] })
   var extras = List.filled(leaves.size * digits, u64(0))
   fill_leaves(
     layout,
@@ -139,10 +140,9 @@ fn fill_leaves<T: Owned + Copy, I: Id>(
   edit extras: [u64],
   plan: ProofOnly<Plan>,
 ) {
-  require leaves.size == layout.leaf_count(),
-    leaves.size == 2 * forks.size,
-    exact.size == forks.size
-  proved require extras.size == leaves.size * digits
+  require leaves.size == 2 * forks.size, exact.size == forks.size
+  proved require leaves.size == layout.leaf_count()
+  require ids.size == layout.site_count, extras.size == leaves.size * digits
   proved require is_plan(plan, layout, sites, ids)
     and every count in plan.counts { 1 <= count <= 1 << digits }
 
@@ -188,7 +188,9 @@ fn fill_pair<T: Owned + Copy, I: Id>(
   edit extras: [u64],
   plan: ProofOnly<Plan>,
 ) -> Box<Exact>? {
-  require 0 <= pair < layout.pair_count(), leaves.size == 2, extras.size % 2 == 0, extras.size < 128
+  proved require 0 <= pair < layout.pair_count()
+  require leaves.size == 2, extras.size % 2 == 0, extras.size < 128
+  require ids.size == layout.site_count
   proved require is_plan(plan, layout, sites, ids)
     and every count in plan.counts { 1 <= count <= 1 << (extras.size / 2) }
 
@@ -196,7 +198,7 @@ fn fill_pair<T: Owned + Copy, I: Id>(
   claim is_pair(plan, pair, fork, result, leaves[0], leaves[1], extras)
 
   spec group = layout.first_leaf() + 2 * pair
-  [start, middle, end] = layout.pair(pair)
+  (start, middle, end) = layout.pair(pair)
   proof pair_bounds(plan, pair)
   points = List.filled_by(end - start, at => sites.point(sites.number_at(ids, start + at)))
   prove points == plan.points[start..end]
@@ -378,7 +380,7 @@ fn whole_of(
     plan.around(2 * group + 1),
     plan.around(group),
   )
-  (fork.counts[0] + fork.counts[1], first + second)
+  (add_counts(fork.counts[0], fork.counts[1]), first + second)
 }
 
 // The number of items in a group.

@@ -12,6 +12,7 @@ import ../geometry/line { Side }
 import ../geometry/margins { margins_hold }
 import ../geometry/narrowing { all_edges_are_narrowed, is_narrowed }
 import ./catch { Catch, Share, group_weight, is_share, share_weight, weights_in }
+import ./counts { add_counts }
 import ./extras { sum_at }
 import ./judging {
   Evidence, Verdicts, Visit, evidence_judges, half_of, half_sides, halves_are_due, is_crossed,
@@ -35,10 +36,10 @@ pub data Work {
 
 pub fn sum_of_work(a: Work, b: Work) -> Work {
   Work {
-    accepted_groups: a.accepted_groups + b.accepted_groups,
-    rejected_groups: a.rejected_groups + b.rejected_groups,
-    opened_groups: a.opened_groups + b.opened_groups,
-    tested_points: a.tested_points + b.tested_points,
+    accepted_groups: add_counts(a.accepted_groups, b.accepted_groups),
+    rejected_groups: add_counts(a.rejected_groups, b.rejected_groups),
+    opened_groups: add_counts(a.opened_groups, b.opened_groups),
+    tested_points: add_counts(a.tested_points, b.tested_points),
   }
 }
 
@@ -234,7 +235,7 @@ inline fn Walk.descend(edit self, tree: Tree, query: Query, edit level: Level) {
   claim @is_sound(tree, query) and @has_gained(old self, tree.plan, query, [])
   claim @next.depth == old @next.depth + 1
 
-  @opened_groups += @next.size()
+  @opened_groups = add_counts(@opened_groups, @next.size())
   @take_level(edit level, @next.depth + 1, tree, query)
   if not level.tangles.is_empty() { @open_tangles(tree, query, level) }
   @open_visits(tree, query, level.visits)
@@ -357,7 +358,8 @@ inline fn Walk.settle_halves(
   proof levels_nest(@next.depth, tree.depth)
   proof whole_groups_gain(chosen, tree.plan, query, side)
   match side {
-    :below if not query.is_split => @rejected_groups += halves.count_ones()
+    :below if not query.is_split =>
+      @rejected_groups = add_counts(@rejected_groups, halves.count_ones())
     :below => add_groups(edit @below.groups, batch, halves)
     :on => add_groups(edit @on.groups, batch, halves)
     :above => add_groups(edit @above.groups, batch, halves)
@@ -670,8 +672,8 @@ inline fn Walk.scan_leaf(edit self, tree: Tree, query: Query, group: Int, edges:
   }
 
   // If the first half is empty, this is a leaf that came a level early, and has been counted.
-  @opened_groups += Int(span.sizes[0] > 0 or group == 1)
-  @tested_points += size
+  @opened_groups = add_counts(@opened_groups, Int(span.sizes[0] > 0 or group == 1))
+  @tested_points = add_counts(@tested_points, size)
   all = low_bits(size)
   (above, on) = judge_sites(tree, query, group, edges, all)
   above_share = Share { leaf, start, sites: above, others: all & ~above }

@@ -2,6 +2,24 @@
 
 part of sketch
 
+spec fn are_positions(points: [Point]) -> Bool {
+  every point in points { is_position(point) }
+}
+
+spec fn Gap.is_in(self, outline: [Point]) -> Bool {
+  0 <= @start < outline.size and 0 <= @furthest < outline.size and 0 <= @end <= outline.size
+}
+
+// Along one axis, a point of a chord is in the grid, so it's less than a grid from any position.
+proof fn offset_is_small(offset: Int, length: Int, along: Int, position: Int, from: Int) {
+  require 0 <= position < 65_536, 0 <= from < 65_536, 0 <= from + length < 65_536
+  require offset == position - from, 0 <= along <= chord_parts
+
+  claim -65_535 * chord_parts <= offset * chord_parts - along * length <= 65_535 * chord_parts
+
+  prove min(length, 0) * chord_parts <= along * length <= max(length, 0) * chord_parts
+}
+
 spec fn is_within(kept: [Point], positions: [Point], blur: Int) -> Bool {
   (every each in kept { positions.has(each) }) and every slope: Slope {
     every position in positions {
