@@ -74,8 +74,10 @@ pub inline fn Sites.number_at<T: Owned + Copy, I: Id>(self, ids: [I], at: Int) -
   ids[at].number()
 }
 
-pub fn Sites.largest_count(self) -> Int {
-  claim result >= 1 and every number: Int { @count_of(number) <= result }
+pub type ItemCount = Int where it > 0
+
+pub fn Sites.largest_count(self) -> ItemCount {
+  claim every number: Int { @count_of(number) <= result }
 
   @shared.max_by(site => site.count)?.count else 1
 }

@@ -46,20 +46,7 @@ pub fn Totals.new(
 
   // A row or a group that has no sites gets a filler, as does a group above the leaves for now.
   // It's from a leaf of its own, since one value may be too large to copy for all of them.
-  stride = max(layout.largest_leaf().ceil_div(row_size), 1)
-  rows = parallel.filled_by(layout.leaf_count() * stride, row => {
-    row_total(layout, sites, row / stride, row % stride, combiner)
-  })
-
-  prove every leaf in 0..layout.leaf_count() {
-    every row in 0..stride {
-      is_row_total(rows[leaf * stride + row], leaf, row, layout, sites)
-    }
-  } by {
-    row_is_found(layout.leaf_count(), stride, leaf, row)
-  }
-
-  proof unfold are_rows(rows, stride, layout, sites)
+  (rows, stride) = row_totals(layout, sites, combiner)
   var groups = parallel.filled_by(
     2 << layout.depth,
     group => first_total(layout, sites, rows, stride, group, combiner),
@@ -74,6 +61,34 @@ pub fn Totals.new(
   }
 
   Totals { combiner, groups, stride, rows, sites, layout: proof_only(layout) }
+}
+
+// Returns the total of each leaf's rows, and how many rows each leaf has.
+fn row_totals<T: Owned + Copy>(
+  layout: Layout,
+  sites: [Sum<T>],
+  combiner: Combiner<T>,
+) -> (List<Sum<T>>, Stride) {
+  require sites.size == layout.site_count
+  proved require combiner.made_all(sites)
+
+  claim are_rows(result.0, result.1, layout, sites) and combiner.made_all(result.0)
+
+  stride = max(layout.largest_leaf().ceil_div(row_size), 1)
+  rows = parallel.filled_by(layout.leaf_count() * stride, row => {
+    row_total(layout, sites, row / stride, row % stride, combiner)
+  })
+
+  prove every leaf in 0..layout.leaf_count() {
+    every row in 0..stride {
+      is_row_total(rows[leaf * stride + row], leaf, row, layout, sites)
+    }
+  } by {
+    row_is_found(layout.leaf_count(), stride, leaf, row)
+  }
+
+  proof unfold are_rows(rows, stride, layout, sites)
+  (rows, stride)
 }
 
 fn first_total<T: Owned + Copy>(
