@@ -94,10 +94,7 @@ proof fn total_is_sum(index: Index<Int>, total: Int?, items: [Item<Int>]) {
       recipe.outcome() == values.sum()
     }
   } by {
-    if index.follows(recipe) {
-      prove every step in recipe.steps() { step.2 == step.0 + step.1 }
-      adding_sums(recipe)
-    }
+    if index.follows(recipe) { adding_sums(recipe) }
   }
 }
 

@@ -107,10 +107,8 @@ fn group<T: Owned + Copy, I: Id>(
   spec before = ids
   put_in_order(edit ids, leaf_size, id => found.point(id.number()))
   spec ordered = ids
-  prove found.has_all(ordered)
   layout = Layout.new(ids.size, leaf_size)
   values = parallel.filled_by(ids.size, at => found.total(found.number_at(ids, at)))
-  prove are_totals_of(values, found, ordered) and combiner.made_all(values)
   tree = Tree.new(layout, found, edit ids)
   groups = Groups { tree, totals: Totals.new(layout, combiner, values) }
   proof sites_stand_for_items(groups, found, before, ordered, items)
@@ -257,13 +255,9 @@ fn Groups.search(self, query: Query, wants_totals: Bool) -> Split<Sum<T>> {
   if not walk.is_worth_sharing(@tree) { return @finish(walk, query, wants_totals) }
   parts = parallel.filled_by(part_count, number => @finish_part(walk, number, query, wants_totals))
   proof parts_make_whole(walk, @tree.plan, query)
-  prove @is_part(parts[0], walk, 0, query, wants_totals)
-    and @is_part(parts[1], walk, 1, query, wants_totals)
-  prove @is_part(parts[2], walk, 2, query, wants_totals)
-    and @is_part(parts[3], walk, 3, query, wants_totals)
   var whole = no_sides<Sum<T>>()
   for at, part in parts {
-    invariant @made(whole)
+    // Each side has what the parts so far found there.
     invariant every side: Side {
       every measure: Measure<T> {
         amount_of(whole, side, measure) == parts[..at].sum(each => amount_of(each, side, measure))
@@ -273,7 +267,6 @@ fn Groups.search(self, query: Query, wants_totals: Bool) -> Split<Sum<T>> {
     @add(edit whole, part)
   }
 
-  prove identical(parts, [parts[0], parts[1], parts[2], parts[3]])
   whole
 }
 

@@ -20,9 +20,6 @@ pub fn left_turning_chain(points: [Point], half: Half) -> List<Point> {
   chain.reserve(min(points.size, 16))
   for at, point in points {
     invariant has_same_ends(chain, points[..at])
-    invariant every corner in chain {
-      every i in at..points.size { precedes(corner, points[i], half) }
-    }
 
     invariant every slope: Slope {
       if facing(slope) == half { reaches_all(chain, slope, points[..at]) }

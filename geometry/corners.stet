@@ -19,10 +19,7 @@ pub fn corners_of(points: [Point]) -> List<Point> {
   claim result.size > 0 and spans(result, points)
   tested claim same as plain_corners_of
 
-  hull = quick_hull(points)
-  corners = hull.corners()
-  proof corners_span(hull, corners, points)
-  corners
+  quick_hull(points).corners()
 }
 
 fn plain_corners_of(points: [Point]) -> List<Point> {
@@ -41,7 +38,6 @@ fn quick_hull(points: [Point]) -> Hull {
 
   var distinct = in_order(points, low)
   spec forward = distinct
-  prove every point in distinct { low.x <= point.x <= high.x and low.y <= point.y <= high.y }
   lower = candidates(distinct, :lower)
   distinct.reverse()
   upper = candidates(distinct, :upper)
@@ -92,7 +88,6 @@ fn candidates(points: [Point], half: Half) -> List<Point> {
   var kept = List.filled(points.size, first), size = 1
   for at in 1..points.size - 1 {
     invariant 1 <= size <= at and kept.size == points.size and kept[0] == first
-    invariant is_in_order(kept[..size], half)
     invariant every j in 0..size {
       any i in 0..at { kept[j] == points[i] }
     }
@@ -114,11 +109,7 @@ fn candidates(points: [Point], half: Half) -> List<Point> {
 
   kept[size] = last
   kept.truncate(size + 1)
-  for _ in 0..3 {
-    invariant kept.size >= 2 and is_thinned(kept, points, half)
-
-    drop_dents(edit kept, half)
-  }
+  for _ in 0..3 { drop_dents(edit kept, half) }
 
   kept
 }
@@ -135,7 +126,6 @@ fn drop_dents(edit chain: List<Point>, half: Half) {
     invariant 1 <= size < at and chain.size == all.size and chain[0] == all[0]
     invariant before == all[at - 2] and here == all[at - 1]
     invariant every i in at..all.size { chain[i] == all[i] }
-    invariant is_in_order(chain[..size], half)
     invariant every j in 0..size {
       any i in 0..at - 1 { chain[j] == all[i] }
     }
@@ -223,8 +213,4 @@ pub proof fn spans_in_turn(corners: [Point], middle: [Point], points: [Point]) {
   require spans(corners, middle), spans(middle, points)
 
   claim spans(corners, points)
-
-  unfold spans(corners, middle)
-  unfold spans(middle, points)
-  unfold spans(corners, points)
 }

@@ -50,9 +50,6 @@ proof fn point_is_near_cell(grid: Grid, position: Point, point: Point, line: Lin
   )
   product_is_bounded(line.a, x_off, grid.x_step() - 1)
   product_is_bounded(line.b, y_off, grid.y_step() - 1)
-  prove line.height(point) - grid.height(line, position) == line.a * x_off + line.b * y_off
-  prove slope.a.abs() == line.a.abs() * grid.x_step()
-    and slope.b.abs() == line.b.abs() * grid.y_step()
 }
 
 spec fn cell_slope(grid: Grid, line: Line) -> Slope {
@@ -64,7 +61,6 @@ proof fn use_margin(grid: Grid, blur: u16, line: Line, cell: Cell) {
 
   claim height_is_right(grid, blur, line, cell)
 
-  unfold margins_hold()
   unfold heights_are_right()
 }
 
@@ -74,7 +70,6 @@ pub proof fn cell_tells_side(grid: Grid, blur: u16, cell: Cell, point: Point) {
   claim tells_side(Frame.new(grid, blur), cell, point)
 
   frame = Frame.new(grid, blur)
-  unfold tells_side(frame, cell, point)
   prove every line: Line {
     (line.height(point) > 0 or not ruler_for(frame, line).says_above(cell))
       and (line.height(point) < 0 or not ruler_for(frame, line).says_below(cell))
@@ -114,14 +109,6 @@ proof fn point_is_near_sketch(
     grid.height(line, position) - grid.height(line, other) == up.height(position) - up.height(other)
       and down.height(other) == -up.height(other)
   }
-
-  prove any cell in sketch.corners {
-    up.height(position) <= up.height(position_of(cell)) + stretch(up, least_blur)
-  }
-
-  prove any cell in sketch.corners {
-    down.height(position) <= down.height(position_of(cell)) + stretch(down, least_blur)
-  }
 }
 
 proof fn read_masks(sides: Sides) {
@@ -153,7 +140,6 @@ proof fn sketch_tells_line(
   claim are_right_sides(sides_for(sketch, frame, line), line, points)
 
   (ruler, sides) = (ruler_for(frame, line), sides_for(sketch, frame, line))
-  unfold sketch.is_near(points, grid, least_blur)
   read_masks(sides)
   prove every cell in sketch.corners {
     grid.has_cell(position_of(cell)) and height_is_right(grid, blur, line, cell)
@@ -200,7 +186,6 @@ proof fn corners_keep_sides(corners: [Point], points: [Point], line: Line) {
     any corner in corners { line.height(point) >= line.height(corner) }
   }
 
-  unfold spans(corners, points)
   prove reaches_all(corners, Slope { a: line.a, b: line.b }, points)
   prove reaches_all(corners, Slope { a: -line.a, b: -line.b }, points)
 }
@@ -217,7 +202,6 @@ pub proof fn sketch_tells_sides(
   spec frame = Frame.new(grid, blur)
   claim tells_sides(sketch, frame, corners)
 
-  unfold tells_sides(sketch, frame, corners)
   prove every line: Line {
     are_right_sides(sides_for(sketch, frame, line), line, corners)
   } by {
@@ -231,12 +215,10 @@ pub proof fn sides_follow_hull(sketch: Sketch, frame: Frame, corners: [Point], p
   claim tells_sides(sketch, frame, points)
 
   unfold tells_sides(sketch, frame, corners)
-  unfold tells_sides(sketch, frame, points)
   prove every line: Line {
     are_right_sides(sides_for(sketch, frame, line), line, points)
   } by {
     corners_keep_sides(corners, points, line)
-    prove are_right_sides(sides_for(sketch, frame, line), line, corners)
   }
 }
 
@@ -246,6 +228,5 @@ pub proof fn reach_follows_hull(sketch: Sketch, frame: Frame, corners: [Point], 
   claim tells_reach(sketch, frame, points)
 
   same_hull(corners, points)
-  unfold tells_reach(sketch, frame, corners)
   unfold tells_reach(sketch, frame, points)
 }

@@ -24,7 +24,6 @@ fn Axis.new(low: Int, high: Int, blur: u16) -> Axis {
 
   shift = shift_for(low, high)
   (step, cells) = (F32(1 << shift), F32((u64(i128(high) - low) >> shift) + 1))
-  prove (step == 1.0) == (shift == 0) by { cases shift }
   stray = F32(Int(blur) + Int(shift > 0))
   rounding = float_error * (cells + stray) + F32(double_error * F64(low).abs()) / step
   Axis { origin: low, step, slack: rounding + stray }

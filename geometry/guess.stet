@@ -224,8 +224,6 @@ inline fn Band.new(cloud: Cloud, marks: [Marks], rank: Int) -> Band {
 
   var band = Band { rank }
   each_near(marks, cloud.xs.size, at => {
-    invariant every position in band.positions { 0 <= position < cloud.xs.size }
-
     if band.size == most_in_band { panic("a band has as many points as were counted") }
     band.positions[band.size] = at
     (band.xs[band.size], band.ys[band.size]) = (F64(cloud.xs[at]), F64(cloud.ys[at]))

@@ -39,6 +39,7 @@ pub fn halve_both<T: Owned>(
   var low = 0, high = first.size, round = 0, rng = random.new(first.size)
   var anchor = point_of(second[second.size / 2])
   loop {
+    // The median is always among the points that are left.
     invariant 0 <= low <= middle < high <= first.size
     invariant is_permutation(first, old first) and is_permutation(second, old second)
 
@@ -102,7 +103,6 @@ fn select<T: Owned>(
 
   var low = 0, high = items.size, budget = 16 * items.size, rng = random.new(items.size)
   while high - low > 4 and budget > 0 {
-    invariant 0 <= low <= n < high <= items.size
     invariant is_permutation(items, old items)
 
     budget -= high - low

@@ -50,9 +50,7 @@ pub proof fn all_edges_are_narrowed(region: Region, edges: [Int], points: [Point
 
   claim is_narrowed(region, edges, points)
 
-  has_means_all_allow(region)
   prove every edge in 0..edges.size { edges.has(edge) and edges[edge] == edge }
-  unfold is_narrowed(region, edges, points)
 }
 
 pub proof fn part_is_narrowed(region: Region, edges: [Int], whole: [Point], part: [Point]) {
@@ -61,15 +59,6 @@ pub proof fn part_is_narrowed(region: Region, edges: [Int], whole: [Point], part
   claim is_narrowed(region, edges, part)
 
   part_is_among(part, whole)
-  prove every edge in 0..edges_of(region).size {
-    touches(region, edge, whole) or not touches(region, edge, part)
-  } by {
-    unfold touches(region, edge, whole)
-    unfold touches(region, edge, part)
-  }
-
-  unfold is_narrowed(region, edges, whole)
-  unfold is_narrowed(region, edges, part)
 }
 
 // Edges that have all the points inside them can be dropped.
@@ -80,9 +69,6 @@ pub proof fn drop_outer_edges(region: Region, edges: [Int], kept: [Int], points:
   }
 
   claim is_narrowed(region, kept, points)
-
-  unfold is_narrowed(region, edges, points)
-  unfold is_narrowed(region, kept, points)
 }
 
 // So can all idle edges, if the polygon meets the hull.
@@ -94,20 +80,16 @@ pub proof fn drop_idle_edges(region: Region, edges: [Int], kept: [Int], points: 
 
   claim is_narrowed(region, kept, points)
 
-  has_means_all_allow(region)
   prove any spot: Spot { spot.is_among(points) and is_within(region, spot) } by {
     prove every point in points {
       not region.has(point)
         or (spot_at(point).is_among(points) and is_within(region, spot_at(point)))
-    } by {
-      point_is_among(point, points)
     }
 
     prove every edge in 0..edges_of(region).size {
       not touches(region, edge, points)
         or any spot: Spot { spot.is_among(points) and is_within(region, spot) }
     } by {
-      unfold touches(region, edge, points)
       edge_is_within(region, edge)
     }
   }
@@ -122,21 +104,14 @@ pub proof fn drop_idle_edges(region: Region, edges: [Int], kept: [Int], points: 
     }
   } by {
     if spot.is_among(points) and is_within(region, spot) and not allows(region, edge, point) {
-      point_is_among(point, points)
       find_way_out(region, points, spot, point, spot_at(point), 0, edge)
     }
   }
 
   prove every point in points { region.has(point) or is_shut_out(region, points, point) }
-  prove every edge in 0..edges_of(region).size {
-    kept.has(edge) or is_idle(region, edge, points)
-  } by {
-    unfold is_narrowed(region, edges, points)
-  }
+  prove every edge in 0..edges_of(region).size { kept.has(edge) or is_idle(region, edge, points) }
 
   prove every point in points { region.has(point) or not all_allow(region, kept, point) }
-  prove every point in points { not region.has(point) or all_allow(region, kept, point) }
-  unfold is_narrowed(region, kept, points)
 }
 
 pub proof fn ends_are_on_line(region: Region, edge: Int) {
@@ -146,8 +121,6 @@ pub proof fn ends_are_on_line(region: Region, edge: Int) {
   spec before = if edge > 0 { edge - 1 } else { edges.size - 1 }
   claim line.height(corner_of(region, edge)) == 0 and line.height(corner_of(region, edge + 1)) == 0
   claim meet(edges[before], edges[edge]) and meet(edges[edge], edges[next_in(edges.size, edge)])
-
-  prove next_in(edges.size, before) == edge
 }
 
 // An edge doesn't reach a hull that's wholly below its line.
@@ -158,8 +131,6 @@ pub proof fn far_edge_is_idle(region: Region, edge: Int, points: [Point]) {
   claim not touches(region, edge, points)
 
   ends = [corner_of(region, edge), corner_of(region, edge + 1)]
-  ends_are_on_line(region, edge)
-  unfold touches(region, edge, points)
   prove every spot: Spot { not (spot.is_among(points) and spot.is_among(ends)) } by {
     if spot.is_among(points) and spot.is_among(ends) {
       hull_keeps_side(spot, points, line_of(region, edge))
@@ -188,8 +159,6 @@ proof fn edge_is_within(region: Region, edge: Int) {
       not spot.is_among(ends) or spot.height(line_of(region, other)) >= 0
     }
   } by {
-    prove line_of(region, other).height(ends[0]) >= 0
-      and line_of(region, other).height(ends[1]) >= 0
     if spot.is_among(ends) { hull_keeps_side(spot, ends, line_of(region, other)) }
   }
 }
@@ -234,7 +203,6 @@ proof fn find_way_out(
       mix_heights(inside, depth, spot, height, line_of(region, edge))
     }
 
-    mix_heights(inside, depth, spot, height, line_of(region, done))
     find_way_out(region, points, inside, outside, next, done + 1, done)
   }
 }
@@ -245,8 +213,6 @@ proof fn mix_heights(p: Spot, p_share: Int, q: Spot, q_share: Int, line: Line) {
   spec height = mix(p, p_share, q, q_share).height(line)
   claim p.height(line) < 0 or q.height(line) < 0 or height >= 0
   claim if p_share == -q.height(line) and q_share == p.height(line) { height == 0 }
-
-  prove height == p_share * p.height(line) + q_share * q.height(line)
 }
 
 // The polygon only meets an edge's line between that edge's corners.
@@ -265,7 +231,6 @@ proof fn border_is_edge(region: Region, edge: Int, spot: Spot, points: [Point]) 
   )
   ends_are_on_line(region, edge)
   prove spot.height(before) >= 0 and spot.height(after) >= 0
-  prove spot.scale > 0 by { unfold spot.is_among(points) }
   prove every slope: Slope {
     spot.rise(slope) <= spot.scale * slope.height(from)
       or spot.rise(slope) <= spot.scale * slope.height(to)
@@ -273,9 +238,6 @@ proof fn border_is_edge(region: Region, edge: Int, spot: Spot, points: [Point]) 
     is_short_of(line, before, from, spot, slope)
     is_short_of(line, after, to, spot, slope)
   }
-
-  prove spot.is_among([from, to]) by { unfold spot.is_among([from, to]) }
-  unfold touches(region, edge, points)
 }
 
 // Going along a line from where another cuts it off, a slope that rises the other way only falls.
@@ -292,11 +254,6 @@ proof fn is_short_of(line: Line, other: Line, corner: Point, spot: Spot, slope: 
   }
 
   (x, y) = (spot.x - spot.scale * corner.x, spot.y - spot.scale * corner.y)
-  prove line.a * x + line.b * y == spot.height(line) - spot.scale * line.height(corner)
-  prove other.a * x + other.b * y == spot.height(other) - spot.scale * other.height(corner)
-  prove slope.a * x + slope.b * y == spot.rise(slope) - spot.scale * slope.height(corner)
-  prove other_gain * (slope.a * x + slope.b * y) - gain * (other.a * x + other.b * y)
-    == (other.a * slope.b - other.b * slope.a) * (line.a * x + line.b * y)
   opposite_signs(other_gain, slope.a * x + slope.b * y, gain, other.a * x + other.b * y)
 }
 

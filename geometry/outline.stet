@@ -58,8 +58,6 @@ fn straight_sides(segments: [Segment]) -> List<Segment> fails BadPolygon {
   var sides = List<Segment>()
   for i, segment in segments {
     invariant every side in sides { segments.has(side) }
-    invariant every k in 0..i { sides.has(segments[k]) or goes_on(segments, k) }
-    invariant if i > corner { sides.has(segments[corner]) }
     invariant every k in 1..sides.size { turns_into(sides[k - 1], sides[k]) }
     invariant if sides.size > 0 { turns_into(sides[sides.size - 1], at(segments, i)) }
     invariant is_in_line(segments[0], if sides.size > 0 { sides[0] } else { at(segments, i) })

@@ -35,13 +35,6 @@ pub fn placement(hull: Hull, region: Region, edges: [Int]) -> Placement {
 
   var crossing = List<Int>()
   for at, edge in edges {
-    invariant crossing.size <= at and every each in crossing { edges.has(each) }
-    invariant every point: Point {
-      every i in 0..at {
-        crossing.has(edges[i]) or not hull.covers(point) or allows(region, edges[i], point)
-      }
-    }
-
     invariant if crossing.size > 0 {
       any point: Point {
         hull.has_corner(point) and not all_allow(region, edges, point)
@@ -76,7 +69,6 @@ fn passes_a_corner(hull: Hull, region: Region, edges: [Int]) -> Bool {
 
     // The two don't meet if an edge between them was left out.
     if next == edge or next != (edge + 1) % all.size { continue }
-    prove next == next_in(all.size, edge) and meet(all[edge], all[next])
     corner = all[edge].end else continue
     if (Wedge { first: all[edge].plane, corner, second: all[next].plane }).misses(hull) {
       return true

@@ -146,5 +146,4 @@ proof fn sides_meet(first: Segment, second: Segment, one: Edge, other: Edge) {
 
   (f, g) = (one.plane.line, other.plane.line)
   prove f.a == first.from.y - first.to.y and f.b == first.to.x - first.from.x
-  prove f.a * g.b - f.b * g.a == g.height(first.from) - g.height(first.to)
 }

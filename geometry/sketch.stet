@@ -33,11 +33,8 @@ pub fn Sketch.of(hull_corners: [Point], grid: Grid) -> (Sketch, u16) {
 
   // Rounding can leave dents.
   if not grid.is_exact() { outline = corners_of(outline) }
-  prove spans(outline, positions)
   spec convex = outline
-  prove are_positions(convex) by { unfold spans(outline, positions) }
   blur = if outline.size > corner_count { simplify(edit outline) } else { 0 }
-  prove is_within(outline, convex, blur)
   sketch = Sketch.with_corners(outline)
   proof near_after_all(sketch, outline, convex, positions, hull_corners, grid, blur)
   (sketch, blur)
@@ -66,6 +63,7 @@ fn simplify(edit outline: List<Point>) -> u16 {
   kept = starts.map(at => outline[at])
   var blur = u16(0), side = 0
   for at, corner in outline {
+    // No corner so far is further out than the kept ones by more than `blur`.
     invariant every slope: Slope {
       every i in 0..at {
         any each in kept {
@@ -94,8 +92,6 @@ fn distance(position: Point, from: Point, to: Point) -> u16 {
   (dx, dy, x, y) = (to.x - from.x, to.y - from.y, position.x - from.x, position.y - from.y)
   along = ((x * dx + y * dy) * chord_parts / max(dx * dx + dy * dy, 1)).clamp(0, chord_parts)
   (x_off, y_off) = (x * chord_parts - along * dx, y * chord_parts - along * dy)
-  proof offset_is_small(x, dx, along, position.x, from.x)
-  proof offset_is_small(y, dy, along, position.y, from.y)
   cells = u16(max(x_off.abs(), y_off.abs()).ceil_div(chord_parts))
   proof near_a_chord(position, from, to, along, x_off, y_off, cells)
   cells
@@ -134,8 +130,6 @@ fn gap_between(outline: [Point], start: Int, end: Int) -> Gap {
   scale = 1.0 / max(dx * dx + dy * dy, 1.0)
   var furthest = start, most = 0.0
   for at in start + 1..end {
-    invariant 0 <= furthest < outline.size
-
     (x, y) = (F64(outline[at].x - from.x), F64(outline[at].y - from.y))
     along = ((x * dx + y * dy) * scale).clamp(0.0, 1.0)
     square = (x - along * dx) * (x - along * dx) + (y - along * dy) * (y - along * dy)
@@ -161,12 +155,7 @@ pub fn Sketch.points(self, frame: Frame) -> List<Point> {
     size -= 1
   }
 
-  points = @corners[..size].map(cell => frame.point_at(cell))
-  prove every k in 0..corner_count {
-    frame.is_at(@corners[k], points[if k < size { k } else { 0 }])
-  }
-
-  points
+  @corners[..size].map(cell => frame.point_at(cell))
 }
 
 // A bit for each point that's surely above a line, and for each that's surely below it.

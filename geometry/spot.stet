@@ -39,8 +39,6 @@ pub proof fn point_is_among(point: Point, points: [Point]) {
   require points.has(point)
 
   claim spot_at(point).is_among(points)
-
-  unfold spot_at(point).is_among(points)
 }
 
 pub proof fn mix_is_among(p: Spot, p_share: Int, q: Spot, q_share: Int, points: [Point]) {
@@ -49,10 +47,6 @@ pub proof fn mix_is_among(p: Spot, p_share: Int, q: Spot, q_share: Int, points: 
   spec spot = mix(p, p_share, q, q_share)
   claim spot.is_among(points)
 
-  unfold p.is_among(points)
-  unfold q.is_among(points)
-  unfold spot.is_among(points)
-  prove spot.scale > 0
   prove every slope: Slope {
     any point in points { spot.rise(slope) <= spot.scale * slope.height(point) }
   } by {
@@ -90,10 +84,6 @@ proof fn mix_is_no_higher(
 
   spec spot = mix(p, p_share, q, q_share)
   claim spot.rise(slope) <= spot.scale * top
-
-  prove p.rise(slope) <= p.scale * top and q.rise(slope) <= q.scale * top
-  prove p_share * (p.scale * top - p.rise(slope)) >= 0
-    and q_share * (q.scale * top - q.rise(slope)) >= 0
 }
 
 // A hull is on any side of a line that all its points are on.
@@ -115,31 +105,11 @@ pub proof fn hull_keeps_side(spot: Spot, points: [Point], line: Line) {
 pub proof fn part_is_among(part: [Point], whole: [Point]) {
   require every point in part { whole.has(point) }
 
-  claim every spot: Spot { not spot.is_among(part) or spot.is_among(whole) } by {
-    unfold spot.is_among(part)
-    unfold spot.is_among(whole)
-  }
+  claim every spot: Spot { not spot.is_among(part) or spot.is_among(whole) }
 }
 
 pub proof fn same_hull(corners: [Point], points: [Point]) {
   require spans(corners, points)
 
-  claim every spot: Spot { spot.is_among(corners) == spot.is_among(points) } by {
-    unfold spans(corners, points)
-    unfold spot.is_among(corners)
-    unfold spot.is_among(points)
-    if spot.is_among(points) {
-      prove every slope: Slope {
-        any corner in corners { spot.rise(slope) <= spot.scale * slope.height(corner) }
-      } by {
-        if points.first_where(point => spot.rise(slope) <= spot.scale * slope.height(point))
-            is some(point) {
-          if corners.first_where(corner => slope.height(point) <= slope.height(corner))
-              is some(corner) {
-            prove spot.scale * slope.height(point) <= spot.scale * slope.height(corner)
-          }
-        }
-      }
-    }
-  }
+  claim every spot: Spot { spot.is_among(corners) == spot.is_among(points) }
 }

@@ -151,8 +151,6 @@ proof fn sites_are_items<T: Owned + Copy>(groups: Groups<T>, items: [Item<T>]) {
     (loads, point) = (groups.loads(Measure<T>.count), points[site])
     unfold groups.stand_for(items)
     prove every load in loads { load.at(point) >= 0 }
-    prove loads[site].at(point) > 0
-    prove loads.sum(load => load.at(point)) > 0
     prove items.map(item => load_of_item(item, Measure<T>.count)).sum(load => load.at(point)) > 0
   }
 }
@@ -221,12 +219,7 @@ proof fn sum_is_total<T: Owned + Copy>(
   if total is some(sum) {
     prove every value: T {
       sum.recipe.values().count_of(value) == values.count_of(value)
-    } by {
-      unfold sum.times(value)
     }
-
-    prove is_permutation(sum.recipe.values(), values)
-    unfold groups.totals.combiner.made(sum)
   } else {
     prove values.size == 0 or values.count_of(values[0]) > 0
   }

@@ -25,7 +25,6 @@ fn row_of_set_bits(byte: u8) -> [u8; 8] {
     }
   }
 
-  proof unfold lists_bits(row, byte)
   row
 }
 
@@ -52,7 +51,6 @@ pub inline fn list_word(bits: u64, base: Size, edit list: [Int], edit count: Int
 
   for byte in 0..8 {
     invariant old count <= count <= old count + 8 * byte
-    invariant list[..count] == (old list)[..old count] + positions_of(bits, base, 8 * byte)
 
     proof next_byte(bits, base, byte, 8)
     list_byte(u8.wrap(bits >> (8 * byte)), base + 8 * byte, edit list, edit count)
@@ -106,6 +104,6 @@ proof fn next_byte(mask: u64, base: Int, byte: Int, end: Int) {
 
   if end > 0 {
     next_byte(mask, base, byte, end - 1)
-    prove has_bit(bits, end - 1) == has_bit(mask, 8 * byte + end - 1) by { cases byte }
+    prove has_bit(bits, end - 1) == has_bit(mask, 8 * byte + end - 1)
   }
 }

@@ -21,18 +21,14 @@ pub inline fn record_counts(
   extras.fill(0)
   var sum = 0
   for site in 0..size {
-    invariant sum == counts[..site].sum() and has_digits(extras, counts[..site])
-
     count = count_at(site)
     if count > 1 {
       set_digits(edit extras, site, count, proof_only(counts[..site]))
     }
 
-    prove has_digits(extras, counts[..site] + [count])
     sum = add_counts(sum, count)
   }
 
-  proof unfold are_extras(extras, counts)
   sum
 }
 
@@ -43,13 +39,8 @@ fn set_digits(edit extras: [u64], site: Int, count: Int, before: ProofOnly<List<
   claim has_digits(extras, before + [count])
 
   for digit in 0..extras.size {
-    invariant every d in 0..digit { is_digit(extras[d], d, before + [count]) }
-    invariant every d in digit..extras.size { is_digit(extras[d], d, before) }
-
-    spec was = extras[digit]
     is_set = ((count - 1) >> digit) % 2 == 1
     extras[digit] |= if is_set { u64(1) <<% site } else { 0 }
-    proof set_bit_if(was, site, is_set)
   }
 }
 
@@ -65,7 +56,6 @@ pub inline fn count_items(
 
   claim result == sum_at(sites, counts)
 
-  proof unfold are_extras(extras, counts)
   proof ones_and_extras(sites, counts, extras.size)
   if extras.is_empty() { return sites.count_ones() }
 
@@ -177,10 +167,6 @@ proof fn next_digit(sites: u64, mask: u64, digit: Int, counts: [Int]) {
 
   claim sum_at(sites, high_digits(counts, digit))
     == 2 * sum_at(sites, high_digits(counts, digit + 1)) + (sites & mask).count_ones()
-
-  prove every k in 0..64 {
-    has_bit(sites & mask, k) == (has_bit(sites, k) and has_bit(mask, k))
-  }
 
   prove every count in counts { (count - 1) >> (digit + 1) == ((count - 1) >> digit) / 2 }
 

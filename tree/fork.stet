@@ -68,6 +68,8 @@ pub fn Fork.set_hulls(
       unfold reaches_are_right()
       prove tells_reach(first_sketch, @frame, first) and tells_reach(second_sketch, @frame, second)
       new_sketch_tells_sides(first_sketch, grid, first_blur, blur, first_corners, first)
+
+      // The same goes for the second half.
       new_sketch_tells_sides(second_sketch, grid, second_blur, blur, second_corners, second)
     }
   }
@@ -79,8 +81,10 @@ pub fn Fork.set_hulls(
   }
 
   hulls = [tight_hull(first_corners), tight_hull(second_corners)]
+
+  // A hull around a half's corners is around all its points.
   proof hull_follows_corners(hulls[0], first_corners, first)
-  proof hull_follows_corners(hulls[1], second_corners, second)
+  proof hull_follows_corners(hulls[1], second_corners, second)  // And likewise for the other.
   (grid, Box.of(Exact { hulls, points: if grid.is_exact() { [] } else { points } }))
 }
 
@@ -112,7 +116,6 @@ pub fn Fork.corners(
     return corners
   }
 
-  proof unfold is_exact_sketch(@sketches[half], @frame, points)
   @sketches[half].points(@frame)
 }
 

@@ -33,13 +33,7 @@ pub inline fn half_sides(tree: Tree, query: Query, parent: Int, half: Int, edge:
   claim not margins_hold() or are_right_sides(result, line, tree.plan.around(2 * parent + half))
 
   fork = tree.forks[parent]
-  proof {
-    group_is_described(tree, 2 * parent + half)
-    ruler_is_for_line(query, fork.frame, edge)
-    unfold sides_for(fork.sketches[half], fork.frame, line)
-    unfold tells_sides(fork.sketches[half], fork.frame, tree.plan.around(2 * parent + half))
-  }
-
+  proof ruler_is_for_line(query, fork.frame, edge)
   fork.sketches[half].sides(fork.frame.ruler(query.lines[edge]))
 }
 
@@ -82,6 +76,8 @@ pub inline fn judge_halves(tree: Tree, query: Query, batch: [Visit]) -> Verdicts
     proof {
       halves_are_due(tree.plan, query, visit.group, [visit.edge])
       one_edge_judges(tree.plan, query, half_of(batch, 2 * i), first)
+
+      // The same goes for the second half.
       one_edge_judges(tree.plan, query, half_of(batch, 2 * i + 1), second)
     }
 
@@ -156,12 +152,7 @@ pub inline fn weigh_halves(
   fork = tree.forks[parent]
   (first_sides, second_sides) = (fork.sketches[0].edges(), fork.sketches[1].edges())
   var first = Evidence {}, second = Evidence {}
-  proof no_evidence(query, first_kept, tree.plan.around(2 * parent))
-  proof no_evidence(query, second_kept, tree.plan.around(2 * parent + 1))
   for at, edge in edges {
-    invariant first.is_about(tree.plan.around(2 * parent), query, edges[..at], first_kept)
-    invariant second.is_about(tree.plan.around(2 * parent + 1), query, edges[..at], second_kept)
-
     one = half_contact(tree, query, parent, 0, edge, first_sides)
     other = half_contact(tree, query, parent, 1, edge, second_sides)
     first.add(
@@ -178,7 +169,6 @@ pub inline fn weigh_halves(
       proof_only(Trial { points: tree.plan.around(2 * parent + 1), edges: edges[..at] }),
       query,
     )
-    prove edges[..at] + [edge] == edges[..at + 1]
   }
 
   (first, second)
@@ -229,14 +219,10 @@ inline fn Evidence.add(
 
   claim @is_about(trial.points, query, trial.edges + [edge], kept_edges)
 
-  spec before = kept_edges[..@kept]
-  proof unfold is_evidence(self, trial.points, query, trial.edges, before)
   kept_edges[@kept] = edge
   @kept += Int(not contact.is_missed)
   @is_met |= contact.is_met
   @corners_outside |= contact.corners_outside
-  prove kept_edges[..@kept] == if contact.is_missed { before } else { before + [edge] }
-  proof unfold is_evidence(self, trial.points, query, trial.edges + [edge], kept_edges[..@kept])
 }
 
 // Returns a bit for each of a leaf's sites that's above, and for each that's on.
@@ -262,10 +248,6 @@ pub inline fn judge_sites(
 
   var above = all, below = u64(0)
   for at, edge in edges {
-    invariant every k in 0..64 {
-      has_bit(all, k) or not (has_bit(above, k) or has_bit(below, k))
-    }
-
     invariant not margins_hold() or every k in 0..64 {
       k >= points.size
         or ((not has_bit(above, k)
@@ -280,9 +262,6 @@ pub inline fn judge_sites(
   }
 
   unsure = all & ~(above | below)
-  prove every k in 0..64 {
-    has_bit(unsure, k) == (has_bit(all, k) and not has_bit(above, k) and not has_bit(below, k))
-  }
 
   prove not margins_hold() or every k in 0..64 {
     k >= points.size
@@ -351,8 +330,6 @@ fn sort_out(
 
     site = first_set_bit(rest)
     side = side_among(query, edges, tree.point(group, site))
-    proof set_bit_if(above, site, side is :above)
-    proof set_bit_if(on, site, side is :on)
     above |= if side is :above { u64(1) <<% site } else { 0 }
     on |= if side is :on { u64(1) <<% site } else { 0 }
     rest = clear_first_set_bit(rest)

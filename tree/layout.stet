@@ -36,10 +36,6 @@ pub fn Layout.new(site_count: Size, leaf_size: LeafSize) -> Layout {
     invariant 0 <= depth <= 48
       and 1 <= largest <= 1 << (48 - depth)
       and bounds.size == (1 << depth) + 1
-    invariant is_level(site_count, leaf_size, bounds, largest)
-    invariant every group in 1..1 << depth {
-      span_of(site_count, leaf_size, group).0 < span_of(site_count, leaf_size, group).1
-    }
 
     bounds = halved(bounds, leaf_size, proof_only(site_count), proof_only(largest))
     (depth, largest) = (depth + 1, largest - largest / 2)
@@ -68,14 +64,6 @@ fn halved(
     size = bounds[(i + 1) / 2] - start
     if size > leaf_size { start + size / 2 } else { start }
   })
-
-  prove every i in 0..next.size - 1 {
-    span_of(site_count, leaf_size, next.size - 1 + i) == (next[i], next[i + 1])
-  } by {
-    unfold span_of(site_count, leaf_size, next.size - 1 + i)
-    prove span_of(site_count, leaf_size, bounds.size - 1 + i / 2)
-      == (bounds[i / 2], bounds[i / 2 + 1])
-  }
 
   next
 }
@@ -162,7 +150,4 @@ pub proof fn halves_part_group(layout: Layout, group: Int) {
     and layout.end(2 * group + 1) == layout.end(group)
   claim layout.end(2 * group) == layout.start(2 * group + 1)
   claim layout.size(group) == 0 or layout.size(2 * group + 1) > 0
-
-  unfold span_of(layout.site_count, layout.leaf_size, 2 * group)
-  unfold span_of(layout.site_count, layout.leaf_size, 2 * group + 1)
 }

@@ -163,14 +163,6 @@ simd fn sort_along(xs: [F32], ys: [F32], edit keys: [u32]) {
   proof permutation_map(keys, unsorted, key => Int(key % most_leaf_size))
 }
 
-proof fn halves_are_reordered<I: Exact>(after: [I], before: [I], middle: Int) {
-  require 0 <= middle <= before.size, after.size == before.size
-  require is_permutation(after[..middle], before[..middle]),
-    is_permutation(after[middle..], before[middle..])
-
-  claim is_permutation(after, before)
-}
-
 proof fn same_items_reordered<I: Exact>(before: [I], order: [Int], after: [I]) {
   require is_permutation(order, range_list(0, before.size)), after.size == order.size
   require every at in 0..after.size {
@@ -180,7 +172,6 @@ proof fn same_items_reordered<I: Exact>(before: [I], order: [Int], after: [I]) {
   claim is_permutation(after, before)
 
   if before.size > 0 {
-    permutation_map(order, range_list(0, before.size), at => before.get(at) else before[0])
     prove identical(order.map(at => before.get(at) else before[0]), after)
     prove identical(range_list(0, before.size).map(at => before.get(at) else before[0]), before)
   }
@@ -223,13 +214,11 @@ inline fn each_half<I: Plain>(
       })
 
       prove is_permutation(first_ids, first_before) and is_permutation(second_ids, second_before)
-      prove first_ids.size == middle and second_ids.size == second_before.size
     })
   }
 
   prove is_permutation(ids[..middle], (old ids)[..middle])
   prove is_permutation(ids[middle..], (old ids)[middle..])
-  proof halves_are_reordered(ids, old ids, middle)
 }
 
 // The floats may have been too coarse, so each half is measured again from a center of its own.
@@ -254,7 +243,6 @@ fn cut_exactly<I: Plain>(
   }
 
   prove ids == places.map(place => place.1) and old ids == unordered.map(place => place.1)
-  proof permutation_map(places, unordered, place => place.1)
 }
 
 // Halves both halves with one line. If no guess is right, it returns false and changes nothing.
@@ -275,8 +263,6 @@ fn cut_quickly<I: Plain>(
   var second_marks = List.filled(second.block_count(), Marks { below: 0, near: 0 })
   var guess = Guess.new(first, second), is_found = false
   for _ in 0..most_rounds {
-    invariant first_marks.size == first.block_count() and second_marks.size == second.block_count()
-
     (p, q) = guess.improve(first, second, edit first_marks, edit second_marks) else continue
     cut = joining(point_of(ids[p]), point_of(ids[middle + q]))
     first.sides(cut, first.xs[p], first.ys[p], edit first_marks)

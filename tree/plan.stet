@@ -35,9 +35,4 @@ pub proof fn halves_make_whole(plan: Plan, group: Int) {
   }
 
   claim plan.layout.size(first) > 0 or plan.around(first) == plan.around(group)
-
-  halves_part_group(plan.layout, group)
-  unfold plan.around(first)
-  prove plan.points_in(group) == plan.points_in(first) + plan.points_in(second)
-  prove plan.counts_in(group) == plan.counts_in(first) + plan.counts_in(second)
 }

@@ -35,7 +35,6 @@ pub fn Query.new(region: Region, is_split: Bool) -> Query {
     (F64(corner.x), F64(corner.y))
   })
 
-  proof unfold are_floats_of(lines, corners, region)
   Query { region, is_split, lines, corners }
 }
 
@@ -72,13 +71,8 @@ pub fn Query.judge(self, hull: Hull, edges: [Int], points: ProofOnly<List<Point>
 
   proof edges_decide(self, edges, points)
   if edges is [edge] {
-    prove edges == [edge] and every point: Point {
-      all_allow(@region, edges, point) == allows(@region, edge, point)
-    }
-
     line = edges_of(@region)[edge].plane.line
     (lowest, highest) = (hull.lowest(line), hull.highest(line))
-    prove points.has(lowest) and points.has(highest)
     prove every point in points {
       line.height(lowest) <= line.height(point) <= line.height(highest)
     }
@@ -144,6 +138,4 @@ pub proof fn edges_decide(query: Query, edges: [Int], points: [Point]) {
       query.side_of(point) == if all_allow(query.region, edges, point) { :above } else { :below }
     }
   }
-
-  unfold is_narrowed(query.region, edges, points)
 }

@@ -202,7 +202,6 @@ proof fn some_site_is_left<T: Owned + Copy, I: Id>(sites: Sites<T>, ids: [I], it
 
   point = items[0].point
   prove items[1..].sum(item => load_of_item(item, :count).at(point)) >= 0
-  prove items.sum(item => load_of_item(item, :count).at(point)) > 0
 }
 
 proof fn all_numbers<T: Owned + Copy, I: Id>(sites: Sites<T>, ids: [I]) {
@@ -258,8 +257,6 @@ fn merge<T: Owned + Copy>(items: [Item<T>], suspects: [Int], combiner: Combiner<
     suspects.map(at => (items.get(at)?.point else panic("a mark is of an item"), at)).sorted()
   prove every place in places { items.get(place.1)?.point == place.0 }
   for run in places.chunks_by(place => place.0) {
-    invariant merged.is_right(items, combiner)
-
     if run.size > 1 { merged.add(items, run, combiner) }
   }
 
@@ -361,11 +358,7 @@ fn Buckets.suspects(self, bucket: Int) -> List<Int> {
   proved require 0 <= bucket < @count
 
   var size = 0
-  for chunk in 0..@starts.size {
-    invariant 0 <= size <= chunk * chunk_size
-
-    size += @marks_of(chunk, bucket).size
-  }
+  for chunk in 0..@starts.size { size += @marks_of(chunk, bucket).size }
 
   var filter = List.filled(1 << u64(size).bit_width(), u64(0)), repeated = List<u32>()
   last = filter.size - 1

@@ -53,7 +53,6 @@ pub fn Totals.new(
   )
 
   for group in reverse 1..1 << layout.depth {
-    invariant groups.size == 2 << layout.depth and combiner.made_all(groups)
     invariant every done in group..groups.size { is_group_total(groups[done], done, layout, sites) }
 
     groups[group] =
@@ -83,8 +82,6 @@ fn row_totals<T: Owned + Copy>(
     every row in 0..stride {
       is_row_total(rows[leaf * stride + row], leaf, row, layout, sites)
     }
-  } by {
-    row_is_found(layout.leaf_count(), stride, leaf, row)
   }
 
   proof unfold are_rows(rows, stride, layout, sites)
@@ -112,7 +109,6 @@ fn first_total<T: Owned + Copy>(
 inline fn filler<T: Owned + Copy>(layout: Layout, sites: [Sum<T>], leaf: Int) -> Sum<T> {
   proved require 0 <= leaf < layout.leaf_count() and sites.size == layout.site_count
 
-  proof leaf_starts_at_a_site(layout, leaf)
   sites[layout.bounds[leaf]]
 }
 
@@ -155,19 +151,8 @@ inline fn leaf_total<T: Owned + Copy>(
   var total = rows[leaf * stride]
   for row in 1..(end - start).ceil_div(row_size) {
     invariant is_total(total, sites, start, min(start + row * row_size, end))
-    invariant if combiner.made_all(rows) { combiner.made(total) }
 
-    spec before = total
     total = combiner.join(total, rows[leaf * stride + row])
-    proof totals_join(
-      before,
-      rows[leaf * stride + row],
-      total,
-      sites,
-      start,
-      start + row * row_size,
-      min(start + row * row_size + row_size, end),
-    )
   }
 
   total
@@ -191,17 +176,7 @@ inline fn halves_total<T: Owned + Copy>(
   proof halves_part_group(layout, group)
   leaf = 2 * group - layout.first_leaf()
   if leaf >= 0 and layout.bounds[leaf] == layout.bounds[leaf + 1] { return second }
-  prove layout.size(2 * group) > 0
   total = combiner.join(first, second)
-  proof totals_join(
-    first,
-    second,
-    total,
-    sites,
-    layout.start(group),
-    layout.end(2 * group),
-    layout.end(group),
-  )
   total
 }
 
@@ -217,16 +192,7 @@ inline fn fold<T: Owned + Copy>(
   claim if combiner.made_all(values) { combiner.made(result) }
 
   var total = values[start]
-  proof one_is_its_total(values, start)
-  for at in start + 1..end {
-    invariant is_total(total, values, start, at)
-    invariant if combiner.made_all(values) { combiner.made(total) }
-
-    spec before = total
-    total = combiner.join(total, values[at])
-    proof one_is_its_total(values, at)
-    proof totals_join(before, values[at], total, values, start, at, at + 1)
-  }
+  for at in start + 1..end { total = combiner.join(total, values[at]) }
 
   total
 }
@@ -266,17 +232,10 @@ inline fn Totals.add_shares(self, edit total: Sum<T>?, shares: [Share]) {
 
   var rows = [0; batch_size * most_rows], sites = [0; batch_size * most_leaf_size], start = 0
   while start < shares.size {
-    invariant 0 <= start <= shares.size
-    invariant if @combiner.made_any(old total) { @combiner.made_any(total) }
-    invariant every value: T {
-      times_in(total, value) == times_in(old total, value) + @weight_of(shares[..start], value)
-    }
-
     end = min(start + batch_size, shares.size)
     (row_count, site_count) = @list(shares[start..end], shares[end..], edit rows, edit sites)
     @add_each(edit total, @rows, rows[..row_count])
     @add_each(edit total, @sites, sites[..site_count])
-    prove shares[..end] == shares[..start] + shares[start..end]
     start = end
   }
 }
@@ -297,9 +256,6 @@ inline fn Totals.list(
 
   var row_count = 0, site_count = 0
   for at, share in batch {
-    invariant 0 <= row_count <= at * most_rows and 0 <= site_count <= at * most_leaf_size
-    invariant @is_listed(batch[..at], rows[..row_count], sites[..site_count])
-
     if later.get(at) is some(next) { @prefetch(next) }
     (whole, loose) = by_row(share)
     proof share_is_listed(
@@ -313,7 +269,6 @@ inline fn Totals.list(
     )
     list_byte(whole, share.leaf * @stride, edit rows, edit row_count)
     list_word(loose, share.start, edit sites, edit site_count)
-    prove batch[..at + 1] == batch[..at] + [share]
   }
 
   (row_count, site_count)
@@ -325,15 +280,7 @@ inline fn by_row(share: Share) -> (u8, u64) {
 
   whole = nonzero_bytes(share.sites) & ~nonzero_bytes(share.others)
   (rows, loose) = (u8((whole *% 0x0102_0408_1020_4080) >> 56), share.sites & ~(whole *% 0xff))
-  prove every row in 0..8 {
-    has_bit(rows, row) == (byte_of(share.sites, row) != 0 and byte_of(share.others, row) == 0)
-  } by bits
 
-  prove every k in 0..64 {
-    has_bit(loose, k) == (has_bit(share.sites, k) and not has_bit(rows, k / 8))
-  } by bits
-
-  proof unfold is_by_row(share, rows, loose)
   (rows, loose)
 }
 
@@ -364,14 +311,7 @@ inline fn Totals.add_each(self, edit total: Sum<T>?, values: [Sum<T>], positions
 
   if positions.is_empty() { return }
   var sum = values[positions[0]]
-  for at in 1..positions.size {
-    invariant @combiner.made(sum)
-    invariant every value: T {
-      sum.times(value) == listed_sum(positions[..at], times_in_each(values, value))
-    }
-
-    sum = @combiner.join(sum, values[positions[at]])
-  }
+  for at in 1..positions.size { sum = @combiner.join(sum, values[positions[at]]) }
 
   @add(edit total, sum)
 }

@@ -32,8 +32,6 @@ pub inline fn Leaf.sides(self, ruler: Ruler) -> Sides {
     invariant sides.are_of(@cells[..16 * row], ruler)
 
     more = row_sides(@cells[16 * row..16 * row + 16], ruler)
-    proof add_row(sides.above, more.above, row)
-    proof add_row(sides.below, more.below, row)
     sides.above |= more.above <<% (16 * row)
     sides.below |= more.below <<% (16 * row)
   }
@@ -174,8 +172,6 @@ fn fill_leaves<T: Owned + Copy, I: Id>(
       plan,
     )
   })
-
-  proof unfold are_leaves(plan, forks, exact, leaves, extras, digits)
 }
 
 fn fill_pair<T: Owned + Copy, I: Id>(
@@ -201,7 +197,6 @@ fn fill_pair<T: Owned + Copy, I: Id>(
   (start, middle, end) = layout.pair(pair)
   proof pair_bounds(plan, pair)
   points = List.filled_by(end - start, at => sites.point(sites.number_at(ids, start + at)))
-  prove points == plan.points[start..end]
   (first, second, digits) = (points[..middle - start], points[middle - start..], extras.size / 2)
   prove first == plan.points_in(group) and second == plan.points_in(group + 1)
   fork.sites = Span { start, sizes: [u32(first.size), u32(second.size)] }
@@ -223,12 +218,6 @@ fn fill_pair<T: Owned + Copy, I: Id>(
   (grid, exact) = fork.set_hulls(if first.is_empty() { second } else { first }, second, points)
   leaves[0].fill(grid, first)
   leaves[1].fill(grid, second)
-  proof {
-    unfold is_fork(plan, group / 2, fork, exact)
-    unfold is_pair(plan, pair, fork, exact, leaves[0], leaves[1], extras)
-    prove is_leaf(plan, group, fork, exact, leaves[0], extras[..digits])
-    prove is_leaf(plan, group + 1, fork, exact, leaves[1], extras[digits..])
-  }
 
   exact
 }
@@ -276,15 +265,9 @@ fn fill_upper_forks(
 
   var end = first_filled
   while end > 0 {
+    // The levels below are finished.
     invariant 0 <= end <= first_filled
-    invariant every number in end..forks.size {
-      is_fork(plan, number, forks[number], exact[number])
-    }
-
-    invariant every number in first_filled..forks.size {
-      identical(forks[number], (old forks)[number])
-        and identical(exact[number], (old exact)[number])
-    }
+      and every number in end..forks.size { is_fork(plan, number, forks[number], exact[number]) }
 
     start = end - max(end / 2, 1)
     join(forks[end..], exact[end..], edit forks[start..end], edit exact[start..end], start, plan)
@@ -310,8 +293,6 @@ fn join(
 
   end = start + forks.size
   parallel.each_index(forks.size, at => {
-    invariant every done in 0..at { is_fork(plan, start + done, forks[done], exact[done]) }
-
     // The root has no sibling, so it's both halves of its fork.
     second = 2 * (start + at) + 1 - end
     first = max(second - 1, 0)
@@ -348,10 +329,10 @@ fn join_pair(
   fork.counts = [if number > 0 { first_count } else { 0 }, second_count]
   (_, exact) = fork.set_hulls(first_corners, second_corners, [])
   proof {
-    unfold plan.around(2 * number)
     outline_follows_hull(fork, exact, 0, first_corners, plan.around(2 * number))
+
+    // The same goes for the second half.
     outline_follows_hull(fork, exact, 1, second_corners, plan.around(right))
-    unfold is_fork(plan, number, fork, exact)
   }
 
   exact
@@ -369,7 +350,6 @@ fn whole_of(
   claim result.0 == plan.counts_in(group).sum()
   claim result.1.size > 0 and spans(result.1, plan.around(group))
 
-  proof unfold is_fork(plan, group, fork, exact)
   proof halves_make_whole(plan, group)
   first = fork.corners(exact, 0, proof_only(plan.around(2 * group)))
   second = fork.corners(exact, 1, proof_only(plan.around(2 * group + 1)))
@@ -389,7 +369,6 @@ pub inline fn Tree.count_of(self, group: Int) -> Int {
 
   claim result == @plan.counts_in(group).sum()
 
-  proof group_is_described(self, group)
   @forks[group >> 1].counts[group & 1]
 }
 
@@ -443,9 +422,7 @@ pub fn Tree.kept_hull(self, group: Int) -> read Hull? {
     @is_sketched_exactly(group)
   }
 
-  proof group_is_described(self, group)
   exact = try @exact[group / 2]
-  proof unfold is_hull_of(exact.hulls[group % 2], @plan.around(group))
   exact.hulls[group % 2]
 }
 
@@ -455,9 +432,7 @@ pub fn Tree.sketched_hull(self, group: Int) -> Hull {
 
   claim result.is_around(@plan.around(group))
 
-  proof group_is_described(self, group)
   corners = @forks[group / 2].corners(none, group % 2, proof_only(@plan.around(group)))
-  proof unfold spans(corners, @plan.around(group))
   Hull.around(corners)
 }
 

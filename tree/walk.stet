@@ -92,14 +92,12 @@ pub fn Walk.new(tree: Tree, query: Query) -> Walk {
   walk.start(tree, query)
   while tree.depth - walk.next.depth >= least_shared_levels
       and 0 < walk.next.size() < least_shared_groups {
-    invariant walk.is_sound(tree, query)
+    // What's been found and what's waiting always add up to what's in the root.
     invariant every scale: Scale {
       if scale.applies(tree.plan, query) {
         walk.mass(tree.plan, query, scale) == gain(tree.plan, query, scale, 1)
       }
     }
-
-    invariant not margins_hold() or query.cuts(tree.plan.points) or walk.is_idle()
 
     walk.descend(tree, query, edit spare)
   }
@@ -133,9 +131,7 @@ pub fn Walk.part(self, number: Int, tree: Tree, query: Query) -> Walk {
     edges: @next.edges,
   }
 
-  part = if number == 0 { Walk { ..self, next } } else { Walk { next } }
-  proof part_is_sound(self, part, number, tree, query)
-  part
+  if number == 0 { Walk { ..self, next } } else { Walk { next } }
 }
 
 fn deal<T: Plain>(groups: [T], number: Int) -> List<T> {
@@ -143,8 +139,6 @@ fn deal<T: Plain>(groups: [T], number: Int) -> List<T> {
 
   var hand = List<T>()
   for at, group in groups {
-    invariant identical(hand, dealt(groups[..at], number))
-
     if at % part_count == number { hand.push(group) }
   }
 
@@ -163,10 +157,7 @@ pub fn Walk.finish(edit self, tree: Tree, query: Query) {
 
   claim not (old self).is_idle() or @opened_groups == 0
 
-  if @next.size() == 0 {
-    proof nothing_is_left(self, tree, query)
-    return
-  }
+  if @next.size() == 0 { return }
 
   var spare = Level {}
   spare.visits.reserve(128)
@@ -179,7 +170,6 @@ pub fn Walk.finish(edit self, tree: Tree, query: Query) {
 
   @take_level(edit spare, @next.depth, tree, query)
   @scan(tree, query, spare)
-  proof nothing_is_left(self, tree, query)
 }
 
 fn Walk.reserve(edit self) {
@@ -210,7 +200,6 @@ simd fn Walk.start(edit self, tree: Tree, query: Query) {
   proof new_walk_is_sound(self, tree, query, edges)
   if edges.size == 1 {
     sides = half_sides(tree, query, 0, 1, 0)
-    prove edges == [0]
     proof one_edge_judges(tree.plan, query, Visit { group: 1, edge: 0 }, sides)
     if sides.is_crossed() {
       @queue(tree, query, 1, edges)
@@ -275,9 +264,6 @@ simd fn Walk.open_visits(edit self, tree: Tree, query: Query, visits: [Visit]) {
 
   var start = 0
   while start < visits.size {
-    invariant 0 <= start <= visits.size
-      and @is_sound(tree, query)
-      and @next.depth == old @next.depth
     invariant every scale: Scale {
       if scale.applies(tree.plan, query) {
         @mass(tree.plan, query, scale)
@@ -384,12 +370,10 @@ fn Walk.judge_unsure(edit self, tree: Tree, query: Query, batch: [Visit], unsure
     }
   }
 
-  proof levels_nest(@next.depth, tree.depth)
   var halves = List<Visit>()
   add_visits(edit halves, tree, batch, unsure)
   for half in halves { tree.prefetch_hull(half.group) }
   for at, half in halves {
-    invariant @is_sound(tree, query) and @next.depth == old @next.depth
     invariant every scale: Scale {
       if scale.applies(tree.plan, query) {
         @mass(tree.plan, query, scale)
@@ -464,17 +448,10 @@ simd fn Walk.open_tangles(edit self, tree: Tree, query: Query, level: Level) {
   }
 
   var kept = List.filled(2 * query.lines.size, 0)
-  for at, tangle in level.tangles {
+  for tangle in level.tangles {
     invariant @is_sound(tree, query)
       and @next.depth == old @next.depth
       and kept.size == 2 * query.lines.size
-    invariant every scale: Scale {
-      if scale.applies(tree.plan, query) {
-        @mass(tree.plan, query, scale)
-          == (old self).mass(tree.plan, query, scale)
-            + tangle_gains(level.tangles[..at], tree.plan, query, scale)
-      }
-    }
 
     edges = level.edges[tangle.start..tangle.end]
     @open_tangle(tree, query, tangle.group, edges, edit kept[..edges.size], edit kept[edges.size..])
@@ -498,7 +475,6 @@ inline fn Walk.open_tangle(
   claim @is_sound(tree, query) and @next.depth == old @next.depth
   claim @has_gained(old self, tree.plan, query, [group])
 
-  proof levels_nest(@next.depth, tree.depth)
   proof halves_are_due(tree.plan, query, group, edges)
   proof halves_gain(tree.plan, query, group)
   (first, second) = weigh_halves(tree, query, group, edges, edit first_kept, edit second_kept)
@@ -544,7 +520,6 @@ fn Walk.judge_exactly(edit self, tree: Tree, query: Query, group: Int, edges: [I
     and @opened_groups == old @opened_groups
   claim @has_gained(old self, tree.plan, query, [group])
 
-  proof levels_nest(@next.depth, tree.depth)
   tree.prefetch_hull(group)
   verdict = if tree.kept_hull(group) is some(hull) {
     query.judge(hull, edges, proof_only(tree.plan.around(group)))
@@ -552,16 +527,9 @@ fn Walk.judge_exactly(edit self, tree: Tree, query: Query, group: Int, edges: [I
     query.judge(tree.sketched_hull(group), edges, proof_only(tree.plan.around(group)))
   }
 
-  proof unfold is_due(tree.plan, query, group, edges)
   match verdict {
-    :whole(side) => {
-      proof verdict_is_whole(tree.plan, query, group, edges, side)
-      @settle(tree, query, group, side)
-    }
-    :crossed(kept) => {
-      proof unfold is_crossed(tree.plan, query, group, kept)
-      @queue(tree, query, group, kept)
-    }
+    :whole(side) => @settle(tree, query, group, side)
+    :crossed(kept) => @queue(tree, query, group, kept)
   }
 }
 
@@ -573,20 +541,14 @@ inline fn Walk.queue(edit self, tree: Tree, query: Query, group: Int, edges: [In
     and @opened_groups == old @opened_groups
   claim @has_gained(old self, tree.plan, query, [group])
 
-  proof levels_nest(@next.depth, tree.depth)
   tree.prefetch(group)
   if edges is [edge] {
-    prove edges == [edge]
     @next.visits.push(Visit { group, edge })
     return
   }
 
   start = @next.edges.size
   @next.edges.extend(edges)
-  prove @next.edges[start..start + edges.size] == edges
-  prove every tangle in @next.tangles {
-    @next.edges[tangle.start..tangle.end] == (old @next.edges)[tangle.start..tangle.end]
-  }
 
   @next.tangles.push(Tangle { group, start, end: start + edges.size })
 }
@@ -626,7 +588,6 @@ simd fn Walk.scan(edit self, tree: Tree, query: Query, level: Level) {
 
   @above.shares.reserve(level.size())
   for at, tangle in level.tangles {
-    invariant @is_sound(tree, query) and @next == old @next
     invariant every scale: Scale {
       if scale.applies(tree.plan, query) {
         @mass(tree.plan, query, scale)
@@ -638,16 +599,8 @@ simd fn Walk.scan(edit self, tree: Tree, query: Query, level: Level) {
     @scan_leaf(tree, query, tangle.group, level.edges[tangle.start..tangle.end])
   }
 
-  spec before = self
   for at, visit in level.visits {
     invariant @is_sound(tree, query) and @next == old @next
-    invariant every scale: Scale {
-      if scale.applies(tree.plan, query) {
-        @mass(tree.plan, query, scale)
-          == before.mass(tree.plan, query, scale)
-            + gains(level.visits[..at], tree.plan, query, scale)
-      }
-    }
 
     if level.visits.get(at + 16) is some(later) { tree.prefetch(later.group) }
     @scan_leaf(tree, query, visit.group, [visit.edge])

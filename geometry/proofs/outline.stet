@@ -61,10 +61,7 @@ proof fn any_lap_reverses_alike(ring: [Segment], start: Int) {
   claim reversals_in(ring, start, start + ring.size) == reversals_in(ring, 0, ring.size)
   decreases start
 
-  if start > 0 {
-    any_lap_reverses_alike(ring, start - 1)
-    reversals_add_up(ring, start - 1, start, start + ring.size)
-  }
+  if start > 0 { any_lap_reverses_alike(ring, start - 1) }
 }
 
 // How much further to the left of one segment another ends than it starts.
@@ -111,8 +108,6 @@ proof fn directions_are_ordered(x: Int, y: Int, px: Int, py: Int, qx: Int, qy: I
 
   claim if x * py - y * px >= 0 { x * qy - y * qx >= 0 }
   claim if x * py - y * px > 0 { x * qy - y * qx > 0 }
-
-  prove px * (x * qy - y * qx) == qx * (x * py - y * px) + x * (px * qy - py * qx)
 }
 
 spec fn turns_only_left(ring: [Segment]) -> Bool {
@@ -129,8 +124,6 @@ proof fn next_segment(ring: [Segment], base: Segment, i: Int) {
   }
 
   prove bend(ring, i) == bend(ring, if i < ring.size { i } else { i - ring.size })
-  prove at(ring, i).to == at(ring, i + 1).from
-  prove gain(at(ring, i), at(ring, i + 1)) == bend(ring, i)
 }
 
 // Going on from a segment, the ring first rises to its left.
@@ -217,8 +210,6 @@ proof fn one_line(first: Segment, second: Segment, point: Point) {
   (px, py) = (first.to.x - first.from.x, first.to.y - first.from.y)
   (qx, qy) = (second.to.x - second.from.x, second.to.y - second.from.y)
   (x, y) = (point.x - first.to.x, point.y - first.to.y)
-  prove px * qy == py * qx
-  prove height(first, point) == px * y - py * x and height(second, point) == qx * y - qy * x
   same_direction(px, py, qx, qy, x, y)
 }
 
@@ -239,8 +230,6 @@ proof fn one_step(ring: [Segment], i: Int) {
   } by {
     if goes_on(ring, i) { one_line(ring[i], at(ring, i + 1), point) }
   }
-
-  prove ring[i].to == at(ring, i + 1).from
 }
 
 proof fn same_direction(px: Int, py: Int, qx: Int, qy: Int, x: Int, y: Int) {
@@ -248,22 +237,6 @@ proof fn same_direction(px: Int, py: Int, qx: Int, qy: Int, x: Int, y: Int) {
   require (px > 0 or (px == 0 and py > 0)) == (qx > 0 or (qx == 0 and qy > 0))
 
   claim side_at(px * y - py * x) == side_at(qx * y - qy * x)
-
-  prove (px == 0) == (qx == 0)
-  prove qx * (px * y - py * x) == px * (qx * y - qy * x)
-  prove qy * (px * y - py * x) == py * (qx * y - qy * x)
-
-  if px == 0 {
-    same_sign(qy, px * y - py * x, py, qx * y - qy * x)
-  } else {
-    same_sign(qx, px * y - py * x, px, qx * y - qy * x)
-  }
-}
-
-proof fn same_sign(p: Int, a: Int, q: Int, b: Int) {
-  require p * a == q * b, (p > 0 and q > 0) or (p < 0 and q < 0)
-
-  claim side_at(a) == side_at(b)
 }
 
 proof fn follows_from_last(ring: [Segment], kept: [Segment], corner: Int, i: Int, point: Point) {

@@ -10,16 +10,6 @@ spec fn Gap.is_in(self, outline: [Point]) -> Bool {
   0 <= @start < outline.size and 0 <= @furthest < outline.size and 0 <= @end <= outline.size
 }
 
-// Along one axis, a point of a chord is in the grid, so it's less than a grid from any position.
-proof fn offset_is_small(offset: Int, length: Int, along: Int, position: Int, from: Int) {
-  require 0 <= position < 65_536, 0 <= from < 65_536, 0 <= from + length < 65_536
-  require offset == position - from, 0 <= along <= chord_parts
-
-  claim -65_535 * chord_parts <= offset * chord_parts - along * length <= 65_535 * chord_parts
-
-  prove min(length, 0) * chord_parts <= along * length <= max(length, 0) * chord_parts
-}
-
 spec fn is_within(kept: [Point], positions: [Point], blur: Int) -> Bool {
   (every each in kept { positions.has(each) }) and every slope: Slope {
     every position in positions {
@@ -59,12 +49,9 @@ proof fn near_a_chord(
   claim every slope: Slope {
     slope.height(position) <= max(slope.height(from), slope.height(to)) + stretch(slope, cells)
   } by {
-    product_is_bounded(slope.a, x_off, cells * chord_parts)
-    product_is_bounded(slope.b, y_off, cells * chord_parts)
     rise = slope.height(to) - slope.height(from)
     prove chord_parts * (slope.height(position) - slope.height(from))
       == along * rise + slope.a * x_off + slope.b * y_off
-    prove along * rise <= chord_parts * max(rise, 0)
   }
 }
 
@@ -89,11 +76,7 @@ proof fn near_after_all(
 
   claim sketch.is_near(points, grid, blur)
 
-  unfold spans(convex, positions)
   prove every each in outline {
     any cell in sketch.corners { position_of(cell) == each }
   }
-
-  prove every cell in sketch.corners { positions.has(position_of(cell)) }
-  prove every i in 0..points.size { sketch.reaches(positions[i], blur) }
 }

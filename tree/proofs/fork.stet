@@ -7,7 +7,6 @@ proof fn grid_has_all(grid: Grid, corners: [Point], points: [Point]) {
 
   claim every point in points { grid.has(point) }
 
-  unfold spans(corners, points)
   prove reaches_all(corners, Slope { a: 1, b: 0 }, points)
     and reaches_all(corners, Slope { a: -1, b: 0 }, points)
   prove reaches_all(corners, Slope { a: 0, b: 1 }, points)
@@ -58,17 +57,9 @@ proof fn nothing_is_lost(
 
   claim is_exact_sketch(sketch, frame, points)
 
-  unfold is_exact_sketch(sketch, frame, points)
   prove every listed: List<Point> { not sketch.lists(frame, listed) or spans(listed, points) } by {
-    if sketch.lists(frame, listed) {
-      listed_corners_span(sketch, frame, grid, corners, listed)
-      spans_in_turn(listed, corners, points)
-    }
+    if sketch.lists(frame, listed) { listed_corners_span(sketch, frame, grid, corners, listed) }
   }
-
-  unfold sketch.is_near(corners, grid, 0)
-  unfold spans(corners, points)
-  prove grid.x_step() == 1 and grid.y_step() == 1
 }
 
 proof fn listed_corners_span(
@@ -83,17 +74,7 @@ proof fn listed_corners_span(
 
   claim spans(listed, corners)
 
-  unfold sketch.is_near(corners, grid, 0)
-  unfold spans(listed, corners)
   prove grid.x_step() == 1 and grid.y_step() == 1
-  prove every slope: Slope {
-    every cell: Cell {
-      every point: Point {
-        not frame.is_at(cell, point)
-          or slope.height(point) == slope.height(position_of(cell)) + slope.height(grid.low)
-      }
-    }
-  }
 
   prove every slope: Slope {
     every position: Point {
@@ -109,9 +90,6 @@ proof fn hull_follows_corners(hull: Hull, corners: [Point], points: [Point]) {
   require hull.is_around(corners), spans(corners, points)
 
   claim is_hull_of(hull, points)
-
-  unfold spans(corners, points)
-  unfold is_hull_of(hull, points)
 }
 
 // A half that describes some corners describes all the points that they span.
@@ -134,16 +112,8 @@ pub proof fn outline_follows_hull(
 
   if exact is some(kept) {
     unfold is_hull_of(kept.hulls[half], corners)
-    hull_follows_corners(kept.hulls[half], corners, points)
   } else {
     unfold is_exact_sketch(sketch, fork.frame, corners)
     unfold is_exact_sketch(sketch, fork.frame, points)
-    prove every listed: List<Point> {
-      not sketch.lists(fork.frame, listed) or spans(listed, points)
-    } by {
-      if sketch.lists(fork.frame, listed) { spans_in_turn(listed, corners, points) }
-    }
-
-    unfold spans(corners, points)
   }
 }

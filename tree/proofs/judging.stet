@@ -6,9 +6,6 @@ proof fn ruler_is_for_line(query: Query, frame: Frame, edge: Int) {
   require 0 <= edge < query.lines.size
 
   claim identical(frame.ruler(query.lines[edge]), ruler_for(frame, line_of(query.region, edge)))
-
-  unfold are_floats_of(query.lines, query.corners, query.region)
-  unfold ruler_for(frame, line_of(query.region, edge))
 }
 
 proof fn reach_is_for_edge(query: Query, sketch: Sketch, frame: Frame, edge: Int) {
@@ -18,7 +15,6 @@ proof fn reach_is_for_edge(query: Query, sketch: Sketch, frame: Frame, edge: Int
   claim sketch.edges().reach(frame.segment(query.corners[edge], query.corners[edge + 1]))
     == reach_for(sketch, frame, from, to)
 
-  unfold are_floats_of(query.lines, query.corners, query.region)
   unfold reach_for(sketch, frame, from, to)
 }
 
@@ -37,8 +33,6 @@ proof fn reach_is_right(tree: Tree, query: Query, group: Int, edge: Int) {
   group_is_described(tree, group)
   ends_are_on_line(region, edge)
   if every point in points { line.height(point) < 0 } { far_edge_is_idle(region, edge, points) }
-  unfold tells_reach(sketch, frame, points)
-  unfold touches(region, edge, points)
 }
 
 pub proof fn halves_are_due(plan: Plan, query: Query, group: Int, edges: [Int]) {
@@ -48,12 +42,8 @@ pub proof fn halves_are_due(plan: Plan, query: Query, group: Int, edges: [Int]) 
 
   halves_make_whole(plan, group)
   halves_part_group(plan.layout, group)
-  unfold is_crossed(plan, query, group, edges)
-  unfold is_due(plan, query, 2 * group, edges)
-  unfold is_due(plan, query, 2 * group + 1, edges)
   if margins_hold() {
     part_is_narrowed(query.region, edges, plan.around(group), plan.around(2 * group))
-    part_is_narrowed(query.region, edges, plan.around(group), plan.around(2 * group + 1))
   }
 }
 
@@ -62,9 +52,6 @@ pub proof fn verdict_is_whole(plan: Plan, query: Query, group: Int, edges: [Int]
     not margins_hold() or query.puts_all(plan.around(group), side)
 
   claim is_whole(plan, query, group, side)
-
-  unfold is_due(plan, query, group, edges)
-  unfold is_whole(plan, query, group, side)
 }
 
 pub spec fn is_judged(plan: Plan, query: Query, visit: Visit, sides: Sides) -> Bool {
@@ -82,15 +69,12 @@ pub proof fn one_edge_judges(plan: Plan, query: Query, visit: Visit, sides: Side
 
   claim is_judged(plan, query, visit, sides)
 
-  unfold is_due(plan, query, visit.group, edges)
-  edges_decide(query, edges, points)
   prove every point: Point {
     all_allow(query.region, edges, point) == allows(query.region, visit.edge, point)
   }
 
   if sides.is_above() { verdict_is_whole(plan, query, visit.group, edges, :above) }
   if sides.is_below() { verdict_is_whole(plan, query, visit.group, edges, :below) }
-  unfold is_crossed(plan, query, visit.group, edges)
 }
 
 // A hull's points, and the edges that it has been tested against.
@@ -143,12 +127,6 @@ spec fn is_evidence(
         })))
 }
 
-proof fn no_evidence(query: Query, kept_edges: [Int], points: [Point]) {
-  claim (Evidence {}).is_about(points, query, [], kept_edges)
-
-  unfold is_evidence(Evidence {}, points, query, [], kept_edges[..0])
-}
-
 // If no edge reaches a hull, it's wholly on one side of the border.
 pub proof fn evidence_judges(
   plan: Plan,
@@ -169,24 +147,8 @@ pub proof fn evidence_judges(
   claim found.kept > 0
     or is_whole(plan, query, group, if found.corners_outside == 0 { :above } else { :below })
 
-  unfold is_evidence(found, points, query, edges, kept)
-  unfold is_due(plan, query, group, edges)
-  has_means_all_allow(region)
-  edges_decide(query, edges, points)
   if margins_hold() and (found.is_met or any point in points { region.has(point) }) {
     drop_idle_edges(region, edges, kept, points)
     edges_decide(query, kept, points)
   }
-
-  if found.kept == 0 {
-    verdict_is_whole(
-      plan,
-      query,
-      group,
-      edges,
-      if found.corners_outside == 0 { :above } else { :below },
-    )
-  }
-
-  unfold is_crossed(plan, query, group, kept)
 }

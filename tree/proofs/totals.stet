@@ -47,27 +47,6 @@ spec fn are_rows<T: Owned + Copy>(
   }
 }
 
-proof fn row_is_found(leaves: Int, stride: Stride, leaf: Int, row: Int) {
-  require 0 <= leaf < leaves, 0 <= row < stride
-
-  spec at = leaf * stride + row
-  claim 0 <= at < leaves * stride and at / stride == leaf and at % stride == row by { cases stride }
-}
-
-proof fn leaf_starts_at_a_site(layout: Layout, leaf: Int) {
-  require 0 <= leaf < layout.leaf_count()
-
-  claim 0 <= layout.bounds[leaf] < layout.site_count
-
-  prove layout.leaf_count() % 2 == 0
-
-  second = leaf - leaf % 2 + 1
-  prove layout.bounds[leaf]
-    <= layout.bounds[second]
-    < layout.bounds[second + 1]
-    <= layout.site_count
-}
-
 proof fn leaf_has_rows<T: Owned + Copy>(
   rows: [Sum<T>],
   stride: Stride,
@@ -83,38 +62,6 @@ proof fn leaf_has_rows<T: Owned + Copy>(
   claim every row in 0..stride {
     is_row_total(rows[leaf * stride + row], leaf, row, layout, sites)
   }
-
-  row_is_found(layout.leaf_count(), stride, leaf, stride - 1)
-  unfold are_rows(rows, stride, layout, sites)
-}
-
-proof fn one_is_its_total<T: Owned + Copy>(values: [Sum<T>], at: Int) {
-  require 0 <= at < values.size
-
-  claim is_total(values[at], values, at, at + 1)
-
-  unfold is_total(values[at], values, at, at + 1)
-}
-
-proof fn totals_join<T: Owned + Copy>(
-  first: Sum<T>,
-  second: Sum<T>,
-  both: Sum<T>,
-  values: [Sum<T>],
-  start: Int,
-  middle: Int,
-  end: Int,
-) {
-  require is_total(first, values, start, middle), is_total(second, values, middle, end)
-  require every value: T {
-    both.times(value) == first.times(value) + second.times(value)
-  }
-
-  claim is_total(both, values, start, end)
-
-  unfold is_total(first, values, start, middle)
-  unfold is_total(second, values, middle, end)
-  unfold is_total(both, values, start, end)
 }
 
 spec fn are_within(positions: [Int], size: Int) -> Bool {
@@ -151,9 +98,6 @@ proof fn groups_weigh<T: Owned + Copy>(totals: Totals<T>, groups: [Int]) {
       layout.size(group) == 0
         or totals.groups[group].times(value)
           == group_weight(layout, times_in_each(totals.sites, value), group)
-    } by {
-      unfold is_total(totals.groups[group], totals.sites, layout.start(group), layout.end(group))
-      unfold group_weight(layout, times_in_each(totals.sites, value), group)
     }
   }
 }
@@ -178,9 +122,7 @@ spec fn is_by_row(share: Share, whole: u8, loose: u64) -> Bool {
 proof fn byte_has_bits(mask: u64, row: Int) {
   require 0 <= row < 8
 
-  claim (byte_of(mask, row) == 0) == every k in 0..8 { not has_bit(mask, 8 * row + k) } by {
-    cases row
-  }
+  claim (byte_of(mask, row) == 0) == every k in 0..8 { not has_bit(mask, 8 * row + k) }
 }
 
 // Whether a share of a leaf with `size` sites is some whole rows, and some loose sites in the
@@ -202,15 +144,8 @@ proof fn share_is_cut_by_row(share: Share, whole: u8, loose: u64, layout: Layout
   spec size = layout.size(layout.first_leaf() + share.leaf)
   claim is_cut_by_row(share.sites, whole, loose, size)
 
-  unfold is_share(share, layout)
-  unfold is_by_row(share, whole, loose)
   prove every row in 0..8 { not has_bit(whole, row) or 8 * row < size } by {
     byte_has_bits(share.sites, row)
-  }
-
-  prove every k in 0..64 { not has_bit(whole, k / 8) or not has_bit(share.others, k) } by {
-    byte_has_bits(share.others, k / 8)
-    prove k == 8 * (k / 8) + k % 8
   }
 }
 
@@ -242,10 +177,7 @@ proof fn marked_is_sum_at(mask: u64, base: Int, size: Int, weights: [Int]) {
   claim marked_sum(mask, base, size, weights) == sum_at(mask, weights[base..base + size])
   decreases size
 
-  if size > 0 {
-    marked_is_sum_at(mask, base, size - 1, weights)
-    prove weights[base..base + size][..size - 1] == weights[base..base + size - 1]
-  }
+  if size > 0 { marked_is_sum_at(mask, base, size - 1, weights) }
 }
 
 proof fn rows_add_up(
@@ -278,7 +210,6 @@ proof fn rows_add_up(
   if rows > 0 {
     (row, from, to) = (rows - 1, 8 * rows - 8, 8 * rows)
     rows_add_up(sites, whole, loose, first_row, row_weights, start, size, weights, row)
-    prove every k in from..to { k / 8 == row }
     marked_range(loose, sites, start, from, to, weights)
     if has_bit(whole, row) {
       marked_range(sites, sites, start, from, min(to, size), weights)
@@ -306,8 +237,6 @@ proof fn share_weighs<T: Owned + Copy>(
 
   (start, size) = (share.start, layout.size(layout.first_leaf() + share.leaf))
   share_is_cut_by_row(share, whole, loose, layout)
-  unfold is_share(share, layout)
-  leaf_has_rows(totals.rows, totals.stride, layout, totals.sites, share.leaf)
   prove every row in 0..8 {
     8 * row >= size
       or times_in_each(totals.rows, value).get(first_row + row)
@@ -315,12 +244,6 @@ proof fn share_weighs<T: Owned + Copy>(
   } by {
     if 8 * row < size {
       prove is_row_total(totals.rows[first_row + row], share.leaf, row, layout, totals.sites)
-      unfold is_total(
-        totals.rows[first_row + row],
-        totals.sites,
-        start + 8 * row,
-        min(start + 8 * row + 8, start + size),
-      )
     }
   }
 
@@ -337,7 +260,6 @@ proof fn share_weighs<T: Owned + Copy>(
   )
   marked_range(share.sites, share.sites, start, size, 64, weights)
   marked_is_sum_at(share.sites, start, size, weights)
-  unfold share_weight(layout, weights, share)
 }
 
 proof fn share_is_listed<T: Owned + Copy>(

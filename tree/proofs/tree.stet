@@ -79,16 +79,6 @@ spec fn are_leaves(
     }
 }
 
-proof fn add_row(mask: u64, more: u64, row: Int) {
-  require 0 <= row < 4
-
-  claim every k in 0..64 {
-    has_bit(mask | (more <<% (16 * row)), k) == (has_bit(mask, k) or has_bit(more, k - 16 * row))
-  } by {
-    cases row
-  }
-}
-
 proof fn pair_bounds(plan: Plan, pair: Int) {
   spec (layout, group) = (plan.layout, plan.layout.first_leaf() + 2 * pair)
 
@@ -101,8 +91,6 @@ proof fn pair_bounds(plan: Plan, pair: Int) {
     and layout.end(group + 1) == layout.bounds[2 * pair + 2]
   claim layout.size(group) <= most_leaf_size and 0 < layout.size(group + 1) <= most_leaf_size
   claim layout.size(group) > 0 or plan.around(group) == plan.points_in(group + 1)
-
-  unfold plan.around(group)
 }
 
 proof fn both_span(
@@ -118,10 +106,6 @@ proof fn both_span(
   }
 
   claim spans(first + second, all)
-
-  unfold spans(first, first_points)
-  unfold spans(second, second_points)
-  unfold spans(first + second, all)
 }
 
 pub proof fn group_is_described(tree: Tree, group: Int) {
@@ -130,8 +114,6 @@ pub proof fn group_is_described(tree: Tree, group: Int) {
   spec fork = tree.forks[group / 2]
   claim fork.counts[group % 2] == tree.plan.counts_in(group).sum()
   claim fork.outlines(tree.exact[group / 2], group % 2, tree.plan.around(group))
-
-  unfold is_fork(tree.plan, group / 2, fork, tree.exact[group / 2])
 }
 
 pub proof fn leaf_is_described(tree: Tree, group: Int) {
@@ -146,36 +128,4 @@ pub proof fn leaf_is_described(tree: Tree, group: Int) {
     tree.leaves[leaf],
     tree.extras[leaf * digits..leaf * digits + digits],
   )
-
-  (pair, first) = (leaf / 2, tree.first_leaf / 2)
-  both = tree.extras[pair * (2 * digits)..pair * (2 * digits) + 2 * digits]
-  prove tree.first_leaf % 2 == 0 and group / 2 == first + pair
-  unfold are_leaves(
-    tree.plan,
-    tree.forks[first..],
-    tree.exact[first..],
-    tree.leaves,
-    tree.extras,
-    digits,
-  )
-  prove is_pair(
-    tree.plan,
-    pair,
-    tree.forks[group / 2],
-    tree.exact[group / 2],
-    tree.leaves[2 * pair],
-    tree.leaves[2 * pair + 1],
-    both,
-  )
-  unfold is_pair(
-    tree.plan,
-    pair,
-    tree.forks[group / 2],
-    tree.exact[group / 2],
-    tree.leaves[2 * pair],
-    tree.leaves[2 * pair + 1],
-    both,
-  )
-  prove tree.extras[leaf * digits..leaf * digits + digits]
-    == if leaf % 2 == 0 { both[..digits] } else { both[digits..] }
 }

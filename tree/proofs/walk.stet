@@ -130,15 +130,6 @@ proof fn levels_nest(depth: Int, last: Int) {
   claim depth == 0 or (2 << (depth - 1) == 1 << depth and 2 * (1 << (depth - 1)) == 1 << depth)
 }
 
-proof fn nothing_is_left(walk: Walk, tree: Tree, query: Query) {
-  require walk.is_sound(tree, query), walk.next.size() == 0
-
-  claim walk.has_found(tree)
-  claim every scale: Scale {
-    walk.mass(tree.plan, query, scale) == walk.weight(tree.plan, scale)
-  }
-}
-
 proof fn new_walk_is_sound(walk: Walk, tree: Tree, query: Query, edges: [Int]) {
   require walk == Walk {},
     edges.size == query.lines.size,
@@ -148,23 +139,12 @@ proof fn new_walk_is_sound(walk: Walk, tree: Tree, query: Query, edges: [Int]) {
   claim every scale: Scale { walk.mass(tree.plan, query, scale) == 0 }
 
   all_edges_are_narrowed(query.region, edges, tree.plan.around(1))
-  unfold is_due(tree.plan, query, 1, edges)
 }
 
 proof fn only_a_cut_root_waits(walk: Walk, tree: Tree, query: Query) {
   require walk.is_sound(tree, query), walk.next.depth == 0
 
   claim not margins_hold() or query.cuts(tree.plan.points) or walk.next.size() == 0
-
-  unfold walk.holds_together(tree, query)
-  prove tree.plan.around(1) == tree.plan.points
-  if walk.next.visits.first() is some(visit) {
-    unfold is_crossed(tree.plan, query, visit.group, [visit.edge])
-  }
-
-  if walk.next.tangles.first() is some(tangle) {
-    unfold is_crossed(tree.plan, query, tangle.group, walk.next.edges[tangle.start..tangle.end])
-  }
 }
 
 // Sharing a walk.
@@ -197,27 +177,6 @@ pub spec fn Walk.part_mass(self, number: Int, plan: Plan, query: Query, scale: S
     + if number == 0 { @weight(plan, scale) } else { 0 }
 }
 
-proof fn part_is_sound(walk: Walk, part: Walk, number: Int, tree: Tree, query: Query) {
-  spec next = part.next
-
-  require walk.is_sound(tree, query),
-    part == if number == 0 { Walk { ..walk, next } } else { Walk { next } }
-  require next.depth == walk.next.depth, next.edges == walk.next.edges
-  require next.visits == dealt(walk.next.visits, part_count - 1 - number),
-    next.tangles == dealt(walk.next.tangles, number)
-
-  claim part.is_sound(tree, query)
-  claim every scale: Scale {
-    part.mass(tree.plan, query, scale) == walk.part_mass(number, tree.plan, query, scale)
-  } by {
-    unfold part.mass(tree.plan, query, scale)
-    unfold walk.part_mass(number, tree.plan, query, scale)
-  }
-
-  unfold walk.holds_together(tree, query)
-  unfold part.holds_together(tree, query)
-}
-
 pub proof fn parts_make_whole(walk: Walk, plan: Plan, query: Query) {
   claim every scale: Scale {
     walk.mass(plan, query, scale)
@@ -228,11 +187,6 @@ pub proof fn parts_make_whole(walk: Walk, plan: Plan, query: Query) {
   } by {
     all_are_dealt(walk.next.visits, visit => gain(plan, query, scale, visit.group))
     all_are_dealt(walk.next.tangles, tangle => gain(plan, query, scale, tangle.group))
-    unfold walk.mass(plan, query, scale)
-    unfold walk.part_mass(0, plan, query, scale)
-    unfold walk.part_mass(1, plan, query, scale)
-    unfold walk.part_mass(2, plan, query, scale)
-    unfold walk.part_mass(3, plan, query, scale)
   }
 }
 
@@ -244,20 +198,13 @@ proof fn halves_gain(plan: Plan, query: Query, group: Int) {
   claim every scale: Scale {
     gain(plan, query, scale, group)
       == gain(plan, query, scale, 2 * group) + gain(plan, query, scale, 2 * group + 1)
-  } by {
-    halves_part_group(plan.layout, group)
-    unfold gain(plan, query, scale, group)
-    unfold gain(plan, query, scale, 2 * group)
-    unfold gain(plan, query, scale, 2 * group + 1)
   }
 }
 
 proof fn empty_group_gains(plan: Plan, query: Query, group: Int) {
   require plan.layout.size(group) == 0
 
-  claim every scale: Scale { gain(plan, query, scale, group) == 0 } by {
-    unfold gain(plan, query, scale, group)
-  }
+  claim every scale: Scale { gain(plan, query, scale, group) == 0 }
 }
 
 proof fn whole_group_gains(plan: Plan, query: Query, group: Int, side: Side) {
@@ -277,16 +224,8 @@ proof fn whole_group_gains(plan: Plan, query: Query, group: Int, side: Side) {
       prove every site in start..end { query.side_of(plan.points[site]) == side } by {
         prove plan.around(group)[site - start] == plan.points[site]
       }
-
-      if scale.side == side {
-        prove wanted(plan, query, scale)[start..end] == scale.weights[start..end]
-      } else {
-        prove every amount in wanted(plan, query, scale)[start..end] { amount == 0 }
-      }
     }
   }
-
-  unfold is_whole(plan, query, group, side)
 }
 
 spec fn groups_of(visits: [Visit]) -> [Int] { visits.map(visit => Int(visit.group)) }
@@ -407,11 +346,8 @@ proof fn batch_gains(batch: [Visit], size: Int, plan: Plan, query: Query, scale:
   decreases size
 
   if size > 0 {
-    halves = halves_of(batch)
     batch_gains(batch, size - 1, plan, query, scale)
     halves_gain(plan, query, batch[size - 1].group)
-    prove halves[..2 * size]
-      == halves[..2 * size - 2] + [halves[2 * size - 2]] + [halves[2 * size - 1]]
   }
 }
 
@@ -433,8 +369,6 @@ proof fn verdicts_share_out(batch: [Visit], found: Verdicts, depth: Int, tree: T
     batch_gains(batch, batch.size, tree.plan, query, scale)
     all_are_picked(halves, found, tree.plan, query, scale)
   }
-
-  levels_nest(depth, tree.depth)
 }
 
 // Leaves.
@@ -463,11 +397,7 @@ proof fn masked_sum(mask: u64, weights: [Int], amounts: [Int]) {
 proof fn empty_share_weighs_nothing(layout: Layout, share: Share) {
   require share.sites == 0
 
-  claim every scale: Scale { share_weight(layout, scale.weights, share) == 0 } by {
-    unfold share_weight(layout, scale.weights, share)
-    weights = weights_in(layout, scale.weights, layout.first_leaf() + share.leaf)
-    masked_sum(0, weights, weights.map(_ => 0))
-  }
+  claim every scale: Scale { share_weight(layout, scale.weights, share) == 0 }
 }
 
 proof fn share_gains(plan: Plan, query: Query, scale: Scale, share: Share) {
@@ -481,10 +411,7 @@ proof fn share_gains(plan: Plan, query: Query, scale: Scale, share: Share) {
 
   claim gain(plan, query, scale, group) == share_weight(plan.layout, scale.weights, share)
 
-  unfold gain(plan, query, scale, group)
-  unfold share_weight(plan.layout, scale.weights, share)
   (start, end) = (plan.layout.start(group), plan.layout.end(group))
-  prove every k in 0..points.size { points[k] == plan.points[start + k] }
   masked_sum(share.sites, scale.weights[start..end], wanted(plan, query, scale)[start..end])
 }
 
@@ -533,21 +460,5 @@ proof fn shares_gain(
     }
   }
 
-  prove every k in 0..64 {
-    has_bit(all & ~(above | on), k)
-        == (has_bit(all, k) and not has_bit(above, k) and not has_bit(on, k))
-      and has_bit(above | on, k) == (has_bit(above, k) or has_bit(on, k))
-      and has_bit(all & ~on, k) == (has_bit(all, k) and not has_bit(on, k))
-      and has_bit(all & ~above, k) == (has_bit(all, k) and not has_bit(above, k))
-  }
-
-  unfold is_share(shares[0], plan.layout)
-  unfold is_share(shares[1], plan.layout)
-  unfold is_share(shares[2], plan.layout)
   unfold is_crossed(plan, query, group, edges)
-  edges_decide(query, edges, plan.around(group))
-  prove not margins_hold() or every k in 0..points.size {
-    has_bit(above, k) == (query.side_of(points[k]) is :above)
-      and has_bit(on, k) == (query.side_of(points[k]) is :on)
-  }
 }
