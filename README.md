@@ -105,7 +105,7 @@ These are proved of the index that you call, for any items, region and line. Mos
 1. If floats put a cell above or below a line by more than their margin, every point that the cell stands for is on that side.
 2. If floats say that a polygon's edge surely meets or surely misses a hull that its line crosses, it does. This takes in the geometry of that one test, as well as its rounding.
 
-The proofs cover calls that return, and are checked for Int values.
+The proofs cover calls that return, and are checked here for Int values. If your claims use them, `stet prove` checks them again in your project, for your own type.
 
 ## What's checked at run time
 
@@ -113,7 +113,7 @@ Each of these panics if it fails. No input is known to make one fail, but that i
 
 - Building and queries check that counts fit in an Int, which would take 2^63 items to break. A query has no other check.
 - Building checks that no item went into two sites, as it combines those that share a point. The proofs of counts and totals rely on that.
-- Building also checks its own bookkeeping as it hashes and halves the points: that the numbers and marks it stored are in range, that it marked half of a group, and that a u32 can number the sites. `stet check` lists these.
+- Building also checks its own bookkeeping as it hashes and halves the points: that the numbers and marks it stored are in range, that it marked half of a group, and that a u32 can number the sites. `stet check -v slant.stet` lists these.
 
 Your own function may panic too, as adding does if a total overflows. The standard library's code isn't covered, nor is running out of memory or stack.
 
