@@ -1,7 +1,7 @@
 #!/bin/sh
-# Adds the package to a new project, as README.md says to, and releases a program that uses it. A
-# caller's release checks the package's generic code again, by other rules than ours does.
-# Run it from the project's top.
+# Adds the package to a new project, as README.md says to, and releases programs that use it. A
+# caller's release checks the package's generic code again, for its own types and by other rules
+# than ours does. Run it from the project's top.
 set -eu
 
 package=$PWD
@@ -14,7 +14,53 @@ stet new "$folder/caller" tool empty
 cd "$folder/caller"
 stet add "$package" local/slant
 
+failed=
+expect_release() {
+  name=$1 first_line=$2
+  stet release && out/main > output && [ "$(head -n 1 output)" = "$first_line" ] ||
+    failed="$failed $name"
+}
+
+as_caller() { sed -E 's|^import (\./)?slant|import local/slant|' "$package/$1"; }
+
 awk '/^```/ { is_code = /stet/; next } is_code' "$package/README.md" > src/main.stet
-stet release
-printf '2 items, total 30\n1 1 1\n2\n' > expected
-out/main | diff expected -
+expect_release readme '2 items, total 30'
+
+as_caller demo/main.stet > src/main.stet
+expect_release records "$(cd "$package" && stet run demo/main.stet | head -n 1)"
+
+# Values that own memory or aren't equal to themselves, each with just one kind of query.
+cat > src/main.stet <<'END'
+import local/slant { Index, Item, Line, Point, Region }
+
+fn joined(take a: List<Text>, b: List<Text>) -> List<Text> { a + b }
+fn larger(a: F64, b: F64) -> F64 { max(a, b) }
+
+fn main() {
+  points = [Point(0, 0), Point(4, 0), Point(0, 4), Point(1, 1)]
+  names = points.map(point => Item<List<Text>> { point, value: ["({point.x}, {point.y})"] })
+  inside = Index<List<Text>>.new(names, joined).total(Region.hull_of(points, :open))
+  sizes = Index<F64>.new(points.map(point => Item { point, value: F64(point.x) }), larger)
+  sides = sizes.split(Line { a: 1, b: 1, c: 4 })
+  Console.print("{(inside.total else []).join(" ")} {sides.on.total else 0.0}")
+}
+END
+expect_release owned '(1, 1) 4'
+
+# A caller whose own claims rely on ours.
+as_caller proved.stet > src/rules.stet
+cat > src/main.stet <<'END'
+import local/slant { Item, Line, Point, Region }
+
+import ./rules { count_above, size_of, split_by, sum_in }
+
+fn main() {
+  items = [Item { point: Point(1, 3), value: 10 }, Item { point: Point(2, 2), value: 20 }]
+  line = Line { a: -1, b: 1, c: 0 }
+  (count, sum) = (count_above(items, line, :open), sum_in(items, Region.above(line, :closed)))
+  Console.print("{size_of(items)} {count} {sum} {split_by(items, line).on.count}")
+}
+END
+expect_release claims '2 1 30 1'
+
+[ -z "$failed" ] || { echo "These callers failed:$failed"; exit 1; }
