@@ -6,7 +6,7 @@ The points are divided by lines into balanced groups, each stored with its conve
 
 ## Using it
 
-Add this folder to your project with `stet add DIR local/slant`.
+Add this folder to your project with `stet add DIR local/slant`. Your first `stet prove` or `stet release` takes a few minutes, since it proves the library's inner rules again for your type of value.
 
 ```stet
 import local/slant { Index, Item, Line, Point, Region }
@@ -91,7 +91,7 @@ These are proved of the index that you call, for any items, region and line. Mos
 - A half-plane has just the points that its inequality allows, open or closed. `Line.through` gives the line through its two points, and `line.side` is exact.
 - If a triangle or a polygon is accepted, its corners go around a convex shape with some area. Its region is then the points on the inner side of each border, and those on a border only if that's closed.
 - The corners of `hull_of` are among your points, and no point is beyond them in any direction.
-- No index is out of range and no arithmetic overflows in this library's own code, apart from the checks listed below. slant.stet says `must only panic explicitly`, so `stet prove` fails if a change adds one that isn't proved.
+- No index is out of range and no arithmetic overflows in this library's own code, apart from the checks listed below. guards/main.stet has `stet prove` enforce that, for Int values. `stet add` doesn't run that proof, so it still lists many of them as unproved guards.
 
 **If the float margins hold:**
 
@@ -113,7 +113,7 @@ Each of these panics if it fails. No input is known to make one fail, but that i
 
 - Building and queries check that counts fit in an Int, which would take 2^63 items to break. A query has no other check.
 - Building checks that no item went into two sites, as it combines those that share a point. The proofs of counts and totals rely on that.
-- Building also checks its own bookkeeping as it hashes and halves the points: that the numbers and marks it stored are in range, that it marked half of a group, and that a u32 can number the sites. `stet check -v slant.stet` lists these.
+- Building also checks its own bookkeeping as it hashes and halves the points: that the numbers and marks it stored are in range, that it marked half of a group, and that a u32 can number the sites. `stet check -v guards/main.stet` lists these.
 
 Your own function may panic too, as adding does if a total overflows. The standard library's code isn't covered, nor is running out of memory or stack.
 

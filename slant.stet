@@ -3,8 +3,6 @@
 
 pub module
 
-must only panic explicitly
-
 part proofs/slant
 
 import parallel
