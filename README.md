@@ -32,7 +32,7 @@ fn main() {
 }
 ```
 
-Values may be of any type that can be copied. They're combined by a named function of yours, whose result mustn't depend on order or grouping: a sum of integers, a maximum or a union, say. It's also used to total all the items as the index is built, so choose a type in which that fits. demo/main.stet is a longer example.
+Values may be of any type that can be copied. They're combined by a named function of yours, whose result mustn't depend on order or grouping: a sum of integers, a maximum or a union, say. It's also used to total each group as the index is built, so choose a type that can hold the total of any set of your items, even if all of them together cancel out. demo/main.stet is a longer example.
 
 | Call | What it returns |
 |-|-|
@@ -98,14 +98,16 @@ These are proved of the index that you call, for any items, region and line. Mos
 - `count` and `total` count exactly the items for which `region.has` is true.
 - `split` counts each item once, on its own side.
 - A total is what your function gives for the values of just the counted items, each once, in some order and grouping. It's none only if there are none. That the order doesn't matter is up to your function. For adding Ints, the total is proved to be their sum.
-- A group is never opened if its items are all inside a region, all outside a half-plane, or all below, on or above a split's line.
+- A group is never opened if its items are all inside a region, all outside a half-plane, or all below, on or above a split's line. That's proved of every group, but your own proofs can only use it for the index as a whole.
 
 **The float margins are the step that isn't proved,** since the prover can't follow the roundings. Claims name it `margins_hold()`, and geometry/margins.stet spells out its two parts:
 
 1. If floats put a cell above or below a line by more than their margin, every point that the cell stands for is on that side.
 2. If floats say that a polygon's edge surely meets or surely misses a hull that its line crosses, it does. This takes in the geometry of that one test, as well as its rounding.
 
-The proofs cover calls that return, and are checked here for Int values. If your claims use them, `stet prove` checks them again in your project, for your own type.
+Both parts are about the code in geometry/frame.stet and geometry/sketch.stet. A slip there could make counts wrong while `stet prove` still passed, and only the tests would catch it.
+
+The proofs cover calls that return, and are checked here for Int values. Those that your claims use are checked again in your project, for your own type.
 
 ## What's checked at run time
 
@@ -127,3 +129,4 @@ Your own function may panic too, as adding does if a total overflows. The standa
 - Answers and `work` are those of plain/, a simple version of the index, on all of bench/scatter.stet.
 - The code for over 2^31 items runs only on small inputs, with that limit lowered. It's proved like the rest.
 - Calls end, and pass the checks above.
+- Programs that use the library can be released, with Ints, records, lists or floats as values, and with claims of their own. slow/callers.sh tries that.
