@@ -1,21 +1,27 @@
 # Notes
 
 ## Open questions
-- **When is a group "wholly outside" a polygon?** Here, when its hull shares no point of the plane with the polygon. A small triangle can lie inside a hull and miss all of its points, and no hull can show that, so such a group is opened. For a half-plane the two readings agree.
-- **What does "balanced" count, when items share a point?** Here, distinct points. No line can part items at the same point, so they're combined once, as the index is built. Each still counts as an item in every answer.
-- **Is a corner between an open and a closed border inside?** Here, no: a point on any open border is left out.
-- **Is a triangle or a polygon with no area a region?** Here it's refused, since its borders lie on each other and may disagree about the same points.
+None.
 
 ## Rules that must always hold
-1. A region's count and total are what a full scan of my items would give.
-2. A point on a border is counted if I asked for that border closed, and isn't if I asked for it open, however large the numbers are.
+1. The count and total of a region, a lasso or a selection are what a full scan of my items would give. Each item is taken once, however many laps or shapes cover it.
+2. A point on a border is counted if I asked for that border closed, and isn't if I asked for it open, however large the numbers are. All of a lasso's path is its border, even where it runs through the inside.
 3. The two sides of a line and the points on it account for every item once.
-4. A group that's wholly inside or wholly outside my region is never opened, and the work that's reported is the work that was done.
+4. A group that's settled is never opened, and the work that's reported is the work that was done. A group is judged by its hull:
+   - A region settles a group that's wholly inside or wholly outside it.
+   - A lasso settles a group whose hull its path misses. If the path never crosses, touches or retraces itself, it also settles one that's wholly inside or wholly outside, even where the path grazes it.
+   - A selection settles a group if the shapes that settle it alone decide it, whatever the others hold.
 5. Every group is divided by a line into balanced halves, so no layout of points makes one straight border cross most of a large index's groups.
-6. A shape that isn't a convex polygon is refused, and never answered as if it were some other shape.
+6. A polygon that isn't convex is refused, and never answered as if it were some other shape. A lasso is refused only if its path is empty or lies on one line.
 
 ## Other rules
+- A group is wholly outside a shape when its hull shares no point of the plane with it. A small triangle can lie inside a hull and miss all of its points, and that group is opened.
+- Balance counts distinct points. Items that share a point are combined once, as the index is built, and each still counts as an item in every answer.
+- A polygon's corner between an open and a closed border is outside it.
+- A triangle or a polygon with no area is refused.
 - A line whose a and b are both 0 is allowed. Every point is then on the same side of it, by how 0 compares with c.
 - If a polygon's corner is repeated in a row, the border of its last copy is the one that counts.
+- A lasso's point that's repeated in a row, or its first point given again at the end, doesn't count as the path touching itself.
 - A group of at most 64 distinct points isn't divided, and opening it tests them all.
+- A selection's work counts each group and each point once, however many shapes look at it.
 - A line's `a` and `b` may be as large as the difference of two Ints, and `c` may be any i128 but the least.
