@@ -8,6 +8,7 @@ part proofs/slant
 import parallel
 
 import ./geometry/half_plane
+import ./geometry/lasso as lassos
 import ./geometry/line as lines
 import ./geometry/margins
 import ./geometry/outline
@@ -32,6 +33,8 @@ pub type SamePoint = lines.SamePoint
 pub type Border = half_plane.Border
 pub type Region = regions.Region
 pub type BadPolygon = outline.BadPolygon
+pub type Lasso = lassos.Lasso
+pub type BadLasso = lassos.BadLasso
 pub type Item<T: Owned + Copy> = sites.Item<T>
 pub type Work = walks.Work
 pub type Recipe<T: Owned + Copy> = sums.Recipe<T>

@@ -78,7 +78,7 @@ fn straight_sides(segments: [Segment]) -> List<Segment> fails BadPolygon {
 }
 
 // A corner that's repeated in a row makes no segment.
-fn segments_between(corners: [(Point, Border)]) -> List<Segment> {
+pub fn segments_between(corners: [(Point, Border)]) -> List<Segment> {
   claim result == sides_between(corners) and is_ring(result)
 
   var segments = List<Segment>()
