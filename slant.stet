@@ -13,6 +13,7 @@ import ./geometry/line as lines
 import ./geometry/margins
 import ./geometry/outline
 import ./geometry/region as regions
+import ./geometry/selection as selections
 import ./tree/counts { add_counts, subtract_counts }
 import ./tree/layout { Layout, LeafSize }
 import ./tree/measure { Load, Measure, is_same_load, same_load_anywhere }
@@ -35,6 +36,8 @@ pub type Region = regions.Region
 pub type BadPolygon = outline.BadPolygon
 pub type Lasso = lassos.Lasso
 pub type BadLasso = lassos.BadLasso
+pub type Shape = selections.Shape
+pub type Selection = selections.Selection
 pub type Item<T: Owned + Copy> = sites.Item<T>
 pub type Work = walks.Work
 pub type Recipe<T: Owned + Copy> = sums.Recipe<T>
