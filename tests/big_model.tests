@@ -81,19 +81,25 @@ pub fn hull_sides(points: [Point]) -> List<(Point, Point)> {
   })
 }
 
-// Whether the points' hull shares any point of the plane with a region.
-pub fn hull_meets(points: [Point], region: [Bound]) -> Bool {
-  if points.any(point => region.all(bound => bound.allows(point))) { return true }
-  if region.any(bound => not points.any(point => bound.allows(point))) { return false }
-
-  // The bounds along the axes close off the ends of a hull that has no area.
-  box = [(1, 0), (0, 1), (-1, 0), (0, -1)].map(((a, b)) => Bound {
+// The bounds along the axes close off the ends of a hull that has no area.
+fn box_around(points: [Point]) -> List<Bound> {
+  [(1, 0), (0, 1), (-1, 0), (0, -1)].map(((a, b)) => Bound {
     a: Integer.from_int(a),
     b: Integer.from_int(b),
     c: Integer.from_i128(points.map(p => i128(a) * p.x + i128(b) * p.y).min() else 0),
     is_strict: false,
   })
+}
 
-  bounds = hull_sides(points).map(((from, to)) => left_of(from, to)) + box + region
+pub fn segment_bounds(from: Point, to: Point) -> List<Bound> {
+  box_around([from, to]) + [left_of(from, to), left_of(to, from)]
+}
+
+// Whether the points' hull shares any point of the plane with a region.
+pub fn hull_meets(points: [Point], region: [Bound]) -> Bool {
+  if points.any(point => region.all(bound => bound.allows(point))) { return true }
+  if region.any(bound => not points.any(point => bound.allows(point))) { return false }
+
+  bounds = hull_sides(points).map(((from, to)) => left_of(from, to)) + box_around(points) + region
   eliminated(tightest(eliminated(bounds))).all(bound => bound.allows(Point(0, 0)))
 }
