@@ -66,6 +66,15 @@ pub fn Hull.corners(self) -> List<Point> {
   if @upper.size > 2 { @lower + @upper[1..@upper.size - 1] } else { @lower }
 }
 
+// Its least and its greatest point.
+pub fn Hull.ends(self) -> (Point, Point) { (@lower[0], @upper[0]) }
+
+// Three corners that aren't in line, unless the hull is a segment or a point.
+pub fn Hull.triangle(self) -> (Point, Point, Point)? {
+  chain = if @lower.size > 2 { @lower[..] } else { @upper[..] }
+  if chain.size > 2 { (chain[0], chain[1], chain[2]) } else { none }
+}
+
 // Returns a corner that's as far above the line as any point in the hull.
 pub fn Hull.highest(self, line: Line) -> Point {
   claim @has_corner(result)

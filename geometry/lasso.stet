@@ -26,3 +26,7 @@ pub fn Lasso.has(self, point: Point) -> Bool {
   if @legs.any(leg => leg.has(point)) { return @border is :closed }
   @legs.sum(leg => leg.laps_around(point)) != 0
 }
+
+// The rest aren't methods, since the package's callers would see those.
+pub fn legs_of(lasso: Lasso) -> [Leg] { lasso.legs }
+pub fn is_closed(lasso: Lasso) -> Bool { lasso.border is :closed }
