@@ -19,6 +19,7 @@ import ./tree/layout { Layout, LeafSize }
 import ./tree/measure { Load, Measure, is_same_load, same_load_anywhere }
 import ./tree/order { put_in_order }
 import ./tree/query { Query }
+import ./tree/selecting { Selected, select }
 import ./tree/sites { Id, Sites, find_sites, load_of_item }
 import ./tree/sum as sums { Combiner, Sum, times_in, times_in_each }
 import ./tree/totals { Totals }
@@ -202,6 +203,32 @@ pub fn Index.split(self, line: Line) -> Split<T> {
   proof sides_have_all(@points(), line)
   sides.below.count = subtract_counts(@size(), add_counts(sides.on.count, sides.above.count))
   sides
+}
+
+// Counts the items in a selection, without combining their values.
+pub fn Index.count_selection(self, selection: Selection) -> Count {
+  groups = @groups else return Count {}
+  Selected { found, work } = select(groups.tree, selection)
+  Count { count: found.count(groups.tree), work }
+}
+
+// Counts the items in a selection, and combines their values.
+pub fn Index.total_selection(self, selection: Selection) -> Answer<T> {
+  groups = @groups else return Answer { count: 0, total: none, work: Work {} }
+  Selected { found, work } = select(groups.tree, selection)
+  Tally { count, total } =
+    take bare(Tally { count: found.count(groups.tree), total: groups.totals.of(found) })
+  Answer { count, total, work }
+}
+
+// Counts the items in a lasso, without combining their values.
+pub fn Index.count_lasso(self, lasso: Lasso) -> Count {
+  @count_selection(Selection.new(:lasso(lasso)))
+}
+
+// Counts the items in a lasso, and combines their values.
+pub fn Index.total_lasso(self, lasso: Lasso) -> Answer<T> {
+  @total_selection(Selection.new(:lasso(lasso)))
 }
 
 // A region's items are found as `above`. Those below are never counted.

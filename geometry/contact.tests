@@ -28,8 +28,8 @@ fn expect_matches_model(from: Point, to: Point, points: [Point]) {
     :entered
   }
 
-  expect contact(Leg { from, to }, Hull.around(points)) == expected
-  huge = Leg { from: stretched(from), to: stretched(to) }
+  expect contact(Leg(from, to), Hull.around(points)) == expected
+  huge = Leg(stretched(from), stretched(to))
   expect contact(huge, Hull.around(points.map(stretched))) == expected
 }
 
@@ -56,8 +56,8 @@ test "a leg that stops short of a large hull, on it or inside it is told apart" 
   for x in 0..1999 {
     // This is the middle of one of the hull's sides.
     (middle, from) = (Point(2 * x + 1, x * x + (x + 1) * (x + 1)), Point(2 * x + 1, -5))
-    expect contact(Leg { from, to: Point(middle.x, middle.y - 1) }, hull) is :missed
-    expect contact(Leg { from, to: middle }, hull) is :grazed
-    expect contact(Leg { from, to: Point(middle.x, middle.y + 1) }, hull) is :entered
+    expect contact(Leg(from, Point(middle.x, middle.y - 1)), hull) is :missed
+    expect contact(Leg(from, middle), hull) is :grazed
+    expect contact(Leg(from, Point(middle.x, middle.y + 1)), hull) is :entered
   }
 }

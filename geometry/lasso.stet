@@ -19,7 +19,7 @@ pub fn Lasso.new(path: [Point], border: Border) -> Lasso fails BadLasso {
   sides = segments_between(path.map(point => (point, border)))
   first = sides.first() else fail :no_area
   if path.all(point => turn(first.from, first.to, point) is :on) { fail :no_area }
-  Lasso { legs: sides.map(side => Leg { from: side.from, to: side.to }), border }
+  Lasso { legs: sides.map(side => Leg(side.from, side.to)), border }
 }
 
 pub fn Lasso.has(self, point: Point) -> Bool {

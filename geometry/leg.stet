@@ -1,8 +1,14 @@
-// One straight piece of a lasso's path, in exact arithmetic.
+// One straight piece of a lasso's path.
 
-import ./line { Point, turn }
+import ./frame { FloatLine }
+import ./line { Point, joining, turn }
 
-pub data Leg { from: Point, to: Point }
+// `line` is for estimates. Everything else here is exact.
+pub type Leg { pub readonly from: Point, pub readonly to: Point, pub readonly line: FloatLine }
+
+pub fn Leg.new(from: Point, to: Point) -> Leg {
+  Leg { from, to, line: FloatLine.of(joining(from, to)) }
+}
 
 pub fn Leg.has(self, point: Point) -> Bool { is_between(@from, @to, point) }
 

@@ -55,3 +55,6 @@ pub fn Selection.has(self, point: Point) -> Bool {
 
   is_selected
 }
+
+// This isn't a method, since the package's callers would see that.
+pub fn steps_of(selection: Selection) -> [Step] { selection.steps }

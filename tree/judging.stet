@@ -17,7 +17,7 @@ import ../geometry/placement { all_allow, allows }
 import ../geometry/sketch { Edges, Sides, Sketch }
 import ./layout { halves_part_group }
 import ./plan { Plan, halves_make_whole }
-import ./query { Query, are_floats_of, edges_decide }
+import ./query { Query, Verdict, are_floats_of, edges_decide }
 import ./tree { Tree, group_is_described, leaf_is_described }
 
 // A group that one edge crosses, which is the usual case.
@@ -223,6 +223,31 @@ inline fn Evidence.add(
   @kept += Int(not contact.is_missed)
   @is_met |= contact.is_met
   @corners_outside |= contact.corners_outside
+}
+
+// Judges one group by itself, as a selection needs, given the edges that may cross it.
+pub simd fn judge_group(tree: Tree, query: Query, group: Int, edges: [Int]) -> Verdict {
+  if edges is [edge] {
+    sides = half_sides(tree, query, group / 2, group % 2, edge)
+    if sides.is_above() { return :whole(:above) }
+    if sides.is_below() { return :whole(:below) }
+    if sides.is_crossed() { return :crossed([edge]) }
+  } else {
+    var first = List.filled(edges.size, 0), second = List.filled(edges.size, 0)
+    both = weigh_halves(tree, query, group / 2, edges, edit first, edit second)
+    (found, kept) = if group % 2 == 0 { (both.0, first[..]) } else { (both.1, second[..]) }
+    if found.kept == 0 {
+      return :whole(if found.corners_outside == 0 { :above } else { :below })
+    }
+
+    if found.is_met { return :crossed(kept[..found.kept]) }
+  }
+
+  if tree.kept_hull(group) is some(hull) {
+    query.judge(hull, edges, proof_only(tree.plan.around(group)))
+  } else {
+    query.judge(tree.sketched_hull(group), edges, proof_only(tree.plan.around(group)))
+  }
 }
 
 // Returns a bit for each of a leaf's sites that's above, and for each that's on.

@@ -436,6 +436,15 @@ pub fn Tree.sketched_hull(self, group: Int) -> Hull {
   Hull.around(corners)
 }
 
+// One of a group's points.
+pub fn Tree.corner(self, group: Int) -> Point {
+  proved require @has_group(group)
+
+  if @kept_hull(group) is some(hull) { return hull.ends().0 }
+  fork = @forks[group / 2]
+  fork.frame.point_at(fork.sketches[group % 2].corners[0])
+}
+
 // The exact point of a site in a group that's a leaf.
 pub fn Tree.point(self, group: Int, site: Int) -> Point {
   proved require @has_leaf(group) and 0 <= site < @plan.layout.size(group)
