@@ -1,11 +1,16 @@
 import random
 import sim
 
+import ./geometry/hull { Hull }
+import ./geometry/lasso { legs_of }
+import ./geometry/selection { Action }
+import ./geometry/trail { Trail }
 import ./plain/group { Group }
 import ./plain/site { sites_of }
 import ./plain/search as plain { search }
-import ./tests/big_model { Bound, hull_meets, hull_sides, left_of }
+import ./tests/big_model { Bound, hull_meets, hull_sides, left_of, segment_bounds }
 import ./tests/layouts { Plot, random_point }
+import ./tests/path_model as model { legs_in, path_has, place_of, random_points }
 
 // On a small grid, generated points often repeat, line up or lie on a border.
 type Small = Int where -5 <= it <= 5
@@ -316,4 +321,188 @@ test "just the groups that a border crosses are opened, among thousands of point
   set_time_limit(120s)
   var rng = random.new(1)
   expect_matches_model(each(Plot.all), 4500, each(1, usual_leaf_size), edit rng)
+}
+
+// A shape on a small grid, as the models see it.
+type Figure = path(List<Point>, Border) | convex(List<(Point, Point)>, Border)
+
+fn random_figure(edit rng: random.Rng, reach: Int) -> Figure {
+  (simple, border) =
+    (model.random_simple_path(edit rng, rng.below(12), reach), Border.all[rng.below(2)])
+  match rng.below(5) {
+    0 => :convex(rng.sample(hull_sides(simple), 1), border)
+    1 => :convex(hull_sides(simple), border)
+    2 => :path(simple + random_points(edit rng, rng.between(1, 4), reach), border)
+    else => :path(simple, border)
+  }
+}
+
+fn Figure.shape(self, move: fn(Point) -> Point) -> Shape {
+  match self {
+    :path(path, border) => :lasso(Lasso.new(path.map(move), border))
+    :convex([(p, q)], border) => :region(Region.above(Line.through(move(p), move(q)), border))
+    :convex(sides, border) => :region(Region.polygon(sides.map(side => move(side.0)), border))
+  }
+}
+
+// Whether it has all of the points' hull or none of it. A path that isn't simple may leave a hull
+// that it meets undecided, so there the lasso is asked what it finds by itself.
+fn Figure.verdict(self, points: [Point]) -> Bool? {
+  match self {
+    :convex(sides, border) => {
+      bounds = sides.map(((p, q)) => left_of(p, q, border))
+      if points.all(point => bounds.all(bound => bound.allows(point))) { return true }
+      if hull_meets(points, bounds) { none } else { false }
+    }
+    :path(path, border) => {
+      if model.meetings(path, points).is_empty() {
+        return path_has(path, border, place_of(points[0]))
+      }
+
+      if model.is_simple(path) { return model.simple_verdict(path, border, points) }
+      work = numbered(points, usual_leaf_size).count_lasso(Lasso.new(path, border)).work
+      if work.opened_groups > 0 { none } else { work.accepted_groups > 0 }
+    }
+  }
+}
+
+// Tries every guess at what the undecided shapes hold.
+fn settled_by(actions: [Action], verdicts: [Bool?]) -> Verdict {
+  outcomes = List.filled_by(1 << actions.size, guess => {
+    var is_selected = false
+    for at, action in actions {
+      is_in = verdicts[at] else ((guess >> at) % 2 == 1)
+      if action is :add and is_in { is_selected = true }
+      if (action is :cut and is_in) or (action is :keep and not is_in) { is_selected = false }
+    }
+
+    is_selected
+  })
+
+  if not outcomes.has(false) { :accept } else if outcomes.has(true) { :open } else { :reject }
+}
+
+fn random_actions(count: Size, edit rng: random.Rng) -> List<Action> {
+  List.filled_by(count, at => if at == 0 { Action.add } else { Action.all[rng.below(3)] })
+}
+
+fn selection_of(actions: [Action], shapes: [Shape]) -> Selection {
+  var selection = Selection.new(shapes[0])
+  for at in 1..shapes.size {
+    selection = match actions[at] {
+      :add => selection.add(shapes[at])
+      :cut => selection.cut(shapes[at])
+      :keep => selection.keep(shapes[at])
+    }
+  }
+
+  selection
+}
+
+fn groups_in(index: Index<List<Int>>) -> Nest {
+  nest_of(index.groups?.tree else panic("it has items"), 1)
+}
+
+test "a selection matches a scan, and opens just the groups that aren't settled" (seed: Int) {
+  set_time_limit(120s)
+  var rng = random.new(seed)
+  reach = rng.between(2, 6)
+  actions = random_actions(max(rng.between(-1, 5), 1), edit rng)
+  figures = actions.map(_ => random_figure(edit rng, reach))
+  grid = random_points(edit rng, rng.between(1, 60), reach)
+  (is_row, leaf_size) = (rng.below(4) == 0, [1, 2, 3, 5, usual_leaf_size][rng.below(5)])
+  scale = [1, 100_003, Int.max_value() / 8][rng.below(3)]
+  points = grid.map(point => Point(scale * point.x, if is_row { scale } else { scale * point.y }))
+  shapes = figures.map(figure => figure.shape(point => Point(scale * point.x, scale * point.y)))
+  (index, selection) = (numbered(points, leaf_size), selection_of(actions, shapes))
+
+  answer = index.total_selection(selection)
+  expect_scan(points, answer.count, answer.total, point => {
+    alone = [Point(point.x / scale, point.y / scale)]
+    settled_by(actions, figures.map(figure => figure.verdict(alone))) is :accept
+  })
+
+  work = model_work(groups_in(index), group => {
+    small = group.map(point => Point(point.x / scale, point.y / scale))
+    settled_by(actions, figures.map(figure => figure.verdict(small)))
+  })
+
+  expect answer.work == work
+  expect index.count_selection(selection) == Count { count: answer.count, work }
+}
+
+// Corners are mostly the data's own points, so that some are always too close to call.
+fn random_path(points: [Point], size: Size, edit rng: random.Rng) -> List<Point> {
+  far = Point(Int.wrap(rng.next()) >> rng.below(32), Int.wrap(rng.next()) >> rng.below(32))
+  path = rng.sample(points, size) + [far]
+  if rng.below(2) == 0 { path } else { path.sorted() }
+}
+
+// It uses no floats, and nothing that was found for a larger group.
+fn exact_verdict(lasso: Lasso, points: [Point]) -> Bool? {
+  var trail = Trail.new(lasso).narrowed(points[0], legs_of(lasso))
+  trail.judge(Hull.around(points))
+}
+
+fn expect_lassos_match(layout: Plot, size: Size, leaf_size: LeafSize, edit rng: random.Rng) {
+  var points = List.filled_by(size, _ => random_point(layout, edit rng))
+  points.append(rng.sample(points, size / 10))
+  index = numbered(points, leaf_size)
+  actions = random_actions(rng.between(1, 3), edit rng)
+  lassos = actions.map(_ => {
+    Lasso.new(random_path(points, rng.between(8, 30), edit rng), Border.all[rng.below(2)])
+  })
+
+  selection = selection_of(actions, lassos.map(lasso => Shape.lasso(lasso)))
+  answer = index.total_selection(selection)
+  expect_scan(points, answer.count, answer.total, point => selection.has(point))
+  expect answer.work == model_work(groups_in(index), group => {
+    settled_by(actions, lassos.map(lasso => exact_verdict(lasso, group)))
+  })
+
+  // A region finds the same groups in a selection as it does alone.
+  region = Region.hull_of(random_path(points, 5, edit rng), Border.all[rng.below(2)])
+  (alone, selected) = (index.total(region), index.total_selection(Selection.new(:region(region))))
+  expect_scan(points, selected.count, selected.total, point => region.has(point))
+  expect selected.work == alone.work
+}
+
+test "floats change no lasso's answer or work, in any layout" (seed: Int) {
+  set_time_limit(120s)
+  var rng = random.new(seed)
+  layout = Plot.all[rng.below(Plot.all.size)]
+  expect_lassos_match(layout, rng.between(50, 300), rng.between(1, 20), edit rng)
+}
+
+test "floats change no lasso's answer or work, among thousands of points" {
+  set_time_limit(120s)
+  var rng = random.new(1)
+  expect_lassos_match(each(Plot.all), each(515, 3000), usual_leaf_size, edit rng)
+}
+
+test "a lasso opens no group whose hull its path misses, in any layout" (seed: Int) {
+  set_time_limit(120s)
+  var rng = random.new(seed)
+  layout = Plot.all[rng.below(Plot.all.size)]
+  points = List.filled_by(60, _ => random_point(layout, edit rng))
+  (index, path) = (numbered(points, 4), random_path(points, 4, edit rng))
+  legs = legs_in(path).map(((from, to)) => segment_bounds(from, to))
+  most = model_work(groups_in(index), group => {
+    if legs.any(leg => hull_meets(group, leg)) { :open } else { :reject }
+  })
+
+  work = index.count_lasso(Lasso.new(path, Border.all[rng.below(2)])).work
+  expect work.opened_groups <= most.opened_groups and work.tested_points <= most.tested_points
+}
+
+test "several cores can build on one selection and ask about it at once" {
+  var rng = random.new(1)
+  points = random_points(edit rng, 300, 50)
+  index = numbered(points, 4)
+  shapes = List.filled_by(16, _ => Shape.lasso(Lasso.new(rng.sample(points, 9), :closed)))
+  first = Selection.new(shapes[0])
+  answers = parallel.filled_by(shapes.size, at => index.total_selection(first.cut(shapes[at])))
+  for at, answer in answers {
+    expect_scan(points, answer.count, answer.total, p => shapes[0].has(p) and not shapes[at].has(p))
+  }
 }
