@@ -35,13 +35,13 @@ fn Oval.at(self, along: F64, across: F64) -> Point {
   Point((@x + u * cos - v * sin).to_int_clamped(), (@y + u * sin + v * cos).to_int_clamped())
 }
 
-fn cluster_point(edit rng: random.Rng) -> Point {
+pub fn cluster_point(edit rng: random.Rng) -> Point {
   (along, across) = rng.normal32_pair()
   clusters[rng.below(clusters.size)].at(F64(along), F64(across))
 }
 
 // One item in a hundred shares the point of an earlier one.
-fn scatter(size: Size, edit rng: random.Rng) -> List<Item<Int>> {
+pub fn scatter(size: Size, edit rng: random.Rng) -> List<Item<Int>> {
   var items = List<Item<Int>>()
   items.reserve_exact(size)
   for i in 0..size {
