@@ -13,6 +13,8 @@ pub simd fn follow(trail: Trail, tree: Tree, group: Int) -> (Trail, Bool?) {
   (frame, sketch) = (tree.forks[group / 2].frame, tree.forks[group / 2].sketches[group % 2])
   outline = sketch.edges()
   var legs = List<Leg>(), is_entered = false
+  legs.reserve(trail.legs.size)
+  tree.prefetch_hull(group)
   for leg in trail.legs {
     sides = sketch.sides(frame.ruler(leg.line))
     if sides.is_above() or sides.is_below() { continue }
@@ -40,6 +42,7 @@ pub simd fn follow(trail: Trail, tree: Tree, group: Int) -> (Trail, Bool?) {
 pub simd fn sites_within(trail: Trail, tree: Tree, group: Int, all: u64) -> u64 {
   (frame, leaf) = (tree.forks[group / 2].frame, tree.leaves[group - tree.first_leaf])
   var sides = List<Sides>()
+  sides.reserve(trail.legs.size)
   for leg in trail.legs { sides.push(leaf.sides(frame.ruler(leg.line))) }
 
   var within = u64(0), rest = all
