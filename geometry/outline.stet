@@ -131,7 +131,7 @@ pub spec fn sides_between(corners: [(Point, Border)]) -> [Segment] {
   range_list(0, corners.size).map(i => side_from(corners, i)).filter(side => side.from != side.to)
 }
 
-spec fn side_from(corners: [(Point, Border)], i: Int) -> Segment {
+pub spec fn side_from(corners: [(Point, Border)], i: Int) -> Segment {
   (from, border) = corners.get(i) else (Point(0, 0), Border.closed)
   Segment { from, to: (corners.get(i + 1) else corners.get(0))?.0 else from, border }
 }

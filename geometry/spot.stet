@@ -13,6 +13,11 @@ pub spec fn spot_at(point: Point) -> Spot { Spot { x: point.x, y: point.y, scale
 pub spec fn Spot.height(self, line: Line) -> Int { line.a * @x + line.b * @y - line.c * @scale }
 pub spec fn Spot.rise(self, slope: Slope) -> Int { slope.a * @x + slope.b * @y }
 
+// This is `scale` times the true cross product.
+pub spec fn Spot.cross(self, from: Point, to: Point) -> Int {
+  (to.x - from.x) * (@y - @scale * from.y) - (to.y - from.y) * (@x - @scale * from.x)
+}
+
 // Whether it's in the points' hull, which means that it's higher than them all on no slope.
 pub spec fn Spot.is_among(self, points: [Point]) -> Bool {
   opaque
