@@ -441,7 +441,7 @@ fn random_path(points: [Point], size: Size, edit rng: random.Rng) -> List<Point>
 // It uses no floats, and nothing that was found for a larger group.
 fn exact_verdict(lasso: Lasso, points: [Point]) -> Bool? {
   var trail = Trail.new(lasso).narrowed(points[0], legs_of(lasso))
-  trail.judge(Hull.around(points))
+  trail.judge(Hull.around(points), proof_only(points))
 }
 
 fn expect_lassos_match(layout: Plot, size: Size, leaf_size: LeafSize, edit rng: random.Rng) {

@@ -18,6 +18,10 @@ fn can_be_parted(from: Point, to: Point, points: [Point]) -> Bool {
   }))
 }
 
+fn contact_with(leg: Leg, points: [Point]) -> Contact {
+  contact(leg, Hull.around(points), proof_only(points))
+}
+
 fn expect_matches_model(from: Point, to: Point, points: [Point]) {
   if from == to { return }
   expected: Contact = if not hull_meets(points, segment_bounds(from, to)) {
@@ -28,9 +32,9 @@ fn expect_matches_model(from: Point, to: Point, points: [Point]) {
     :entered
   }
 
-  expect contact(Leg(from, to), Hull.around(points)) == expected
+  expect contact_with(Leg(from, to), points) == expected
   huge = Leg(stretched(from), stretched(to))
-  expect contact(huge, Hull.around(points.map(stretched))) == expected
+  expect contact_with(huge, points.map(stretched)) == expected
 }
 
 test "every leg on a small grid is judged rightly against a point, a segment or a polygon" {
@@ -52,12 +56,13 @@ test "any leg is judged rightly against any hull, with small or huge coordinates
 }
 
 test "a leg that stops short of a large hull, on it or inside it is told apart" {
-  hull = Hull.around(List.filled_by(2000, x => Point(2 * x, 2 * x * x)))
+  points = List.filled_by(2000, x => Point(2 * x, 2 * x * x))
+  hull = Hull.around(copy points)
   for x in 0..1999 {
     // This is the middle of one of the hull's sides.
     (middle, from) = (Point(2 * x + 1, x * x + (x + 1) * (x + 1)), Point(2 * x + 1, -5))
-    expect contact(Leg(from, Point(middle.x, middle.y - 1)), hull) is :missed
-    expect contact(Leg(from, middle), hull) is :grazed
-    expect contact(Leg(from, Point(middle.x, middle.y + 1)), hull) is :entered
+    expect contact(Leg(from, Point(middle.x, middle.y - 1)), hull, proof_only(points)) is :missed
+    expect contact(Leg(from, middle), hull, proof_only(points)) is :grazed
+    expect contact(Leg(from, Point(middle.x, middle.y + 1)), hull, proof_only(points)) is :entered
   }
 }

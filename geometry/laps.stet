@@ -64,11 +64,22 @@ pub proof fn gain_is_a_meeting(from: Point, to: Point, start: Spot, end: Point) 
   claim meeting(from, to, start, end).is_among([from, to])
 
   gain_straddles(from, to, start, end)
+  straddling_segments_meet(from, to, start, end)
+}
+
+// Two segments meet if each has its ends on both sides of the other's line.
+pub proof fn straddling_segments_meet(from: Point, to: Point, start: Spot, end: Point) {
+  require start.scale > 0, straddle(start.cross(from, to), cross(from, to, end))
+  require not agree(start.cross(end, from), start.cross(end, to))
+
+  claim meeting(from, to, start, end).is_among([from, to])
+
   (at_from, at_to) = (start.cross(end, from), start.cross(end, to))
   (at_start, at_end) = (start.cross(from, to), cross(from, to, end))
   prove at_start - start.scale * at_end == at_to - at_from
   prove at_start * end.x - at_end * start.x == at_to * from.x - at_from * to.x
   prove at_start * end.y - at_end * start.y == at_to * from.y - at_from * to.y
+  scaling_keeps_order(start.scale, at_end, 0)
   same_mix(start, at_start, spot_at(end), at_end, spot_at(from), at_from, spot_at(to), at_to)
   point_is_among(from, [from, to])
   point_is_among(to, [from, to])
@@ -166,9 +177,10 @@ proof fn balance_at(y: Int, from: Level, to: Level, start: Level, end: Level) {
   product_sign(from.area, to.y - y)
 }
 
-spec fn agree(a: Int, b: Int) -> Bool { (a > 0 and b > 0) or (a < 0 and b < 0) }
+// Whether both are positive, or both are negative.
+pub spec fn agree(a: Int, b: Int) -> Bool { (a > 0 and b > 0) or (a < 0 and b < 0) }
 
-proof fn product_sign(a: Int, b: Int) {
+pub proof fn product_sign(a: Int, b: Int) {
   claim (a * b > 0) == agree(a, b) and (a * b < 0) == agree(a, -b)
 }
 

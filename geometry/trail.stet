@@ -37,10 +37,12 @@ pub fn Trail.verdict(self) -> Bool? {
 
 // The same, after dropping the legs that miss the hull. It's none if the path enters the hull, or
 // if the lasso has only part of it.
-pub fn Trail.judge(edit self, hull: Hull) -> Bool? {
+pub fn Trail.judge(edit self, hull: Hull, points: ProofOnly<List<Point>>) -> Bool? {
+  proved require hull.is_around(points)
+
   var legs = List<Leg>(), is_entered = false
   for leg in @legs {
-    found = contact(leg, hull)
+    found = contact(leg, hull, points)
     if found is not :missed { legs.push(leg) }
     is_entered |= found is :entered
   }

@@ -12,7 +12,7 @@ fn path_of(pairs: [(Int, Int)]) -> List<Point> { pairs.map(((x, y)) => Point(x, 
 fn verdict_on(path: [Point], border: Border, points: [Point]) -> Bool? {
   lasso = Lasso.new(path, border)
   var trail = Trail.new(lasso).narrowed(points[0], legs_of(lasso))
-  verdict = trail.judge(Hull.around(points))
+  verdict = trail.judge(Hull.around(points), proof_only(points))
   expect points.all(point => trail.has(point) == lasso.has(point))
   expect points.all(point => verdict != not lasso.has(point))
   verdict

@@ -29,9 +29,9 @@ pub simd fn follow(trail: Trail, tree: Tree, group: Int) -> (Trail, Bool?) {
   verdict = if inner.legs.is_empty() or is_entered {
     inner.verdict()
   } else if tree.kept_hull(group) is some(hull) {
-    inner.judge(hull)
+    inner.judge(hull, proof_only(tree.plan.around(group)))
   } else {
-    inner.judge(tree.sketched_hull(group))
+    inner.judge(tree.sketched_hull(group), proof_only(tree.plan.around(group)))
   }
 
   (inner, verdict)
