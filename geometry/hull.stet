@@ -2,7 +2,7 @@
 // time.
 
 import ./chain { is_convex, is_in_order, left_turning_chain, peak, reaches }
-import ./line { Line, Point, Slope }
+import ./line { Line, Point, Slope, cross }
 
 // Both chains run counterclockwise and only turn left. `lower` goes from the least point to the
 // greatest, and `upper` comes back.
@@ -67,10 +67,24 @@ pub fn Hull.corners(self) -> List<Point> {
 }
 
 // Its least and its greatest point.
-pub fn Hull.ends(self) -> (Point, Point) { (@lower[0], @upper[0]) }
+pub fn Hull.ends(self) -> (Point, Point) {
+  claim @has_corner(result.0) and @has_corner(result.1) and result.0 <= result.1
+  claim not @is_flat() or every point: Point {
+    not @has_corner(point) or point == result.0 or point == result.1
+  }
+
+  prove every i in 0..@lower.size { @lower[0] <= @lower[i] }
+  (@lower[0], @upper[0])
+}
 
 // Three corners that aren't in line, unless the hull is a segment or a point.
 pub fn Hull.triangle(self) -> (Point, Point, Point)? {
+  claim if result is some((p, q, r)) {
+    @has_corner(p) and @has_corner(q) and @has_corner(r) and cross(p, q, r) != 0
+  } else {
+    @is_flat()
+  }
+
   chain = if @lower.size > 2 { @lower[..] } else { @upper[..] }
   if chain.size > 2 { (chain[0], chain[1], chain[2]) } else { none }
 }
@@ -119,6 +133,8 @@ pub spec fn Hull.covers(self, point: Point) -> Bool {
 }
 
 pub spec fn Hull.has_corner(self, point: Point) -> Bool { @lower.has(point) or @upper.has(point) }
+
+pub spec fn Hull.is_flat(self) -> Bool { @lower.size <= 2 and @upper.size <= 2 }
 
 // Whether it's the hull of just these points.
 pub spec fn Hull.is_around(self, points: [Point]) -> Bool {

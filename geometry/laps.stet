@@ -62,9 +62,24 @@ pub proof fn gain_is_a_meeting(from: Point, to: Point, start: Spot, end: Point) 
 
   claim straddle(start.cross(from, to), cross(from, to, end))
   claim meeting(from, to, start, end).is_among([from, to])
+  claim cross(from, to, end) != 0 or lies_between(from, to, end)
 
   gain_straddles(from, to, start, end)
   straddling_segments_meet(from, to, start, end)
+  if cross(from, to, end) == 0 {
+    (spot, share) = (meeting(from, to, start, end), start.cross(from, to).abs())
+    unfold spot.is_among([from, to])
+    prove every slope: Slope {
+      slope.height(end) <= max(slope.height(from), slope.height(to))
+    } by {
+      prove spot.scale == share and spot.rise(slope) == share * slope.height(end)
+      prove any point in [from, to] { spot.rise(slope) <= spot.scale * slope.height(point) }
+      scaling_keeps_order(share, slope.height(end), slope.height(from))
+      scaling_keeps_order(share, slope.height(end), slope.height(to))
+    }
+
+    spanned_is_between(from, to, end)
+  }
 }
 
 // Two segments meet if each has its ends on both sides of the other's line.
@@ -217,10 +232,17 @@ pub proof fn far_segment_is_idle(from: Point, to: Point, points: [Point], start:
   }
 }
 
+// Whether a point is higher than both of two others on no slope.
+pub spec fn is_spanned(from: Point, to: Point, point: Point) -> Bool {
+  every slope: Slope {
+    slope.height(point) <= max(slope.height(from), slope.height(to))
+  }
+}
+
 pub proof fn between_is_among(from: Point, to: Point, point: Point) {
   require lies_between(from, to, point)
 
-  claim spot_at(point).is_among([from, to])
+  claim is_spanned(from, to, point) and spot_at(point).is_among([from, to])
 
   if point != from and point != to {
     (low, high) = if from < to { (from, to) } else { (to, from) }
@@ -233,10 +255,8 @@ pub proof fn between_is_among(from: Point, to: Point, point: Point) {
   }
 }
 
-pub proof fn among_is_between(from: Point, to: Point, point: Point) {
-  require every slope: Slope {
-    slope.height(point) <= max(slope.height(from), slope.height(to))
-  }
+pub proof fn spanned_is_between(from: Point, to: Point, point: Point) {
+  require is_spanned(from, to, point)
 
   claim lies_between(from, to, point)
 

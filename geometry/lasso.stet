@@ -91,7 +91,7 @@ proof fn sides_join_corners(corners: [(Point, Border)]) {
   }
 }
 
-proof fn one_line_has_all(from: Point, to: Point, path: [Point]) {
+pub proof fn one_line_has_all(from: Point, to: Point, path: [Point]) {
   require from != to, every point in path { cross(from, to, point) == 0 }
 
   claim every p in path {

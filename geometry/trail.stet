@@ -49,5 +49,5 @@ pub fn Trail.judge(edit self, hull: Hull, points: ProofOnly<List<Point>>) -> Boo
 
   @legs = legs
   if @legs.is_empty() or is_entered { return @verdict() }
-  if follows_border(@lasso, @legs, hull) { is_closed(@lasso) } else { none }
+  if follows_border(@lasso, @legs, hull, points) { is_closed(@lasso) } else { none }
 }

@@ -1,0 +1,288 @@
+// Why a probe stands for all of a grazed hull, or for a stretch of a flat one, that's off the path.
+
+part of grazing
+
+// This is larger than any cross product of points, so it makes each of a probe's steps tiny enough.
+spec fn vast() -> Int { 1 << 131 }
+
+spec fn Probe.spot(self) -> Spot {
+  mix(mix(spot_at(@start), vast(), spot_at(@toward), 1), vast(), spot_at(@aside), 1)
+}
+
+spec fn Probe.agrees_with(self, lasso: Lasso) -> Bool {
+  (laps_in(legs_of(lasso), @spot()) != 0) == is_closed(lasso)
+}
+
+proof fn probe_crosses(probe: Probe, from: Point, to: Point) {
+  claim probe.spot().cross(from, to)
+    == vast() * (vast() * cross(from, to, probe.start) + cross(from, to, probe.toward))
+      + cross(from, to, probe.aside)
+  claim cross(from, to, probe.toward).abs() <= 1 << 129
+    and cross(from, to, probe.aside).abs() <= 1 << 129
+}
+
+proof fn probe_is_among(probe: Probe, points: [Point]) {
+  require spot_at(probe.start).is_among(points),
+    spot_at(probe.toward).is_among(points),
+    spot_at(probe.aside).is_among(points)
+
+  claim probe.spot().is_among(points)
+
+  mix_is_among(spot_at(probe.start), vast(), spot_at(probe.toward), 1, points)
+  mix_is_among(
+    mix(spot_at(probe.start), vast(), spot_at(probe.toward), 1),
+    vast(),
+    spot_at(probe.aside),
+    1,
+    points,
+  )
+}
+
+spec fn level_of(leg: Leg, slope: Slope) -> Int {
+  min(slope.height(leg.from), slope.height(leg.to))
+}
+
+// The way from a probe to a point off a leg can only meet it if the probe is on the leg's fence.
+proof fn gain_is_on_fence(leg: Leg, slope: Slope, points: [Point], probe: Probe, point: Point) {
+  require is_fence(slope, leg, points, 0),
+    points.has(point),
+    not lies_between(leg.from, leg.to, point)
+  require spot_at(probe.start).is_among(points),
+    spot_at(probe.toward).is_among(points),
+    spot_at(probe.aside).is_among(points)
+  require gain_of(leg.from, leg.to, probe.spot(), point) != 0
+
+  spec level = level_of(leg, slope)
+  claim slope.height(probe.start) == level
+    and slope.height(probe.toward) == level
+    and slope.height(probe.aside) == level
+
+  spot = probe.spot()
+  gain_is_a_meeting(leg.from, leg.to, spot, point)
+  fence_keeps_spots(slope, leg, points, 0, meeting(leg.from, leg.to, spot, point))
+  mix_is_lower(
+    spot,
+    cross(leg.from, leg.to, point).abs(),
+    spot_at(point),
+    spot.cross(leg.from, leg.to).abs(),
+    slope,
+    level,
+  )
+  fence_keeps_spots(slope, leg, points, 0, spot_at(probe.start))
+  fence_keeps_spots(slope, leg, points, 0, spot_at(probe.toward))
+  fence_keeps_spots(slope, leg, points, 0, spot_at(probe.aside))
+  prove spot.rise(slope) >= spot.scale * level
+  prove spot.rise(slope)
+    == vast() * (vast() * slope.height(probe.start) + slope.height(probe.toward))
+      + slope.height(probe.aside)
+}
+
+proof fn mix_is_lower(p: Spot, p_share: Int, q: Spot, q_share: Int, slope: Slope, level: Int) {
+  require p_share > 0, q_share >= 0, q.rise(slope) <= q.scale * level
+
+  spec spot = mix(p, p_share, q, q_share)
+  claim p.rise(slope) >= p.scale * level or spot.rise(slope) < spot.scale * level
+
+  prove spot.rise(slope) - spot.scale * level
+    == p_share * (p.rise(slope) - p.scale * level) + q_share * (q.rise(slope) - q.scale * level)
+}
+
+proof fn level_points_are_in_line(p: Point, q: Point, r: Point, slope: Slope) {
+  require slope.a != 0 or slope.b != 0,
+    slope.height(p) == slope.height(q),
+    slope.height(p) == slope.height(r)
+
+  claim cross(p, q, r) == 0
+
+  (to_q, to_r) = (slope.height(q) - slope.height(p), slope.height(r) - slope.height(p))
+  prove slope.a * cross(p, q, r) == to_q * (r.y - p.y) - to_r * (q.y - p.y)
+  prove slope.b * cross(p, q, r) == to_r * (q.x - p.x) - to_q * (r.x - p.x)
+}
+
+proof fn probe_decides(lasso: Lasso, legs: [Leg], points: [Point], probe: Probe, point: Point) {
+  require is_thinned(legs, legs_of(lasso), points), points.has(point), probe.spot().is_among(points)
+  require every leg in legs {
+    lies_between(leg.from, leg.to, point) or gain_of(leg.from, leg.to, probe.spot(), point) == 0
+  }
+
+  claim lasso.holds(point) == is_closed(lasso)
+    or not (is_on(legs, point) or probe.agrees_with(lasso))
+
+  kept_legs_suffice(legs, legs_of(lasso), points, probe.spot(), point)
+}
+
+// A probe among three corners that aren't in line is on no fence.
+proof fn inner_probe_decides(lasso: Lasso, legs: [Leg], points: [Point], probe: Probe) {
+  require every leg in legs { is_parted(leg, points, 0) }
+  require points.has(probe.start), points.has(probe.toward), points.has(probe.aside)
+  require cross(probe.start, probe.toward, probe.aside) != 0
+
+  claim every point in points {
+    if is_thinned(legs, legs_of(lasso), points) and probe.agrees_with(lasso) {
+      lasso.holds(point) == is_closed(lasso)
+    }
+  } by {
+    point_is_among(probe.start, points)
+    point_is_among(probe.toward, points)
+    point_is_among(probe.aside, points)
+    probe_is_among(probe, points)
+    prove every leg in legs {
+      every slope: Slope {
+        if is_fence(slope, leg, points, 0) and not lies_between(leg.from, leg.to, point) {
+          gain_of(leg.from, leg.to, probe.spot(), point) == 0
+        }
+      }
+    } by {
+      if gain_of(leg.from, leg.to, probe.spot(), point) != 0 {
+        gain_is_on_fence(leg, slope, points, probe, point)
+        level_points_are_in_line(probe.start, probe.toward, probe.aside, slope)
+      }
+    }
+
+    probe_decides(lasso, legs, points, probe, point)
+  }
+}
+
+proof fn flat_hull_is_segment(hull: Hull, points: [Point], first: Point, last: Point) {
+  require hull.is_around(points)
+  require every point: Point {
+    not hull.has_corner(point) or point == first or point == last
+  }
+
+  claim every point in points { lies_between(first, last, point) } by {
+    prove is_spanned(first, last, point)
+    spanned_is_between(first, last, point)
+  }
+}
+
+// Whether two points are in order on a segment, with no leg's end on it between them.
+spec fn is_stretch(legs: [Leg], first: Point, last: Point, start: Point, end: Point) -> Bool {
+  lies_between(first, last, start)
+    and lies_between(first, last, end)
+    and start <= end
+    and every leg in legs {
+      not (start < leg.from < end and lies_between(first, last, leg.from))
+        and not (start < leg.to < end and lies_between(first, last, leg.to))
+    }
+}
+
+proof fn within_within(from: Point, to: Point, start: Point, end: Point, point: Point) {
+  require lies_between(from, to, start),
+    lies_between(from, to, end),
+    lies_between(start, end, point)
+
+  claim lies_between(from, to, point)
+
+  between_is_among(from, to, start)
+  between_is_among(from, to, end)
+  between_is_among(start, end, point)
+  spanned_is_between(from, to, point)
+}
+
+proof fn stretch_is_decided(
+  lasso: Lasso,
+  legs: [Leg],
+  points: [Point],
+  first: Point,
+  last: Point,
+  start: Point,
+  end: Point,
+) {
+  require every leg in legs { is_parted(leg, points, 0) }
+  require points.has(first),
+    points.has(last),
+    every point in points { lies_between(first, last, point) }
+  require is_stretch(legs, first, last, start, end)
+
+  spec probe = Probe { start, toward: end, aside: end }
+  spec is_along = any leg in legs {
+    lies_between(leg.from, leg.to, start) and lies_between(leg.from, leg.to, end)
+  }
+
+  claim every point in points {
+    if is_thinned(legs, legs_of(lasso), points)
+        and start <= point <= end
+        and (is_along or probe.agrees_with(lasso)) {
+      lasso.holds(point) == is_closed(lasso)
+    }
+  } by {
+    if first != last { one_line_has_all(first, last, [start, end, point]) }
+    prove lies_between(start, end, point)
+    prove every leg in legs {
+      if lies_between(leg.from, leg.to, start) and lies_between(leg.from, leg.to, end) {
+        lies_between(leg.from, leg.to, point)
+      }
+    } by {
+      within_within(leg.from, leg.to, start, end, point)
+    }
+
+    between_is_among(first, last, start)
+    between_is_among(first, last, end)
+    part_is_among([first, last], points)
+    probe_is_among(probe, points)
+    prove every leg in legs {
+      every slope: Slope {
+        if is_fence(slope, leg, points, 0) and not lies_between(leg.from, leg.to, point) {
+          gain_of(leg.from, leg.to, probe.spot(), point) == 0
+        }
+      }
+    } by {
+      if gain_of(leg.from, leg.to, probe.spot(), point) != 0 {
+        gain_is_on_fence(leg, slope, points, probe, point)
+        corner = if slope.height(leg.from) == level_of(leg, slope) { leg.from } else { leg.to }
+        level_points_are_in_line(start, end, corner, slope)
+        gain_parts_stretch(leg, start, end, point)
+        parting_corner_is_inside(leg, start, end, corner)
+        within_within(first, last, start, end, corner)
+      }
+    }
+
+    probe_decides(lasso, legs, points, probe, point)
+  }
+}
+
+// A leg that comes between a stretch's probe and one of its points has its ends on opposite sides.
+proof fn gain_parts_stretch(leg: Leg, start: Point, end: Point, point: Point) {
+  spec probe = Probe { start, toward: end, aside: end }
+
+  require lies_between(start, end, point), not lies_between(leg.from, leg.to, point)
+  require gain_of(leg.from, leg.to, probe.spot(), point) != 0
+
+  claim agree(cross(leg.from, leg.to, start), -cross(leg.from, leg.to, end))
+
+  (from, to) = (leg.from, leg.to)
+  gain_is_a_meeting(from, to, probe.spot(), point)
+  probe_crosses(probe, from, to)
+  between_is_among(start, end, point)
+  (left, right) =
+    (Slope { a: from.y - to.y, b: to.x - from.x }, Slope { a: to.y - from.y, b: from.x - to.x })
+  prove left.height(point) <= max(left.height(start), left.height(end))
+  prove right.height(point) <= max(right.height(start), right.height(end))
+  prove min(cross(from, to, start), cross(from, to, end))
+    <= cross(from, to, point)
+    <= max(cross(from, to, start), cross(from, to, end))
+}
+
+proof fn parting_corner_is_inside(leg: Leg, start: Point, end: Point, corner: Point) {
+  spec (before, after) = (cross(leg.from, leg.to, start), cross(leg.from, leg.to, end))
+
+  require corner == leg.from or corner == leg.to,
+    cross(start, end, corner) == 0,
+    agree(before, -after)
+
+  claim lies_between(start, end, corner) and corner != start and corner != end
+
+  prove cross(leg.from, leg.to, corner) == 0
+  prove every slope: Slope {
+    slope.height(corner) <= max(slope.height(start), slope.height(end))
+  } by {
+    level = slope.height(corner)
+    prove before * (slope.height(end) - level) - after * (slope.height(start) - level)
+      == cross(leg.from, leg.to, corner) * (slope.height(end) - slope.height(start))
+        + cross(start, end, corner) * (slope.height(leg.from) - slope.height(leg.to))
+    product_sign(before, slope.height(end) - level)
+    product_sign(after, slope.height(start) - level)
+  }
+
+  spanned_is_between(start, end, corner)
+}

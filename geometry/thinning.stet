@@ -1,0 +1,82 @@
+// Why a hull only has to be tested against the legs that reach it. This is all proof.
+
+import ./contact { meets }
+import ./laps { far_segment_is_idle, gain_of, lies_between }
+import ./leg { Leg, gain_in, gains_add_up, is_loop, is_on, laps_in }
+import ./line { Point }
+import ./spot { Spot, part_is_among, spot_at }
+
+// Whether the kept legs have the same points as all of them do, and gain the same laps, within the
+// points' hull.
+pub spec fn is_thinned(kept: [Leg], legs: [Leg], points: [Point]) -> Bool {
+  opaque
+
+  every point in points {
+    is_on(kept, point) == is_on(legs, point) and every start: Spot {
+      not start.is_among(points) or gain_in(kept, start, point) == gain_in(legs, start, point)
+    }
+  }
+}
+
+// A leg can always be kept, and can be dropped if it misses the hull.
+pub proof fn one_more_leg(kept: [Leg], done: [Leg], leg: Leg, points: [Point]) {
+  require is_thinned(kept, done, points)
+
+  claim is_thinned(kept + [leg], done + [leg], points)
+  claim meets(leg, points) or is_thinned(kept, done + [leg], points)
+
+  unfold is_thinned(kept, done, points)
+  prove every point: Point {
+    is_on(kept + [leg], point) == (is_on(kept, point) or lies_between(leg.from, leg.to, point))
+      and is_on(done + [leg], point)
+        == (is_on(done, point) or lies_between(leg.from, leg.to, point))
+  }
+
+  prove every point: Point {
+    every start: Spot {
+      gain_in(kept + [leg], start, point)
+          == gain_in(kept, start, point) + gain_of(leg.from, leg.to, start, point)
+        and gain_in(done + [leg], start, point)
+          == gain_in(done, start, point) + gain_of(leg.from, leg.to, start, point)
+    }
+  }
+
+  if not meets(leg, points) {
+    prove every point in points { not lies_between(leg.from, leg.to, point) } by {
+      far_segment_is_idle(leg.from, leg.to, points, spot_at(point), point)
+    }
+
+    prove every point in points {
+      every start: Spot {
+        not start.is_among(points) or gain_of(leg.from, leg.to, start, point) == 0
+      }
+    } by {
+      far_segment_is_idle(leg.from, leg.to, points, start, point)
+    }
+  }
+}
+
+pub proof fn thinned_in_turn(kept: [Leg], middle: [Leg], legs: [Leg], points: [Point]) {
+  require is_thinned(kept, middle, points), is_thinned(middle, legs, points)
+
+  claim is_thinned(kept, legs, points)
+}
+
+pub proof fn part_is_thinned(kept: [Leg], legs: [Leg], whole: [Point], part: [Point]) {
+  require is_thinned(kept, legs, whole), every point in part { whole.has(point) }
+
+  claim is_thinned(kept, legs, part)
+
+  part_is_among(part, whole)
+}
+
+// The kept legs say how the laps differ between any two places in the hull.
+pub proof fn kept_legs_suffice(kept: [Leg], legs: [Leg], points: [Point], start: Spot, end: Point) {
+  require is_loop(legs), is_thinned(kept, legs, points), start.is_among(points), points.has(end)
+
+  claim is_on(kept, end) == is_on(legs, end)
+  claim laps_in(legs, spot_at(end)) == laps_in(legs, start) + gain_in(kept, start, end)
+
+  gains_add_up(legs, start, end)
+  unfold is_thinned(kept, legs, points)
+}
