@@ -440,7 +440,8 @@ fn random_path(points: [Point], size: Size, edit rng: random.Rng) -> List<Point>
 
 // It uses no floats, and nothing that was found for a larger group.
 fn exact_verdict(lasso: Lasso, points: [Point]) -> Bool? {
-  var trail = Trail.new(lasso).narrowed(points[0], legs_of(lasso))
+  var trail =
+    Trail.new(lasso, proof_only(points)).narrowed(points[0], legs_of(lasso), proof_only(points))
   trail.judge(Hull.around(points), proof_only(points))
 }
 

@@ -6,16 +6,19 @@ import ./leg { Leg, gain_in, gains_add_up, is_loop, is_on, laps_in }
 import ./line { Point }
 import ./spot { Spot, part_is_among, spot_at }
 
-// Whether the kept legs have the same points as all of them do, and gain the same laps, within the
-// points' hull.
+// Whether some of the legs are kept, which within the points' hull have the same points as all of
+// them do, and gain the same laps.
 pub spec fn is_thinned(kept: [Leg], legs: [Leg], points: [Point]) -> Bool {
   opaque
 
-  every point in points {
-    is_on(kept, point) == is_on(legs, point) and every start: Spot {
-      not start.is_among(points) or gain_in(kept, start, point) == gain_in(legs, start, point)
+  (every leg in kept {
+    any each in legs { identical(each, leg) }
+  })
+    and every point in points {
+      is_on(kept, point) == is_on(legs, point) and every start: Spot {
+        not start.is_among(points) or gain_in(kept, start, point) == gain_in(legs, start, point)
+      }
     }
-  }
 }
 
 // A leg can always be kept, and can be dropped if it misses the hull.

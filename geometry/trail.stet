@@ -2,52 +2,184 @@
 // points. The way from there to any other point stays in the hull, so no other leg changes the
 // laps.
 
-import ./contact { contact }
+import ./contact { contact, is_parted, meets, parted_leg_misses }
 import ./grazing { follows_border }
 import ./hull { Hull }
+import ./laps { agree, gain_is_a_meeting, gain_of, lies_between }
 import ./lasso { Lasso, is_closed, legs_of }
-import ./leg { Leg }
-import ./line { Point }
+import ./leg { Leg, gain_in, gains_add_up, is_on, laps_in }
+import ./line { Point, cross }
+import ./spot { point_is_among, spot_at }
+import ./thinning { is_thinned, kept_legs_suffice, one_more_leg, part_is_thinned, thinned_in_turn }
 
-pub type Trail { lasso: read Lasso, pub readonly legs: List<Leg>, anchor: Point, laps: Int }
+pub type Trail {
+  pub readonly lasso: read Lasso,
+  pub readonly legs: List<Leg>,
+  pub readonly anchor: Point,
+  laps: Int,
+}
 
-// It has all the legs, so it holds for the whole plane.
-pub fn Trail.new(lasso: Lasso) -> Trail {
+// It has all the legs, so it stands for the lasso at any points.
+pub fn Trail.new(lasso: Lasso, points: ProofOnly<List<Point>>) -> Trail {
+  claim identical(result.lasso, lasso) and result.stands_for(points)
+
   (legs, anchor) = (legs_of(lasso), Point(0, 0))
+  prove every point in points {
+    laps_in(legs, spot_at(anchor)) + gain_in(legs, spot_at(anchor), point)
+      == laps_in(legs, spot_at(point))
+  } by {
+    gains_add_up(legs, spot_at(anchor), point)
+  }
+
   Trail { lasso, legs, anchor, laps: legs.sum(leg => leg.laps_around(anchor)) }
 }
 
 // The trail within a smaller hull, given one of its points and the legs that may reach it.
-pub fn Trail.narrowed(self, anchor: Point, take legs: List<Leg>) -> Trail {
+pub fn Trail.narrowed(
+  self,
+  anchor: Point,
+  take legs: List<Leg>,
+  points: ProofOnly<List<Point>>,
+) -> Trail {
+  proved require points.has(anchor)
+
+  claim identical(result.lasso, @lasso)
+    and identical(result.legs, old legs)
+    and result.anchor == anchor
+  claim if @stands_for(points) and is_thinned(old legs, @legs, points) { result.stands_for(points) }
+
+  proof if @stands_for(points) and is_thinned(legs, @legs, points) {
+    anchor_suffices(self, legs, points, anchor)
+  }
+
   Trail { lasso: @lasso, legs, anchor, laps: @laps_around(anchor) }
 }
 
-pub fn Trail.has(self, point: Point) -> Bool {
+pub fn Trail.has(self, point: Point, points: ProofOnly<List<Point>>) -> Bool {
+  claim if @stands_for(points) and points.has(point) { result == @lasso.holds(point) }
+
+  proof unfold is_thinned(@legs, legs_of(@lasso), points)
   if @legs.any(leg => leg.has(point)) { is_closed(@lasso) } else { @laps_around(point) != 0 }
 }
 
 fn Trail.laps_around(self, point: Point) -> Int {
-  @laps + @legs.sum(leg => leg.laps_gained(@anchor, point))
+  claim result == @laps + gain_in(@legs, spot_at(@anchor), point)
+
+  gained = @legs.sum(leg => leg.laps_gained(@anchor, point))
+  @laps.checked_add(gained) else panic("a count of laps fits in an Int")
 }
 
 // Whether the lasso has all of the hull or none of it, if no leg may reach it.
-pub fn Trail.verdict(self) -> Bool? {
+pub fn Trail.verdict(self, points: ProofOnly<List<Point>>) -> Bool? {
+  claim (result is none) == (@legs.size > 0)
+  claim if @stands_for(points) and (@legs.size == 0 or any leg in @legs { meets(leg, points) }) {
+    is_verdict(result, @lasso, points)
+  }
+
+  proof unfold is_thinned(@legs, legs_of(@lasso), points)
   if @legs.is_empty() { @laps != 0 } else { none }
 }
 
 // The same, after dropping the legs that miss the hull. It's none if the path enters the hull, or
 // if the lasso has only part of it.
 pub fn Trail.judge(edit self, hull: Hull, points: ProofOnly<List<Point>>) -> Bool? {
-  proved require hull.is_around(points)
+  proved require hull.is_around(points) and points.has(@anchor)
+
+  claim identical(@lasso, (old self).lasso)
+  claim if (old self).stands_for(points) {
+    @stands_for(points) and is_verdict(result, @lasso, points)
+  }
 
   var legs = List<Leg>(), is_entered = false
-  for leg in @legs {
+  for at, leg in @legs {
+    invariant is_thinned(legs, @legs[..at], points)
+    invariant every kept in legs {
+      meets(kept, points) and (is_entered or is_parted(kept, points, 0))
+    }
+
     found = contact(leg, hull, points)
+    proof one_more_leg(legs, @legs[..at], leg, points)
+    proof if found is :missed { parted_leg_misses(leg, points) }
     if found is not :missed { legs.push(leg) }
     is_entered |= found is :entered
   }
 
+  proof if @stands_for(points) { anchor_suffices(self, legs, points, @anchor) }
+  proof own_anchor_gains_nothing(@legs, @anchor)
   @legs = legs
-  if @legs.is_empty() or is_entered { return @verdict() }
+  verdict = @verdict(points)
+  if verdict is not none or is_entered { return verdict }
   if follows_border(@lasso, @legs, hull, points) { is_closed(@lasso) } else { none }
+}
+
+// Whether it says what the lasso does, anywhere among the points.
+pub spec fn Trail.stands_for(self, points: [Point]) -> Bool {
+  is_thinned(@legs, legs_of(@lasso), points) and every point in points {
+    @laps + gain_in(@legs, spot_at(@anchor), point) == laps_in(legs_of(@lasso), spot_at(point))
+  }
+}
+
+// Whether the path shares a point of the plane with the points' hull.
+pub spec fn path_meets(lasso: Lasso, points: [Point]) -> Bool {
+  any leg in legs_of(lasso) { meets(leg, points) }
+}
+
+// A verdict holds for each point, and there is one if the path misses their hull.
+pub spec fn is_verdict(verdict: Bool?, lasso: Lasso, points: [Point]) -> Bool {
+  is_inside = verdict else return path_meets(lasso, points)
+  every point in points { lasso.holds(point) == is_inside }
+}
+
+pub proof fn trail_stands_for_part(trail: Trail, whole: [Point], part: [Point]) {
+  require trail.stands_for(whole), every point in part { whole.has(point) }
+
+  claim trail.stands_for(part)
+
+  part_is_thinned(trail.legs, legs_of(trail.lasso), whole, part)
+}
+
+proof fn own_anchor_gains_nothing(legs: [Leg], anchor: Point) {
+  claim gain_in(legs, spot_at(anchor), anchor) == 0
+
+  prove every leg in legs { gain_of(leg.from, leg.to, spot_at(anchor), anchor) == 0 } by {
+    if gain_of(leg.from, leg.to, spot_at(anchor), anchor) != 0 {
+      gain_is_a_meeting(leg.from, leg.to, spot_at(anchor), anchor)
+    }
+  }
+}
+
+proof fn anchor_suffices(trail: Trail, kept: [Leg], points: [Point], anchor: Point) {
+  require trail.stands_for(points), is_thinned(kept, trail.legs, points), points.has(anchor)
+
+  spec all = legs_of(trail.lasso)
+  claim is_thinned(kept, all, points)
+  claim every point in points {
+    laps_in(all, spot_at(anchor)) + gain_in(kept, spot_at(anchor), point)
+      == laps_in(all, spot_at(point))
+  } by {
+    kept_legs_suffice(kept, all, points, spot_at(anchor), point)
+  }
+
+  thinned_in_turn(kept, trail.legs, all, points)
+  point_is_among(anchor, points)
+}
+
+// The lasso has both or neither of two points that are on the same side of each leg's line.
+pub proof fn alike_points_agree(trail: Trail, points: [Point], p: Point, q: Point) {
+  require trail.stands_for(points), points.has(p), points.has(q)
+  require every leg in trail.legs {
+    agree(cross(leg.from, leg.to, p), cross(leg.from, leg.to, q))
+  }
+
+  claim trail.lasso.holds(p) == trail.lasso.holds(q)
+
+  prove every leg in trail.legs { gain_of(leg.from, leg.to, spot_at(p), q) == 0 } by {
+    if gain_of(leg.from, leg.to, spot_at(p), q) != 0 {
+      gain_is_a_meeting(leg.from, leg.to, spot_at(p), q)
+    }
+  }
+
+  point_is_among(p, points)
+  kept_legs_suffice(trail.legs, legs_of(trail.lasso), points, spot_at(p), p)
+  kept_legs_suffice(trail.legs, legs_of(trail.lasso), points, spot_at(p), q)
 }

@@ -11,9 +11,13 @@ fn path_of(pairs: [(Int, Int)]) -> List<Point> { pairs.map(((x, y)) => Point(x, 
 // It also checks that what's left of the lasso still knows each of the points.
 fn verdict_on(path: [Point], border: Border, points: [Point]) -> Bool? {
   lasso = Lasso.new(path, border)
-  var trail = Trail.new(lasso).narrowed(points[0], legs_of(lasso))
+  var trail =
+    Trail.new(lasso, proof_only(points)).narrowed(points[0], legs_of(lasso), proof_only(points))
   verdict = trail.judge(Hull.around(points), proof_only(points))
-  expect points.all(point => trail.has(point) == lasso.has(point))
+  for point in points {
+    expect trail.has(point, proof_only(points)) == lasso.has(point)
+  }
+
   expect points.all(point => verdict != not lasso.has(point))
   verdict
 }

@@ -26,7 +26,7 @@ type Finding = whole(Bool) | undecided(Trace)
 
 fn Trace.of(shape: Prepared) -> Trace {
   match shape {
-    :lasso(lasso) => :lasso(Trail.new(lasso))
+    :lasso(lasso) => :lasso(Trail.new(lasso, proof_only([])))
     :region(query) => :region(query, List.filled_by(query.lines.size, edge => edge))
   }
 }

@@ -3,64 +3,176 @@
 
 import masks { first_set_bit }
 
-import ../geometry/leg { Leg }
-import ../geometry/sketch { Sides }
-import ../geometry/trail { Trail }
-import ./tree { Tree }
+import ../geometry/contact { line_parts_leg, meets }
+import ../geometry/estimates { are_right_sides, tells_side, tells_sides }
+import ../geometry/frame { Frame }
+import ../geometry/laps { agree }
+import ../geometry/leg { Leg, is_float_line }
+import ../geometry/line { Point, cross, joining }
+import ../geometry/margins { margins_hold, reach_for, ruler_for, sides_for, tells_reach }
+import ../geometry/sketch { Edges, Reach, Sides, Sketch }
+import ../geometry/thinning { is_thinned, one_more_leg }
+import ../geometry/trail { Trail, alike_points_agree, is_verdict }
+import ./tree { Tree, group_is_described, leaf_is_described }
 
 // Returns the trail within a group, and whether the lasso has all of it or none of it.
 pub simd fn follow(trail: Trail, tree: Tree, group: Int) -> (Trail, Bool?) {
+  proved require tree.has_group(group)
+
+  spec points = tree.plan.around(group)
+  claim identical(result.0.lasso, trail.lasso)
+  claim if margins_hold() and trail.stands_for(points) {
+    result.0.stands_for(points) and is_verdict(result.1, trail.lasso, points)
+  }
+
   (frame, sketch) = (tree.forks[group / 2].frame, tree.forks[group / 2].sketches[group % 2])
+  proof group_is_described(tree, group)
   outline = sketch.edges()
   var legs = List<Leg>(), is_entered = false
   legs.reserve(trail.legs.size)
   tree.prefetch_hull(group)
-  for leg in trail.legs {
-    sides = sketch.sides(frame.ruler(leg.line))
-    if sides.is_above() or sides.is_below() { continue }
+  for at, leg in trail.legs {
+    invariant not margins_hold() or is_thinned(legs, trail.legs[..at], points)
+    invariant not margins_hold() or not is_entered or any kept in legs { meets(kept, points) }
 
-    segment = frame.segment((F64(leg.from.x), F64(leg.from.y)), (F64(leg.to.x), F64(leg.to.y)))
-    reach = outline.reach(segment)
-    if not (sides.is_crossed() and reach.is_missed) { legs.push(leg) }
-    is_entered |= sides.is_crossed() and reach.is_met
+    reach = estimate(leg, sketch, outline, frame, proof_only(points))
+    proof if margins_hold() { one_more_leg(legs, trail.legs[..at], leg, points) }
+    if not reach.is_missed { legs.push(leg) }
+    is_entered |= reach.is_met
   }
 
-  var inner = trail.narrowed(tree.corner(group), legs)
+  var inner = trail.narrowed(tree.corner(group), legs, proof_only(points))
   verdict = if inner.legs.is_empty() or is_entered {
-    inner.verdict()
+    inner.verdict(proof_only(points))
   } else if tree.kept_hull(group) is some(hull) {
-    inner.judge(hull, proof_only(tree.plan.around(group)))
+    inner.judge(hull, proof_only(points))
   } else {
-    inner.judge(tree.sketched_hull(group), proof_only(tree.plan.around(group)))
+    inner.judge(tree.sketched_hull(group), proof_only(points))
   }
 
   (inner, verdict)
 }
 
+// A leg that surely meets a hull gets inside it, so one that only grazes it is too close to call.
+inline fn estimate(
+  leg: Leg,
+  sketch: Sketch,
+  outline: Edges,
+  frame: Frame,
+  points: ProofOnly<List<Point>>,
+) -> Reach {
+  proved require identical(outline, sketch.edges())
+  proved require not margins_hold()
+    or (tells_sides(sketch, frame, points) and tells_reach(sketch, frame, points))
+
+  claim not margins_hold()
+    or if meets(leg, points) { not result.is_missed } else { not result.is_met }
+
+  spec line = joining(leg.from, leg.to)
+  sides = sketch.sides(frame.ruler(leg.line))
+  proof ruler_is_for_leg(frame, leg)
+  prove sides == sides_for(sketch, frame, line) by { unfold sides_for(sketch, frame, line) }
+  prove not margins_hold() or are_right_sides(sides, line, points) by {
+    unfold tells_sides(sketch, frame, points)
+  }
+
+  proof line_parts_leg(leg, points)
+  if not sides.is_crossed() {
+    return Reach { is_missed: sides.is_above() or sides.is_below(), is_met: false }
+  }
+
+  segment = frame.segment((F64(leg.from.x), F64(leg.from.y)), (F64(leg.to.x), F64(leg.to.y)))
+  prove outline.reach(segment) == reach_for(sketch, frame, leg.from, leg.to) by {
+    unfold reach_for(sketch, frame, leg.from, leg.to)
+  }
+
+  proof unfold tells_reach(sketch, frame, points)
+  proof unfold meets(leg, points)
+  prove line.height(leg.from) == 0 and line.height(leg.to) == 0
+  outline.reach(segment)
+}
+
 // Returns a bit for each of a leaf's sites that the lasso has. No leg comes between sites that are
 // on the same side of every leg's line, so only one of those needs the exact test.
 pub simd fn sites_within(trail: Trail, tree: Tree, group: Int, all: u64) -> u64 {
-  (frame, leaf) = (tree.forks[group / 2].frame, tree.leaves[group - tree.first_leaf])
+  spec points = tree.plan.points_in(group)
+  proved require tree.has_leaf(group) and every k in 0..64 { has_bit(all, k) == (k < points.size) }
+
+  spec is_trusted = margins_hold() and trail.stands_for(points)
+  claim every k in 0..64 { has_bit(all, k) or not has_bit(result, k) }
+  claim not is_trusted or every k in 0..64 {
+    k >= points.size or has_bit(result, k) == trail.lasso.holds(points[k])
+  }
+
   var sides = List<Sides>()
   sides.reserve(trail.legs.size)
-  for leg in trail.legs { sides.push(leaf.sides(frame.ruler(leg.line))) }
+  for at, leg in trail.legs {
+    invariant sides.size == at
+    invariant not margins_hold()
+      or every i in 0..at { are_sides_of(sides[i], trail.legs[i], points) }
+
+    sides.push(site_sides(leg, tree, group))
+  }
 
   var within = u64(0), rest = all
   while rest != 0 {
+    invariant every k in 0..64 {
+      (has_bit(all, k) or not (has_bit(rest, k) or has_bit(within, k)))
+        and not (has_bit(rest, k) and has_bit(within, k))
+    }
+
+    invariant not is_trusted or every k in 0..64 {
+      k >= points.size or has_bit(rest, k) or has_bit(within, k) == trail.lasso.holds(points[k])
+    }
+
     site = first_set_bit(rest)
     alike = alike_sites(sides, site) & rest
-    if trail.has(tree.point(group, site)) { within |= alike }
+    prove not is_trusted or every k in 0..64 {
+      not has_bit(alike, k) or trail.lasso.holds(points[k]) == trail.lasso.holds(points[site])
+    } by {
+      if is_trusted { alike_sites_agree(trail, sides, points, site, alike) }
+    }
+
+    if trail.has(tree.point(group, site), proof_only(points)) { within |= alike }
     rest &= ~alike
   }
 
   within
 }
 
+inline fn site_sides(leg: Leg, tree: Tree, group: Int) -> Sides {
+  proved require tree.has_leaf(group)
+
+  spec points = tree.plan.points_in(group)
+  spec line = joining(leg.from, leg.to)
+  claim not margins_hold() or are_sides_of(result, leg, points)
+
+  (frame, leaf) = (tree.forks[group / 2].frame, tree.leaves[group - tree.first_leaf])
+  proof leaf_is_described(tree, group)
+  proof ruler_is_for_leg(frame, leg)
+  prove not margins_hold() or every k in 0..points.size {
+    (line.height(points[k]) > 0 or not ruler_for(frame, line).says_above(leaf.cells[k]))
+      and (line.height(points[k]) < 0 or not ruler_for(frame, line).says_below(leaf.cells[k]))
+  }
+
+  leaf.sides(frame.ruler(leg.line))
+}
+
 // Returns a bit for one site, and for each that's surely on its side of every line.
 inline fn alike_sites(lines: [Sides], site: Int) -> u64 {
+  require 0 <= site < 64
+
+  claim every k in 0..64 {
+    has_bit(result, k) == (k == site or every sides in lines { are_alike(sides, site, k) })
+  }
+
   bit = u64(1) <<% site
   var alike = u64.max_value()
-  for sides in lines {
+  for at, sides in lines {
+    invariant every k in 0..64 {
+      has_bit(alike, k) == every done in lines[..at] { are_alike(done, site, k) }
+    }
+
     alike &= if sides.above & bit != 0 {
       sides.above
     } else if sides.below & bit != 0 {
@@ -71,4 +183,48 @@ inline fn alike_sites(lines: [Sides], site: Int) -> u64 {
   }
 
   alike | bit
+}
+
+spec fn are_alike(sides: Sides, site: Int, other: Int) -> Bool {
+  if has_bit(sides.above, site) { return has_bit(sides.above, other) }
+  has_bit(sides.below, site) and has_bit(sides.below, other)
+}
+
+spec fn are_sides_of(sides: Sides, leg: Leg, points: [Point]) -> Bool {
+  every k in 0..points.size {
+    (cross(leg.from, leg.to, points[k]) > 0 or not has_bit(sides.above, k))
+      and (cross(leg.from, leg.to, points[k]) < 0 or not has_bit(sides.below, k))
+  }
+}
+
+proof fn ruler_is_for_leg(frame: Frame, leg: Leg) {
+  claim identical(frame.ruler(leg.line), ruler_for(frame, joining(leg.from, leg.to)))
+
+  unfold is_float_line(leg.line, leg.from, leg.to)
+}
+
+proof fn alike_sites_agree(trail: Trail, lines: [Sides], points: [Point], site: Int, alike: u64) {
+  require trail.stands_for(points), lines.size == trail.legs.size, 0 <= site < points.size
+  require every i in 0..lines.size { are_sides_of(lines[i], trail.legs[i], points) }
+  require every k in 0..64 {
+    not has_bit(alike, k)
+      or (k < points.size and (k == site or every sides in lines { are_alike(sides, site, k) }))
+  }
+
+  claim every k in 0..64 {
+    if has_bit(alike, k) {
+      trail.lasso.holds(points[k]) == trail.lasso.holds(points[site])
+    }
+  } by {
+    if k != site {
+      prove every i in 0..lines.size {
+        spec leg = trail.legs[i]
+        agree(cross(leg.from, leg.to, points[site]), cross(leg.from, leg.to, points[k]))
+      } by {
+        prove are_alike(lines[i], site, k)
+      }
+
+      alike_points_agree(trail, points, points[site], points[k])
+    }
+  }
 }

@@ -214,3 +214,16 @@ proof fn middle_is_among(leg: Leg, p: Point, q: Point, r: Point) {
     product_sign(gain, progress(leg, q) - progress(leg, r))
   }
 }
+
+// A leg misses a hull that's wholly on one side of its line.
+pub proof fn line_parts_leg(leg: Leg, points: [Point]) {
+  spec line = joining(leg.from, leg.to)
+  claim if (every point in points { line.height(point) < 0 })
+      or (every point in points { line.height(point) > 0 }) {
+    not meets(leg, points)
+  } by {
+    fences_part(leg, points, line)
+    fences_part(leg, points, line.flipped())
+    parted_leg_misses(leg, points)
+  }
+}
