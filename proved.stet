@@ -2,7 +2,9 @@
 // own items. This file is only here for its proofs, and users can't import it. It uses nothing that
 // a caller's own proofs couldn't.
 
-import ./slant { Border, Index, Item, Line, Recipe, Region, Split, margins_hold }
+import ./slant {
+  Border, Index, Item, Lasso, Line, Point, Recipe, Region, Selection, Shape, Split, margins_hold,
+}
 
 fn add(a: Int, b: Int) -> Int { a + b }
 
@@ -80,6 +82,51 @@ pub fn split_by(items: [Item<Int>], line: Line) -> Split<Int> {
   sides
 }
 
+// Returns how many items a lasso has, and their sum.
+pub fn tally_in_lasso(items: [Item<Int>], lasso: Lasso) -> (Int, Int) {
+  claim if margins_hold() {
+    result.0 == items.count(item => lasso.holds(item.point))
+      and result.1 == items.sum(item => if lasso.holds(item.point) { item.value } else { 0 })
+  }
+
+  index = Index<Int>.new(items, add)
+  total = index.total_lasso(lasso).total
+  proof if margins_hold() {
+    total_is_sum(index, total, items.filter(item => lasso.holds(item.point)))
+  }
+
+  (index.count_lasso(lasso).count, total else 0)
+}
+
+pub fn sum_selected(items: [Item<Int>], selection: Selection) -> Int {
+  claim if margins_hold() {
+    result == items.sum(item => if selection.holds(item.point) { item.value } else { 0 })
+  }
+
+  index = Index<Int>.new(items, add)
+  total = index.total_selection(selection).total
+  proof if margins_hold() {
+    total_is_sum(index, total, items.filter(item => selection.holds(item.point)))
+  }
+
+  total else 0
+}
+
+// Returns the counts of two shapes together and of their overlap.
+pub fn count_both(items: [Item<Int>], first: Shape, second: Shape) -> (Int, Int) {
+  // No item in the overlap is taken twice, and none is lost.
+  claim if margins_hold() {
+    result.0 + result.1
+      == items.count(item => first.holds(item.point))
+        + items.count(item => second.holds(item.point))
+  }
+
+  (index, start) = (Index<Int>.new(items, add), Selection.new(first))
+  (either, both) = (start.add(second), start.keep(second))
+  proof overlap_is_shared(items, first, second, either, both)
+  (index.count_selection(either).count, index.count_selection(both).count)
+}
+
 fn adder() -> fn(take Int, Int) -> Int { add }
 
 proof fn total_is_sum(index: Index<Int>, total: Int?, items: [Item<Int>]) {
@@ -117,4 +164,24 @@ proof fn sides_share_values(items: [Item<Int>], line: Line) {
       + items.filter(item => line.height(item.point) > 0).sum(item => item.value)
 
   if items.size > 0 { sides_share_values(items[..items.size - 1], line) }
+}
+
+proof fn overlap_is_shared(
+  items: [Item<Int>],
+  first: Shape,
+  second: Shape,
+  either: Selection,
+  both: Selection,
+) {
+  require every point: Point {
+    either.holds(point) == (first.holds(point) or second.holds(point))
+      and both.holds(point) == (first.holds(point) and second.holds(point))
+  }
+
+  claim items.count(item => either.holds(item.point)) + items.count(item => both.holds(item.point))
+    == items.count(item => first.holds(item.point)) + items.count(item => second.holds(item.point))
+
+  if items.size > 0 {
+    overlap_is_shared(items[..items.size - 1], first, second, either, both)
+  }
 }

@@ -13,13 +13,13 @@ import ./geometry/line as lines
 import ./geometry/margins
 import ./geometry/outline
 import ./geometry/region as regions
-import ./geometry/selection as selections
+import ./geometry/selection as selections { lone_shape_cuts, moves_of, whole_may_give }
 import ./tree/counts { add_counts, subtract_counts }
 import ./tree/layout { Layout, LeafSize }
 import ./tree/measure { Load, Measure, is_same_load, same_load_anywhere }
 import ./tree/order { put_in_order }
 import ./tree/query { Query }
-import ./tree/selecting { Selected, select }
+import ./tree/selecting { Selected, Weights, haul, select, selected_weights }
 import ./tree/sites { Id, Sites, find_sites, load_of_item }
 import ./tree/sum as sums { Combiner, Sum, times_in, times_in_each }
 import ./tree/totals { Totals }
@@ -207,28 +207,68 @@ pub fn Index.split(self, line: Line) -> Split<T> {
 
 // Counts the items in a selection, without combining their values.
 pub fn Index.count_selection(self, selection: Selection) -> Count {
+  claim if margins_hold() {
+    result.count == @points().count(point => selection.holds(point))
+  }
+
+  claim if margins_hold() and result.work.opened_groups != 0 { selection.may_cut(@points()) }
+
   groups = @groups else return Count {}
-  Selected { found, work } = select(groups.tree, selection)
-  Count { count: found.count(groups.tree), work }
+  selected = select(groups.tree, selection)
+  proof if margins_hold() { selection_is_counted(self, groups, selection, selected) }
+  Count { count: selected.found.count(groups.tree), work: selected.work }
 }
 
 // Counts the items in a selection, and combines their values.
 pub fn Index.total_selection(self, selection: Selection) -> Answer<T> {
+  claim if margins_hold() {
+    result.count == @points().count(point => selection.holds(point))
+  }
+
+  claim if margins_hold() and result.work.opened_groups != 0 { selection.may_cut(@points()) }
+  claim if margins_hold() {
+    @is_total_of(result.total, @items().filter(item => selection.holds(item.point)))
+  }
+
   groups = @groups else return Answer { count: 0, total: none, work: Work {} }
-  Selected { found, work } = select(groups.tree, selection)
-  Tally { count, total } =
-    take bare(Tally { count: found.count(groups.tree), total: groups.totals.of(found) })
-  Answer { count, total, work }
+  selected = select(groups.tree, selection)
+  sum = groups.totals.of(selected.found)
+  proof if margins_hold() {
+    selection_is_counted(self, groups, selection, selected)
+    selection_is_totaled(self, groups, selection, selected, sum)
+  }
+
+  Tally { count, total } = take bare(Tally { count: selected.found.count(groups.tree), total: sum })
+  Answer { count, total, work: selected.work }
 }
 
 // Counts the items in a lasso, without combining their values.
 pub fn Index.count_lasso(self, lasso: Lasso) -> Count {
-  @count_selection(Selection.new(:lasso(lasso)))
+  claim if margins_hold() { result.count == @points().count(point => lasso.holds(point)) }
+  claim if margins_hold() and result.work.opened_groups != 0 {
+    Shape.lasso(lasso).may_cut(@points())
+  }
+
+  selection = Selection.new(:lasso(lasso))
+  proof lone_shape_cuts(selection, :lasso(lasso), @points())
+  @count_selection(selection)
 }
 
 // Counts the items in a lasso, and combines their values.
 pub fn Index.total_lasso(self, lasso: Lasso) -> Answer<T> {
-  @total_selection(Selection.new(:lasso(lasso)))
+  claim if margins_hold() { result.count == @points().count(point => lasso.holds(point)) }
+  claim if margins_hold() and result.work.opened_groups != 0 {
+    Shape.lasso(lasso).may_cut(@points())
+  }
+
+  claim if margins_hold() {
+    @is_total_of(result.total, @items().filter(item => lasso.holds(item.point)))
+  }
+
+  selection = Selection.new(:lasso(lasso))
+  proof lone_shape_cuts(selection, :lasso(lasso), @points())
+  proof filter_same(@items(), item => selection.holds(item.point), item => lasso.holds(item.point))
+  @total_selection(selection)
 }
 
 // A region's items are found as `above`. Those below are never counted.

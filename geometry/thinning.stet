@@ -83,3 +83,14 @@ pub proof fn kept_legs_suffice(kept: [Leg], legs: [Leg], points: [Point], start:
   gains_add_up(legs, start, end)
   unfold is_thinned(kept, legs, points)
 }
+
+pub proof fn far_legs_are_dropped(legs: [Leg], points: [Point]) {
+  require every leg in legs { not meets(leg, points) }
+
+  claim is_thinned([], legs, points)
+
+  if legs.last() is some(last) {
+    far_legs_are_dropped(legs[..legs.size - 1], points)
+    one_more_leg([], legs[..legs.size - 1], last, points)
+  }
+}

@@ -10,7 +10,10 @@ import ./lasso { Lasso, is_closed, legs_of }
 import ./leg { Leg, gain_in, gains_add_up, is_on, laps_in }
 import ./line { Point, cross }
 import ./spot { point_is_among, spot_at }
-import ./thinning { is_thinned, kept_legs_suffice, one_more_leg, part_is_thinned, thinned_in_turn }
+import ./thinning {
+  far_legs_are_dropped, is_thinned, kept_legs_suffice, one_more_leg, part_is_thinned,
+  thinned_in_turn,
+}
 
 pub type Trail {
   pub readonly lasso: read Lasso,
@@ -182,4 +185,18 @@ pub proof fn alike_points_agree(trail: Trail, points: [Point], p: Point, q: Poin
   point_is_among(p, points)
   kept_legs_suffice(trail.legs, legs_of(trail.lasso), points, spot_at(p), p)
   kept_legs_suffice(trail.legs, legs_of(trail.lasso), points, spot_at(p), q)
+}
+
+// A lasso has all of the points or none of them, if its path misses their hull.
+pub proof fn missed_points_agree(lasso: Lasso, points: [Point]) {
+  require not path_meets(lasso, points)
+
+  claim every p in points {
+    every q in points { lasso.holds(p) == lasso.holds(q) }
+  } by {
+    far_legs_are_dropped(legs_of(lasso), points)
+    point_is_among(p, points)
+    kept_legs_suffice([], legs_of(lasso), points, spot_at(p), p)
+    kept_legs_suffice([], legs_of(lasso), points, spot_at(p), q)
+  }
 }

@@ -5,7 +5,7 @@
 // releases would then refuse each guard in generic code whose proof needs a claim.
 must only panic explicitly
 
-import ../slant { Index, Line, Region }
+import ../slant { Index, Lasso, Line, Point, Region, Selection }
 
 fn larger(a: Int, b: Int) -> Int { max(a, b) }
 
@@ -14,4 +14,9 @@ fn main() {
   line = Line { a: 1, b: 1, c: 0 }
   region = Region.above(line, :closed)
   _ = (index.size(), index.count(region), index.total(region), index.split(line))
+
+  lasso = Lasso.new([Point(0, 0), Point(1, 0), Point(0, 1)], :closed)
+  selection = Selection.new(:lasso(lasso)).keep(:region(region))
+  _ = (index.count_lasso(lasso), index.count_selection(selection))
+  _ = (index.total_lasso(lasso), index.total_selection(selection))
 }

@@ -210,11 +210,28 @@ proof fn sum_is_total<T: Owned + Copy>(
   spec chosen = items_on(index.given, query, side)
   claim index.is_total_of(value_of(total), chosen)
 
-  values = chosen.map(item => item.value)
-  prove every value: T { times_in(total, value) == values.count_of(value) } by {
+  prove every value: T {
+    times_in(total, value) == chosen.map(item => item.value).count_of(value)
+  } by {
     scan_agrees(groups, index.given, query, side, :times(value))
-    values_are_counted(index.given, query, side, value)
+    values_are_counted(index.given, point => query.side_of(point) == side, value)
   }
+
+  same_values_make_total(index, groups, total, chosen)
+}
+
+proof fn same_values_make_total<T: Owned + Copy>(
+  index: Index<T>,
+  groups: Groups<T>,
+  total: Sum<T>?,
+  items: [Item<T>],
+) {
+  spec values = items.map(item => item.value)
+
+  require identical(index.groups, some(groups)), groups.totals.combiner.made_any(total)
+  require every value: T { times_in(total, value) == values.count_of(value) }
+
+  claim index.is_total_of(value_of(total), items)
 
   if total is some(sum) {
     prove every value: T {
@@ -225,17 +242,15 @@ proof fn sum_is_total<T: Owned + Copy>(
   }
 }
 
-proof fn values_are_counted<T: Owned + Copy>(items: [Item<T>], query: Query, side: Side, value: T) {
-  claim items_on(items, query, side).map(item => item.value).count_of(value)
-    == items.sum(item => if query.side_of(item.point) == side {
+proof fn values_are_counted<T: Owned + Copy>(items: [Item<T>], has: fn(Point) -> Bool, value: T) {
+  claim items.filter(item => has(item.point)).map(item => item.value).count_of(value)
+    == items.sum(item => if has(item.point) {
       Measure<T>.times(value).of_one(item.value)
     } else {
       0
     })
 
-  if items.size > 0 {
-    values_are_counted(items[..items.size - 1], query, side, value)
-  }
+  if items.size > 0 { values_are_counted(items[..items.size - 1], has, value) }
 }
 
 proof fn sides_have_all(points: [Point], line: Line) {
@@ -243,4 +258,85 @@ proof fn sides_have_all(points: [Point], line: Line) {
     == points.count(point => line.height(point) < 0)
       + points.count(point => line.height(point) == 0)
       + points.count(point => line.height(point) > 0)
+}
+
+proof fn selection_agrees<T: Owned + Copy>(
+  groups: Groups<T>,
+  items: [Item<T>],
+  selection: Selection,
+  selected: Selected,
+  measure: Measure<T>,
+) {
+  spec plan = groups.tree.plan
+
+  require margins_hold(),
+    groups.stand_for(items),
+    selected.has_taken(Selected {}, plan, selection, 1)
+
+  claim selected.found.weight(plan.layout, groups.amounts(measure))
+    == items.sum(item => if selection.holds(item.point) { measure.of_one(item.value) } else { 0 })
+
+  (loads, weights) = (groups.loads(measure), Weights { each: groups.amounts(measure) })
+  unfold groups.stand_for(items)
+  prove selected.found.weight(plan.layout, weights.each) == haul(plan, selection, weights, 1)
+  unfold haul(plan, selection, weights, 1)
+  same_load_anywhere(
+    loads,
+    items.map(item => load_of_item(item, measure)),
+    point => selection.holds(point),
+  )
+  prove selected_weights(plan, selection, weights)
+    == loads.map(load => if selection.holds(load.point) { load.amount } else { 0 })
+}
+
+proof fn selection_is_counted<T: Owned + Copy>(
+  index: Index<T>,
+  groups: Groups<T>,
+  selection: Selection,
+  selected: Selected,
+) {
+  spec plan = groups.tree.plan
+
+  require margins_hold(),
+    identical(index.groups, some(groups)),
+    selected.has_taken(Selected {}, plan, selection, 1)
+
+  claim selected.found.weight(plan.layout, plan.counts)
+    == index.points().count(point => selection.holds(point))
+  claim not selection.may_cut(plan.points) or selection.may_cut(index.points())
+
+  selection_agrees(groups, index.given, selection, selected, :count)
+  sites_are_items(groups, index.given)
+  whole_may_give(false, moves_of(selection), plan.points, index.points())
+}
+
+proof fn selection_is_totaled<T: Owned + Copy>(
+  index: Index<T>,
+  groups: Groups<T>,
+  selection: Selection,
+  selected: Selected,
+  total: Sum<T>?,
+) {
+  spec plan = groups.tree.plan
+
+  require margins_hold(),
+    identical(index.groups, some(groups)),
+    selected.has_taken(Selected {}, plan, selection, 1)
+  require groups.totals.combiner.made_any(total)
+  require every value: T {
+    times_in(total, value)
+      == selected.found.weight(plan.layout, times_in_each(groups.totals.sites, value))
+  }
+
+  spec items = index.items().filter(item => selection.holds(item.point))
+  claim index.is_total_of(value_of(total), items)
+
+  prove every value: T {
+    times_in(total, value) == items.map(item => item.value).count_of(value)
+  } by {
+    selection_agrees(groups, index.given, selection, selected, :times(value))
+    values_are_counted(index.given, point => selection.holds(point), value)
+  }
+
+  same_values_make_total(index, groups, total, items)
 }

@@ -227,8 +227,18 @@ inline fn Evidence.add(
 
 // Judges one group by itself, as a selection needs, given the edges that may cross it.
 pub simd fn judge_group(tree: Tree, query: Query, group: Int, edges: [Int]) -> Verdict {
+  proved require tree.has_group(group)
+    and query.has_edges(edges)
+    and is_due(tree.plan, query, group, edges)
+
+  claim match result {
+    :whole(side) => is_whole(tree.plan, query, group, side)
+    :crossed(kept) => query.has_edges(kept) and is_crossed(tree.plan, query, group, kept)
+  }
+
   if edges is [edge] {
     sides = half_sides(tree, query, group / 2, group % 2, edge)
+    proof one_edge_judges(tree.plan, query, Visit { group, edge }, sides)
     if sides.is_above() { return :whole(:above) }
     if sides.is_below() { return :whole(:below) }
     if sides.is_crossed() { return :crossed([edge]) }
@@ -236,6 +246,7 @@ pub simd fn judge_group(tree: Tree, query: Query, group: Int, edges: [Int]) -> V
     var first = List.filled(edges.size, 0), second = List.filled(edges.size, 0)
     both = weigh_halves(tree, query, group / 2, edges, edit first, edit second)
     (found, kept) = if group % 2 == 0 { (both.0, first[..]) } else { (both.1, second[..]) }
+    proof evidence_judges(tree.plan, query, group, edges, found, kept)
     if found.kept == 0 {
       return :whole(if found.corners_outside == 0 { :above } else { :below })
     }

@@ -1,76 +1,87 @@
 // What a selection comes to within one group: the steps whose shapes are undecided there, and that
 // can still change what's selected.
 
-import ../geometry/lasso { Lasso }
-import ../geometry/selection { Action, Shape }
-import ../geometry/trail { Trail }
-import ./judging { judge_group, judge_sites }
-import ./query { Query }
-import ./tracing { follow, sites_within }
+part proofs/outlook
+
+import ../geometry/line { Point }
+import ../geometry/margins { margins_hold }
+import ../geometry/selection {
+  Action, Selection, Shape, may_give, may_lead, may_say, moves_of, selects,
+}
+import ./trace { Prepared, Trace, trace_stands_for_part }
 import ./tree { Tree }
-
-// A shape that's ready for a walk.
-pub type Prepared = lasso(read Lasso) | region(Query)
-
-pub fn Prepared.of(shape: Shape) -> Prepared {
-  match shape {
-    :lasso(lasso) => :lasso(lasso)
-    :region(region) => :region(Query.new(region, false))
-  }
-}
-
-// The part of a shape's border that may reach a group.
-type Trace = lasso(Trail) | region(read Query, List<Int>)
-
-type Finding = whole(Bool) | undecided(Trace)
-
-fn Trace.of(shape: Prepared) -> Trace {
-  match shape {
-    :lasso(lasso) => :lasso(Trail.new(lasso, proof_only([])))
-    :region(query) => :region(query, List.filled_by(query.lines.size, edge => edge))
-  }
-}
-
-fn Trace.judge(self, tree: Tree, group: Int) -> Finding {
-  match self {
-    :lasso(trail) => {
-      (inner, verdict) = follow(trail, tree, group)
-      if verdict is some(is_inside) { :whole(is_inside) } else { :undecided(:lasso(inner)) }
-    }
-    :region(query, edges) => match judge_group(tree, query, group, edges) {
-      :whole(side) => :whole(side is :above)
-      :crossed(kept) => :undecided(:region(query, kept))
-    }
-  }
-}
-
-simd fn Trace.sites(self, tree: Tree, group: Int, all: u64) -> u64 {
-  match self {
-    :lasso(trail) => sites_within(trail, tree, group, all)
-    :region(query, edges) => judge_sites(tree, query, group, edges, all).0
-  }
-}
 
 data Pending { action: Action, trace: Trace }
 
 // The steps start from all of the group or from none of it. If there are none, that settles it.
 pub type Outlook { pub readonly starts_full: Bool = false, steps: List<Pending> = [] }
 
-pub fn Outlook.new(steps: [(Action, Prepared)]) -> Outlook {
-  Outlook { steps: steps.map(((action, shape)) => Pending { action, trace: Trace.of(shape) }) }
+pub fn Outlook.new(
+  steps: [(Action, Prepared)],
+  moves: ProofOnly<List<(Action, Shape)>>,
+  points: ProofOnly<List<Point>>,
+) -> Outlook {
+  proved require steps.size == moves.size and every at in 0..steps.size {
+    steps[at].0 == moves[at].0 and steps[at].1.is_for(moves[at].1)
+  }
+
+  claim result.is_sound(points)
+    and is_reduced(result.starts_full, result.moves(), false, moves, points)
+
+  outlook = Outlook {
+    steps: steps.map(((action, shape)) => Pending { action, trace: Trace.of(shape, points) }),
+  }
+
+  prove identical(outlook.moves(), moves)
+  outlook
 }
 
-pub fn Outlook.is_settled(self) -> Bool { @steps.is_empty() }
+pub fn Outlook.is_settled(self) -> Bool {
+  claim result == (@moves().size == 0)
+
+  @steps.is_empty()
+}
 
 // The outlook for one of its group's halves.
 pub fn Outlook.within(self, tree: Tree, group: Int) -> Outlook {
+  spec points = tree.plan.around(group)
+  proved require tree.has_group(group) and tree.plan.layout.size(group) > 0 and @is_sound(points)
+
+  claim result.is_sound(points)
+  claim not margins_hold()
+    or is_reduced(result.starts_full, result.moves(), @starts_full, @moves(), points)
+  claim not margins_hold() or is_tight(result.starts_full, result.moves(), points)
+
   var inner = Outlook { starts_full: @starts_full }
-  for Pending { action, trace } in @steps {
+  for at, Pending { action, trace } in @steps {
+    invariant inner.is_sound(points)
+    invariant not margins_hold()
+      or is_reduced(inner.starts_full, inner.moves(), @starts_full, @moves()[..at], points)
+    invariant not margins_hold() or is_tight(inner.starts_full, inner.moves(), points)
+
+    prove identical(@moves()[..at + 1], @moves()[..at] + [(action, trace.shape())])
+    proof if margins_hold() {
+      one_more_step(
+        inner.starts_full,
+        inner.moves(),
+        @starts_full,
+        @moves()[..at],
+        action,
+        trace.shape(),
+        points,
+      )
+      tight_after_step(inner.starts_full, inner.moves(), action, trace.shape(), points)
+    }
+
     // Nothing can be added to all of a group, or taken from none of it.
     if inner.is_settled() and inner.starts_full == (action is :add) { continue }
 
     match trace.judge(tree, group) {
-      :undecided(rest) => inner.steps.push(Pending { action, trace: rest })
+      :undecided(rest) => {
+        spec before = inner.moves()
+        inner.steps.push(Pending { action, trace: rest })
+        prove identical(inner.moves(), before + [(action, trace.shape())])
+      }
       :whole(is_inside) => {
         // The step either changes nothing, or overrules all those before it.
         is_selected = action.selects(false, is_inside)
@@ -86,8 +97,24 @@ pub fn Outlook.within(self, tree: Tree, group: Int) -> Outlook {
 
 // Returns a bit for each of a leaf's sites that's selected.
 pub fn Outlook.sites(self, tree: Tree, group: Int, all: u64) -> u64 {
+  spec points = tree.plan.points_in(group)
+  proved require tree.has_leaf(group) and @is_sound(points)
+  proved require every k in 0..64 { has_bit(all, k) == (k < points.size) }
+
+  claim every k in 0..64 { has_bit(all, k) or not has_bit(result, k) }
+  claim not margins_hold() or every k in 0..64 {
+    k >= points.size or has_bit(result, k) == selects(@starts_full, @moves(), points[k])
+  }
+
   var selected = if @starts_full { all } else { 0 }
-  for Pending { action, trace } in @steps {
+  for at, Pending { action, trace } in @steps {
+    invariant every k in 0..64 { has_bit(all, k) or not has_bit(selected, k) }
+    invariant not margins_hold() or every k in 0..64 {
+      k >= points.size or has_bit(selected, k) == selects(@starts_full, @moves()[..at], points[k])
+    }
+
+    prove identical(@moves()[..at + 1], @moves()[..at] + [(action, trace.shape())])
+    proof selects_one_more(@starts_full, @moves()[..at], action, trace.shape())
     within = trace.sites(tree, group, all)
     selected = match action {
       :add => selected | within

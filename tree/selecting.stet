@@ -1,42 +1,106 @@
 // Walks the tree for a selection, opening only the groups that its shapes leave unsettled.
 
-import ../geometry/selection { Selection, steps_of }
-import ./catch { Catch, Share }
+part proofs/selecting
+
+import ../geometry/margins { margins_hold }
+import ../geometry/selection { Action, Selection, moves_of, steps_of }
+import ./catch { Catch, Share, group_weight, is_share, share_weight }
 import ./counts { add_counts }
 import ./judging { low_bits }
-import ./outlook { Outlook, Prepared }
-import ./tree { Tree }
-import ./walk { Work }
+import ./layout { halves_part_group }
+import ./outlook { Outlook, inner_outlook_decides, outlook_stands_for_part }
+import ./plan { Plan, halves_make_whole }
+import ./trace { Prepared }
+import ./tree { Tree, leaf_is_described }
+import ./walk { Work, masked_sum }
 
 pub data Selected { found: Catch = Catch {}, work: Work = Work {} }
 
 pub fn select(tree: Tree, selection: Selection) -> Selected {
-  steps = steps_of(selection).map(step => (step.action, Prepared.of(step.shape)))
+  claim result.is_sound(tree.plan) and result.has_taken(Selected {}, tree.plan, selection, 1)
+  claim not margins_hold() or result.work.opened_groups == 0 or selection.may_cut(tree.plan.points)
+
+  // With `map` in place of this loop, the prover loses its proof of Query's claim.
+  var steps = List<(Action, Prepared)>()
+  for at, step in steps_of(selection) {
+    invariant steps.size == at and every done in 0..at {
+      steps[done].0 == moves_of(selection)[done].0
+        and steps[done].1.is_for(moves_of(selection)[done].1)
+    }
+
+    steps.push((step.action, Prepared.of(step.shape)))
+  }
+
+  outlook = Outlook.new(steps, proof_only(moves_of(selection)), proof_only(tree.plan.around(1)))
   var selected = Selected {}
-  selected.visit(tree, 1, Outlook.new(steps))
+  selected.visit(tree, 1, outlook, proof_only(selection))
   selected
 }
 
-fn Selected.visit(edit self, tree: Tree, group: Int, outer: Outlook) {
+// allow(deep-input): Each call goes a level down, and a tree has at most 48 below its root.
+fn Selected.visit(
+  edit self,
+  tree: Tree,
+  group: Int,
+  outer: Outlook,
+  selection: ProofOnly<Selection>,
+) {
+  spec points = tree.plan.around(group)
+  require 1 <= group < 2 * tree.forks.size
+  proved require tree.plan.layout.size(group) > 0
+  proved require @is_sound(tree.plan) and outer.stands_for(selection, points)
+
+  claim @is_sound(tree.plan) and @has_taken(old self, tree.plan, selection, group)
+
+  // A group is opened only if the shapes that don't cut it leave it unsettled.
+  claim not margins_hold()
+    or selection.may_cut(points)
+    or (@work.opened_groups == old @work.opened_groups
+      and @work.tested_points == old @work.tested_points)
+  decreases 2 * tree.forks.size - group
+
   outlook = outer.within(tree, group)
+  proof if margins_hold() { inner_outlook_decides(outlook, outer, selection, points) }
   if outlook.is_settled() {
-    @settle(group, outlook.starts_full)
+    @settle(group, outlook.starts_full, tree.plan, selection)
     return
   }
 
   @work.opened_groups = add_counts(@work.opened_groups, 1)
   if group >= tree.forks.size {
-    @scan(tree, group, outlook)
-  } else if 2 * group >= tree.forks.size and tree.forks[group].sites.sizes[0] == 0 {
+    @scan(tree, group, outlook, selection)
+    return
+  }
+
+  (first, second) = (2 * group, 2 * group + 1)
+  proof halves_are_taken(tree, group, outlook, selection)
+  if first >= tree.forks.size and tree.forks[group].sites.sizes[0] == 0 {
     // This leaf came a level early, and is stored as its own second half.
-    @scan(tree, 2 * group + 1, outlook)
+    @scan(tree, second, outlook, selection)
   } else {
-    @visit(tree, 2 * group, outlook)
-    @visit(tree, 2 * group + 1, outlook)
+    @visit(tree, first, outlook, selection)
+    @visit(tree, second, outlook, selection)
   }
 }
 
-fn Selected.settle(edit self, group: Int, is_selected: Bool) {
+fn Selected.settle(
+  edit self,
+  group: Int,
+  is_selected: Bool,
+  plan: ProofOnly<Plan>,
+  selection: ProofOnly<Selection>,
+) {
+  proved require @is_sound(plan)
+    and 1 <= group < 2 << plan.layout.depth
+    and plan.layout.size(group) > 0
+  proved require not margins_hold()
+    or every point in plan.points_in(group) { selection.holds(point) == is_selected }
+
+  claim @is_sound(plan) and @has_taken(old self, plan, selection, group)
+  claim @work.opened_groups == old @work.opened_groups
+    and @work.tested_points == old @work.tested_points
+
+  proof if margins_hold() { whole_group_is_taken(plan, selection, group, is_selected) }
   if is_selected {
     @found.groups.push(group)
     @work.accepted_groups = add_counts(@work.accepted_groups, 1)
@@ -45,11 +109,27 @@ fn Selected.settle(edit self, group: Int, is_selected: Bool) {
   }
 }
 
-fn Selected.scan(edit self, tree: Tree, group: Int, outlook: Outlook) {
+fn Selected.scan(
+  edit self,
+  tree: Tree,
+  group: Int,
+  outlook: Outlook,
+  selection: ProofOnly<Selection>,
+) {
+  spec points = tree.plan.points_in(group)
+  proved require tree.has_leaf(group) and tree.plan.layout.size(group) > 0
+  proved require @is_sound(tree.plan) and outlook.stands_for(selection, points)
+
+  claim @is_sound(tree.plan) and @has_taken(old self, tree.plan, selection, group)
+
+  proof leaf_is_described(tree, group)
   span = tree.forks[group / 2].sites
   (leaf, start, size) = (group - tree.first_leaf, span.start_of(group % 2), span.sizes[group % 2])
   all = low_bits(size)
   sites = outlook.sites(tree, group, all)
-  @found.shares.push(Share { leaf, start, sites, others: all & ~sites })
+  share = Share { leaf, start, sites, others: all & ~sites }
+  prove is_share(share, tree.plan.layout)
+  proof if margins_hold() { share_is_taken(tree.plan, selection, share) }
+  @found.shares.push(share)
   @work.tested_points = add_counts(@work.tested_points, size)
 }

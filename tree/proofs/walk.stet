@@ -381,7 +381,7 @@ spec fn for_side(side: Side, below: Share, on: Share, above: Share) -> Share {
   }
 }
 
-proof fn masked_sum(mask: u64, weights: [Int], amounts: [Int]) {
+pub proof fn masked_sum(mask: u64, weights: [Int], amounts: [Int]) {
   require weights.size == amounts.size,
     every k in 0..weights.size {
       amounts[k] == if has_bit(mask, k) { weights[k] } else { 0 }

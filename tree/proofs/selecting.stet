@@ -1,0 +1,112 @@
+// Why a walk takes just the selected sites, each once.
+
+part of selecting
+
+// A weight for each site.
+pub spec data Weights { each: [Int] }
+
+// The weight of each site that's selected, and 0 for the others.
+pub spec fn selected_weights(plan: Plan, selection: Selection, weights: Weights) -> [Int] {
+  opaque
+
+  claim result.size == plan.layout.site_count
+  claim every site in 0..result.size {
+    result[site]
+      == if selection.holds(plan.points[site]) { weights.each.get(site) else 0 } else { 0 }
+  }
+
+  range_list(0, plan.layout.site_count)
+    .map(site => if selection.holds(plan.points[site]) { weights.each.get(site) else 0 } else { 0 })
+}
+
+// What a full scan of a group would find.
+pub spec fn haul(plan: Plan, selection: Selection, weights: Weights, group: Int) -> Int {
+  opaque
+
+  selected_weights(plan, selection, weights)[plan.layout.start(group)..plan.layout.end(group)].sum()
+}
+
+pub spec fn Selected.is_sound(self, plan: Plan) -> Bool {
+  @found.fits(plan.layout) and @found.has_no_empty_group(plan.layout)
+}
+
+// Whether it has what it had before, and what's selected in one more group.
+pub spec fn Selected.has_taken(
+  self,
+  before: Selected,
+  plan: Plan,
+  selection: Selection,
+  group: Int,
+) -> Bool {
+  every weights: Weights {
+    if margins_hold() and weights.each.size == plan.layout.site_count {
+      @found.weight(plan.layout, weights.each)
+        == before.found.weight(plan.layout, weights.each) + haul(plan, selection, weights, group)
+    }
+  }
+}
+
+proof fn halves_are_taken(tree: Tree, group: Int, outlook: Outlook, selection: Selection) {
+  spec plan = tree.plan
+
+  require 1 <= group < tree.forks.size, outlook.stands_for(selection, plan.around(group))
+
+  spec (first, second) = (2 * group, 2 * group + 1)
+  claim plan.layout.size(second) > 0
+  claim (plan.layout.size(first) == 0)
+    == (first >= tree.forks.size and tree.forks[group].sites.sizes[0] == 0)
+  claim outlook.stands_for(selection, plan.around(first))
+    and outlook.stands_for(selection, plan.around(second))
+  claim every weights: Weights {
+    haul(plan, selection, weights, group)
+      == haul(plan, selection, weights, first) + haul(plan, selection, weights, second)
+  }
+
+  claim every weights: Weights {
+    plan.layout.size(first) > 0 or haul(plan, selection, weights, first) == 0
+  }
+
+  halves_part_group(plan.layout, group)
+  halves_make_whole(plan, group)
+  if first >= tree.forks.size { leaf_is_described(tree, first) }
+  outlook_stands_for_part(outlook, selection, plan.around(group), plan.around(first))
+  outlook_stands_for_part(outlook, selection, plan.around(group), plan.around(second))
+}
+
+proof fn whole_group_is_taken(plan: Plan, selection: Selection, group: Int, is_selected: Bool) {
+  require every point in plan.points_in(group) { selection.holds(point) == is_selected }
+
+  claim every weights: Weights {
+    if weights.each.size == plan.layout.site_count {
+      haul(plan, selection, weights, group)
+        == if is_selected { group_weight(plan.layout, weights.each, group) } else { 0 }
+    }
+  } by {
+    (start, end) = (plan.layout.start(group), plan.layout.end(group))
+    unfold haul(plan, selection, weights, group)
+    unfold group_weight(plan.layout, weights.each, group)
+    prove every site in start..end { selection.holds(plan.points[site]) == is_selected } by {
+      prove plan.points_in(group)[site - start] == plan.points[site]
+    }
+  }
+}
+
+proof fn share_is_taken(plan: Plan, selection: Selection, share: Share) {
+  spec group = plan.layout.first_leaf() + share.leaf
+  spec points = plan.points_in(group)
+
+  require every k in 0..points.size { has_bit(share.sites, k) == selection.holds(points[k]) }
+
+  claim every weights: Weights {
+    if weights.each.size == plan.layout.site_count {
+      haul(plan, selection, weights, group) == share_weight(plan.layout, weights.each, share)
+    }
+  } by {
+    (start, end) = (plan.layout.start(group), plan.layout.end(group))
+    masked_sum(
+      share.sites,
+      weights.each[start..end],
+      selected_weights(plan, selection, weights)[start..end],
+    )
+  }
+}
