@@ -24,6 +24,15 @@ pub fn Lasso.new(path: [Point], border: Border) -> Lasso fails BadLasso {
     every point: Point { result.holds(point) == encloses(path, border, point) }
   }
 
+  // Whatever the rest of the path does, a point between two of its points follows the border.
+  claim if succeeds {
+    every i in 0..path.size {
+      every point: Point {
+        if is_on_leg(path, i, point) { result.holds(point) == (border is :closed) }
+      }
+    }
+  }
+
   corners = path.map(point => (point, border))
   sides = segments_between(corners)
   proof sides_join_corners(corners)
@@ -37,6 +46,7 @@ pub fn Lasso.new(path: [Point], border: Border) -> Lasso fails BadLasso {
 
   legs = sides.map(side => Leg(side.from, side.to))
   proof legs_follow_sides(legs, sides)
+  proof sides_have_path(path, border)
   Lasso { legs, border }
 }
 
@@ -69,6 +79,27 @@ pub spec fn encloses(path: [Point], border: Border, point: Point) -> Bool {
   sides = sides_between(path.map(corner => (corner, border)))
   if any side in sides { lies_between(side.from, side.to, point) } { return border is :closed }
   sides.sum(side => laps_of(side.from, side.to, spot_at(point))) != 0
+}
+
+spec fn is_on_leg(path: [Point], i: Int, point: Point) -> Bool {
+  require 0 <= i < path.size
+
+  next = path[if i + 1 < path.size { i + 1 } else { 0 }]
+  path[i] != next and lies_between(path[i], next, point)
+}
+
+proof fn sides_have_path(path: [Point], border: Border) {
+  spec corners = path.map(corner => (corner, border))
+  claim every i in 0..path.size {
+    every point: Point {
+      if is_on_leg(path, i, point) {
+        any side in sides_between(corners) { lies_between(side.from, side.to, point) }
+      }
+    }
+  } by {
+    prove range_list(0, corners.size).map(k => side_from(corners, k))[i] == side_from(corners, i)
+    prove sides_between(corners).has(side_from(corners, i))
+  }
 }
 
 proof fn sides_join_corners(corners: [(Point, Border)]) {
