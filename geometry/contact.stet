@@ -3,10 +3,10 @@
 part proofs/contact
 
 import ./hull { Hull }
-import ./laps { agree, any_mix_is_among, meeting, product_sign, straddling_segments_meet }
+import ./laps { agree, any_mix_is_among, product_sign, straddling_segments_meet }
 import ./leg { Leg }
 import ./line { Line, Point, Side, Slope, cross, joining, rises, side_at, slope_of, turn }
-import ./spot { Spot, hulls_meet, part_is_among, point_is_among, spot_at }
+import ./spot { Spot, hulls_meet, point_is_among, spot_at }
 
 // A leg that only grazes a hull touches it, but some line has the hull on one side and the leg on
 // the other, each with points on the line allowed.
@@ -72,7 +72,10 @@ fn reach(
   }
 
   loop {
+    // The chord joins two of the points, and meets the leg's line.
     invariant is_chord(leg, side, start, end) and points.has(start) and points.has(end)
+
+    // It can't pass the leg without meeting it.
     invariant meets(leg, points)
       or cross(start, end, leg.from) >= 0
       or cross(start, end, leg.to) >= 0

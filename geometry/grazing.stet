@@ -6,13 +6,13 @@ part proofs/grazing
 import ./contact { fence_keeps_spots, is_fence, is_parted }
 import ./hull { Hull }
 import ./laps {
-  agree, between_is_among, gain_is_a_meeting, gain_of, is_spanned, laps_of, lies_between, meeting,
-  product_sign, spanned_is_between,
+  agree, between_is_among, gain_is_a_meeting, gain_of, laps_of, lies_between, meeting,
+  spanned_is_between,
 }
 import ./lasso { Lasso, is_closed, legs_of, one_line_has_all }
 import ./leg { Leg, is_between, is_on, laps_in }
 import ./line { Point, Side, Slope, cross, side_at, turn }
-import ./spot { Spot, mix, mix_is_among, part_is_among, point_is_among, spot_at }
+import ./spot { Spot, mix, part_is_among, point_is_among, spot_at }
 import ./thinning { is_thinned, kept_legs_suffice }
 
 // `legs` are those that graze the hull, and the others miss it.
@@ -100,7 +100,6 @@ fn Probe.follows_border(self, lasso: Lasso) -> Bool {
 fn Probe.laps_of(self, leg: Leg) -> Int {
   claim result == laps_of(leg.from, leg.to, @spot()) and -1 <= result <= 1
 
-  proof unfold laps_of(leg.from, leg.to, @spot())
   match (@is_under(leg.from.y), @is_under(leg.to.y)) {
     (false, true) => Int(@side(leg) is :above)
     (true, false) => -Int(@side(leg) is :below)

@@ -73,7 +73,6 @@ pub fn Hull.ends(self) -> (Point, Point) {
     not @has_corner(point) or point == result.0 or point == result.1
   }
 
-  prove every i in 0..@lower.size { @lower[0] <= @lower[i] }
   (@lower[0], @upper[0])
 }
 

@@ -1,8 +1,8 @@
 // Why a path's laps around a point only change where the path is crossed. This is all proof.
 
 import ./chain { dent_is_never_highest }
-import ./line { Line, Point, Slope, cross, joining }
-import ./spot { Spot, hull_keeps_side, hulls_meet, mix, mix_is_among, point_is_among, spot_at }
+import ./line { Point, Slope, cross }
+import ./spot { Spot, hulls_meet, mix, mix_is_among, spot_at }
 
 // Whether a point is on the segment between two others.
 pub spec fn lies_between(from: Point, to: Point, point: Point) -> Bool {
@@ -73,7 +73,6 @@ pub proof fn gain_is_a_meeting(from: Point, to: Point, start: Spot, end: Point) 
       slope.height(end) <= max(slope.height(from), slope.height(to))
     } by {
       prove spot.scale == share and spot.rise(slope) == share * slope.height(end)
-      prove any point in [from, to] { spot.rise(slope) <= spot.scale * slope.height(point) }
       scaling_keeps_order(share, slope.height(end), slope.height(from))
       scaling_keeps_order(share, slope.height(end), slope.height(to))
     }
@@ -92,12 +91,11 @@ pub proof fn straddling_segments_meet(from: Point, to: Point, start: Spot, end: 
   (at_from, at_to) = (start.cross(end, from), start.cross(end, to))
   (at_start, at_end) = (start.cross(from, to), cross(from, to, end))
   prove at_start - start.scale * at_end == at_to - at_from
+
+  // The same spot is a mix of the way's ends, and of the segment's.
   prove at_start * end.x - at_end * start.x == at_to * from.x - at_from * to.x
-  prove at_start * end.y - at_end * start.y == at_to * from.y - at_from * to.y
-  scaling_keeps_order(start.scale, at_end, 0)
+    and at_start * end.y - at_end * start.y == at_to * from.y - at_from * to.y
   same_mix(start, at_start, spot_at(end), at_end, spot_at(from), at_from, spot_at(to), at_to)
-  point_is_among(from, [from, to])
-  point_is_among(to, [from, to])
   any_mix_is_among(spot_at(from), at_to.abs(), spot_at(to), at_from.abs(), [from, to])
 }
 
@@ -113,8 +111,6 @@ proof fn same_mix(p: Spot, at_p: Int, q: Spot, at_q: Int, r: Spot, at_r: Int, s:
   require at_p * q.y - at_q * p.y == at_s * r.y - at_r * s.y
 
   claim mix(p, at_q.abs(), q, at_p.abs()) == mix(r, at_s.abs(), s, at_r.abs())
-
-  if at_p > at_q { prove at_s > at_r } else { prove at_s < at_r }
 }
 
 proof fn gain_straddles(from: Point, to: Point, start: Spot, end: Point) {
@@ -129,9 +125,6 @@ proof fn gain_straddles(from: Point, to: Point, start: Spot, end: Point) {
   scaling_keeps_order(scale, cross(from, to, end), 0)
   prove spot_at(end).cross(from, to) == cross(from, to, end)
   unfold laps_of(from, to, spot_at(end))
-  unfold laps_of(from, to, start)
-  unfold passes_of(start, end, from)
-  unfold passes_of(start, end, to)
   levels_straddle(
     Level { y: scale * from.y, area: start.cross(end, from) },
     Level { y: scale * to.y, area: start.cross(end, to) },
@@ -161,9 +154,6 @@ proof fn levels_straddle(from: Level, to: Level, start: Level, end: Level) {
   claim gain == 0 or (straddle(start.area, end.area) and straddle(from.area, to.area))
 
   balance_at(from.y, from, to, start, end)
-  balance_at(to.y, from, to, start, end)
-  balance_at(start.y, from, to, start, end)
-  balance_at(end.y, from, to, start, end)
 }
 
 // Measured from any y, four products add up to 0, so one is positive just if another is negative.
@@ -180,6 +170,7 @@ proof fn balance_at(y: Int, from: Level, to: Level, start: Level, end: Level) {
       or agree(to.area, from.y - y)
       or agree(from.area, y - to.y))
 
+  // These are the four products.
   prove start.area * (end.y - y)
       + end.area * (y - start.y)
       + to.area * (y - from.y)
@@ -187,9 +178,6 @@ proof fn balance_at(y: Int, from: Level, to: Level, start: Level, end: Level) {
     == 0
 
   product_sign(start.area, end.y - y)
-  product_sign(end.area, y - start.y)
-  product_sign(to.area, y - from.y)
-  product_sign(from.area, to.y - y)
 }
 
 // Whether both are positive, or both are negative.
@@ -207,7 +195,7 @@ pub proof fn any_mix_is_among(p: Spot, p_share: Int, q: Spot, q_share: Int, poin
   if p_share > 0 {
     mix_is_among(p, p_share, q, q_share, points)
   } else {
-    mix_is_among(q, q_share, p, p_share, points)
+    mix_is_among(q, q_share, p, p_share, points)  // Here it's q's share that's positive.
   }
 }
 
@@ -218,7 +206,6 @@ pub proof fn far_segment_is_idle(from: Point, to: Point, points: [Point], start:
   claim not lies_between(from, to, end)
   claim not start.is_among(points) or gain_of(from, to, start, end) == 0
 
-  point_is_among(end, points)
   if lies_between(from, to, end) { between_is_among(from, to, end) }
   if start.is_among(points) and gain_of(from, to, start, end) != 0 {
     gain_is_a_meeting(from, to, start, end)
@@ -248,10 +235,6 @@ pub proof fn between_is_among(from: Point, to: Point, point: Point) {
     (low, high) = if from < to { (from, to) } else { (to, from) }
     dent_is_never_highest(low, point, high, :lower)
     dent_is_never_highest(high, point, low, :upper)
-  }
-
-  prove every slope: Slope {
-    slope.height(point) <= max(slope.height(from), slope.height(to))
   }
 }
 

@@ -38,7 +38,6 @@ pub fn Lasso.new(path: [Point], border: Border) -> Lasso fails BadLasso {
   proof sides_join_corners(corners)
   prove every i in 0..path.size { corners[i].0 == path[i] }
   first = sides.first() else fail :no_area
-  prove path.has(first.from) and path.has(first.to)
   if path.all(point => turn(first.from, first.to, point) is :on) {
     proof one_line_has_all(first.from, first.to, path)
     fail :no_area
@@ -96,9 +95,6 @@ proof fn sides_have_path(path: [Point], border: Border) {
         any side in sides_between(corners) { lies_between(side.from, side.to, point) }
       }
     }
-  } by {
-    prove range_list(0, corners.size).map(k => side_from(corners, k))[i] == side_from(corners, i)
-    prove sides_between(corners).has(side_from(corners, i))
   }
 }
 
@@ -112,13 +108,9 @@ proof fn sides_join_corners(corners: [(Point, Border)]) {
   claim sides.size > 0 or every i in 0..corners.size { corners[i].0 == corners[0].0 }
 
   if sides.size == 0 {
-    prove every i in 0..corners.size { side_from(corners, i).from == side_from(corners, i).to } by {
-      prove range_list(0, corners.size).map(k => side_from(corners, k))[i] == side_from(corners, i)
-    }
+    prove every i in 0..corners.size { side_from(corners, i).from == side_from(corners, i).to }
 
-    prove every i in 1..corners.size { corners[i].0 == corners[i - 1].0 } by {
-      prove side_from(corners, i - 1).from == side_from(corners, i - 1).to
-    }
+    prove every i in 1..corners.size { corners[i].0 == corners[i - 1].0 }
   }
 }
 

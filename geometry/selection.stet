@@ -81,6 +81,7 @@ pub fn Selection.has(self, point: Point) -> Bool {
 
   var is_selected = false
   for at, step in @steps {
+    // It's what the steps so far select.
     invariant is_selected == selects(false, moves_of(self)[..at], point)
 
     is_selected = step.action.selects(is_selected, step.shape.has(point))
@@ -166,7 +167,6 @@ pub proof fn whole_may_give(start: Bool, moves: [(Action, Shape)], part: [Point]
   if moves.last() is some((_, shape)) {
     whole_may_give(start, moves[..moves.size - 1], part, whole)
     part_is_among(part, whole)
-    prove not shape.may_cut(part) or shape.may_cut(whole)
     prove every is_inside: Bool {
       not may_say(shape, is_inside, part) or may_say(shape, is_inside, whole)
     }

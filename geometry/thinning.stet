@@ -28,22 +28,6 @@ pub proof fn one_more_leg(kept: [Leg], done: [Leg], leg: Leg, points: [Point]) {
   claim is_thinned(kept + [leg], done + [leg], points)
   claim meets(leg, points) or is_thinned(kept, done + [leg], points)
 
-  unfold is_thinned(kept, done, points)
-  prove every point: Point {
-    is_on(kept + [leg], point) == (is_on(kept, point) or lies_between(leg.from, leg.to, point))
-      and is_on(done + [leg], point)
-        == (is_on(done, point) or lies_between(leg.from, leg.to, point))
-  }
-
-  prove every point: Point {
-    every start: Spot {
-      gain_in(kept + [leg], start, point)
-          == gain_in(kept, start, point) + gain_of(leg.from, leg.to, start, point)
-        and gain_in(done + [leg], start, point)
-          == gain_in(done, start, point) + gain_of(leg.from, leg.to, start, point)
-    }
-  }
-
   if not meets(leg, points) {
     prove every point in points { not lies_between(leg.from, leg.to, point) } by {
       far_segment_is_idle(leg.from, leg.to, points, spot_at(point), point)
@@ -57,12 +41,6 @@ pub proof fn one_more_leg(kept: [Leg], done: [Leg], leg: Leg, points: [Point]) {
       far_segment_is_idle(leg.from, leg.to, points, start, point)
     }
   }
-}
-
-pub proof fn thinned_in_turn(kept: [Leg], middle: [Leg], legs: [Leg], points: [Point]) {
-  require is_thinned(kept, middle, points), is_thinned(middle, legs, points)
-
-  claim is_thinned(kept, legs, points)
 }
 
 pub proof fn part_is_thinned(kept: [Leg], legs: [Leg], whole: [Point], part: [Point]) {
@@ -81,7 +59,6 @@ pub proof fn kept_legs_suffice(kept: [Leg], legs: [Leg], points: [Point], start:
   claim laps_in(legs, spot_at(end)) == laps_in(legs, start) + gain_in(kept, start, end)
 
   gains_add_up(legs, start, end)
-  unfold is_thinned(kept, legs, points)
 }
 
 pub proof fn far_legs_are_dropped(legs: [Leg], points: [Point]) {

@@ -12,7 +12,6 @@ import ./line { Point, cross }
 import ./spot { point_is_among, spot_at }
 import ./thinning {
   far_legs_are_dropped, is_thinned, kept_legs_suffice, one_more_leg, part_is_thinned,
-  thinned_in_turn,
 }
 
 pub type Trail {
@@ -61,7 +60,6 @@ pub fn Trail.narrowed(
 pub fn Trail.has(self, point: Point, points: ProofOnly<List<Point>>) -> Bool {
   claim if @stands_for(points) and points.has(point) { result == @lasso.holds(point) }
 
-  proof unfold is_thinned(@legs, legs_of(@lasso), points)
   if @legs.any(leg => leg.has(point)) { is_closed(@lasso) } else { @laps_around(point) != 0 }
 }
 
@@ -79,7 +77,6 @@ pub fn Trail.verdict(self, points: ProofOnly<List<Point>>) -> Bool? {
     is_verdict(result, @lasso, points)
   }
 
-  proof unfold is_thinned(@legs, legs_of(@lasso), points)
   if @legs.is_empty() { @laps != 0 } else { none }
 }
 
@@ -143,12 +140,6 @@ pub proof fn trail_stands_for_part(trail: Trail, whole: [Point], part: [Point]) 
 
 proof fn own_anchor_gains_nothing(legs: [Leg], anchor: Point) {
   claim gain_in(legs, spot_at(anchor), anchor) == 0
-
-  prove every leg in legs { gain_of(leg.from, leg.to, spot_at(anchor), anchor) == 0 } by {
-    if gain_of(leg.from, leg.to, spot_at(anchor), anchor) != 0 {
-      gain_is_a_meeting(leg.from, leg.to, spot_at(anchor), anchor)
-    }
-  }
 }
 
 proof fn anchor_suffices(trail: Trail, kept: [Leg], points: [Point], anchor: Point) {
@@ -162,9 +153,6 @@ proof fn anchor_suffices(trail: Trail, kept: [Leg], points: [Point], anchor: Poi
   } by {
     kept_legs_suffice(kept, all, points, spot_at(anchor), point)
   }
-
-  thinned_in_turn(kept, trail.legs, all, points)
-  point_is_among(anchor, points)
 }
 
 // The lasso has both or neither of two points that are on the same side of each leg's line.
@@ -182,7 +170,6 @@ pub proof fn alike_points_agree(trail: Trail, points: [Point], p: Point, q: Poin
     }
   }
 
-  point_is_among(p, points)
   kept_legs_suffice(trail.legs, legs_of(trail.lasso), points, spot_at(p), p)
   kept_legs_suffice(trail.legs, legs_of(trail.lasso), points, spot_at(p), q)
 }
@@ -195,8 +182,6 @@ pub proof fn missed_points_agree(lasso: Lasso, points: [Point]) {
     every q in points { lasso.holds(p) == lasso.holds(q) }
   } by {
     far_legs_are_dropped(legs_of(lasso), points)
-    point_is_among(p, points)
-    kept_legs_suffice([], legs_of(lasso), points, spot_at(p), p)
     kept_legs_suffice([], legs_of(lasso), points, spot_at(p), q)
   }
 }

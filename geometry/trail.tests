@@ -1,8 +1,7 @@
 import random
 
 import ../tests/path_model {
-  is_in_line, is_simple, meetings, path_has, place_of, random_points, random_simple_path,
-  simple_verdict, stretched,
+  is_in_line, meetings, random_points, random_simple_path, simple_verdict, stretched,
 }
 import ./half_plane { Border }
 

@@ -32,7 +32,6 @@ pub fn Outlook.new(
     steps: steps.map(((action, shape)) => Pending { action, trace: Trace.of(shape, points) }),
   }
 
-  prove identical(outlook.moves(), moves)
   outlook
 }
 
@@ -108,13 +107,10 @@ pub fn Outlook.sites(self, tree: Tree, group: Int, all: u64) -> u64 {
 
   var selected = if @starts_full { all } else { 0 }
   for at, Pending { action, trace } in @steps {
-    invariant every k in 0..64 { has_bit(all, k) or not has_bit(selected, k) }
     invariant not margins_hold() or every k in 0..64 {
       k >= points.size or has_bit(selected, k) == selects(@starts_full, @moves()[..at], points[k])
     }
 
-    prove identical(@moves()[..at + 1], @moves()[..at] + [(action, trace.shape())])
-    proof selects_one_more(@starts_full, @moves()[..at], action, trace.shape())
     within = trace.sites(tree, group, all)
     selected = match action {
       :add => selected | within

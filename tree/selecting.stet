@@ -7,9 +7,8 @@ import ../geometry/selection { Action, Selection, moves_of, steps_of }
 import ./catch { Catch, Share, group_weight, is_share, share_weight }
 import ./counts { add_counts }
 import ./judging { low_bits }
-import ./layout { halves_part_group }
 import ./outlook { Outlook, inner_outlook_decides, outlook_stands_for_part }
-import ./plan { Plan, halves_make_whole }
+import ./plan { Plan }
 import ./trace { Prepared }
 import ./tree { Tree, leaf_is_described }
 import ./walk { Work, masked_sum }
@@ -22,14 +21,7 @@ pub fn select(tree: Tree, selection: Selection) -> Selected {
 
   // With `map` in place of this loop, the prover loses its proof of Query's claim.
   var steps = List<(Action, Prepared)>()
-  for at, step in steps_of(selection) {
-    invariant steps.size == at and every done in 0..at {
-      steps[done].0 == moves_of(selection)[done].0
-        and steps[done].1.is_for(moves_of(selection)[done].1)
-    }
-
-    steps.push((step.action, Prepared.of(step.shape)))
-  }
+  for step in steps_of(selection) { steps.push((step.action, Prepared.of(step.shape))) }
 
   outlook = Outlook.new(steps, proof_only(moves_of(selection)), proof_only(tree.plan.around(1)))
   var selected = Selected {}

@@ -82,10 +82,7 @@ pub simd fn Trace.sites(self, tree: Tree, group: Int, all: u64) -> u64 {
 
   match self {
     :lasso(trail) => sites_within(trail, tree, group, all)
-    :region(query, edges) => {
-      proof edges_decide(query, edges, points)
-      judge_sites(tree, query, group, edges, all).0
-    }
+    :region(query, edges) => judge_sites(tree, query, group, edges, all).0
   }
 }
 

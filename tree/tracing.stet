@@ -4,16 +4,15 @@
 import masks { first_set_bit }
 
 import ../geometry/contact { line_parts_leg, meets }
-import ../geometry/estimates { are_right_sides, tells_side, tells_sides }
+import ../geometry/estimates { tells_sides }
 import ../geometry/frame { Frame }
-import ../geometry/laps { agree }
-import ../geometry/leg { Leg, is_float_line }
+import ../geometry/leg { Leg }
 import ../geometry/line { Point, cross, joining }
 import ../geometry/margins { margins_hold, reach_for, ruler_for, sides_for, tells_reach }
 import ../geometry/sketch { Edges, Reach, Sides, Sketch }
 import ../geometry/thinning { is_thinned, one_more_leg }
 import ../geometry/trail { Trail, alike_points_agree, is_verdict }
-import ./tree { Tree, group_is_described, leaf_is_described }
+import ./tree { Tree, leaf_is_described }
 
 // Returns the trail within a group, and whether the lasso has all of it or none of it.
 pub simd fn follow(trail: Trail, tree: Tree, group: Int) -> (Trail, Bool?) {
@@ -26,7 +25,6 @@ pub simd fn follow(trail: Trail, tree: Tree, group: Int) -> (Trail, Bool?) {
   }
 
   (frame, sketch) = (tree.forks[group / 2].frame, tree.forks[group / 2].sketches[group % 2])
-  proof group_is_described(tree, group)
   outline = sketch.edges()
   var legs = List<Leg>(), is_entered = false
   legs.reserve(trail.legs.size)
@@ -71,10 +69,7 @@ inline fn estimate(
   spec line = joining(leg.from, leg.to)
   sides = sketch.sides(frame.ruler(leg.line))
   proof ruler_is_for_leg(frame, leg)
-  prove sides == sides_for(sketch, frame, line) by { unfold sides_for(sketch, frame, line) }
-  prove not margins_hold() or are_right_sides(sides, line, points) by {
-    unfold tells_sides(sketch, frame, points)
-  }
+  prove sides == sides_for(sketch, frame, line)
 
   proof line_parts_leg(leg, points)
   if not sides.is_crossed() {
@@ -82,12 +77,8 @@ inline fn estimate(
   }
 
   segment = frame.segment((F64(leg.from.x), F64(leg.from.y)), (F64(leg.to.x), F64(leg.to.y)))
-  prove outline.reach(segment) == reach_for(sketch, frame, leg.from, leg.to) by {
-    unfold reach_for(sketch, frame, leg.from, leg.to)
-  }
+  prove outline.reach(segment) == reach_for(sketch, frame, leg.from, leg.to)
 
-  proof unfold tells_reach(sketch, frame, points)
-  proof unfold meets(leg, points)
   prove line.height(leg.from) == 0 and line.height(leg.to) == 0
   outline.reach(segment)
 }
@@ -108,6 +99,8 @@ pub simd fn sites_within(trail: Trail, tree: Tree, group: Int, all: u64) -> u64 
   sides.reserve(trail.legs.size)
   for at, leg in trail.legs {
     invariant sides.size == at
+
+    // Each has the sites that are surely on either side of its leg's line.
     invariant not margins_hold()
       or every i in 0..at { are_sides_of(sides[i], trail.legs[i], points) }
 
@@ -199,8 +192,6 @@ spec fn are_sides_of(sides: Sides, leg: Leg, points: [Point]) -> Bool {
 
 proof fn ruler_is_for_leg(frame: Frame, leg: Leg) {
   claim identical(frame.ruler(leg.line), ruler_for(frame, joining(leg.from, leg.to)))
-
-  unfold is_float_line(leg.line, leg.from, leg.to)
 }
 
 proof fn alike_sites_agree(trail: Trail, lines: [Sides], points: [Point], site: Int, alike: u64) {
@@ -216,15 +207,6 @@ proof fn alike_sites_agree(trail: Trail, lines: [Sides], points: [Point], site: 
       trail.lasso.holds(points[k]) == trail.lasso.holds(points[site])
     }
   } by {
-    if k != site {
-      prove every i in 0..lines.size {
-        spec leg = trail.legs[i]
-        agree(cross(leg.from, leg.to, points[site]), cross(leg.from, leg.to, points[k]))
-      } by {
-        prove are_alike(lines[i], site, k)
-      }
-
-      alike_points_agree(trail, points, points[site], points[k])
-    }
+    if k != site { alike_points_agree(trail, points, points[site], points[k]) }
   }
 }

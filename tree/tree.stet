@@ -445,7 +445,6 @@ pub fn Tree.corner(self, group: Int) -> Point {
   if @kept_hull(group) is some(hull) { return hull.ends().0 }
   fork = @forks[group / 2]
   proof group_is_described(self, group)
-  proof unfold is_exact_sketch(fork.sketches[group % 2], fork.frame, @plan.around(group))
   fork.frame.point_at(fork.sketches[group % 2].corners[0])
 }
 

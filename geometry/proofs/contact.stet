@@ -70,7 +70,6 @@ pub proof fn parted_leg_misses(leg: Leg, points: [Point]) {
     }
   } by {
     fence_keeps_spots(slope, leg, points, 1, spot)
-    unfold spot.is_among(points)
   }
 }
 
@@ -79,8 +78,6 @@ proof fn spot_is_shared(leg: Leg, points: [Point], corners: [Point], spot: Spot)
   require spot.is_among(corners), spot.is_among([leg.from, leg.to])
 
   claim meets(leg, points)
-
-  part_is_among(corners, points)
 }
 
 // Whether just one of two points is on a side of the leg's line.
@@ -96,10 +93,8 @@ proof fn chord_meets(leg: Leg, points: [Point], side: Side, start: Point, end: P
   claim agree(cross(start, end, leg.from), cross(start, end, leg.to)) or meets(leg, points)
 
   if not agree(cross(start, end, leg.from), cross(start, end, leg.to)) {
-    prove every point: Point { spot_at(start).cross(end, point) == cross(start, end, point) }
     prove spot_at(start).cross(leg.from, leg.to) == cross(leg.from, leg.to, start)
     straddling_segments_meet(leg.from, leg.to, spot_at(start), end)
-    point_is_among(start, [start, end])
     point_is_among(end, [start, end])
     any_mix_is_among(
       spot_at(start),
@@ -108,7 +103,6 @@ proof fn chord_meets(leg: Leg, points: [Point], side: Side, start: Point, end: P
       cross(leg.from, leg.to, start).abs(),
       [start, end],
     )
-    spot_is_shared(leg, points, [start, end], meeting(leg.from, leg.to, spot_at(start), end))
   }
 }
 
@@ -133,12 +127,8 @@ proof fn swept_leg_meets(
   (a, b, c) = (cross(end, tip, from), cross(tip, start, from), cross(start, end, from))
   prove a == -cross(tip, end, from) and b == -cross(start, tip, from)
   prove a * cross(from, to, start) + b * cross(from, to, end) + c * cross(from, to, tip) == 0
-  product_sign(a, cross(from, to, start))
-  product_sign(b, cross(from, to, end))
-  product_sign(c, cross(from, to, tip))
   if a >= 0 and b >= 0 {
     triangle_has(start, end, tip, from)
-    point_is_among(from, [from, to])
     spot_is_shared(leg, points, [start, end, tip], spot_at(from))
   }
 }
@@ -150,7 +140,6 @@ proof fn triangle_has(p: Point, q: Point, r: Point, point: Point) {
 
   claim spot_at(point).is_among([p, q, r])
 
-  prove a + b + c == cross(p, q, r)
   prove every slope: Slope {
     slope.height(point) <= max(slope.height(p), max(slope.height(q), slope.height(r)))
   } by {
@@ -159,9 +148,6 @@ proof fn triangle_has(p: Point, q: Point, r: Point, point: Point) {
         + b * (slope.height(q) - level)
         + c * (slope.height(r) - level)
       == 0
-    product_sign(a, slope.height(p) - level)
-    product_sign(b, slope.height(q) - level)
-    product_sign(c, slope.height(r) - level)
   }
 }
 
@@ -181,10 +167,8 @@ proof fn overlap_meets(leg: Leg, points: [Point], first: Point, last: Point) {
   if progress(leg, leg.from) <= progress(leg, last) <= progress(leg, leg.to) {
     middle_is_among(leg, leg.from, last, leg.to)
     point_is_among(last, [last])
-    spot_is_shared(leg, points, [last], spot_at(last))
   } else if progress(leg, first) <= progress(leg, leg.to) <= progress(leg, last) {
     middle_is_among(leg, first, leg.to, last)
-    point_is_among(leg.to, [leg.from, leg.to])
     spot_is_shared(leg, points, [first, last], spot_at(leg.to))
   }
 }
@@ -209,9 +193,7 @@ proof fn middle_is_among(leg: Leg, p: Point, q: Point, r: Point) {
       == gain * (progress(leg, q) - progress(leg, r))
         + tilt * (cross(leg.from, leg.to, q) - cross(leg.from, leg.to, r))
     product_sign(square, slope.height(q) - slope.height(p))
-    product_sign(square, slope.height(q) - slope.height(r))
     product_sign(gain, progress(leg, q) - progress(leg, p))
-    product_sign(gain, progress(leg, q) - progress(leg, r))
   }
 }
 

@@ -21,23 +21,6 @@ proof fn probe_crosses(probe: Probe, from: Point, to: Point) {
     and cross(from, to, probe.aside).abs() <= 1 << 129
 }
 
-proof fn probe_is_among(probe: Probe, points: [Point]) {
-  require spot_at(probe.start).is_among(points),
-    spot_at(probe.toward).is_among(points),
-    spot_at(probe.aside).is_among(points)
-
-  claim probe.spot().is_among(points)
-
-  mix_is_among(spot_at(probe.start), vast(), spot_at(probe.toward), 1, points)
-  mix_is_among(
-    mix(spot_at(probe.start), vast(), spot_at(probe.toward), 1),
-    vast(),
-    spot_at(probe.aside),
-    1,
-    points,
-  )
-}
-
 spec fn level_of(leg: Leg, slope: Slope) -> Int {
   min(slope.height(leg.from), slope.height(leg.to))
 }
@@ -82,9 +65,6 @@ proof fn mix_is_lower(p: Spot, p_share: Int, q: Spot, q_share: Int, slope: Slope
 
   spec spot = mix(p, p_share, q, q_share)
   claim p.rise(slope) >= p.scale * level or spot.rise(slope) < spot.scale * level
-
-  prove spot.rise(slope) - spot.scale * level
-    == p_share * (p.rise(slope) - p.scale * level) + q_share * (q.rise(slope) - q.scale * level)
 }
 
 proof fn level_points_are_in_line(p: Point, q: Point, r: Point, slope: Slope) {
@@ -93,10 +73,6 @@ proof fn level_points_are_in_line(p: Point, q: Point, r: Point, slope: Slope) {
     slope.height(p) == slope.height(r)
 
   claim cross(p, q, r) == 0
-
-  (to_q, to_r) = (slope.height(q) - slope.height(p), slope.height(r) - slope.height(p))
-  prove slope.a * cross(p, q, r) == to_q * (r.y - p.y) - to_r * (q.y - p.y)
-  prove slope.b * cross(p, q, r) == to_r * (q.x - p.x) - to_q * (r.x - p.x)
 }
 
 proof fn probe_decides(lasso: Lasso, legs: [Leg], points: [Point], probe: Probe, point: Point) {
@@ -123,9 +99,7 @@ proof fn inner_probe_decides(lasso: Lasso, legs: [Leg], points: [Point], probe: 
     }
   } by {
     point_is_among(probe.start, points)
-    point_is_among(probe.toward, points)
     point_is_among(probe.aside, points)
-    probe_is_among(probe, points)
     prove every leg in legs {
       every slope: Slope {
         if is_fence(slope, leg, points, 0) and not lies_between(leg.from, leg.to, point) {
@@ -150,7 +124,6 @@ proof fn flat_hull_is_segment(hull: Hull, points: [Point], first: Point, last: P
   }
 
   claim every point in points { lies_between(first, last, point) } by {
-    prove is_spanned(first, last, point)
     spanned_is_between(first, last, point)
   }
 }
@@ -174,8 +147,6 @@ proof fn within_within(from: Point, to: Point, start: Point, end: Point, point: 
   claim lies_between(from, to, point)
 
   between_is_among(from, to, start)
-  between_is_among(from, to, end)
-  between_is_among(start, end, point)
   spanned_is_between(from, to, point)
 }
 
@@ -208,6 +179,8 @@ proof fn stretch_is_decided(
   } by {
     if first != last { one_line_has_all(first, last, [start, end, point]) }
     prove lies_between(start, end, point)
+
+    // A leg that has both ends of the stretch has all of it.
     prove every leg in legs {
       if lies_between(leg.from, leg.to, start) and lies_between(leg.from, leg.to, end) {
         lies_between(leg.from, leg.to, point)
@@ -216,10 +189,8 @@ proof fn stretch_is_decided(
       within_within(leg.from, leg.to, start, end, point)
     }
 
-    between_is_among(first, last, start)
     between_is_among(first, last, end)
     part_is_among([first, last], points)
-    probe_is_among(probe, points)
     prove every leg in legs {
       every slope: Slope {
         if is_fence(slope, leg, points, 0) and not lies_between(leg.from, leg.to, point) {
@@ -258,9 +229,6 @@ proof fn gain_parts_stretch(leg: Leg, start: Point, end: Point, point: Point) {
     (Slope { a: from.y - to.y, b: to.x - from.x }, Slope { a: to.y - from.y, b: from.x - to.x })
   prove left.height(point) <= max(left.height(start), left.height(end))
   prove right.height(point) <= max(right.height(start), right.height(end))
-  prove min(cross(from, to, start), cross(from, to, end))
-    <= cross(from, to, point)
-    <= max(cross(from, to, start), cross(from, to, end))
 }
 
 proof fn parting_corner_is_inside(leg: Leg, start: Point, end: Point, corner: Point) {
@@ -280,8 +248,6 @@ proof fn parting_corner_is_inside(leg: Leg, start: Point, end: Point, corner: Po
     prove before * (slope.height(end) - level) - after * (slope.height(start) - level)
       == cross(leg.from, leg.to, corner) * (slope.height(end) - slope.height(start))
         + cross(start, end, corner) * (slope.height(leg.from) - slope.height(leg.to))
-    product_sign(before, slope.height(end) - level)
-    product_sign(after, slope.height(start) - level)
   }
 
   spanned_is_between(start, end, corner)

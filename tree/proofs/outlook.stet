@@ -73,10 +73,7 @@ proof fn some_outcome(start: Bool, moves: [(Action, Shape)], points: [Point]) {
 
   claim may_give(true, start, moves, points) or may_give(false, start, moves, points)
 
-  if moves.last() is some((_, shape)) {
-    some_outcome(start, moves[..moves.size - 1], points)
-    prove may_say(shape, shape.holds(points[0]), points)
-  }
+  if moves.last() is some((_, shape)) { some_outcome(start, moves[..moves.size - 1], points) }
 }
 
 proof fn tight_after_step(
@@ -90,9 +87,6 @@ proof fn tight_after_step(
 
   claim if shape.may_cut(points) and (moves.size > 0 or start != (action is :add)) {
     is_tight(start, moves + [(action, shape)], points)
-  } by {
-    gives_one_more(start, moves, action, shape, points)
-    prove may_say(shape, true, points) and may_say(shape, false, points)
   }
 }
 
@@ -169,8 +163,6 @@ pub proof fn outlook_stands_for_part(
   prove every step in outlook.steps { step.trace.stands_for(part) } by {
     trace_stands_for_part(step.trace, whole, part)
   }
-
-  prove every smaller: Part { not smaller.is_in(part) or smaller.is_in(whole) }
 }
 
 pub proof fn inner_outlook_decides(
@@ -194,6 +186,4 @@ pub proof fn inner_outlook_decides(
   claim inner.moves().size == 0 or selection.may_cut(points)
 
   unfold is_reduced(inner.starts_full, inner.moves(), outer.starts_full, outer.moves(), points)
-  unfold is_reduced(outer.starts_full, outer.moves(), false, moves_of(selection), points)
-  prove (Part { points }).is_in(points)
 }

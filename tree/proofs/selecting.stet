@@ -66,8 +66,6 @@ proof fn halves_are_taken(tree: Tree, group: Int, outlook: Outlook, selection: S
     plan.layout.size(first) > 0 or haul(plan, selection, weights, first) == 0
   }
 
-  halves_part_group(plan.layout, group)
-  halves_make_whole(plan, group)
   if first >= tree.forks.size { leaf_is_described(tree, first) }
   outlook_stands_for_part(outlook, selection, plan.around(group), plan.around(first))
   outlook_stands_for_part(outlook, selection, plan.around(group), plan.around(second))
@@ -82,12 +80,8 @@ proof fn whole_group_is_taken(plan: Plan, selection: Selection, group: Int, is_s
         == if is_selected { group_weight(plan.layout, weights.each, group) } else { 0 }
     }
   } by {
-    (start, end) = (plan.layout.start(group), plan.layout.end(group))
     unfold haul(plan, selection, weights, group)
     unfold group_weight(plan.layout, weights.each, group)
-    prove every site in start..end { selection.holds(plan.points[site]) == is_selected } by {
-      prove plan.points_in(group)[site - start] == plan.points[site]
-    }
   }
 }
 
