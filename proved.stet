@@ -121,8 +121,8 @@ pub fn count_both(items: [Item<Int>], first: Shape, second: Shape) -> (Int, Int)
         + items.count(item => second.holds(item.point))
   }
 
-  (index, start) = (Index<Int>.new(items, add), Selection.new(first))
-  (either, both) = (start.add(second), start.keep(second))
+  (index, start) = (Index<Int>.new(items, add), Selection.new(copy first))
+  (either, both) = (start.add(copy second), start.keep(copy second))
   proof overlap_is_shared(items, first, second, either, both)
   (index.count_selection(either).count, index.count_selection(both).count)
 }

@@ -248,17 +248,31 @@ pub proof fn spanned_is_between(from: Point, to: Point, point: Point) {
   prove left.height(point) <= max(left.height(from), left.height(to))
   prove right.height(point) <= max(right.height(from), right.height(to))
   prove cross(from, to, point) == 0
-  prove every slope in [
-    Slope { a: 1, b: 0 },
-    Slope { a: -1, b: 0 },
-    Slope { a: 0, b: 1 },
-    Slope { a: 0, b: -1 },
-  ] {
-    slope.height(point) <= max(slope.height(from), slope.height(to))
-  }
+  spanned_on_slope(from, to, point, Slope { a: 1, b: 0 })
+  spanned_on_slope(from, to, point, Slope { a: 0, b: 1 })
+  in_box_is_between(from, to, point)
+}
 
-  prove min(from.x, to.x) <= point.x <= max(from.x, to.x)
-  prove min(from.y, to.y) <= point.y <= max(from.y, to.y)
-  prove point.x != from.x or from.x == to.x or point.y == from.y
-  prove point.x != to.x or from.x == to.x or point.y == to.y
+proof fn spanned_on_slope(from: Point, to: Point, point: Point, up: Slope) {
+  require is_spanned(from, to, point)
+
+  claim min(up.height(from), up.height(to))
+    <= up.height(point)
+    <= max(up.height(from), up.height(to))
+
+  // The lowest point on one slope is the highest on its opposite.
+  down = Slope { a: -up.a, b: -up.b }
+  prove down.height(point) <= max(down.height(from), down.height(to))
+}
+
+proof fn in_box_is_between(from: Point, to: Point, point: Point) {
+  require cross(from, to, point) == 0
+  require min(from.x, to.x) <= point.x <= max(from.x, to.x),
+    min(from.y, to.y) <= point.y <= max(from.y, to.y)
+
+  claim lies_between(from, to, point)
+
+  // Unless the segment is upright, a point with an end's x is that end.
+  prove from.x == to.x
+    or ((point.x != from.x or point.y == from.y) and (point.x != to.x or point.y == to.y))
 }

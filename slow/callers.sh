@@ -47,20 +47,45 @@ fn main() {
 END
 expect_release owned '(1, 1) 4'
 
+# A caller that only draws, and keeps its selections for undo.
+cat > src/main.stet <<'END'
+import local/slant { Index, Item, Lasso, Point, Selection }
+
+fn joined(take a: List<Text>, b: List<Text>) -> List<Text> { a + b }
+fn larger(a: F64, b: F64) -> F64 { max(a, b) }
+
+fn main() {
+  points = [Point(0, 0), Point(4, 0), Point(1, 1), Point(0, 4)]
+  names = points.map(point => Item<List<Text>> { point, value: ["({point.x}, {point.y})"] })
+  sizes = Index<F64>.new(points.map(point => Item { point, value: F64(point.x) }), larger)
+  dart = Lasso.new(points, :closed)
+  first = Selection.new(:lasso(dart))
+  history = [first, first.cut(:lasso(Lasso.new([points[0], points[1], points[3]], :open)))]
+  counts = history.map(selection => sizes.count_selection(selection).count)
+  last = Index<List<Text>>.new(names, joined).total_selection(history[1])
+  Console.print("{counts} {(last.total else []).size} {sizes.total_lasso(dart).total else 0.0}")
+}
+END
+expect_release selections '[4, 3] 3 4'
+
 # A caller whose own claims rely on ours.
 as_caller proved.stet > src/rules.stet
 cat > src/main.stet <<'END'
-import local/slant { Item, Line, Point, Region }
+import local/slant { Item, Lasso, Line, Point, Region, Selection }
 
-import ./rules { count_above, size_of, split_by, sum_in }
+import ./rules { count_above, count_both, size_of, split_by, sum_in, sum_selected, tally_in_lasso }
 
 fn main() {
   items = [Item { point: Point(1, 3), value: 10 }, Item { point: Point(2, 2), value: 20 }]
   line = Line { a: -1, b: 1, c: 0 }
   (count, sum) = (count_above(items, line, :open), sum_in(items, Region.above(line, :closed)))
-  Console.print("{size_of(items)} {count} {sum} {split_by(items, line).on.count}")
+  lasso = Lasso.new([Point(0, 0), Point(4, 0), Point(2, 2)], :closed)
+  selected = sum_selected(items, Selection.new(:lasso(lasso)))
+  both = count_both(items, :lasso(lasso), :region(Region.above(line, :closed)))
+  drawn = "{tally_in_lasso(items, lasso)} {selected} {both}"
+  Console.print("{size_of(items)} {count} {sum} {split_by(items, line).on.count} {drawn}")
 }
 END
-expect_release claims '2 1 30 1'
+expect_release claims '2 1 30 1 (1, 20) 20 (2, 1)'
 
 [ -z "$failed" ] || { echo "These callers failed:$failed"; exit 1; }

@@ -54,10 +54,24 @@ proof fn gain_is_on_fence(leg: Leg, slope: Slope, points: [Point], probe: Probe,
   fence_keeps_spots(slope, leg, points, 0, spot_at(probe.start))
   fence_keeps_spots(slope, leg, points, 0, spot_at(probe.toward))
   fence_keeps_spots(slope, leg, points, 0, spot_at(probe.aside))
+
+  // The meeting is no lower than the fence, and the point is no higher.
   prove spot.rise(slope) >= spot.scale * level
-  prove spot.rise(slope)
-    == vast() * (vast() * slope.height(probe.start) + slope.height(probe.toward))
-      + slope.height(probe.aside)
+  high_probe_is_level(probe, slope, level)
+}
+
+// A probe is a mix of all three of its points, so it's as high as the highest only if they all are.
+proof fn high_probe_is_level(probe: Probe, slope: Slope, level: Int) {
+  spec (a, b, c) =
+    (slope.height(probe.start), slope.height(probe.toward), slope.height(probe.aside))
+
+  require a <= level, b <= level, c <= level, probe.spot().rise(slope) >= probe.spot().scale * level
+
+  claim a == level and b == level and c == level
+
+  // This lets a caller's project prove it without a long search.
+  prove probe.spot().rise(slope) == vast() * (vast() * a + b) + c
+    and probe.spot().scale * level == vast() * (vast() * level + level) + level
 }
 
 proof fn mix_is_lower(p: Spot, p_share: Int, q: Spot, q_share: Int, slope: Slope, level: Int) {
@@ -124,6 +138,11 @@ proof fn flat_hull_is_segment(hull: Hull, points: [Point], first: Point, last: P
   }
 
   claim every point in points { lies_between(first, last, point) } by {
+    // Each slope's highest corner is one of the ends.
+    prove every slope: Slope {
+      slope.height(point) <= max(slope.height(first), slope.height(last))
+    }
+
     spanned_is_between(first, last, point)
   }
 }
