@@ -1,6 +1,6 @@
 # slant
 
-A frozen index that counts or combines the points inside slanted half-planes, triangles and convex polygons. It's for lasso selections and what-if thresholds on scatter plots.
+A frozen index that counts or combines the points inside slanted half-planes, triangles, convex polygons, freehand lassos, and selections that are built from those in steps. It's for picking points and trying thresholds on scatter plots.
 
 The points are divided by lines into balanced groups, each stored with its convex hull and its total. A query accepts or rejects whole groups, and opens only those that its border crosses. Coordinates may be any Int, and every answer is exact.
 
@@ -9,7 +9,7 @@ The points are divided by lines into balanced groups, each stored with its conve
 Add this folder to your project with `stet add DIR local/slant`. Your first `stet prove` or `stet release` takes a few minutes, since it proves the library's inner rules again for your type of value.
 
 ```stet
-import local/slant { Index, Item, Line, Point, Region }
+import local/slant { Index, Item, Lasso, Line, Point, Region, Selection }
 
 fn add(a: Int, b: Int) -> Int { a + b }
 
@@ -29,6 +29,16 @@ fn main() {
 
   triangle = Region.triangle(Point(0, 0), Point(6, 0), Point(0, 6), :open)
   Console.print("{index.count(triangle).count}")  // 2, since (5, 1) is on an open border
+
+  // This lasso has a dent that leaves out (2, 2).
+  path = [Point(0, 0), Point(6, 0), Point(6, 2), Point(1, 1), Point(2, 4), Point(0, 4)]
+  lasso = Lasso.new(path, :closed)
+  Console.print("{index.total_lasso(lasso).total else 0}")  // 50
+
+  drawn = Selection.new(:lasso(lasso)).add(:region(triangle))
+  trimmed = drawn.cut(:region(Region.above(diagonal, :open)))
+  Console.print("{index.total_selection(trimmed).total else 0}")  // 60
+  Console.print("{index.total_selection(drawn).total else 0}")  // 70, so `drawn` can serve for undo
 }
 ```
 
@@ -39,6 +49,8 @@ Values may be of any type that can be copied. They're combined by a named functi
 | `Index.new(items, combine)` | An index, which never changes. Items may share a point, and are only read |
 | `index.total(region)` | `count`, `total` and `work`. The total is none if the count is 0 |
 | `index.count(region)` | `count` and `work`, without combining any values |
+| `index.total_lasso(lasso)`, `index.count_lasso(lasso)` | The same for a lasso |
+| `index.total_selection(selection)`, `index.count_selection(selection)` | The same for a selection |
 | `index.split(line)` | A count and a total for each of `below`, `on` and `above`, and `work` |
 | `index.size()` | The number of items |
 
@@ -53,9 +65,25 @@ A border is `:closed`, which includes the points on it, or `:open`.
 | `Region.above(line, border)`, `Region.below(line, border)` | A half-plane |
 | `Region.triangle(a, b, c, border)`, `Region.polygon(corners, border)` | The corners may run either way around |
 | `Region.polygon_with_borders([(corner, border), …])` | Each border runs from its corner to the next. A corner is inside only if both of its borders are closed |
-| `Region.hull_of(points, border)` | The smallest convex polygon around a freehand lasso |
+| `Region.hull_of(points, border)` | The smallest convex polygon around some points |
+| `Lasso.new(path, border)` | A path's points in the order drawn, where the last joins the first. Fails with `BadLasso` if there are none, or all are on one line |
+| `Selection.new(shape)` | The points in a `Shape`, which is `:lasso(lasso)` or `:region(region)` |
+| `selection.add(shape)` | Those that are selected or in the shape |
+| `selection.cut(shape)` | Those that are selected and not in the shape, so an open shape's border stays |
+| `selection.keep(shape)` | Those that are both selected and in the shape |
 
-`region.has(point)` tests one point. A polygon fails with `BadPolygon` if it has no area, isn't convex, or has a straight side that's only partly open.
+`has(point)` tests one point against a region, a lasso or a selection. A polygon fails with `BadPolygon` if it has no area, isn't convex, or has a straight side that's only partly open.
+
+A lasso's path may run either way around, have dents, repeat points, and cross, touch or retrace itself. All of the path is its border, even where that runs through the inside. Any other point is in if the path's clockwise and counterclockwise laps around it don't cancel. So overshooting the start leaves no hole, and both loops of a figure eight are in.
+
+Each step returns a new selection, and leaves the earlier one as it was. They share their shapes, so keeping one for undo costs only its list of steps.
+
+## Whole groups
+
+A group is judged by its hull, and a region never opens one that's wholly inside or wholly outside it. Lassos and selections each have a limit:
+
+- A lasso never opens a group whose hull its path misses. If the path never crosses, touches or retraces itself, it also never opens one that's wholly inside or wholly outside, even where the path grazes it. **Any other path may open a group that it meets,** though all of the group is inside or outside.
+- In a selection, each shape finds a group inside, outside or undecided, just as it would alone. The group is never opened if the decided shapes settle it, whatever the undecided ones hold. **It may be opened if only several shapes together cover it.**
 
 ## Speed
 
@@ -81,9 +109,16 @@ bench/main.stet times six layouts against a full scan, which takes 5 ms or more 
 - In a long, thin, slanted sliver, floats decide little, and a query takes 5 to 10 times as long.
 - If most points lie on one convex curve, each is a corner of every hull that it's in. Building then takes about ten times as long, and memory grows as n log n, to 0.4 GB for a million points and 4.5 GB for ten million.
 
+bench/lassos.stet makes and totals three-lobed lassos on a million points in the same clusters. A lasso of 1,000 points takes about 1.5 ms, and so does a selection of ten lassos of 100 points. Each uses one core. The time grows with the path's points and the groups that it crosses:
+
+- A path of a million points takes about a second, as does a selection of 100,000 small lassos.
+- A scribble whose 1,000 strokes each cross the whole plot takes about 60 ms.
+- A lasso of 1,000 points that hugs a ring of a million takes 10 to 25 ms.
+- If a group's points are all on one line, the time grows as the square of the path's corners that lie exactly on it: about 20 ms for a zigzag of 1,000 points, and 12 s for one of 50,000.
+
 ## What's proved
 
-These are proved of the index that you call, for any items, region and line. Most are claims on the public calls, so your own proofs can use them. proved.stet shows how.
+These are proved of the index that you call, for any items, region, line, lasso and selection. Most are claims on the public calls, so your own proofs can use them. proved.stet shows how. In a claim, a lasso's or a selection's `has` is written `holds`.
 
 **With no assumption:**
 
@@ -91,19 +126,24 @@ These are proved of the index that you call, for any items, region and line. Mos
 - A half-plane has just the points that its inequality allows, open or closed. `Line.through` gives the line through its two points, and `line.side` is exact.
 - If a triangle or a polygon is accepted, its corners go around a convex shape with some area. Its region is then the points on the inner side of each border, and those on a border only if that's closed.
 - The corners of `hull_of` are among your points, and no point is beyond them in any direction.
+- A lasso is refused just if all of its path lies on one line. Otherwise it has the points on its path just if it's closed, and any other point just if the laps around it don't cancel. Laps are counted by where the path crosses a ray from the point.
+- Adding, cutting and keeping a shape select just the points that the table above says.
 - No index is out of range and no arithmetic overflows in this library's own code, apart from the checks listed below. guards/main.stet has `stet prove` enforce that, for Int values. `stet add` doesn't run that proof, so it still lists many of them as unproved guards.
 
 **If the float margins hold:**
 
-- `count` and `total` count exactly the items for which `region.has` is true.
+- `count` and `total` count exactly the items for which `region.has` is true. The calls for a lasso or a selection do the same for its `has`, so each item is taken once.
 - `split` counts each item once, on its own side.
 - A total is what your function gives for the values of just the counted items, each once, in some order and grouping. It's none only if there are none. That the order doesn't matter is up to your function. For adding Ints, the total is proved to be their sum.
-- A group is never opened if its items are all inside a region, all outside a half-plane, or all below, on or above a split's line. That's proved of every group, but your own proofs can only use it for the index as a whole.
+- A group is never opened if its items are all inside a region, all outside a half-plane, or all below, on or above a split's line.
+- A lasso never opens a group whose hull its path misses. A selection never opens a group that's settled by such lassos, by regions that have all of its items and by half-planes that have none.
+
+The last two are proved of every group, but your own proofs can only use them for the index as a whole.
 
 **The float margins are the step that isn't proved,** since the prover can't follow the roundings. Claims name it `margins_hold()`, and geometry/margins.stet spells out its two parts:
 
 1. If floats put a cell above or below a line by more than their margin, every point that the cell stands for is on that side.
-2. If floats say that a polygon's edge surely meets or surely misses a hull that its line crosses, it does. This takes in the geometry of that one test, as well as its rounding.
+2. If floats say that an edge of a polygon or a lasso surely meets or surely misses a hull that its line crosses, it does. This takes in the geometry of that one test, as well as its rounding.
 
 Both parts are about the code in geometry/frame.stet and geometry/sketch.stet. A slip there could make counts wrong while `stet prove` still passed, and only the tests would catch it.
 
@@ -113,7 +153,7 @@ The proofs cover calls that return, and are checked here for Int values. Those t
 
 Each of these panics if it fails. No input is known to make one fail, but that isn't proved.
 
-- Building and queries check that counts fit in an Int, which would take 2^63 items to break. A query has no other check.
+- Building and queries check that counts fit in an Int, which would take 2^63 items to break. A lasso's laps are checked in the same way. A query has no other check.
 - Building checks that no item went into two sites, as it combines those that share a point. The proofs of counts and totals rely on that.
 - Building also checks its own bookkeeping as it hashes and halves the points: that the numbers and marks it stored are in range, that it marked half of a group, and that a u32 can number the sites. `stet check -v guards/main.stet` lists these.
 
@@ -124,9 +164,10 @@ Your own function may panic too, as adding does if a total overflows. The standa
 - The float margins. The first is tested at the very edge of the margin, and the second on segments whose ends are near or very far away. Whole queries are compared with a scan too, at every scale.
 - A convex polygon is accepted, and one that's refused gets the right reason.
 - A group whose hull is wholly outside a polygon is never opened, and `work` is exactly the work done. Both are compared with an independent model in big integers, on nine kinds of layout with thousands of points.
+- A lasso that never crosses, touches or retraces itself doesn't open a group that's wholly inside or outside, where its path grazes the hull. A selection doesn't open one that's settled by such a lasso, or by a polygon that it's outside. Both, and their `work`, are compared with an independent model on small grids, at scales up to Int's range. On the nine layouts, `work` is compared with the library's own exact tests.
 - Items that share a point always end up in one site.
 - Groups are balanced and parted by lines, and hostile layouts keep to the bound above. Counts and totals don't depend on that.
 - Answers and `work` are those of plain/, a simple version of the index, on all of bench/scatter.stet.
 - The code for over 2^31 items runs only on small inputs, with that limit lowered. It's proved like the rest.
 - Calls end, and pass the checks above.
-- Programs that use the library can be released, with Ints, records, lists or floats as values, and with claims of their own. slow/callers.sh tries that.
+- Programs that use the library can be released, with regions or selections, with Ints, records, lists or floats as values, and with claims of their own. slow/callers.sh tries that.

@@ -1,5 +1,5 @@
-// A frozen index that counts or combines the points inside half-planes, triangles and convex
-// polygons, taking whole groups of points at once where it can.
+// A frozen index that counts or combines the points inside half-planes, convex polygons, lassos and
+// selections that are built from those, taking whole groups of points at once where it can.
 
 pub module
 
