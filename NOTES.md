@@ -1,7 +1,8 @@
 # Notes
 
 ## Open questions
-None.
+- **What should the top k be when items tie at the cutoff?** The ticket says that the half-plane holds "just those top k items", but no line can part items that have the same score. For now they're all taken, so the count can be over k, and the count and total are still the half-plane's (rule 1).
+- **May a tie open a group that ends up wholly inside?** The brief says that such a group is never opened. But a hull doesn't show how many items have its lowest score, so the exact cutoff can't always be found without looking. For now that's allowed, just as far as rule 4 says.
 
 ## Rules that must always hold
 1. The count and total of a region, a lasso or a selection are what a full scan of my items would give. Each item is taken once, however many laps or shapes cover it.
@@ -11,8 +12,11 @@ None.
    - A region settles a group that's wholly inside or wholly outside it.
    - A lasso settles a group whose hull its path misses. If the path never crosses, touches or retraces itself, it also settles one that's wholly inside or wholly outside, even where the path grazes it.
    - A selection settles a group if the shapes that settle it alone decide it, whatever the others hold.
+   - The top k settles a group that's wholly inside or wholly outside the half-plane that it returns. The one exception is when ties take the count over k: the search for the cutoff may then open a group whose lowest score is the cutoff, unless that's also its highest.
 5. Every group is divided by a line into balanced halves, so no layout of points makes one straight border cross most of a large index's groups.
 6. A polygon that isn't convex is refused, and never answered as if it were some other shape. A lasso is refused only if its path is empty or lies on one line.
+7. The cutoff for the top k is exactly the k-th highest score, counting items and not points, or the lowest if there are fewer than k items.
+8. No item that's left out of the top k scores higher than one that's taken.
 
 ## Other rules
 - A group is wholly outside a shape when its hull shares no point of the plane with it. A small triangle can lie inside a hull and miss all of its points, and that group is opened.
@@ -25,3 +29,4 @@ None.
 - A group of at most 64 distinct points isn't divided, and opening it tests them all.
 - A selection's work counts each group and each point once, however many shapes look at it.
 - A line's `a` and `b` may be as large as the difference of two Ints, and `c` may be any i128 but the least.
+- The top k's weights may both be 0. Every item then ties at a cutoff of 0.
