@@ -15,6 +15,7 @@ import ./geometry/outline
 import ./geometry/region as regions
 import ./geometry/selection as selections { lone_shape_cuts, moves_of, whole_may_give }
 import ./tree/counts { add_counts, subtract_counts }
+import ./tree/cutoff { find_cutoff }
 import ./tree/layout { Layout, LeafSize }
 import ./tree/measure { Load, Measure, is_same_load, same_load_anywhere }
 import ./tree/order { put_in_order }
@@ -52,6 +53,22 @@ pub data Answer<T: Owned + Copy> { count: Int, total: T?, work: Work }
 pub data Tally<T: Owned + Copy> { count: Int, total: T? }
 
 pub data Split<T: Owned + Copy> { below: Tally<T>, on: Tally<T>, above: Tally<T>, work: Work }
+
+// The items that score at least `cutoff`, which are those in `region`.
+pub data Top<T: Owned + Copy> { cutoff: Offset, region: Region, count: Int, total: T?, work: Work }
+
+pub type NoCutoff =
+  | nothing_to_take  // k is less than 1, or the index is empty.
+  | too_large        // The cutoff is beyond what a line's c may be, in either direction.
+
+pub NoCutoff is Shown {
+  fn text(self) -> Text {
+    match self {
+      :nothing_to_take => "there's nothing to take"
+      :too_large => "the cutoff is too large for a line"
+    }
+  }
+}
 
 // Below about this size, testing a group's points is quicker than testing its halves' hulls.
 const usual_leaf_size = 64
@@ -269,6 +286,20 @@ pub fn Index.total_lasso(self, lasso: Lasso) -> Answer<T> {
   proof lone_shape_cuts(selection, :lasso(lasso), @points())
   proof filter_same(@items(), item => selection.holds(item.point), item => lasso.holds(item.point))
   @total_selection(selection)
+}
+
+// Finds the k-th highest of the items' scores a * x + b * y, or the lowest if there are fewer than
+// k, and totals the items that score at least that. If some tie at the cutoff, they're all taken,
+// so the count may be over k. The work is that of finding the cutoff and then of totaling.
+pub fn Index.top(self, a: Coefficient, b: Coefficient, k: Int) -> Top<T> fails NoCutoff {
+  groups = @groups else fail :nothing_to_take
+  if k < 1 { fail :nothing_to_take }
+
+  found = find_cutoff(groups.tree, Line { a, b, c: 0 }, min(k, @size()))
+  cutoff = found.score.to_offset() else fail :too_large
+  region = Region.above(Line { a, b, c: cutoff }, :closed)
+  Answer { count, total, work } = take @total(region)
+  Top { cutoff, region, count, total, work: sum_of_work(found.work, work) }
 }
 
 // A region's items are found as `above`. Those below are never counted.
