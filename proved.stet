@@ -3,7 +3,8 @@
 // a caller's own proofs couldn't.
 
 import ./slant {
-  Border, Index, Item, Lasso, Line, Point, Recipe, Region, Selection, Shape, Split, margins_hold,
+  Border, Coefficient, Index, Item, Lasso, Line, Point, Recipe, Region, Selection, Shape, Split,
+  Top, margins_hold,
 }
 
 fn add(a: Int, b: Int) -> Int { a + b }
@@ -127,6 +128,41 @@ pub fn count_both(items: [Item<Int>], first: Shape, second: Shape) -> (Int, Int)
   (index.count_selection(either).count, index.count_selection(both).count)
 }
 
+pub fn top_of(items: [Item<Int>], a: Coefficient, b: Coefficient, k: Int) -> Top<Int> {
+  // The cutoff is an item's score, and fewer than k items score higher.
+  claim if succeeds {
+    items.any(item => score(item, a, b) == result.cutoff)
+      and items.count(item => score(item, a, b) > result.cutoff) < k
+  }
+
+  // No item that's left out scores as high as one that's taken.
+  claim if succeeds {
+    every taken in items {
+      every other in items {
+        if result.region.has(taken.point) and not result.region.has(other.point) {
+          score(other, a, b) < score(taken, a, b)
+        }
+      }
+    }
+  }
+
+  // It never comes up short, and the total is of just what's taken.
+  claim if succeeds and margins_hold() {
+    result.count >= min(k, items.size)
+      and (result.total else 0)
+        == items.sum(item => if result.region.has(item.point) { item.value } else { 0 })
+  }
+
+  index = Index<Int>.new(items, add)
+  top = index.top(a, b, k)
+  proof cutoff_is_a_score(index, top.cutoff, a, b, k)
+  proof if margins_hold() { region_total_is_sum(index, top.total, items, top.region) }
+
+  top
+}
+
+spec fn score(item: Item<Int>, a: Int, b: Int) -> Int { a * item.point.x + b * item.point.y }
+
 fn adder() -> fn(take Int, Int) -> Int { add }
 
 proof fn total_is_sum(index: Index<Int>, total: Int?, items: [Item<Int>]) {
@@ -143,6 +179,22 @@ proof fn total_is_sum(index: Index<Int>, total: Int?, items: [Item<Int>]) {
   } by {
     if index.follows(recipe) { adding_sums(recipe) }
   }
+}
+
+proof fn region_total_is_sum(index: Index<Int>, total: Int?, items: [Item<Int>], region: Region) {
+  require if index.function() is some(kept) { identical(kept, adder()) } else { true }
+  require index.is_total_of(total, items.filter(item => region.has(item.point)))
+
+  claim (total else 0) == items.sum(item => if region.has(item.point) { item.value } else { 0 })
+
+  total_is_sum(index, total, items.filter(item => region.has(item.point)))
+}
+
+proof fn cutoff_is_a_score(index: Index<Int>, cutoff: Int, a: Int, b: Int, k: Int) {
+  require index.is_cutoff(cutoff, a, b, k)
+
+  claim index.items().any(item => score(item, a, b) == cutoff)
+  claim index.items().count(item => score(item, a, b) > cutoff) < k
 }
 
 // However values are grouped, adding them gives their sum.

@@ -15,7 +15,7 @@ import ./geometry/outline
 import ./geometry/region as regions
 import ./geometry/selection as selections { lone_shape_cuts, moves_of, whole_may_give }
 import ./tree/counts { add_counts, subtract_counts }
-import ./tree/cutoff { find_cutoff }
+import ./tree/cutoff { Goal, Level, find_cutoff, level_above, level_at }
 import ./tree/layout { Layout, LeafSize }
 import ./tree/measure { Load, Measure, is_same_load, same_load_anywhere }
 import ./tree/order { put_in_order }
@@ -292,10 +292,40 @@ pub fn Index.total_lasso(self, lasso: Lasso) -> Answer<T> {
 // k, and totals the items that score at least that. If some tie at the cutoff, they're all taken,
 // so the count may be over k. The work is that of finding the cutoff and then of totaling.
 pub fn Index.top(self, a: Coefficient, b: Coefficient, k: Int) -> Top<T> fails NoCutoff {
+  spec enough = min(k, @points().size)
+  claim (fails :nothing_to_take) == (k < 1 or @points().size == 0)
+  claim if fails :too_large {
+    @count_reaching(i128.max_value() + 1, a, b) >= enough
+      or @count_reaching(-i128.max_value(), a, b) < enough
+  }
+
+  claim if succeeds {
+    @is_cutoff(result.cutoff, a, b, k) and result.region.is_half_plane()
+  }
+
+  claim if succeeds {
+    every point: Point {
+      result.region.has(point) == (a * point.x + b * point.y >= result.cutoff)
+    }
+  }
+
+  claim if succeeds and margins_hold() {
+    result.count == @points().count(point => result.region.has(point))
+      and @is_total_of(result.total, @items().filter(item => result.region.has(item.point)))
+  }
+
   groups = @groups else fail :nothing_to_take
+  proof root_has_all(groups, @given)
   if k < 1 { fail :nothing_to_take }
 
-  found = find_cutoff(groups.tree, Line { a, b, c: 0 }, min(k, @size()))
+  line = Line { a, b, c: 0 }
+  found = find_cutoff(groups.tree, line, min(k, @size()))
+  proof {
+    goal_is_cutoff(self, groups, line, k, found.score.value())
+    cutoff_reaches(self, found.score.value(), a, b, k, i128.max_value() + 1)
+    cutoff_reaches(self, found.score.value(), a, b, k, -i128.max_value())
+  }
+
   cutoff = found.score.to_offset() else fail :too_large
   region = Region.above(Line { a, b, c: cutoff }, :closed)
   Answer { count, total, work } = take @total(region)
@@ -466,6 +496,16 @@ pub spec fn Index.is_total_of(self, total: T?, items: [Item<T>]) -> Bool {
       and @follows(recipe)
       and identical(some(recipe.outcome()), total)
   }
+}
+
+// The number of items whose a * x + b * y is at least this score.
+pub spec fn Index.count_reaching(self, score: Int, a: Int, b: Int) -> Int {
+  @points().count(point => a * point.x + b * point.y >= score)
+}
+
+// Whether a score is the k-th highest of the items', or the lowest if there are fewer than k.
+pub spec fn Index.is_cutoff(self, score: Int, a: Int, b: Int, k: Int) -> Bool {
+  @count_reaching(score + 1, a, b) < min(k, @points().size) <= @count_reaching(score, a, b)
 }
 
 // Whether a region leaves out some item and, if it's a half-plane, has another.

@@ -9,9 +9,15 @@ pub type Score { half: i128, is_odd: Bool }
 pub fn Score.of(line: Line, point: Point) -> Score {
   claim result.value() == slope_of(line).height(point)
 
-  (x_term, y_term) = (line.a * point.x, line.b * point.y)
-  odd_terms = x_term.floor_mod(2) + y_term.floor_mod(2)
-  Score { half: x_term.floor_div(2) + y_term.floor_div(2) + odd_terms / 2, is_odd: odd_terms == 1 }
+  ((x_half, x_odd), (y_half, y_odd)) = (halved(line.a * point.x), halved(line.b * point.y))
+  Score { half: x_half + y_half + Int(x_odd and y_odd), is_odd: x_odd != y_odd }
+}
+
+// Half of a term, rounded down, and whether the term is odd.
+inline fn halved(term: i128) -> (i128, Bool) {
+  claim 2 * result.0 + Int(result.1) == term and -(1 << 126) <= result.0 < 1 << 126
+
+  (term.floor_div(2), term.floor_mod(2) == 1)
 }
 
 pub inline fn Score.is_below(self, other: Score) -> Bool {

@@ -19,4 +19,5 @@ fn main() {
   selection = Selection.new(:lasso(lasso)).keep(:region(region))
   _ = (index.count_lasso(lasso), index.count_selection(selection))
   _ = (index.total_lasso(lasso), index.total_selection(selection))
+  _ = index.top(1, 1, 1) catch _ { return }
 }

@@ -132,6 +132,7 @@ proof fn root_has_all<T: Owned + Copy>(groups: Groups<T>, items: [Item<T>]) {
   require groups.stand_for(items)
 
   claim groups.tree.plan.counts_in(1).sum() == items.size
+  claim items.size > 0 and every count in groups.tree.plan.counts { count >= 1 }
 
   measure = Measure<T>.count
   unfold groups.stand_for(items)
@@ -339,4 +340,58 @@ proof fn selection_is_totaled<T: Owned + Copy>(
   }
 
   same_values_make_total(index, groups, total, items)
+}
+
+proof fn reaching_agrees<T: Owned + Copy>(
+  groups: Groups<T>,
+  items: [Item<T>],
+  goal: Goal,
+  level: Level,
+) {
+  spec slope = lines.slope_of(goal.line)
+
+  require groups.stand_for(items), goal.plan == groups.tree.plan
+
+  claim goal.reaching(1, level) == items.count(item => slope.height(item.point) >= level.score)
+
+  (measure, loads) = (Measure<T>.count, groups.loads(Measure<T>.count))
+  unfold groups.stand_for(items)
+  unfold goal.reaching(1, level)
+  same_load_anywhere(
+    loads,
+    items.map(item => load_of_item(item, measure)),
+    point => slope.height(point) >= level.score,
+  )
+  prove goal.counts_reaching(level)
+    == loads.map(load => if slope.height(load.point) >= level.score { load.amount } else { 0 })
+}
+
+proof fn goal_is_cutoff<T: Owned + Copy>(
+  index: Index<T>,
+  groups: Groups<T>,
+  line: Line,
+  k: Int,
+  score: Int,
+) {
+  spec goal = Goal { plan: groups.tree.plan, line, k: min(k, index.points().size) }
+
+  require identical(index.groups, some(groups)), goal.is_met_at(score)
+
+  claim index.is_cutoff(score, line.a, line.b, k)
+
+  reaching_agrees(groups, index.given, goal, level_at(score))
+  reaching_agrees(groups, index.given, goal, level_above(score))
+}
+
+proof fn cutoff_reaches<T: Owned + Copy>(
+  index: Index<T>,
+  cutoff: Int,
+  a: Int,
+  b: Int,
+  k: Int,
+  other: Int,
+) {
+  require index.is_cutoff(cutoff, a, b, k)
+
+  claim (index.count_reaching(other, a, b) >= min(k, index.points().size)) == (cutoff >= other)
 }

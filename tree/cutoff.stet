@@ -1,15 +1,19 @@
-// Finds the k-th highest score, opening only groups whose scores reach from it or below to it or
-// above. It uses no floats.
+// Finds the k-th highest score, opening only groups whose scores span it. It uses no floats.
 //
 // The items are held in bands, and those that reach highest are taken until they have k items. No
-// band is taken unless it reaches the cutoff, and the cutoff is no lower than all that's taken. So
-// the taken band that reaches lowest spans the cutoff, and that's the one to open.
+// band is taken unless it reaches the cutoff, and the cutoff is at least the lowest score that's
+// taken. So the taken band that reaches lowest spans the cutoff, and that's the one to open.
+
+part proofs/cutoff
 
 import ../geometry/hull { Hull }
-import ../geometry/line { Line }
+import ../geometry/line { Line, Point, slope_of }
 import ../geometry/score { Score }
 import ./counts { add_counts, subtract_counts }
-import ./tree { Tree }
+import ./extras { sum_at }
+import ./plan { Plan, halves_make_whole }
+import ./layout { halves_part_group }
+import ./tree { Tree, leaf_is_described }
 import ./walk { Work }
 
 // It takes no group's total, so its work is only what it opened and tested.
@@ -30,21 +34,61 @@ data Search {
 
 // Scores are the line's a * x + b * y.
 pub fn find_cutoff(tree: Tree, line: Line, k: Int) -> Cutoff {
+  spec goal = Goal { plan: tree.plan, line, k }
+  proved require goal.has_counts() and 1 <= k <= tree.plan.counts_in(1).sum()
+
+  claim goal.is_met_at(result.score.value())
+
   var search = Search {}
-  search.add(group_band(tree, line, 1))
+  root = group_band(tree, line, 1, proof_only(goal))
+  search.add(root, proof_only(goal))
+  prove goal.reaching(1, least_level()) >= k by { prove root.is_right_at(goal, least_level()) }
   loop {
-    while search.taken_count < k { search.take_highest() }
-    lowest = search.taken.peek() else panic("the bands hold at least k items")
+    invariant search.is_sound(goal) and search.has_all(goal)
+
+    while search.taken_count < k {
+      invariant search.is_sound(goal) and search.has_all(goal)
+
+      search.take_highest(proof_only(goal))
+    }
+
+    lowest = search.taken.peek() else never
+    proof ends_or_is_unsettled(search, k, goal)
     if search.ends_at(lowest, k) { return Cutoff { score: lowest.low, work: search.work } }
-    search.open_lowest(tree, line)
+    search.open_lowest(tree, line, proof_only(goal))
   }
 }
 
-fn Search.add(edit self, band: Band) { @rest.push(band, reaches_higher) }
+fn Search.add(edit self, band: Band, goal: ProofOnly<Goal>) {
+  proved require @is_sound(goal) and band.is_sound(goal)
 
-fn Search.take_highest(edit self) {
-  band = @rest.pop(reaches_higher) else panic("the bands hold at least k items")
+  claim @is_sound(goal)
+  claim every level: Level {
+    @reaching(goal, level) == (old self).reaching(goal, level) + band.reaching(goal, level)
+  }
+
+  @rest.push(band, reaches_higher)
+  proof one_more_band(old @rest.items(), band, @rest.items(), goal)
+}
+
+fn Search.take_highest(edit self, goal: ProofOnly<Goal>) {
+  proved require @is_sound(goal) and @has_all(goal)
+  proved require @taken_count < goal.k <= goal.reaching(1, least_level())
+
+  claim @is_sound(goal) and @has_all(goal)
+
+  proof bands_reach(@taken.items(), goal, least_level())
+  proof bands_reach(@rest.items(), goal, least_level())
+  band = @rest.pop(reaches_higher) else never
+  proof {
+    bands_reach(@taken.items(), goal, level_above(band.high.value()))
+    bands_reach(old @rest.items(), goal, level_above(band.high.value()))
+    prove goal.reaching(1, level_above(band.high.value())) < goal.k
+    one_more_band(@rest.items(), band, old @rest.items(), goal)
+  }
+
   @taken.push(band, reaches_lower)
+  proof one_more_band(old @taken.items(), band, @taken.items(), goal)
   @taken_count = add_counts(@taken_count, band.count)
 }
 
@@ -55,44 +99,100 @@ fn Search.ends_at(self, lowest: Band, k: Int) -> Bool {
   @taken_count == k and not (@rest.peek() is some(next) and lowest.low.is_below(next.high))
 }
 
-fn Search.open_lowest(edit self, tree: Tree, line: Line) {
-  Band { group, count, .. } =
-    @taken.pop(reaches_lower) else panic("the bands hold at least k items")
-  @taken_count = subtract_counts(@taken_count, count)
+fn Search.open_lowest(edit self, tree: Tree, line: Line, goal: ProofOnly<Goal>) {
+  proved require goal.is_for(tree, line) and @is_sound(goal) and @has_all(goal)
+  proved require @taken.items().size > 0 and @taken.items()[0].is_unsettled(goal)
+
+  claim @is_sound(goal) and @has_all(goal)
+
+  band = @taken.pop(reaches_lower) else never
+  proof one_more_band(@taken.items(), band, old @taken.items(), goal)
+  @taken_count = subtract_counts(@taken_count, band.count)
+  @open(tree, line, band.group, goal)
+}
+
+fn Search.open(edit self, tree: Tree, line: Line, group: Int, goal: ProofOnly<Goal>) {
+  proved require goal.is_for(tree, line) and @is_sound(goal) and goal.has_group(group)
+
+  // A group is opened only if the cutoff leaves it unsettled.
+  proved require goal.may_open(group)
+
+  claim @is_sound(goal) and @has_gained(old self, goal, group)
+
   @work.opened_groups = add_counts(@work.opened_groups, 1)
   if group >= tree.forks.size {
-    @add_sites(tree, line, group)
-  } else if 2 * group >= tree.forks.size and tree.forks[group].sites.sizes[0] == 0 {
+    @add_sites(tree, line, group, goal)
+    return
+  }
+
+  (first, second) = (2 * group, 2 * group + 1)
+  proof halves_reach(tree, goal, group)
+  if first >= tree.forks.size and tree.forks[group].sites.sizes[0] == 0 {
     // This leaf came a level early, and is stored as its own second half.
-    @add_sites(tree, line, 2 * group + 1)
+    @add_sites(tree, line, second, goal)
   } else {
-    @add(group_band(tree, line, 2 * group))
-    @add(group_band(tree, line, 2 * group + 1))
+    @add(group_band(tree, line, first, goal), goal)
+    @add(group_band(tree, line, second, goal), goal)
   }
 }
 
-fn Search.add_sites(edit self, tree: Tree, line: Line, group: Int) {
-  size = tree.forks[group / 2].sites.sizes[group % 2]
+fn Search.add_sites(edit self, tree: Tree, line: Line, group: Int, goal: ProofOnly<Goal>) {
+  proved require goal.is_for(tree, line) and @is_sound(goal) and tree.has_leaf(group)
+
+  claim @is_sound(goal) and @has_gained(old self, goal, group)
+
+  spec start = tree.plan.layout.start(group)
+  proof leaf_is_described(tree, group)
+  size = Int(tree.forks[group / 2].sites.sizes[group % 2])
   @work.tested_points = add_counts(@work.tested_points, size)
-  for site in 0..Int(size) { @add(site_band(tree, line, group, site)) }
+  for site in 0..size {
+    invariant @is_sound(goal)
+    invariant every level: Level {
+      @reaching(goal, level)
+        == (old self).reaching(goal, level) + goal.counts_reaching(level)[start..start + site].sum()
+    }
+
+    @add(site_band(tree, line, group, site, goal), goal)
+  }
 }
 
-fn group_band(tree: Tree, line: Line, group: Int) -> Band {
+fn group_band(tree: Tree, line: Line, group: Int, goal: ProofOnly<Goal>) -> Band {
+  proved require goal.is_for(tree, line) and goal.has_group(group)
+
+  claim result.is_sound(goal) and result.count == tree.plan.counts_in(group).sum()
+  claim every level: Level { result.reaching(goal, level) == goal.reaching(group, level) }
+
   (low, high) = if tree.kept_hull(group) is some(hull) {
-    extremes(hull, line)
+    extremes(hull, line, proof_only(tree.plan.points_in(group)))
   } else {
-    extremes(tree.sketched_hull(group), line)
+    extremes(tree.sketched_hull(group), line, proof_only(tree.plan.points_in(group)))
   }
 
-  Band { low, high, count: tree.count_of(group), group }
+  band = Band { low, high, count: tree.count_of(group), group }
+  proof group_band_is_sound(band, goal)
+  band
 }
 
-fn extremes(hull: Hull, line: Line) -> (Score, Score) {
+fn extremes(hull: Hull, line: Line, points: ProofOnly<List<Point>>) -> (Score, Score) {
+  proved require hull.is_around(points)
+
+  claim are_extremes(result.0.value(), result.1.value(), line, points)
+
   (Score.of(line, hull.lowest(line)), Score.of(line, hull.highest(line)))
 }
 
-fn site_band(tree: Tree, line: Line, group: Int, site: Int) -> Band {
+fn site_band(tree: Tree, line: Line, group: Int, site: Int, goal: ProofOnly<Goal>) -> Band {
+  spec layout = tree.plan.layout
+  proved require goal.is_for(tree, line) and tree.has_leaf(group) and 0 <= site < layout.size(group)
+
+  claim result.is_sound(goal)
+  claim every level: Level {
+    result.reaching(goal, level) == goal.counts_reaching(level)[layout.start(group) + site]
+  }
+
+  proof leaf_is_described(tree, group)
   score = Score.of(line, tree.point(group, site))
-  count = tree.count_at(group - tree.first_leaf, u64(1) <<% site)
-  Band { low: score, high: score, count, group }
+  bit = u64(1) <<% site
+  proof one_bit_sum(bit, site, tree.plan.counts_in(group))
+  Band { low: score, high: score, count: tree.count_at(group - tree.first_leaf, bit), group }
 }
