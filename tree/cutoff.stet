@@ -11,8 +11,7 @@ import ../geometry/line { Line, Point, slope_of }
 import ../geometry/score { Score }
 import ./counts { add_counts, subtract_counts }
 import ./extras { sum_at }
-import ./plan { Plan, halves_make_whole }
-import ./layout { halves_part_group }
+import ./plan { Plan }
 import ./tree { Tree, leaf_is_described }
 import ./walk { Work }
 
@@ -40,17 +39,11 @@ pub fn find_cutoff(tree: Tree, line: Line, k: Int) -> Cutoff {
   claim goal.is_met_at(result.score.value())
 
   var search = Search {}
-  root = group_band(tree, line, 1, proof_only(goal))
-  search.add(root, proof_only(goal))
-  prove goal.reaching(1, least_level()) >= k by { prove root.is_right_at(goal, least_level()) }
+  search.add(group_band(tree, line, 1, proof_only(goal)), proof_only(goal))
   loop {
     invariant search.is_sound(goal) and search.has_all(goal)
 
-    while search.taken_count < k {
-      invariant search.is_sound(goal) and search.has_all(goal)
-
-      search.take_highest(proof_only(goal))
-    }
+    while search.taken_count < k { search.take_highest(proof_only(goal)) }
 
     lowest = search.taken.peek() else never
     proof ends_or_is_unsettled(search, k, goal)

@@ -142,8 +142,6 @@ proof fn one_more_band(fewer: [Band], band: Band, more: [Band], goal: Goal) {
   claim count_in(more) == count_in(fewer) + band.count
   claim every level: Level {
     reaching_in(more, goal, level) == reaching_in(fewer, goal, level) + band.reaching(goal, level)
-  } by {
-    permutation_sum(fewer + [band], more, each => each.reaching(goal, level))
   }
 }
 
@@ -156,10 +154,8 @@ proof fn bands_reach(bands: [Band], goal: Goal, level: Level) {
   claim (count == count_in(bands)) == every band in bands { level.score <= band.low.value() }
   claim (count == 0) == every band in bands { level.score > band.high.value() }
 
-  unfold reaching_in(bands, goal, level)
   if bands.last() is some(last) {
     bands_reach(bands[..bands.size - 1], goal, level)
-    unfold reaching_in(bands[..bands.size - 1], goal, level)
     prove last.is_right_at(goal, level)
   }
 }
@@ -174,14 +170,11 @@ proof fn ends_or_is_unsettled(search: Search, k: Int, goal: Goal) {
   spec low = taken[0].low.value()
   claim if search.ends_at(taken[0], k) { goal.is_met_at(low) } else { taken[0].is_unsettled(goal) }
 
-  heap_root_is_minimum(taken, reaches_lower)
   heap_root_is_minimum(rest, reaches_higher)
   bands_reach(taken, goal, level_at(low))
   bands_reach(rest, goal, level_at(low))
   bands_reach(taken, goal, level_above(low))
   bands_reach(rest, goal, level_above(low))
-  prove search.reaching(goal, level_at(low)) == goal.reaching(1, level_at(low))
-  prove search.reaching(goal, level_above(low)) == goal.reaching(1, level_above(low))
 }
 
 proof fn halves_reach(tree: Tree, goal: Goal, group: Int) {
@@ -199,7 +192,6 @@ proof fn halves_reach(tree: Tree, goal: Goal, group: Int) {
 
   claim every level: Level { layout.size(first) > 0 or goal.reaching(first, level) == 0 }
 
-  halves_part_group(layout, group)
   if first >= tree.forks.size { leaf_is_described(tree, first) }
 }
 
@@ -231,11 +223,9 @@ proof fn group_band_is_sound(band: Band, goal: Goal) {
   claim band.is_sound(goal)
   claim every level: Level { band.reaching(goal, level) == goal.reaching(group, level) }
 
-  unfold are_extremes(band.low.value(), band.high.value(), goal.line, plan.points_in(group))
   prove every level: Level {
     band.reaching(goal, level) == goal.reaching(group, level) and band.is_right_at(goal, level)
   } by {
-    unfold goal.reaching(group, level)
     sites_reach(goal, plan.layout.start(group), plan.layout.end(group), level)
   }
 }
