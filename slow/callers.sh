@@ -68,12 +68,43 @@ fn main() {
 END
 expect_release selections '[4, 3] 3 4'
 
+# A caller that only asks for the top k, and tells its refusals apart.
+cat > src/main.stet <<'END'
+import local/slant { Index, Item, Point }
+
+fn joined(take a: List<Text>, b: List<Text>) -> List<Text> { a + b }
+fn larger(a: F64, b: F64) -> F64 { max(a, b) }
+
+fn describe(names: Index<List<Text>>, k: Int) -> Text {
+  top = names.top(1, -1, k) catch e {
+    return match e {
+      :nothing_to_take => "nothing"
+      :too_large => "{e}"
+    }
+  }
+
+  (top.total else []).join(" ")
+}
+
+fn main() {
+  points = [Point(0, 0), Point(4, 0), Point(1, 1), Point(0, 4)]
+  items = points.map(point => Item<List<Text>> { point, value: ["({point.x}, {point.y})"] })
+  names = Index<List<Text>>.new(items, joined)
+  sizes = Index<F64>.new(points.map(point => Item { point, value: F64(point.x) }), larger)
+  top = sizes.top(-1, 0, 3)
+  Console.print("{describe(names, 1)} {describe(names, 0)} {top.cutoff} {top.total else 0.0}")
+}
+END
+expect_release top '(4, 0) nothing -1 1'
+
 # A caller whose own claims rely on ours.
 as_caller proved.stet > src/rules.stet
 cat > src/main.stet <<'END'
 import local/slant { Item, Lasso, Line, Point, Region, Selection }
 
-import ./rules { count_above, count_both, size_of, split_by, sum_in, sum_selected, tally_in_lasso }
+import ./rules {
+  count_above, count_both, size_of, split_by, sum_in, sum_selected, tally_in_lasso, top_of,
+}
 
 fn main() {
   items = [Item { point: Point(1, 3), value: 10 }, Item { point: Point(2, 2), value: 20 }]
@@ -82,10 +113,10 @@ fn main() {
   lasso = Lasso.new([Point(0, 0), Point(4, 0), Point(2, 2)], :closed)
   selected = sum_selected(items, Selection.new(:lasso(lasso)))
   both = count_both(items, :lasso(lasso), :region(Region.above(line, :closed)))
-  drawn = "{tally_in_lasso(items, lasso)} {selected} {both}"
+  drawn = "{tally_in_lasso(items, lasso)} {selected} {both} {top_of(items, 1, 0, 1).cutoff}"
   Console.print("{size_of(items)} {count} {sum} {split_by(items, line).on.count} {drawn}")
 }
 END
-expect_release claims '2 1 30 1 (1, 20) 20 (2, 1)'
+expect_release claims '2 1 30 1 (1, 20) 20 (2, 1) 2'
 
 [ -z "$failed" ] || { echo "These callers failed:$failed"; exit 1; }

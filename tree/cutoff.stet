@@ -45,9 +45,10 @@ pub fn find_cutoff(tree: Tree, line: Line, k: Int) -> Cutoff {
 
     while search.taken_count < k { search.take_highest(proof_only(goal)) }
 
-    lowest = search.taken.peek() else never
-    proof ends_or_is_unsettled(search, k, goal)
-    if search.ends_at(lowest, k) { return Cutoff { score: lowest.low, work: search.work } }
+    if search.cutoff(k, proof_only(goal)) is some(score) {
+      return Cutoff { score, work: search.work }
+    }
+
     search.open_lowest(tree, line, proof_only(goal))
   }
 }
@@ -85,11 +86,23 @@ fn Search.take_highest(edit self, goal: ProofOnly<Goal>) {
   @taken_count = add_counts(@taken_count, band.count)
 }
 
-// Whether the cutoff is the lowest score that's taken. Without the second test, a group that's
-// wholly inside would be opened just to find its lowest item.
-fn Search.ends_at(self, lowest: Band, k: Int) -> Bool {
-  if not lowest.low.is_below(lowest.high) { return true }
-  @taken_count == k and not (@rest.peek() is some(next) and lowest.low.is_below(next.high))
+// Returns the lowest score that's taken, if that's sure to be the cutoff.
+fn Search.cutoff(self, k: Int, goal: ProofOnly<Goal>) -> Score? {
+  proved require @is_sound(goal) and @has_all(goal) and k == goal.k and 1 <= k <= @taken_count
+
+  claim if result is some(score) {
+    goal.is_met_at(score.value())
+  } else {
+    @taken.items().size > 0 and @taken.items()[0].is_unsettled(goal)
+  }
+
+  lowest = @taken.peek() else never
+  proof lowest_is_reached(self, goal)
+  if not lowest.low.is_below(lowest.high) { return lowest.low }
+
+  // Without this test, a group that's wholly inside would be opened just to find its lowest item.
+  has_rival = @rest.peek() is some(next) and lowest.low.is_below(next.high)
+  if @taken_count == k and not has_rival { lowest.low } else { none }
 }
 
 fn Search.open_lowest(edit self, tree: Tree, line: Line, goal: ProofOnly<Goal>) {

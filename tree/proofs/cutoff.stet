@@ -160,16 +160,21 @@ proof fn bands_reach(bands: [Band], goal: Goal, level: Level) {
   }
 }
 
-// The lowest score that's taken is the cutoff, or else its band is unsettled.
-proof fn ends_or_is_unsettled(search: Search, k: Int, goal: Goal) {
+// Bounds how many items reach the lowest score that's taken, and how many pass it.
+proof fn lowest_is_reached(search: Search, goal: Goal) {
   spec (taken, rest) = (search.taken.items(), search.rest.items())
 
-  require search.is_sound(goal), search.has_all(goal), taken.size > 0, search.taken_count >= k
-  require k == goal.k
+  require search.is_sound(goal), search.has_all(goal), taken.size > 0
 
   spec low = taken[0].low.value()
-  claim if search.ends_at(taken[0], k) { goal.is_met_at(low) } else { taken[0].is_unsettled(goal) }
+  claim goal.reaching(1, level_at(low)) >= search.taken_count
+  claim if rest.size > 0 and rest[0].high.value() > low {
+    goal.reaching(1, level_at(low)) > search.taken_count
+  } else {
+    goal.reaching(1, level_above(low)) < search.taken_count
+  }
 
+  heap_root_is_minimum(taken, reaches_lower)
   heap_root_is_minimum(rest, reaches_higher)
   bands_reach(taken, goal, level_at(low))
   bands_reach(rest, goal, level_at(low))
