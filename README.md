@@ -1,6 +1,6 @@
 # slant
 
-A frozen index that counts or combines the points inside slanted half-planes, triangles, convex polygons, freehand lassos, and selections that are built from those in steps. It's for picking points and trying thresholds on scatter plots.
+A frozen index that counts or combines the points inside slanted half-planes, triangles, convex polygons, freehand lassos, and selections that are built from those in steps. It's for picking points and trying thresholds on scatter plots, and it can find the threshold that takes the top k.
 
 The points are divided by lines into balanced groups, each stored with its convex hull and its total. A query accepts or rejects whole groups, and opens only those that its border crosses. Coordinates may be any Int, and every answer is exact.
 
@@ -39,6 +39,12 @@ fn main() {
   trimmed = drawn.cut(:region(Region.above(diagonal, :open)))
   Console.print("{index.total_selection(trimmed).total else 0}")  // 60
   Console.print("{index.total_selection(drawn).total else 0}")  // 70, so `drawn` can serve for undo
+
+  // Where does the line go, to take the two items with the highest 2x + y?
+  top = index.top(2, 1, 2)
+  Console.print("cutoff {top.cutoff}, {top.count} items, total {top.total else 0}")  // 6, 2 and 60
+  rest = drawn.cut(:region(top.region))
+  Console.print("{index.total_selection(rest).total else 0}")  // 10
 }
 ```
 
@@ -52,6 +58,7 @@ Values may be of any type that can be copied. They're combined by a named functi
 | `index.total_lasso(lasso)`, `index.count_lasso(lasso)` | The same for a lasso |
 | `index.total_selection(selection)`, `index.count_selection(selection)` | The same for a selection |
 | `index.split(line)` | A count and a total for each of `below`, `on` and `above`, and `work` |
+| `index.top(a, b, k)` | The `cutoff` for the top k, the half-plane that it makes as `region`, and that one's `count`, `total` and `work` |
 | `index.size()` | The number of items |
 
 `work` has `accepted_groups`, `rejected_groups`, `opened_groups` and `tested_points`.
@@ -78,12 +85,23 @@ A lasso's path may run either way around, have dents, repeat points, and cross, 
 
 Each step returns a new selection, and leaves the earlier one as it was. They share their shapes, so keeping one for undo costs only its list of steps.
 
+## The top k
+
+An item's score is ax + by, where a and b may be any that a line may have. `cutoff` is the k-th highest score, or the lowest if there are fewer than k items, and `region` is the closed half-plane ax + by ≥ cutoff. For the bottom k, negate the weights.
+
+**Items that tie at the cutoff are all taken, so `count` may be over k.** No line can part them.
+
+It fails with `NoCutoff`. That's `:nothing_to_take` if k is less than 1 or the index is empty, and `:too_large` if the cutoff is more than 2^127 - 1 from zero, which no line's c may be. Other items' scores may be that large.
+
+It makes two passes, one to find the cutoff and one to total the half-plane. `opened_groups` and `tested_points` count both, so they're usually twice those of `index.total(top.region)`. Only the second pass accepts and rejects groups.
+
 ## Whole groups
 
-A group is judged by its hull, and a region never opens one that's wholly inside or wholly outside it. Lassos and selections each have a limit:
+A group is judged by its hull, and a region never opens one that's wholly inside or wholly outside it. Lassos, selections and the top k each have a limit:
 
 - A lasso never opens a group whose hull its path misses. If the path never crosses, touches or retraces itself, it also never opens one that's wholly inside or wholly outside, even where the path grazes it. **Any other path may open a group that it meets,** though all of the group is inside or outside.
 - In a selection, each shape finds a group inside, outside or undecided, just as it would alone. The group is never opened if the decided shapes settle it, whatever the undecided ones hold. **It may be opened if only several shapes together cover it.**
+- The top k never opens a group that's wholly inside or wholly outside its half-plane, unless ties take the count over k. **It may then open one whose lowest score is the cutoff,** since a hull doesn't show how many items have that score.
 
 ## Speed
 
@@ -116,9 +134,11 @@ bench/lassos.stet makes and totals three-lobed lassos on a million points in the
 - A lasso of 1,000 points that hugs a ring of a million takes 10 to 25 ms.
 - If a group's points are all on one line, the time grows as the square of the path's corners that lie exactly on it: about 20 ms for a zigzag of 1,000 points, and 12 s for one of 50,000.
 
+bench/top.stet asks for the top k of the same million points, at 100 tilts. That takes about 0.1 ms for the top 500, and about 1.2 ms for the top half, which is the slowest k. On ten million, the top half takes about 5 ms. The search uses one core, and adds nothing to the index.
+
 ## What's proved
 
-These are proved of the index that you call, for any items, region, line, lasso and selection. Most are claims on the public calls, so your own proofs can use them. proved.stet shows how. In a claim, a lasso's or a selection's `has` is written `holds`.
+These are proved of the index that you call, for any items, region, line, lasso, selection, weights and k. Most are claims on the public calls, so your own proofs can use them. proved.stet shows how. In a claim, a lasso's or a selection's `has` is written `holds`.
 
 **With no assumption:**
 
@@ -128,11 +148,13 @@ These are proved of the index that you call, for any items, region, line, lasso 
 - The corners of `hull_of` are among your points, and no point is beyond them in any direction.
 - A lasso is refused just if all of its path lies on one line. Otherwise it has the points on its path just if it's closed, and any other point just if the laps around it don't cancel. Laps are counted by where the path crosses a ray from the point.
 - Adding, cutting and keeping a shape select just the points that the table above says.
+- The top k's cutoff is exactly the k-th highest score, or the lowest if there are fewer than k items. Its region has just the points that score at least that, so every item that's left out scores lower than every one that's taken. It's refused just when there's nothing to take or the cutoff is too large, and says which.
+- The search for that cutoff opens a group only if its highest score is at least the cutoff, and its lowest is below the cutoff. If ties take the count over k, the lowest may be the cutoff too, so long as the highest is above it. Your own proofs can't use this one.
 - No index is out of range and no arithmetic overflows in this library's own code, apart from the checks listed below. guards/main.stet has `stet prove` enforce that, for Int values. `stet add` doesn't run that proof, so it still lists many of them as unproved guards.
 
 **If the float margins hold:**
 
-- `count` and `total` count exactly the items for which `region.has` is true. The calls for a lasso or a selection do the same for its `has`, so each item is taken once.
+- `count` and `total` count exactly the items for which `region.has` is true. The calls for a lasso or a selection do the same for its `has`, so each item is taken once. So does `top`, for the region that it returns.
 - `split` counts each item once, on its own side.
 - A total is what your function gives for the values of just the counted items, each once, in some order and grouping. It's none only if there are none. That the order doesn't matter is up to your function. For adding Ints, the total is proved to be their sum.
 - A group is never opened if its items are all inside a region, all outside a half-plane, or all below, on or above a split's line.
@@ -165,9 +187,10 @@ Your own function may panic too, as adding does if a total overflows. The standa
 - A convex polygon is accepted, and one that's refused gets the right reason.
 - A group whose hull is wholly outside a polygon is never opened, and `work` is exactly the work done. Both are compared with an independent model in big integers, on nine kinds of layout with thousands of points.
 - A lasso that never crosses, touches or retraces itself doesn't open a group that's wholly inside or outside, where its path grazes the hull. A selection doesn't open one that's settled by such a lasso, or by a polygon that it's outside. Both, and their `work`, are compared with an independent model on small grids, at scales up to Int's range. On the nine layouts, `work` is compared with the library's own exact tests.
+- The top k's `work` is exactly the work done. It's compared with an independent model in big integers, on small grids and the nine layouts. Where ties take the count over k, the search's part is only checked against an upper bound.
 - Items that share a point always end up in one site.
 - Groups are balanced and parted by lines, and hostile layouts keep to the bound above. Counts and totals don't depend on that.
 - Answers and `work` are those of plain/, a simple version of the index, on all of bench/scatter.stet.
 - The code for over 2^31 items runs only on small inputs, with that limit lowered. It's proved like the rest.
 - Calls end, and pass the checks above.
-- Programs that use the library can be released, with regions or selections, with Ints, records, lists or floats as values, and with claims of their own. slow/callers.sh tries that.
+- Programs that use the library can be released, with regions, selections or the top k, with Ints, records, lists or floats as values, and with claims of their own. slow/callers.sh tries that.
