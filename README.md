@@ -145,11 +145,12 @@ These are proved of the index that you call, for any items, region, line, lasso,
 - The index keeps every item, and `size` is their number.
 - A half-plane has just the points that its inequality allows, open or closed. `Line.through` gives the line through its two points, and `line.side` is exact.
 - If a triangle or a polygon is accepted, its corners go around a convex shape with some area. Its region is then the points on the inner side of each border, and those on a border only if that's closed.
-- The corners of `hull_of` are among your points, and no point is beyond them in any direction.
+- If `hull_of` is accepted, its corners are among your points, and no point is beyond them in any direction.
 - A lasso is refused just if all of its path lies on one line. Otherwise it has the points on its path just if it's closed, and any other point just if the laps around it don't cancel. Laps are counted by where the path crosses a ray from the point.
 - Adding, cutting and keeping a shape select just the points that the table above says.
-- The top k's cutoff is exactly the k-th highest score, or the lowest if there are fewer than k items. Its region has just the points that score at least that, so every item that's left out scores lower than every one that's taken. It's refused just when there's nothing to take or the cutoff is too large, and says which.
-- The search for that cutoff opens a group only if its highest score is at least the cutoff, and its lowest is below the cutoff. If ties take the count over k, the lowest may be the cutoff too, so long as the highest is above it. Your own proofs can't use this one.
+- The top k's cutoff is exactly the k-th highest score, or the lowest if there are fewer than k items. Its region has just the points that score at least that, ties included. So every item that's left out scores lower than every one that's taken.
+- The top k is refused just when there's nothing to take or the cutoff is too large, and says which.
+- The search for the cutoff never opens a group that's wholly inside or wholly outside the top k's region, unless ties take the count over k. It may then open one that has items both at the cutoff and above it.
 - No index is out of range and no arithmetic overflows in this library's own code, apart from the checks listed below. guards/main.stet has `stet prove` enforce that, for Int values. `stet add` doesn't run that proof, so it still lists many of them as unproved guards.
 
 **If the float margins hold:**
@@ -158,9 +159,10 @@ These are proved of the index that you call, for any items, region, line, lasso,
 - `split` counts each item once, on its own side.
 - A total is what your function gives for the values of just the counted items, each once, in some order and grouping. It's none only if there are none. That the order doesn't matter is up to your function. For adding Ints, the total is proved to be their sum.
 - A group is never opened if its items are all inside a region, all outside a half-plane, or all below, on or above a split's line.
-- A lasso never opens a group whose hull its path misses. A selection never opens a group that's settled by such lassos, by regions that have all of its items and by half-planes that have none.
+- A lasso never opens a group whose hull its path misses.
+- A selection never opens a group if its answer there follows from these shapes alone: lassos whose paths miss the group's hull, regions that have all of its items, and half-planes that have none.
 
-The last two are proved of every group, but your own proofs can only use them for the index as a whole.
+**The rules on opening groups have limits.** The other cases under "Whole groups" are only tested, such as a group that's outside a polygon. For lassos and selections, what's proved is that `work` doesn't count the group as opened, and it's only tested that `work` counts all that's done. Each rule is proved of every group, but your own proofs can use it only for the index as a whole, and can't use the top k's at all.
 
 **The float margins are the step that isn't proved,** since the prover can't follow the roundings. Claims name it `margins_hold()`, and geometry/margins.stet spells out its two parts:
 
@@ -175,7 +177,7 @@ The proofs cover calls that return, and are checked here for Int values. Those t
 
 Each of these panics if it fails. No input is known to make one fail, but that isn't proved.
 
-- Building and queries check that counts fit in an Int, which would take 2^63 items to break. A lasso's laps are checked in the same way. A query has no other check.
+- Building and queries check that counts fit in an Int, which would take 2^63 items to break. A lasso's laps are checked in the same way, and so are a few other steps that add or subtract 1. A query has no other check.
 - Building checks that no item went into two sites, as it combines those that share a point. The proofs of counts and totals rely on that.
 - Building also checks its own bookkeeping as it hashes and halves the points: that the numbers and marks it stored are in range, that it marked half of a group, and that a u32 can number the sites. `stet check -v guards/main.stet` lists these.
 
@@ -184,7 +186,7 @@ Your own function may panic too, as adding does if a total overflows. The standa
 ## What's only tested
 
 - The float margins. The first is tested at the very edge of the margin, and the second on segments whose ends are near or very far away. Whole queries are compared with a scan too, at every scale.
-- A convex polygon is accepted, and one that's refused gets the right reason.
+- A convex polygon is accepted, as is `hull_of` for points that aren't all on one line. One that's refused gets the right reason.
 - A group whose hull is wholly outside a polygon is never opened, and `work` is exactly the work done. Both are compared with an independent model in big integers, on nine kinds of layout with thousands of points.
 - A lasso that never crosses, touches or retraces itself doesn't open a group that's wholly inside or outside, where its path grazes the hull. A selection doesn't open one that's settled by such a lasso, or by a polygon that it's outside. Both, and their `work`, are compared with an independent model on small grids, at scales up to Int's range. On the nine layouts, `work` is compared with the library's own exact tests.
 - The top k's `work` is exactly the work done. It's compared with an independent model in big integers, on small grids and the nine layouts. Where ties take the count over k, the search's part is only checked against an upper bound.
