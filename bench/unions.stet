@@ -1,0 +1,73 @@
+// Times building where each item's value is a set or a list of its id, so that combining two costs
+// as much as they're large. It panics if an answer is wrong, and fails if anything is too slow.
+
+import slant { Index, Item, Line, Point, Region }
+
+import ./report { Report }
+
+type Ids = Set<Int>
+type Union = into_new | into_second | into_first
+
+const item_count = 1_000_000
+const build_limit = 3s
+
+fn unite(take a: Ids, b: Ids, union: Union) -> Ids {
+  match union {
+    :into_new => {
+      var all = Ids()
+      all.add_all(a)
+      all.add_all(b)
+      all
+    }
+    :into_second => b.union(a)
+    :into_first => a.union(b)
+  }
+}
+
+fn merged(take a: List<Int>, b: List<Int>) -> List<Int> { (a + b).sorted() }
+
+fn on_ratings(id: Int) -> Point { Point(id % 5, id / 5 % 5) }
+
+// The first `crowd` items are at (0, 0).
+fn on_grid(id: Int, crowd: Int) -> Point {
+  if id < crowd { Point(0, 0) } else { Point(id % 1000, id / 1000) }
+}
+
+fn build(edit report: Report, name: Str, union: Union, point_of: fn(Int) -> Point) -> Index<Ids> {
+  items = List.filled_by(item_count, id => Item { point: point_of(id), value: Set.of([id]) })
+  report.time("{union.name}, {name}", build_limit, () => Index<Ids>.new(items, unite(_, _, union)))
+}
+
+fn check(count: Int, total: Ids?, right_count: Int, right_sum: Int) {
+  ids = total else panic("there's no total")
+  if (count, ids.size, ids.keys().sum()) != (right_count, right_count, right_sum) {
+    panic("the answer is wrong")
+  }
+}
+
+fn origin() -> Region { Region.below(Line { a: 1, b: 1, c: 0 }, :closed) }
+
+fn time_shared_points(edit report: Report, union: Union) {
+  rated = build(edit report, "ratings", union, on_ratings)
+    .total(Region.above(Line { a: 2, b: -3, c: 0 }, :closed))
+  check(rated.count, rated.total, 400_000, 199_997_440_000)
+
+  crowd = build(edit report, "one crowded point", union, id => on_grid(id, 100_000)).total(origin())
+  check(crowd.count, crowd.total, 100_000, 4_999_950_000)
+}
+
+fn time_sorted_lists(edit report: Report) {
+  items =
+    List.filled_by(item_count, id => Item<List<Int>> { point: on_grid(id, 300_000), value: [id] })
+  index = report.time("sorted lists", build_limit, () => Index<List<Int>>.new(items, merged))
+  if index.total(origin()).total != List.filled_by(300_000, id => id) {
+    panic("the answer is wrong")
+  }
+}
+
+fn main() -> u8 {
+  var report = Report.new()
+  for union in Union.all { time_shared_points(edit report, union) }
+  time_sorted_lists(edit report)
+  report.exit_code()
+}
