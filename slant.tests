@@ -617,3 +617,33 @@ test "the top k matches a sort, and opens no settled group, among thousands of p
   var rng = random.new(1)
   expect_tops_match_in(each(Plot.all), each(515, 3000), usual_leaf_size, edit rng)
 }
+
+// With this function and values of 0, a total is the most times that any of its items' values was
+// gone over. It's the one function here whose result depends on grouping.
+fn one_more_pass(a: Int, b: Int) -> Int { max(a, b) + 1 }
+
+// Any share of the items may be crowded onto a few of the points.
+fn random_crowds(edit rng: random.Rng) -> List<Point> {
+  (layout, size) = (Plot.all[rng.below(Plot.all.size)], rng.between(2, 1 << rng.between(2, 11)))
+  var points = List.filled_by(size, _ => random_point(layout, edit rng))
+  spots = rng.sample(points, rng.between(1, min(size, 30)))
+  points.append(List.filled_by(rng.below(1 << rng.below(13)), _ => spots[rng.below(spots.size)]))
+  rng.shuffle(edit points)
+  points
+}
+
+fn counting_passes(points: [Point], edit rng: random.Rng) -> Index<Int> {
+  items = points.map(point => Item { point, value: 0 })
+  Index<Int>.with_leaf_size(items, one_more_pass, [1, 5, usual_leaf_size][rng.below(3)])
+}
+
+fn log_of(size: Size) -> Int { u64(size).bit_width() }
+
+test "a build goes over no item's value more than 3 log n times" (seed: Int) {
+  set_time_limit(120s)
+  var rng = random.new(seed)
+  points = random_crowds(edit rng)
+  all = counting_passes(points, edit rng).total(Region.above(Line { a: 0, b: 0, c: 0 }, :closed))
+  expect all.count == points.size
+  expect all.total is some(passes) and passes <= 3 * log_of(points.size)
+}
