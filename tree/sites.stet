@@ -249,6 +249,14 @@ spec fn amount_at<T: Owned + Copy>(
   })
 }
 
+spec fn amount_in<T: Owned + Copy>(
+  items: [Item<T>],
+  run: [(Point, Int)],
+  measure: Measure<T>,
+) -> Int {
+  run.sum(place => if items.get(place.1) is some(item) { measure.of_one(item.value) } else { 0 })
+}
+
 fn merge<T: Owned + Copy>(items: [Item<T>], suspects: [Int], combiner: Combiner<T>) -> Merged<T> {
   claim result.is_right(items, combiner)
 
@@ -271,24 +279,43 @@ fn Merged.add(edit self, items: [Item<T>], run: [(Point, Int)], combiner: Combin
 
   claim @is_right(items, combiner)
 
-  (point, first) = run[0]
-  var total = Sum.new(items[first].value)
-  @positions.push(first)
-  for i in 1..run.size {
-    invariant combiner.made(total) and every at in @positions { 0 <= at < items.size }
+  total = total_of(items, run, combiner)
+  for i, place in run {
+    invariant every at in @positions { 0 <= at < items.size }
     invariant every measure: Measure<T> {
-      every other: Point {
-        amount_at(items, @positions, measure, other)
-          == amount_at(items, old @positions, measure, other)
-            + if other == point { measure.of(i, total) } else { 0 }
+      every point: Point {
+        amount_at(items, @positions, measure, point)
+          == amount_at(items, old @positions, measure, point)
+            + if point == run[0].0 { amount_in(items, run[..i], measure) } else { 0 }
       }
     }
 
-    total = combiner.join(total, Sum.new(items[run[i].1].value))
-    @positions.push(run[i].1)
+    @positions.push(place.1)
   }
 
-  @sites.push(Site { point, count: run.size, total })
+  @sites.push(Site { point: run[0].0, count: run.size, total })
+}
+
+// Combines by halves, since adding one value at a time would go over the first once for each item.
+// allow(deep-input): Each call halves the run, so they go at most 48 deep.
+fn total_of<T: Owned + Copy>(
+  items: [Item<T>],
+  run: [(Point, Int)],
+  combiner: Combiner<T>,
+) -> Sum<T> {
+  require run.size > 0
+  proved require every place in run { 0 <= place.1 < items.size }
+
+  claim combiner.made(result)
+  claim every measure: Measure<T> {
+    measure.of(run.size, result) == amount_in(items, run, measure)
+  }
+
+  decreases run.size
+
+  if run.size == 1 { return Sum.new(items[run[0].1].value) }
+  half = run.size / 2
+  combiner.join(total_of(items, run[..half], combiner), total_of(items, run[half..], combiner))
 }
 
 // Items are hashed in chunks, and each chunk is sorted into buckets, so that one core can then
