@@ -1,12 +1,18 @@
-// Times building where each item's value is a set or a list of its id, so that combining two costs
-// as much as they're large. It panics if an answer is wrong, and fails if anything is too slow.
+// Times building and totaling where each item's value is a set or a list of its id, so that
+// combining two costs as much as they're large. It panics if an answer is wrong, and fails if
+// anything is too slow.
 
-import slant { Index, Item, Line, Point, Region }
+import slant { Index, Item, Lasso, Line, Point, Region, Selection }
 
 import ./report { Report }
 
 type Ids = Set<Int>
-type Union = into_new | into_second | into_first
+
+table Union   | lasso_limit: Duration | plane_limit: Duration {
+  into_new    | 500ms                 | 200ms
+  into_second | 500ms                 | 200ms
+  into_first  | 100ms                 | 100ms
+}
 
 const item_count = 1_000_000
 const build_limit = 3s
@@ -65,9 +71,37 @@ fn time_sorted_lists(edit report: Report) {
   }
 }
 
+fn time_queries(edit report: Report, union: Union) {
+  (name, index) = (union.name, build(edit report, "distinct points", union, id => on_grid(id, 0)))
+  path = [Point(0, 0), Point(999, 20), Point(400, 500), Point(980, 999), Point(10, 950)]
+  lasso = Lasso.new(path, :closed)
+  drawn = report.time("{name}, lasso", union.lasso_limit, () => index.total_lasso(lasso))
+  check(drawn.count, drawn.total, 661_063, 319_442_295_505)
+
+  line = Line { a: 2, b: -3, c: -500 }
+  region = Region.above(line, :closed)
+  half = report.time("{name}, half-plane", union.plane_limit, () => index.total(region))
+  check(half.count, half.total, 500_333, 143_740_434_889)
+
+  top = report.time("{name}, top k", union.plane_limit, () => index.top(2, -3, 500_333))
+  check(top.count, top.total, 500_333, 143_740_434_889)
+
+  // A split totals twice as many items.
+  sides = report.time("{name}, split", 2 * union.plane_limit, () => index.split(line))
+  check(sides.below.count, sides.below.total, 499_667, 356_259_065_111)
+
+  selection = Selection.new(:lasso(lasso)).add(:region(region)).keep(:lasso(lasso))
+  kept = report.time("{name}, selection", union.lasso_limit, () => index.total_selection(selection))
+  check(kept.count, kept.total, 661_063, 319_442_295_505)
+}
+
 fn main() -> u8 {
   var report = Report.new()
-  for union in Union.all { time_shared_points(edit report, union) }
+  for union in Union.all {
+    time_shared_points(edit report, union)
+    time_queries(edit report, union)
+  }
+
   time_sorted_lists(edit report)
   report.exit_code()
 }

@@ -3,7 +3,7 @@
 
 import sim
 
-import ../slant { Index, Item, Line, Point, Region }
+import ../slant { Index, Item, Lasso, Line, Point, Region, Selection }
 
 type Ids = Set<Int>
 type Union = into_new | into_second | into_first
@@ -44,7 +44,7 @@ fn lists_at(point_of: fn(Int) -> Point) -> Index<List<Int>> {
 
 // A function that copies its values allocates as much as it goes over, and that's steadier than
 // time.
-fn cost_of<T: Owned>(work: fn() -> T) -> Int {
+fn cost_of<T: Owned, E>(work: fn() -> T fails E) -> Int {
   sim.bytes_allocated(() => { _ = work() })
 }
 
@@ -78,4 +78,50 @@ test "sorted lists with one crowded point cost about as much to build as on dist
 
   distinct = cost_of(() => lists_at(id => on_grid(id)))
   expect cost_of(() => lists_at(id => on_grid(id, 3000))) < 2 * distinct
+}
+
+// A border has to cross many groups for their order to matter, so totals take a larger grid.
+const side = 250
+
+fn at(id: Int) -> Point { Point(id % side, id / side) }
+
+fn large_grid(union: Union) -> Index<Ids> {
+  items = List.filled_by(side * side, id => Item { point: at(id), value: Set.of([id]) })
+  Index<Ids>.new(items, unite(_, _, union))
+}
+
+fn scan(has: fn(Point) -> Bool) -> Ids {
+  var ids = Ids()
+  for id in 0..side * side {
+    if has(at(id)) { ids.add(id) }
+  }
+
+  ids
+}
+
+// The limit is 2 log n scans.
+fn expect_cheap<E>(has: fn(Point) -> Bool, total: fn() -> Ids? fails E) {
+  expect total() == scan(has)
+  expect cost_of(() => total()) < 32 * cost_of(() => scan(has))
+}
+
+test "sets cost about log n scans to total, for a lasso or a selection" {
+  index = large_grid(each(Union.all))
+  path = [Point(0, 0), Point(249, 5), Point(100, 125), Point(245, 249), Point(2, 237)]
+  lasso = Lasso.new(path, :closed)
+  expect_cheap(point => lasso.has(point), () => index.total_lasso(lasso).total)
+
+  left = Region.below(Line { a: 1, b: 0, c: 50 }, :open)
+  rest = Selection.new(:lasso(lasso)).cut(:region(left))
+  expect_cheap(point => rest.has(point), () => index.total_selection(rest).total)
+}
+
+test "sets cost about log n scans to total, for a half-plane, a split or the top k" {
+  (index, line) = (large_grid(each(Union.all)), Line { a: 2, b: -3, c: -125 })
+  region = Region.above(line, :closed)
+  expect_cheap(point => region.has(point), () => index.total(region).total)
+  expect_cheap(point => not region.has(point), () => index.split(line).below.total)
+
+  k = index.count(region).count
+  expect_cheap(point => region.has(point), () => index.top(2, -3, k).total)
 }
