@@ -647,3 +647,23 @@ test "a build goes over no item's value more than 3 log n times" (seed: Int) {
   expect all.count == points.size
   expect all.total is some(passes) and passes <= 3 * log_of(points.size)
 }
+
+// A total has the passes of the build too.
+test "a build and a query go over no item's value more than 6 log n times" (seed: Int) {
+  set_time_limit(120s)
+  var rng = random.new(seed)
+  points = random_crowds(edit rng)
+  (index, border) = (counting_passes(points, edit rng), Border.all[rng.below(2)])
+  path = random_path(points, min(points.size, 20), edit rng)
+  line = lines.joining(path[0], path[1])
+  Split { below, on, above, .. } = index.split(line)
+  var totals = [below.total, on.total, above.total].list()
+  totals.push(index.top(rng.between(-9, 9), 5, rng.between(1, points.size)).total)
+
+  lasso = Lasso.new(path, border) catch _ { return }
+  region = Region.hull_of(path, border)
+  totals.push(index.total(region).total)
+  totals.push(index.total_lasso(lasso).total)
+  totals.push(index.total_selection(Selection.new(:region(region)).cut(:lasso(lasso))).total)
+  for total in totals { expect (total else 0) <= 6 * log_of(points.size) }
+}
