@@ -465,7 +465,7 @@ fn Groups.add(self, edit whole: Split<Sum<T>>, part: Split<Sum<T>>) {
 
 fn add_tally<T: Owned + Copy>(edit whole: Tally<Sum<T>>, part: Tally<Sum<T>>, totals: Totals<T>) {
   whole.count = add_counts(whole.count, part.count)
-  if part.total is some(total) { totals.add(edit whole.total, total) }
+  if part.total is some(total) { totals.combiner.add(edit whole.total, total) }
 }
 
 // Only claims can use the rest.

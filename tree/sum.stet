@@ -31,6 +31,15 @@ pub inline fn Combiner.join(self, take first: Sum<T>, second: Sum<T>) -> Sum<T> 
   Sum { value, recipe }
 }
 
+pub inline fn Combiner.add(self, edit total: Sum<T>?, part: Sum<T>) {
+  claim if @made_any(old total) and @made(part) { @made_any(total) }
+  claim every value: T {
+    times_in(total, value) == times_in(old total, value) + part.times(value)
+  }
+
+  total = if total.take() is some(so_far) { @join(so_far, part) } else { part }
+}
+
 pub inline fn Combiner.apply(self, take first: T, second: T) -> T { @combine(first, second) }
 
 pub spec fn Recipe.outcome(self) -> T {

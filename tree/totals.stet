@@ -9,6 +9,7 @@ import ./bit_lists { list_byte, list_word, positions_of }
 import ./catch { Catch, Share, group_weight, is_share, share_weight }
 import ./extras { sum_at }
 import ./layout { Layout, halves_part_group, most_leaf_size }
+import ./pile { Pile, rank_bits }
 import ./sum { Combiner, Sum, times_in, times_in_each }
 
 // A leaf's sites are in rows of neighbors, and a border misses most rows. So each has a total,
@@ -211,31 +212,46 @@ pub simd fn Totals.of(self, found: Catch) -> Sum<T>? {
     }
   }
 
-  var total: Sum<T>? = none
+  var pile = Pile<T>.new()
   for group in found.groups { @groups.prefetch(group) }
   for share in found.shares.first_items(batch_size) { @prefetch(share) }
-  @add_each(edit total, @groups, found.groups)
+  @add_groups(edit pile, found.groups)
   proof groups_weigh(self, found.groups)
-  if not found.shares.is_empty() { @add_shares(edit total, found.shares) }
-  total
+  if not found.shares.is_empty() { @add_shares(edit pile, found.shares) }
+  pile.total(@combiner)
+}
+
+// A group is twice as large for each level that it's above the leaves.
+inline fn Totals.add_groups(self, edit pile: Pile<T>, groups: [Int]) {
+  proved require every group in groups { 1 <= group < @groups.size }
+
+  claim if (old pile).is_made_by(@combiner) { pile.is_made_by(@combiner) }
+  claim every value: T {
+    pile.times(value) == (old pile).times(value) + listed_sum(groups, times_in_each(@groups, value))
+  }
+
+  for group in groups {
+    levels = u64(@groups.size - 1).bit_width() - u64(group).bit_width()
+    pile.add(@groups[group], levels / rank_bits, @combiner)
+  }
 }
 
 // Looping over a mask's bits would end in a missed branch for each leaf, so a batch's positions are
 // listed first.
-inline fn Totals.add_shares(self, edit total: Sum<T>?, shares: [Share]) {
+inline fn Totals.add_shares(self, edit pile: Pile<T>, shares: [Share]) {
   proved require every share in shares { is_share(share, @layout) }
 
-  claim if @combiner.made_any(old total) { @combiner.made_any(total) }
+  claim if (old pile).is_made_by(@combiner) { pile.is_made_by(@combiner) }
   claim every value: T {
-    times_in(total, value) == times_in(old total, value) + @weight_of(shares, value)
+    pile.times(value) == (old pile).times(value) + @weight_of(shares, value)
   }
 
   var rows = [0; batch_size * most_rows], sites = [0; batch_size * most_leaf_size], start = 0
   while start < shares.size {
     end = min(start + batch_size, shares.size)
     (row_count, site_count) = @list(shares[start..end], shares[end..], edit rows, edit sites)
-    @add_each(edit total, @rows, rows[..row_count])
-    @add_each(edit total, @sites, sites[..site_count])
+    @add_each(edit pile, @rows, rows[..row_count])
+    @add_each(edit pile, @sites, sites[..site_count])
     start = end
   }
 }
@@ -300,27 +316,43 @@ inline fn Totals.prefetch(self, share: Share) {
   }
 }
 
-inline fn Totals.add_each(self, edit total: Sum<T>?, values: [Sum<T>], positions: [Int]) {
+// Rows and sites are many, so they go on the pile in runs, which are no larger than a few leaves.
+const run_size = 16
+
+inline fn Totals.add_each(self, edit pile: Pile<T>, values: [Sum<T>], positions: [Int]) {
   proved require are_within(positions, values.size) and @combiner.made_all(values)
 
-  claim if @combiner.made_any(old total) { @combiner.made_any(total) }
+  claim if (old pile).is_made_by(@combiner) { pile.is_made_by(@combiner) }
   claim every value: T {
-    times_in(total, value)
-      == times_in(old total, value) + listed_sum(positions, times_in_each(values, value))
+    pile.times(value)
+      == (old pile).times(value) + listed_sum(positions, times_in_each(values, value))
   }
 
-  if positions.is_empty() { return }
-  var sum = values[positions[0]]
-  for at in 1..positions.size { sum = @combiner.join(sum, values[positions[at]]) }
+  var start = 0
+  while start < positions.size {
+    invariant 0 <= start <= positions.size
+    invariant if (old pile).is_made_by(@combiner) { pile.is_made_by(@combiner) }
+    invariant every value: T {
+      pile.times(value)
+        == (old pile).times(value) + listed_sum(positions[..start], times_in_each(values, value))
+    }
 
-  @add(edit total, sum)
+    end = min(start + run_size, positions.size)
+    pile.add(@total_at(values, positions[start..end]), 0, @combiner)
+    start = end
+  }
 }
 
-pub fn Totals.add(self, edit total: Sum<T>?, part: Sum<T>) {
-  claim if @combiner.made_any(old total) and @combiner.made(part) { @combiner.made_any(total) }
+inline fn Totals.total_at(self, values: [Sum<T>], positions: [Int]) -> Sum<T> {
+  require positions.size > 0
+  proved require are_within(positions, values.size) and @combiner.made_all(values)
+
+  claim @combiner.made(result)
   claim every value: T {
-    times_in(total, value) == times_in(old total, value) + part.times(value)
+    result.times(value) == listed_sum(positions, times_in_each(values, value))
   }
 
-  total = if total.take() is some(so_far) { @combiner.join(so_far, part) } else { part }
+  var sum = values[positions[0]]
+  for at in 1..positions.size { sum = @combiner.join(sum, values[positions[at]]) }
+  sum
 }
