@@ -140,3 +140,23 @@ test "an empty index has nothing selected, and does no work" {
   expect index.total_lasso(lasso) == Answer { count: 0, total: none, work: Work {} }
   expect index.count_lasso(lasso) == Count {}
 }
+
+// The items are on a line, and the path's points are `step` apart along it, at these heights.
+// bench/lines.stet times the same paths on a million items.
+fn expect_touches(step: Int, heights: [Int], touched: Int) {
+  (run, rise) = each((1, 0), (0, 1), (3, -2))
+  corners = List.filled_by(heights.size, j => (step * j, heights[j]))
+    + [(step * (heights.size - 1), 1000), (0, 1000)]
+  path = corners.map(((x, y)) => Point(run * x - rise * y, rise * x + run * y))
+  items = List.filled_by(2000, x => Item { point: Point(run * x, rise * x), value: 1 })
+  expect lassoed(path, :closed, items) == (touched, touched)
+  expect lassoed(path, :open, items) == (0, none)
+}
+
+test "a lasso may have a side along the points' line" {
+  expect_touches(20, List.filled(100, 0), 1981)
+}
+
+test "a lasso may touch the points' line many times" {
+  expect_touches(5, List.filled_by(398, j => if j % 100 == 0 { 0 } else { 10 + j % 2 }), 4)
+}
