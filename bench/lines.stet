@@ -1,5 +1,7 @@
-// Times long lassos that touch a million points on one line, at several slants. It panics if an
-// answer is wrong, and fails if a lasso takes over half a second.
+// Times long lassos that are traced along a million points, which lie on one line or on a few, at
+// several slants. It panics if an answer is wrong, and fails if a lasso takes over half a second.
+
+import random
 
 import slant { Answer, Border, Index, Item, Lasso, Point, Region, Selection }
 
@@ -32,30 +34,64 @@ fn check(answer: Answer<Int>, count: Int) {
   if answer.count != count or (answer.total else 0) != count { panic("the answer is wrong") }
 }
 
-// `touched` is how many items are on the path. No others are inside it.
-fn time_path(edit report: Report, name: Str, index: Index<Int>, path: [Point], touched: Int) {
+// Counts the items that are above the path, or on it if it's closed.
+fn scan(rows: Int, step: Int, heights: [Int], border: Border) -> Int {
+  var count = 0
+  end = step * (heights.size - 1)
+  for x in 0..=end {
+    (j, past) = (x / step, x % step)
+    under = heights[j] * (step - past) + if past > 0 { heights[j + 1] * past } else { 0 }
+    y = -(x % rows) * step
+    count += Int(if border is :closed { y >= under } else { y > under and 0 < x < end })
+  }
+
+  count
+}
+
+// The items are at each x, on the axis or in a few rows just below it.
+data Plot { slant: Slant, rows: Int, index: Index<Int> }
+
+fn Plot.new(slant: Slant, rows: Int) -> Plot {
+  items = List.filled_by(item_count, x => Item { point: slant.at(x, -(x % rows)), value: 1 })
+  Plot { slant, rows, index: Index<Int>.new(items, add) }
+}
+
+fn Plot.time(self, edit report: Report, kind: Str, step: Int, heights: [Int]) {
+  path = path_of(@slant, step, heights)
   around = Selection.new(:region(Region.hull_of(path, :closed)))
   for border in Border.all {
-    (lasso, count) = (Lasso.new(path, border), if border is :closed { touched } else { 0 })
-    check(report.time("{name}, {border}", time_limit, () => index.total_lasso(lasso)), count)
+    (lasso, count) = (Lasso.new(path, border), scan(@rows, step, heights, border))
+    name = "{@slant}, {@rows.with_noun("row", "rows")}, {kind}, {border}"
+    check(report.time(name, time_limit, () => @index.total_lasso(lasso)), count)
 
-    selection = (copy around).keep(:lasso(lasso))
-    check(
-      report.time("{name}, {border}, kept", time_limit, () => index.total_selection(selection)),
-      count,
-    )
+    kept = (copy around).keep(:lasso(lasso))
+    check(report.time("{name}, kept", time_limit, () => @index.total_selection(kept)), count)
   }
 }
 
+// A hand that traces the line, and strays from it seldom or often, to one side or to both.
+fn random_heights(edit rng: random.Rng) -> List<Int> {
+  (odds, lowest) = (1 << rng.below(8), -rng.below(2))
+  List.filled_by(50_000, _ => if rng.below(odds) == 0 { rng.between(lowest, 1) } else { 0 })
+}
+
 fn main() -> u8 {
-  var report = Report.new()
+  var report = Report.new(), rng = random.new(1)
   side = List.filled(50_000, 0)
   touches = List.filled_by(199_998, j => if j % 100 == 0 { 0 } else { 10 + j % 2 })
+  if scan(1, 20, side, :closed) != 999_981 or scan(1, 5, touches, :closed) != 2000 {
+    panic("the scan is wrong")
+  }
+
   for slant in Slant.all {
-    items = List.filled_by(item_count, x => Item { point: slant.at(x, 0), value: 1 })
-    index = Index<Int>.new(items, add)
-    time_path(edit report, "{slant}, a side", index, path_of(slant, 20, side), 999_981)
-    time_path(edit report, "{slant}, touches", index, path_of(slant, 5, touches), 2000)
+    for rows in [1, 3] {
+      plot = Plot(slant, rows)
+      plot.time(edit report, "a side", 20, side)
+      plot.time(edit report, "touches", 5, touches)
+      for _ in 0..4 {
+        plot.time(edit report, "by hand", 20, random_heights(edit rng))
+      }
+    }
   }
 
   report.exit_code()

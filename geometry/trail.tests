@@ -3,6 +3,7 @@ import random
 import ../tests/path_model {
   is_in_line, meetings, random_points, random_simple_path, simple_verdict, stretched,
 }
+import ./contact { Contact }
 import ./half_plane { Border }
 
 fn path_of(pairs: [(Int, Int)]) -> List<Point> { pairs.map(((x, y)) => Point(x, y)) }
@@ -76,5 +77,34 @@ test "any path settles the hulls that it misses, and settles none wrongly" (seed
     expect verdict is not none or not meetings(path, points).is_empty()
     expect verdict is none or verdict == simple_verdict(path, border, points)
     expect verdict_on(path.map(stretched), border, points.map(stretched)) == verdict
+  }
+}
+
+fn contact_with(leg: Leg, points: [Point]) -> Contact {
+  contact(leg, Hull.around(points), proof_only(points))
+}
+
+// Half of the path's corners are on the x axis, and so is the group unless it has a point below.
+test "any path that only grazes a hull settles it just if all of it follows the border" (
+  seed: Int,
+) {
+  var rng = random.new(seed)
+  (run, rise, lowest) = (rng.between(-1, 1), rng.between(0, 1), -rng.below(2))
+  path = List.filled_by(rng.between(3, 10), _ => {
+    Point(rng.between(-4, 4), rng.below(2) * rng.between(lowest, 2))
+  })
+
+  if is_in_line(path) or (run, rise) == (0, 0) { return }
+  turned = path.map(p => Point(run * p.x - rise * p.y, rise * p.x + run * p.y))
+  for _ in 0..10 {
+    group = List.filled_by(rng.between(1, 3), i => Point(rng.between(-4, 4), -(i / 2)))
+    points = group.map(p => Point(run * p.x - rise * p.y, rise * p.x + run * p.y))
+    border = Border.all[rng.below(2)]
+    contacts = legs_of(Lasso.new(turned, border)).map(leg => contact_with(leg, points))
+    if contacts.has(:entered) or not contacts.has(:grazed) { continue }
+
+    expected = simple_verdict(turned, border, points)
+    expect verdict_on(turned, border, points) == expected
+    expect verdict_on(turned.map(stretched), border, points.map(stretched)) == expected
   }
 }
