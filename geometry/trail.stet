@@ -109,7 +109,8 @@ pub fn Trail.judge(edit self, hull: Hull, points: ProofOnly<List<Point>>) -> Boo
   @legs = legs
   verdict = @verdict(points)
   if verdict is not none or is_entered { return verdict }
-  if follows_border(@lasso, @legs, hull, points) { is_closed(@lasso) } else { none }
+  laps = @laps_around(hull.ends().0)
+  if follows_border(@lasso, @legs, laps, hull, points) { is_closed(@lasso) } else { none }
 }
 
 // Whether it says what the lasso does, anywhere among the points.

@@ -1,4 +1,4 @@
-// Why a probe stands for all of a grazed hull, or for a stretch of a flat one, that's off the path.
+// Why a probe stands for all of a grazed hull that's off the path.
 
 part of grazing
 
@@ -131,6 +131,27 @@ proof fn inner_probe_decides(lasso: Lasso, legs: [Leg], points: [Point], probe: 
   }
 }
 
+proof fn probe_gains_laps(lasso: Lasso, legs: [Leg], points: [Point], probe: Probe, end: Point) {
+  require is_thinned(legs, legs_of(lasso), points), points.has(end)
+  require points.has(probe.start), points.has(probe.toward), points.has(probe.aside)
+
+  claim laps_in(legs_of(lasso), spot_at(end))
+    == laps_in(legs_of(lasso), probe.spot()) + gain_in(legs, probe.spot(), end)
+
+  point_is_among(probe.start, points)
+  point_is_among(probe.toward, points)
+  point_is_among(probe.aside, points)
+  mix_is_among(spot_at(probe.start), vast(), spot_at(probe.toward), 1, points)
+  mix_is_among(
+    mix(spot_at(probe.start), vast(), spot_at(probe.toward), 1),
+    vast(),
+    spot_at(probe.aside),
+    1,
+    points,
+  )
+  kept_legs_suffice(legs, legs_of(lasso), points, probe.spot(), end)
+}
+
 proof fn flat_hull_is_segment(hull: Hull, points: [Point], first: Point, last: Point) {
   require hull.is_around(points)
   require every point: Point {
@@ -147,127 +168,17 @@ proof fn flat_hull_is_segment(hull: Hull, points: [Point], first: Point, last: P
   }
 }
 
-// Whether two points are in order on a segment, with no leg's end on it between them.
-spec fn is_stretch(legs: [Leg], first: Point, last: Point, start: Point, end: Point) -> Bool {
-  lies_between(first, last, start)
-    and lies_between(first, last, end)
-    and start <= end
-    and every leg in legs {
-      not (start < leg.from < end and lies_between(first, last, leg.from))
-        and not (start < leg.to < end and lies_between(first, last, leg.to))
-    }
-}
+proof fn first_point_decides(lasso: Lasso, legs: [Leg], points: [Point], first: Point) {
+  spec all = legs_of(lasso)
 
-proof fn within_within(from: Point, to: Point, start: Point, end: Point, point: Point) {
-  require lies_between(from, to, start),
-    lies_between(from, to, end),
-    lies_between(start, end, point)
-
-  claim lies_between(from, to, point)
-
-  between_is_among(from, to, start)
-  spanned_is_between(from, to, point)
-}
-
-proof fn stretch_is_decided(
-  lasso: Lasso,
-  legs: [Leg],
-  points: [Point],
-  first: Point,
-  last: Point,
-  start: Point,
-  end: Point,
-) {
-  require every leg in legs { is_parted(leg, points, 0) }
-  require points.has(first),
-    points.has(last),
-    every point in points { lies_between(first, last, point) }
-  require is_stretch(legs, first, last, start, end)
-
-  spec probe = Probe { start, toward: end, aside: end }
-  spec is_along = any leg in legs {
-    lies_between(leg.from, leg.to, start) and lies_between(leg.from, leg.to, end)
-  }
+  require is_thinned(legs, all, points), points.has(first)
 
   claim every point in points {
-    if is_thinned(legs, legs_of(lasso), points)
-        and start <= point <= end
-        and (is_along or probe.agrees_with(lasso)) {
-      lasso.holds(point) == is_closed(lasso)
-    }
+    is_on(legs, point) == is_on(all, point)
+      and laps_in(all, spot_at(point))
+        == laps_in(all, spot_at(first)) + gain_in(legs, spot_at(first), point)
   } by {
-    if first != last { one_line_has_all(first, last, [start, end, point]) }
-    prove lies_between(start, end, point)
-
-    // A leg that has both ends of the stretch has all of it.
-    prove every leg in legs {
-      if lies_between(leg.from, leg.to, start) and lies_between(leg.from, leg.to, end) {
-        lies_between(leg.from, leg.to, point)
-      }
-    } by {
-      within_within(leg.from, leg.to, start, end, point)
-    }
-
-    between_is_among(first, last, end)
-    part_is_among([first, last], points)
-    prove every leg in legs {
-      every slope: Slope {
-        if is_fence(slope, leg, points, 0) and not lies_between(leg.from, leg.to, point) {
-          gain_of(leg.from, leg.to, probe.spot(), point) == 0
-        }
-      }
-    } by {
-      if gain_of(leg.from, leg.to, probe.spot(), point) != 0 {
-        gain_is_on_fence(leg, slope, points, probe, point)
-        corner = if slope.height(leg.from) == level_of(leg, slope) { leg.from } else { leg.to }
-        level_points_are_in_line(start, end, corner, slope)
-        gain_parts_stretch(leg, start, end, point)
-        parting_corner_is_inside(leg, start, end, corner)
-        within_within(first, last, start, end, corner)
-      }
-    }
-
-    probe_decides(lasso, legs, points, probe, point)
+    point_is_among(first, points)
+    kept_legs_suffice(legs, all, points, spot_at(first), point)
   }
-}
-
-// A leg that comes between a stretch's probe and one of its points has its ends on opposite sides.
-proof fn gain_parts_stretch(leg: Leg, start: Point, end: Point, point: Point) {
-  spec probe = Probe { start, toward: end, aside: end }
-
-  require lies_between(start, end, point), not lies_between(leg.from, leg.to, point)
-  require gain_of(leg.from, leg.to, probe.spot(), point) != 0
-
-  claim agree(cross(leg.from, leg.to, start), -cross(leg.from, leg.to, end))
-
-  (from, to) = (leg.from, leg.to)
-  gain_is_a_meeting(from, to, probe.spot(), point)
-  probe_crosses(probe, from, to)
-  between_is_among(start, end, point)
-  (left, right) =
-    (Slope { a: from.y - to.y, b: to.x - from.x }, Slope { a: to.y - from.y, b: from.x - to.x })
-  prove left.height(point) <= max(left.height(start), left.height(end))
-  prove right.height(point) <= max(right.height(start), right.height(end))
-}
-
-proof fn parting_corner_is_inside(leg: Leg, start: Point, end: Point, corner: Point) {
-  spec (before, after) = (cross(leg.from, leg.to, start), cross(leg.from, leg.to, end))
-
-  require corner == leg.from or corner == leg.to,
-    cross(start, end, corner) == 0,
-    agree(before, -after)
-
-  claim lies_between(start, end, corner) and corner != start and corner != end
-
-  prove cross(leg.from, leg.to, corner) == 0
-  prove every slope: Slope {
-    slope.height(corner) <= max(slope.height(start), slope.height(end))
-  } by {
-    level = slope.height(corner)
-    prove before * (slope.height(end) - level) - after * (slope.height(start) - level)
-      == cross(leg.from, leg.to, corner) * (slope.height(end) - slope.height(start))
-        + cross(start, end, corner) * (slope.height(leg.from) - slope.height(leg.to))
-  }
-
-  spanned_is_between(start, end, corner)
 }
