@@ -26,21 +26,24 @@ pub simd fn follow(trail: Trail, tree: Tree, group: Int) -> (Trail, Bool?) {
 
   (frame, sketch) = (tree.forks[group / 2].frame, tree.forks[group / 2].sketches[group % 2])
   outline = sketch.edges()
-  var legs = List<Leg>(), is_entered = false
+  var legs = List<Leg>(), entering = 0
   legs.reserve(trail.legs.size)
   tree.prefetch_hull(group)
   for at, leg in trail.legs {
     invariant not margins_hold() or is_thinned(legs, trail.legs[..at], points)
-    invariant not margins_hold() or not is_entered or any kept in legs { meets(kept, points) }
+    invariant 0 <= entering <= at
+    invariant not margins_hold() or entering == 0 or any kept in legs { meets(kept, points) }
 
     reach = estimate(leg, sketch, outline, frame, proof_only(points))
     proof if margins_hold() { one_more_leg(legs, trail.legs[..at], leg, points) }
     if not reach.is_missed { legs.push(leg) }
-    is_entered |= reach.is_met
+    entering += Int(reach.is_met)
   }
 
+  // One leg that enters is enough to open the group. But a leg that's in line with the group is too
+  // close to call however far away it is, so if most are unsure, they're tested to drop those.
   var inner = trail.narrowed(tree.corner(group), legs, proof_only(points))
-  verdict = if inner.legs.is_empty() or is_entered {
+  verdict = if inner.legs.size <= 2 * entering {
     inner.verdict(proof_only(points))
   } else if tree.kept_hull(group) is some(hull) {
     inner.judge(hull, proof_only(points))
