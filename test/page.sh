@@ -38,6 +38,15 @@ view Page() {
 }
 PAGE
 
+# A variable can't hold a borrow, even in a field that's only for proofs. Only a page checks for
+# that, so this one has a variable of each type that the package has, apart from those for claims.
+{
+  echo "import local/slant"
+  sed -nE '/^pub type Recipe/d; s/^pub (type|data) ([A-Za-z]+)(<?).*/\2\3/p' "$package/slant.stet" |
+    sed 's/<$/<Set<Text>>/' | awk '{ print "pub var kept_" NR ": slant." $0 "? = none" }'
+} > site/src/kept.stet
+grep -q 'slant.Index<' site/src/kept.stet
+
 cat > site/src/app.tests <<'TESTS'
 import test_tabs { css, open_tab }
 
@@ -51,4 +60,5 @@ test "a page keeps an index, and replaces it at the next load" with test_tabs {
 }
 TESTS
 
+stet check site/src/kept.stet
 stet test
