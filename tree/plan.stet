@@ -3,8 +3,9 @@
 import ../geometry/line { Point }
 import ./layout { Layout, halves_part_group }
 
-// Each site's point and number of items, in the layout's order.
-pub spec data Plan { layout: Layout, points: [Point], counts: [Int] }
+// Each site's point and number of items, in the layout's order. A tree keeps its plan, and a
+// page can't keep a borrow even for proofs, so these aren't slices.
+pub spec data Plan { layout: Layout, points: List<Point>, counts: List<Int> }
   where points.size == layout.site_count and counts.size == layout.site_count
 
 pub spec fn Plan.points_in(self, group: Int) -> [Point] {
