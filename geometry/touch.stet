@@ -4,8 +4,8 @@
 part proofs/touch
 
 import ./laps {
-  agree, between_is_among, gain_is_a_meeting, gain_of, lies_between, passes_of, product_sign,
-  spanned_is_between, straddle,
+  agree, between_is_among, gain_is_a_meeting, gain_of, lies_between, passes_of, spanned_is_between,
+  straddle,
 }
 import ./lasso { one_line_has_all }
 import ./leg { Leg, gain_in, is_between, is_on }
@@ -27,11 +27,7 @@ pub fn segment_follows(first: Point, last: Point, laps: Int, legs: [Leg], is_clo
   }
 
   var touches = List<Touch>()
-  for at, leg in legs {
-    invariant touches.size == at and every i in 0..at { touches[i].is_of(legs[i], first, last) }
-
-    touches.push(Touch.of(leg, first, last) else return false)
-  }
+  for leg in legs { touches.push(Touch.of(leg, first, last) else return false) }
 
   spec unsorted = touches
   touches.sort_by(touch => touch.start)
@@ -74,11 +70,9 @@ fn gaps_follow(
     }
 
     if reached < touch.start and (laps != 0) != is_closed { return false }
-    proof gap_has_laps(touches, at)
     reached = max(reached, touch.end)
     laps = laps.checked_add(touch.laps) else panic("a count of laps fits in an Int")
   }
 
-  proof gap_has_laps(touches, touches.size)
   reached >= last or (laps != 0) == is_closed
 }

@@ -27,7 +27,6 @@ pub inline fn Pile.add(edit self, part: Sum<T>, rank: Size, combiner: Combiner<T
 
   var full = @put(part, rank, combiner), at = rank
   while full is some(total) {
-    invariant at < @layers.size
     invariant if (old self).is_made_by(combiner) and combiner.made(part) {
       @is_made_by(combiner) and combiner.made_any(full)
     }

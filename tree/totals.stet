@@ -330,13 +330,6 @@ inline fn Totals.add_each(self, edit pile: Pile<T>, values: [Sum<T>], positions:
 
   var start = 0
   while start < positions.size {
-    invariant 0 <= start <= positions.size
-    invariant if (old pile).is_made_by(@combiner) { pile.is_made_by(@combiner) }
-    invariant every value: T {
-      pile.times(value)
-        == (old pile).times(value) + listed_sum(positions[..start], times_in_each(values, value))
-    }
-
     end = min(start + run_size, positions.size)
     pile.add(@total_at(values, positions[start..end]), 0, @combiner)
     start = end

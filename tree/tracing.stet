@@ -31,7 +31,6 @@ pub simd fn follow(trail: Trail, tree: Tree, group: Int) -> (Trail, Bool?) {
   tree.prefetch_hull(group)
   for at, leg in trail.legs {
     invariant not margins_hold() or is_thinned(legs, trail.legs[..at], points)
-    invariant 0 <= entering <= at
     invariant not margins_hold() or entering == 0 or any kept in legs { meets(kept, points) }
 
     reach = estimate(leg, sketch, outline, frame, proof_only(points))

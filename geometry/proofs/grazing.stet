@@ -139,16 +139,7 @@ proof fn probe_gains_laps(lasso: Lasso, legs: [Leg], points: [Point], probe: Pro
     == laps_in(legs_of(lasso), probe.spot()) + gain_in(legs, probe.spot(), end)
 
   point_is_among(probe.start, points)
-  point_is_among(probe.toward, points)
-  point_is_among(probe.aside, points)
   mix_is_among(spot_at(probe.start), vast(), spot_at(probe.toward), 1, points)
-  mix_is_among(
-    mix(spot_at(probe.start), vast(), spot_at(probe.toward), 1),
-    vast(),
-    spot_at(probe.aside),
-    1,
-    points,
-  )
   kept_legs_suffice(legs, legs_of(lasso), points, probe.spot(), end)
 }
 
@@ -178,7 +169,6 @@ proof fn first_point_decides(lasso: Lasso, legs: [Leg], points: [Point], first: 
       and laps_in(all, spot_at(point))
         == laps_in(all, spot_at(first)) + gain_in(legs, spot_at(first), point)
   } by {
-    point_is_among(first, points)
     kept_legs_suffice(legs, all, points, spot_at(first), point)
   }
 }

@@ -29,21 +29,6 @@ spec fn follows(point: Point, first_laps: Int, touches: [Touch], is_closed: Bool
   is_touched(point, touches) or (first_laps + laps_before(point, touches) != 0) == is_closed
 }
 
-// A point between two touches has passed just those up to the first.
-proof fn gap_has_laps(touches: [Touch], at: Int) {
-  require are_in_order(touches), 0 <= at <= touches.size
-
-  claim every point: Point {
-    if (every done in touches[..at] { done.start < point })
-        and (at == touches.size or point <= touches[at].start) {
-      laps_before(point, touches) == touches[..at].sum(done => done.laps)
-    }
-  } by {
-    prove laps_before(point, touches[..at]) == touches[..at].sum(done => done.laps)
-    prove laps_before(point, touches[at..]) == 0
-  }
-}
-
 proof fn touches_stand_for_legs(
   touches: [Touch],
   unsorted: [Touch],
@@ -62,7 +47,6 @@ proof fn touches_stand_for_legs(
     }
   } by {
     legs_are_passed(unsorted, legs, first, last, point)
-    permutation_sum(touches, unsorted, touch => if touch.start < point { touch.laps } else { 0 })
   }
 }
 
@@ -140,15 +124,11 @@ proof fn passes_add_up(first: Point, middle: Point, last: Point, point: Point) {
   claim passes_of(spot_at(first), middle, point) + passes_of(spot_at(middle), last, point)
     == passes_of(spot_at(first), last, point)
 
-  between_is_among(first, last, middle)
   (whole, before, after) =
     (cross(first, last, point), cross(first, middle, point), cross(middle, last, point))
   prove min(first.y, last.y) <= middle.y <= max(first.y, last.y)
   signs_match(before, middle.y - first.y, whole, last.y - first.y)
   signs_match(after, last.y - middle.y, whole, last.y - first.y)
-  unfold passes_of(spot_at(first), middle, point)
-  unfold passes_of(spot_at(middle), last, point)
-  unfold passes_of(spot_at(first), last, point)
 }
 
 // Areas that are in proportion to two steps have the same sign, if the steps do.
@@ -157,7 +137,4 @@ proof fn signs_match(area: Int, step: Int, other_area: Int, other_step: Int) {
 
   claim not agree(step, other_step)
     or ((area > 0) == (other_area > 0) and (area < 0) == (other_area < 0))
-
-  product_sign(area, other_step)
-  product_sign(other_area, step)
 }
