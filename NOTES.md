@@ -1,9 +1,5 @@
 # Notes
 
-## Open questions
-- **What should the top k be when items tie at the cutoff?** The ticket says that the half-plane holds "just those top k items", but no line can part items that have the same score. For now they're all taken, so the count can be over k, and the count and total are still the half-plane's (rule 1).
-- **May a tie open a group that ends up wholly inside?** The brief says that such a group is never opened. But a hull doesn't show how many items have its lowest score, so the exact cutoff can't always be found without looking. For now that's allowed, just as far as rule 4 says.
-
 ## Rules that must always hold
 1. The count and total of a region, a lasso or a selection are what a full scan of my items would give. Each item is taken once, however many laps or shapes cover it.
 2. A point on a border is counted if I asked for that border closed, and isn't if I asked for it open, however large the numbers are. All of a lasso's path is its border, even where it runs through the inside.
@@ -17,6 +13,7 @@
 6. A polygon that isn't convex is refused, and never answered as if it were some other shape. A lasso is refused only if its path is empty or lies on one line.
 7. The cutoff for the top k is exactly the k-th highest score, counting items and not points, or the lowest if there are fewer than k items.
 8. No item that's left out of the top k scores higher than one that's taken.
+9. If combining two values costs as much as they're large, no item's value is gone over more than a small multiple of log n times in a build or in one query, however many items share a point.
 
 ## Other rules
 - A group is wholly outside a shape when its hull shares no point of the plane with it. A small triangle can lie inside a hull and miss all of its points, and that group is opened.

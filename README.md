@@ -50,6 +50,8 @@ fn main() {
 
 Values may be of any type that can be copied. They're combined by a named function of yours, whose result mustn't depend on order or grouping: a sum of integers, a maximum or a union, say. It's also used to total each group as the index is built, so choose a type that can hold the total of any set of your items, even if all of them together cancel out. demo/main.stet is a longer example.
 
+An index owns all that it needs, so a web page can keep one in a variable, as in `var index: Index<Int>? = none`, and replace it later.
+
 | Call | What it returns |
 |-|-|
 | `Index.new(items, combine)` | An index, which never changes. Items may share a point, and are only read |
@@ -132,9 +134,29 @@ bench/lassos.stet makes and totals three-lobed lassos on a million points in the
 - A path of a million points takes about a second, as does a selection of 100,000 small lassos.
 - A scribble whose 1,000 strokes each cross the whole plot takes about 60 ms.
 - A lasso of 1,000 points that hugs a ring of a million takes 10 to 25 ms.
-- If a group's points are all on one line, the time grows as the square of the path's corners that lie exactly on it: about 20 ms for a zigzag of 1,000 points, and 12 s for one of 50,000.
+
+bench/lines.stet traces paths along a million points that lie on one line, at several slants. The time grows a little faster than the number of the path's points that touch the line:
+
+- A side of 50,000 points along it takes 10 to 60 ms, as does a path of 200,000 that touches it 2,000 times.
+- A path of 50,000 that keeps straying from it or crossing it takes up to 0.25 s.
+- A path of 200,000 that meets it at every other point takes 0.5 to 1.5 s, and is the slowest that's known.
 
 bench/top.stet asks for the top k of the same million points, at 100 tilts. That takes about 0.1 ms for the top 500, and about 1.2 ms for the top half, which is the slowest k. On ten million, the top half takes about 5 ms. The search uses one core, and adds nothing to the index.
+
+### Values that grow
+
+A set or a list may cost as much to combine as it's large. So values are combined with others of about their own size, and no item's value is gone over more than a small multiple of log n times in a build or in one query, however many items share a point. bench/unions.stet gives each of a million items a set with its id. These are its times on four cores, for three ways to write the union:
+
+| | Both into a new set | `b.union(a)` | `a.union(b)` |
+|-|-|-|-|
+| Building, on distinct points | 0.6 s | 0.4 s | 0.4 s |
+| Building, on 25 points | 0.35 s | 0.3 s | 0.2 s |
+| Building, with 100,000 at one point | 0.9 s | 0.5 s | 0.5 s |
+| A lasso or a selection of 660,000 | 250 ms | 200 ms | 45 ms |
+| A half-plane or the top k, of 500,000 | 90 ms | 70 ms | 15 ms |
+| A split | 200 ms | 160 ms | 35 ms |
+
+A total has to hold every id that it takes, so it's never much faster than a scan that gathers them, which takes about 30 ms. It's quickest if your function takes its first value, as in `take a: Set<Int>`, and adds the second to it. Each group keeps its own total, so memory grows as n log n, and that program peaks at 0.8 GB. A count combines nothing, and costs the same whatever the values are.
 
 ## What's proved
 
@@ -191,6 +213,8 @@ Your own function may panic too, as adding does if a total overflows. The standa
 - A lasso that never crosses, touches or retraces itself doesn't open a group that's wholly inside or outside, where its path grazes the hull. A selection doesn't open one that's settled by such a lasso, or by a polygon that it's outside. Both, and their `work`, are compared with an independent model on small grids, at scales up to Int's range. On the nine layouts, `work` is compared with the library's own exact tests.
 - The top k's `work` is exactly the work done. It's compared with an independent model in big integers, on small grids and the nine layouts. Where ties take the count over k, the search's part is only checked against an upper bound.
 - Items that share a point always end up in one site.
+- No item's value is gone over more than 3 log₂ n times in a build, or 6 log₂ n in a build and a query together. That's counted on the nine layouts, with thousands of items and crowded points. The time limits in bench/unions.stet and bench/lines.stet are tested on a million.
+- A web page can keep an index, or a value of any of the package's other types, in a variable. test/page.sh tries that.
 - Groups are balanced and parted by lines, and hostile layouts keep to the bound above. Counts and totals don't depend on that.
 - Answers and `work` are those of plain/, a simple version of the index, on all of bench/scatter.stet.
 - The code for over 2^31 items runs only on small inputs, with that limit lowered. It's proved like the rest.
