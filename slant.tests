@@ -667,3 +667,18 @@ test "a build and a query go over no item's value more than 6 log n times" (seed
   totals.push(index.total_selection(Selection.new(:region(region)).cut(:lasso(lasso))).total)
   for total in totals { expect (total else 0) <= 6 * log_of(points.size) }
 }
+
+test "every walk opens a leaf that came a level early just once" {
+  index = Index<Int>.new(List.filled_by(129, i => Item { point: Point(i, 0), value: i }), add)
+  region = Region.above(Line { a: 1, b: 0, c: 10 }, :closed)
+  lasso = Lasso.new([Point(10, -1), Point(200, -1), Point(200, 1), Point(10, 1)], :closed)
+  work = Work { accepted_groups: 1, opened_groups: 2, tested_points: 64 }
+  answer = Answer<Int> { count: 119, total: 8211, work }
+  expect index.total(region) == answer
+  expect index.total_selection(Selection.new(:region(region))) == answer
+  expect index.total_lasso(lasso) == answer
+
+  both_passes = Work { accepted_groups: 1, opened_groups: 4, tested_points: 128 }
+  expect index.top(1, 0, 119)
+    == Top { cutoff: 10, region, count: 119, total: 8211, work: both_passes }
+}

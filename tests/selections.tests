@@ -160,3 +160,18 @@ test "a lasso may have a side along the points' line" {
 test "a lasso may touch the points' line many times" {
   expect_touches(5, List.filled_by(398, j => if j % 100 == 0 { 0 } else { 10 + j % 2 }), 4)
 }
+
+test "repeats don't make a path touch itself" {
+  path = path_of([(0, 0), (20, 0), (20, 9), (9, 9), (9, 9), (9, 20), (0, 20), (0, 0)])
+  expect Index<Int>.new(grid_items(), add).total_lasso(Lasso.new(path, :closed)) == everything()
+}
+
+test "a point is tested once, however many items and shapes it has" {
+  items = List.filled_by(128, i => Item { point: Point(i % 8, i / 8 % 8), value: 1 })
+  selection = Selection
+    .new(:region(Region.above(Line { a: 1, b: 0, c: 4 }, :closed)))
+    .add(:region(Region.above(Line { a: 0, b: 1, c: 6 }, :closed)))
+    .cut(:lasso(Lasso.new(path_of([(5, 5), (7, 5), (7, 7), (5, 7)]), :closed)))
+  expect Index<Int>.new(items, add).total_selection(selection)
+    == Answer { count: 62, total: 62, work: Work { opened_groups: 1, tested_points: 64 } }
+}
