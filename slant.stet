@@ -25,7 +25,8 @@ import ./tree/sites { Id, Sites, find_sites, load_of_item }
 import ./tree/sum as sums { Combiner, Sum, times_in, times_in_each }
 import ./tree/totals { Totals }
 import ./tree/tree { Tree, is_plan }
-import ./tree/walk as walks { Scale, Walk, gain, part_count, parts_make_whole, sum_of_work, wanted }
+import ./tree/walk { Scale, Walk, gain, part_count, parts_make_whole, wanted }
+import ./tree/work as works { sum_of_work }
 
 pub type Point = lines.Point
 pub type Line = lines.Line
@@ -41,7 +42,7 @@ pub type BadLasso = lassos.BadLasso
 pub type Shape = selections.Shape
 pub type Selection = selections.Selection
 pub type Item<T: Owned + Copy> = sites.Item<T>
-pub type Work = walks.Work
+pub type Work = works.Work
 pub type Recipe<T: Owned + Copy> = sums.Recipe<T>
 
 pub data Count { count: Int = 0, work: Work = Work {} }

@@ -2,7 +2,7 @@
 
 import ../geometry/placement { all_allow, placement }
 import ../geometry/region { Region, edges_of }
-import ../tree/walk { Work }
+import ../tree/work { Work }
 import ./group { Group, points_in }
 import ../tree/sites { Site }
 import ./site { item_points }

@@ -2,7 +2,7 @@
 
 import ../geometry/line { Line, Point, Side }
 import ./group { Group, points_in }
-import ../tree/walk { Work }
+import ../tree/work { Work }
 import ../tree/sites { Site }
 import ./site { item_points }
 

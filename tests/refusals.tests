@@ -21,8 +21,12 @@ test "a polygon's refusal says what's wrong with it" {
   dart = [Point(0, 0), Point(4, 0), Point(1, 1), Point(0, 4)]
   expect refusal_of(() => Region.polygon(dart, :closed)) == "the polygon isn't convex"
 
-  mixed: List<(Point, Border)> =
-    [(Point(0, 0), :open), (Point(2, 0), :closed), (Point(4, 0), :closed), (Point(0, 4), :closed)]
+  mixed: List<(Point, Border)> = [
+    (Point(0, 0), :open),
+    (Point(2, 0), :closed),
+    (Point(4, 0), :closed),
+    (Point(0, 4), :closed),
+  ]
   expect refusal_of(() => Region.polygon_with_borders(mixed))
     == "a straight side changes between open and closed at (2, 0)"
 }

@@ -168,8 +168,7 @@ test "repeats don't make a path touch itself" {
 
 test "a point is tested once, however many items and shapes it has" {
   items = List.filled_by(128, i => Item { point: Point(i % 8, i / 8 % 8), value: 1 })
-  selection = Selection
-    .new(:region(Region.above(Line { a: 1, b: 0, c: 4 }, :closed)))
+  selection = Selection.new(:region(Region.above(Line { a: 1, b: 0, c: 4 }, :closed)))
     .add(:region(Region.above(Line { a: 0, b: 1, c: 6 }, :closed)))
     .cut(:lasso(Lasso.new(path_of([(5, 5), (7, 5), (7, 7), (5, 7)]), :closed)))
   expect Index<Int>.new(items, add).total_selection(selection)

@@ -12,8 +12,8 @@ import ../geometry/score { Score }
 import ./counts { add_counts, subtract_counts }
 import ./extras { sum_at }
 import ./plan { Plan }
-import ./tree { Tree, leaf_is_described }
-import ./walk { Work }
+import ./tree { Tree }
+import ./work { Work }
 
 // It takes no group's total, so its work is only what it opened and tested.
 pub data Cutoff { score: Score, work: Work }
@@ -126,20 +126,15 @@ fn Search.open(edit self, tree: Tree, line: Line, group: Int, goal: ProofOnly<Go
   claim @is_sound(goal) and @has_gained(old self, goal, group)
 
   @work.opened_groups = add_counts(@work.opened_groups, 1)
-  if group >= tree.forks.size {
-    @add_sites(tree, line, group, goal)
+  if tree.leaf_for(group) is some(leaf) {
+    proof leaf_reaches(goal, group, leaf)
+    @add_sites(tree, line, leaf, goal)
     return
   }
 
-  (first, second) = (2 * group, 2 * group + 1)
-  proof halves_reach(tree, goal, group)
-  if first >= tree.forks.size and tree.forks[group].sites.sizes[0] == 0 {
-    // This leaf came a level early, and is stored as its own second half.
-    @add_sites(tree, line, second, goal)
-  } else {
-    @add(group_band(tree, line, first, goal), goal)
-    @add(group_band(tree, line, second, goal), goal)
-  }
+  proof halves_reach(goal, group)
+  @add(group_band(tree, line, 2 * group, goal), goal)
+  @add(group_band(tree, line, 2 * group + 1, goal), goal)
 }
 
 fn Search.add_sites(edit self, tree: Tree, line: Line, group: Int, goal: ProofOnly<Goal>) {
@@ -148,8 +143,7 @@ fn Search.add_sites(edit self, tree: Tree, line: Line, group: Int, goal: ProofOn
   claim @is_sound(goal) and @has_gained(old self, goal, group)
 
   spec start = tree.plan.layout.start(group)
-  proof leaf_is_described(tree, group)
-  size = Int(tree.forks[group / 2].sites.sizes[group % 2])
+  size = tree.extent_of(group).size
   @work.tested_points = add_counts(@work.tested_points, size)
   for site in 0..size {
     invariant @is_sound(goal)
@@ -168,12 +162,7 @@ fn group_band(tree: Tree, line: Line, group: Int, goal: ProofOnly<Goal>) -> Band
   claim result.is_sound(goal) and result.count == tree.plan.counts_in(group).sum()
   claim every level: Level { result.reaching(goal, level) == goal.reaching(group, level) }
 
-  (low, high) = if tree.kept_hull(group) is some(hull) {
-    extremes(hull, line, proof_only(tree.plan.points_in(group)))
-  } else {
-    extremes(tree.sketched_hull(group), line, proof_only(tree.plan.points_in(group)))
-  }
-
+  (low, high) = extremes(tree.hull_of(group).get(), line, proof_only(tree.plan.points_in(group)))
   band = Band { low, high, count: tree.count_of(group), group }
   proof group_band_is_sound(band, goal)
   band
@@ -196,9 +185,9 @@ fn site_band(tree: Tree, line: Line, group: Int, site: Int, goal: ProofOnly<Goal
     result.reaching(goal, level) == goal.counts_reaching(level)[layout.start(group) + site]
   }
 
-  proof leaf_is_described(tree, group)
+  leaf = tree.extent_of(group).leaf
   score = Score.of(line, tree.point(group, site))
   bit = u64(1) <<% site
   proof one_bit_sum(bit, site, tree.plan.counts_in(group))
-  Band { low: score, high: score, count: tree.count_at(group - tree.first_leaf, bit), group }
+  Band { low: score, high: score, count: tree.count_at(leaf, bit), group }
 }

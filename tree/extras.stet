@@ -204,3 +204,16 @@ proof fn first_digit_is_all(sites: u64, mask: u64, counts: [Int]) {
   ones_are_counted(0, counts.size)
   sums_follow_values(sites, 0, high_digits(counts, 1), 0, counts)
 }
+
+pub proof fn masked_sum(mask: u64, weights: [Int], amounts: [Int]) {
+  require weights.size == amounts.size,
+    every k in 0..weights.size {
+      amounts[k] == if has_bit(mask, k) { weights[k] } else { 0 }
+    }
+
+  claim sum_at(mask, weights) == amounts.sum()
+
+  if weights.size > 0 {
+    masked_sum(mask, weights[..weights.size - 1], amounts[..amounts.size - 1])
+  }
+}

@@ -254,11 +254,7 @@ pub simd fn judge_group(tree: Tree, query: Query, group: Int, edges: [Int]) -> V
     if found.is_met { return :crossed(kept[..found.kept]) }
   }
 
-  if tree.kept_hull(group) is some(hull) {
-    query.judge(hull, edges, proof_only(tree.plan.around(group)))
-  } else {
-    query.judge(tree.sketched_hull(group), edges, proof_only(tree.plan.around(group)))
-  }
+  query.judge(tree.hull_of(group).get(), edges, proof_only(tree.plan.around(group)))
 }
 
 // Returns a bit for each of a leaf's sites that's above, and for each that's on.

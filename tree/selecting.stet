@@ -6,12 +6,13 @@ import ../geometry/margins { margins_hold }
 import ../geometry/selection { Action, Selection, moves_of, steps_of }
 import ./catch { Catch, Share, group_weight, is_share, share_weight }
 import ./counts { add_counts }
+import ./extras { masked_sum }
 import ./judging { low_bits }
 import ./outlook { Outlook, inner_outlook_decides, outlook_stands_for_part }
 import ./plan { Plan }
 import ./trace { Prepared }
-import ./tree { Tree, leaf_is_described }
-import ./walk { Work, masked_sum }
+import ./tree { Extent, Tree }
+import ./work { Work }
 
 pub data Selected { found: Catch = Catch {}, work: Work = Work {} }
 
@@ -59,20 +60,15 @@ fn Selected.visit(
   }
 
   @work.opened_groups = add_counts(@work.opened_groups, 1)
-  if group >= tree.forks.size {
-    @scan(tree, group, outlook, selection)
+  if tree.leaf_for(group) is some(leaf) {
+    proof leaf_is_taken(tree.plan, group, leaf, selection)
+    @scan(tree, leaf, outlook, selection)
     return
   }
 
-  (first, second) = (2 * group, 2 * group + 1)
   proof halves_are_taken(tree, group, outlook, selection)
-  if first >= tree.forks.size and tree.forks[group].sites.sizes[0] == 0 {
-    // This leaf came a level early, and is stored as its own second half.
-    @scan(tree, second, outlook, selection)
-  } else {
-    @visit(tree, first, outlook, selection)
-    @visit(tree, second, outlook, selection)
-  }
+  @visit(tree, 2 * group, outlook, selection)
+  @visit(tree, 2 * group + 1, outlook, selection)
 }
 
 fn Selected.settle(
@@ -114,9 +110,7 @@ fn Selected.scan(
 
   claim @is_sound(tree.plan) and @has_taken(old self, tree.plan, selection, group)
 
-  proof leaf_is_described(tree, group)
-  span = tree.forks[group / 2].sites
-  (leaf, start, size) = (group - tree.first_leaf, span.start_of(group % 2), span.sizes[group % 2])
+  Extent { leaf, start, size } = tree.extent_of(group)
   all = low_bits(size)
   sites = outlook.sites(tree, group, all)
   share = Share { leaf, start, sites, others: all & ~sites }

@@ -44,10 +44,8 @@ pub simd fn follow(trail: Trail, tree: Tree, group: Int) -> (Trail, Bool?) {
   var inner = trail.narrowed(tree.corner(group), legs, proof_only(points))
   verdict = if inner.legs.size <= 2 * entering {
     inner.verdict(proof_only(points))
-  } else if tree.kept_hull(group) is some(hull) {
-    inner.judge(hull, proof_only(points))
   } else {
-    inner.judge(tree.sketched_hull(group), proof_only(points))
+    inner.judge(tree.hull_of(group).get(), proof_only(points))
   }
 
   (inner, verdict)

@@ -2,7 +2,8 @@
 //
 // Groups are numbered as in a heap: the root is 1, and the halves of g are 2g and 2g + 1, which
 // `forks[g]` describes. `forks[0]` has the root as its second half. All leaves are at one depth, so
-// a group that's small enough a level early is passed down whole, as its own second half.
+// a group that's small enough a level early is passed down whole, as its own second half. The
+// walks leave that to `leaf_for` and `is_passed_down`.
 
 part proofs/tree
 
@@ -363,6 +364,49 @@ fn whole_of(
   (add_counts(fork.counts[0], fork.counts[1]), first + second)
 }
 
+// Where a leaf's sites are: its number among the leaves, and its stretch of the layout's order.
+pub data Extent { leaf: Size, start: Size, size: Size }
+
+pub inline fn Tree.extent_of(self, group: Int) -> Extent {
+  proved require @has_leaf(group)
+
+  claim result.leaf == group - @first_leaf and result.start == @plan.layout.start(group)
+  claim result.size == @plan.layout.size(group) and result.size <= most_leaf_size
+
+  proof leaf_is_described(self, group)
+  span = @forks[group >> 1].sites
+  Extent { leaf: group - @first_leaf, start: span.start_of(group & 1), size: span.sizes[group & 1] }
+}
+
+// Whether a leaf came a level early, so that it's just its parent again.
+pub inline fn Tree.is_passed_down(self, leaf: Int) -> Bool {
+  proved require @has_leaf(leaf)
+
+  claim result == (leaf > 1 and @plan.layout.size(2 * (leaf / 2)) == 0)
+
+  proof leaf_is_described(self, 2 * (leaf / 2))
+  @forks[leaf >> 1].sites.sizes[0] == 0 and leaf > 1
+}
+
+// The leaf that has a group's sites. It's none if the group is divided into halves.
+pub inline fn Tree.leaf_for(self, group: Int) -> Int? {
+  proved require group >= 1 and @has_group(group)
+
+  spec layout = @plan.layout
+  claim if result is some(leaf) {
+    @has_leaf(leaf)
+      and layout.start(leaf) == layout.start(group)
+      and layout.end(leaf) == layout.end(group)
+  } else {
+    group < @forks.size and layout.size(2 * group) > 0 and layout.size(2 * group + 1) > 0
+  }
+
+  if group >= @forks.size { return group }
+  proof halves_part_group(layout, group)
+  second = 2 * group + 1
+  if second >= @forks.size and @is_passed_down(second) { second } else { none }
+}
+
 // The number of items in a group.
 pub inline fn Tree.count_of(self, group: Int) -> Int {
   proved require @has_group(group)
@@ -412,8 +456,26 @@ pub fn Tree.prefetch_points(self, group: Int) {
   for site in 0..most_leaf_size by 4 { exact.points.prefetch(first + site) }
 }
 
+// A hull that the tree keeps, or one that was rebuilt from a sketch that lost nothing.
+pub type ExactHull = kept(read Hull) | rebuilt(Hull)
+
+pub inline fn ExactHull.get(self) -> read Hull {
+  match self {
+    :kept(hull) => hull
+    :rebuilt(hull) => hull
+  }
+}
+
+pub inline fn Tree.hull_of(self, group: Int) -> ExactHull {
+  proved require @has_group(group)
+
+  claim result.get().is_around(@plan.around(group))
+
+  if @kept_hull(group) is some(hull) { :kept(hull) } else { :rebuilt(@sketched_hull(group)) }
+}
+
 // A group's exact hull, if its sketch lost something.
-pub fn Tree.kept_hull(self, group: Int) -> read Hull? {
+fn Tree.kept_hull(self, group: Int) -> read Hull? {
   proved require @has_group(group)
 
   claim if result is some(hull) {
@@ -427,7 +489,7 @@ pub fn Tree.kept_hull(self, group: Int) -> read Hull? {
 }
 
 // A group's exact hull, if its sketch lost nothing.
-pub fn Tree.sketched_hull(self, group: Int) -> Hull {
+fn Tree.sketched_hull(self, group: Int) -> Hull {
   proved require @has_group(group) and @is_sketched_exactly(group)
 
   claim result.is_around(@plan.around(group))
@@ -467,9 +529,7 @@ pub fn Tree.point(self, group: Int, site: Int) -> Point {
 pub spec fn Tree.has_group(self, group: Int) -> Bool { 0 <= group < 2 * @forks.size }
 pub spec fn Tree.has_leaf(self, group: Int) -> Bool { @first_leaf <= group < 2 * @forks.size }
 
-pub spec fn Tree.is_sketched_exactly(self, group: Int) -> Bool {
-  @exact.get(group / 2) is some(none)
-}
+spec fn Tree.is_sketched_exactly(self, group: Int) -> Bool { @exact.get(group / 2) is some(none) }
 
 pub spec fn is_plan<T: Owned + Copy, I: Id>(
   plan: Plan,

@@ -13,7 +13,7 @@ import ../geometry/margins { margins_hold }
 import ../geometry/narrowing { all_edges_are_narrowed, is_narrowed }
 import ./catch { Catch, Share, group_weight, is_share, share_weight, weights_in }
 import ./counts { add_counts }
-import ./extras { sum_at }
+import ./extras { masked_sum, sum_at }
 import ./judging {
   Evidence, Verdicts, Visit, evidence_judges, half_of, half_sides, halves_are_due, is_crossed,
   is_due, is_sorted_out, is_whole, judge_halves, judge_sites, low_bits, one_edge_judges,
@@ -22,26 +22,8 @@ import ./judging {
 import ./layout { Layout, halves_part_group }
 import ./plan { Plan }
 import ./query { Query, edges_decide }
-import ./tree { Tree, leaf_is_described }
-
-// Each group that a query looks at is accepted whole, rejected whole or opened.
-pub data Work {
-  accepted_groups: Int = 0,
-  rejected_groups: Int = 0,
-  opened_groups: Int = 0,
-
-  // The distinct points that were tested one by one, in the smallest groups that were opened.
-  tested_points: Int = 0,
-}
-
-pub fn sum_of_work(a: Work, b: Work) -> Work {
-  Work {
-    accepted_groups: add_counts(a.accepted_groups, b.accepted_groups),
-    rejected_groups: add_counts(a.rejected_groups, b.rejected_groups),
-    opened_groups: add_counts(a.opened_groups, b.opened_groups),
-    tested_points: add_counts(a.tested_points, b.tested_points),
-  }
-}
+import ./tree { Extent, Tree }
+import ./work { Work }
 
 // A group that several edges may cross. They're at `start..end` in its level's `edges`.
 data Tangle { group: Size, start: Size, end: Size }
@@ -521,13 +503,7 @@ fn Walk.judge_exactly(edit self, tree: Tree, query: Query, group: Int, edges: [I
   claim @has_gained(old self, tree.plan, query, [group])
 
   tree.prefetch_hull(group)
-  verdict = if tree.kept_hull(group) is some(hull) {
-    query.judge(hull, edges, proof_only(tree.plan.around(group)))
-  } else {
-    query.judge(tree.sketched_hull(group), edges, proof_only(tree.plan.around(group)))
-  }
-
-  match verdict {
+  match query.judge(tree.hull_of(group).get(), edges, proof_only(tree.plan.around(group))) {
     :whole(side) => @settle(tree, query, group, side)
     :crossed(kept) => @queue(tree, query, group, kept)
   }
@@ -616,16 +592,14 @@ inline fn Walk.scan_leaf(edit self, tree: Tree, query: Query, group: Int, edges:
     and @next == old @next
     and @has_gained(old self, tree.plan, query, [group])
 
-  proof leaf_is_described(tree, group)
-  span = tree.forks[group >> 1].sites
-  (leaf, start, size) = (group - tree.first_leaf, span.start_of(group & 1), span.sizes[group & 1])
+  Extent { leaf, start, size } = tree.extent_of(group)
   if size == 0 {
     proof empty_group_gains(tree.plan, query, group)
     return
   }
 
-  // If the first half is empty, this is a leaf that came a level early, and has been counted.
-  @opened_groups = add_counts(@opened_groups, Int(span.sizes[0] > 0 or group == 1))
+  // A leaf that was passed down has been counted, as its parent.
+  @opened_groups = add_counts(@opened_groups, Int(not tree.is_passed_down(group)))
   @tested_points = add_counts(@tested_points, size)
   all = low_bits(size)
   (above, on) = judge_sites(tree, query, group, edges, all)

@@ -182,22 +182,21 @@ proof fn lowest_is_reached(search: Search, goal: Goal) {
   bands_reach(rest, goal, level_above(low))
 }
 
-proof fn halves_reach(tree: Tree, goal: Goal, group: Int) {
-  spec layout = tree.plan.layout
+proof fn leaf_reaches(goal: Goal, group: Int, leaf: Int) {
+  spec layout = goal.plan.layout
 
-  require 1 <= group < tree.forks.size, goal.plan == tree.plan
+  require layout.start(leaf) == layout.start(group), layout.end(leaf) == layout.end(group)
 
-  spec (first, second) = (2 * group, 2 * group + 1)
-  claim layout.size(second) > 0
-  claim (layout.size(first) == 0)
-    == (first >= tree.forks.size and tree.forks[group].sites.sizes[0] == 0)
+  claim every level: Level { goal.reaching(leaf, level) == goal.reaching(group, level) }
+}
+
+proof fn halves_reach(goal: Goal, group: Int) {
+  require group >= 1
+
   claim every level: Level {
-    goal.reaching(group, level) == goal.reaching(first, level) + goal.reaching(second, level)
+    goal.reaching(group, level)
+      == goal.reaching(2 * group, level) + goal.reaching(2 * group + 1, level)
   }
-
-  claim every level: Level { layout.size(first) > 0 or goal.reaching(first, level) == 0 }
-
-  if first >= tree.forks.size { leaf_is_described(tree, first) }
 }
 
 proof fn sites_reach(goal: Goal, start: Int, end: Int, level: Level) {

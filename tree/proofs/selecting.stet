@@ -46,15 +46,21 @@ pub spec fn Selected.has_taken(
   }
 }
 
+proof fn leaf_is_taken(plan: Plan, group: Int, leaf: Int, selection: Selection) {
+  require plan.layout.start(leaf) == plan.layout.start(group),
+    plan.layout.end(leaf) == plan.layout.end(group)
+
+  claim every weights: Weights {
+    haul(plan, selection, weights, leaf) == haul(plan, selection, weights, group)
+  }
+}
+
 proof fn halves_are_taken(tree: Tree, group: Int, outlook: Outlook, selection: Selection) {
   spec plan = tree.plan
 
   require 1 <= group < tree.forks.size, outlook.stands_for(selection, plan.around(group))
 
   spec (first, second) = (2 * group, 2 * group + 1)
-  claim plan.layout.size(second) > 0
-  claim (plan.layout.size(first) == 0)
-    == (first >= tree.forks.size and tree.forks[group].sites.sizes[0] == 0)
   claim outlook.stands_for(selection, plan.around(first))
     and outlook.stands_for(selection, plan.around(second))
   claim every weights: Weights {
@@ -62,11 +68,6 @@ proof fn halves_are_taken(tree: Tree, group: Int, outlook: Outlook, selection: S
       == haul(plan, selection, weights, first) + haul(plan, selection, weights, second)
   }
 
-  claim every weights: Weights {
-    plan.layout.size(first) > 0 or haul(plan, selection, weights, first) == 0
-  }
-
-  if first >= tree.forks.size { leaf_is_described(tree, first) }
   outlook_stands_for_part(outlook, selection, plan.around(group), plan.around(first))
   outlook_stands_for_part(outlook, selection, plan.around(group), plan.around(second))
 }

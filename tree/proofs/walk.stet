@@ -381,19 +381,6 @@ spec fn for_side(side: Side, below: Share, on: Share, above: Share) -> Share {
   }
 }
 
-pub proof fn masked_sum(mask: u64, weights: [Int], amounts: [Int]) {
-  require weights.size == amounts.size,
-    every k in 0..weights.size {
-      amounts[k] == if has_bit(mask, k) { weights[k] } else { 0 }
-    }
-
-  claim sum_at(mask, weights) == amounts.sum()
-
-  if weights.size > 0 {
-    masked_sum(mask, weights[..weights.size - 1], amounts[..amounts.size - 1])
-  }
-}
-
 proof fn empty_share_weighs_nothing(layout: Layout, share: Share) {
   require share.sites == 0
 
