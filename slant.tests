@@ -5,7 +5,7 @@ import sim
 import ./geometry/hull { Hull }
 import ./geometry/lasso { legs_of }
 import ./geometry/selection { Action }
-import ./geometry/trail { Trail }
+import ./geometry/trail { Trail, is_inside }
 import ./plain/group { Group }
 import ./plain/site { sites_of }
 import ./plain/search as plain { search }
@@ -255,9 +255,9 @@ fn nest_of(tree: Tree, group: Int) -> Nest {
   Nest { points: first.points + second.points, halves: [first, second] }
 }
 
-type Verdict = accept | reject | open
+type Decision = accept | reject | open
 
-fn model_work(nest: Nest, judge: fn([Point]) -> Verdict) -> Work {
+fn model_work(nest: Nest, judge: fn([Point]) -> Decision) -> Work {
   match judge(nest.points) {
     :accept => Work { accepted_groups: 1 }
     :reject => Work { rejected_groups: 1 }
@@ -368,7 +368,7 @@ fn Figure.verdict(self, points: [Point]) -> Bool? {
 }
 
 // Tries every guess at what the undecided shapes hold.
-fn settled_by(actions: [Action], verdicts: [Bool?]) -> Verdict {
+fn settled_by(actions: [Action], verdicts: [Bool?]) -> Decision {
   outcomes = List.filled_by(1 << actions.size, guess => {
     var is_selected = false
     for at, action in actions {
@@ -441,9 +441,9 @@ fn random_path(points: [Point], size: Size, edit rng: random.Rng) -> List<Point>
 
 // It uses no floats, and nothing that was found for a larger group.
 fn exact_verdict(lasso: Lasso, points: [Point]) -> Bool? {
-  var trail =
+  trail =
     Trail.new(lasso, proof_only(points)).narrowed(points[0], legs_of(lasso), proof_only(points))
-  trail.judge(Hull.around(points), proof_only(points))
+  is_inside(trail.judge(Hull.around(points), proof_only(points)))
 }
 
 fn expect_lassos_match(layout: Plot, size: Size, leaf_size: LeafSize, edit rng: random.Rng) {

@@ -4,20 +4,17 @@ import ./hull { Hull }
 import ./line { Point }
 import ./outline { after }
 import ./region { Region, edges_of, meet, next_in }
+import ./verdict { Verdict, side_for }
 import ./wedge { Wedge }
 
-// `:crossed` holds just the edges that cross the hull, so smaller groups needn't test the others.
-pub type Placement = inside | outside | crossed(List<Int>)
-
-// Judges a hull by some of a region's edges.
-pub fn placement(hull: Hull, region: Region, edges: [Int]) -> Placement {
+// Judges a hull by some of a region's edges. If it's crossed, those that cross it are kept.
+pub fn placement(hull: Hull, region: Region, edges: [Int]) -> Verdict<List<Int>> {
   proved require edges.all(edge => 0 <= edge < edges_of(region).size)
 
   claim every point: Point {
     if hull.covers(point) {
       match result {
-        :inside => all_allow(region, edges, point)
-        :outside => not all_allow(region, edges, point)
+        :whole(side) => side == side_for(all_allow(region, edges, point))
         :crossed(kept) => every edge in edges { kept.has(edge) or allows(region, edge, point) }
       }
     }
@@ -46,12 +43,12 @@ pub fn placement(hull: Hull, region: Region, edges: [Int]) -> Placement {
     }
 
     plane = edges_of(region)[edge].plane
-    if not plane.has(hull.highest(plane.line)) { return :outside }
+    if not plane.has(hull.highest(plane.line)) { return :whole(:below) }
     if not plane.has(hull.lowest(plane.line)) { crossing.push(edge) }
   }
 
-  if crossing.is_empty() { return :inside }
-  if crossing.size > 1 and passes_a_corner(hull, region, crossing) { return :outside }
+  if crossing.is_empty() { return :whole(:above) }
+  if crossing.size > 1 and passes_a_corner(hull, region, crossing) { return :whole(:below) }
   :crossed(crossing)
 }
 

@@ -13,6 +13,7 @@ import ./spot { point_is_among, spot_at }
 import ./thinning {
   far_legs_are_dropped, is_thinned, kept_legs_suffice, one_more_leg, part_is_thinned,
 }
+import ./verdict { Verdict, side_for }
 
 pub type Trail {
   pub readonly lasso: read Lasso,
@@ -70,25 +71,45 @@ fn Trail.laps_around(self, point: Point) -> Int {
   @laps.checked_add(gained) else panic("a count of laps fits in an Int")
 }
 
-// Whether the lasso has all of the hull or none of it, if no leg may reach it.
-pub fn Trail.verdict(self, points: ProofOnly<List<Point>>) -> Bool? {
-  claim (result is none) == (@legs.size > 0)
-  claim if @stands_for(points) and (@legs.size == 0 or any leg in @legs { meets(leg, points) }) {
-    is_verdict(result, @lasso, points)
+// The lasso has all of the hull or none of it, if no leg may reach it.
+pub fn Trail.verdict(take self, points: ProofOnly<List<Point>>) -> Verdict<Trail> {
+  spec before = old self
+  claim (result is :crossed(_)) == (before.legs.size > 0)
+  claim if result is :crossed(rest) { identical(rest, before) }
+  claim if before.stands_for(points)
+      and (before.legs.size == 0 or any leg in before.legs { meets(leg, points) }) {
+    is_verdict(result, before.lasso, points)
   }
 
-  if @legs.is_empty() { @laps != 0 } else { none }
+  if @legs.is_empty() { :whole(side_for(@laps != 0)) } else { :crossed(self) }
 }
 
-// The same, after dropping the legs that miss the hull. It's none if the path enters the hull, or
-// if the lasso has only part of it.
-pub fn Trail.judge(edit self, hull: Hull, points: ProofOnly<List<Point>>) -> Bool? {
+// The same, after dropping the legs that miss the hull. It's crossed if the path enters the hull,
+// or if the lasso has only part of it.
+pub fn Trail.judge(take self, hull: Hull, points: ProofOnly<List<Point>>) -> Verdict<Trail> {
+  from self
+  proved require hull.is_around(points) and points.has(@anchor)
+
+  claim if result is :crossed(rest) { identical(rest.lasso, (old self).lasso) }
+  claim if (old self).stands_for(points) { is_verdict(result, (old self).lasso, points) }
+
+  is_entered = @drop_far_legs(hull, points)
+  if @legs.is_empty() or is_entered { return @verdict(points) }
+  laps = @laps_around(hull.ends().0)
+  if follows_border(@lasso, @legs, laps, hull, points) {
+    :whole(side_for(is_closed(@lasso)))
+  } else {
+    :crossed(self)
+  }
+}
+
+// Drops the legs that miss the hull, and returns whether any of the others enters it.
+fn Trail.drop_far_legs(edit self, hull: Hull, points: ProofOnly<List<Point>>) -> Bool {
   proved require hull.is_around(points) and points.has(@anchor)
 
   claim identical(@lasso, (old self).lasso)
-  claim if (old self).stands_for(points) {
-    @stands_for(points) and is_verdict(result, @lasso, points)
-  }
+  claim if (old self).stands_for(points) { @stands_for(points) }
+  claim every leg in @legs { meets(leg, points) and (result or is_parted(leg, points, 0)) }
 
   var legs = List<Leg>(), is_entered = false
   for at, leg in @legs {
@@ -107,10 +128,7 @@ pub fn Trail.judge(edit self, hull: Hull, points: ProofOnly<List<Point>>) -> Boo
   proof if @stands_for(points) { anchor_suffices(self, legs, points, @anchor) }
   proof own_anchor_gains_nothing(@legs, @anchor)
   @legs = legs
-  verdict = @verdict(points)
-  if verdict is not none or is_entered { return verdict }
-  laps = @laps_around(hull.ends().0)
-  if follows_border(@lasso, @legs, laps, hull, points) { is_closed(@lasso) } else { none }
+  is_entered
 }
 
 // Whether it says what the lasso does, anywhere among the points.
@@ -125,10 +143,13 @@ pub spec fn path_meets(lasso: Lasso, points: [Point]) -> Bool {
   any leg in legs_of(lasso) { meets(leg, points) }
 }
 
-// A verdict holds for each point, and there is one if the path misses their hull.
-pub spec fn is_verdict(verdict: Bool?, lasso: Lasso, points: [Point]) -> Bool {
-  is_inside = verdict else return path_meets(lasso, points)
-  every point in points { lasso.holds(point) == is_inside }
+// A whole verdict holds for each point. Any other needs the path to meet their hull, and leaves
+// enough of it.
+pub spec fn is_verdict(verdict: Verdict<Trail>, lasso: Lasso, points: [Point]) -> Bool {
+  match verdict {
+    :whole(side) => every point in points { lasso.holds(point) == (side is :above) }
+    :crossed(rest) => path_meets(lasso, points) and rest.stands_for(points)
+  }
 }
 
 pub proof fn trail_stands_for_part(trail: Trail, whole: [Point], part: [Point]) {

@@ -26,8 +26,8 @@ pub fn search<T: Owned + Copy>(group: Group<T>, region: Region, edit found: Coun
   }
 
   match placement(group.hull, region, edges) {
-    :outside => found.work.rejected_groups += 1
-    :inside => {
+    :whole(:below | :on) => found.work.rejected_groups += 1
+    :whole(:above) => {
       found.work.accepted_groups += 1
       found.count += group.count
       accept(group.total)

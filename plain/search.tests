@@ -58,9 +58,9 @@ fn sites_in(group: Group<Int>) -> List<Site<Int>> {
   }
 }
 
-type Verdict = accept | reject | open
+type Decision = accept | reject | open
 
-fn add_model_work(group: Group<Int>, edit work: Work, judge: fn([Point]) -> Verdict) {
+fn add_model_work(group: Group<Int>, edit work: Work, judge: fn([Point]) -> Decision) {
   points = sites_in(group).map(site => site.point)
   match judge(points) {
     :accept => work.accepted_groups += 1

@@ -15,9 +15,10 @@ import ../geometry/narrowing {
 }
 import ../geometry/placement { all_allow, allows }
 import ../geometry/sketch { Edges, Sides, Sketch }
+import ../geometry/verdict { Verdict }
 import ./layout { halves_part_group }
 import ./plan { Plan, halves_make_whole }
-import ./query { Query, Verdict, are_floats_of, edges_decide }
+import ./query { Query, are_floats_of, edges_decide }
 import ./tree { Tree, group_is_described, leaf_is_described }
 
 // A group that one edge crosses, which is the usual case.
@@ -226,7 +227,7 @@ inline fn Evidence.add(
 }
 
 // Judges one group by itself, as a selection needs, given the edges that may cross it.
-pub simd fn judge_group(tree: Tree, query: Query, group: Int, edges: [Int]) -> Verdict {
+pub simd fn judge_group(tree: Tree, query: Query, group: Int, edges: [Int]) -> Verdict<List<Int>> {
   proved require tree.has_group(group)
     and query.has_edges(edges)
     and is_due(tree.plan, query, group, edges)

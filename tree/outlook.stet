@@ -76,12 +76,14 @@ pub fn Outlook.within(self, tree: Tree, group: Int) -> Outlook {
     if inner.is_settled() and inner.starts_full == (action is :add) { continue }
 
     match trace.judge(tree, group) {
-      :undecided(rest) => {
+      :crossed(rest) => {
         spec before = inner.moves()
         inner.steps.push(Pending { action, trace: rest })
         prove identical(inner.moves(), before + [(action, trace.shape())])
       }
-      :whole(is_inside) => {
+      :whole(side) => {
+        is_inside = side is :above
+
         // The step either changes nothing, or overrules all those before it.
         is_selected = action.selects(false, is_inside)
         if is_selected == action.selects(true, is_inside) {

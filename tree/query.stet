@@ -9,8 +9,9 @@ import ../geometry/narrowing {
 }
 import ../geometry/placement { all_allow, allows, are_edges, placement }
 import ../geometry/region { Region, edges_of }
+import ../geometry/verdict { Verdict }
 
-// A region's inside counts as `:above`, and its outside as `:below`. Only a split has an `:on`.
+// A region's inside counts as `:above`, as in a verdict.
 pub type Query {
   pub readonly region: read Region,
   pub readonly is_split: Bool,
@@ -54,11 +55,13 @@ pub fn Query.side(self, edge: Int, point: Point) -> Side {
   if @is_split { plane.line.side(point) } else if plane.has(point) { :above } else { :below }
 }
 
-// A hull is on one side, or else some edges cross it.
-pub type Verdict = whole(Side) | crossed(List<Int>)
-
 // Judges the hull of some points, which is inside all edges but these.
-pub fn Query.judge(self, hull: Hull, edges: [Int], points: ProofOnly<List<Point>>) -> Verdict {
+pub fn Query.judge(
+  self,
+  hull: Hull,
+  edges: [Int],
+  points: ProofOnly<List<Point>>,
+) -> Verdict<List<Int>> {
   proved require @has_edges(edges) and hull.is_around(points)
 
   claim if result is :crossed(kept) { @has_edges(kept) }
@@ -81,17 +84,12 @@ pub fn Query.judge(self, hull: Hull, edges: [Int], points: ProofOnly<List<Point>
     return if @side(edge, highest) == side { :whole(side) } else { :crossed([edge]) }
   }
 
-  match placement(hull, @region, edges) {
-    :inside => :whole(:above)
-    :outside => :whole(:below)
-    :crossed(kept) => {
-      proof if is_narrowed(@region, edges, points) {
-        drop_outer_edges(@region, edges, kept, points)
-      }
-
-      :crossed(kept)
-    }
+  verdict = placement(hull, @region, edges)
+  proof if verdict is :crossed(kept) and is_narrowed(@region, edges, points) {
+    drop_outer_edges(@region, edges, kept, points)
   }
+
+  verdict
 }
 
 // The side that a point belongs to.

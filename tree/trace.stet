@@ -6,6 +6,7 @@ import ../geometry/margins { margins_hold }
 import ../geometry/narrowing { all_edges_are_narrowed, is_narrowed, part_is_narrowed }
 import ../geometry/selection { Shape }
 import ../geometry/trail { Trail, trail_stands_for_part }
+import ../geometry/verdict { Verdict }
 import ./judging { is_crossed, is_due, is_whole, judge_group, judge_sites }
 import ./query { Query, edges_decide }
 import ./tracing { follow, sites_within }
@@ -25,8 +26,6 @@ pub fn Prepared.of(shape: Shape) -> Prepared {
 
 pub type Trace = lasso(Trail) | region(read Query, List<Int>)
 
-pub type Finding = whole(Bool) | undecided(Trace)
-
 // It starts with the whole border.
 pub fn Trace.of(prepared: Prepared, points: ProofOnly<List<Point>>) -> Trace {
   claim every shape: Shape {
@@ -45,26 +44,26 @@ pub fn Trace.of(prepared: Prepared, points: ProofOnly<List<Point>>) -> Trace {
   }
 }
 
-pub fn Trace.judge(self, tree: Tree, group: Int) -> Finding {
+pub fn Trace.judge(self, tree: Tree, group: Int) -> Verdict<Trace> {
   spec points = tree.plan.around(group)
   proved require tree.has_group(group) and tree.plan.layout.size(group) > 0 and @stands_for(points)
 
   claim match result {
-    :whole(is_inside) => not margins_hold()
-      or every point in points { @shape().holds(point) == is_inside }
-    :undecided(rest) => identical(rest.shape(), @shape())
+    :whole(side) => not margins_hold()
+      or every point in points { @shape().holds(point) == (side is :above) }
+    :crossed(rest) => identical(rest.shape(), @shape())
       and rest.stands_for(points)
       and (not margins_hold() or @shape().may_cut(points))
   }
 
   match self {
-    :lasso(trail) => {
-      (inner, verdict) = follow(trail, tree, group)
-      if verdict is some(is_inside) { :whole(is_inside) } else { :undecided(:lasso(inner)) }
+    :lasso(trail) => match take follow(trail, tree, group) {
+      :whole(side) => :whole(side)
+      :crossed(rest) => :crossed(:lasso(rest))
     }
-    :region(query, edges) => match judge_group(tree, query, group, edges) {
-      :whole(side) => :whole(side is :above)
-      :crossed(kept) => :undecided(:region(query, kept))
+    :region(query, edges) => match take judge_group(tree, query, group, edges) {
+      :whole(side) => :whole(side)
+      :crossed(kept) => :crossed(:region(query, kept))
     }
   }
 }

@@ -12,17 +12,16 @@ import ../geometry/margins { margins_hold, reach_for, ruler_for, sides_for, tell
 import ../geometry/sketch { Edges, Reach, Sides, Sketch }
 import ../geometry/thinning { is_thinned, one_more_leg }
 import ../geometry/trail { Trail, alike_points_agree, is_verdict }
+import ../geometry/verdict { Verdict }
 import ./tree { Tree, leaf_is_described }
 
-// Returns the trail within a group, and whether the lasso has all of it or none of it.
-pub simd fn follow(trail: Trail, tree: Tree, group: Int) -> (Trail, Bool?) {
+// If the lasso crosses the group, the verdict has its trail there.
+pub simd fn follow(trail: Trail, tree: Tree, group: Int) -> Verdict<Trail> {
   proved require tree.has_group(group)
 
   spec points = tree.plan.around(group)
-  claim identical(result.0.lasso, trail.lasso)
-  claim if margins_hold() and trail.stands_for(points) {
-    result.0.stands_for(points) and is_verdict(result.1, trail.lasso, points)
-  }
+  claim if result is :crossed(rest) { identical(rest.lasso, trail.lasso) }
+  claim if margins_hold() and trail.stands_for(points) { is_verdict(result, trail.lasso, points) }
 
   (frame, sketch) = (tree.forks[group / 2].frame, tree.forks[group / 2].sketches[group % 2])
   outline = sketch.edges()
@@ -41,14 +40,12 @@ pub simd fn follow(trail: Trail, tree: Tree, group: Int) -> (Trail, Bool?) {
 
   // One leg that enters is enough to open the group. But a leg that's in line with the group is too
   // close to call however far away it is, so if most are unsure, they're tested to drop those.
-  var inner = trail.narrowed(tree.corner(group), legs, proof_only(points))
-  verdict = if inner.legs.size <= 2 * entering {
+  inner = trail.narrowed(tree.corner(group), legs, proof_only(points))
+  if inner.legs.size <= 2 * entering {
     inner.verdict(proof_only(points))
   } else {
     inner.judge(tree.hull_of(group).get(), proof_only(points))
   }
-
-  (inner, verdict)
 }
 
 // A leg that surely meets a hull gets inside it, so one that only grazes it is too close to call.
