@@ -15,17 +15,17 @@ import ../geometry/narrowing {
 }
 import ../geometry/placement { all_allow, allows }
 import ../geometry/sketch { Edges, Sides, Sketch }
-import ../geometry/verdict { Verdict }
+import ../geometry/verdict { Verdict, side_for }
 import ./layout { halves_part_group }
 import ./plan { Plan, halves_make_whole }
 import ./query { Query, are_floats_of, edges_decide }
-import ./tree { Tree, group_is_described, leaf_is_described }
+import ./tree { Tree, group_is_described }
 
 // A group that one edge crosses, which is the usual case.
 pub data Visit { group: Size, edge: Size }
 
 // How one half of a group lies against an edge's line.
-pub inline fn half_sides(tree: Tree, query: Query, parent: Int, half: Int, edge: Int) -> Sides {
+inline fn half_sides(tree: Tree, query: Query, parent: Int, half: Int, edge: Int) -> Sides {
   proved require 0 <= parent < tree.forks.size and 0 <= half < 2 and 0 <= edge < query.lines.size
 
   spec line = line_of(query.region, edge)
@@ -226,16 +226,21 @@ inline fn Evidence.add(
   @corners_outside |= contact.corners_outside
 }
 
-// Judges one group by itself, as a selection needs, given the edges that may cross it.
+// What the evidence shows, given the edges that it kept. It's none if that's too close to call.
+pub inline fn Evidence.verdict(self, kept_edges: [Int]) -> Verdict<[Int]>? {
+  proved require @kept <= kept_edges.size
+
+  if @kept == 0 { return :whole(side_for(@corners_outside == 0)) }
+  if @is_met { :crossed(kept_edges[..@kept]) } else { none }
+}
+
+// Judges one group by itself, given the edges that may cross it.
 pub simd fn judge_group(tree: Tree, query: Query, group: Int, edges: [Int]) -> Verdict<List<Int>> {
   proved require tree.has_group(group)
     and query.has_edges(edges)
     and is_due(tree.plan, query, group, edges)
 
-  claim match result {
-    :whole(side) => is_whole(tree.plan, query, group, side)
-    :crossed(kept) => query.has_edges(kept) and is_crossed(tree.plan, query, group, kept)
-  }
+  claim is_right_verdict(result, tree.plan, query, group)
 
   if edges is [edge] {
     sides = half_sides(tree, query, group / 2, group % 2, edge)
@@ -244,16 +249,38 @@ pub simd fn judge_group(tree: Tree, query: Query, group: Int, edges: [Int]) -> V
     if sides.is_below() { return :whole(:below) }
     if sides.is_crossed() { return :crossed([edge]) }
   } else {
-    var first = List.filled(edges.size, 0), second = List.filled(edges.size, 0)
-    both = weigh_halves(tree, query, group / 2, edges, edit first, edit second)
-    (found, kept) = if group % 2 == 0 { (both.0, first[..]) } else { (both.1, second[..]) }
-    proof evidence_judges(tree.plan, query, group, edges, found, kept)
-    if found.kept == 0 {
-      return :whole(if found.corners_outside == 0 { :above } else { :below })
+    var room = List.filled(2 * edges.size, 0)
+    both =
+      weigh_halves(tree, query, group / 2, edges, edit room[..edges.size], edit room[edges.size..])
+    (found, kept) = if group % 2 == 0 {
+      (both.0, room[..edges.size])
+    } else {
+      (both.1, room[edges.size..])
     }
 
-    if found.is_met { return :crossed(kept[..found.kept]) }
+    proof evidence_judges(tree.plan, query, group, edges, found, kept)
+    match found.verdict(kept) {
+      some(:whole(side)) => return :whole(side)
+      some(:crossed(crossing)) => return :crossed(crossing)
+      none => {}
+    }
   }
+
+  judge_exactly(tree, query, group, edges)
+}
+
+// The same, for a group that floats leave too close to call.
+pub inline fn judge_exactly(
+  tree: Tree,
+  query: Query,
+  group: Int,
+  edges: [Int],
+) -> Verdict<List<Int>> {
+  proved require tree.has_group(group)
+    and query.has_edges(edges)
+    and is_due(tree.plan, query, group, edges)
+
+  claim is_right_verdict(result, tree.plan, query, group)
 
   query.judge(tree.hull_of(group).get(), edges, proof_only(tree.plan.around(group)))
 }
@@ -289,7 +316,8 @@ pub inline fn judge_sites(
             or any i in 0..at { line_of(query.region, edges[i]).height(points[k]) < 0 }))
     }
 
-    sides = site_sides(tree, query, group, edge)
+    proof ruler_is_for_line(query, tree.forks[group / 2].frame, edge)
+    sides = tree.site_sides(group, query.lines[edge], proof_only(line_of(query.region, edge)))
     above &= sides.above
     below |= sides.below & all
   }
@@ -303,27 +331,6 @@ pub inline fn judge_sites(
   }
 
   if unsure == 0 { (above, 0) } else { sort_out(tree, query, group, edges, above, unsure) }
-}
-
-inline fn site_sides(tree: Tree, query: Query, group: Int, edge: Int) -> Sides {
-  proved require tree.has_leaf(group) and 0 <= edge < query.lines.size
-
-  spec points = tree.plan.points_in(group)
-  spec line = line_of(query.region, edge)
-  claim not margins_hold() or every k in 0..points.size {
-    (line.height(points[k]) > 0 or not has_bit(result.above, k))
-      and (line.height(points[k]) < 0 or not has_bit(result.below, k))
-  }
-
-  (frame, leaf) = (tree.forks[group >> 1].frame, tree.leaves[group - tree.first_leaf])
-  proof leaf_is_described(tree, group)
-  proof ruler_is_for_line(query, frame, edge)
-  prove not margins_hold() or every k in 0..points.size {
-    (line.height(points[k]) > 0 or not ruler_for(frame, line).says_above(leaf.cells[k]))
-      and (line.height(points[k]) < 0 or not ruler_for(frame, line).says_below(leaf.cells[k]))
-  }
-
-  leaf.sides(frame.ruler(query.lines[edge]))
 }
 
 // Tests the sites that were too close to call, and returns all that are above and that are on.
@@ -405,6 +412,18 @@ pub spec fn is_whole(plan: Plan, query: Query, group: Int, side: Side) -> Bool {
   not margins_hold()
     or (query.puts_all(plan.around(group), side)
       and (plan.layout.size(group) > 0 or (side is :below and not query.is_split)))
+}
+
+pub spec fn is_right_verdict(
+  verdict: Verdict<List<Int>>,
+  plan: Plan,
+  query: Query,
+  group: Int,
+) -> Bool {
+  match verdict {
+    :whole(side) => is_whole(plan, query, group, side)
+    :crossed(kept) => query.has_edges(kept) and is_crossed(plan, query, group, kept)
+  }
 }
 
 pub spec fn is_sorted_out(

@@ -13,7 +13,7 @@ import ../geometry/sketch { Edges, Reach, Sides, Sketch }
 import ../geometry/thinning { is_thinned, one_more_leg }
 import ../geometry/trail { Trail, alike_points_agree, is_verdict }
 import ../geometry/verdict { Verdict }
-import ./tree { Tree, leaf_is_described }
+import ./tree { Tree }
 
 // If the lasso crosses the group, the verdict has its trail there.
 pub simd fn follow(trail: Trail, tree: Tree, group: Int) -> Verdict<Trail> {
@@ -101,7 +101,8 @@ pub simd fn sites_within(trail: Trail, tree: Tree, group: Int, all: u64) -> u64 
     invariant not margins_hold()
       or every i in 0..at { are_sides_of(sides[i], trail.legs[i], points) }
 
-    sides.push(site_sides(leg, tree, group))
+    proof ruler_is_for_leg(tree.forks[group / 2].frame, leg)
+    sides.push(tree.site_sides(group, leg.line, proof_only(joining(leg.from, leg.to))))
   }
 
   var within = u64(0), rest = all
@@ -128,24 +129,6 @@ pub simd fn sites_within(trail: Trail, tree: Tree, group: Int, all: u64) -> u64 
   }
 
   within
-}
-
-inline fn site_sides(leg: Leg, tree: Tree, group: Int) -> Sides {
-  proved require tree.has_leaf(group)
-
-  spec points = tree.plan.points_in(group)
-  spec line = joining(leg.from, leg.to)
-  claim not margins_hold() or are_sides_of(result, leg, points)
-
-  (frame, leaf) = (tree.forks[group / 2].frame, tree.leaves[group - tree.first_leaf])
-  proof leaf_is_described(tree, group)
-  proof ruler_is_for_leg(frame, leg)
-  prove not margins_hold() or every k in 0..points.size {
-    (line.height(points[k]) > 0 or not ruler_for(frame, line).says_above(leaf.cells[k]))
-      and (line.height(points[k]) < 0 or not ruler_for(frame, line).says_below(leaf.cells[k]))
-  }
-
-  leaf.sides(frame.ruler(leg.line))
 }
 
 // Returns a bit for one site, and for each that's surely on its side of every line.

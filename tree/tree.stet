@@ -10,10 +10,12 @@ part proofs/tree
 import parallel
 
 import ../geometry/corners { spans }
-import ../geometry/frame { Ruler }
+import ../geometry/estimates { tells_side }
+import ../geometry/frame { FloatLine, Ruler }
 import ../geometry/grid { Cell, Grid, cell_at, position_of }
 import ../geometry/hull { Hull }
-import ../geometry/line { Point }
+import ../geometry/line { Line, Point }
+import ../geometry/margins { margins_hold, ruler_for }
 import ../geometry/sketch { Sides, row_sides }
 import ./counts { add_counts }
 import ./extras { are_extras, count_items, record_counts, sum_at }
@@ -25,7 +27,7 @@ import ./sites { Id, Sites }
 // A leaf's cells, in its fork's frame. Those past its size mean nothing.
 pub type Leaf { pub readonly cells: [Cell; most_leaf_size] }
 
-pub inline fn Leaf.sides(self, ruler: Ruler) -> Sides {
+inline fn Leaf.sides(self, ruler: Ruler) -> Sides {
   claim result.are_of(@cells, ruler)
 
   var sides = Sides { above: 0, below: 0 }
@@ -405,6 +407,31 @@ pub inline fn Tree.leaf_for(self, group: Int) -> Int? {
   proof halves_part_group(layout, group)
   second = 2 * group + 1
   if second >= @forks.size and @is_passed_down(second) { second } else { none }
+}
+
+// Returns a bit for each of a leaf's sites that's surely above a line, and for each that's surely
+// below it. `floats` is the line's own form for estimates.
+pub inline fn Tree.site_sides(self, group: Int, floats: FloatLine, line: ProofOnly<Line>) -> Sides {
+  proved require @has_leaf(group)
+  proved require identical(
+    @forks[group / 2].frame.ruler(floats),
+    ruler_for(@forks[group / 2].frame, line),
+  )
+
+  spec points = @plan.points_in(group)
+  claim not margins_hold() or every k in 0..points.size {
+    (line.height(points[k]) > 0 or not has_bit(result.above, k))
+      and (line.height(points[k]) < 0 or not has_bit(result.below, k))
+  }
+
+  (frame, leaf) = (@forks[group >> 1].frame, @leaves[group - @first_leaf])
+  proof leaf_is_described(self, group)
+  prove not margins_hold() or every k in 0..points.size {
+    (line.height(points[k]) > 0 or not ruler_for(frame, line).says_above(leaf.cells[k]))
+      and (line.height(points[k]) < 0 or not ruler_for(frame, line).says_below(leaf.cells[k]))
+  }
+
+  leaf.sides(frame.ruler(floats))
 }
 
 // The number of items in a group.

@@ -11,13 +11,14 @@ import masks { clear_first_set_bit, first_set_bit }
 import ../geometry/line { Side }
 import ../geometry/margins { margins_hold }
 import ../geometry/narrowing { all_edges_are_narrowed, is_narrowed }
+import ../geometry/verdict { Verdict }
 import ./catch { Catch, Share, group_weight, is_share, share_weight, weights_in }
 import ./counts { add_counts }
 import ./extras { masked_sum, sum_at }
 import ./judging {
-  Evidence, Verdicts, Visit, evidence_judges, half_of, half_sides, halves_are_due, is_crossed,
-  is_due, is_sorted_out, is_whole, judge_halves, judge_sites, low_bits, one_edge_judges,
-  verdict_is_whole, weigh_halves,
+  Evidence, Verdicts, Visit, evidence_judges, half_of, halves_are_due, is_crossed, is_due,
+  is_right_verdict, is_sorted_out, is_whole, judge_exactly, judge_group, judge_halves, judge_sites,
+  low_bits, weigh_halves,
 }
 import ./layout { Layout, halves_part_group }
 import ./plan { Plan }
@@ -58,6 +59,10 @@ pub const part_count = 4
 const least_shared_depth = 13
 const least_shared_groups = 12
 const least_shared_levels = 6
+
+// A walk's lists start with room for this many groups, which saves growing them at each of the
+// first levels. Only speed depends on it.
+const reserved_groups = 128
 
 // Walks down to where it may be worth sharing.
 pub fn Walk.new(tree: Tree, query: Query) -> Walk {
@@ -142,7 +147,7 @@ pub fn Walk.finish(edit self, tree: Tree, query: Query) {
   if @next.size() == 0 { return }
 
   var spare = Level {}
-  spare.visits.reserve(128)
+  spare.visits.reserve(reserved_groups)
   @reserve()
   while @next.depth < tree.depth {
     invariant @is_sound(tree, query) and @has_gained(old self, tree.plan, query, [])
@@ -157,8 +162,8 @@ pub fn Walk.finish(edit self, tree: Tree, query: Query) {
 fn Walk.reserve(edit self) {
   claim self == old self
 
-  @next.visits.reserve(128)
-  @above.groups.reserve(128)
+  @next.visits.reserve(reserved_groups)
+  @above.groups.reserve(reserved_groups)
 }
 
 pub fn Walk.work(self) -> Work {
@@ -171,31 +176,24 @@ pub fn Walk.work(self) -> Work {
 }
 
 // Judges the root.
-simd fn Walk.start(edit self, tree: Tree, query: Query) {
+fn Walk.start(edit self, tree: Tree, query: Query) {
   proved require self == Walk {}
 
   claim @is_sound(tree, query) and @has_gained(old self, tree.plan, query, [1])
   claim every scale: Scale { (old self).mass(tree.plan, query, scale) == 0 }
   claim not margins_hold() or query.cuts(tree.plan.points) or @is_idle()
 
-  edges = List.filled_by(query.lines.size, edge => edge)
-  proof new_walk_is_sound(self, tree, query, edges)
-  if edges.size == 1 {
-    sides = half_sides(tree, query, 0, 1, 0)
-    proof one_edge_judges(tree.plan, query, Visit { group: 1, edge: 0 }, sides)
-    if sides.is_crossed() {
-      @queue(tree, query, 1, edges)
-    } else if sides.is_above() or sides.is_below() {
-      @settle(tree, query, 1, if sides.is_above() { :above } else { :below })
-    } else {
-      @judge_exactly(tree, query, 1, edges)
-    }
+  // A list for a half-plane's one edge would slow a small index's queries by a few percent.
+  verdict = if query.lines.size == 1 {
+    proof new_walk_is_sound(self, tree, query, [0])
+    judge_group(tree, query, 1, [0])
   } else {
-    var unused = List.filled(edges.size, 0), kept = List.filled(edges.size, 0)
-    (_, found) = weigh_halves(tree, query, 0, edges, edit unused, edit kept)
-    @judge(tree, query, 1, edges, found, kept)
+    edges = List.filled_by(query.lines.size, edge => edge)
+    proof new_walk_is_sound(self, tree, query, edges)
+    judge_group(tree, query, 1, edges)
   }
 
+  @record(tree, query, 1, verdict)
   proof only_a_cut_root_waits(self, tree, query)
 }
 
@@ -483,12 +481,10 @@ inline fn Walk.judge(
   claim @has_gained(old self, tree.plan, query, [group])
 
   proof evidence_judges(tree.plan, query, group, edges, found, kept)
-  if found.kept == 0 {
-    @settle(tree, query, group, if found.corners_outside == 0 { :above } else { :below })
-  } else if found.is_met {
-    @queue(tree, query, group, kept[..found.kept])
-  } else {
-    @judge_exactly(tree, query, group, edges)
+  match found.verdict(kept) {
+    some(:whole(side)) => @settle(tree, query, group, side)
+    some(:crossed(crossing)) => @queue(tree, query, group, crossing)
+    none => @judge_exactly(tree, query, group, edges)
   }
 }
 
@@ -503,7 +499,25 @@ fn Walk.judge_exactly(edit self, tree: Tree, query: Query, group: Int, edges: [I
   claim @has_gained(old self, tree.plan, query, [group])
 
   tree.prefetch_hull(group)
-  match query.judge(tree.hull_of(group).get(), edges, proof_only(tree.plan.around(group))) {
+  @record(tree, query, group, judge_exactly(tree, query, group, edges))
+}
+
+inline fn Walk.record(
+  edit self,
+  tree: Tree,
+  query: Query,
+  group: Int,
+  verdict: Verdict<List<Int>>,
+) {
+  proved require @is_sound(tree, query) and is_at(group, @next.depth)
+  proved require is_right_verdict(verdict, tree.plan, query, group)
+
+  claim @is_sound(tree, query)
+    and @next.depth == old @next.depth
+    and @opened_groups == old @opened_groups
+  claim @has_gained(old self, tree.plan, query, [group])
+
+  match verdict {
     :whole(side) => @settle(tree, query, group, side)
     :crossed(kept) => @queue(tree, query, group, kept)
   }
@@ -599,7 +613,7 @@ inline fn Walk.scan_leaf(edit self, tree: Tree, query: Query, group: Int, edges:
   }
 
   // A leaf that was passed down has been counted, as its parent.
-  @opened_groups = add_counts(@opened_groups, Int(not tree.is_passed_down(group)))
+  if not tree.is_passed_down(group) { @opened_groups = add_counts(@opened_groups, 1) }
   @tested_points = add_counts(@tested_points, size)
   all = low_bits(size)
   (above, on) = judge_sites(tree, query, group, edges, all)

@@ -47,21 +47,21 @@ pub proof fn halves_are_due(plan: Plan, query: Query, group: Int, edges: [Int]) 
   }
 }
 
-pub proof fn verdict_is_whole(plan: Plan, query: Query, group: Int, edges: [Int], side: Side) {
+proof fn verdict_is_whole(plan: Plan, query: Query, group: Int, edges: [Int], side: Side) {
   require is_due(plan, query, group, edges),
     not margins_hold() or query.puts_all(plan.around(group), side)
 
   claim is_whole(plan, query, group, side)
 }
 
-pub spec fn is_judged(plan: Plan, query: Query, visit: Visit, sides: Sides) -> Bool {
+spec fn is_judged(plan: Plan, query: Query, visit: Visit, sides: Sides) -> Bool {
   is_due(plan, query, visit.group, [visit.edge])
     and (not sides.is_above() or is_whole(plan, query, visit.group, :above))
     and (not sides.is_below() or is_whole(plan, query, visit.group, :below))
     and (not sides.is_crossed() or is_crossed(plan, query, visit.group, [visit.edge]))
 }
 
-pub proof fn one_edge_judges(plan: Plan, query: Query, visit: Visit, sides: Sides) {
+proof fn one_edge_judges(plan: Plan, query: Query, visit: Visit, sides: Sides) {
   spec (points, edges) = (plan.around(visit.group), [visit.edge])
 
   require visit.edge < query.lines.size, is_due(plan, query, visit.group, edges)

@@ -116,7 +116,7 @@ pub proof fn group_is_described(tree: Tree, group: Int) {
   claim fork.outlines(tree.exact[group / 2], group % 2, tree.plan.around(group))
 }
 
-pub proof fn leaf_is_described(tree: Tree, group: Int) {
+proof fn leaf_is_described(tree: Tree, group: Int) {
   require tree.has_leaf(group)
 
   spec (leaf, digits) = (group - tree.first_leaf, tree.digits)
