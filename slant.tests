@@ -5,7 +5,7 @@ import sim
 import ./geometry/hull { Hull }
 import ./geometry/lasso { legs_of }
 import ./geometry/selection { Action }
-import ./geometry/trail { Trail, is_inside }
+import ./geometry/local_lasso { LocalLasso, is_inside }
 import ./plain/group { Group }
 import ./plain/site { sites_of }
 import ./plain/search as plain { search }
@@ -441,9 +441,9 @@ fn random_path(points: [Point], size: Size, edit rng: random.Rng) -> List<Point>
 
 // It uses no floats, and nothing that was found for a larger group.
 fn exact_verdict(lasso: Lasso, points: [Point]) -> Bool? {
-  trail =
-    Trail.new(lasso, proof_only(points)).narrowed(points[0], legs_of(lasso), proof_only(points))
-  is_inside(trail.judge(Hull.around(points), proof_only(points)))
+  local = LocalLasso.new(lasso, proof_only(points))
+    .narrowed(points[0], legs_of(lasso), proof_only(points))
+  is_inside(local.judge(Hull.around(points), proof_only(points)))
 }
 
 fn expect_lassos_match(layout: Plot, size: Size, leaf_size: LeafSize, edit rng: random.Rng) {

@@ -4,7 +4,7 @@ import ./lasso { Lasso }
 import ./line { Point }
 import ./region { Region }
 import ./spot { part_is_among }
-import ./trail { missed_points_agree, path_meets }
+import ./local_lasso { missed_points_agree, path_meets }
 
 pub type Shape = lasso(Lasso) | region(Region)
 

@@ -8,10 +8,10 @@ import ../geometry/margins { margins_hold }
 import ../geometry/selection {
   Action, Selection, Shape, may_give, may_lead, may_say, moves_of, selects,
 }
-import ./trace { Prepared, Trace, trace_stands_for_part }
+import ./local_shape { Prepared, LocalShape, shape_stands_for_part }
 import ./tree { Tree }
 
-data Pending { action: Action, trace: Trace }
+data Pending { action: Action, local: LocalShape }
 
 // The steps start from all of the group or from none of it. If there are none, that settles it.
 pub type Outlook { pub readonly starts_full: Bool = false, steps: List<Pending> = [] }
@@ -29,7 +29,7 @@ pub fn Outlook.new(
     and is_reduced(result.starts_full, result.moves(), false, moves, points)
 
   outlook = Outlook {
-    steps: steps.map(((action, shape)) => Pending { action, trace: Trace.of(shape, points) }),
+    steps: steps.map(((action, shape)) => Pending { action, local: LocalShape.of(shape, points) }),
   }
 
   outlook
@@ -52,13 +52,13 @@ pub fn Outlook.within(self, tree: Tree, group: Int) -> Outlook {
   claim not margins_hold() or is_tight(result.starts_full, result.moves(), points)
 
   var inner = Outlook { starts_full: @starts_full }
-  for at, Pending { action, trace } in @steps {
+  for at, Pending { action, local } in @steps {
     invariant inner.is_sound(points)
     invariant not margins_hold()
       or is_reduced(inner.starts_full, inner.moves(), @starts_full, @moves()[..at], points)
     invariant not margins_hold() or is_tight(inner.starts_full, inner.moves(), points)
 
-    prove identical(@moves()[..at + 1], @moves()[..at] + [(action, trace.shape())])
+    prove identical(@moves()[..at + 1], @moves()[..at] + [(action, local.shape())])
     proof if margins_hold() {
       one_more_step(
         inner.starts_full,
@@ -66,20 +66,20 @@ pub fn Outlook.within(self, tree: Tree, group: Int) -> Outlook {
         @starts_full,
         @moves()[..at],
         action,
-        trace.shape(),
+        local.shape(),
         points,
       )
-      tight_after_step(inner.starts_full, inner.moves(), action, trace.shape(), points)
+      tight_after_step(inner.starts_full, inner.moves(), action, local.shape(), points)
     }
 
     // Nothing can be added to all of a group, or taken from none of it.
     if inner.is_settled() and inner.starts_full == (action is :add) { continue }
 
-    match trace.judge(tree, group) {
+    match local.judge(tree, group) {
       :crossed(rest) => {
         spec before = inner.moves()
-        inner.steps.push(Pending { action, trace: rest })
-        prove identical(inner.moves(), before + [(action, trace.shape())])
+        inner.steps.push(Pending { action, local: rest })
+        prove identical(inner.moves(), before + [(action, local.shape())])
       }
       :whole(side) => {
         is_inside = side is :above
@@ -108,12 +108,12 @@ pub fn Outlook.sites(self, tree: Tree, group: Int, all: u64) -> u64 {
   }
 
   var selected = if @starts_full { all } else { 0 }
-  for at, Pending { action, trace } in @steps {
+  for at, Pending { action, local } in @steps {
     invariant not margins_hold() or every k in 0..64 {
       k >= points.size or has_bit(selected, k) == selects(@starts_full, @moves()[..at], points[k])
     }
 
-    within = trace.sites(tree, group, all)
+    within = local.sites(tree, group, all)
     selected = match action {
       :add => selected | within
       :cut => selected & ~within

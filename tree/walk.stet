@@ -15,7 +15,7 @@ import ../geometry/verdict { Verdict }
 import ./catch { Catch, Share, group_weight, is_share, share_weight, weights_in }
 import ./counts { add_counts }
 import ./extras { masked_sum, sum_at }
-import ./judging {
+import ./region_judging {
   Evidence, Verdicts, Visit, evidence_judges, half_of, halves_are_due, is_crossed, is_due,
   is_right_verdict, is_sorted_out, is_whole, judge_exactly, judge_group, judge_halves, judge_sites,
   low_bits, weigh_halves,

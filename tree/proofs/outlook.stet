@@ -3,11 +3,11 @@
 part of outlook
 
 pub spec fn Outlook.moves(self) -> [(Action, Shape)] {
-  @steps.map(step => (step.action, step.trace.shape()))
+  @steps.map(step => (step.action, step.local.shape()))
 }
 
 pub spec fn Outlook.is_sound(self, points: [Point]) -> Bool {
-  every step in @steps { step.trace.stands_for(points) }
+  every step in @steps { step.local.stands_for(points) }
 }
 
 // The points of a smaller group.
@@ -160,8 +160,8 @@ pub proof fn outlook_stands_for_part(
 
   claim outlook.stands_for(selection, part)
 
-  prove every step in outlook.steps { step.trace.stands_for(part) } by {
-    trace_stands_for_part(step.trace, whole, part)
+  prove every step in outlook.steps { step.local.stands_for(part) } by {
+    shape_stands_for_part(step.local, whole, part)
   }
 }
 

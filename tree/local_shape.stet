@@ -1,15 +1,16 @@
-// The part of a shape's border that may reach a group, whichever kind of shape it is.
+// What a shape comes to within one group, whether it's a lasso or a region: the part of its border
+// that may reach the group.
 
 import ../geometry/lasso { Lasso }
 import ../geometry/line { Point }
 import ../geometry/margins { margins_hold }
 import ../geometry/narrowing { all_edges_are_narrowed, is_narrowed, part_is_narrowed }
 import ../geometry/selection { Shape }
-import ../geometry/trail { Trail, trail_stands_for_part }
+import ../geometry/local_lasso { LocalLasso, lasso_stands_for_part }
 import ../geometry/verdict { Verdict }
-import ./judging { is_crossed, is_due, is_whole, judge_group, judge_sites }
+import ./region_judging { is_crossed, is_due, is_whole }
 import ./query { Query, edges_decide }
-import ./tracing { follow, sites_within }
+import ./lasso_judging
 import ./tree { Tree }
 
 // A shape that's ready for a walk.
@@ -24,10 +25,10 @@ pub fn Prepared.of(shape: Shape) -> Prepared {
   }
 }
 
-pub type Trace = lasso(Trail) | region(read Query, List<Int>)
+pub type LocalShape = lasso(LocalLasso) | region(read Query, List<Int>)
 
 // It starts with the whole border.
-pub fn Trace.of(prepared: Prepared, points: ProofOnly<List<Point>>) -> Trace {
+pub fn LocalShape.of(prepared: Prepared, points: ProofOnly<List<Point>>) -> LocalShape {
   claim every shape: Shape {
     if prepared.is_for(shape) {
       identical(result.shape(), shape) and result.stands_for(points)
@@ -35,7 +36,7 @@ pub fn Trace.of(prepared: Prepared, points: ProofOnly<List<Point>>) -> Trace {
   }
 
   match prepared {
-    :lasso(lasso) => :lasso(Trail.new(lasso, points))
+    :lasso(lasso) => :lasso(LocalLasso.new(lasso, points))
     :region(query) => {
       edges = List.filled_by(query.lines.size, edge => edge)
       proof all_edges_are_narrowed(query.region, edges, points)
@@ -44,7 +45,7 @@ pub fn Trace.of(prepared: Prepared, points: ProofOnly<List<Point>>) -> Trace {
   }
 }
 
-pub fn Trace.judge(self, tree: Tree, group: Int) -> Verdict<Trace> {
+pub fn LocalShape.judge(self, tree: Tree, group: Int) -> Verdict<LocalShape> {
   spec points = tree.plan.around(group)
   proved require tree.has_group(group) and tree.plan.layout.size(group) > 0 and @stands_for(points)
 
@@ -57,11 +58,11 @@ pub fn Trace.judge(self, tree: Tree, group: Int) -> Verdict<Trace> {
   }
 
   match self {
-    :lasso(trail) => match take follow(trail, tree, group) {
+    :lasso(local) => match take lasso_judging.judge_group(tree, local, group) {
       :whole(side) => :whole(side)
       :crossed(rest) => :crossed(:lasso(rest))
     }
-    :region(query, edges) => match take judge_group(tree, query, group, edges) {
+    :region(query, edges) => match take region_judging.judge_group(tree, query, group, edges) {
       :whole(side) => :whole(side)
       :crossed(kept) => :crossed(:region(query, kept))
     }
@@ -69,7 +70,7 @@ pub fn Trace.judge(self, tree: Tree, group: Int) -> Verdict<Trace> {
 }
 
 // Returns a bit for each of a leaf's sites that the shape has.
-pub simd fn Trace.sites(self, tree: Tree, group: Int, all: u64) -> u64 {
+pub simd fn LocalShape.sites(self, tree: Tree, group: Int, all: u64) -> u64 {
   spec points = tree.plan.points_in(group)
   proved require tree.has_leaf(group) and @stands_for(points)
   proved require every k in 0..64 { has_bit(all, k) == (k < points.size) }
@@ -80,8 +81,8 @@ pub simd fn Trace.sites(self, tree: Tree, group: Int, all: u64) -> u64 {
   }
 
   match self {
-    :lasso(trail) => sites_within(trail, tree, group, all)
-    :region(query, edges) => judge_sites(tree, query, group, edges, all).0
+    :lasso(local) => lasso_judging.judge_sites(tree, local, group, all)
+    :region(query, edges) => region_judging.judge_sites(tree, query, group, edges, all).0
   }
 }
 
@@ -92,33 +93,33 @@ pub spec fn Prepared.is_for(self, shape: Shape) -> Bool {
   }
 }
 
-pub spec fn Trace.shape(self) -> Shape {
+pub spec fn LocalShape.shape(self) -> Shape {
   match self {
-    :lasso(trail) => :lasso(trail.lasso)
+    :lasso(local) => :lasso(local.lasso)
     :region(query, _) => :region(query.region)
   }
 }
 
 // Whether it's all of the border that matters to these points.
-pub spec fn Trace.stands_for(self, points: [Point]) -> Bool {
+pub spec fn LocalShape.stands_for(self, points: [Point]) -> Bool {
   opaque
 
   match self {
-    :lasso(trail) => not margins_hold() or trail.stands_for(points)
+    :lasso(local) => not margins_hold() or local.stands_for(points)
     :region(query, edges) => query.has_edges(edges)
       and not query.is_split
       and (not margins_hold() or is_narrowed(query.region, edges, points))
   }
 }
 
-pub proof fn trace_stands_for_part(trace: Trace, whole: [Point], part: [Point]) {
-  require trace.stands_for(whole), every point in part { whole.has(point) }
+pub proof fn shape_stands_for_part(local: LocalShape, whole: [Point], part: [Point]) {
+  require local.stands_for(whole), every point in part { whole.has(point) }
 
-  claim trace.stands_for(part)
+  claim local.stands_for(part)
 
   if margins_hold() {
-    match trace {
-      :lasso(trail) => trail_stands_for_part(trail, whole, part)
+    match local {
+      :lasso(lasso) => lasso_stands_for_part(lasso, whole, part)
       :region(query, edges) => part_is_narrowed(query.region, edges, whole, part)
     }
   }

@@ -9,19 +9,19 @@ import ./half_plane { Border }
 fn path_of(pairs: [(Int, Int)]) -> List<Point> { pairs.map(((x, y)) => Point(x, y)) }
 
 // The models' form of a verdict, which is none if the hull is crossed.
-pub fn is_inside(verdict: Verdict<Trail>) -> Bool? {
+pub fn is_inside(verdict: Verdict<LocalLasso>) -> Bool? {
   if verdict is :whole(side) { side is :above } else { none }
 }
 
 // It also checks that what's left of the lasso still knows each of the points.
 fn verdict_on(path: [Point], border: Border, points: [Point]) -> Bool? {
   lasso = Lasso.new(path, border)
-  var trail =
-    Trail.new(lasso, proof_only(points)).narrowed(points[0], legs_of(lasso), proof_only(points))
-  verdict = is_inside(trail.judge(Hull.around(points), proof_only(points)))
-  _ = trail.drop_far_legs(Hull.around(points), proof_only(points))
+  var local = LocalLasso.new(lasso, proof_only(points))
+    .narrowed(points[0], legs_of(lasso), proof_only(points))
+  verdict = is_inside(local.judge(Hull.around(points), proof_only(points)))
+  _ = local.drop_far_legs(Hull.around(points), proof_only(points))
   for point in points {
-    expect trail.has(point, proof_only(points)) == lasso.has(point)
+    expect local.has(point, proof_only(points)) == lasso.has(point)
   }
 
   expect points.all(point => verdict != not lasso.has(point))

@@ -15,7 +15,7 @@ import ./thinning {
 }
 import ./verdict { Verdict, side_for }
 
-pub type Trail {
+pub type LocalLasso {
   pub readonly lasso: read Lasso,
   pub readonly legs: List<Leg>,
   pub readonly anchor: Point,
@@ -23,7 +23,7 @@ pub type Trail {
 }
 
 // It has all the legs, so it stands for the lasso at any points.
-pub fn Trail.new(lasso: Lasso, points: ProofOnly<List<Point>>) -> Trail {
+pub fn LocalLasso.new(lasso: Lasso, points: ProofOnly<List<Point>>) -> LocalLasso {
   claim identical(result.lasso, lasso) and result.stands_for(points)
 
   (legs, anchor) = (legs_of(lasso), Point(0, 0))
@@ -34,16 +34,16 @@ pub fn Trail.new(lasso: Lasso, points: ProofOnly<List<Point>>) -> Trail {
     gains_add_up(legs, spot_at(anchor), point)
   }
 
-  Trail { lasso, legs, anchor, laps: legs.sum(leg => leg.laps_around(anchor)) }
+  LocalLasso { lasso, legs, anchor, laps: legs.sum(leg => leg.laps_around(anchor)) }
 }
 
-// The trail within a smaller hull, given one of its points and the legs that may reach it.
-pub fn Trail.narrowed(
+// What it comes to within a smaller hull, given one of its points and the legs that may reach it.
+pub fn LocalLasso.narrowed(
   self,
   anchor: Point,
   take legs: List<Leg>,
   points: ProofOnly<List<Point>>,
-) -> Trail {
+) -> LocalLasso {
   proved require points.has(anchor)
 
   claim identical(result.lasso, @lasso)
@@ -55,16 +55,16 @@ pub fn Trail.narrowed(
     anchor_suffices(self, legs, points, anchor)
   }
 
-  Trail { lasso: @lasso, legs, anchor, laps: @laps_around(anchor) }
+  LocalLasso { lasso: @lasso, legs, anchor, laps: @laps_around(anchor) }
 }
 
-pub fn Trail.has(self, point: Point, points: ProofOnly<List<Point>>) -> Bool {
+pub fn LocalLasso.has(self, point: Point, points: ProofOnly<List<Point>>) -> Bool {
   claim if @stands_for(points) and points.has(point) { result == @lasso.holds(point) }
 
   if @legs.any(leg => leg.has(point)) { is_closed(@lasso) } else { @laps_around(point) != 0 }
 }
 
-fn Trail.laps_around(self, point: Point) -> Int {
+fn LocalLasso.laps_around(self, point: Point) -> Int {
   claim result == @laps + gain_in(@legs, spot_at(@anchor), point)
 
   gained = @legs.sum(leg => leg.laps_gained(@anchor, point))
@@ -72,7 +72,7 @@ fn Trail.laps_around(self, point: Point) -> Int {
 }
 
 // The lasso has all of the hull or none of it, if no leg may reach it.
-pub fn Trail.verdict(take self, points: ProofOnly<List<Point>>) -> Verdict<Trail> {
+pub fn LocalLasso.verdict(take self, points: ProofOnly<List<Point>>) -> Verdict<LocalLasso> {
   spec before = old self
   claim (result is :crossed(_)) == (before.legs.size > 0)
   claim if result is :crossed(rest) { identical(rest, before) }
@@ -86,7 +86,11 @@ pub fn Trail.verdict(take self, points: ProofOnly<List<Point>>) -> Verdict<Trail
 
 // The same, after dropping the legs that miss the hull. It's crossed if the path enters the hull,
 // or if the lasso has only part of it.
-pub fn Trail.judge(take self, hull: Hull, points: ProofOnly<List<Point>>) -> Verdict<Trail> {
+pub fn LocalLasso.judge(
+  take self,
+  hull: Hull,
+  points: ProofOnly<List<Point>>,
+) -> Verdict<LocalLasso> {
   from self
   proved require hull.is_around(points) and points.has(@anchor)
 
@@ -104,7 +108,7 @@ pub fn Trail.judge(take self, hull: Hull, points: ProofOnly<List<Point>>) -> Ver
 }
 
 // Drops the legs that miss the hull, and returns whether any of the others enters it.
-fn Trail.drop_far_legs(edit self, hull: Hull, points: ProofOnly<List<Point>>) -> Bool {
+fn LocalLasso.drop_far_legs(edit self, hull: Hull, points: ProofOnly<List<Point>>) -> Bool {
   proved require hull.is_around(points) and points.has(@anchor)
 
   claim identical(@lasso, (old self).lasso)
@@ -132,7 +136,7 @@ fn Trail.drop_far_legs(edit self, hull: Hull, points: ProofOnly<List<Point>>) ->
 }
 
 // Whether it says what the lasso does, anywhere among the points.
-pub spec fn Trail.stands_for(self, points: [Point]) -> Bool {
+pub spec fn LocalLasso.stands_for(self, points: [Point]) -> Bool {
   is_thinned(@legs, legs_of(@lasso), points) and every point in points {
     @laps + gain_in(@legs, spot_at(@anchor), point) == laps_in(legs_of(@lasso), spot_at(point))
   }
@@ -145,29 +149,29 @@ pub spec fn path_meets(lasso: Lasso, points: [Point]) -> Bool {
 
 // A whole verdict holds for each point. Any other needs the path to meet their hull, and leaves
 // enough of it.
-pub spec fn is_verdict(verdict: Verdict<Trail>, lasso: Lasso, points: [Point]) -> Bool {
+pub spec fn is_verdict(verdict: Verdict<LocalLasso>, lasso: Lasso, points: [Point]) -> Bool {
   match verdict {
     :whole(side) => every point in points { lasso.holds(point) == (side is :above) }
     :crossed(rest) => path_meets(lasso, points) and rest.stands_for(points)
   }
 }
 
-pub proof fn trail_stands_for_part(trail: Trail, whole: [Point], part: [Point]) {
-  require trail.stands_for(whole), every point in part { whole.has(point) }
+pub proof fn lasso_stands_for_part(local: LocalLasso, whole: [Point], part: [Point]) {
+  require local.stands_for(whole), every point in part { whole.has(point) }
 
-  claim trail.stands_for(part)
+  claim local.stands_for(part)
 
-  part_is_thinned(trail.legs, legs_of(trail.lasso), whole, part)
+  part_is_thinned(local.legs, legs_of(local.lasso), whole, part)
 }
 
 proof fn own_anchor_gains_nothing(legs: [Leg], anchor: Point) {
   claim gain_in(legs, spot_at(anchor), anchor) == 0
 }
 
-proof fn anchor_suffices(trail: Trail, kept: [Leg], points: [Point], anchor: Point) {
-  require trail.stands_for(points), is_thinned(kept, trail.legs, points), points.has(anchor)
+proof fn anchor_suffices(local: LocalLasso, kept: [Leg], points: [Point], anchor: Point) {
+  require local.stands_for(points), is_thinned(kept, local.legs, points), points.has(anchor)
 
-  spec all = legs_of(trail.lasso)
+  spec all = legs_of(local.lasso)
   claim is_thinned(kept, all, points)
   claim every point in points {
     laps_in(all, spot_at(anchor)) + gain_in(kept, spot_at(anchor), point)
@@ -178,22 +182,22 @@ proof fn anchor_suffices(trail: Trail, kept: [Leg], points: [Point], anchor: Poi
 }
 
 // The lasso has both or neither of two points that are on the same side of each leg's line.
-pub proof fn alike_points_agree(trail: Trail, points: [Point], p: Point, q: Point) {
-  require trail.stands_for(points), points.has(p), points.has(q)
-  require every leg in trail.legs {
+pub proof fn alike_points_agree(local: LocalLasso, points: [Point], p: Point, q: Point) {
+  require local.stands_for(points), points.has(p), points.has(q)
+  require every leg in local.legs {
     agree(cross(leg.from, leg.to, p), cross(leg.from, leg.to, q))
   }
 
-  claim trail.lasso.holds(p) == trail.lasso.holds(q)
+  claim local.lasso.holds(p) == local.lasso.holds(q)
 
-  prove every leg in trail.legs { gain_of(leg.from, leg.to, spot_at(p), q) == 0 } by {
+  prove every leg in local.legs { gain_of(leg.from, leg.to, spot_at(p), q) == 0 } by {
     if gain_of(leg.from, leg.to, spot_at(p), q) != 0 {
       gain_is_a_meeting(leg.from, leg.to, spot_at(p), q)
     }
   }
 
-  kept_legs_suffice(trail.legs, legs_of(trail.lasso), points, spot_at(p), p)
-  kept_legs_suffice(trail.legs, legs_of(trail.lasso), points, spot_at(p), q)
+  kept_legs_suffice(local.legs, legs_of(local.lasso), points, spot_at(p), p)
+  kept_legs_suffice(local.legs, legs_of(local.lasso), points, spot_at(p), q)
 }
 
 // A lasso has all of the points or none of them, if its path misses their hull.

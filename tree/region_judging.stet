@@ -1,7 +1,7 @@
-// What floats say about a group's halves or a leaf's sites, and what that means for a query if the
-// margins hold.
+// Judges groups, or a leaf's sites, against a region or a split. Floats decide what they can, which
+// is right if the margins hold, and exact tests decide the rest.
 
-part proofs/judging
+part proofs/region_judging
 
 import masks { bitmask_x64, clear_first_set_bit, first_set_bit }
 

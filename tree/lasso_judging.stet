@@ -1,5 +1,5 @@
-// Follows a lasso down the tree. As for a region, floats decide what they can, and exact tests
-// decide the rest.
+// Judges a group, or a leaf's sites, against a lasso. As for a region, floats decide what they can,
+// and exact tests decide the rest.
 
 import masks { first_set_bit }
 
@@ -11,36 +11,36 @@ import ../geometry/line { Point, cross, joining }
 import ../geometry/margins { margins_hold, reach_for, ruler_for, sides_for, tells_reach }
 import ../geometry/sketch { Edges, Reach, Sides, Sketch }
 import ../geometry/thinning { is_thinned, one_more_leg }
-import ../geometry/trail { Trail, alike_points_agree, is_verdict }
+import ../geometry/local_lasso { LocalLasso, alike_points_agree, is_verdict }
 import ../geometry/verdict { Verdict }
 import ./tree { Tree }
 
-// If the lasso crosses the group, the verdict has its trail there.
-pub simd fn follow(trail: Trail, tree: Tree, group: Int) -> Verdict<Trail> {
+// If the lasso crosses the group, the verdict has what it comes to there.
+pub simd fn judge_group(tree: Tree, local: LocalLasso, group: Int) -> Verdict<LocalLasso> {
   proved require tree.has_group(group)
 
   spec points = tree.plan.around(group)
-  claim if result is :crossed(rest) { identical(rest.lasso, trail.lasso) }
-  claim if margins_hold() and trail.stands_for(points) { is_verdict(result, trail.lasso, points) }
+  claim if result is :crossed(rest) { identical(rest.lasso, local.lasso) }
+  claim if margins_hold() and local.stands_for(points) { is_verdict(result, local.lasso, points) }
 
   (frame, sketch) = (tree.forks[group / 2].frame, tree.forks[group / 2].sketches[group % 2])
   outline = sketch.edges()
   var legs = List<Leg>(), entering = 0
-  legs.reserve(trail.legs.size)
+  legs.reserve(local.legs.size)
   tree.prefetch_hull(group)
-  for at, leg in trail.legs {
-    invariant not margins_hold() or is_thinned(legs, trail.legs[..at], points)
+  for at, leg in local.legs {
+    invariant not margins_hold() or is_thinned(legs, local.legs[..at], points)
     invariant not margins_hold() or entering == 0 or any kept in legs { meets(kept, points) }
 
     reach = estimate(leg, sketch, outline, frame, proof_only(points))
-    proof if margins_hold() { one_more_leg(legs, trail.legs[..at], leg, points) }
+    proof if margins_hold() { one_more_leg(legs, local.legs[..at], leg, points) }
     if not reach.is_missed { legs.push(leg) }
     entering += Int(reach.is_met)
   }
 
   // One leg that enters is enough to open the group. But a leg that's in line with the group is too
   // close to call however far away it is, so if most are unsure, they're tested to drop those.
-  inner = trail.narrowed(tree.corner(group), legs, proof_only(points))
+  inner = local.narrowed(tree.corner(group), legs, proof_only(points))
   if inner.legs.size <= 2 * entering {
     inner.verdict(proof_only(points))
   } else {
@@ -82,24 +82,24 @@ inline fn estimate(
 
 // Returns a bit for each of a leaf's sites that the lasso has. No leg comes between sites that are
 // on the same side of every leg's line, so only one of those needs the exact test.
-pub simd fn sites_within(trail: Trail, tree: Tree, group: Int, all: u64) -> u64 {
+pub simd fn judge_sites(tree: Tree, local: LocalLasso, group: Int, all: u64) -> u64 {
   spec points = tree.plan.points_in(group)
   proved require tree.has_leaf(group) and every k in 0..64 { has_bit(all, k) == (k < points.size) }
 
-  spec is_trusted = margins_hold() and trail.stands_for(points)
+  spec is_trusted = margins_hold() and local.stands_for(points)
   claim every k in 0..64 { has_bit(all, k) or not has_bit(result, k) }
   claim not is_trusted or every k in 0..64 {
-    k >= points.size or has_bit(result, k) == trail.lasso.holds(points[k])
+    k >= points.size or has_bit(result, k) == local.lasso.holds(points[k])
   }
 
   var sides = List<Sides>()
-  sides.reserve(trail.legs.size)
-  for at, leg in trail.legs {
+  sides.reserve(local.legs.size)
+  for at, leg in local.legs {
     invariant sides.size == at
 
     // Each has the sites that are surely on either side of its leg's line.
     invariant not margins_hold()
-      or every i in 0..at { are_sides_of(sides[i], trail.legs[i], points) }
+      or every i in 0..at { are_sides_of(sides[i], local.legs[i], points) }
 
     proof ruler_is_for_leg(tree.forks[group / 2].frame, leg)
     sides.push(tree.site_sides(group, leg.line, proof_only(joining(leg.from, leg.to))))
@@ -113,18 +113,18 @@ pub simd fn sites_within(trail: Trail, tree: Tree, group: Int, all: u64) -> u64 
     }
 
     invariant not is_trusted or every k in 0..64 {
-      k >= points.size or has_bit(rest, k) or has_bit(within, k) == trail.lasso.holds(points[k])
+      k >= points.size or has_bit(rest, k) or has_bit(within, k) == local.lasso.holds(points[k])
     }
 
     site = first_set_bit(rest)
     alike = alike_sites(sides, site) & rest
     prove not is_trusted or every k in 0..64 {
-      not has_bit(alike, k) or trail.lasso.holds(points[k]) == trail.lasso.holds(points[site])
+      not has_bit(alike, k) or local.lasso.holds(points[k]) == local.lasso.holds(points[site])
     } by {
-      if is_trusted { alike_sites_agree(trail, sides, points, site, alike) }
+      if is_trusted { alike_sites_agree(local, sides, points, site, alike) }
     }
 
-    if trail.has(tree.point(group, site), proof_only(points)) { within |= alike }
+    if local.has(tree.point(group, site), proof_only(points)) { within |= alike }
     rest &= ~alike
   }
 
@@ -174,9 +174,15 @@ proof fn ruler_is_for_leg(frame: Frame, leg: Leg) {
   claim identical(frame.ruler(leg.line), ruler_for(frame, joining(leg.from, leg.to)))
 }
 
-proof fn alike_sites_agree(trail: Trail, lines: [Sides], points: [Point], site: Int, alike: u64) {
-  require trail.stands_for(points), lines.size == trail.legs.size, 0 <= site < points.size
-  require every i in 0..lines.size { are_sides_of(lines[i], trail.legs[i], points) }
+proof fn alike_sites_agree(
+  local: LocalLasso,
+  lines: [Sides],
+  points: [Point],
+  site: Int,
+  alike: u64,
+) {
+  require local.stands_for(points), lines.size == local.legs.size, 0 <= site < points.size
+  require every i in 0..lines.size { are_sides_of(lines[i], local.legs[i], points) }
   require every k in 0..64 {
     not has_bit(alike, k)
       or (k < points.size and (k == site or every sides in lines { are_alike(sides, site, k) }))
@@ -184,9 +190,9 @@ proof fn alike_sites_agree(trail: Trail, lines: [Sides], points: [Point], site: 
 
   claim every k in 0..64 {
     if has_bit(alike, k) {
-      trail.lasso.holds(points[k]) == trail.lasso.holds(points[site])
+      local.lasso.holds(points[k]) == local.lasso.holds(points[site])
     }
   } by {
-    if k != site { alike_points_agree(trail, points, points[site], points[k]) }
+    if k != site { alike_points_agree(local, points, points[site], points[k]) }
   }
 }

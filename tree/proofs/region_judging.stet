@@ -1,6 +1,6 @@
 // Why a verdict follows from the estimates.
 
-part of judging
+part of region_judging
 
 proof fn ruler_is_for_line(query: Query, frame: Frame, edge: Int) {
   require 0 <= edge < query.lines.size
