@@ -15,17 +15,17 @@ import ./geometry/outline
 import ./geometry/region as regions
 import ./geometry/selection as selections { lone_shape_cuts, moves_of, whole_may_give }
 import ./tree/counts { add_counts, subtract_counts }
-import ./tree/cutoff { Goal, Level, find_cutoff, level_above, level_at }
+import ./tree/cutoff { Goal, Threshold, find_cutoff, threshold_above, threshold_at }
 import ./tree/layout { Layout, LeafSize }
 import ./tree/measure { Load, Measure, is_same_load, same_load_anywhere }
 import ./tree/order { put_in_order }
 import ./tree/query { Query }
-import ./tree/selecting { Selected, Weights, haul, select, selected_weights }
+import ./tree/selecting { Selected, Weights, selection_scan, select, selection_weights }
 import ./tree/sites { Id, Sites, find_sites, load_of_item }
 import ./tree/sum as sums { Combiner, Sum, times_in, times_in_each }
 import ./tree/totals { Totals }
 import ./tree/tree { Tree, is_plan }
-import ./tree/walk { Scale, Walk, gain, part_count, parts_make_whole, wanted }
+import ./tree/walk { Scale, Walk, query_scan, part_count, parts_make_whole, query_weights }
 import ./tree/work as works { sum_of_work }
 
 pub type Point = lines.Point
@@ -377,7 +377,7 @@ fn Groups.search(self, query: Query, wants_totals: Bool) -> Split<Sum<T>> {
   claim every side: Side {
     every measure: Measure<T> {
       if @reports(query, wants_totals, side, measure) {
-        amount_of(result, side, measure) == gain(@tree.plan, query, @scale(side, measure), 1)
+        amount_of(result, side, measure) == query_scan(@tree.plan, query, @scale(side, measure), 1)
       }
     }
   }

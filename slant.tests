@@ -626,8 +626,10 @@ fn one_more_pass(a: Int, b: Int) -> Int { max(a, b) + 1 }
 fn random_crowds(edit rng: random.Rng) -> List<Point> {
   (layout, size) = (Plot.all[rng.below(Plot.all.size)], rng.between(2, 1 << rng.between(2, 11)))
   var points = List.filled_by(size, _ => random_point(layout, edit rng))
-  spots = rng.sample(points, rng.between(1, min(size, 30)))
-  points.append(List.filled_by(rng.below(1 << rng.below(13)), _ => spots[rng.below(spots.size)]))
+  crowded = rng.sample(points, rng.between(1, min(size, 30)))
+  points.append(
+    List.filled_by(rng.below(1 << rng.below(13)), _ => crowded[rng.below(crowded.size)])
+  )
   rng.shuffle(edit points)
   points
 }

@@ -81,7 +81,7 @@ inline fn y_of(key: u64) -> Int { Int(key % (1 << 32)) }
 fn candidates(points: [Point], half: Half) -> List<Point> {
   proved require points.size > 0 and is_in_order(points, half) and are_close(points)
 
-  claim is_thinned(result, points, half)
+  claim keeps_half_hull(result, points, half)
 
   if points.size <= 2 { return points }
   (first, last) = (points[0], points[points.size - 1])
@@ -118,7 +118,7 @@ fn candidates(points: [Point], half: Half) -> List<Point> {
 fn drop_dents(edit chain: List<Point>, half: Half) {
   proved require chain.size >= 2 and is_in_order(chain, half) and are_close(chain)
 
-  claim chain.size >= 2 and is_thinned(chain, old chain, half)
+  claim chain.size >= 2 and keeps_half_hull(chain, old chain, half)
 
   spec all = old chain
   var size = 1, before = chain[0], here = chain[1]
@@ -193,7 +193,7 @@ spec fn are_close(points: [Point]) -> Bool {
 }
 
 // Whether some of the points are kept, in order, and have the same half of a hull.
-spec fn is_thinned(kept: [Point], points: [Point], half: Half) -> Bool {
+spec fn keeps_half_hull(kept: [Point], points: [Point], half: Half) -> Bool {
   is_in_order(kept, half)
     and has_same_ends(kept, points)
     and (every point in kept { points.has(point) })

@@ -98,12 +98,12 @@ pub spec fn Ruler.says_below(self, cell: Cell) -> Bool {
 }
 
 // A segment's ends, in cells. They may be far outside the frame, so they have their own slack.
-pub data Segment { from_x: F32, from_y: F32, to_x: F32, to_y: F32, x_slack: F32, y_slack: F32 }
+pub data FloatSegment { from_x: F32, from_y: F32, to_x: F32, to_y: F32, x_slack: F32, y_slack: F32 }
 
-pub inline fn Frame.segment(self, from: (F64, F64), to: (F64, F64)) -> Segment {
+pub inline fn Frame.segment(self, from: (F64, F64), to: (F64, F64)) -> FloatSegment {
   (from_x, to_x, x_slack) = @x.place(from.0, to.0)
   (from_y, to_y, y_slack) = @y.place(from.1, to.1)
-  Segment { from_x, from_y, to_x, to_y, x_slack, y_slack }
+  FloatSegment { from_x, from_y, to_x, to_y, x_slack, y_slack }
 }
 
 inline fn Axis.place(self, from: F64, to: F64) -> (F32, F32, F32) {

@@ -13,19 +13,19 @@ import ./cloud { Cloud, Marks, blocks_per_share, each_near }
 const most_in_band = 32
 const wanted_in_band = 21.0
 
-data Spot { x: F64, y: F64 }
+data FloatPoint { x: F64, y: F64 }
 
 // A line through `origin`. The direction is a unit vector, and heights are to its left.
-data Heading { origin: Spot, dx: F64, dy: F64 }
+data Heading { origin: FloatPoint, dx: F64, dy: F64 }
 
-fn Heading.between(from: Spot, to: Spot) -> Heading {
+fn Heading.between(from: FloatPoint, to: FloatPoint) -> Heading {
   (dx, dy) = (to.x - from.x, to.y - from.y)
   scale = 1.0 / (dx * dx + dy * dy).sqrt()
   Heading { origin: from, dx: dx * scale, dy: dy * scale }
 }
 
 // Where the line is thought to cross one cloud, and how far its band reaches on each side.
-data Aim { anchor: Spot, reach: F64 }
+data Aim { anchor: FloatPoint, reach: F64 }
 
 pub type Guess { aims: [Aim; 2] }
 
@@ -36,7 +36,7 @@ pub fn Guess.new(first: Cloud, second: Cloud) -> Guess {
   Guess { aims: [spreads[0].aim(heading, first.xs.size), spreads[1].aim(heading, second.xs.size)] }
 }
 
-data Spread { mean: Spot, xx: F64, xy: F64, yy: F64 }
+data Spread { mean: FloatPoint, xx: F64, xy: F64, yy: F64 }
 
 // The mean and the variances of a sample.
 simd fn spread_of(cloud: Cloud) -> Spread {
@@ -61,7 +61,7 @@ simd fn spread_of(cloud: Cloud) -> Spread {
   weight = 65_536.0 / F64(16 * rows)
   (x, y) = (weight * sum_of(sums[0]), weight * sum_of(sums[1]))
   Spread {
-    mean: Spot { x: F64(x0) + x, y: F64(y0) + y },
+    mean: FloatPoint { x: F64(x0) + x, y: F64(y0) + y },
     xx: 65_536.0 * weight * sum_of(sums[2]) - x * x,
     xy: 65_536.0 * weight * sum_of(sums[3]) - x * y,
     yy: 65_536.0 * weight * sum_of(sums[4]) - y * y,
@@ -109,8 +109,8 @@ pub fn Guess.improve(
     Band.new(second, second_marks, other.rank),
     @aims[1].anchor,
   )
-  @aims[0].anchor = Spot { x: F64(first.xs[p]), y: F64(first.ys[p]) }
-  @aims[1].anchor = Spot { x: F64(second.xs[q]), y: F64(second.ys[q]) }
+  @aims[0].anchor = FloatPoint { x: F64(first.xs[p]), y: F64(first.ys[p]) }
+  @aims[1].anchor = FloatPoint { x: F64(second.xs[q]), y: F64(second.ys[q]) }
   (p, q)
 }
 
@@ -201,7 +201,7 @@ fn Survey.next_aim(self, heading: Heading, last: Aim) -> Aim {
   }
 
   Aim {
-    anchor: Spot {
+    anchor: FloatPoint {
       x: heading.origin.x + @along * heading.dx - rise * heading.dy,
       y: heading.origin.y + @along * heading.dy + rise * heading.dx,
     },
@@ -234,7 +234,7 @@ inline fn Band.new(cloud: Cloud, marks: [Marks], rank: Int) -> Band {
 }
 
 // Takes the middle point of each band as seen from the other's, until that stops changing.
-simd fn cut_bands(first: Band, second: Band, start: Spot) -> (Int, Int) {
+simd fn cut_bands(first: Band, second: Band, start: FloatPoint) -> (Int, Int) {
   claim first.positions.has(result.0) and second.positions.has(result.1)
 
   var p = first.middle_from(start.x, start.y, -1.0), q = 0

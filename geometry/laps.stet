@@ -125,11 +125,11 @@ proof fn gain_straddles(from: Point, to: Point, start: Spot, end: Point) {
   scaling_keeps_order(scale, cross(from, to, end), 0)
   prove spot_at(end).cross(from, to) == cross(from, to, end)
   unfold laps_of(from, to, spot_at(end))
-  levels_straddle(
-    Level { y: scale * from.y, area: start.cross(end, from) },
-    Level { y: scale * to.y, area: start.cross(end, to) },
-    Level { y: start.y, area: start.cross(from, to) },
-    Level { y: scale * end.y, area: scale * cross(from, to, end) },
+  ends_straddle(
+    End { y: scale * from.y, area: start.cross(end, from) },
+    End { y: scale * to.y, area: start.cross(end, to) },
+    End { y: start.y, area: start.cross(from, to) },
+    End { y: scale * end.y, area: scale * cross(from, to, end) },
   )
 }
 
@@ -140,10 +140,10 @@ proof fn scaling_keeps_order(scale: Int, a: Int, b: Int) {
 }
 
 // An end of one segment: its y, and its cross product with the other.
-spec data Level { y: Int, area: Int }
+spec data End { y: Int, area: Int }
 
 // The two requirements hold for any two segments, and say where their lines meet.
-proof fn levels_straddle(from: Level, to: Level, start: Level, end: Level) {
+proof fn ends_straddle(from: End, to: End, start: End, end: End) {
   require start.area - end.area == to.area - from.area
   require start.area * end.y - end.area * start.y == to.area * from.y - from.area * to.y
 
@@ -157,7 +157,7 @@ proof fn levels_straddle(from: Level, to: Level, start: Level, end: Level) {
 }
 
 // Measured from any y, four products add up to 0, so one is positive just if another is negative.
-proof fn balance_at(y: Int, from: Level, to: Level, start: Level, end: Level) {
+proof fn balance_at(y: Int, from: End, to: End, start: End, end: End) {
   require start.area - end.area == to.area - from.area
   require start.area * end.y - end.area * start.y == to.area * from.y - from.area * to.y
 

@@ -6,7 +6,7 @@ part proofs/sketch
 import masks { bitmask_x16 }
 
 import ./corners { corners_of, spans }
-import ./frame { Frame, Ruler, Segment }
+import ./frame { Frame, Ruler, FloatSegment }
 import ./grid { Cell, Grid, cell_at, column, is_position, position_of, row }
 import ./line { Line, Point, Slope }
 import ./outline { after }
@@ -216,7 +216,7 @@ pub data Reach { is_missed: Bool, is_met: Bool }
 
 // Whether a segment reaches the true hull, given that its line crosses it. It misses just if both
 // of its ends are beyond one edge.
-pub inline fn Edges.reach(self, segment: Segment) -> Reach {
+pub inline fn Edges.reach(self, segment: FloatSegment) -> Reach {
   var depths = [F32(0); corner_count], margins = [F32(0); corner_count]
   for k in 0..corner_count {
     from = @dx[k].mul_add(segment.from_y, -@dy[k].mul_add(segment.from_x, @offset[k]))

@@ -25,7 +25,7 @@ pub fn share_out<T: Owned + Copy>(
   edit work: Work,
   accept: fn(Side, T),
 ) {
-  claim has_gained(counts, old counts, points_in(group.parts), line)
+  claim has_added(counts, old counts, points_in(group.parts), line)
 
   // A group isn't opened if its items are all below the line, all on it or all above it.
   claim if work.opened_groups != old work.opened_groups {
@@ -61,11 +61,11 @@ fn share_out_sites<T: Owned + Copy>(
   edit work: Work,
   accept: fn(Side, T),
 ) {
-  claim has_gained(counts, old counts, item_points(sites), line)
+  claim has_added(counts, old counts, item_points(sites), line)
 
   work.tested_points += sites.size
   for at, site in sites {
-    invariant has_gained(counts, old counts, item_points(sites[..at]), line)
+    invariant has_added(counts, old counts, item_points(sites[..at]), line)
 
     side = line.side(site.point)
     counts.at(side) += site.count
@@ -73,7 +73,7 @@ fn share_out_sites<T: Owned + Copy>(
   }
 }
 
-spec fn has_gained(after: BySide<Int>, before: BySide<Int>, points: [Point], line: Line) -> Bool {
+spec fn has_added(after: BySide<Int>, before: BySide<Int>, points: [Point], line: Line) -> Bool {
   after.below == before.below + points.count(point => line.height(point) < 0)
     and after.on == before.on + points.count(point => line.height(point) == 0)
     and after.above == before.above + points.count(point => line.height(point) > 0)

@@ -166,7 +166,7 @@ proof fn scan_agrees<T: Owned + Copy>(
   require groups.stand_for(items)
 
   spec scale = groups.scale(side, measure)
-  claim gain(groups.tree.plan, query, scale, 1)
+  claim query_scan(groups.tree.plan, query, scale, 1)
     == items.sum(item => if query.side_of(item.point) == side {
       measure.of_one(item.value)
     } else {
@@ -175,13 +175,13 @@ proof fn scan_agrees<T: Owned + Copy>(
 
   loads = groups.loads(measure)
   unfold groups.stand_for(items)
-  unfold gain(groups.tree.plan, query, scale, 1)
+  unfold query_scan(groups.tree.plan, query, scale, 1)
   same_load_anywhere(
     loads,
     items.map(item => load_of_item(item, measure)),
     point => query.side_of(point) == side,
   )
-  prove wanted(groups.tree.plan, query, scale)
+  prove query_weights(groups.tree.plan, query, scale)
     == loads.map(load => if query.side_of(load.point) == side { load.amount } else { 0 })
 }
 
@@ -189,7 +189,7 @@ proof fn scans_agree<T: Owned + Copy>(groups: Groups<T>, items: [Item<T>], query
   require groups.stand_for(items)
 
   claim every side: Side {
-    gain(groups.tree.plan, query, groups.scale(side, :count), 1)
+    query_scan(groups.tree.plan, query, groups.scale(side, :count), 1)
       == items.map(item => item.point).count(point => query.side_of(point) == side)
   } by {
     scan_agrees(groups, items, query, side, :count)
@@ -205,7 +205,8 @@ proof fn sum_is_total<T: Owned + Copy>(
 ) {
   require identical(index.groups, some(groups)), groups.totals.combiner.made_any(total)
   require every value: T {
-    times_in(total, value) == gain(groups.tree.plan, query, groups.scale(side, :times(value)), 1)
+    times_in(total, value)
+      == query_scan(groups.tree.plan, query, groups.scale(side, :times(value)), 1)
   }
 
   spec chosen = items_on(index.given, query, side)
@@ -279,14 +280,15 @@ proof fn selection_agrees<T: Owned + Copy>(
 
   (loads, weights) = (groups.loads(measure), Weights { each: groups.amounts(measure) })
   unfold groups.stand_for(items)
-  prove selected.found.weight(plan.layout, weights.each) == haul(plan, selection, weights, 1)
-  unfold haul(plan, selection, weights, 1)
+  prove selected.found.weight(plan.layout, weights.each)
+    == selection_scan(plan, selection, weights, 1)
+  unfold selection_scan(plan, selection, weights, 1)
   same_load_anywhere(
     loads,
     items.map(item => load_of_item(item, measure)),
     point => selection.holds(point),
   )
-  prove selected_weights(plan, selection, weights)
+  prove selection_weights(plan, selection, weights)
     == loads.map(load => if selection.holds(load.point) { load.amount } else { 0 })
 }
 
@@ -346,24 +348,25 @@ proof fn reaching_agrees<T: Owned + Copy>(
   groups: Groups<T>,
   items: [Item<T>],
   goal: Goal,
-  level: Level,
+  threshold: Threshold,
 ) {
   spec slope = lines.slope_of(goal.line)
 
   require groups.stand_for(items), goal.plan == groups.tree.plan
 
-  claim goal.reaching(1, level) == items.count(item => slope.height(item.point) >= level.score)
+  claim goal.reaching(1, threshold)
+    == items.count(item => slope.height(item.point) >= threshold.score)
 
   (measure, loads) = (Measure<T>.count, groups.loads(Measure<T>.count))
   unfold groups.stand_for(items)
-  unfold goal.reaching(1, level)
+  unfold goal.reaching(1, threshold)
   same_load_anywhere(
     loads,
     items.map(item => load_of_item(item, measure)),
-    point => slope.height(point) >= level.score,
+    point => slope.height(point) >= threshold.score,
   )
-  prove goal.counts_reaching(level)
-    == loads.map(load => if slope.height(load.point) >= level.score { load.amount } else { 0 })
+  prove goal.counts_reaching(threshold)
+    == loads.map(load => if slope.height(load.point) >= threshold.score { load.amount } else { 0 })
 }
 
 proof fn goal_is_cutoff<T: Owned + Copy>(
@@ -379,8 +382,8 @@ proof fn goal_is_cutoff<T: Owned + Copy>(
 
   claim index.is_cutoff(score, line.a, line.b, k)
 
-  reaching_agrees(groups, index.given, goal, level_at(score))
-  reaching_agrees(groups, index.given, goal, level_above(score))
+  reaching_agrees(groups, index.given, goal, threshold_at(score))
+  reaching_agrees(groups, index.given, goal, threshold_above(score))
 }
 
 proof fn cutoff_reaches<T: Owned + Copy>(

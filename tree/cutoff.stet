@@ -57,8 +57,9 @@ fn Search.add(edit self, band: Band, goal: ProofOnly<Goal>) {
   proved require @is_sound(goal) and band.is_sound(goal)
 
   claim @is_sound(goal)
-  claim every level: Level {
-    @reaching(goal, level) == (old self).reaching(goal, level) + band.reaching(goal, level)
+  claim every threshold: Threshold {
+    @reaching(goal, threshold)
+      == (old self).reaching(goal, threshold) + band.reaching(goal, threshold)
   }
 
   @rest.push(band, reaches_higher)
@@ -67,17 +68,17 @@ fn Search.add(edit self, band: Band, goal: ProofOnly<Goal>) {
 
 fn Search.take_highest(edit self, goal: ProofOnly<Goal>) {
   proved require @is_sound(goal) and @has_all(goal)
-  proved require @taken_count < goal.k <= goal.reaching(1, least_level())
+  proved require @taken_count < goal.k <= goal.reaching(1, least_threshold())
 
   claim @is_sound(goal) and @has_all(goal)
 
-  proof bands_reach(@taken.items(), goal, least_level())
-  proof bands_reach(@rest.items(), goal, least_level())
+  proof bands_reach(@taken.items(), goal, least_threshold())
+  proof bands_reach(@rest.items(), goal, least_threshold())
   band = @rest.pop(reaches_higher) else never
   proof {
-    bands_reach(@taken.items(), goal, level_above(band.high.value()))
-    bands_reach(old @rest.items(), goal, level_above(band.high.value()))
-    prove goal.reaching(1, level_above(band.high.value())) < goal.k
+    bands_reach(@taken.items(), goal, threshold_above(band.high.value()))
+    bands_reach(old @rest.items(), goal, threshold_above(band.high.value()))
+    prove goal.reaching(1, threshold_above(band.high.value())) < goal.k
     one_more_band(@rest.items(), band, old @rest.items(), goal)
   }
 
@@ -123,7 +124,7 @@ fn Search.open(edit self, tree: Tree, line: Line, group: Int, goal: ProofOnly<Go
   // A group is opened only if the cutoff leaves it unsettled.
   proved require goal.may_open(group)
 
-  claim @is_sound(goal) and @has_gained(old self, goal, group)
+  claim @is_sound(goal) and @has_added(old self, goal, group)
 
   @work.opened_groups = add_counts(@work.opened_groups, 1)
   if tree.leaf_for(group) is some(leaf) {
@@ -140,16 +141,17 @@ fn Search.open(edit self, tree: Tree, line: Line, group: Int, goal: ProofOnly<Go
 fn Search.add_sites(edit self, tree: Tree, line: Line, group: Int, goal: ProofOnly<Goal>) {
   proved require goal.is_for(tree, line) and @is_sound(goal) and tree.has_leaf(group)
 
-  claim @is_sound(goal) and @has_gained(old self, goal, group)
+  claim @is_sound(goal) and @has_added(old self, goal, group)
 
   spec start = tree.plan.layout.start(group)
   size = tree.extent_of(group).size
   @work.tested_points = add_counts(@work.tested_points, size)
   for site in 0..size {
     invariant @is_sound(goal)
-    invariant every level: Level {
-      @reaching(goal, level)
-        == (old self).reaching(goal, level) + goal.counts_reaching(level)[start..start + site].sum()
+    invariant every threshold: Threshold {
+      @reaching(goal, threshold)
+        == (old self).reaching(goal, threshold)
+          + goal.counts_reaching(threshold)[start..start + site].sum()
     }
 
     @add(site_band(tree, line, group, site, goal), goal)
@@ -160,7 +162,9 @@ fn group_band(tree: Tree, line: Line, group: Int, goal: ProofOnly<Goal>) -> Band
   proved require goal.is_for(tree, line) and goal.has_group(group)
 
   claim result.is_sound(goal) and result.count == tree.plan.counts_in(group).sum()
-  claim every level: Level { result.reaching(goal, level) == goal.reaching(group, level) }
+  claim every threshold: Threshold {
+    result.reaching(goal, threshold) == goal.reaching(group, threshold)
+  }
 
   (low, high) = extremes(tree.hull_of(group).get(), line, proof_only(tree.plan.points_in(group)))
   band = Band { low, high, count: tree.count_of(group), group }
@@ -181,8 +185,8 @@ fn site_band(tree: Tree, line: Line, group: Int, site: Int, goal: ProofOnly<Goal
   proved require goal.is_for(tree, line) and tree.has_leaf(group) and 0 <= site < layout.size(group)
 
   claim result.is_sound(goal)
-  claim every level: Level {
-    result.reaching(goal, level) == goal.counts_reaching(level)[layout.start(group) + site]
+  claim every threshold: Threshold {
+    result.reaching(goal, threshold) == goal.counts_reaching(threshold)[layout.start(group) + site]
   }
 
   leaf = tree.extent_of(group).leaf

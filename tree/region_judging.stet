@@ -154,8 +154,8 @@ pub inline fn weigh_halves(
   (first_sides, second_sides) = (fork.sketches[0].edges(), fork.sketches[1].edges())
   var first = Evidence {}, second = Evidence {}
   for at, edge in edges {
-    one = half_contact(tree, query, parent, 0, edge, first_sides)
-    other = half_contact(tree, query, parent, 1, edge, second_sides)
+    one = estimate_edge(tree, query, parent, 0, edge, first_sides)
+    other = estimate_edge(tree, query, parent, 1, edge, second_sides)
     first.add(
       edge,
       one,
@@ -176,16 +176,16 @@ pub inline fn weigh_halves(
 }
 
 // How an edge lies against a hull. If it's neither missed nor met, it's too close to call.
-data Contact { is_missed: Bool, is_met: Bool, corners_outside: u64 }
+data EdgeEstimate { is_missed: Bool, is_met: Bool, corners_outside: u64 }
 
-inline fn half_contact(
+inline fn estimate_edge(
   tree: Tree,
   query: Query,
   parent: Int,
   half: Int,
   edge: Int,
   outline: Edges,
-) -> Contact {
+) -> EdgeEstimate {
   proved require 0 <= parent < tree.forks.size
     and 0 <= half < 2
     and 0 <= edge < query.lines.size
@@ -199,7 +199,7 @@ inline fn half_contact(
     outline.reach(tree.forks[parent].frame.segment(query.corners[edge], query.corners[edge + 1]))
   proof reach_is_for_edge(query, tree.forks[parent].sketches[half], tree.forks[parent].frame, edge)
   proof if margins_hold() { reach_is_right(tree, query, 2 * parent + half, edge) }
-  Contact {
+  EdgeEstimate {
     is_missed: sides.is_above() | sides.is_below() | (sides.is_crossed() & reach.is_missed),
     is_met: sides.is_crossed() & reach.is_met,
     corners_outside: sides.below,
@@ -209,21 +209,21 @@ inline fn half_contact(
 inline fn Evidence.add(
   edit self,
   edge: Int,
-  contact: Contact,
+  estimate: EdgeEstimate,
   edit kept_edges: [Int],
   trial: ProofOnly<Trial>,
   query: Query,
 ) {
   proved require @is_about(trial.points, query, trial.edges, kept_edges)
     and trial.edges.size < kept_edges.size
-  proved require 0 <= edge < query.lines.size and contact.is_right(trial.points, query, edge)
+  proved require 0 <= edge < query.lines.size and estimate.is_right(trial.points, query, edge)
 
   claim @is_about(trial.points, query, trial.edges + [edge], kept_edges)
 
   kept_edges[@kept] = edge
-  @kept += Int(not contact.is_missed)
-  @is_met |= contact.is_met
-  @corners_outside |= contact.corners_outside
+  @kept += Int(not estimate.is_missed)
+  @is_met |= estimate.is_met
+  @corners_outside |= estimate.corners_outside
 }
 
 // What the evidence shows, given the edges that it kept. It's none if that's too close to call.

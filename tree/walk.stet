@@ -69,7 +69,7 @@ pub fn Walk.new(tree: Tree, query: Query) -> Walk {
   claim result.is_sound(tree, query)
   claim every scale: Scale {
     if scale.applies(tree.plan, query) {
-      result.mass(tree.plan, query, scale) == gain(tree.plan, query, scale, 1)
+      result.mass(tree.plan, query, scale) == query_scan(tree.plan, query, scale, 1)
     }
   }
 
@@ -82,7 +82,7 @@ pub fn Walk.new(tree: Tree, query: Query) -> Walk {
     // What's been found and what's waiting always add up to what's in the root.
     invariant every scale: Scale {
       if scale.applies(tree.plan, query) {
-        walk.mass(tree.plan, query, scale) == gain(tree.plan, query, scale, 1)
+        walk.mass(tree.plan, query, scale) == query_scan(tree.plan, query, scale, 1)
       }
     }
 
@@ -150,7 +150,7 @@ pub fn Walk.finish(edit self, tree: Tree, query: Query) {
   spare.visits.reserve(reserved_groups)
   @reserve()
   while @next.depth < tree.depth {
-    invariant @is_sound(tree, query) and @has_gained(old self, tree.plan, query, [])
+    invariant @is_sound(tree, query) and @has_taken(old self, tree.plan, query, [])
 
     @descend(tree, query, edit spare)
   }
@@ -179,7 +179,7 @@ pub fn Walk.work(self) -> Work {
 fn Walk.start(edit self, tree: Tree, query: Query) {
   proved require self == Walk {}
 
-  claim @is_sound(tree, query) and @has_gained(old self, tree.plan, query, [1])
+  claim @is_sound(tree, query) and @has_taken(old self, tree.plan, query, [1])
   claim every scale: Scale { (old self).mass(tree.plan, query, scale) == 0 }
   claim not margins_hold() or query.cuts(tree.plan.points) or @is_idle()
 
@@ -201,7 +201,7 @@ fn Walk.start(edit self, tree: Tree, query: Query) {
 inline fn Walk.descend(edit self, tree: Tree, query: Query, edit level: Level) {
   proved require @is_sound(tree, query) and @next.depth < tree.depth
 
-  claim @is_sound(tree, query) and @has_gained(old self, tree.plan, query, [])
+  claim @is_sound(tree, query) and @has_taken(old self, tree.plan, query, [])
   claim @next.depth == old @next.depth + 1
 
   @opened_groups = add_counts(@opened_groups, @next.size())
@@ -238,7 +238,7 @@ simd fn Walk.open_visits(edit self, tree: Tree, query: Query, visits: [Visit]) {
   claim every scale: Scale {
     if scale.applies(tree.plan, query) {
       @mass(tree.plan, query, scale)
-        == (old self).mass(tree.plan, query, scale) + gains(visits, tree.plan, query, scale)
+        == (old self).mass(tree.plan, query, scale) + visits_scan(visits, tree.plan, query, scale)
     }
   }
 
@@ -248,7 +248,7 @@ simd fn Walk.open_visits(edit self, tree: Tree, query: Query, visits: [Visit]) {
       if scale.applies(tree.plan, query) {
         @mass(tree.plan, query, scale)
           == (old self).mass(tree.plan, query, scale)
-            + gains(visits[..start], tree.plan, query, scale)
+            + visits_scan(visits[..start], tree.plan, query, scale)
       }
     }
 
@@ -267,7 +267,7 @@ inline fn Walk.open_batch(edit self, tree: Tree, query: Query, batch: [Visit]) {
   claim every scale: Scale {
     if scale.applies(tree.plan, query) {
       @mass(tree.plan, query, scale)
-        == (old self).mass(tree.plan, query, scale) + gains(batch, tree.plan, query, scale)
+        == (old self).mass(tree.plan, query, scale) + visits_scan(batch, tree.plan, query, scale)
     }
   }
 
@@ -293,7 +293,7 @@ inline fn Walk.queue_halves(edit self, tree: Tree, query: Query, batch: [Visit],
   claim @is_sound(tree, query) and @next.depth == old @next.depth
   claim every scale: Scale {
     @mass(tree.plan, query, scale)
-      == (old self).mass(tree.plan, query, scale) + gains(chosen, tree.plan, query, scale)
+      == (old self).mass(tree.plan, query, scale) + visits_scan(chosen, tree.plan, query, scale)
   }
 
   add_visits(edit @next.visits, tree, batch, halves)
@@ -317,12 +317,12 @@ inline fn Walk.settle_halves(
   claim every scale: Scale {
     if scale.applies(tree.plan, query) {
       @mass(tree.plan, query, scale)
-        == (old self).mass(tree.plan, query, scale) + gains(chosen, tree.plan, query, scale)
+        == (old self).mass(tree.plan, query, scale) + visits_scan(chosen, tree.plan, query, scale)
     }
   }
 
   proof levels_nest(@next.depth, tree.depth)
-  proof whole_groups_gain(chosen, tree.plan, query, side)
+  proof scan_of_whole_groups(chosen, tree.plan, query, side)
   match side {
     :below if not query.is_split =>
       @rejected_groups = add_counts(@rejected_groups, halves.count_ones())
@@ -346,7 +346,7 @@ fn Walk.judge_unsure(edit self, tree: Tree, query: Query, batch: [Visit], unsure
   claim every scale: Scale {
     if scale.applies(tree.plan, query) {
       @mass(tree.plan, query, scale)
-        == (old self).mass(tree.plan, query, scale) + gains(chosen, tree.plan, query, scale)
+        == (old self).mass(tree.plan, query, scale) + visits_scan(chosen, tree.plan, query, scale)
     }
   }
 
@@ -357,7 +357,8 @@ fn Walk.judge_unsure(edit self, tree: Tree, query: Query, batch: [Visit], unsure
     invariant every scale: Scale {
       if scale.applies(tree.plan, query) {
         @mass(tree.plan, query, scale)
-          == (old self).mass(tree.plan, query, scale) + gains(halves[..at], tree.plan, query, scale)
+          == (old self).mass(tree.plan, query, scale)
+            + visits_scan(halves[..at], tree.plan, query, scale)
       }
     }
 
@@ -423,7 +424,7 @@ simd fn Walk.open_tangles(edit self, tree: Tree, query: Query, level: Level) {
     if scale.applies(tree.plan, query) {
       @mass(tree.plan, query, scale)
         == (old self).mass(tree.plan, query, scale)
-          + tangle_gains(level.tangles, tree.plan, query, scale)
+          + tangles_scan(level.tangles, tree.plan, query, scale)
     }
   }
 
@@ -453,10 +454,10 @@ inline fn Walk.open_tangle(
     and second_kept.size >= edges.size
 
   claim @is_sound(tree, query) and @next.depth == old @next.depth
-  claim @has_gained(old self, tree.plan, query, [group])
+  claim @has_taken(old self, tree.plan, query, [group])
 
   proof halves_are_due(tree.plan, query, group, edges)
-  proof halves_gain(tree.plan, query, group)
+  proof scan_of_halves(tree.plan, query, group)
   (first, second) = weigh_halves(tree, query, group, edges, edit first_kept, edit second_kept)
   @judge(tree, query, 2 * group, edges, first, first_kept)
   @judge(tree, query, 2 * group + 1, edges, second, second_kept)
@@ -478,7 +479,7 @@ inline fn Walk.judge(
   claim @is_sound(tree, query)
     and @next.depth == old @next.depth
     and @opened_groups == old @opened_groups
-  claim @has_gained(old self, tree.plan, query, [group])
+  claim @has_taken(old self, tree.plan, query, [group])
 
   proof evidence_judges(tree.plan, query, group, edges, found, kept)
   match found.verdict(kept) {
@@ -496,7 +497,7 @@ fn Walk.judge_exactly(edit self, tree: Tree, query: Query, group: Int, edges: [I
   claim @is_sound(tree, query)
     and @next.depth == old @next.depth
     and @opened_groups == old @opened_groups
-  claim @has_gained(old self, tree.plan, query, [group])
+  claim @has_taken(old self, tree.plan, query, [group])
 
   tree.prefetch_hull(group)
   @record(tree, query, group, judge_exactly(tree, query, group, edges))
@@ -515,7 +516,7 @@ inline fn Walk.record(
   claim @is_sound(tree, query)
     and @next.depth == old @next.depth
     and @opened_groups == old @opened_groups
-  claim @has_gained(old self, tree.plan, query, [group])
+  claim @has_taken(old self, tree.plan, query, [group])
 
   match verdict {
     :whole(side) => @settle(tree, query, group, side)
@@ -529,7 +530,7 @@ inline fn Walk.queue(edit self, tree: Tree, query: Query, group: Int, edges: [In
   claim @is_sound(tree, query)
     and @next.depth == old @next.depth
     and @opened_groups == old @opened_groups
-  claim @has_gained(old self, tree.plan, query, [group])
+  claim @has_taken(old self, tree.plan, query, [group])
 
   tree.prefetch(group)
   if edges is [edge] {
@@ -551,10 +552,10 @@ inline fn Walk.settle(edit self, tree: Tree, query: Query, group: Int, side: Sid
   claim @is_sound(tree, query)
     and @next.depth == old @next.depth
     and @opened_groups == old @opened_groups
-  claim @has_gained(old self, tree.plan, query, [group])
+  claim @has_taken(old self, tree.plan, query, [group])
 
   proof levels_nest(@next.depth, tree.depth)
-  proof whole_group_gains(tree.plan, query, group, side)
+  proof scan_of_whole_group(tree.plan, query, group, side)
   match side {
     :below => if query.is_split { @below.groups.push(group) } else { @rejected_groups += 1 }
     :on => @on.groups.push(group)
@@ -582,7 +583,7 @@ simd fn Walk.scan(edit self, tree: Tree, query: Query, level: Level) {
       if scale.applies(tree.plan, query) {
         @mass(tree.plan, query, scale)
           == (old self).mass(tree.plan, query, scale)
-            + tangle_gains(level.tangles[..at], tree.plan, query, scale)
+            + tangles_scan(level.tangles[..at], tree.plan, query, scale)
       }
     }
 
@@ -604,11 +605,11 @@ inline fn Walk.scan_leaf(edit self, tree: Tree, query: Query, group: Int, edges:
 
   claim @is_sound(tree, query)
     and @next == old @next
-    and @has_gained(old self, tree.plan, query, [group])
+    and @has_taken(old self, tree.plan, query, [group])
 
   Extent { leaf, start, size } = tree.extent_of(group)
   if size == 0 {
-    proof empty_group_gains(tree.plan, query, group)
+    proof scan_of_empty_group(tree.plan, query, group)
     return
   }
 
@@ -620,7 +621,7 @@ inline fn Walk.scan_leaf(edit self, tree: Tree, query: Query, group: Int, edges:
   above_share = Share { leaf, start, sites: above, others: all & ~above }
   on_share = Share { leaf, start, sites: on, others: all & ~on }
   below_share = Share { leaf, start, sites: all & ~(above | on), others: above | on }
-  proof shares_gain(tree.plan, query, group, edges, all, [below_share, on_share, above_share])
+  proof scan_of_shares(tree.plan, query, group, edges, all, [below_share, on_share, above_share])
   @add_shares(tree, query, below_share, on_share, above_share)
 }
 

@@ -80,7 +80,7 @@ proof fn one_edge_judges(plan: Plan, query: Query, visit: Visit, sides: Sides) {
 // A hull's points, and the edges that it has been tested against.
 spec data Trial { points: [Point], edges: [Int] }
 
-spec fn Contact.is_right(self, points: [Point], query: Query, edge: Int) -> Bool {
+spec fn EdgeEstimate.is_right(self, points: [Point], query: Query, edge: Int) -> Bool {
   region = query.region
   not margins_hold()
     or ((not @is_missed or is_idle(region, edge, points))

@@ -6,7 +6,7 @@ part of selecting
 pub spec data Weights { each: [Int] }
 
 // The weight of each site that's selected, and 0 for the others.
-pub spec fn selected_weights(plan: Plan, selection: Selection, weights: Weights) -> [Int] {
+pub spec fn selection_weights(plan: Plan, selection: Selection, weights: Weights) -> [Int] {
   opaque
 
   claim result.size == plan.layout.site_count
@@ -20,10 +20,11 @@ pub spec fn selected_weights(plan: Plan, selection: Selection, weights: Weights)
 }
 
 // What a full scan of a group would find.
-pub spec fn haul(plan: Plan, selection: Selection, weights: Weights, group: Int) -> Int {
+pub spec fn selection_scan(plan: Plan, selection: Selection, weights: Weights, group: Int) -> Int {
   opaque
 
-  selected_weights(plan, selection, weights)[plan.layout.start(group)..plan.layout.end(group)].sum()
+  selection_weights(plan, selection, weights)[plan.layout.start(group)..plan.layout.end(group)]
+    .sum()
 }
 
 pub spec fn Selected.is_sound(self, plan: Plan) -> Bool {
@@ -41,7 +42,8 @@ pub spec fn Selected.has_taken(
   every weights: Weights {
     if margins_hold() and weights.each.size == plan.layout.site_count {
       @found.weight(plan.layout, weights.each)
-        == before.found.weight(plan.layout, weights.each) + haul(plan, selection, weights, group)
+        == before.found.weight(plan.layout, weights.each)
+          + selection_scan(plan, selection, weights, group)
     }
   }
 }
@@ -51,7 +53,8 @@ proof fn leaf_is_taken(plan: Plan, group: Int, leaf: Int, selection: Selection) 
     plan.layout.end(leaf) == plan.layout.end(group)
 
   claim every weights: Weights {
-    haul(plan, selection, weights, leaf) == haul(plan, selection, weights, group)
+    selection_scan(plan, selection, weights, leaf)
+      == selection_scan(plan, selection, weights, group)
   }
 }
 
@@ -64,8 +67,9 @@ proof fn halves_are_taken(tree: Tree, group: Int, outlook: Outlook, selection: S
   claim outlook.stands_for(selection, plan.around(first))
     and outlook.stands_for(selection, plan.around(second))
   claim every weights: Weights {
-    haul(plan, selection, weights, group)
-      == haul(plan, selection, weights, first) + haul(plan, selection, weights, second)
+    selection_scan(plan, selection, weights, group)
+      == selection_scan(plan, selection, weights, first)
+        + selection_scan(plan, selection, weights, second)
   }
 
   outlook_stands_for_part(outlook, selection, plan.around(group), plan.around(first))
@@ -77,11 +81,11 @@ proof fn whole_group_is_taken(plan: Plan, selection: Selection, group: Int, is_s
 
   claim every weights: Weights {
     if weights.each.size == plan.layout.site_count {
-      haul(plan, selection, weights, group)
+      selection_scan(plan, selection, weights, group)
         == if is_selected { group_weight(plan.layout, weights.each, group) } else { 0 }
     }
   } by {
-    unfold haul(plan, selection, weights, group)
+    unfold selection_scan(plan, selection, weights, group)
     unfold group_weight(plan.layout, weights.each, group)
   }
 }
@@ -94,14 +98,15 @@ proof fn share_is_taken(plan: Plan, selection: Selection, share: Share) {
 
   claim every weights: Weights {
     if weights.each.size == plan.layout.site_count {
-      haul(plan, selection, weights, group) == share_weight(plan.layout, weights.each, share)
+      selection_scan(plan, selection, weights, group)
+        == share_weight(plan.layout, weights.each, share)
     }
   } by {
     (start, end) = (plan.layout.start(group), plan.layout.end(group))
     masked_sum(
       share.sites,
       weights.each[start..end],
-      selected_weights(plan, selection, weights)[start..end],
+      selection_weights(plan, selection, weights)[start..end],
     )
   }
 }

@@ -12,7 +12,7 @@ pub spec fn Scale.applies(self, plan: Plan, query: Query) -> Bool {
 }
 
 // The weight of each site that's on the scale's side, and 0 for the others.
-pub spec fn wanted(plan: Plan, query: Query, scale: Scale) -> [Int] {
+pub spec fn query_weights(plan: Plan, query: Query, scale: Scale) -> [Int] {
   opaque
 
   claim result.size == plan.layout.site_count
@@ -34,22 +34,22 @@ pub spec fn wanted(plan: Plan, query: Query, scale: Scale) -> [Int] {
 }
 
 // What a full scan of a group would find.
-pub spec fn gain(plan: Plan, query: Query, scale: Scale, group: Int) -> Int {
+pub spec fn query_scan(plan: Plan, query: Query, scale: Scale, group: Int) -> Int {
   opaque
 
-  wanted(plan, query, scale)[plan.layout.start(group)..plan.layout.end(group)].sum()
+  query_weights(plan, query, scale)[plan.layout.start(group)..plan.layout.end(group)].sum()
 }
 
-spec fn gains(visits: [Visit], plan: Plan, query: Query, scale: Scale) -> Int {
-  visits.sum(visit => gain(plan, query, scale, visit.group))
+spec fn visits_scan(visits: [Visit], plan: Plan, query: Query, scale: Scale) -> Int {
+  visits.sum(visit => query_scan(plan, query, scale, visit.group))
 }
 
-spec fn tangle_gains(tangles: [Tangle], plan: Plan, query: Query, scale: Scale) -> Int {
-  tangles.sum(tangle => gain(plan, query, scale, tangle.group))
+spec fn tangles_scan(tangles: [Tangle], plan: Plan, query: Query, scale: Scale) -> Int {
+  tangles.sum(tangle => query_scan(plan, query, scale, tangle.group))
 }
 
 spec fn Level.mass(self, plan: Plan, query: Query, scale: Scale) -> Int {
-  gains(@visits, plan, query, scale) + tangle_gains(@tangles, plan, query, scale)
+  visits_scan(@visits, plan, query, scale) + tangles_scan(@tangles, plan, query, scale)
 }
 
 // What it has found so far.
@@ -67,12 +67,12 @@ pub spec fn Walk.mass(self, plan: Plan, query: Query, scale: Scale) -> Int {
   @weight(plan, scale) + @next.mass(plan, query, scale)
 }
 
-spec fn Walk.has_gained(self, before: Walk, plan: Plan, query: Query, groups: [Int]) -> Bool {
+spec fn Walk.has_taken(self, before: Walk, plan: Plan, query: Query, groups: [Int]) -> Bool {
   every scale: Scale {
     if scale.applies(plan, query) {
       @mass(plan, query, scale)
         == before.mass(plan, query, scale)
-          + if groups.size > 0 { gain(plan, query, scale, groups[0]) } else { 0 }
+          + if groups.size > 0 { query_scan(plan, query, scale, groups[0]) } else { 0 }
     }
   }
 }
@@ -172,8 +172,8 @@ proof fn all_are_dealt<T: Exact>(groups: [T], amount: fn(T) -> Int) {
 pub spec fn Walk.part_mass(self, number: Int, plan: Plan, query: Query, scale: Scale) -> Int {
   opaque
 
-  gains(dealt(@next.visits, part_count - 1 - number), plan, query, scale)
-    + tangle_gains(dealt(@next.tangles, number), plan, query, scale)
+  visits_scan(dealt(@next.visits, part_count - 1 - number), plan, query, scale)
+    + tangles_scan(dealt(@next.tangles, number), plan, query, scale)
     + if number == 0 { @weight(plan, scale) } else { 0 }
 }
 
@@ -185,40 +185,40 @@ pub proof fn parts_make_whole(walk: Walk, plan: Plan, query: Query) {
         + walk.part_mass(2, plan, query, scale)
         + walk.part_mass(3, plan, query, scale)
   } by {
-    all_are_dealt(walk.next.visits, visit => gain(plan, query, scale, visit.group))
-    all_are_dealt(walk.next.tangles, tangle => gain(plan, query, scale, tangle.group))
+    all_are_dealt(walk.next.visits, visit => query_scan(plan, query, scale, visit.group))
+    all_are_dealt(walk.next.tangles, tangle => query_scan(plan, query, scale, tangle.group))
   }
 }
 
 // Groups.
 
-proof fn halves_gain(plan: Plan, query: Query, group: Int) {
+proof fn scan_of_halves(plan: Plan, query: Query, group: Int) {
   require group >= 1
 
   claim every scale: Scale {
-    gain(plan, query, scale, group)
-      == gain(plan, query, scale, 2 * group) + gain(plan, query, scale, 2 * group + 1)
+    query_scan(plan, query, scale, group)
+      == query_scan(plan, query, scale, 2 * group) + query_scan(plan, query, scale, 2 * group + 1)
   }
 }
 
-proof fn empty_group_gains(plan: Plan, query: Query, group: Int) {
+proof fn scan_of_empty_group(plan: Plan, query: Query, group: Int) {
   require plan.layout.size(group) == 0
 
-  claim every scale: Scale { gain(plan, query, scale, group) == 0 }
+  claim every scale: Scale { query_scan(plan, query, scale, group) == 0 }
 }
 
-proof fn whole_group_gains(plan: Plan, query: Query, group: Int, side: Side) {
+proof fn scan_of_whole_group(plan: Plan, query: Query, group: Int, side: Side) {
   require is_whole(plan, query, group, side)
 
   claim not margins_hold() or plan.layout.size(group) > 0 or (side is :below and not query.is_split)
   claim every scale: Scale {
     if scale.applies(plan, query) {
-      gain(plan, query, scale, group)
+      query_scan(plan, query, scale, group)
         == if scale.side == side { group_weight(plan.layout, scale.weights, group) } else { 0 }
     }
   } by {
     (start, end) = (plan.layout.start(group), plan.layout.end(group))
-    unfold gain(plan, query, scale, group)
+    unfold query_scan(plan, query, scale, group)
     unfold group_weight(plan.layout, scale.weights, group)
     if scale.applies(plan, query) {
       prove every site in start..end { query.side_of(plan.points[site]) == side } by {
@@ -230,7 +230,7 @@ proof fn whole_group_gains(plan: Plan, query: Query, group: Int, side: Side) {
 
 spec fn groups_of(visits: [Visit]) -> [Int] { visits.map(visit => Int(visit.group)) }
 
-proof fn whole_groups_gain(visits: [Visit], plan: Plan, query: Query, side: Side) {
+proof fn scan_of_whole_groups(visits: [Visit], plan: Plan, query: Query, side: Side) {
   require every visit in visits { is_whole(plan, query, visit.group, side) }
 
   claim not margins_hold()
@@ -238,7 +238,7 @@ proof fn whole_groups_gain(visits: [Visit], plan: Plan, query: Query, side: Side
     or every visit in visits { plan.layout.size(visit.group) > 0 }
   claim every scale: Scale {
     if scale.applies(plan, query) {
-      gains(visits, plan, query, scale)
+      visits_scan(visits, plan, query, scale)
         == if scale.side == side {
           groups_of(visits).sum(group => group_weight(plan.layout, scale.weights, group))
         } else {
@@ -248,8 +248,8 @@ proof fn whole_groups_gain(visits: [Visit], plan: Plan, query: Query, side: Side
   }
 
   if visits.last() is some(last) {
-    whole_groups_gain(visits[..visits.size - 1], plan, query, side)
-    whole_group_gains(plan, query, last.group, side)
+    scan_of_whole_groups(visits[..visits.size - 1], plan, query, side)
+    scan_of_whole_group(plan, query, last.group, side)
   }
 }
 
@@ -315,39 +315,39 @@ spec fn is_shared_out(found: Verdicts, size: Int) -> Bool {
   }
 }
 
-spec fn verdict_gains(
+spec fn verdicts_scan(
   halves: [Visit],
   found: Verdicts,
   plan: Plan,
   query: Query,
   scale: Scale,
 ) -> Int {
-  gains(picked(halves, found.above), plan, query, scale)
-    + gains(picked(halves, found.below), plan, query, scale)
-    + gains(picked(halves, found.crossed), plan, query, scale)
-    + gains(picked(halves, found.unsure), plan, query, scale)
+  visits_scan(picked(halves, found.above), plan, query, scale)
+    + visits_scan(picked(halves, found.below), plan, query, scale)
+    + visits_scan(picked(halves, found.crossed), plan, query, scale)
+    + visits_scan(picked(halves, found.unsure), plan, query, scale)
 }
 
 proof fn all_are_picked(halves: [Visit], found: Verdicts, plan: Plan, query: Query, scale: Scale) {
   require is_shared_out(found, halves.size)
 
-  claim gains(halves, plan, query, scale) == verdict_gains(halves, found, plan, query, scale)
+  claim visits_scan(halves, plan, query, scale) == verdicts_scan(halves, found, plan, query, scale)
 
   if halves.size > 0 {
     all_are_picked(halves[..halves.size - 1], found, plan, query, scale)
   }
 }
 
-proof fn batch_gains(batch: [Visit], size: Int, plan: Plan, query: Query, scale: Scale) {
+proof fn scan_of_batch(batch: [Visit], size: Int, plan: Plan, query: Query, scale: Scale) {
   require 0 <= size <= batch.size, every visit in batch { 1 <= visit.group < 1 << 48 }
 
-  claim gains(halves_of(batch)[..2 * size], plan, query, scale)
-    == gains(batch[..size], plan, query, scale)
+  claim visits_scan(halves_of(batch)[..2 * size], plan, query, scale)
+    == visits_scan(batch[..size], plan, query, scale)
   decreases size
 
   if size > 0 {
-    batch_gains(batch, size - 1, plan, query, scale)
-    halves_gain(plan, query, batch[size - 1].group)
+    scan_of_batch(batch, size - 1, plan, query, scale)
+    scan_of_halves(plan, query, batch[size - 1].group)
   }
 }
 
@@ -364,9 +364,10 @@ proof fn verdicts_share_out(batch: [Visit], found: Verdicts, depth: Int, tree: T
   }
 
   claim every scale: Scale {
-    gains(batch, tree.plan, query, scale) == verdict_gains(halves, found, tree.plan, query, scale)
+    visits_scan(batch, tree.plan, query, scale)
+      == verdicts_scan(halves, found, tree.plan, query, scale)
   } by {
-    batch_gains(batch, batch.size, tree.plan, query, scale)
+    scan_of_batch(batch, batch.size, tree.plan, query, scale)
     all_are_picked(halves, found, tree.plan, query, scale)
   }
 }
@@ -387,7 +388,7 @@ proof fn empty_share_weighs_nothing(layout: Layout, share: Share) {
   claim every scale: Scale { share_weight(layout, scale.weights, share) == 0 }
 }
 
-proof fn share_gains(plan: Plan, query: Query, scale: Scale, share: Share) {
+proof fn scan_of_share(plan: Plan, query: Query, scale: Scale, share: Share) {
   spec group = plan.layout.first_leaf() + share.leaf
   spec points = plan.points_in(group)
 
@@ -396,13 +397,13 @@ proof fn share_gains(plan: Plan, query: Query, scale: Scale, share: Share) {
     has_bit(share.sites, k) == (query.side_of(points[k]) == scale.side)
   }
 
-  claim gain(plan, query, scale, group) == share_weight(plan.layout, scale.weights, share)
+  claim query_scan(plan, query, scale, group) == share_weight(plan.layout, scale.weights, share)
 
   (start, end) = (plan.layout.start(group), plan.layout.end(group))
-  masked_sum(share.sites, scale.weights[start..end], wanted(plan, query, scale)[start..end])
+  masked_sum(share.sites, scale.weights[start..end], query_weights(plan, query, scale)[start..end])
 }
 
-proof fn shares_gain(
+proof fn scan_of_shares(
   plan: Plan,
   query: Query,
   group: Int,
@@ -435,7 +436,7 @@ proof fn shares_gain(
     and is_share(shares[2], plan.layout)
   claim every scale: Scale {
     if scale.applies(plan, query) {
-      gain(plan, query, scale, group) == share_weight(
+      query_scan(plan, query, scale, group) == share_weight(
         plan.layout,
         scale.weights,
         for_side(scale.side, shares[0], shares[1], shares[2]),
@@ -443,7 +444,7 @@ proof fn shares_gain(
     }
   } by {
     if scale.applies(plan, query) {
-      share_gains(plan, query, scale, for_side(scale.side, shares[0], shares[1], shares[2]))
+      scan_of_share(plan, query, scale, for_side(scale.side, shares[0], shares[1], shares[2]))
     }
   }
 
