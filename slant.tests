@@ -194,13 +194,13 @@ test "sites that are numbered by Ints, as over 2^31 items are, give the same ans
   var points = List.filled_by(each(1, 5, 700), _ => random_point(plot, edit rng))
   points.append(rng.sample(points, points.size / 5))
   (wide, narrow) = (numbered(points, usual_leaf_size, 0), numbered(points, usual_leaf_size))
-  lasso = List.filled_by(20, _ => random_point(plot, edit rng))
-  region = Region.hull_of(lasso, :closed)
+  corners = List.filled_by(20, _ => random_point(plot, edit rng))
+  region = Region.hull_of(corners, :closed)
   answer = wide.total(region)
   expect_scan(points, answer.count, answer.total, point => region.has(point))
   expect answer == narrow.total(region) and wide.size() == points.size
 
-  line = Line.through(points[0], lasso[0])
+  line = Line.through(points[0], corners[0])
   expect wide.split(line) == narrow.split(line)
 }
 
@@ -302,8 +302,8 @@ fn expect_matches_model(layout: Plot, size: Size, leaf_size: LeafSize, edit rng:
 
   // The last polygon has a corner that's far from the points.
   far = Point(Int.wrap(rng.next()) >> rng.below(32), Int.wrap(rng.next()) >> rng.below(32))
-  for lasso in [rng.sample(points, 3), rng.sample(points, 12), [p, q, far].list()] {
-    sides = hull_sides(lasso).map(((from, to)) => (from, to, Border.all[rng.below(2)]))
+  for corners in [rng.sample(points, 3), rng.sample(points, 12), [p, q, far].list()] {
+    sides = hull_sides(corners).map(((from, to)) => (from, to, Border.all[rng.below(2)]))
     if sides.size < 3 { continue }
     region = Region.polygon_with_borders(sides.map(side => (side.0, side.2)))
     bounds = sides.map(side => left_of(side.0, side.1, side.2))

@@ -6,7 +6,7 @@ import random
 import slant { Index, Item, Line, Point, Region }
 
 type Layout = square | cloud | sliver | parabola | grid | full_range
-type Shape = half_plane | triangle | lasso
+type Kind = half_plane | triangle | hull
 
 const query_count = 200
 const scan_count = 5
@@ -30,21 +30,21 @@ fn bell(edit rng: random.Rng) -> Int {
 }
 
 // Regions go through the data's own points, so that their borders run where the points are.
-fn random_region(shape: Shape, items: [Item<Int>], edit rng: random.Rng) -> Region {
+fn random_region(kind: Kind, items: [Item<Int>], edit rng: random.Rng) -> Region {
   loop {
     points = rng.sample(items, 50).map(item => item.point)
-    return match shape {
+    return match kind {
       :half_plane => Region.above(Line.through(points[0], points[1]), :closed)
       :triangle => Region.triangle(points[0], points[1], points[2], :open)
-      :lasso => Region.hull_of(points, :closed)
+      :hull => Region.hull_of(points, :closed)
     } catch _ {
       continue
     }  // The points were in line, so draw others.
   }
 }
 
-fn time_queries(shape: Shape, index: Index<Int>, items: [Item<Int>], edit rng: random.Rng) {
-  regions = List.filled_by(query_count, _ => random_region(shape, items, edit rng))
+fn time_queries(kind: Kind, index: Index<Int>, items: [Item<Int>], edit rng: random.Rng) {
+  regions = List.filled_by(query_count, _ => random_region(kind, items, edit rng))
   start = Clock.monotonic()
   answers = regions.map(region => index.total(region))
   queried = Clock.monotonic()
@@ -57,7 +57,7 @@ fn time_queries(shape: Shape, index: Index<Int>, items: [Item<Int>], edit rng: r
   opened = answers.sum(answer => answer.work.opened_groups) / query_count
   tested = answers.sum(answer => answer.work.tested_points) / query_count
   timing = "{(queried - start) / query_count} (a scan takes {scan_time})"
-  Console.print("  {shape.name}: {timing}, {opened} groups opened, {tested} points tested")
+  Console.print("  {kind.name}: {timing}, {opened} groups opened, {tested} points tested")
 }
 
 fn requested_size() -> Int? {
@@ -76,7 +76,7 @@ fn main() -> u8 {
     start = Clock.monotonic()
     index = Index<Int>.new(items, add)
     Console.print("{layout.name}: built in {Clock.monotonic() - start}")
-    for shape in Shape.all { time_queries(shape, index, items, edit rng) }
+    for kind in Kind.all { time_queries(kind, index, items, edit rng) }
   }
 
   0

@@ -7,12 +7,12 @@ import random
 
 import slant { Border, Index, Item, Line, Point, Region, Work }
 
-table Shape  | queries: Int {
+table Kind   | queries: Int {
   half_plane | 8000
   split      | 2000
   triangle   | 4000
   polygon    | 4000
-  lasso      | 2000
+  hull       | 2000
 }
 
 // An ellipse, whose long axis is turned by `tilt` radians.
@@ -66,12 +66,12 @@ fn outline(size: Size, wobble: F64, edit rng: random.Rng) -> List<Point> {
   })
 }
 
-fn points_for(shape: Shape, edit rng: random.Rng) -> List<Point> {
-  match shape {
+fn points_for(kind: Kind, edit rng: random.Rng) -> List<Point> {
+  match kind {
     :half_plane | :split => List.filled_by(2, _ => cluster_point(edit rng))
     :triangle => List.filled_by(3, _ => cluster_point(edit rng))
     :polygon => outline(rng.between(4, 12), 0.0, edit rng)
-    :lasso => outline(rng.between(50, 500), 0.01, edit rng)
+    :hull => outline(rng.between(50, 500), 0.01, edit rng)
   }
 }
 
@@ -89,13 +89,13 @@ fn Checksums.add_work(edit self, work: Work) {
   @tested += work.tested_points
 }
 
-fn ask(index: Index<Int>, shape: Shape, points: [Point], number: Int, edit sums: Checksums) {
+fn ask(index: Index<Int>, kind: Kind, points: [Point], number: Int, edit sums: Checksums) {
   border: Border = if number / 2 % 2 == 0 { :open } else { :closed }
-  region = match shape {
+  region = match kind {
     :half_plane => Region.above(Line.through(points[0], points[1]), border)
     :triangle => Region.triangle(points[0], points[1], points[2], border)
     :polygon => Region.polygon(points, border)
-    :lasso => Region.hull_of(points, border)
+    :hull => Region.hull_of(points, border)
     :split => {
       sides = index.split(Line.through(points[0], points[1]))
       for side in [sides.below, sides.on, sides.above] { sums.add_answer(side.count, side.total) }
@@ -132,15 +132,15 @@ fn main() -> u8 {
   var whole = Clock.monotonic() - start
   Log.line("build: {whole}")
 
-  for shape in Shape.all {
-    inputs = List.filled_by(shape.queries, _ => points_for(shape, edit rng))
+  for kind in Kind.all {
+    inputs = List.filled_by(kind.queries, _ => points_for(kind, edit rng))
     var sums = Checksums {}
     began = Clock.monotonic()
-    for number, points in inputs { ask(index, shape, points, number, edit sums) }
+    for number, points in inputs { ask(index, kind, points, number, edit sums) }
     spent = Clock.monotonic() - began
     whole += spent
-    Log.line("{shape.name}: {spent}, or {spent / shape.queries} each")
-    Console.print("{shape.name}: {sums}")
+    Log.line("{kind.name}: {spent}, or {spent / kind.queries} each")
+    Console.print("{kind.name}: {sums}")
   }
 
   Log.line("in all: {whole}")

@@ -1,5 +1,5 @@
 // A scatter plot of homes, with floor area across and price (in thousands) up. Each home's value is
-// its rent, and one index answers a threshold, a split and a lasso.
+// its rent, and one index answers a threshold, a split and a convex polygon.
 
 import slant { Index, Item, Line, Point, Region }
 
@@ -33,9 +33,9 @@ fn main() {
   trend = index.split(Line.through(Point(50, 300), Point(200, 600)))
   Console.print("Trend: {trend.below.count} below, {trend.on.count} on, {trend.above.count} above")
 
-  lasso = [Point(60, 200), Point(150, 380), Point(170, 600), Point(80, 450)]
-  selected = index.total(Region.polygon(lasso, :open))
-  Console.print("Lasso: {describe(selected.count, selected.total)}")
+  corners = [Point(60, 200), Point(150, 380), Point(170, 600), Point(80, 450)]
+  selected = index.total(Region.polygon(corners, :open))
+  Console.print("Polygon: {describe(selected.count, selected.total)}")
 
   work = selected.work
   Console.print(

@@ -9,7 +9,7 @@ test "the demo prints its report" {
     At most 2,000 a square meter: 126 homes, mean rent 1354, highest 2400
     At most 3,000 a square meter: 17103 homes, mean rent 1704, highest 2639
     Trend: 25200 below, 126 on, 24674 above
-    Lasso: 10628 homes, mean rent 1317, highest 1950
+    Polygon: 10628 homes, mean rent 1317, highest 1950
     It took 42 groups whole, and tested 2971 points
 
     """

@@ -46,7 +46,7 @@ test "a side can't be partly open" {
   expect Region.polygon_with_borders(corners) fails :mixed_border(Point { x: 2, y: 0 })
 }
 
-test "a lasso's hull fills in its dents" {
+test "the hull of a path fills in its dents" {
   region = Region.hull_of([Point(0, 0), Point(6, 0), Point(1, 1), Point(0, 6)], :open)
   expect region.has(Point(2, 3)) and not region.has(Point(3, 3))
 }

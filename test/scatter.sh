@@ -12,7 +12,7 @@ half_plane: Checksums { answers: 11099765818696354242, work: 1384216812469004825
 split: Checksums { answers: 10661627995981985264, work: 14223396738199883828, opened: 1910264, tested: 32805464 }
 triangle: Checksums { answers: 10463203020514683180, work: 18246192563445883779, opened: 4739725, tested: 84192354 }
 polygon: Checksums { answers: 6658203469834459848, work: 16771772760950709479, opened: 3771489, tested: 65205548 }
-lasso: Checksums { answers: 4392086103865605932, work: 6852255731137774035, opened: 1944793, tested: 33516503 }
+hull: Checksums { answers: 4392086103865605932, work: 6852255731137774035, opened: 1944793, tested: 33516503 }
 END
 
 "$folder/scatter" | diff "$folder/expected" -
