@@ -152,8 +152,8 @@ pub fn Index.count(self, region: Region) -> Count {
   claim if margins_hold() { result.count == @points().count(point => region.has(point)) }
   claim if margins_hold() and result.work.opened_groups != 0 { @is_cut_by(region) }
 
-  found = @search(Query.new(region, false), false)
-  Count { count: found.above.count, work: found.work }
+  found = @search(Query.for_region(region), :counts)
+  Count { count: found.inside_count, work: found.work }
 }
 
 // Counts the items in a region, and combines their values.
@@ -164,14 +164,14 @@ pub fn Index.total(self, region: Region) -> Answer<T> {
     @is_total_of(result.total, @items().filter(item => region.has(item.point)))
   }
 
-  query = Query.new(region, false)
+  query = Query.for_region(region)
   proof filter_same(
     @items(),
     item => query.side_of(item.point) == :above,
     item => region.has(item.point),
   )
-  Split { above, work, .. } = take @search(query, true)
-  Answer { count: above.count, total: above.total, work }
+  Found { inside_count, inside_total, work, .. } = take @search(query, :totals)
+  Answer { count: inside_count, total: bare(inside_total), work }
 }
 
 // Counts and combines the items below a line, on it and above it. Every group that isn't opened
@@ -197,7 +197,7 @@ pub fn Index.split(self, line: Line) -> Split<T> {
   }
 
   region = Region.above(line, :open)
-  query = Query.new(region, true)
+  query = Query.for_split(region)
   prove every point: Point { query.side_of(point) == lines.side_at(line.height(point)) }
   proof {
     filter_same(
@@ -217,10 +217,15 @@ pub fn Index.split(self, line: Line) -> Split<T> {
     )
   }
 
-  var sides = @search(query, true)
+  found = @search(query, :totals)
   proof sides_have_all(@points(), line)
-  sides.below.count = subtract_counts(@size(), add_counts(sides.on.count, sides.above.count))
-  sides
+  below_count = subtract_counts(@size(), add_counts(found.on_line_count, found.inside_count))
+  Split {
+    below: Tally { count: below_count, total: bare(take found.outside_total) },
+    on: Tally { count: found.on_line_count, total: bare(take found.on_line_total) },
+    above: Tally { count: found.inside_count, total: bare(take found.inside_total) },
+    work: found.work,
+  }
 }
 
 // Counts the items in a selection, without combining their values.
@@ -256,8 +261,7 @@ pub fn Index.total_selection(self, selection: Selection) -> Answer<T> {
     selection_is_totaled(self, groups, selection, selected, sum)
   }
 
-  Tally { count, total } = take bare(Tally { count: selected.found.count(groups.tree), total: sum })
-  Answer { count, total, work: selected.work }
+  Answer { count: selected.found.count(groups.tree), total: bare(sum), work: selected.work }
 }
 
 // Counts the items in a lasso, without combining their values.
@@ -333,50 +337,61 @@ pub fn Index.top(self, a: Coefficient, b: Coefficient, k: Int) -> Top<T> fails N
   Top { cutoff, region, count, total, work: sum_of_work(found.work, work) }
 }
 
-// A region's items are found as `above`. Those below are never counted.
-fn Index.search(self, query: Query, wants_totals: Bool) -> Split<T> {
+// Searches the groups, and says what that finds in terms of the items.
+fn Index.search(self, query: Query, need: Need) -> Found<T> {
   claim if margins_hold() {
-    result.on.count == @points().count(point => query.side_of(point) is :on)
-      and result.above.count == @points().count(point => query.side_of(point) is :above)
+    result.on_line_count == @points().count(point => query.side_of(point) is :on)
+      and result.inside_count == @points().count(point => query.side_of(point) is :above)
       and (result.work.opened_groups == 0 or query.cuts(@points()))
   }
 
   claim every side: Side {
-    if margins_hold() and wants_totals and (query.is_split or side is :above) {
-      @is_total_of(result.at(side).total, items_on(@items(), query, side))
+    if margins_hold() and need is :totals and (query.is_split or side is :above) {
+      @is_total_of(value_of(result.total_at(side)), items_on(@items(), query, side))
     }
   }
 
-  groups = @groups else return no_sides()
+  groups = @groups else return Found<T> {}
   proof scans_agree(groups, @given, query)
   proof sites_are_items(groups, @given)
-  found = groups.search(query, wants_totals)
-  proof if margins_hold() and wants_totals {
-    sum_is_total(self, groups, found.above.total, query, :above)
+  found = groups.search(query, need)
+  proof if margins_hold() and need is :totals {
+    sum_is_total(self, groups, found.inside_total, query, :above)
     if query.is_split {
-      sum_is_total(self, groups, found.below.total, query, :below)
-      sum_is_total(self, groups, found.on.total, query, :on)
+      sum_is_total(self, groups, found.outside_total, query, :below)
+      sum_is_total(self, groups, found.on_line_total, query, :on)
     }
   }
 
-  Split { below, on, above, work } = take found
-  Split { below: bare(below), on: bare(on), above: bare(above), work }
+  found
 }
 
-fn bare<T: Owned + Copy>(take tally: Tally<Sum<T>>) -> Tally<T> {
-  claim result.count == (old tally).count and identical(result.total, value_of((old tally).total))
+// A total without its record for proofs.
+fn bare<T: Owned + Copy>(take total: Sum<T>?) -> T? {
+  claim identical(result, value_of(old total))
 
-  Tally {
-    count: tally.count,
-    total: if take tally.total is some(sum) { sum.into_value() } else { none },
-  }
+  if take total is some(sum) { sum.into_value() } else { none }
 }
 
-fn Groups.search(self, query: Query, wants_totals: Bool) -> Split<Sum<T>> {
+// What the caller of a search needs. It always counts, and combines values only for `:totals`.
+type Need = counts | totals
+
+// What a search found. A split's inside is above its line, and only a split has items on the line
+// or a total outside. Those outside are never counted, since they're all the rest.
+data Found<T: Owned + Copy> {
+  inside_count: Int = 0,
+  inside_total: Sum<T>? = none,
+  on_line_count: Int = 0,
+  on_line_total: Sum<T>? = none,
+  outside_total: Sum<T>? = none,
+  work: Work = Work {},
+}
+
+fn Groups.search(self, query: Query, need: Need) -> Found<T> {
   claim @made(result)
   claim every side: Side {
     every measure: Measure<T> {
-      if @reports(query, wants_totals, side, measure) {
+      if @reports(query, need, side, measure) {
         amount_of(result, side, measure) == query_scan(@tree.plan, query, @scale(side, measure), 1)
       }
     }
@@ -385,10 +400,10 @@ fn Groups.search(self, query: Query, wants_totals: Bool) -> Split<Sum<T>> {
   claim not margins_hold() or result.work.opened_groups == 0 or query.cuts(@tree.plan.points)
 
   walk = Walk.new(@tree, query)
-  if not walk.is_worth_sharing(@tree) { return @finish(walk, query, wants_totals) }
-  parts = parallel.filled_by(part_count, number => @finish_part(walk, number, query, wants_totals))
+  if not walk.is_worth_sharing(@tree) { return @finish(walk, query, need) }
+  parts = parallel.filled_by(part_count, number => @finish_part(walk, number, query, need))
   proof parts_make_whole(walk, @tree.plan, query)
-  var whole = no_sides<Sum<T>>()
+  var whole = Found<T> {}
   for at, part in parts {
     // Each side has what the parts so far found there.
     invariant every side: Side {
@@ -403,29 +418,23 @@ fn Groups.search(self, query: Query, wants_totals: Bool) -> Split<Sum<T>> {
   whole
 }
 
-fn Groups.finish_part(
-  self,
-  walk: Walk,
-  number: Int,
-  query: Query,
-  wants_totals: Bool,
-) -> Split<Sum<T>> {
+fn Groups.finish_part(self, walk: Walk, number: Int, query: Query, need: Need) -> Found<T> {
   require 0 <= number < part_count
   proved require walk.is_sound(@tree, query)
 
-  claim @is_part(result, walk, number, query, wants_totals)
+  claim @is_part(result, walk, number, query, need)
 
-  @finish(walk.part(number, @tree, query), query, wants_totals)
+  @finish(walk.part(number, @tree, query), query, need)
 }
 
-fn Groups.finish(self, take walk: Walk, query: Query, wants_totals: Bool) -> Split<Sum<T>> {
+fn Groups.finish(self, take walk: Walk, query: Query, need: Need) -> Found<T> {
   proved require walk.is_sound(@tree, query)
 
   claim @made(result)
   claim not (old walk).is_idle() or result.work.opened_groups == 0
   claim every side: Side {
     every measure: Measure<T> {
-      if @reports(query, wants_totals, side, measure) {
+      if @reports(query, need, side, measure) {
         amount_of(result, side, measure)
           == (old walk).mass(@tree.plan, query, @scale(side, measure))
       }
@@ -433,23 +442,17 @@ fn Groups.finish(self, take walk: Walk, query: Query, wants_totals: Bool) -> Spl
   }
 
   walk.finish(@tree, query)
-  Split {
-    below: Tally { count: 0, total: @totals.of(walk.below) },
-    on: Tally { count: walk.on.count(@tree), total: @totals.of(walk.on) },
-    above: Tally {
-      count: walk.above.count(@tree),
-      total: if wants_totals { @totals.of(walk.above) } else { none },
-    },
+  Found {
+    outside_total: @totals.of(walk.below),
+    on_line_count: walk.on.count(@tree),
+    on_line_total: @totals.of(walk.on),
+    inside_count: walk.above.count(@tree),
+    inside_total: if need is :totals { @totals.of(walk.above) } else { none },
     work: walk.work(),
   }
 }
 
-fn no_sides<T: Owned + Copy>() -> Split<T> {
-  nothing = Tally<T> { count: 0, total: none }
-  Split { below: nothing, on: nothing, above: nothing, work: Work {} }
-}
-
-fn Groups.add(self, edit whole: Split<Sum<T>>, part: Split<Sum<T>>) {
+fn Groups.add(self, edit whole: Found<T>, part: Found<T>) {
   claim if @made(old whole) and @made(part) { @made(whole) }
   claim every side: Side {
     every measure: Measure<T> {
@@ -458,15 +461,12 @@ fn Groups.add(self, edit whole: Split<Sum<T>>, part: Split<Sum<T>>) {
     }
   }
 
-  add_tally(edit whole.below, part.below, @totals)
-  add_tally(edit whole.on, part.on, @totals)
-  add_tally(edit whole.above, part.above, @totals)
+  whole.inside_count = add_counts(whole.inside_count, part.inside_count)
+  whole.on_line_count = add_counts(whole.on_line_count, part.on_line_count)
   whole.work = sum_of_work(whole.work, part.work)
-}
-
-fn add_tally<T: Owned + Copy>(edit whole: Tally<Sum<T>>, part: Tally<Sum<T>>, totals: Totals<T>) {
-  whole.count = add_counts(whole.count, part.count)
-  if part.total is some(total) { totals.combiner.add(edit whole.total, total) }
+  if part.inside_total is some(total) { @totals.combiner.add(edit whole.inside_total, total) }
+  if part.on_line_total is some(total) { @totals.combiner.add(edit whole.on_line_total, total) }
+  if part.outside_total is some(total) { @totals.combiner.add(edit whole.outside_total, total) }
 }
 
 // Only claims can use the rest.

@@ -175,7 +175,7 @@ test "a walk that's long enough to be shared among cores loses and repeats nothi
     answer = index.total(region)
     expect_scan(points, answer.count, answer.total, point => region.has(point))
     tree = index.groups?.tree else panic("it has items")
-    expect Walk.new(tree, Query.new(region, false)).is_worth_sharing(tree)
+    expect Walk.new(tree, Query.for_region(region)).is_worth_sharing(tree)
 
     var found = plain.Count {}
     search(group, region, edit found, _ => {})

@@ -88,7 +88,7 @@ fn walked(group: Group<Int>, region: Region, is_split: Bool) -> Count {
   var in_order =
     ids.sorted_by(id => sites.find_where(site => site.point == found_sites.point(id)) else 0)
   tree = Tree.new(Layout.new(sites.size, 2), found_sites, edit in_order)
-  query = Query.new(region, is_split)
+  query = if is_split { Query.for_split(region) } else { Query.for_region(region) }
   var walk = Walk.new(tree, query)
   walk.finish(tree, query)
   Count { count: walk.above.count(tree), work: walk.work() }

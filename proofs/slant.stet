@@ -2,19 +2,21 @@
 
 part of slant
 
-spec fn Split.at(self, side: Side) -> Tally<T> {
+spec fn Found.total_at(self, side: Side) -> Sum<T>? {
   match side {
-    :below => @below
-    :on => @on
-    :above => @above
+    :below => @outside_total
+    :on => @on_line_total
+    :above => @inside_total
   }
 }
 
-spec fn amount_of<T: Owned + Copy>(found: Split<Sum<T>>, side: Side, measure: Measure<T>) -> Int {
-  if measure is :times(value) {
-    times_in(found.at(side).total, value)
-  } else {
-    found.at(side).count
+// What it has on one side. It has no count for what's below, and `reports` leaves that out.
+spec fn amount_of<T: Owned + Copy>(found: Found<T>, side: Side, measure: Measure<T>) -> Int {
+  if measure is :times(value) { return times_in(found.total_at(side), value) }
+  match side {
+    :below => 0
+    :on => found.on_line_count
+    :above => found.inside_count
   }
 }
 
@@ -24,11 +26,11 @@ spec fn items_on<T: Owned + Copy>(items: [Item<T>], query: Query, side: Side) ->
   items.filter(item => query.side_of(item.point) == side)
 }
 
-spec fn Groups.made(self, found: Split<Sum<T>>) -> Bool {
+spec fn Groups.made(self, found: Found<T>) -> Bool {
   combiner = @totals.combiner
-  combiner.made_any(found.below.total)
-    and combiner.made_any(found.on.total)
-    and combiner.made_any(found.above.total)
+  combiner.made_any(found.outside_total)
+    and combiner.made_any(found.on_line_total)
+    and combiner.made_any(found.inside_total)
 }
 
 // What each site amounts to.
@@ -57,32 +59,26 @@ spec fn Groups.stand_for(self, items: [Item<T>]) -> Bool {
 }
 
 // Whether a search says what one side amounts to.
-spec fn Groups.reports(
-  self,
-  query: Query,
-  wants_totals: Bool,
-  side: Side,
-  measure: Measure<T>,
-) -> Bool {
+spec fn Groups.reports(self, query: Query, need: Need, side: Side, measure: Measure<T>) -> Bool {
   margins_hold()
     and if measure is :count {
       side is not :below
     } else {
-      wants_totals and (query.is_split or side is :above)
+      need is :totals and (query.is_split or side is :above)
     }
 }
 
 spec fn Groups.is_part(
   self,
-  part: Split<Sum<T>>,
+  part: Found<T>,
   walk: Walk,
   number: Int,
   query: Query,
-  wants_totals: Bool,
+  need: Need,
 ) -> Bool {
   @made(part) and every side: Side {
     every measure: Measure<T> {
-      if @reports(query, wants_totals, side, measure) {
+      if @reports(query, need, side, measure) {
         amount_of(part, side, measure)
           == walk.part_mass(number, @tree.plan, query, @scale(side, measure))
       }

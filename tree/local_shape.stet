@@ -21,7 +21,7 @@ pub fn Prepared.of(shape: Shape) -> Prepared {
 
   match shape {
     :lasso(lasso) => :lasso(lasso)
-    :region(region) => :region(Query.new(region, false))
+    :region(region) => :region(Query.for_region(region))
   }
 }
 

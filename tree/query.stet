@@ -24,7 +24,22 @@ pub type Query {
   claim @lines.size == 1 or (not @is_split and @corners.size == @lines.size + 1)
   claim are_floats_of(@lines, @corners, @region)
 
-pub fn Query.new(region: Region, is_split: Bool) -> Query {
+pub fn Query.for_region(region: Region) -> Query {
+  claim identical(result.region, region) and not result.is_split
+
+  Query.new(region, is_split: false)
+}
+
+// It tells apart the points below a half-plane's line, those on it and those above it.
+pub fn Query.for_split(half_plane: Region) -> Query {
+  proved require half_plane.is_half_plane()
+
+  claim identical(result.region, half_plane) and result.is_split
+
+  Query.new(half_plane, is_split: true)
+}
+
+fn Query.new(region: Region, is_split: Bool) -> Query {
   proved require not is_split or region.is_half_plane()
 
   claim identical(result.region, region) and result.is_split == is_split
