@@ -5,8 +5,6 @@ pub module
 
 part proofs/slant
 
-import parallel
-
 import ./geometry/half_plane
 import ./geometry/lasso as lassos
 import ./geometry/line as lines
@@ -15,17 +13,18 @@ import ./geometry/outline
 import ./geometry/region as regions
 import ./geometry/selection as selections { lone_shape_cuts, moves_of, whole_may_give }
 import ./tree/counts { add_counts, subtract_counts }
-import ./tree/cutoff { Goal, Threshold, find_cutoff, threshold_above, threshold_at }
-import ./tree/layout { Layout, LeafSize }
-import ./tree/measure { Load, Measure, is_same_load, same_load_anywhere }
-import ./tree/order { put_in_order }
+import ./tree/cutoff { Goal, find_cutoff, threshold_above, threshold_at }
+import ./tree/groups {
+  Found, Groups, Need, most_narrow_items, reaching_agrees, root_has_all, scan_agrees, scans_agree,
+  selection_agrees, sites_are_items,
+}
+import ./tree/layout { LeafSize }
+import ./tree/measure { Measure }
 import ./tree/query { Query }
-import ./tree/selecting { Selected, Weights, selection_scan, select, selection_weights }
-import ./tree/sites { Id, Sites, find_sites, load_of_item }
+import ./tree/selecting { Selected, select }
+import ./tree/sites
 import ./tree/sum as sums { Combiner, Sum, times_in, times_in_each }
-import ./tree/totals { Totals }
-import ./tree/tree { Tree, is_plan }
-import ./tree/walk { Scale, Walk, query_scan, part_count, parts_make_whole, query_weights }
+import ./tree/walk { query_scan }
 import ./tree/work as works { sum_of_work }
 
 pub type Point = lines.Point
@@ -74,17 +73,11 @@ pub NoCutoff is Shown {
 // Below about this size, testing a group's points is quicker than testing its halves' hulls.
 const usual_leaf_size = 64
 
-// There are at most half as many shared sites as items, so a u32 can number them all up to here.
-const most_narrow_items = 1 << 31
-
 pub type Index<T: Owned + Copy> {
   groups: Groups<T>?,  // This is none if there are no items.
   given: ProofOnly<List<Item<T>>>,
 }
   claim if @groups is some(groups) { groups.stand_for(@given) } else { @given.size == 0 }
-
-type Groups<T: Owned + Copy> { tree: Tree, totals: Totals<T> }
-  claim @totals.layout == @tree.plan.layout
 
 // Builds an index, which never changes afterward. `combine` is a named function whose result
 // doesn't depend on how values are ordered or grouped, such as a sum, a maximum or a union.
@@ -94,48 +87,6 @@ pub fn Index.new(items: [Item<T>], take combine: fn(take T, T) -> T) -> Index<T>
   claim if result.function() is some(kept) { identical(kept, old combine) }
 
   Index.with_leaf_size(items, combine, usual_leaf_size)
-}
-
-fn Index.with_leaf_size(
-  items: [Item<T>],
-  take combine: fn(take T, T) -> T,
-  leaf_size: LeafSize,
-  narrow_limit: Size = most_narrow_items,
-) -> Index<T> {
-  claim identical(result.items(), items)
-  claim if result.function() is some(kept) { identical(kept, old combine) }
-
-  if items.is_empty() { return Index { groups: none, given: proof_only(items) } }
-  combiner = Combiner { combine }
-  groups = if items.size <= narrow_limit {
-    group<T, u32>(items, combiner, leaf_size)
-  } else {
-    group<T, Int>(items, combiner, leaf_size)
-  }
-
-  Index { groups, given: proof_only(items) }
-}
-
-fn group<T: Owned + Copy, I: Id>(
-  items: [Item<T>],
-  combiner: Combiner<T>,
-  leaf_size: LeafSize,
-) -> Groups<T> {
-  require items.size > 0
-
-  claim result.stand_for(items) and identical(result.totals.combiner, combiner)
-
-  (found, unordered) = find_sites<T, I>(items, combiner)
-  var ids = unordered
-  spec before = ids
-  put_in_order(edit ids, leaf_size, id => found.point(id.number()))
-  spec ordered = ids
-  layout = Layout.new(ids.size, leaf_size)
-  values = parallel.filled_by(ids.size, at => found.total(found.number_at(ids, at)))
-  tree = Tree.new(layout, found, edit ids)
-  groups = Groups { tree, totals: Totals.new(layout, combiner, values) }
-  proof sites_stand_for_items(groups, found, before, ordered, items)
-  groups
 }
 
 // The number of items.
@@ -337,139 +288,7 @@ pub fn Index.top(self, a: Coefficient, b: Coefficient, k: Int) -> Top<T> fails N
   Top { cutoff, region, count, total, work: sum_of_work(found.work, work) }
 }
 
-// Searches the groups, and says what that finds in terms of the items.
-fn Index.search(self, query: Query, need: Need) -> Found<T> {
-  claim if margins_hold() {
-    result.on_line_count == @points().count(point => query.side_of(point) is :on)
-      and result.inside_count == @points().count(point => query.side_of(point) is :above)
-      and (result.work.opened_groups == 0 or query.cuts(@points()))
-  }
-
-  claim every side: Side {
-    if margins_hold() and need is :totals and (query.is_split or side is :above) {
-      @is_total_of(value_of(result.total_at(side)), items_on(@items(), query, side))
-    }
-  }
-
-  groups = @groups else return Found<T> {}
-  proof scans_agree(groups, @given, query)
-  proof sites_are_items(groups, @given)
-  found = groups.search(query, need)
-  proof if margins_hold() and need is :totals {
-    sum_is_total(self, groups, found.inside_total, query, :above)
-    if query.is_split {
-      sum_is_total(self, groups, found.outside_total, query, :below)
-      sum_is_total(self, groups, found.on_line_total, query, :on)
-    }
-  }
-
-  found
-}
-
-// A total without its record for proofs.
-fn bare<T: Owned + Copy>(take total: Sum<T>?) -> T? {
-  claim identical(result, value_of(old total))
-
-  if take total is some(sum) { sum.into_value() } else { none }
-}
-
-// What the caller of a search needs. It always counts, and combines values only for `:totals`.
-type Need = counts | totals
-
-// What a search found. A split's inside is above its line, and only a split has items on the line
-// or a total outside. Those outside are never counted, since they're all the rest.
-data Found<T: Owned + Copy> {
-  inside_count: Int = 0,
-  inside_total: Sum<T>? = none,
-  on_line_count: Int = 0,
-  on_line_total: Sum<T>? = none,
-  outside_total: Sum<T>? = none,
-  work: Work = Work {},
-}
-
-fn Groups.search(self, query: Query, need: Need) -> Found<T> {
-  claim @made(result)
-  claim every side: Side {
-    every measure: Measure<T> {
-      if @reports(query, need, side, measure) {
-        amount_of(result, side, measure) == query_scan(@tree.plan, query, @scale(side, measure), 1)
-      }
-    }
-  }
-
-  claim not margins_hold() or result.work.opened_groups == 0 or query.cuts(@tree.plan.points)
-
-  walk = Walk.new(@tree, query)
-  if not walk.is_worth_sharing(@tree) { return @finish(walk, query, need) }
-  parts = parallel.filled_by(part_count, number => @finish_part(walk, number, query, need))
-  proof parts_make_whole(walk, @tree.plan, query)
-  var whole = Found<T> {}
-  for at, part in parts {
-    // Each side has what the parts so far found there.
-    invariant every side: Side {
-      every measure: Measure<T> {
-        amount_of(whole, side, measure) == parts[..at].sum(each => amount_of(each, side, measure))
-      }
-    }
-
-    @add(edit whole, part)
-  }
-
-  whole
-}
-
-fn Groups.finish_part(self, walk: Walk, number: Int, query: Query, need: Need) -> Found<T> {
-  require 0 <= number < part_count
-  proved require walk.is_sound(@tree, query)
-
-  claim @is_part(result, walk, number, query, need)
-
-  @finish(walk.part(number, @tree, query), query, need)
-}
-
-fn Groups.finish(self, take walk: Walk, query: Query, need: Need) -> Found<T> {
-  proved require walk.is_sound(@tree, query)
-
-  claim @made(result)
-  claim not (old walk).is_idle() or result.work.opened_groups == 0
-  claim every side: Side {
-    every measure: Measure<T> {
-      if @reports(query, need, side, measure) {
-        amount_of(result, side, measure)
-          == (old walk).mass(@tree.plan, query, @scale(side, measure))
-      }
-    }
-  }
-
-  walk.finish(@tree, query)
-  Found {
-    outside_total: @totals.of(walk.below),
-    on_line_count: walk.on.count(@tree),
-    on_line_total: @totals.of(walk.on),
-    inside_count: walk.above.count(@tree),
-    inside_total: if need is :totals { @totals.of(walk.above) } else { none },
-    work: walk.work(),
-  }
-}
-
-fn Groups.add(self, edit whole: Found<T>, part: Found<T>) {
-  claim if @made(old whole) and @made(part) { @made(whole) }
-  claim every side: Side {
-    every measure: Measure<T> {
-      amount_of(whole, side, measure)
-        == amount_of((old whole), side, measure) + amount_of(part, side, measure)
-    }
-  }
-
-  whole.inside_count = add_counts(whole.inside_count, part.inside_count)
-  whole.on_line_count = add_counts(whole.on_line_count, part.on_line_count)
-  whole.work = sum_of_work(whole.work, part.work)
-  if part.inside_total is some(total) { @totals.combiner.add(edit whole.inside_total, total) }
-  if part.on_line_total is some(total) { @totals.combiner.add(edit whole.on_line_total, total) }
-  if part.outside_total is some(total) { @totals.combiner.add(edit whole.outside_total, total) }
-}
-
-// Only claims can use the rest.
+// The terms that the claims above are written in. A caller's own claims can use them too.
 
 // The one thing that the claims about answers assume: an estimate in floats is right when it's
 // beyond its margin. That's tested, and geometry/margins.stet spells it out.
@@ -513,4 +332,57 @@ pub spec fn Index.is_cutoff(self, score: Int, a: Int, b: Int, k: Int) -> Bool {
 pub spec fn Index.is_cut_by(self, region: Region) -> Bool {
   @points().any(point => not region.has(point))
     and (not region.is_half_plane() or @points().any(point => region.has(point)))
+}
+
+// The rest is private.
+
+// Tests use this to get deep trees from few points.
+fn Index.with_leaf_size(
+  items: [Item<T>],
+  take combine: fn(take T, T) -> T,
+  leaf_size: LeafSize,
+  narrow_limit: Size = most_narrow_items,
+) -> Index<T> {
+  claim identical(result.items(), items)
+  claim if result.function() is some(kept) { identical(kept, old combine) }
+
+  if items.is_empty() { return Index { groups: none, given: proof_only(items) } }
+  groups = Groups.new(items, Combiner { combine }, leaf_size, narrow_limit)
+  Index { groups, given: proof_only(items) }
+}
+
+// Searches the groups, and says what that finds in terms of the items.
+fn Index.search(self, query: Query, need: Need) -> Found<T> {
+  claim if margins_hold() {
+    result.on_line_count == @points().count(point => query.side_of(point) is :on)
+      and result.inside_count == @points().count(point => query.side_of(point) is :above)
+      and (result.work.opened_groups == 0 or query.cuts(@points()))
+  }
+
+  claim every side: Side {
+    if margins_hold() and need is :totals and (query.is_split or side is :above) {
+      @is_total_of(value_of(result.total_at(side)), items_on(@items(), query, side))
+    }
+  }
+
+  groups = @groups else return Found<T> {}
+  proof scans_agree(groups, @given, query)
+  proof sites_are_items(groups, @given)
+  found = groups.search(query, need)
+  proof if margins_hold() and need is :totals {
+    sum_is_total(self, groups, found.inside_total, query, :above)
+    if query.is_split {
+      sum_is_total(self, groups, found.outside_total, query, :below)
+      sum_is_total(self, groups, found.on_line_total, query, :on)
+    }
+  }
+
+  found
+}
+
+// A total without its record for proofs.
+fn bare<T: Owned + Copy>(take total: Sum<T>?) -> T? {
+  claim identical(result, value_of(old total))
+
+  if take total is some(sum) { sum.into_value() } else { none }
 }

@@ -1,4 +1,5 @@
 import big { Integer }
+import parallel
 import random
 import sim
 
@@ -11,6 +12,8 @@ import ./plain/site { sites_of }
 import ./plain/search as plain { search }
 import ./tests/big_model { Bound, hull_meets, hull_sides, left_of, segment_bounds }
 import ./tests/layouts { Plot, random_point }
+import ./tree/tree { Tree }
+import ./tree/walk { Walk }
 import ./tests/path_model as model { legs_in, path_has, place_of, random_points }
 
 // On a small grid, generated points often repeat, line up or lie on a border.
