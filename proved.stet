@@ -181,6 +181,8 @@ proof fn total_is_sum(index: Index<Int>, total: Int?, items: [Item<Int>]) {
   }
 }
 
+// This also turns a sum over filtered items into one over them all. The prover does that by itself
+// in the shorter functions above, but gives up among the many facts of `top_of`.
 proof fn region_total_is_sum(index: Index<Int>, total: Int?, items: [Item<Int>], region: Region) {
   require if index.function() is some(kept) { identical(kept, adder()) } else { true }
   require index.is_total_of(total, items.filter(item => region.has(item.point)))

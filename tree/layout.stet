@@ -59,13 +59,11 @@ fn halved(
   claim result.size == 2 * bounds.size - 1
     and is_level(site_count, leaf_size, result, largest - largest / 2)
 
-  next = List.filled_by(2 * bounds.size - 1, i => {
+  List.filled_by(2 * bounds.size - 1, i => {
     start = bounds[i / 2]
     size = bounds[(i + 1) / 2] - start
     if size > leaf_size { start + size / 2 } else { start }
   })
-
-  next
 }
 
 // The number of the first leaf's group.

@@ -28,11 +28,9 @@ pub fn Outlook.new(
   claim result.is_sound(points)
     and is_reduced(result.starts_full, result.moves(), false, moves, points)
 
-  outlook = Outlook {
+  Outlook {
     steps: steps.map(((action, shape)) => Pending { action, local: LocalShape.of(shape, points) }),
   }
-
-  outlook
 }
 
 pub fn Outlook.is_settled(self) -> Bool {

@@ -177,8 +177,7 @@ inline fn halves_total<T: Owned + Copy>(
   proof halves_part_group(layout, group)
   leaf = 2 * group - layout.first_leaf()
   if leaf >= 0 and layout.bounds[leaf] == layout.bounds[leaf + 1] { return second }
-  total = combiner.join(first, second)
-  total
+  combiner.join(first, second)
 }
 
 inline fn fold<T: Owned + Copy>(
@@ -295,9 +294,12 @@ inline fn by_row(share: Share) -> (u8, u64) {
   claim is_by_row(share, result.0, result.1)
 
   whole = nonzero_bytes(share.sites) & ~nonzero_bytes(share.others)
-  (rows, loose) = (u8((whole *% 0x0102_0408_1020_4080) >> 56), share.sites & ~(whole *% 0xff))
 
-  (rows, loose)
+  // Byte k of `whole` is 1 if the share has row k whole. The factor has bit 56 - 7k for each k,
+  // which takes that 1 to bit 56 + k. No two terms of the product land on the same bit, so nothing
+  // carries, and its top byte has a bit for each row.
+  rows = u8((whole *% 0x0102_0408_1020_4080) >> 56)
+  (rows, share.sites & ~(whole *% 0xff))
 }
 
 // Returns 1 in each byte that isn't 0.
