@@ -19,7 +19,7 @@ import ./tree/groups {
   selection_agrees, sites_are_items,
 }
 import ./tree/layout { LeafSize }
-import ./tree/measure { Measure }
+import ./tree/proofs/measure { Measure }
 import ./tree/query { Query }
 import ./tree/selecting { Selected, select }
 import ./tree/sites

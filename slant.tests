@@ -5,16 +5,16 @@ import sim
 
 import ./geometry/hull { Hull }
 import ./geometry/lasso { legs_of }
-import ./geometry/selection { Action }
 import ./geometry/local_lasso { LocalLasso, is_inside }
+import ./geometry/selection { Action }
 import ./plain/group { Group }
-import ./plain/site { sites_of }
 import ./plain/search as plain { search }
+import ./plain/site { sites_of }
 import ./tests/big_model { Bound, hull_meets, hull_sides, left_of, segment_bounds }
 import ./tests/layouts { Plot, random_point }
+import ./tests/path_model as model { legs_in, path_has, place_of, random_points }
 import ./tree/tree { Tree }
 import ./tree/walk { Walk }
-import ./tests/path_model as model { legs_in, path_has, place_of, random_points }
 
 // On a small grid, generated points often repeat, line up or lie on a border.
 type Small = Int where -5 <= it <= 5

@@ -3,10 +3,10 @@
 part proofs/contact
 
 import ./hull { Hull }
-import ./laps { agree, any_mix_is_among, product_sign, straddling_segments_meet }
 import ./leg { Leg }
 import ./line { Line, Point, Side, Slope, cross, joining, rises, side_at, slope_of, turn }
-import ./spot { Spot, hulls_meet, point_is_among, spot_at }
+import ./proofs/laps { agree, any_mix_is_among, product_sign, straddling_segments_meet }
+import ./proofs/spot { Spot, hulls_meet, point_is_among, spot_at }
 
 // A leg that only grazes a hull touches it, but some line has the hull on one side and the leg on
 // the other, each with points on the line allowed.

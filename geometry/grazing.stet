@@ -5,14 +5,14 @@ part proofs/grazing
 
 import ./contact { fence_keeps_spots, is_fence, is_parted }
 import ./hull { Hull }
-import ./laps {
-  gain_is_a_meeting, gain_of, laps_of, lies_between, meeting, passes_of, spanned_is_between,
-}
 import ./lasso { Lasso, is_closed, legs_of }
 import ./leg { Leg, gain_in, is_on, laps_in }
 import ./line { Point, Side, Slope, cross, side_at, turn }
-import ./spot { Spot, mix, mix_is_among, point_is_among, spot_at }
-import ./thinning { is_thinned, kept_legs_suffice }
+import ./proofs/laps {
+  gain_is_a_meeting, gain_of, laps_of, lies_between, meeting, passes_of, spanned_is_between,
+}
+import ./proofs/spot { Spot, mix, mix_is_among, point_is_among, spot_at }
+import ./proofs/thinning { is_thinned, kept_legs_suffice }
 import ./touch { segment_follows }
 
 // `legs` are those that graze the hull, and `laps` are those around its first end. The other legs

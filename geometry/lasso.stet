@@ -1,11 +1,11 @@
 // A path as it was drawn, which may have dents, and cross, touch or retrace itself.
 
 import ./half_plane { Border }
-import ./laps { laps_of, lies_between }
 import ./leg { Leg, is_loop, is_on, laps_in }
 import ./line { Point, cross, turn }
 import ./outline { Segment, segments_between, side_from, sides_between }
-import ./spot { spot_at }
+import ./proofs/laps { laps_of, lies_between }
+import ./proofs/spot { spot_at }
 
 pub type BadLasso = | no_area  // The path is empty, or all of its points lie on one line.
 

@@ -1,9 +1,9 @@
 // One straight piece of a lasso's path.
 
 import ./frame { FloatLine }
-import ./laps { gain_of, laps_of, lies_between, passes_of }
 import ./line { Point, joining, turn }
-import ./spot { Spot, spot_at }
+import ./proofs/laps { gain_of, laps_of, lies_between, passes_of }
+import ./proofs/spot { Spot, spot_at }
 
 // `line` is for estimates. Everything else here is exact.
 pub type Leg { pub readonly from: Point, pub readonly to: Point, pub readonly line: FloatLine }

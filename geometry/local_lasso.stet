@@ -5,12 +5,12 @@
 import ./contact { contact, is_parted, meets, parted_leg_misses }
 import ./grazing { follows_border }
 import ./hull { Hull }
-import ./laps { agree, gain_is_a_meeting, gain_of, lies_between }
 import ./lasso { Lasso, is_closed, legs_of }
 import ./leg { Leg, gain_in, gains_add_up, is_on, laps_in }
 import ./line { Point, cross }
-import ./spot { point_is_among, spot_at }
-import ./thinning {
+import ./proofs/laps { agree, gain_is_a_meeting, gain_of, lies_between }
+import ./proofs/spot { point_is_among, spot_at }
+import ./proofs/thinning {
   far_legs_are_dropped, is_thinned, kept_legs_suffice, one_more_leg, part_is_thinned,
 }
 import ./verdict { Verdict, side_for }

@@ -5,8 +5,8 @@ import ./corners { corners_of }
 import ./frame { FloatLine, Frame, Ruler }
 import ./grid { Cell, Grid, position_of }
 import ./line { Line, Point }
+import ./proofs/spot { hulls_meet }
 import ./sketch { Reach, Sides, Sketch }
-import ./spot { hulls_meet }
 
 pub spec fn margins_hold() -> Bool {
   opaque

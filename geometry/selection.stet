@@ -2,9 +2,9 @@
 
 import ./lasso { Lasso }
 import ./line { Point }
-import ./region { Region }
-import ./spot { part_is_among }
 import ./local_lasso { missed_points_agree, path_meets }
+import ./proofs/spot { part_is_among }
+import ./region { Region }
 
 pub type Shape = lasso(Lasso) | region(Region)
 

@@ -3,14 +3,14 @@
 
 part proofs/touch
 
-import ./laps {
-  agree, between_is_among, gain_is_a_meeting, gain_of, lies_between, passes_of, spanned_is_between,
-  straddle,
-}
 import ./lasso { one_line_has_all }
 import ./leg { Leg, gain_in, is_between, is_on }
 import ./line { Point, cross }
-import ./spot { spot_at }
+import ./proofs/laps {
+  agree, between_is_among, gain_is_a_meeting, gain_of, lies_between, passes_of, spanned_is_between,
+  straddle,
+}
+import ./proofs/spot { spot_at }
 
 // The part of a segment that a leg has, and the laps that are gained in passing it.
 data Touch { start: Point, end: Point, laps: Int }

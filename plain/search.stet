@@ -1,12 +1,12 @@
 // Walks the tree, opening only the groups that a border crosses.
 
+import ../geometry/line { Point }
 import ../geometry/placement { all_allow, placement }
 import ../geometry/region { Region, edges_of }
+import ../tree/sites { Site }
 import ../tree/work { Work }
 import ./group { Group, points_in }
-import ../tree/sites { Site }
 import ./site { item_points }
-import ../geometry/line { Point }
 
 pub data Count { count: Int = 0, work: Work = Work {} }
 

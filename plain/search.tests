@@ -8,12 +8,12 @@ import ../geometry/half_plane { Border }
 import ../geometry/hull { Hull }
 import ../geometry/line { Line, Point }
 import ../tree/layout { Layout }
+import ../tree/query { Query }
 import ../tree/sites { Item, Site, find_sites }
-import ./site { sites_of }
 import ../tree/sum { Combiner }
 import ../tree/tree { Tree }
-import ../tree/query { Query }
 import ../tree/walk { Walk }
+import ./site { sites_of }
 import ./split { BySide, share_out }
 
 // a * x + b * y >= c, or > c if it's strict.

@@ -1,9 +1,9 @@
 // Shares out a tree's items among the two sides of a line and the line itself, in one walk.
 
 import ../geometry/line { Line, Point, Side }
-import ./group { Group, points_in }
-import ../tree/work { Work }
 import ../tree/sites { Site }
+import ../tree/work { Work }
+import ./group { Group, points_in }
 import ./site { item_points }
 
 // A value for each side of a line.

@@ -5,9 +5,9 @@ import random
 
 import ../plain/group { Group }
 import ../plain/search { Count, search }
+import ../plain/site { sites_of }
 import ../plain/split { BySide, share_out }
 import ../slant { Border, Index, Item, Line, Point, Region, Work }
-import ../plain/site { sites_of }
 import ./layouts { Plot, random_point }
 
 fn add(a: Int, b: Int) -> Int { a + b }

@@ -11,7 +11,7 @@ import ../geometry/line { Line, Point, slope_of }
 import ../geometry/score { Score }
 import ./counts { add_counts, subtract_counts }
 import ./extras { sum_at }
-import ./plan { Plan }
+import ./proofs/plan { Plan }
 import ./tree { Tree }
 import ./work { Work }
 

@@ -5,15 +5,15 @@ part proofs/fork
 
 import ../geometry/chain { reaches_all }
 import ../geometry/corners { corners_of, corners_span, spans, spans_in_turn }
-import ../geometry/estimates {
-  cell_tells_side, reach_follows_hull, sides_follow_hull, sketch_tells_sides, tells_side,
-  tells_sides,
-}
 import ../geometry/frame { Frame }
 import ../geometry/grid { Cell, Grid, column, position_of, row }
 import ../geometry/hull { Hull }
 import ../geometry/line { Point, Slope }
 import ../geometry/margins { margins_hold, reaches_are_right, tells_reach }
+import ../geometry/proofs/estimates {
+  cell_tells_side, reach_follows_hull, sides_follow_hull, sketch_tells_sides, tells_side,
+  tells_sides,
+}
 import ../geometry/sketch { Sketch }
 
 pub data Fork { frame: Frame, counts: [Int; 2], sites: Span, sketches: [Sketch; 2] }

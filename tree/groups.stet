@@ -11,8 +11,8 @@ import ../geometry/selection { Selection }
 import ./counts { add_counts }
 import ./cutoff { Goal, Threshold }
 import ./layout { Layout, LeafSize }
-import ./measure { Load, Measure, is_same_load, same_load_anywhere }
 import ./order { put_in_order }
+import ./proofs/measure { Load, Measure, is_same_load, same_load_anywhere }
 import ./query { Query }
 import ./selecting { Selected, Weights, selection_scan, selection_weights }
 import ./sites { Id, Item, Sites, find_sites, load_of_item }

@@ -4,14 +4,14 @@
 import masks { first_set_bit }
 
 import ../geometry/contact { line_parts_leg, meets }
-import ../geometry/estimates { tells_sides }
 import ../geometry/frame { Frame }
 import ../geometry/leg { Leg }
 import ../geometry/line { Point, cross, joining }
-import ../geometry/margins { margins_hold, reach_for, ruler_for, sides_for, tells_reach }
-import ../geometry/sketch { Edges, Reach, Sides, Sketch }
-import ../geometry/thinning { is_thinned, one_more_leg }
 import ../geometry/local_lasso { LocalLasso, alike_points_agree, is_verdict }
+import ../geometry/margins { margins_hold, reach_for, ruler_for, sides_for, tells_reach }
+import ../geometry/proofs/estimates { tells_sides }
+import ../geometry/proofs/thinning { is_thinned, one_more_leg }
+import ../geometry/sketch { Edges, Reach, Sides, Sketch }
 import ../geometry/verdict { Verdict }
 import ./tree { Tree }
 

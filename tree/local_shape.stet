@@ -3,14 +3,14 @@
 
 import ../geometry/lasso { Lasso }
 import ../geometry/line { Point }
-import ../geometry/margins { margins_hold }
-import ../geometry/narrowing { all_edges_are_narrowed, is_narrowed, part_is_narrowed }
-import ../geometry/selection { Shape }
 import ../geometry/local_lasso { LocalLasso, lasso_stands_for_part }
+import ../geometry/margins { margins_hold }
+import ../geometry/proofs/narrowing { all_edges_are_narrowed, is_narrowed, part_is_narrowed }
+import ../geometry/selection { Shape }
 import ../geometry/verdict { Verdict }
-import ./region_judging { is_crossed, is_due, is_whole }
-import ./query { Query, edges_decide }
 import ./lasso_judging
+import ./query { Query, edges_decide }
+import ./region_judging { is_crossed, is_due, is_whole }
 import ./tree { Tree }
 
 // A shape that's ready for a walk.

@@ -4,10 +4,10 @@
 import ../geometry/frame { FloatLine }
 import ../geometry/hull { Hull }
 import ../geometry/line { Point, Side, side_at }
-import ../geometry/narrowing {
+import ../geometry/placement { all_allow, allows, are_edges, placement }
+import ../geometry/proofs/narrowing {
   corner_of, drop_outer_edges, has_means_all_allow, is_narrowed, line_of,
 }
-import ../geometry/placement { all_allow, allows, are_edges, placement }
 import ../geometry/region { Region, edges_of }
 import ../geometry/verdict { Verdict }
 

@@ -5,19 +5,19 @@ part proofs/region_judging
 
 import masks { bitmask_x64, clear_first_set_bit, first_set_bit }
 
-import ../geometry/estimates { are_right_sides, tells_side, tells_sides }
 import ../geometry/frame { Frame }
 import ../geometry/line { Point, Side }
 import ../geometry/margins { margins_hold, reach_for, ruler_for, sides_for, tells_reach }
-import ../geometry/narrowing {
+import ../geometry/placement { all_allow, allows }
+import ../geometry/proofs/estimates { are_right_sides, tells_side, tells_sides }
+import ../geometry/proofs/narrowing {
   corner_of, drop_idle_edges, ends_are_on_line, far_edge_is_idle, has_means_all_allow, is_idle,
   is_narrowed, line_of, part_is_narrowed, touches,
 }
-import ../geometry/placement { all_allow, allows }
 import ../geometry/sketch { Edges, Sides, Sketch }
 import ../geometry/verdict { Verdict, side_for }
 import ./layout { halves_part_group }
-import ./plan { Plan, halves_make_whole }
+import ./proofs/plan { Plan, halves_make_whole }
 import ./query { Query, are_floats_of, edges_decide }
 import ./tree { Tree, group_is_described }
 

@@ -7,10 +7,10 @@ import ../geometry/selection { Action, Selection, moves_of, steps_of }
 import ./catch { Catch, Share, group_weight, is_share, share_weight }
 import ./counts { add_counts }
 import ./extras { masked_sum }
-import ./region_judging { low_bits }
-import ./outlook { Outlook, inner_outlook_decides, outlook_stands_for_part }
-import ./plan { Plan }
 import ./local_shape { Prepared }
+import ./outlook { Outlook, inner_outlook_decides, outlook_stands_for_part }
+import ./proofs/plan { Plan }
+import ./region_judging { low_bits }
 import ./tree { Extent, Tree }
 import ./work { Work }
 

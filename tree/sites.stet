@@ -5,7 +5,7 @@ import parallel
 
 import ../geometry/line { Point }
 import ./counts { add_counts }
-import ./measure { Load, Measure }
+import ./proofs/measure { Load, Measure }
 import ./sum { Combiner, Sum }
 
 pub data Item<T: Owned + Copy> { point: Point, value: T }

@@ -10,18 +10,18 @@ part proofs/tree
 import parallel
 
 import ../geometry/corners { spans }
-import ../geometry/estimates { tells_side }
 import ../geometry/frame { FloatLine, Ruler }
 import ../geometry/grid { Cell, Grid, cell_at, position_of }
 import ../geometry/hull { Hull }
 import ../geometry/line { Line, Point }
 import ../geometry/margins { margins_hold, ruler_for }
+import ../geometry/proofs/estimates { tells_side }
 import ../geometry/sketch { Sides, row_sides }
 import ./counts { add_counts }
 import ./extras { are_extras, count_items, record_counts, sum_at }
 import ./fork { Exact, Fork, Span, is_exact_sketch, is_hull_of, outline_follows_hull, stands_for }
 import ./layout { Layout, halves_part_group, most_leaf_size }
-import ./plan { Plan, halves_make_whole }
+import ./proofs/plan { Plan, halves_make_whole }
 import ./sites { Id, Sites }
 
 // A leaf's cells, in its fork's frame. Those past its size mean nothing.

@@ -10,19 +10,19 @@ import masks { clear_first_set_bit, first_set_bit }
 
 import ../geometry/line { Side }
 import ../geometry/margins { margins_hold }
-import ../geometry/narrowing { all_edges_are_narrowed, is_narrowed }
+import ../geometry/proofs/narrowing { all_edges_are_narrowed, is_narrowed }
 import ../geometry/verdict { Verdict }
 import ./catch { Catch, Share, group_weight, is_share, share_weight, weights_in }
 import ./counts { add_counts }
 import ./extras { masked_sum, sum_at }
+import ./layout { Layout, halves_part_group }
+import ./proofs/plan { Plan }
+import ./query { Query, edges_decide }
 import ./region_judging {
   Evidence, Verdicts, Visit, evidence_judges, half_of, halves_are_due, is_crossed, is_due,
   is_right_verdict, is_sorted_out, is_whole, judge_exactly, judge_group, judge_halves, judge_sites,
   low_bits, weigh_halves,
 }
-import ./layout { Layout, halves_part_group }
-import ./plan { Plan }
-import ./query { Query, edges_decide }
 import ./tree { Extent, Tree }
 import ./work { Work }
 
@@ -413,7 +413,8 @@ inline fn add_groups(edit groups: List<Int>, batch: [Visit], halves: u64) {
   proof none_are_picked(halves_of(batch), halves, done, 2 * batch.size)
 }
 
-// Each half keeps only the edges that may reach it. geometry/narrowing.stet says why that's enough.
+// Each half keeps only the edges that may reach it. geometry/proofs/narrowing.stet says why that's
+// enough.
 simd fn Walk.open_tangles(edit self, tree: Tree, query: Query, level: Level) {
   // A group is opened only if the query cuts it.
   proved require level.is_sound(tree, query)

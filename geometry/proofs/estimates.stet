@@ -1,14 +1,14 @@
 // What the estimates of a sketch or a cell say about the true points, if the margins hold.
 
-import ./chain { reaches_all }
-import ./corners { spans }
-import ./frame { Frame }
-import ./grid { Cell, Grid, position_of }
-import ./line { Line, Point, Slope }
-import ./margins {
+import ../chain { reaches_all }
+import ../corners { spans }
+import ../frame { Frame }
+import ../grid { Cell, Grid, position_of }
+import ../line { Line, Point, Slope }
+import ../margins {
   height_is_right, heights_are_right, margins_hold, ruler_for, sides_for, tells_reach,
 }
-import ./sketch { Sides, Sketch, product_is_bounded, stretch }
+import ../sketch { Sides, Sketch, product_is_bounded, stretch }
 import ./spot { same_hull }
 
 pub spec fn are_right_sides(sides: Sides, line: Line, points: [Point]) -> Bool {

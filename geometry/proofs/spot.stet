@@ -1,8 +1,8 @@
 // Points of the plane that needn't have whole coordinates. Only claims use them, to say that two
 // hulls meet.
 
-import ./corners { spans }
-import ./line { Line, Point, Slope }
+import ../corners { spans }
+import ../line { Line, Point, Slope }
 
 // The point (x / scale, y / scale).
 pub spec data Spot { x: Int, y: Int, scale: Int }

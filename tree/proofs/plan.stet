@@ -1,7 +1,7 @@
 // What a tree is built from. Only claims use it.
 
-import ../geometry/line { Point }
-import ./layout { Layout, halves_part_group }
+import ../../geometry/line { Point }
+import ../layout { Layout, halves_part_group }
 
 // Each site's point and number of items, in the layout's order. A tree keeps its plan, and a
 // page can't keep a borrow even for proofs, so these aren't slices.

@@ -1,9 +1,9 @@
 // Why a hull only has to be tested against the legs that reach it. This is all proof.
 
-import ./contact { meets }
+import ../contact { meets }
+import ../leg { Leg, gain_in, gains_add_up, is_loop, is_on, laps_in }
+import ../line { Point }
 import ./laps { far_segment_is_idle, gain_of, lies_between }
-import ./leg { Leg, gain_in, gains_add_up, is_loop, is_on, laps_in }
-import ./line { Point }
 import ./spot { Spot, part_is_among, spot_at }
 
 // Whether some of the legs are kept, which within the points' hull have the same points as all of

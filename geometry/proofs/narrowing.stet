@@ -3,9 +3,9 @@
 // An edge whose line crosses a hull may end before it gets there. But if the polygon meets the hull
 // at all, the way from there to a point outside it crosses an edge that does reach the hull.
 
-import ./line { Line, Point, Slope }
-import ./placement { all_allow, allows, are_edges }
-import ./region { Region, edges_of, is_convex_ring, meet, next_in }
+import ../line { Line, Point, Slope }
+import ../placement { all_allow, allows, are_edges }
+import ../region { Region, edges_of, is_convex_ring, meet, next_in }
 import ./spot {
   Spot, hull_keeps_side, hulls_meet, mix, mix_is_among, part_is_among, point_is_among, spot_at,
 }

@@ -1,7 +1,7 @@
 // Why a path's laps around a point only change where the path is crossed. This is all proof.
 
-import ./chain { dent_is_never_highest }
-import ./line { Point, Slope, cross }
+import ../chain { dent_is_never_highest }
+import ../line { Point, Slope, cross }
 import ./spot { Spot, hulls_meet, mix, mix_is_among, spot_at }
 
 // Whether a point is on the segment between two others.

@@ -1,7 +1,7 @@
 // Counts and totals, as sums of numbers. Only claims use these.
 
-import ../geometry/line { Point }
-import ./sum { Sum }
+import ../../geometry/line { Point }
+import ../sum { Sum }
 
 // Items are measured by how many they are, or by how many have one value.
 pub spec type Measure<T: Owned + Copy> = count | times(T)
