@@ -10,16 +10,14 @@ import ./geometry/selection { Action }
 import ./plain/group { Group }
 import ./plain/search as plain { search }
 import ./plain/site { sites_of }
-import ./tests/big_model { Bound, hull_meets, hull_sides, left_of, segment_bounds }
-import ./tests/layouts { Plot, random_point }
-import ./tests/path_model as model { legs_in, path_has, place_of, random_points }
+import ./tests/support/big_model { Bound, hull_meets, hull_sides, left_of, segment_bounds }
+import ./tests/support/indexes { add }
+import ./tests/support/layouts { Plot, random_point }
+import ./tests/support/path_model as model { legs_in, path_has, place_of }
+import ./tests/support/small_grid { Small, area, points_of, random_points, stretched }
 import ./tree/tree { Tree }
 import ./tree/walk { Walk }
 
-// On a small grid, generated points often repeat, line up or lie on a border.
-type Small = Int where -5 <= it <= 5
-
-fn add(a: Int, b: Int) -> Int { a + b }
 fn joined(take a: List<Int>, b: List<Int>) -> List<Int> { a + b }
 
 // Each value is a list of its item's position, so a total shows which items it took and how often.
@@ -31,8 +29,6 @@ fn numbered(
   items = List.filled_by(points.size, i => Item<List<Int>> { point: points[i], value: [i] })
   Index.with_leaf_size(items, joined, leaf_size, narrow_limit)
 }
-
-fn points_of(pairs: [(Small, Small)]) -> List<Point> { pairs.map(((x, y)) => Point(x, y)) }
 
 fn expect_scan(points: [Point], count: Int, total: List<Int>?, is_wanted: fn(Point) -> Bool) {
   wanted = List.filled_by(points.size, i => i).filter(i => is_wanted(points[i]))
@@ -99,15 +95,6 @@ test "a group that lies along the line is taken whole" {
   expect sides.on.count == 100 and sides.work == Work { accepted_groups: 1 }
 }
 
-// Stretches the small grid until it nearly fills Int's range, which moves no point across a border.
-fn stretched(point: Point) -> Point {
-  Point(point.x * (Int.max_value() / 5), point.y * (Int.max_value() / 5))
-}
-
-fn area(p: Point, q: Point, r: Point) -> Int {
-  (q.x - p.x) * (r.y - p.y) - (q.y - p.y) * (r.x - p.x)
-}
-
 test "triangles match a scan, with small or huge coordinates" (
   pairs: List<(Small, Small)>,
   corners: [(Small, Small); 3],
@@ -126,8 +113,12 @@ test "triangles match a scan, with small or huge coordinates" (
   }))
 
   expect_matches_scan(points, Region.triangle(a, b, c, border), p => inside.has(p))
-  huge = Region.triangle(stretched(a), stretched(b), stretched(c), border)
-  expect_matches_scan(points.map(stretched), huge, p => inside.map(stretched).has(p))
+  huge = Region.triangle(stretched(a, 5), stretched(b, 5), stretched(c, 5), border)
+  expect_matches_scan(
+    points.map(p => stretched(p, 5)),
+    huge,
+    p => inside.map(q => stretched(q, 5)).has(p),
+  )
 }
 
 test "a polygon can reach the very ends of Int's range" {

@@ -1,11 +1,7 @@
 import random
 
-import ../tests/big_model { hull_meets, segment_bounds }
-import ../tests/path_model { random_points, stretched }
-
-fn area(p: Point, q: Point, r: Point) -> Int {
-  (q.x - p.x) * (r.y - p.y) - (q.y - p.y) * (r.x - p.x)
-}
+import ../tests/support/big_model { hull_meets, segment_bounds }
+import ../tests/support/small_grid { area, random_points, stretched }
 
 // Tries every line through two of the points or of the leg's ends.
 fn can_be_parted(from: Point, to: Point, points: [Point]) -> Bool {
@@ -18,7 +14,7 @@ fn can_be_parted(from: Point, to: Point, points: [Point]) -> Bool {
   }))
 }
 
-fn contact_with(leg: Leg, points: [Point]) -> Contact {
+pub fn contact_with(leg: Leg, points: [Point]) -> Contact {
   contact(leg, Hull.around(points), proof_only(points))
 }
 

@@ -3,16 +3,21 @@ import random
 import ./grid { cell_at }
 import ./line { Side, joining }
 
-fn estimate(grid: Grid, line: Line, point: Point) -> Side? {
-  ruler = Frame.new(grid, 0).ruler(FloatLine.of(line))
-  height = ruler.height(cell_at(grid.place(point)))
+// The side that floats put a cell on, or none if it's too close to call.
+pub fn estimate(grid: Grid, blur: u16, line: Line, cell: Cell) -> Side? {
+  ruler = Frame.new(grid, blur).ruler(FloatLine.of(line))
+  height = ruler.height(cell)
   if height > ruler.margin { :above } else if height < -ruler.margin { :below } else { none }
+}
+
+fn estimate_at(grid: Grid, line: Line, point: Point) -> Side? {
+  estimate(grid, 0, line, cell_at(grid.place(point)))
 }
 
 fn expect_never_wrong(points: [Point], line: Line) {
   grid = Grid.around(points)
   for point in points {
-    if estimate(grid, line, point) is some(side) { expect side == line.side(point) }
+    if estimate_at(grid, line, point) is some(side) { expect side == line.side(point) }
   }
 }
 
@@ -27,9 +32,9 @@ test "a frame of up to 65,536 units keeps its points exactly" {
 test "a point that's one unit from a line is told apart from it" {
   grid = Grid.around([Point(900_000, 900_000), Point(905_000, 905_000)])
   line = joining(Point(0, 0), Point(1_000_000, 1_000_000))
-  expect estimate(grid, line, Point(902_000, 902_001)) == :above
-  expect estimate(grid, line, Point(902_000, 902_000)) is none
-  expect estimate(grid, line, Point(902_000, 901_999)) == :below
+  expect estimate_at(grid, line, Point(902_000, 902_001)) == :above
+  expect estimate_at(grid, line, Point(902_000, 902_000)) is none
+  expect estimate_at(grid, line, Point(902_000, 901_999)) == :below
 }
 
 test "an estimate is never on the wrong side" (first: Point, rest: List<Point>, line: Line) {

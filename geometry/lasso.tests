@@ -1,8 +1,7 @@
 import random
 
-import ../tests/path_model { is_in_line, path_has, place_of, random_points, stretched }
-
-fn path_of(pairs: [(Int, Int)]) -> List<Point> { pairs.map(((x, y)) => Point(x, y)) }
+import ../tests/support/path_model { is_in_line, path_has, place_of }
+import ../tests/support/small_grid { path_of, random_points, stretched }
 
 test "a path that's empty or lies on one line is refused" {
   border = each(Border.all)

@@ -1,12 +1,9 @@
 import random
 
-import ../tests/path_model {
-  is_in_line, meetings, random_points, random_simple_path, simple_verdict, stretched,
-}
-import ./contact { Contact }
+import ../tests/support/path_model { is_in_line, meetings, random_simple_path, simple_verdict }
+import ../tests/support/small_grid { path_of, random_points, stretched }
+import ./contact { contact_with }
 import ./half_plane { Border }
-
-fn path_of(pairs: [(Int, Int)]) -> List<Point> { pairs.map(((x, y)) => Point(x, y)) }
 
 // The models' form of a verdict, which is none if the hull is crossed.
 pub fn is_inside(verdict: Verdict<LocalLasso>) -> Bool? {
@@ -84,10 +81,6 @@ test "any path settles the hulls that it misses, and settles none wrongly" (seed
     expect verdict is none or verdict == simple_verdict(path, border, points)
     expect verdict_on(path.map(stretched), border, points.map(stretched)) == verdict
   }
-}
-
-fn contact_with(leg: Leg, points: [Point]) -> Contact {
-  contact(leg, Hull.around(points), proof_only(points))
 }
 
 // Half of the path's corners are on the x axis, and so is the group unless it has a point below.

@@ -1,13 +1,8 @@
 import random
 
+import ./frame { estimate }
 import ./grid { cell_at }
 import ./line { Offset, Side, joining }
-
-fn estimate(grid: Grid, blur: u16, line: Line, cell: Cell) -> Side? {
-  ruler = Frame.new(grid, blur).ruler(FloatLine.of(line))
-  height = ruler.height(cell)
-  if height > ruler.margin { :above } else if height < -ruler.margin { :below } else { none }
-}
 
 // The claim is the assumption itself, in exact arithmetic.
 fn checked_estimate(grid: Grid, blur: u16, line: Line, cell: Cell) -> Side? {

@@ -1,6 +1,6 @@
-fn closed_polygon(pairs: [(Int, Int)]) -> Region {
-  Region.polygon(pairs.map(((x, y)) => Point(x, y)), :closed)
-}
+import ../tests/support/small_grid { area, path_of }
+
+fn closed_polygon(pairs: [(Int, Int)]) -> Region { Region.polygon(path_of(pairs), :closed) }
 
 test "each border is open or closed as asked, either way around" {
   (a, b, c) = (Point(0, 0), Point(4, 0), Point(0, 4))
@@ -49,10 +49,6 @@ test "a side can't be partly open" {
 test "the hull of a path fills in its dents" {
   region = Region.hull_of([Point(0, 0), Point(6, 0), Point(1, 1), Point(0, 6)], :open)
   expect region.has(Point(2, 3)) and not region.has(Point(3, 3))
-}
-
-fn area(p: Point, q: Point, r: Point) -> Int {
-  (q.x - p.x) * (r.y - p.y) - (q.y - p.y) * (r.x - p.x)
 }
 
 // Five corners are too few for a second lap, so an outline is convex if no side has a corner

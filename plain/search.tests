@@ -7,6 +7,7 @@ import random
 import ../geometry/half_plane { Border }
 import ../geometry/hull { Hull }
 import ../geometry/line { Line, Point }
+import ../tests/support/small_grid { random_points }
 import ../tree/layout { Layout }
 import ../tree/query { Query }
 import ../tree/sites { Item, Site, find_sites }
@@ -121,10 +122,6 @@ fn expect_polygon_matches_model(group: Group<Int>, corners: [(Point, Border)]) {
 fn group_of(points: [Point]) -> Group<Int> {
   items = List.filled_by(points.size, i => Item { point: points[i], value: 1 << i })
   Group.new(sites_of(items, (a, b) => a + b), 2, (a, b) => a + b)
-}
-
-fn random_points(edit rng: random.Rng, count: Size, reach: Int) -> List<Point> {
-  List.filled_by(count, _ => Point(rng.between(-reach, reach), rng.between(-reach, reach)))
 }
 
 test "a polygon opens just the groups that its border crosses" (seed: Int) {

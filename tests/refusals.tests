@@ -1,8 +1,7 @@
 // What a caller's user is shown when a call fails.
 
 import ../slant { Border, Coefficient, Index, Item, Line, Point, Region }
-
-fn add(a: Int, b: Int) -> Int { a + b }
+import ./support/indexes { add, grid }
 
 fn refusal_of<T: Owned, E: Shown>(call: fn() -> T fails E) -> Text? {
   _ = call() catch e { return "{e}" }
@@ -32,8 +31,7 @@ test "a polygon's refusal says what's wrong with it" {
 }
 
 test "the top k's refusal says why there's no cutoff" {
-  items = List.filled_by(100, value => Item { point: Point(value / 10, value % 10), value })
-  expect refusal_of(() => Index<Int>.new(items, add).top(1, 1, 0)) == "there's nothing to take"
+  expect refusal_of(() => grid().top(1, 1, 0)) == "there's nothing to take"
 
   far = Index<Int>.new([Item { point: Point(Int.max_value(), Int.max_value()), value: 1 }], add)
   heaviest: Coefficient = 0xffff_ffff_ffff_ffff

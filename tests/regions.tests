@@ -1,14 +1,7 @@
 // Half-planes, polygons and splits.
 
 import ../slant { Answer, Border, Index, Item, Line, Point, Region, Split, Tally, Work }
-
-fn add(a: Int, b: Int) -> Int { a + b }
-
-// There's one item at each (x, y) from 0 to 9, and its value is 10x + y.
-fn grid() -> Index<Int> {
-  items = List.filled_by(100, value => Item { point: Point(value / 10, value % 10), value })
-  Index<Int>.new(items, add)
-}
+import ./support/indexes { add, grid }
 
 fn no_items() -> Tally<Int> { Tally { count: 0, total: none } }
 

@@ -8,9 +8,8 @@ import ../plain/search { Count, search }
 import ../plain/site { sites_of }
 import ../plain/split { BySide, share_out }
 import ../slant { Border, Index, Item, Line, Point, Region, Work }
-import ./layouts { Plot, random_point }
-
-fn add(a: Int, b: Int) -> Int { a + b }
+import ./support/indexes { add }
+import ./support/layouts { Plot, random_point }
 
 fn expect_same_region(index: Index<Int>, plain: Group<Int>, region: Region) {
   var found = Count {}, total = 0

@@ -3,16 +3,8 @@
 import ../slant {
   Answer, Border, Count, Index, Item, Lasso, Line, Point, Region, Selection, Shape, Work,
 }
-
-fn add(a: Int, b: Int) -> Int { a + b }
-fn larger(a: Int, b: Int) -> Int { max(a, b) }
-
-// There's one at each (x, y) from 0 to 9, and its value is 10x + y.
-fn grid_items() -> List<Item<Int>> {
-  List.filled_by(100, value => Item { point: Point(value / 10, value % 10), value })
-}
-
-fn path_of(pairs: [(Int, Int)]) -> List<Point> { pairs.map(((x, y)) => Point(x, y)) }
+import ./support/indexes { add, grid, grid_items, larger }
+import ./support/small_grid { path_of }
 
 // Returns the count and the total, after checking that every way to ask gives the same.
 fn selected(selection: Selection, items: [Item<Int>]) -> (Int, Int?) {
@@ -117,7 +109,7 @@ fn nothing() -> Answer<Int> {
 }
 
 test "a lasso that only grazes the points opens no group" {
-  index = Index<Int>.new(grid_items(), add)
+  index = grid()
   around = path_of([(0, 0), (20, 0), (20, 9), (9, 9), (9, 20), (0, 20)])
   beside = path_of([(9, 0), (20, 0), (20, 20), (0, 20), (0, 9), (9, 9)])
   expect index.total_lasso(Lasso.new(around, :closed)) == everything()
@@ -125,7 +117,7 @@ test "a lasso that only grazes the points opens no group" {
 }
 
 test "a step that settles everything opens no group" {
-  index = Index<Int>.new(grid_items(), add)
+  index = grid()
   lasso = Shape.lasso(Lasso.new(dent(), :closed))
   right = Shape.region(Region.above(Line { a: 1, b: 0, c: 0 }, :closed))
   left = Shape.region(Region.below(Line { a: 1, b: 0, c: 0 }, :open))
@@ -163,7 +155,7 @@ test "a lasso may touch the points' line many times" {
 
 test "repeats don't make a path touch itself" {
   path = path_of([(0, 0), (20, 0), (20, 9), (9, 9), (9, 9), (9, 20), (0, 20), (0, 0)])
-  expect Index<Int>.new(grid_items(), add).total_lasso(Lasso.new(path, :closed)) == everything()
+  expect grid().total_lasso(Lasso.new(path, :closed)) == everything()
 }
 
 test "a point is tested once, however many items and shapes it has" {

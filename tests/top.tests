@@ -1,20 +1,11 @@
 // Cutoffs for the top k that were worked out by hand.
 
 import ../slant { Coefficient, Index, Item, Lasso, Offset, Point, Selection, Work }
+import ./support/indexes { add, grid, grid_items, larger }
 
 const least = Int.min_value()
 const most = Int.max_value()
 const heaviest: Coefficient = 0xffff_ffff_ffff_ffff
-
-fn add(a: Int, b: Int) -> Int { a + b }
-fn larger(a: Int, b: Int) -> Int { max(a, b) }
-
-// There's one at each (x, y) from 0 to 9, and its value is 10x + y.
-fn grid_items() -> List<Item<Int>> {
-  List.filled_by(100, value => Item { point: Point(value / 10, value % 10), value })
-}
-
-fn grid() -> Index<Int> { Index<Int>.new(grid_items(), add) }
 
 // The values are 1, 2, 4 and so on.
 fn index_of(pairs: [(Int, Int)]) -> Index<Int> {

@@ -3,7 +3,7 @@
 import math { tau }
 import random
 
-import ../geometry/line { Point }
+import ../../geometry/line { Point }
 
 pub type Plot =
   | clusters

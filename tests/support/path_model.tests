@@ -4,9 +4,10 @@
 import math { tau }
 import random
 
-import ../geometry/half_plane { Border }
-import ../geometry/line { Point }
+import ../../geometry/half_plane { Border }
+import ../../geometry/line { Point }
 import ./big_model { hull_sides }
+import ./small_grid { random_points }
 
 // The point (x / scale, y / scale).
 pub data Place { x: i128, y: i128, scale: i128 = 1 }
@@ -117,14 +118,4 @@ pub fn random_simple_path(edit rng: random.Rng, tries: Size, reach: Int) -> List
   }
 
   path
-}
-
-pub fn random_points(edit rng: random.Rng, count: Size, reach: Int) -> List<Point> {
-  List.filled_by(count, _ => Point(rng.between(-reach, reach), rng.between(-reach, reach)))
-}
-
-// Stretches coordinates of up to 8 until they nearly fill Int's range, which moves no point across
-// a border.
-pub fn stretched(point: Point) -> Point {
-  Point(point.x * (Int.max_value() / 8), point.y * (Int.max_value() / 8))
 }

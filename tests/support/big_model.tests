@@ -3,8 +3,8 @@
 
 import big { Integer }
 
-import ../geometry/half_plane { Border }
-import ../geometry/line { Point }
+import ../../geometry/half_plane { Border }
+import ../../geometry/line { Point }
 
 // a * x + b * y >= c, or > c if it's strict.
 pub type Bound { a: Integer, b: Integer, c: Integer, is_strict: Bool }
