@@ -18,7 +18,7 @@ import ./tree/groups {
   Found, Groups, Need, most_narrow_items, reaching_agrees, root_has_all, scan_agrees, scans_agree,
   selection_agrees, sites_are_items,
 }
-import ./tree/layout { LeafSize }
+import ./tree/layout { LeafSize, usual_leaf_size }
 import ./tree/proofs/measure { Measure }
 import ./tree/query { Query }
 import ./tree/selecting { Selected, select }
@@ -69,9 +69,6 @@ pub NoCutoff is Shown {
     }
   }
 }
-
-// Below about this size, testing a group's points is quicker than testing its halves' hulls.
-const usual_leaf_size = 64
 
 pub type Index<T: Owned + Copy> {
   groups: Groups<T>?,  // This is none if there are no items.

@@ -1,7 +1,15 @@
-// Cutoffs for the top k that were worked out by hand.
+// The top k. Cutoffs that were worked out by hand come first, and then those that a sort gives.
 
-import ../slant { Coefficient, Index, Item, Lasso, Offset, Point, Selection, Work }
-import ./support/indexes { add, grid, grid_items, larger }
+import big { Integer }
+import random
+
+import ../geometry/line { joining }
+import ../slant { Coefficient, Index, Item, Lasso, Line, Offset, Point, Region, Selection, Work }
+import ../tree/layout { LeafSize, usual_leaf_size }
+import ./support/indexes { add, expect_scan, grid, grid_items, larger, numbered }
+import ./support/layouts { Plot, random_point }
+import ./support/small_grid { Small, points_of }
+import ./support/work_model { Nest, groups_in, model_work }
 
 const least = Int.min_value()
 const most = Int.max_value()
@@ -76,4 +84,113 @@ test "a cutoff may be 2^127 - 1 from zero, and no further" {
 test "nothing to take" {
   expect grid().top(10, 1, each(0, -1, least)) fails :nothing_to_take
   expect Index<Int>.new([], add).top(10, 1, 1) fails :nothing_to_take
+}
+
+fn score_of(point: Point, a: Coefficient, b: Coefficient) -> Integer {
+  Integer.from_i128(a).mul_int(point.x).add(Integer.from_i128(b).mul_int(point.y))
+}
+
+// The model sorts every item's score, in big integers.
+fn expect_tops_match(
+  points: [Point],
+  leaf_size: LeafSize,
+  a: Coefficient,
+  b: Coefficient,
+  ks: [Int],
+) {
+  index = numbered(points, leaf_size)
+  var scores = points.map(point => score_of(point, a, b))
+  scores.sort_with((first, second) => first.compare(second) > 0)
+  for k in ks {
+    if k < 1 or points.is_empty() {
+      expect index.top(a, b, k) fails :nothing_to_take
+      continue
+    }
+
+    wanted = min(k, points.size)
+    cutoff = scores[wanted - 1]
+    if cutoff.abs().compare(Integer.from_i128(i128.max_value())) > 0 {
+      expect index.top(a, b, k) fails :too_large
+      continue
+    }
+
+    top = index.top(a, b, k)
+    signs = Map.of(points, point => (point, score_of(point, a, b).compare(cutoff)))
+    expect Integer.from_i128(top.cutoff) == cutoff
+    expect top.region == Region.above(Line { a, b, c: top.cutoff }, :closed)
+    expect_scan(points, top.count, top.total, point => signs[point] >= 0)
+    expect_top_work(top.work, top.count > wanted, groups_in(index), signs)
+  }
+}
+
+// `signs` says how each point's score compares with the cutoff.
+fn expect_top_work(work: Work, has_ties: Bool, nest: Nest, signs: Map<Point, Int>) {
+  totaling = model_work(nest, group => {
+    taken = group.count(point => signs[point] >= 0)
+    if taken == group.size { :accept } else if taken == 0 { :reject } else { :open }
+  })
+
+  expect work.accepted_groups == totaling.accepted_groups
+  expect work.rejected_groups == totaling.rejected_groups
+  (opened, tested) =
+    (work.opened_groups - totaling.opened_groups, work.tested_points - totaling.tested_points)
+  if not has_ties {
+    // The search opens just the groups that the half-plane's border crosses, as totaling does.
+    expect (opened, tested) == (totaling.opened_groups, totaling.tested_points)
+    return
+  }
+
+  limit = model_work(nest, group => {
+    sides = group.map(point => signs[point])
+    if sides.all(side => side == sides[0]) { :reject } else { :open }
+  })
+
+  expect 0 <= opened <= limit.opened_groups and 0 <= tested <= limit.tested_points
+}
+
+test "the top k matches a sort, for every k on a small grid" (
+  pairs: List<(Small, Small)>,
+  a: Small,
+  b: Small,
+) {
+  ks = List.filled_by(pairs.size + 2, k => k)
+  for leaf_size in [1, 3, usual_leaf_size] {
+    expect_tops_match(points_of(pairs), leaf_size, a, b, ks)
+  }
+}
+
+test "the top k matches a sort, with any points and weights" (
+  points: List<Point>,
+  a: Coefficient,
+  b: Coefficient,
+  k: Int,
+) {
+  expect_tops_match(points, 2, a, b, [k] + List.filled_by(points.size, at => at + 1))
+}
+
+// The last weights tie two of the points, and in a sliver they run along it.
+fn expect_tops_match_in(layout: Plot, size: Size, leaf_size: LeafSize, edit rng: random.Rng) {
+  var points = List.filled_by(size, _ => random_point(layout, edit rng))
+  points.append(rng.sample(points, size / 10))
+  points.append(List.filled(rng.below(40), points[0]))
+  along = joining(points[0], points[size - 1])
+  small = (Coefficient(rng.between(-2, 2)), Coefficient(rng.between(-2, 2)))
+  large = (Coefficient(rng.next()), -Coefficient(rng.next()))
+  for (a, b) in [small, large, (along.a, along.b)] {
+    ks = List.filled_by(4, _ => rng.between(1, points.size)) + [1, points.size - 1, points.size]
+    expect_tops_match(points, leaf_size, a, b, ks)
+  }
+}
+
+test "the top k matches a sort, and opens no settled group, in any layout" (seed: Int) {
+  set_time_limit(120s)
+  var rng = random.new(seed)
+  layout = Plot.all[rng.below(Plot.all.size)]
+  expect_tops_match_in(layout, rng.between(50, 300), rng.between(1, 20), edit rng)
+}
+
+test "the top k matches a sort, and opens no settled group, among thousands of points" {
+  set_time_limit(120s)
+  var rng = random.new(1)
+  expect_tops_match_in(each(Plot.all), each(515, 3000), usual_leaf_size, edit rng)
 }

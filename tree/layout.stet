@@ -4,6 +4,9 @@
 // A leaf has a bit for each of its sites in a u64.
 pub const most_leaf_size = 64
 
+// Below about this size, testing a group's points is quicker than testing its halves' hulls.
+pub const usual_leaf_size = 64
+
 // The most sites that a group holds without being divided.
 pub type LeafSize = Size where 1 <= it <= most_leaf_size
 

@@ -38,3 +38,10 @@ pub fn random_point(layout: Plot, edit rng: random.Rng) -> Point {
     :full_range => Point(Int.wrap(rng.next()), Int.wrap(rng.next()))
   }
 }
+
+// Corners are mostly the data's own points, so that some are always too close to call.
+pub fn random_path(points: [Point], size: Size, edit rng: random.Rng) -> List<Point> {
+  far = Point(Int.wrap(rng.next()) >> rng.below(32), Int.wrap(rng.next()) >> rng.below(32))
+  path = rng.sample(points, size) + [far]
+  if rng.below(2) == 0 { path } else { path.sorted() }
+}

@@ -25,3 +25,8 @@ pub fn area(p: Point, q: Point, r: Point) -> Int {
 pub fn stretched(point: Point, reach: Int = 8) -> Point {
   Point(point.x * (Int.max_value() / reach), point.y * (Int.max_value() / reach))
 }
+
+// A square with a deep notch in its top.
+pub fn dent() -> List<Point> {
+  path_of([(0, 0), (8, 0), (8, 8), (6, 8), (4, 2), (2, 8), (0, 8)])
+}

@@ -1,9 +1,16 @@
-// Values that cost as much to combine as they're large. bench/unions.stet times the same shapes on
-// a million items.
+// What combining costs, where values cost as much to combine as they're large. bench/unions.stet
+// times the same shapes on a million items.
 
+import random
 import sim
 
-import ../slant { Index, Item, Lasso, Line, Point, Region, Selection }
+import ../geometry/line { joining }
+import ../slant {
+  Border, Index, Item, Lasso, Line, Point, Region, Selection, Split, index_with_leaves,
+}
+import ../tree/layout { usual_leaf_size }
+import ./support/indexes { joined }
+import ./support/layouts { Plot, random_path, random_point }
 
 type Ids = Set<Int>
 type Union = into_new | into_second | into_first
@@ -124,4 +131,67 @@ test "sets cost about log n scans to total, for a half-plane, a split or the top
 
   k = index.count(region).count
   expect_cheap(point => region.has(point), () => index.top(2, -3, k).total)
+}
+
+test "one large value isn't copied once for every group" {
+  var items = List.filled_by(4000, i => Item<List<Int>> { point: Point(i, 0), value: [i] })
+  items[0].value = List.filled(100_000, 0)
+  allocated = sim.bytes_allocated(() => {
+    expect index_with_leaves<List<Int>>(items, joined, 4).size() == items.size
+  })
+
+  // It's in the totals of only the 11 groups above it, out of 2,047.
+  expect allocated < 200 * 800_000
+}
+
+// With this function and values of 0, a total is the most times that any of its items' values was
+// gone over. It's the one function here whose result depends on grouping.
+fn one_more_pass(a: Int, b: Int) -> Int { max(a, b) + 1 }
+
+// Any share of the items may be crowded onto a few of the points.
+fn random_crowds(edit rng: random.Rng) -> List<Point> {
+  (layout, size) = (Plot.all[rng.below(Plot.all.size)], rng.between(2, 1 << rng.between(2, 11)))
+  var points = List.filled_by(size, _ => random_point(layout, edit rng))
+  crowded = rng.sample(points, rng.between(1, min(size, 30)))
+  points.append(
+    List.filled_by(rng.below(1 << rng.below(13)), _ => crowded[rng.below(crowded.size)])
+  )
+  rng.shuffle(edit points)
+  points
+}
+
+fn counting_passes(points: [Point], edit rng: random.Rng) -> Index<Int> {
+  items = points.map(point => Item { point, value: 0 })
+  index_with_leaves<Int>(items, one_more_pass, [1, 5, usual_leaf_size][rng.below(3)])
+}
+
+fn log_of(size: Size) -> Int { u64(size).bit_width() }
+
+test "a build goes over no item's value more than 3 log n times" (seed: Int) {
+  set_time_limit(120s)
+  var rng = random.new(seed)
+  points = random_crowds(edit rng)
+  all = counting_passes(points, edit rng).total(Region.above(Line { a: 0, b: 0, c: 0 }, :closed))
+  expect all.count == points.size
+  expect all.total is some(passes) and passes <= 3 * log_of(points.size)
+}
+
+// A total has the passes of the build too.
+test "a build and a query go over no item's value more than 6 log n times" (seed: Int) {
+  set_time_limit(120s)
+  var rng = random.new(seed)
+  points = random_crowds(edit rng)
+  (index, border) = (counting_passes(points, edit rng), Border.all[rng.below(2)])
+  path = random_path(points, min(points.size, 20), edit rng)
+  line = joining(path[0], path[1])
+  Split { below, on, above, .. } = index.split(line)
+  var totals = [below.total, on.total, above.total].list()
+  totals.push(index.top(rng.between(-9, 9), 5, rng.between(1, points.size)).total)
+
+  lasso = Lasso.new(path, border) catch _ { return }
+  region = Region.hull_of(path, border)
+  totals.push(index.total(region).total)
+  totals.push(index.total_lasso(lasso).total)
+  totals.push(index.total_selection(Selection.new(:region(region)).cut(:lasso(lasso))).total)
+  for total in totals { expect (total else 0) <= 6 * log_of(points.size) }
 }
