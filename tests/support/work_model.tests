@@ -4,7 +4,7 @@ import ../../slant { Index, Point, Work, tree_of }
 import ../../tree/tree { Tree }
 import ../../tree/work { sum_of_work }
 
-// The points of the index's own groups. A group that isn't divided has no halves.
+// The points of a group and of those below it. A group that isn't divided has no halves.
 pub data Nest { points: List<Point>, halves: List<Nest> }
 
 pub fn groups_in<T: Owned + Copy>(index: Index<T>) -> Nest { nest_of(tree_of(index), 1) }

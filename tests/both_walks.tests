@@ -1,56 +1,27 @@
-// Compares the plain search and the fast walk with a model that uses none of the package's
-// geometry. The model writes regions and hulls as inequalities, and asks whether they have a
-// solution in real numbers.
+// Compares the plain search and the fast walk with a model, and with each other, on the same small
+// groups.
 
 import random
 
 import ../geometry/half_plane { Border }
 import ../geometry/hull { Hull }
 import ../geometry/line { Line, Point }
-import ../tests/support/small_grid { random_points }
+import ../geometry/region { Region }
+import ../plain/group { Group }
+import ../plain/search { Count, search }
+import ../plain/site { sites_of }
+import ../plain/split { BySide, share_out }
 import ../tree/layout { Layout }
 import ../tree/query { Query }
 import ../tree/sites { Item, Site, find_sites }
 import ../tree/sum { Combiner }
 import ../tree/tree { Tree }
 import ../tree/walk { Walk }
-import ./site { sites_of }
-import ./split { BySide, share_out }
-
-// a * x + b * y >= c, or > c if it's strict.
-data Bound { a: Int, b: Int, c: Int, is_strict: Bool = false }
-
-fn Bound.allows(self, point: Point) -> Bool { @a * point.x + @b * point.y >= @c + Int(@is_strict) }
-
-fn left_of(p: Point, q: Point) -> Bound {
-  Bound { a: p.y - q.y, b: q.x - p.x, c: q.x * p.y - p.x * q.y }
-}
-
-// One step of Fourier-Motzkin elimination, which removes x and puts y in its place.
-fn eliminated(bounds: [Bound]) -> List<Bound> {
-  var rest = bounds.filter(bound => bound.a == 0).map(bound => Bound { ..bound, a: bound.b, b: 0 })
-  for low in bounds {
-    for high in bounds {
-      if low.a <= 0 or high.a >= 0 { continue }
-      (a, c) = (high.b * low.a - low.b * high.a, high.c * low.a - low.c * high.a)
-      rest.push(Bound { a, b: 0, c, is_strict: low.is_strict or high.is_strict })
-    }
-  }
-
-  rest
-}
-
-fn has_solution(bounds: [Bound]) -> Bool {
-  eliminated(eliminated(bounds)).all(bound => bound.allows(Point(0, 0)))
-}
-
-// The bounds along the axes close off the ends of a hull that has no area.
-fn hull_bounds(points: [Point]) -> List<Bound> {
-  points.flat_map(p => {
-    beside = [(1, 0), (0, 1), (-1, 0), (0, -1)].map(((x, y)) => Point(p.x + x, p.y + y))
-    (beside + points).map(q => left_of(p, q)).filter(bound => points.all(r => bound.allows(r)))
-  })
-}
+import ../tree/work { Work }
+import ./support/indexes { add }
+import ./support/small_grid { random_points }
+import ./support/small_model { Bound, has_solution, hull_bounds, left_of }
+import ./support/work_model { Nest, model_work }
 
 fn sites_in(group: Group<Int>) -> List<Site<Int>> {
   match group.parts {
@@ -59,27 +30,13 @@ fn sites_in(group: Group<Int>) -> List<Site<Int>> {
   }
 }
 
-type Decision = accept | reject | open
-
-fn add_model_work(group: Group<Int>, edit work: Work, judge: fn([Point]) -> Decision) {
+fn nest_of(group: Group<Int>) -> Nest {
   points = sites_in(group).map(site => site.point)
-  match judge(points) {
-    :accept => work.accepted_groups += 1
-    :reject => work.rejected_groups += 1
-    :open => {
-      work.opened_groups += 1
-      match group.parts {
-        :sites(_) => work.tested_points += points.size
-        :halves(first, second) => {
-          add_model_work(first, edit work, judge)
-          add_model_work(second, edit work, judge)
-        }
-      }
-    }
+  match group.parts {
+    :sites(_) => Nest { points, halves: [] }
+    :halves(first, second) => Nest { points, halves: [nest_of(first), nest_of(second)] }
   }
 }
-
-fn add(a: Int, b: Int) -> Int { a + b }
 
 // What the fast walk finds in a tree of the same groups.
 fn walked(group: Group<Int>, region: Region, is_split: Bool) -> Count {
@@ -96,12 +53,12 @@ fn walked(group: Group<Int>, region: Region, is_split: Bool) -> Count {
 }
 
 fn expect_matches_model(group: Group<Int>, region: Region, bounds: [Bound]) {
-  var found = Count {}, total = 0, work = Work {}
+  var found = Count {}, total = 0
   search(group, region, edit found, part => total += part)
   inside = sites_in(group).filter(site => bounds.all(bound => bound.allows(site.point)))
   expect found.count == inside.sum(site => site.count) and total == inside.sum(site => site.total)
 
-  add_model_work(group, edit work, points => {
+  work = model_work(nest_of(group), points => {
     if points.all(point => bounds.all(bound => bound.allows(point))) { return :accept }
     if has_solution(hull_bounds(points) + bounds) { :open } else { :reject }
   })
@@ -157,14 +114,14 @@ test "a half-plane or a split opens just the groups that its line crosses" (seed
     expect_matches_model(group, Region.above(Line { a, b, c }, border), [bound])
   }
 
-  var counts = BySide<Int> { below: 0, on: 0, above: 0 }, work = Work {}, model_work = Work {}
+  var counts = BySide<Int> { below: 0, on: 0, above: 0 }, work = Work {}
   share_out(group, Line { a, b, c }, edit counts, edit work, (_, _) => {})
-  add_model_work(group, edit model_work, points => {
+  expected = model_work(nest_of(group), points => {
     signs = points.map(point => (a * point.x + b * point.y - c).sign())
     if signs.min() == signs.max() { :accept } else { :open }
   })
 
-  expect work == model_work
+  expect work == expected
   expect walked(group, Region.above(Line { a, b, c }, :open), true)
     == Count { count: counts.above, work }
 }
