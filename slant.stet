@@ -147,25 +147,8 @@ pub fn Index.split(self, line: Line) -> Split<T> {
   region = Region.above(line, :open)
   query = Query.for_split(region)
   prove every point: Point { query.side_of(point) == lines.side_at(line.height(point)) }
-  proof {
-    filter_same(
-      @items(),
-      item => query.side_of(item.point) == :below,
-      item => line.height(item.point) < 0,
-    )
-    filter_same(
-      @items(),
-      item => query.side_of(item.point) == :on,
-      item => line.height(item.point) == 0,
-    )
-    filter_same(
-      @items(),
-      item => query.side_of(item.point) == :above,
-      item => line.height(item.point) > 0,
-    )
-  }
-
   found = @search(query, :totals)
+  proof if margins_hold() { sides_follow_line(self, query, line, found) }
   proof sides_have_all(@points(), line)
   below_count = subtract_counts(@size(), add_counts(found.on_line_count, found.inside_count))
   Split {

@@ -74,6 +74,43 @@ proof fn sides_have_all(points: [Point], line: Line) {
       + points.count(point => line.height(point) > 0)
 }
 
+// What a search finds on a split's sides is what the heights over its line say.
+proof fn sides_follow_line<T: Owned + Copy>(
+  index: Index<T>,
+  query: Query,
+  line: Line,
+  found: Found<T>,
+) {
+  spec (items, points) = (index.items(), index.points())
+  spec (below, on, above) =
+    (value_of(found.outside_total), value_of(found.on_line_total), value_of(found.inside_total))
+
+  require every point: Point { query.side_of(point) == lines.side_at(line.height(point)) }
+  require found.on_line_count == points.count(point => query.side_of(point) is :on)
+  require found.inside_count == points.count(point => query.side_of(point) is :above)
+  require index.is_total_of(below, items_on(items, query, :below))
+  require index.is_total_of(on, items_on(items, query, :on))
+  require index.is_total_of(above, items_on(items, query, :above))
+
+  claim found.on_line_count == points.count(point => line.height(point) == 0)
+  claim found.inside_count == points.count(point => line.height(point) > 0)
+  claim index.is_total_of(below, items.filter(item => line.height(item.point) < 0))
+  claim index.is_total_of(on, items.filter(item => line.height(item.point) == 0))
+  claim index.is_total_of(above, items.filter(item => line.height(item.point) > 0))
+
+  filter_same(
+    items,
+    item => query.side_of(item.point) == :below,
+    item => line.height(item.point) < 0,
+  )
+  filter_same(items, item => query.side_of(item.point) == :on, item => line.height(item.point) == 0)
+  filter_same(
+    items,
+    item => query.side_of(item.point) == :above,
+    item => line.height(item.point) > 0,
+  )
+}
+
 proof fn selection_is_counted<T: Owned + Copy>(
   index: Index<T>,
   groups: Groups<T>,
