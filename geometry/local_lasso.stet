@@ -98,11 +98,15 @@ pub fn LocalLasso.judge(
   claim if (old self).stands_for(points) { is_verdict(result, (old self).lasso, points) }
 
   is_entered = @drop_far_legs(hull, points)
+  prove @legs.size == 0 or meets(@legs[0], points)
   if @legs.is_empty() or is_entered { return @verdict(points) }
   laps = @laps_around(hull.ends().0)
   if follows_border(@lasso, @legs, laps, hull, points) {
+    prove not @stands_for(points)
+      or every point in points { @lasso.holds(point) == is_closed(@lasso) }
     :whole(side_for(is_closed(@lasso)))
   } else {
+    prove not @stands_for(points) or path_meets(@lasso, points)
     :crossed(self)
   }
 }
