@@ -1,4 +1,4 @@
-// Times lassos and selections on the clusters of scatter.stet, from their points to their totals.
+// Times lassos and selections on the plot of clusters.stet, from their points to their totals.
 // It panics if one disagrees with a full scan, and fails if a kind typically takes over 5 ms. Its
 // argument is the number of points, which is a million if it's left out.
 
@@ -7,7 +7,8 @@ import random
 
 import slant { Answer, Border, Index, Item, Lasso, Point, Selection }
 
-import ./scatter { cluster_point, scatter }
+import ./arguments { requested_points }
+import ./clusters { cluster_point, scatter }
 
 // A mouse reports whole pixels, so its path has steps and repeats, and doubles back.
 table Drawing | lassos: Size | points: Size | pixel: Int {
@@ -82,15 +83,7 @@ fn time_drawings(
 }
 
 fn main() -> u8 {
-  size = match Env.args() {
-    [] => 1_000_000
-    [arg] if arg.to_int() is some(n) and n >= 0 => n
-    else => {
-      Log.line("usage: lassos [POINTS]")
-      return 2
-    }
-  }
-
+  size = requested_points(1_000_000) else return 2
   var rng = random.new(1)
   items = scatter(size, edit rng)
   index = Index<Int>.new(items, add)

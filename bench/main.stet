@@ -5,6 +5,8 @@ import random
 
 import slant { Index, Item, Line, Point, Region }
 
+import ./arguments { requested_points }
+
 type Layout = square | cloud | sliver | parabola | grid | full_range
 type Kind = half_plane | triangle | hull
 
@@ -60,16 +62,8 @@ fn time_queries(kind: Kind, index: Index<Int>, items: [Item<Int>], edit rng: ran
   Console.print("  {kind.name}: {timing}, {opened} groups opened, {tested} points tested")
 }
 
-fn requested_size() -> Int? {
-  if Env.args() is [arg] and arg.to_int() is some(size) and size >= 100 { size } else { none }
-}
-
 fn main() -> u8 {
-  size = requested_size() else {
-    Log.line("usage: bench POINTS, with at least 100 points")
-    return 2
-  }
-
+  size = requested_points(none, least: 100) else return 2
   var rng = random.new(1)
   for layout in Layout.all {
     items = List.filled_by(size, i => Item { point: random_point(layout, edit rng), value: i + 1 })

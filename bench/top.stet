@@ -1,4 +1,4 @@
-// Times the top k on the clusters of scatter.stet, for each k at every tilt. It panics if an answer
+// Times the top k on the plot of clusters.stet, for each k at every tilt. It panics if an answer
 // disagrees with a full scan, and fails if some k typically takes over 5 ms. Its argument is the
 // number of points, which is a million if it's left out.
 
@@ -7,7 +7,8 @@ import random
 
 import slant { Coefficient, Index, Item, Top }
 
-import ./scatter { scatter }
+import ./arguments { requested_points }
+import ./clusters { scatter }
 
 const tilt_count = 100
 const time_limit = 5ms
@@ -49,15 +50,7 @@ fn time_tilts(k: Int, index: Index<Int>, items: [Item<Int>]) -> Duration {
 }
 
 fn main() -> u8 {
-  size = match Env.args() {
-    [] => 1_000_000
-    [arg] if arg.to_int() is some(n) and n >= 10 => n
-    else => {
-      Log.line("usage: top [POINTS], with at least 10 points")
-      return 2
-    }
-  }
-
+  size = requested_points(1_000_000, least: 10) else return 2
   var rng = random.new(1)
   items = scatter(size, edit rng)
   index = Index<Int>.new(items, add)
