@@ -9,6 +9,7 @@ import slant { Answer, Border, Index, Item, Lasso, Point, Selection }
 
 import ./arguments { requested_points }
 import ./clusters { cluster_point, scatter }
+import ./report { Report, Samples }
 
 // A mouse reports whole pixels, so its path has steps and repeats, and doubles back.
 table Drawing | lassos: Size | points: Size | pixel: Int {
@@ -55,31 +56,29 @@ fn matches_scan(answer: Answer<Int>, selection: Selection, items: [Item<Int>]) -
   answer.count == found.size and (answer.total else 0) == found.sum(item => item.value)
 }
 
-// Returns the median time.
 fn time_drawings(
   drawing: Drawing,
   index: Index<Int>,
   items: [Item<Int>],
   edit rng: random.Rng,
-) -> Duration {
-  var times = List<Duration>(), opened = 0
+) -> Samples {
+  var samples = Samples {}
   for number in 0..query_count {
     (paths, border) =
       (List.filled_by(drawing.lassos, _ => lobes(drawing, edit rng)), Border.all[number % 2])
-    start = Clock.monotonic()
-    selection = selection_of(paths, border)
-    answer = index.total_selection(selection)
-    times.push(Clock.monotonic() - start)
-    opened += answer.work.opened_groups
+    (selection, answer) = samples.time(() => {
+      drawn = selection_of(paths, border)
+      found = index.total_selection(drawn)
+      (drawn, found)
+    })
+
+    samples.opened_groups += answer.work.opened_groups
     if number < scan_count and not matches_scan(answer, selection, items) {
       panic("the index disagrees with a scan")
     }
   }
 
-  times.sort()
-  (median, most) = (times[query_count / 2], times[query_count - 1])
-  Console.print("{drawing.name}: {median}, at most {most}, {opened / query_count} groups opened")
-  median
+  samples
 }
 
 fn main() -> u8 {
@@ -87,8 +86,10 @@ fn main() -> u8 {
   var rng = random.new(1)
   items = scatter(size, edit rng)
   index = Index<Int>.new(items, add)
-  times = Drawing.all.map(drawing => time_drawings(drawing, index, items, edit rng))
-  if times.all(time => time < time_limit) { return 0 }
-  Log.line("that's over {time_limit}")
-  1
+  var report = Report.new()
+  for drawing in Drawing.all {
+    report.add_typical(drawing.name, time_limit, time_drawings(drawing, index, items, edit rng))
+  }
+
+  report.exit_code()
 }

@@ -9,6 +9,7 @@ import slant { Coefficient, Index, Item, Top }
 
 import ./arguments { requested_points }
 import ./clusters { scatter }
+import ./report { Report, Samples }
 
 const tilt_count = 100
 const time_limit = 5ms
@@ -29,24 +30,18 @@ fn matches_scan(top: Top<Int>, a: Coefficient, b: Coefficient, k: Int, items: [I
     and top.total == taken.sum(item => item.value)
 }
 
-// Returns the median time.
-fn time_tilts(k: Int, index: Index<Int>, items: [Item<Int>]) -> Duration {
-  var times = List<Duration>(), opened = 0
+fn time_tilts(k: Int, index: Index<Int>, items: [Item<Int>]) -> Samples {
+  var samples = Samples {}
   for tilt in 0..tilt_count {
     (a, b) = weights_at(tilt)
-    start = Clock.monotonic()
-    top = index.top(a, b, k) catch e { panic("{e}") }
-    times.push(Clock.monotonic() - start)
-    opened += top.work.opened_groups
+    top = samples.time(() => index.top(a, b, k)) catch e { panic("{e}") }
+    samples.opened_groups += top.work.opened_groups
     if tilt % 33 == 0 and not matches_scan(top, a, b, k, items) {
       panic("the index disagrees with a scan")
     }
   }
 
-  times.sort()
-  (median, most) = (times[tilt_count / 2], times[tilt_count - 1])
-  Console.print("top {k}: {median}, at most {most}, {opened / tilt_count} groups opened")
-  median
+  samples
 }
 
 fn main() -> u8 {
@@ -55,8 +50,10 @@ fn main() -> u8 {
   items = scatter(size, edit rng)
   index = Index<Int>.new(items, add)
   ks = [1, 500].list() + List.filled_by(9, i => size / 10 * (i + 1)) + [size - 1, size + 1]
-  times = ks.map(k => time_tilts(k, index, items))
-  if times.all(time => time < time_limit) { return 0 }
-  Log.line("that's over {time_limit}")
-  1
+  var report = Report.new()
+  for k in ks {
+    report.add_typical("top {k}", time_limit, time_tilts(k, index, items))
+  }
+
+  report.exit_code()
 }
