@@ -4,6 +4,7 @@
 import random
 import sim
 
+import ../bench/ids { Ids, Union, merged, on_grid, on_ratings, origin, unite }
 import ../geometry/line { joining }
 import ../slant {
   Border, Index, Item, Lasso, Line, Point, Region, Selection, Split, index_with_leaves,
@@ -12,32 +13,8 @@ import ../tree/layout { usual_leaf_size }
 import ./support/indexes { joined }
 import ./support/layouts { Plot, random_path, random_point }
 
-type Ids = Set<Int>
-type Union = into_new | into_second | into_first
-
-fn unite(take a: Ids, b: Ids, union: Union) -> Ids {
-  match union {
-    :into_new => {
-      var all = Ids()
-      all.add_all(a)
-      all.add_all(b)
-      all
-    }
-    :into_second => b.union(a)
-    :into_first => a.union(b)
-  }
-}
-
-fn merged(a: List<Int>, b: List<Int>) -> List<Int> { (a + b).sorted() }
-
-const item_count = 10_000
-
-fn on_ratings(id: Int) -> Point { Point(id % 5, id / 5 % 5) }
-
-// The first `crowd` items are at (0, 0).
-fn on_grid(id: Int, crowd: Int = 0) -> Point {
-  if id < crowd { Point(0, 0) } else { Point(id % 100, id / 100) }
-}
+const side = 100
+const item_count = side * side
 
 fn sets_at(point_of: fn(Int) -> Point, union: Union) -> Index<Ids> {
   items = List.filled_by(item_count, id => Item { point: point_of(id), value: Set.of([id]) })
@@ -59,48 +36,48 @@ fn ids_where(is_wanted: fn(Int) -> Bool) -> List<Int> {
   List.filled_by(item_count, id => id).filter(is_wanted)
 }
 
-fn origin() -> Region { Region.below(Line { a: 1, b: 1, c: 0 }, :closed) }
-
 test "sets on ratings cost about as much to build as on distinct points" {
   union = each(Union.all)
   answer = sets_at(on_ratings, union).total(Region.above(Line { a: 2, b: -3, c: 0 }, :closed))
   expect answer.count == 4000
   expect answer.total == Set.of(ids_where(id => 2 * (id % 5) >= 3 * (id / 5 % 5)))
 
-  distinct = cost_of(() => sets_at(id => on_grid(id), union))
+  distinct = cost_of(() => sets_at(id => on_grid(id, side), union))
   expect cost_of(() => sets_at(on_ratings, union)) < 2 * distinct
 }
 
 test "sets with one crowded point cost about as much to build as on distinct points" {
   union = each(Union.all)
-  answer = sets_at(id => on_grid(id, 2000), union).total(origin())
+  answer = sets_at(id => on_grid(id, side, 2000), union).total(origin())
   expect answer.count == 2000 and answer.total == Set.of(ids_where(id => id < 2000))
 
-  distinct = cost_of(() => sets_at(id => on_grid(id), union))
-  expect cost_of(() => sets_at(id => on_grid(id, 2000), union)) < 2 * distinct
+  distinct = cost_of(() => sets_at(id => on_grid(id, side), union))
+  expect cost_of(() => sets_at(id => on_grid(id, side, 2000), union)) < 2 * distinct
 }
 
 test "sorted lists with one crowded point cost about as much to build as on distinct points" {
-  expect lists_at(id => on_grid(id, 3000)).total(origin()).total == ids_where(id => id < 3000)
+  expect lists_at(id => on_grid(id, side, 3000)).total(origin()).total == ids_where(id => id < 3000)
 
-  distinct = cost_of(() => lists_at(id => on_grid(id)))
-  expect cost_of(() => lists_at(id => on_grid(id, 3000))) < 2 * distinct
+  distinct = cost_of(() => lists_at(id => on_grid(id, side)))
+  expect cost_of(() => lists_at(id => on_grid(id, side, 3000))) < 2 * distinct
 }
 
 // A border has to cross many groups for their order to matter, so totals take a larger grid.
-const side = 250
-
-fn at(id: Int) -> Point { Point(id % side, id / side) }
+const large_side = 250
 
 fn large_grid(union: Union) -> Index<Ids> {
-  items = List.filled_by(side * side, id => Item { point: at(id), value: Set.of([id]) })
+  items = List.filled_by(large_side * large_side, id => Item {
+    point: on_grid(id, large_side),
+    value: Set.of([id]),
+  })
+
   Index<Ids>.new(items, unite(_, _, union))
 }
 
 fn scan(has: fn(Point) -> Bool) -> Ids {
   var ids = Ids()
-  for id in 0..side * side {
-    if has(at(id)) { ids.add(id) }
+  for id in 0..large_side * large_side {
+    if has(on_grid(id, large_side)) { ids.add(id) }
   }
 
   ids
