@@ -18,7 +18,6 @@
 - Items that share a point are combined once, as the index is built, and each still counts as an item in every answer.
 - A group of at most 64 distinct points isn't divided, and opening it tests them all.
 - A selection's work counts each group and each point once, however many shapes look at it.
-- A line's `a` and `b` may be as large as the difference of two Ints, and `c` may be any i128 but the least.
 - A line's `a` and `b` may both be 0. Every point is then on the same side of it, by how 0 compares with c. As the top k's weights, they make every item tie at a cutoff of 0.
 - If a polygon's corner is repeated in a row, the border of its last copy is the one that counts.
 - A lasso's point that's repeated in a row, or its first point given again at the end, doesn't count as the path touching itself.

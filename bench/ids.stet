@@ -1,7 +1,7 @@
 // Values that cost as much to combine as they're large: sets or lists of the items' ids.
 // unions.stet times them, and tests/combining.tests counts what they allocate.
 
-import slant { Line, Point, Region }
+import ../slant { Line, Point, Region }
 
 pub type Ids = Set<Int>
 

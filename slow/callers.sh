@@ -16,18 +16,26 @@ stet add "$package" local/slant
 
 failed=
 expect_release() {
-  name=$1 first_line=$2
-  stet release && out/main > output && [ "$(head -n 1 output)" = "$first_line" ] ||
-    failed="$failed $name"
+  name=$1 expected=$2
+  stet release && out/main > output && [ "$(cat output)" = "$expected" ] || failed="$failed $name"
 }
 
 as_caller() { sed -E 's|^import (\./)?slant|import local/slant|' "$package/$1"; }
 
-awk '/^```/ { is_code = /stet/; next } is_code' "$package/README.md" > src/main.stet
-expect_release readme '2 items, total 30'
+# The pages' examples, as the modules of one program.
+awk -v folder="$folder" -f "$package/test/examples.awk" "$package/README.md" "$package/REFERENCE.md"
+imports= calls=
+for example in "$folder"/example_*.stet; do
+  module=$(basename "$example" .stet)
+  sed 's/^fn main(/pub fn run(/' "$example" > "src/$module.stet"
+  imports="${imports}import ./$module\n" calls="$calls  $module.run()\n"
+done
+printf '%b\nfn main() {\n%b}\n' "$imports" "$calls" > src/main.stet
+expect_release examples "$(cat "$folder"/example_*.txt)"
+rm src/example_*.stet
 
 as_caller demo/main.stet > src/main.stet
-expect_release records "$(cd "$package" && stet run demo/main.stet | head -n 1)"
+expect_release records "$(cd "$package" && stet run demo/main.stet)"
 
 # Values that own memory or aren't equal to themselves, each with just one kind of query.
 cat > src/main.stet <<'END'

@@ -1,4 +1,4 @@
-// Says what a lasso has, in README.md's words and with none of the package's geometry. It's for
+// Says what a lasso has, in REFERENCE.md's words and with none of the package's geometry. It's for
 // small coordinates, and counts laps by adding up angles.
 
 import math { tau }
