@@ -98,15 +98,14 @@ pub fn LocalLasso.judge(
   claim if (old self).stands_for(points) { is_verdict(result, (old self).lasso, points) }
 
   is_entered = @drop_far_legs(hull, points)
+
+  // Any leg that's left shows that the path meets the hull. The prover is slow to try one.
   prove @legs.size == 0 or meets(@legs[0], points)
   if @legs.is_empty() or is_entered { return @verdict(points) }
   laps = @laps_around(hull.ends().0)
   if follows_border(@lasso, @legs, laps, hull, points) {
-    prove not @stands_for(points)
-      or every point in points { @lasso.holds(point) == is_closed(@lasso) }
     :whole(side_for(is_closed(@lasso)))
   } else {
-    prove not @stands_for(points) or path_meets(@lasso, points)
     :crossed(self)
   }
 }
@@ -121,6 +120,7 @@ fn LocalLasso.drop_far_legs(edit self, hull: Hull, points: ProofOnly<List<Point>
 
   var legs = List<Leg>(), is_entered = false
   for at, leg in @legs {
+    // The legs that are kept stand for all so far, and each of them meets the hull.
     invariant is_thinned(legs, @legs[..at], points)
     invariant every kept in legs {
       meets(kept, points) and (is_entered or is_parted(kept, points, 0))

@@ -128,7 +128,6 @@ fn Search.open(edit self, tree: Tree, line: Line, group: Int, goal: ProofOnly<Go
 
   @work.opened_groups = add_counts(@work.opened_groups, 1)
   if tree.leaf_for(group) is some(leaf) {
-    proof leaf_reaches(goal, group, leaf)
     @add_sites(tree, line, leaf, goal)
     return
   }

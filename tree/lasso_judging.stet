@@ -101,7 +101,6 @@ pub simd fn judge_sites(tree: Tree, local: LocalLasso, group: Int, all: u64) -> 
     invariant not margins_hold()
       or every i in 0..at { are_sides_of(sides[i], local.legs[i], points) }
 
-    proof ruler_is_for_leg(tree.forks[group / 2].frame, leg)
     sides.push(tree.site_sides(group, leg.line, proof_only(joining(leg.from, leg.to))))
   }
 

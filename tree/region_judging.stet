@@ -316,7 +316,6 @@ pub inline fn judge_sites(
             or any i in 0..at { line_of(query.region, edges[i]).height(points[k]) < 0 }))
     }
 
-    proof ruler_is_for_line(query, tree.forks[group / 2].frame, edge)
     sides = tree.site_sides(group, query.lines[edge], proof_only(line_of(query.region, edge)))
     above &= sides.above
     below |= sides.below & all

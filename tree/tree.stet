@@ -15,12 +15,11 @@ import ../geometry/grid { Cell, Grid, cell_at, position_of }
 import ../geometry/hull { Hull }
 import ../geometry/line { Line, Point }
 import ../geometry/margins { margins_hold, ruler_for }
-import ../geometry/proofs/estimates { tells_side }
 import ../geometry/sketch { Sides, row_sides }
 import ./counts { add_counts }
 import ./extras { are_extras, count_items, record_counts, sum_at }
 import ./fork { Exact, Fork, Span, is_exact_sketch, is_hull_of, outline_follows_hull, stands_for }
-import ./layout { Layout, halves_part_group, most_leaf_size }
+import ./layout { Layout, most_leaf_size }
 import ./proofs/plan { Plan, halves_make_whole }
 import ./sites { Id, Sites }
 
@@ -404,7 +403,6 @@ pub inline fn Tree.leaf_for(self, group: Int) -> Int? {
   }
 
   if group >= @forks.size { return group }
-  proof halves_part_group(layout, group)
   second = 2 * group + 1
   if second >= @forks.size and @is_passed_down(second) { second } else { none }
 }

@@ -14,7 +14,7 @@ import ../geometry/proofs/narrowing { all_edges_are_narrowed, is_narrowed }
 import ../geometry/verdict { Verdict }
 import ./catch { Catch, Share, group_weight, is_share, share_weight, weights_in }
 import ./counts { add_counts }
-import ./extras { masked_sum, sum_at }
+import ./extras { masked_sum }
 import ./layout { Layout, halves_part_group }
 import ./proofs/plan { Plan }
 import ./query { Query, edges_decide }
@@ -183,7 +183,8 @@ fn Walk.start(edit self, tree: Tree, query: Query) {
   claim every scale: Scale { (old self).mass(tree.plan, query, scale) == 0 }
   claim not margins_hold() or query.cuts(tree.plan.points) or @is_idle()
 
-  // A list for a half-plane's one edge would slow a small index's queries by a few percent.
+  // A list for a half-plane's one edge would slow a small index's queries by a few percent. Either
+  // way, the lemma says that the root may be judged by all the edges.
   verdict = if query.lines.size == 1 {
     proof new_walk_is_sound(self, tree, query, [0])
     judge_group(tree, query, 1, [0])
@@ -194,7 +195,6 @@ fn Walk.start(edit self, tree: Tree, query: Query) {
   }
 
   @record(tree, query, 1, verdict)
-  proof only_a_cut_root_waits(self, tree, query)
 }
 
 // Opens the groups that are waiting. `level` is scratch space.
@@ -609,10 +609,7 @@ inline fn Walk.scan_leaf(edit self, tree: Tree, query: Query, group: Int, edges:
     and @has_taken(old self, tree.plan, query, [group])
 
   Extent { leaf, start, size } = tree.extent_of(group)
-  if size == 0 {
-    proof scan_of_empty_group(tree.plan, query, group)
-    return
-  }
+  if size == 0 { return }
 
   // A leaf that was passed down has been counted, as its parent.
   if not tree.is_passed_down(group) { @opened_groups = add_counts(@opened_groups, 1) }

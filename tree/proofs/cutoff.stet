@@ -187,16 +187,6 @@ proof fn lowest_is_reached(search: Search, goal: Goal) {
   bands_reach(rest, goal, threshold_above(low))
 }
 
-proof fn leaf_reaches(goal: Goal, group: Int, leaf: Int) {
-  spec layout = goal.plan.layout
-
-  require layout.start(leaf) == layout.start(group), layout.end(leaf) == layout.end(group)
-
-  claim every threshold: Threshold {
-    goal.reaching(leaf, threshold) == goal.reaching(group, threshold)
-  }
-}
-
 proof fn halves_reach(goal: Goal, group: Int) {
   require group >= 1
 

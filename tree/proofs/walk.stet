@@ -141,12 +141,6 @@ proof fn new_walk_is_sound(walk: Walk, tree: Tree, query: Query, edges: [Int]) {
   all_edges_are_narrowed(query.region, edges, tree.plan.around(1))
 }
 
-proof fn only_a_cut_root_waits(walk: Walk, tree: Tree, query: Query) {
-  require walk.is_sound(tree, query), walk.next.depth == 0
-
-  claim not margins_hold() or query.cuts(tree.plan.points) or walk.next.size() == 0
-}
-
 // Sharing a walk.
 
 spec fn dealt<T: Exact>(groups: [T], number: Int) -> [T] {
@@ -199,12 +193,6 @@ proof fn scan_of_halves(plan: Plan, query: Query, group: Int) {
     query_scan(plan, query, scale, group)
       == query_scan(plan, query, scale, 2 * group) + query_scan(plan, query, scale, 2 * group + 1)
   }
-}
-
-proof fn scan_of_empty_group(plan: Plan, query: Query, group: Int) {
-  require plan.layout.size(group) == 0
-
-  claim every scale: Scale { query_scan(plan, query, scale, group) == 0 }
 }
 
 proof fn scan_of_whole_group(plan: Plan, query: Query, group: Int, side: Side) {
