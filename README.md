@@ -52,7 +52,7 @@ These hold for any items and any query, in calls that return. Most are claims on
 - A half-plane has just the points that its inequality allows. `Line.through` gives the line through its two points, and `line.side` is exact.
 - A polygon that's accepted is convex and has some area. It has the points inside it, and those on a border only if that border is closed. The corners of `hull_of` are among your points, and no point is beyond them.
 - A lasso is refused just if all of its path lies on one line. It has the points on its path just if it's closed, and any other point just if the path's laps around it don't cancel.
-- Adding, cutting and keeping a shape select just the points that they should.
+- Adding a shape to a selection takes in just that shape's points, cutting one leaves out just those, and keeping one leaves out just the others.
 - The top k's cutoff is the k-th highest score, or the lowest if there are fewer than k items, and its region has just the points that score at least that. It's refused just when there's nothing to take or the cutoff is too large, and it says which.
 - The search for the cutoff never opens a group that's wholly inside or wholly outside that region, unless ties take the count over k. It may then open one that has items both at the cutoff and above it.
 - With Int values, no index is out of range and no arithmetic overflows in the package's own code, apart from the checks that are listed below. `stet add` doesn't run that proof, so it still lists many unproved guards.
@@ -80,7 +80,7 @@ Your own function may panic too, as adding does if a total overflows. The standa
 ## What's only tested
 
 - The float margins hold. They're tested at their very edge, and whole queries are compared with a scan at every scale.
-- Every convex polygon is accepted, as is `hull_of` for points that aren't all on one line. One that's refused gets the right reason.
+- A convex polygon is accepted unless a side is only partly open, and so is `hull_of` for points that aren't all on one line. One that's refused gets the right reason.
 - A group that's wholly outside a polygon is never opened. Nor is one that's wholly inside or outside a lasso whose path grazes it, if the path never crosses, touches or retraces itself. The same goes for those shapes in a selection.
 - `work` is exactly the work that was done. It's compared with independent models, though for lassos on large layouts it's compared with the package's own exact tests. Where ties take the top k over k, the search's part is only checked against an upper bound.
 - Groups are balanced and parted by lines, items that share a point stay together, and hostile layouts keep to the bound in COSTS.md. Counts and totals don't depend on any of that.
