@@ -1,5 +1,5 @@
-// Compares the plain search and the fast walk with a model, and with each other, on the same small
-// groups.
+// Compares this walk with a model and with the plain search, on the same small groups. The plain
+// search has to match the model too, since other tests rely on it.
 
 import random
 
@@ -11,17 +11,12 @@ import ../plain/group { Group }
 import ../plain/search { Count, search }
 import ../plain/site { sites_of }
 import ../plain/split { BySide, share_out }
-import ../tree/layout { Layout }
-import ../tree/query { Query }
-import ../tree/sites { Item, Site, find_sites }
-import ../tree/sum { Combiner }
-import ../tree/tree { Tree }
-import ../tree/walk { Walk }
-import ../tree/work { Work }
-import ./support/indexes { add }
-import ./support/small_grid { random_points }
-import ./support/small_model { Bound, has_solution, hull_bounds, left_of }
-import ./support/work_model { Nest, model_work }
+import ../tests/support/indexes { add }
+import ../tests/support/small_grid { random_points }
+import ../tests/support/small_model { Bound, has_solution, hull_bounds, left_of }
+import ../tests/support/work_model { Nest, model_work }
+import ./sites { Item, Site, find_sites }
+import ./sum { Combiner }
 
 fn sites_in(group: Group<Int>) -> List<Site<Int>> {
   match group.parts {
